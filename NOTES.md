@@ -1,0 +1,47 @@
+# Notes
+
+## Open questions
+The brief is silent on these, and a company's articles may say otherwise. Each has the answer that the app gives today.
+
+1. **Is the quorum for the meeting, or for each resolution?** For the meeting. A holder's shares take part if they were voted on at least one resolution, even to abstain. Naming a proxy who never votes isn't taking part.
+2. **What is a majority measured against?** The secretary chooses for each resolution: the votes for and against, those and the abstentions, or every share on the register.
+3. **Can a holder vote only some of their shares?** No. A vote places all of them, and any that the holder wants to keep out go under abstain. So on each resolution, a proxy decides all of a holding or none of it.
+4. **Who is "another member"?** Another holder on the same meeting's register. A proxy can't pass on the shares that they carry, even if they name a proxy for their own.
+5. **Are votes secret?** A holder's votes are shown only to them and their proxy, even after closing. In a small company, the totals may still give them away.
+6. **Can the secretary close the voting early?** Yes, as a chair closes a poll. The results then say so, and give the time that had been announced.
+7. **What if a holder has no email address?** They need one to be entered. If they never accept their invitation, their shares count as absent.
+
+## Rules that always hold
+
+### Who may see and do what
+| | Sees | Does |
+|-|-|-|
+| A visitor | The sign-in form | Nothing. Accounts are by invitation |
+| A holder | Each meeting whose register they're on, once its voting has opened: the resolutions, the register and their own ballot. After closing, the results and who took part | Votes their own shares, changes or withdraws a vote, and names or removes a proxy |
+| A proxy | Also whose shares they carry, and those holders' instructions | Votes those shares where the holder left no instructions |
+| A secretary | Every meeting, email addresses, and who has taken part so far, but not how they voted | Prepares meetings, opens, extends and closes their voting, and invites and disables members. They vote only if they're on the register |
+| An admin | The same as a secretary | Also gives out roles |
+
+### Voting
+- A proxy never overrides a holder's own instructions, whichever was saved last.
+- Only I can give my instructions or choose my proxy, and only the proxy that I've named can vote for me.
+- When I remove or replace my proxy, the votes that they cast for me no longer count.
+- Nobody votes more shares, or fewer, than the register gives them.
+- No ballot changes before the voting opens, after it closes, or once its closing time has come.
+
+### Counting
+- Each share counts at most once on a resolution.
+- The shares for, against, abstaining and absent always add up to the register.
+- Nothing passes without a quorum, on a tie, or with no shares for it.
+- Nobody sees any totals for or against before closing, not even the secretary.
+
+### Meetings
+- Only a secretary prepares, opens or extends a meeting, or closes it early.
+- Once the voting has opened, the register, the resolutions and the quorum never change, and the meeting can't be deleted. Its closing time can only be put later.
+- A closed meeting never changes or reopens.
+
+## Other rules
+- A meeting has at most 500 holders and 50 resolutions, and a holder at most 1,000,000,000,000 shares. Each share has one vote.
+- Each meeting has its own register. A new one can start as a copy of an earlier meeting's.
+- An account is on a register only once, and no two of its holders have the same name.
+- To open, a meeting needs a holder, a resolution and a closing time that's still to come.
