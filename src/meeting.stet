@@ -1,0 +1,15 @@
+// A meeting as it's saved. A form shows the message that follows each `where`.
+
+pub type Title = Text
+  where not it.is_blank() and it.char_count() <= 150, "Enter a title of up to 150 characters."
+
+pub type Wording = Text where it.char_count() <= 4_000, "Keep this to 4,000 characters."
+
+// The percentage of the register's shares that has to take part.
+pub type Quorum = Int where 1 <= it <= 100, "Enter a percentage from 1 to 100."
+
+pub data Details { title: Title, notice: Wording = "", closes_at: Moment, quorum: Quorum = 50 }
+
+pub type Stage = draft | open | closed(at: Moment)
+
+pub data Meeting { details: Details, stage: Stage = :draft }
