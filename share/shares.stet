@@ -1,0 +1,38 @@
+// Numbers of shares, and how a holder divides theirs on one resolution.
+
+const max_shares = 1_000_000_000_000
+
+// The size of a holding.
+pub type Shares = Int
+  where 1 <= it <= max_shares, "Enter a whole number of shares, from 1 to a trillion."
+
+// Some of a holding, or none of it.
+pub type Portion = Int
+  where 0 <= it <= max_shares, "Enter a whole number of shares, from 0 to a trillion."
+
+pub table Choice | label: Str {
+  in_favor       | "For"
+  against        | "Against"
+  abstain        | "Abstain"
+}
+
+pub data Split { in_favor: Portion = 0, against: Portion = 0, abstain: Portion = 0 }
+
+pub fn Split.total(self) -> Int { @in_favor + @against + @abstain }
+
+pub table Split.on(self, choice: Choice) -> Int {
+  _ | :in_favor => @in_favor
+  _ | :against  => @against
+  _ | :abstain  => @abstain
+}
+
+// Puts a whole holding on one choice.
+pub fn Split.whole(choice: Choice, shares: Shares) -> Split {
+  claim result.on(choice) == shares and result.total() == shares
+
+  match choice {
+    :in_favor => Split { in_favor: shares }
+    :against => Split { against: shares }
+    :abstain => Split { abstain: shares }
+  }
+}

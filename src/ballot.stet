@@ -1,0 +1,90 @@
+// One holder's ballot at one meeting. The holder's instructions are kept apart from their proxy's
+// votes, so neither can overwrite the other, and the order in which they're saved can't matter.
+import ../share/shares { Shares, Split }
+
+// Both maps are by the resolution's id.
+pub data Ballot {
+  shares: Shares,
+  instructions: Map<Text, Split> = Map(),
+  proxy_id: Text? = none,
+  proxy_votes: Map<Text, Split> = Map(),
+}
+  where instructions.all((_, split) => split.total() == shares)
+    and proxy_votes.all((_, split) => split.total() == shares)
+
+// The vote that counts on a resolution, or none if these shares are absent from it.
+pub fn Ballot.counted(self, resolution_id: Str) -> Split? {
+  claim if @instructions.has(resolution_id) {
+    result == @instructions.get(resolution_id)
+  } else {
+    result == @proxy_votes.get(resolution_id)
+  }
+
+  claim if result is some(split) { split.total() == @shares }
+
+  if @instructions.get(resolution_id) is some(own) { return own }
+  try @proxy_votes.get(resolution_id)
+}
+
+// Gives the holder's own vote, or withdraws it if `vote` is none.
+pub fn Ballot.instruct(edit self, resolution_id: Str, vote: Split?) {
+  proved require if vote is some(split) { split.total() == @shares }
+  claim @instructions.get(resolution_id) == vote
+
+  // allow(slow-guard): A ballot has at most one vote for each of a meeting's few resolutions.
+  if vote is some(split) {
+    @instructions[resolution_id] = split
+
+    // Otherwise a vote that the holder has overruled would come back if they withdrew theirs.
+    _ = @proxy_votes.swap_remove(resolution_id)
+  } else {
+    _ = @instructions.swap_remove(resolution_id)
+  }
+}
+
+// Gives or withdraws the proxy's vote. Returns false if the holder has left instructions.
+pub fn Ballot.vote_by_proxy(edit self, resolution_id: Str, vote: Split?) -> Bool {
+  proved require if vote is some(split) { split.total() == @shares }
+  claim identical(@instructions, old @instructions)
+  claim result == not @instructions.has(resolution_id)
+  claim if result { @counted(resolution_id) == vote } else { identical(self, old self) }
+
+  if @instructions.has(resolution_id) { return false }
+
+  if vote is some(split) {
+    @proxy_votes[resolution_id] = split
+  } else {
+    _ = @proxy_votes.swap_remove(resolution_id)
+  }
+
+  // allow(slow-guard): A ballot has at most one vote for each of a meeting's few resolutions.
+  true
+}
+
+// Names a proxy, or removes the present one if `proxy_id` is none.
+pub fn Ballot.appoint(edit self, take proxy_id: Text?) {
+  claim @proxy_id == proxy_id and identical(@instructions, old @instructions)
+
+  // Nothing that a former proxy did still counts.
+  claim if proxy_id != old @proxy_id {
+    every id: Text { @counted(id) == @instructions.get(id) }
+  }
+
+  if proxy_id == @proxy_id { return }
+  @proxy_id = proxy_id
+  @proxy_votes = Map()
+}
+
+// Whichever of the two is saved last, it's the holder's vote that counts.
+pub fn holder_prevails(ballot: Ballot, resolution_id: Str, own: Split, proxys: Split?) -> Bool {
+  require own.total() == ballot.shares
+  require (proxys?.total() else ballot.shares) == ballot.shares
+  claim result
+
+  var holder_first = copy ballot, proxy_first = copy ballot
+  holder_first.instruct(resolution_id, own)
+  _ = holder_first.vote_by_proxy(resolution_id, proxys)
+  _ = proxy_first.vote_by_proxy(resolution_id, proxys)
+  proxy_first.instruct(resolution_id, own)
+  holder_first.counted(resolution_id) == own and proxy_first.counted(resolution_id) == own
+}
