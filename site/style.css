@@ -10,6 +10,7 @@
 
 .shell > main { max-width: 68rem }
 .short-form { max-width: 30rem }
+.long-form { max-width: 44rem }
 
 /* Signing in */
 .welcome {
@@ -33,3 +34,7 @@
 .sign-in-again > .row { order: -1 }
 .sign-in-again::backdrop { background: var(--background) }
 fieldset[name=code] { display: contents }
+
+/* Text that the secretary has written, with its line breaks */
+.wording { max-width: 70ch; white-space: pre-line; overflow-wrap: anywhere }
+h1, h2, h3 { overflow-wrap: anywhere }

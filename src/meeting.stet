@@ -12,4 +12,10 @@ pub data Details { title: Title, notice: Wording = "", closes_at: Moment, quorum
 
 pub type Stage = draft | open | closed(at: Moment)
 
-pub data Meeting { details: Details, stage: Stage = :draft }
+pub data Meeting {
+  details: Details,
+  stage: Stage = :draft,
+
+  // This goes up with each edit, so nobody opens or deletes a draft that they haven't seen.
+  revision: Int = 0,
+}

@@ -4,6 +4,8 @@ import calls { CallError }
 import site
 import ./layout { Layout }
 import ./account_screen
+import ./details_screens
+import ./meeting_screen
 import ./meetings_screen
 import ./people_screen
 import ./reset_screens

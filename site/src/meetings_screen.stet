@@ -1,17 +1,55 @@
 // The first screen, which lists the meetings that the user may see.
 import icons { Icon }
-import ../../src/meetings
+import ../../src/account
+import ../../src/meetings { ListedMeeting }
 import ./layout { Shell }
+import ./stage { ClosingTime, StageBadge }
 
 view MeetingsScreen() at "/" in Shell {
   live listed = await Server.meetings.list()
+  live is_secretary = await Server.account.is_secretary()
+  live open = @listed.filter(it => it.stage is :open).sorted_by(it => it.details.closes_at)
 
   <title>"Meetings"</title>
-  <h1>"Meetings"</h1>
+  <header>
+    <h1>"Meetings"</h1>
+    if @is_secretary {
+      <a class="button primary" href="/new-meeting"><Icon name={icons.plus}/>"New meeting"</a>
+    }
+  </header>
   if @listed.is_empty() {
-    <div class="empty"><Icon name={icons.vote}/><h2>"No meetings yet"</h2></div>
+    <div class="empty">
+      <Icon name={icons.vote}/>
+      <h2>"No meetings yet"</h2>
+      if @is_secretary {
+        <p>"Start one, enter its resolutions and its register, and then open the voting."</p>
+      } else {
+        <p>"A meeting appears here when its voting opens, if you're on its register."</p>
+      }
+    </div>
   }
-  <ul class="list">
-    for meeting in @listed { <li>{meeting.details.title}</li> }
-  </ul>
+  <Group heading="Open for voting" listed={@open}/>
+  <Group heading="In preparation" listed={@listed.filter(it => it.stage is :draft)}/>
+  <Group heading="Past meetings" listed={@listed.filter(it => it.stage is :closed(_))}/>
+}
+
+view Group(heading: Str, listed: [ListedMeeting]) {
+  if not listed.is_empty() {
+    <div class="stack">
+      <h2>{heading}</h2>
+      for meeting in listed { <MeetingCard meeting={meeting}/> }
+    </div>
+  }
+}
+
+view MeetingCard(meeting: ListedMeeting) {
+  <article class="card meeting">
+    <div>
+      <h3><a href="/meetings/{meeting.id}">{meeting.details.title}</a></h3>
+      <p class="muted">
+        <ClosingTime stage={meeting.stage} closes_at={meeting.details.closes_at}/>
+      </p>
+    </div>
+    <StageBadge stage={meeting.stage}/>
+  </article>
 }

@@ -1,0 +1,73 @@
+// The secretary's forms for starting a meeting, and for changing a draft's details.
+import editing { Draft }
+import router
+import ../../src/drafting
+import ../../src/meeting { Details }
+import ../../src/meetings
+import ./layout { Field, Shell }
+
+view NewMeeting() at "/new-meeting" in Shell {
+  var draft = Draft<Details>.blank()
+
+  <title>"New meeting"</title>
+  <hgroup>
+    <h1>"New meeting"</h1>
+    <p>"It stays a draft, which holders can't see, until you open the voting."</p>
+  </hgroup>
+  <form
+    class="card long-form"
+    edits={edit @draft}
+    key={1}
+    on.submit={
+      id = await Server.drafting.create(form)
+      router.push("/meetings/{id}")
+    }
+  >
+    <DetailsFields details={edit @draft}/>
+    <footer>
+      <button class="primary">"Create draft"</button>
+      <button type="button" on.click={router.push("/")}>"Cancel"</button>
+    </footer>
+  </form>
+}
+
+view EditDetails(id: Text) at "/meetings/{id}/details" in Shell {
+  live papers = await Server.meetings.papers(id)
+  var draft = Draft.of(@papers.details)
+
+  <title>"Meeting details"</title>
+  <h1>"Meeting details"</h1>
+  <form
+    class="card long-form"
+    edits={edit @draft}
+    key={id}
+    on.submit={
+      await Server.drafting.update(id, form)
+      router.push("/meetings/{id}")
+    }
+  >
+    <DetailsFields details={edit @draft}/>
+    <footer>
+      <button class="primary">"Save"</button>
+      <button type="button" on.click={router.push("/meetings/{id}")}>"Cancel"</button>
+    </footer>
+  </form>
+}
+
+view DetailsFields(edit details: Draft<Details>) {
+  <Field label="Title" value={edit @details.title} placeholder="Annual General Meeting" required/>
+  <label>
+    "Notice to holders"
+    <textarea
+      value={edit @details.notice}
+      placeholder="Where and when the meeting is held, and anything else that they should know"
+    ></textarea>
+  </label>
+  <div class="columns">
+    <Field label="Voting closes" type="datetime-local" value={edit @details.closes_at} required/>
+    <Field label="Quorum (% of shares)" inputmode="numeric" value={edit @details.quorum} required/>
+  </div>
+  <p class="muted">
+    "The time is in your own time zone. Unless at least the quorum takes part, nothing passes."
+  </p>
+}
