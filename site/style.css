@@ -38,3 +38,5 @@ fieldset[name=code] { display: contents }
 /* Text that the secretary has written, with its line breaks */
 .wording { max-width: 70ch; white-space: pre-line; overflow-wrap: anywhere }
 h1, h2, h3 { overflow-wrap: anywhere }
+
+dialog.editor { width: 40rem }

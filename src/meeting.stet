@@ -1,4 +1,5 @@
 // A meeting as it's saved. A form shows the message that follows each `where`.
+import ../share/majority { Majority }
 
 pub type Title = Text
   where not it.is_blank() and it.char_count() <= 150, "Enter a title of up to 150 characters."
@@ -10,11 +11,16 @@ pub type Quorum = Int where 1 <= it <= 100, "Enter a percentage from 1 to 100."
 
 pub data Details { title: Title, notice: Wording = "", closes_at: Moment, quorum: Quorum = 50 }
 
+// What a resolution proposes, and the majority that it needs.
+pub data Motion { title: Title, wording: Wording = "", majority: Majority = Majority {} }
+pub data Resolution { key id: Text, motion: Motion }
+
 pub type Stage = draft | open | closed(at: Moment)
 
 pub data Meeting {
   details: Details,
   stage: Stage = :draft,
+  resolutions: List<Resolution> = [],
 
   // This goes up with each edit, so nobody opens or deletes a draft that they haven't seen.
   revision: Int = 0,

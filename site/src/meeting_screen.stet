@@ -1,6 +1,7 @@
 // One meeting. What it shows depends on its stage, and on who is looking.
 import ../../src/account
 import ../../src/meetings
+import ./agenda_editor { AgendaEditor }
 import ./layout { Shell }
 import ./secretary_card { SecretaryCard }
 import ./stage { ClosingTime, StageBadge }
@@ -20,6 +21,7 @@ view MeetingScreen(id: Text) at "/meetings/{id}" in Shell {
     if not @details.notice.is_blank() { <p class="wording">{@details.notice}</p> }
   </div>
   <div class="body">
+    <div class="stack"><AgendaEditor papers={@papers}/></div>
     <aside class="stack">
       if @is_secretary { <SecretaryCard papers={@papers}/> }
     </aside>
