@@ -25,9 +25,13 @@ pub fn visible_meeting(db: State, user: User, id: Str) -> Meeting {
   fail calls.not_found(no_such_meeting)
 }
 
+pub fn any_meeting(db: State, _secretary: Staff, id: Str) -> Meeting {
+  db.meetings.get(id) else fail calls.not_found("That meeting has been deleted.")
+}
+
 // A meeting that can still be edited.
-pub fn draft(db: State, _secretary: Staff, id: Str) -> Meeting {
-  saved = db.meetings.get(id) else fail calls.not_found("That meeting has been deleted.")
+pub fn draft(db: State, secretary: Staff, id: Str) -> Meeting {
+  saved = any_meeting(db, secretary, id)
   if saved.stage is not :draft {
     fail calls.forbidden("The voting has already been opened, so this meeting can't be changed.")
   }

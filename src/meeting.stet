@@ -1,5 +1,9 @@
 // A meeting as it's saved. A form shows the message that follows each `where`.
 import ../share/majority { Majority }
+import ../share/shares { Shares }
+
+pub type Name = Text
+  where not it.is_blank() and it.char_count() <= 100, "Enter a name of up to 100 characters."
 
 pub type Title = Text
   where not it.is_blank() and it.char_count() <= 150, "Enter a title of up to 150 characters."
@@ -15,13 +19,19 @@ pub data Details { title: Title, notice: Wording = "", closes_at: Moment, quorum
 pub data Motion { title: Title, wording: Wording = "", majority: Majority = Majority {} }
 pub data Resolution { key id: Text, motion: Motion }
 
+// The name is the one that the shares are held in, which may be a trust's or a company's.
+pub data Holding { name: Name, shares: Shares }
+
 pub type Stage = draft | open | closed(at: Moment)
 
 pub data Meeting {
   details: Details,
   stage: Stage = :draft,
   resolutions: List<Resolution> = [],
+  register: Map<Text, Holding> = Map(),  // by the id of the holder's account
 
   // This goes up with each edit, so nobody opens or deletes a draft that they haven't seen.
   revision: Int = 0,
 }
+
+pub fn Meeting.total_shares(self) -> Size { @register.values().sum(it => it.shares) }

@@ -1,7 +1,8 @@
 // What holders and secretaries read about meetings.
 import server/backend { User }
 import ./access
-import ./meeting { Details, Resolution, Stage }
+import ./count
+import ./meeting { Details, Holding, Meeting, Resolution, Stage }
 import ./state { State }
 
 pub data ListedMeeting { key id: Text, details: Details, stage: Stage }
@@ -13,6 +14,8 @@ export query list(user: User, db: State) -> List<ListedMeeting> {
   })
 }
 
+pub data Holder { key id: Text, holding: Holding }
+
 // The meeting's papers, which are the same for everyone who may see them.
 pub data Papers {
   id: Text,
@@ -20,15 +23,16 @@ pub data Papers {
   stage: Stage,
   revision: Int,
   resolutions: List<Resolution>,
+  holders: List<Holder>,
+  total_shares: Int,
+  quorum_shares: Int,
 }
 
 export query papers(user: User, db: State, id: Text) -> Papers {
   saved = access.visible_meeting(db, user, id)
-  Papers {
-    id,
-    details: saved.details,
-    stage: saved.stage,
-    revision: saved.revision,
-    resolutions: saved.resolutions,
-  }
+  Meeting { details, stage, resolutions, register, revision } = saved
+  holders = register.map((holder_id, holding) => Holder { id: holder_id, holding })
+  total_shares = saved.total_shares()
+  quorum_shares = count.shares_for_quorum(total_shares, details.quorum)
+  Papers { id, details, stage, revision, resolutions, holders, total_shares, quorum_shares }
 }

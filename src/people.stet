@@ -4,6 +4,7 @@
 //
 // Nothing here sets a password or an address, since whoever can do that can sign in as anyone, and
 // read what's private to them. People choose their own passwords, by a link that's mailed to them.
+import calls
 import server/backend { After, Staff, Tx }
 import server/members
 import server/password_reset
@@ -68,8 +69,26 @@ Invitation is backend.Change {
   }
 }
 
+// Returns the id of the account that has this address, which is a new invitee's if there was none.
+pub fn find_or_invite(
+  staff: Staff,
+  edit db: State,
+  edit tx: Tx,
+  name: UserName,
+  email: Str,
+) -> Text {
+  if tx.members.by_name(email) is some(member) { return member.id }
+  invitee = password_reset.invite(edit tx, email, members.as_staff(staff), database)
+  db.names.put(invitee.id, name)
+  invitee.id
+}
+
 // Removes someone who hasn't accepted, which ends their link and frees their address.
 export mutation withdraw(staff: Staff, edit db: State, edit tx: Tx, id: Text) {
+  if db.meetings.all().values().any(it => it.register.has(id)) {
+    fail calls.forbidden("They're on a meeting's register, so they can only be disabled.")
+  }
+
   members.withdraw_invitation(edit tx, id, members.as_staff(staff), database)
   db.names.remove(id)
 }

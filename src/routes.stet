@@ -6,6 +6,7 @@ import ./account_mail
 import ./drafting
 import ./meetings
 import ./people
+import ./register
 import ./reset
 import ./resolutions
 import ./state { database }
@@ -23,6 +24,7 @@ pub fn add(edit router: backend.Router) {
   drafting.add_routes(edit router)
   meetings.add_routes(edit router)
   people.add_routes(edit router)
+  register.add_routes(edit router)
   reset.add_routes(edit router)
   resolutions.add_routes(edit router)
   backend.add_sign_out(edit router, database)

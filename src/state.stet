@@ -3,16 +3,12 @@
 import server/members
 import server/saved_state
 import server/store
-import ./meeting { Meeting }
+import ./meeting { Meeting, Name }
 import ./roles { Role }
-
-// A form shows the message that follows each `where`.
-pub type UserName = Text
-  where not it.is_blank() and it.char_count() <= 100, "Enter a name of up to 100 characters."
 
 pub type State {
   // By user id. Show these to others, and not email addresses.
-  pub names: store.Table<Text, UserName> = store.Table(),
+  pub names: store.Table<Text, Name> = store.Table(),
   pub meetings: store.Table<Text, Meeting> = store.Table(),  // by id
 }
 

@@ -1,0 +1,89 @@
+// How a secretary enters a draft's holders and their shares.
+import calls { Edit, Seen }
+import unicode
+import server/backend { After, Staff, Tx }
+import ./access
+import ./account_mail
+import ./drafting
+import ./meeting { Holding, Meeting }
+import ./people
+import ./state { State }
+
+const max_holders = 500
+
+// Puts the owner of `email` on the register, and invites them if they have no account.
+export mutation add(_: Staff, id: Text, email: Text, holding: Holding) -> After<NewHolder, ()> {
+  account_mail.check_can_send()
+  After(NewHolder { meeting_id: id, email, holding })
+}
+
+data NewHolder { meeting_id: Text, email: Text, holding: Holding }
+
+NewHolder is backend.Change {
+  fn save(self, secretary: Staff, edit db: State, edit tx: Tx) {
+    var draft = access.draft(db, secretary, @meeting_id)
+    if draft.register.size >= max_holders {
+      fail calls.invalid("A register can have at most {max_holders} holders.")
+    }
+
+    holder_id = people.find_or_invite(secretary, edit db, edit tx, @holding.name, @email.trim())
+    if draft.register.has(holder_id) {
+      fail calls.invalid("That address is on the register already.", field: "email")
+    }
+
+    check_name_is_free(draft, holder_id, @holding.name)
+    draft.register[holder_id] = @holding
+    drafting.save(edit db, @meeting_id, draft)
+  }
+}
+
+export mutation update(
+  secretary: Staff,
+  edit db: State,
+  id: Text,
+  holder_id: Text,
+  change: Edit<Holding>,
+) -> Holding {
+  var draft = access.draft(db, secretary, id)
+  holding = change.over(holding_of(draft, holder_id))
+  check_name_is_free(draft, holder_id, holding.name)
+  draft.register[holder_id] = holding
+  drafting.save(edit db, id, draft)
+  holding
+}
+
+export mutation remove(
+  secretary: Staff,
+  edit db: State,
+  id: Text,
+  holder_id: Text,
+  seen: Seen<Holding>,
+) {
+  var draft = access.draft(db, secretary, id)
+  seen.check_unchanged(holding_of(draft, holder_id))
+  draft.register.retain((other_id, _) => other_id != holder_id)
+  drafting.save(edit db, id, draft)
+}
+
+// Fills an empty register from another meeting's.
+export mutation copy_from(secretary: Staff, edit db: State, id: Text, source_id: Text) {
+  var draft = access.draft(db, secretary, id)
+  if draft.register.size > 0 {
+    fail calls.invalid("This register has holders on it already.")
+  }
+
+  draft.register = access.any_meeting(db, secretary, source_id).register
+  drafting.save(edit db, id, draft)
+}
+
+fn holding_of(draft: Meeting, holder_id: Str) -> Holding {
+  draft.register.get(holder_id) else fail calls.not_found("That holder has been removed.")
+}
+
+// Holders choose their proxy by name, so two with the same one could be mistaken for each other.
+fn check_name_is_free(draft: Meeting, holder_id: Str, name: Str) {
+  key = unicode.name_key(name)
+  if draft.register.any((id, other) => id != holder_id and unicode.name_key(other.name) == key) {
+    fail calls.invalid("Another holder has that name. Add an initial or a town.", field: "name")
+  }
+}

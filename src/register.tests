@@ -1,0 +1,69 @@
+import server/scenarios { TestClient, anonymous, checkpoint }
+import ./account { joined, mailed_code, signed_in }
+import ./drafting { agm }
+import ./main { play }
+import ./meetings
+import ./reset
+
+with scenarios
+
+pub fn enter(secretary: TestClient, id: Str, name: Str, shares: Int) {
+  email = "{name.lower_ascii()}@example.com"
+  secretary.send(Server.register.add(id, email, Holding { name, shares }))
+}
+
+test "a new holder is invited once, and can't be deleted while they're on a register" {
+  play(() => {
+    (sue, since) = (signed_in("admin"), checkpoint())
+    enter(sue, sue.send(Server.drafting.create(agm())), "Ann", 500)
+    code = mailed_code("ann", since)
+    second = sue.send(Server.drafting.create(agm()))
+    enter(sue, second, "Ann", 500)
+    ann_id = copy sue.send(Server.meetings.papers(second)).holders[0].id
+    expect sue.send(Server.people.withdraw(ann_id)) fails e
+      and e.message == "They're on a meeting's register, so they can only be disabled."
+    anonymous().send(Server.reset.set_password(code, "a-password"))
+    expect signed_in("ann").send(Server.account.my_name()) == "Ann"
+  })
+}
+
+test "nobody is on a register twice, however their address or their name is spelled" {
+  play(() => {
+    (sue, _) = (signed_in("admin"), joined("ann"))
+    id = sue.send(Server.drafting.create(agm()))
+    enter(sue, id, "Ann", 500)
+    again = Server.register.add(id, " ANN@Example.com", Holding { name: "Annie", shares: 1 })
+    expect sue.send(again) fails e and e.message == "That address is on the register already."
+    namesake = Server.register.add(id, "other@example.com", Holding { name: "ann ", shares: 1 })
+    expect sue.send(namesake) fails e and e.message.contains("Another holder has that name")
+    expect sue.send(Server.meetings.papers(id)).total_shares == 500
+    expect sue.send(Server.people.list()).size == 2
+  })
+}
+
+test "a copied register is the new meeting's own, and never replaces one that has holders" {
+  play(() => {
+    sue = signed_in("admin")
+    (first, second) =
+      (sue.send(Server.drafting.create(agm())), sue.send(Server.drafting.create(agm())))
+    enter(sue, first, "Ann", 500)
+    sue.send(Server.register.copy_from(second, first))
+    ann = copy sue.send(Server.meetings.papers(second)).holders[0]
+    sale = Edit.of(ann.holding, Holding { name: "Ann", shares: 301 })
+    _ = sue.send(Server.register.update(second, ann.id, sale))
+    expect sue.send(Server.register.copy_from(second, first)) fails e and e.kind is :invalid
+    expect sue.send(Server.register.remove(second, ann.id, Seen.of(ann.holding))) fails e
+      and e.code == "changed_elsewhere"
+    expect sue.send(Server.meetings.papers(first)).total_shares == 500
+    expect sue.send(Server.meetings.papers(second)).quorum_shares == 151
+  })
+}
+
+test "an address that's mistyped is refused in plain words" {
+  play(() => {
+    sue = signed_in("admin")
+    id = sue.send(Server.drafting.create(agm()))
+    expect sue.send(Server.register.add(id, "ann", Holding { name: "Ann", shares: 1 })) fails e
+      and e.message.contains("email address")
+  })
+}
