@@ -45,3 +45,5 @@ The brief is silent on these, and a company's articles may say otherwise. Each h
 - Each meeting has its own register. A new one can start as a copy of an earlier meeting's.
 - An account is on a register only once, and no two of its holders have the same name.
 - To open, a meeting needs a holder, a resolution and a closing time that's still to come.
+- Percentages are shown rounded down to a tenth, so a near miss never reads as 50% or 100%. Results go by the exact numbers of shares.
+- An invitation can't be deleted while its person is on a register.

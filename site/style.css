@@ -40,3 +40,14 @@ fieldset[name=code] { display: contents }
 h1, h2, h3 { overflow-wrap: anywhere }
 
 dialog.editor { width: 40rem }
+
+/* A dialog that's opened from a table would otherwise inherit its cell's alignment. */
+td dialog { text-align: start; white-space: normal }
+
+.columns.tight { --column-width: 9rem; --gap: 1rem }
+.who { display: grid; padding-block: 0.25rem; overflow-wrap: anywhere }
+
+.facts { display: grid; gap: 0.5rem; margin: 0 }
+.facts > div { display: flex; flex-wrap: wrap; justify-content: space-between; gap: 0 1rem }
+.facts dt { color: var(--muted-foreground) }
+.facts dd { margin: 0; font-weight: 600; font-variant-numeric: tabular-nums }

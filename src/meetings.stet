@@ -5,12 +5,24 @@ import ./count
 import ./meeting { Details, Holding, Meeting, Resolution, Stage }
 import ./state { State }
 
-pub data ListedMeeting { key id: Text, details: Details, stage: Stage }
+pub data ListedMeeting {
+  key id: Text,
+  details: Details,
+  stage: Stage,
+  holder_count: Int,
+  resolution_count: Int,
+}
 
 // The newest comes first.
 export query list(user: User, db: State) -> List<ListedMeeting> {
   access.meetings(db, user).map(((id, saved)) => {
-    ListedMeeting { id, details: saved.details, stage: saved.stage }
+    ListedMeeting {
+      id,
+      details: saved.details,
+      stage: saved.stage,
+      holder_count: saved.register.size,
+      resolution_count: saved.resolutions.size,
+    }
   })
 }
 

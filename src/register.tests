@@ -1,3 +1,4 @@
+import test_tabs { css }
 import server/scenarios { TestClient, anonymous, checkpoint }
 import ./account { joined, mailed_code, signed_in }
 import ./drafting { agm }
@@ -65,5 +66,39 @@ test "an address that's mistyped is refused in plain words" {
     id = sue.send(Server.drafting.create(agm()))
     expect sue.send(Server.register.add(id, "ann", Holding { name: "Ann", shares: 1 })) fails e
       and e.message.contains("email address")
+  })
+}
+
+test "the register shows each holding, its stake, and the total and quorum that follow"
+    with test_tabs {
+  play(() => {
+    sue = signed_in("admin")
+    enter(sue, sue.send(Server.drafting.create(agm())), "Bo", 1_000)
+    tab = sue.open_tab("/meetings/{sue.send(Server.drafting.create(agm()))}")
+    tab.click("Register")
+    tab.click("Copy another meeting's")
+    tab.click("AGM (1 holder)")
+    tab.type("Holder's name", "Ann")
+    tab.type("Email", "ann@example.com")
+    tab.type("Shares held", "0")
+    tab.click("Add holder")
+    expect tab.is_visible("Enter a whole number of shares, from 1 to a trillion.")
+    tab.type("Shares held", "2001")
+    tab.click("Add holder")
+    expect tab.texts(css(".who small")) == ["ann@example.com", "bo@example.com"]
+    expect tab.texts(css("td:nth-child(2)")) == ["2,001", "1,000"]
+    expect tab.texts(css("td:nth-child(3)")) == ["66.6%", "33.3%"]
+    expect tab.texts(css(".facts dd")) == ["2", "3,001 shares", "1,501 shares"]
+
+    tab.click("Edit Ann")
+    tab.type("Name", "Bo")
+    tab.click("Save")
+    expect tab.is_visible("Another holder has that name. Add an initial or a town.")
+    tab.type("Name", "Ann")
+    tab.type("Number of shares", "80")
+    tab.click("Save")
+    tab.click("Remove Bo")
+    tab.click("Remove")
+    expect tab.texts(css(".facts dd")) == ["1", "80 shares", "40 shares"]
   })
 }

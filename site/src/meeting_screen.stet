@@ -1,12 +1,20 @@
 // One meeting. What it shows depends on its stage, and on who is looking.
+import widgets/tabs
 import ../../src/account
 import ../../src/meetings
 import ./agenda_editor { AgendaEditor }
+import ./facts_card { FactsCard }
 import ./layout { Shell }
+import ./register_editor { RegisterEditor }
 import ./secretary_card { SecretaryCard }
 import ./stage { ClosingTime, StageBadge }
 
-view MeetingScreen(id: Text) at "/meetings/{id}" in Shell {
+table Tab     | label: Str {
+  resolutions | "Resolutions"
+  register    | "Register"
+}
+
+view MeetingScreen(id: Text, edit tab: Tab = :resolutions) at "/meetings/{id}" in Shell {
   live papers = await Server.meetings.papers(id)
   live is_secretary = await Server.account.is_secretary()
   live details = @papers.details
@@ -21,9 +29,26 @@ view MeetingScreen(id: Text) at "/meetings/{id}" in Shell {
     if not @details.notice.is_blank() { <p class="wording">{@details.notice}</p> }
   </div>
   <div class="body">
-    <div class="stack"><AgendaEditor papers={@papers}/></div>
+    <div class="stack">
+      <tabs.Tabs
+        id="meeting"
+        aria-label="Meeting"
+        items={Tab.all}
+        selected={@tab}
+        on.select={@tab = value}
+      >
+        view label(item) { {item.label} }
+      </tabs.Tabs>
+      <tabs.Panel id="meeting" class="stack">
+        match @tab {
+          :resolutions => <AgendaEditor papers={@papers}/>
+          :register => <RegisterEditor papers={@papers}/>
+        }
+      </tabs.Panel>
+    </div>
     <aside class="stack">
       if @is_secretary { <SecretaryCard papers={@papers}/> }
+      <FactsCard papers={@papers}/>
     </aside>
   </div>
 }

@@ -48,6 +48,8 @@ view MeetingCard(meeting: ListedMeeting) {
       <h3><a href="/meetings/{meeting.id}">{meeting.details.title}</a></h3>
       <p class="muted">
         <ClosingTime stage={meeting.stage} closes_at={meeting.details.closes_at}/>
+        " · {meeting.resolution_count.with_noun("resolution", "resolutions")}"
+        " · {meeting.holder_count.with_noun("holder", "holders")}"
       </p>
     </div>
     <StageBadge stage={meeting.stage}/>
