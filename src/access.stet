@@ -11,9 +11,9 @@ import ./state { State }
 // A stranger is told this too, so they can't find out which meetings exist.
 const no_such_meeting = "There's no such meeting, or you aren't on its register."
 
-fn may_see(user: User, _saved: Meeting) -> Bool { may_manage(user) }
-
-pub fn may_manage(user: User) -> Bool { roles.is_secretary(user.role) }
+fn may_see(user: User, saved: Meeting) -> Bool {
+  roles.is_secretary(user.role) or (saved.stage is not :draft and saved.register.has(user.id))
+}
 
 // The meetings that the user may see, with their ids, newest first.
 pub fn meetings(db: State, user: User) -> List<(Text, Meeting)> {
@@ -37,4 +37,9 @@ pub fn draft(db: State, secretary: Staff, id: Str) -> Meeting {
   }
 
   saved
+}
+
+pub fn check_voting_is_open(saved: Meeting, now: Moment) {
+  if saved.stage is :draft { fail calls.forbidden("The voting hasn't opened yet.") }
+  if not saved.takes_votes(now) { fail calls.forbidden("The voting has closed.") }
 }

@@ -1,9 +1,16 @@
+import calls { Edit, Seen }
 import server/access_test { Customer }
-import server/scenarios { anonymous }
+import server/scenarios { TestClient, anonymous }
 import server/two_worlds
 import ./account { joined, signed_in }
+import ./drafting { agm }
 import ./main { play }
+import ./meeting { Details, Motion }
+import ./meetings
 import ./people { invited }
+import ./poll
+import ./register { enter }
+import ./resolutions
 
 // This fails if a user can see or change what's another's, or use what's only for staff. It finds
 // each export by itself, so it covers those that are added later.
@@ -44,13 +51,28 @@ fn set_up_users(name: Str) -> Customer {
   expect signed_out.post("/_calls/sign_out", "").status() == 204
   ((clerk, _), (leaver, leaver_id)) =
     (invited("clerk-{name}", :secretary), invited("left-{name}", :secretary))
+  _ = open_meeting_for(admin, name)
   Customer {
     people: [user],
     staff: [copy admin, copy clerk],  // They may see every user's data.
     staff_only: [
-      "/_calls/people/*", "/_calls/drafting/*", "/_calls/register/*", "/_calls/resolutions/*",
+      "/_calls/people/*", "/_calls/drafting/*", "/_calls/poll/*", "/_calls/register/*",
+      "/_calls/resolutions/*",
     ],
     refused: [(signed_out, "/_calls/account/my_name"), (clerk, only_for_admins)],
     leavers: [(leaver, admin.new_call(Server.people.set_disabled(leaver_id, true)))],
   }
+}
+
+// Opens a meeting whose register has this user and a friend of theirs, but not the other user.
+fn open_meeting_for(secretary: TestClient, name: Str) -> meetings.Papers {
+  id = secretary.send(Server.drafting.create(Details { ..agm(), title: "AGM of {name}" }))
+  secretary.send(Server.resolutions.add(id, Motion { title: "Pay {name}" }))
+  enter(secretary, id, name, 70)
+  enter(secretary, id, "friend-{name}", 30)
+  papers = secretary.send(Server.meetings.papers(id))
+  secretary.send(Server.poll.open(id, Seen.of(papers.revision)))
+  due = papers.details.closes_at
+  _ = secretary.send(Server.poll.extend(id, Edit.of(due, due + 1h)))
+  papers
 }

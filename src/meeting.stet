@@ -35,3 +35,20 @@ pub data Meeting {
 }
 
 pub fn Meeting.total_shares(self) -> Size { @register.values().sum(it => it.shares) }
+
+pub fn Meeting.takes_votes(self, now: Moment) -> Bool {
+  @stage is :open and now < @details.closes_at
+}
+
+// Whether its closing time has come, though it hasn't been marked as closed yet.
+pub fn Meeting.is_overdue(self, now: Moment) -> Bool {
+  @stage is :open and now >= @details.closes_at
+}
+
+// Returns what the secretary has to do before the voting can open, or none if it's ready.
+pub fn Meeting.obstacle_to_opening(self, now: Moment) -> Text? {
+  if @resolutions.is_empty() { return "Add a resolution first." }
+  if @register.size == 0 { return "Put the holders on the register first." }
+  if @details.closes_at <= now { return "The closing time has passed. Set a later one first." }
+  none
+}

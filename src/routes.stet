@@ -6,6 +6,7 @@ import ./account_mail
 import ./drafting
 import ./meetings
 import ./people
+import ./poll
 import ./register
 import ./reset
 import ./resolutions
@@ -24,10 +25,12 @@ pub fn add(edit router: backend.Router) {
   drafting.add_routes(edit router)
   meetings.add_routes(edit router)
   people.add_routes(edit router)
+  poll.add_routes(edit router)
   register.add_routes(edit router)
   reset.add_routes(edit router)
   resolutions.add_routes(edit router)
   backend.add_sign_out(edit router, database)
+  router.background(() => poll.close_when_due())
   router.background(() => account_mail.send_codes(database))
   router.background(() => account_mail.send_links(database))
 }

@@ -3,13 +3,22 @@
 import server/members
 import server/saved_state
 import server/store
-import ./meeting { Meeting, Name }
+import ./meeting { Details, Meeting, Name }
 import ./roles { Role }
+
+pub data MeetingIndexes { closes: store.Due }
+
+pub MeetingIndexes is store.Indexes<Text, Meeting> {
+  fn add_keys(edit self, _id: Text, saved: Meeting) {
+    if saved.stage is :open { @closes.add(saved.details.closes_at) }
+  }
+}
 
 pub type State {
   // By user id. Show these to others, and not email addresses.
   pub names: store.Table<Text, Name> = store.Table(),
-  pub meetings: store.Table<Text, Meeting> = store.Table(),  // by id
+  // by id
+  pub meetings: store.Table<Text, Meeting, store.InMemory, MeetingIndexes> = store.Table(),
 }
 
 pub State is store.Tables
@@ -41,8 +50,35 @@ pub State is saved_state.Stored {
     only_own_name = names.all_changes(before.names, (member_id, _, _) => member_id == tx.user_id)
     tx.guard_rule("only a secretary can set someone else's name", only_own_name or is_secretary)
 
-    by_secretary = meetings.all_changes(before.meetings, (_, _, _) => is_secretary)
-    kept_by_secretary = tx.keeps_rule("only a secretary changes a meeting", by_secretary)
+    by_secretary = meetings.all_changes(before.meetings, (_, old_row, new_row) => {
+      is_secretary
+        or (old_row is some(was) and was.is_overdue(tx.now) and new_row?.stage is some(:closed(_)))
+    })
+
+    kept_by_secretary =
+      tx.keeps_rule("only a secretary changes a meeting, unless it's closing on time", by_secretary)
     proved require kept_by_secretary
+
+    is_fixed = meetings.all_changes(before.meetings, (_, old_row, new_row) => {
+      was = old_row else return true
+      was.stage is :draft or (new_row is some(changed) and keeps_terms(was, changed, tx.now))
+    })
+
+    kept_is_fixed = tx.keeps_rule("once a meeting has opened, its terms are fixed", is_fixed)
+    proved require kept_is_fixed
+
+    is_final = meetings.all_old_rows(before.meetings, was => was.stage is not :closed(_))
+    kept_is_final = tx.keeps_rule("a closed meeting never changes", is_final)
+    proved require kept_is_final
   }
+}
+
+// All that can happen to an open meeting is that it closes, or is given longer while it's running.
+fn keeps_terms(was: Meeting, changed: Meeting, now: Moment) -> Bool {
+  due = was.details.closes_at
+  changed.stage is not :draft
+    and changed.register == was.register
+    and changed.resolutions == was.resolutions
+    and Details { ..changed.details, closes_at: due } == was.details
+    and (changed.details.closes_at == due or now < due < changed.details.closes_at)
 }

@@ -1,20 +1,30 @@
 // These tests break each rule in `State.rules` on purpose. The mutations never do, so nothing else
 // would notice if a rule were weakened or removed.
-import ./meeting { Details, Stage }
+import ./meeting { Holding, Motion, Resolution, Stage }
 
 const closes_at = Moment.epoch() + 24h
 
 fn sample_meeting(stage: Stage) -> Meeting {
-  Meeting { details: Details { title: "AGM", closes_at }, stage }
+  Meeting {
+    details: Details { title: "AGM", closes_at },
+    stage,
+    resolutions: [Resolution { id: "dividend", motion: Motion { title: "Dividend" } }],
+    register: Map.of(["ann", "bo", "cy"], id => (Text(id), Holding { name: id, shares: 100 })),
+  }
 }
 
 // Returns whether the rules let `user_id` make this edit, when the one meeting is at `stage`. Sue
 // is the secretary.
-fn is_allowed(user_id: Str, stage: Stage, make_edit: fn(edit State)) -> Bool {
+fn is_allowed(
+  user_id: Str,
+  stage: Stage,
+  now: Moment = Moment.epoch(),
+  make_edit: fn(edit State),
+) -> Bool {
   var before = State {}
   before.meetings.insert("agm", sample_meeting(stage))
   role = if user_id == "sue" { Role.secretary } else { Role.member }
-  var after = copy before, tx = saved_state.fake_tx(user_id, Moment.epoch(), role.rank())
+  var after = copy before, tx = saved_state.fake_tx(user_id, now, role.rank())
   make_edit(edit after)
   saved_state.run_rules(before, after, edit tx)
   tx.broken_rule is none
@@ -30,4 +40,55 @@ test "only a secretary changes a meeting" {
   expect not is_allowed("ann", :draft, db => db.meetings.put("egm", sample_meeting(:draft)))
   expect not is_allowed("ann", :draft, db => db.meetings.put("agm", sample_meeting(:open)))
   expect not is_allowed("ann", :draft, db => db.meetings.remove("agm"))
+}
+
+fn change_meeting(edit db: State, change: fn(edit Meeting)) {
+  expect db.meetings.update("agm", change)
+}
+
+fn close(edit db: State) {
+  change_meeting(edit db, it => { it.stage = :closed(closes_at) })
+}
+
+test "without a secretary, a meeting closes only when its time has come" {
+  expect is_allowed("", :open, now: closes_at, close)
+  expect not is_allowed(each("", "ann"), :open, now: closes_at - 1ms, close)
+}
+
+type Term = quorum | holding | majority | earlier_close
+
+fn alter(edit db: State, term: Term) {
+  change_meeting(edit db, it => {
+    match term {
+      :quorum => it.details.quorum = 1
+      :holding => it.register["ann"] = Holding { name: "ann", shares: 101 }
+      :majority => it.resolutions[0].motion.majority.threshold = :unanimous
+      :earlier_close => it.details.closes_at -= 1h
+    }
+  })
+}
+
+test "once a meeting has opened, its terms are fixed" {
+  for term in Term.all {
+    expect is_allowed("sue", :draft, db => alter(edit db, term))
+    expect not is_allowed("sue", :open, db => alter(edit db, term))
+  }
+
+  expect not is_allowed("sue", :open, db => db.meetings.put("agm", sample_meeting(:draft)))
+  expect not is_allowed("sue", :open, db => db.meetings.remove("agm"))
+}
+
+fn extend(edit db: State) {
+  change_meeting(edit db, it => { it.details.closes_at += 1h })
+}
+
+test "a meeting isn't extended or reopened once it's over" {
+  expect is_allowed("sue", :open, extend)
+  expect not is_allowed("sue", :open, now: closes_at, extend)
+  expect not is_allowed("sue", :closed(closes_at), extend)
+  expect not is_allowed(
+    "sue",
+    :closed(closes_at),
+    db => db.meetings.put("agm", sample_meeting(:open)),
+  )
 }

@@ -1,0 +1,52 @@
+// Opening a meeting's voting, extending it and closing it.
+import calls { Edit, Seen }
+import server/backend { Staff, Tx }
+import server/jobs
+import ./access
+import ./meeting { Meeting }
+import ./state { database, State }
+
+export mutation open(secretary: Staff, edit db: State, edit tx: Tx, id: Text, revision: Seen<Int>) {
+  draft = access.draft(db, secretary, id)
+  revision.check_unchanged(draft.revision)
+  if draft.obstacle_to_opening(tx.now) is some(reason) { fail calls.invalid(reason) }
+  db.meetings.put(id, Meeting { ..draft, stage: :open })
+}
+
+export mutation extend(
+  secretary: Staff,
+  edit db: State,
+  edit tx: Tx,
+  id: Text,
+  change: Edit<Moment>,
+) -> Moment {
+  var saved = access.any_meeting(db, secretary, id)
+  access.check_voting_is_open(saved, tx.now)
+  closes_at = change.over(saved.details.closes_at)
+  if closes_at < saved.details.closes_at {
+    fail calls.invalid("Holders have been told the closing time, so it can only be put later.")
+  }
+
+  saved.details.closes_at = closes_at
+  db.meetings.put(id, saved)
+  closes_at
+}
+
+// Closes the voting before its time.
+export mutation close(secretary: Staff, edit db: State, edit tx: Tx, id: Text) {
+  saved = access.any_meeting(db, secretary, id)
+  access.check_voting_is_open(saved, tx.now)
+  db.meetings.put(id, Meeting { ..saved, stage: :closed(tx.now) })
+}
+
+// Closes each meeting when its time comes, until the server stops. This can run late, so ballots
+// are checked against the closing time itself.
+pub fn close_when_due() {
+  jobs.when_due(database, db => db.meetings.times(it => it.closes), close_on_time)
+}
+
+fn close_on_time(edit db: State, edit tx: Tx, id: Str) {
+  saved = db.meetings.get(id) else return
+  if not saved.is_overdue(tx.now) { return }
+  db.meetings.put(id, Meeting { ..saved, stage: :closed(saved.details.closes_at) })
+}

@@ -1,0 +1,91 @@
+import server/scenarios { kill, start, wait }
+import ./account { joined, signed_in }
+import ./company { in_draft, opened }
+import ./drafting { agm }
+import ./main { play }
+import ./meeting { Details, Holding, Motion }
+import ./meetings
+import ./register { enter }
+import ./resolutions
+
+with scenarios
+
+test "a meeting opens only with a resolution, a holder and time left to vote" {
+  play(() => {
+    sue = signed_in("admin")
+    id = sue.send(Server.drafting.create(agm()))
+    expect sue.send(Server.poll.open(id, Seen.of(0))) fails e
+      and e.message == "Add a resolution first."
+    sue.send(Server.resolutions.add(id, Motion { title: "Accounts" }))
+    expect sue.send(Server.poll.open(id, Seen.of(1))) fails e
+      and e.message == "Put the holders on the register first."
+    enter(sue, id, "Ann", 500)
+    expect sue.send(Server.poll.open(id, Seen.of(1))) fails e and e.code == "changed_elsewhere"
+    wait(49h)
+    expect sue.send(Server.poll.open(id, Seen.of(2))) fails e
+      and e.message.contains("The closing time has passed")
+  })
+}
+
+test "holders see a meeting once it opens, but can't run it, and a stranger never sees it" {
+  play(() => {
+    (firm, stranger) = (in_draft(), joined("mal"))
+    ann = firm.ann.client
+    expect ann.send(Server.meetings.papers(firm.id)) fails e and e.kind is :not_found
+    expect ann.send(Server.poll.open(firm.id, firm.revision())) fails e and e.kind is :forbidden
+    firm.sue.client.send(Server.poll.open(firm.id, firm.revision()))
+
+    due = ann.send(Server.meetings.papers(firm.id)).details.closes_at
+    expect ann.send(Server.poll.close(firm.id)) fails e and e.kind is :forbidden
+    expect ann.send(Server.poll.extend(firm.id, Edit.of(due, due + 1h))) fails e
+      and e.kind is :forbidden
+    expect stranger.send(Server.meetings.list()).is_empty()
+    expect stranger.send(Server.meetings.papers(firm.id)) fails e and e.kind is :not_found
+  })
+}
+
+fn is_too_late<T>(call: fn() -> T fails calls.CallError) -> Bool {
+  call() fails e and e.message.contains("The voting has already been opened")
+}
+
+test "nothing in a meeting can be edited once it has opened" {
+  play(() => {
+    firm = opened()
+    if each(false, true) { firm.close() }
+    (sue, id, papers) = (firm.sue.client, firm.id, firm.papers())
+    (first, ann) = (papers.resolutions[0], papers.holders[0])
+    lower_quorum = Edit.of(papers.details, Details { ..papers.details, quorum: 1 })
+    reworded = Edit.of(first.motion, Motion { title: "Sell up" })
+    more_shares = Edit.of(ann.holding, Holding { name: "Ann", shares: 9_000 })
+    expect is_too_late(() => sue.send(Server.drafting.update(id, lower_quorum)))
+    expect is_too_late(() => sue.send(Server.drafting.delete(id, firm.revision())))
+    expect is_too_late(() => sue.send(Server.resolutions.add(id, first.motion)))
+    expect is_too_late(() => sue.send(Server.resolutions.update(id, first.id, reworded)))
+    expect is_too_late(() => sue.send(Server.resolutions.move(id, first.id, none)))
+    expect is_too_late(() => sue.send(Server.resolutions.remove(id, Seen.of(first))))
+    expect is_too_late(() => enter(sue, id, "Ed", 1))
+    expect is_too_late(() => sue.send(Server.register.update(id, ann.id, more_shares)))
+    expect is_too_late(() => sue.send(Server.register.remove(id, ann.id, Seen.of(ann.holding))))
+    expect is_too_late(() => sue.send(Server.poll.open(id, firm.revision())))
+  })
+}
+
+test "the voting closes by itself at its latest closing time, even if the server was down" {
+  play(() => {
+    firm = opened()
+    (sue, due) = (firm.sue.client, firm.papers().details.closes_at)
+    expect sue.send(Server.poll.extend(firm.id, Edit.of(due, due - 1h))) fails e
+      and e.message.contains("it can only be put later")
+    later = sue.send(Server.poll.extend(firm.id, Edit.of(due, due + 2h)))
+    wait(49h)
+    expect firm.papers().stage is :open
+
+    kill()
+    wait(2h)
+    start([])
+    wait(5s)
+    expect firm.papers().stage == :closed(later)
+    expect sue.send(Server.poll.extend(firm.id, Edit.of(later, later + 9h))) fails e
+      and e.message == "The voting has closed."
+  })
+}
