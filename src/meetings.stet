@@ -1,5 +1,5 @@
 // What holders and secretaries read about meetings.
-import server/backend { User }
+import server/backend { Now, User }
 import ./access
 import ./count
 import ./meeting { Details, Holding, Meeting, Resolution, Stage }
@@ -38,13 +38,25 @@ pub data Papers {
   holders: List<Holder>,
   total_shares: Int,
   quorum_shares: Int,
+  obstacle: Text?,  // what keeps a draft from being opened
 }
 
-export query papers(user: User, db: State, id: Text) -> Papers {
+export query papers(user: User, db: State, now: Now, id: Text) -> Papers {
   saved = access.visible_meeting(db, user, id)
   Meeting { details, stage, resolutions, register, revision } = saved
   holders = register.map((holder_id, holding) => Holder { id: holder_id, holding })
   total_shares = saved.total_shares()
   quorum_shares = count.shares_for_quorum(total_shares, details.quorum)
-  Papers { id, details, stage, revision, resolutions, holders, total_shares, quorum_shares }
+  obstacle = if stage is :draft { saved.obstacle_to_opening(now) } else { none }
+  Papers {
+    id,
+    details,
+    stage,
+    revision,
+    resolutions,
+    holders,
+    total_shares,
+    quorum_shares,
+    obstacle,
+  }
 }

@@ -1,3 +1,4 @@
+import test_tabs { css }
 import server/scenarios { kill, start, wait }
 import ./account { joined, signed_in }
 import ./company { in_draft, opened }
@@ -87,5 +88,34 @@ test "the voting closes by itself at its latest closing time, even if the server
     expect firm.papers().stage == :closed(later)
     expect sue.send(Server.poll.extend(firm.id, Edit.of(later, later + 9h))) fails e
       and e.message == "The voting has closed."
+  })
+}
+
+test "a secretary opens, extends and closes the voting, and a holder's page follows"
+    with test_tabs {
+  play(() => {
+    firm = in_draft()
+    (sue, ann) = (firm.page_of(firm.sue), firm.ann.client.open_tab("/"))
+    sue.click("Open the voting")
+    expect sue.screen().contains("4 holders with 1,000 shares will vote on 2 resolutions.")
+    sue.click("Open it")
+    wait(3s)
+    expect ann.screen().contains("2 resolutions · 4 holders")
+    ann.click("AGM")
+    ann.click("Register")
+    expect ann.texts(css("td:nth-child(1)")) == ["Ann", "Bo", "Cy", "Di"]
+    expect ann.texts(css("td:nth-child(2)")) == ["500", "300", "150", "50"]
+    expect ann.texts(css("td:nth-child(3)")) == ["50%", "30%", "15%", "5%"]
+    expect not ann.is_visible("Close and count")
+
+    sue.click("Extend")
+    sue.type("Voting closes", "2027-03-19T17:00")
+    sue.click("Save")
+    wait(3s)
+    expect ann.is_visible("Closes Mar 19, 2027, 5:00 PM")
+    sue.click("Close and count")
+    sue.click("Close it")
+    wait(3s)
+    expect ann.is_visible("Closed Mar 1, 2027, 9:00 AM")
   })
 }

@@ -6,6 +6,8 @@ import ./agenda_editor { AgendaEditor }
 import ./facts_card { FactsCard }
 import ./layout { Shell }
 import ./register_editor { RegisterEditor }
+import ./register_table { RegisterTable }
+import ./resolution_text { Agenda }
 import ./secretary_card { SecretaryCard }
 import ./stage { ClosingTime, StageBadge }
 
@@ -41,8 +43,10 @@ view MeetingScreen(id: Text, edit tab: Tab = :resolutions) at "/meetings/{id}" i
       </tabs.Tabs>
       <tabs.Panel id="meeting" class="stack">
         match @tab {
-          :resolutions => <AgendaEditor papers={@papers}/>
-          :register => <RegisterEditor papers={@papers}/>
+          :resolutions if @papers.stage is :draft => <AgendaEditor papers={@papers}/>
+          :resolutions => <Agenda resolutions={@papers.resolutions}/>
+          :register if @papers.stage is :draft => <RegisterEditor papers={@papers}/>
+          :register => <RegisterTable papers={@papers}/>
         }
       </tabs.Panel>
     </div>

@@ -1,16 +1,30 @@
 // The secretary's buttons for a meeting as a whole.
 import calls
+import editing { Draft }
+import locale
 import router
 import widgets/dialog
+import ../../share/figures
 import ../../src/drafting
 import ../../src/meetings { Papers }
+import ../../src/poll
+import ./layout { Field }
 
 pub view SecretaryCard(papers: Papers) {
   if papers.stage is :draft { <DraftControls papers={papers}/> }
+  if papers.stage is :open { <OpenControls papers={papers}/> }
 }
 
 view DraftControls(papers: Papers) {
   live decision = calls.deciding_on(papers.revision)
+
+  action open() {
+    skip if running
+
+    if await dialog.confirm("Open the voting?", opening_summary(papers), accept: "Open it") {
+      await Server.poll.open(papers.id, @decision.seen)
+    }
+  }
 
   action delete() {
     skip if running
@@ -24,9 +38,72 @@ view DraftControls(papers: Papers) {
 
   <section class="card stack">
     <h2>"Preparing the meeting"</h2>
+    <p class="muted">{papers.obstacle else "Holders see nothing until you open the voting."}</p>
+    <button class="primary" disabled={papers.obstacle is not none} on.click={open()}>
+      "Open the voting"
+    </button>
     <div class="row">
       <a class="button" href="/meetings/{papers.id}/details">"Edit details"</a>
       <button class="ghost" on.click={delete()}>"Delete draft"</button>
     </div>
   </section>
+}
+
+fn opening_summary(papers: Papers) -> Text {
+  holders = papers.holders.size.with_noun("holder", "holders")
+  resolutions = papers.resolutions.size.with_noun("resolution", "resolutions")
+  "{holders} with {figures.shares(papers.total_shares)} will vote on {resolutions}. "
+    + "After this, nobody can change the register, the resolutions or the quorum."
+}
+
+view OpenControls(papers: Papers) {
+  var is_extending = false
+
+  action close() {
+    skip if running
+
+    due = locale.date_time(papers.details.closes_at)
+    detail = "Holders expect to have until {due}. The results are shown at once, and are final."
+    if await dialog.confirm(
+      "Close the voting early?",
+      detail,
+      accept: "Close it",
+      is_destructive: true,
+    ) {
+      await Server.poll.close(papers.id)
+    }
+  }
+
+  <section class="card stack">
+    <h2>"Running the vote"</h2>
+    <div class="row">
+      <button on.click={@is_extending = true}>"Extend"</button>
+      <button on.click={close()}>"Close and count"</button>
+    </div>
+    if @is_extending {
+      <Extension papers={papers} on.close={@is_extending = false}/>
+    }
+  </section>
+}
+
+view Extension(papers: Papers, on.close) {
+  var draft = Draft.of(papers.details.closes_at)
+
+  <dialog.Dialog aria-label="Extend the voting" on.close={on.close()}>
+    <form
+      edits={edit @draft}
+      key={papers.id}
+      on.submit={
+        await Server.poll.extend(papers.id, form)
+        on.close()
+      }
+    >
+      <h2>"Extend the voting"</h2>
+      <Field label="Voting closes" type="datetime-local" value={edit @draft} required/>
+      <footer>
+        <button class="primary">"Save"</button>
+        <button type="button" on.click={on.close()}>"Cancel"</button>
+      </footer>
+    </form>
+  </dialog.Dialog>
 }
