@@ -2,6 +2,8 @@
 // test the user themselves.
 import calls
 import server/backend { Staff, User }
+import server/private_rows
+import ./ballot { Ballot }
 import ./meeting { Meeting }
 import ./roles
 import ./state { State }
@@ -42,4 +44,30 @@ pub fn draft(db: State, secretary: Staff, id: Str) -> Meeting {
 pub fn check_voting_is_open(saved: Meeting, now: Moment) {
   if saved.stage is :draft { fail calls.forbidden("The voting hasn't opened yet.") }
   if not saved.takes_votes(now) { fail calls.forbidden("The voting has closed.") }
+}
+
+pub fn meeting_to_vote_at(db: State, user: User, id: Str, now: Moment) -> Meeting {
+  saved = visible_meeting(db, user, id)
+  check_voting_is_open(saved, now)
+  saved
+}
+
+// ## Ballots
+// main.stet lists the only functions that can look inside a saved ballot.
+
+// Returns none if they aren't on the register. A holder who has done nothing has a blank ballot.
+fn ballot_of(db: State, saved: Meeting, id: Str, holder_id: Str) -> Ballot? {
+  holding = try saved.register.get(holder_id)
+  stored = db.ballots.get((id, holder_id)) else return Ballot { shares: holding.shares }
+  marked = stored.read(private_rows.read_as(holder_id)) else panic("a ballot is its holder's")
+  if marked.shares != holding.shares { panic("State.rules keeps a ballot's shares as registered") }
+  marked
+}
+
+pub fn own_ballot(db: State, user: User, id: Str) -> Ballot? {
+  ballot_of(db, try db.meetings.get(id), id, user.id)
+}
+
+pub fn ballot_to_mark(db: State, user: User, id: Str) -> Ballot {
+  own_ballot(db, user, id) else fail calls.forbidden("You hold no shares at this meeting.")
 }

@@ -2,6 +2,7 @@ import calls { Edit, Seen }
 import server/access_test { Customer }
 import server/scenarios { TestClient, anonymous }
 import server/two_worlds
+import ../share/shares { Split }
 import ./account { joined, signed_in }
 import ./drafting { agm }
 import ./main { play }
@@ -11,6 +12,7 @@ import ./people { invited }
 import ./poll
 import ./register { enter }
 import ./resolutions
+import ./voting { nothing_seen }
 
 // This fails if a user can see or change what's another's, or use what's only for staff. It finds
 // each export by itself, so it covers those that are added later.
@@ -51,7 +53,9 @@ fn set_up_users(name: Str) -> Customer {
   expect signed_out.post("/_calls/sign_out", "").status() == 204
   ((clerk, _), (leaver, leaver_id)) =
     (invited("clerk-{name}", :secretary), invited("left-{name}", :secretary))
-  _ = open_meeting_for(admin, name)
+  papers = open_meeting_for(admin, name)
+  (id, resolution_id) = (papers.id, papers.resolutions[0].id)
+  user.send(Server.voting.cast(id, resolution_id, nothing_seen(), Split { in_favor: 70 }))
   Customer {
     people: [user],
     staff: [copy admin, copy clerk],  // They may see every user's data.

@@ -1,8 +1,10 @@
 // What the server saves, and the rules that it follows. Rows are held in memory, and each change is
 // synced to a log on disk before the reply is sent.
 import server/members
+import server/private_rows { Private }
 import server/saved_state
 import server/store
+import ./ballot { Ballot }
 import ./meeting { Details, Meeting, Name }
 import ./roles { Role }
 
@@ -18,6 +20,9 @@ pub type State {
   // By user id. Show these to others, and not email addresses.
   pub names: store.Table<Text, Name> = store.Table(),
   // by id
+
+  // By the meeting's id and the holder's, so a holder has at most one ballot at a meeting.
+  pub ballots: store.Table<(Text, Text), Private<Ballot>> = store.Table(),
   pub meetings: store.Table<Text, Meeting, store.InMemory, MeetingIndexes> = store.Table(),
 }
 
@@ -44,7 +49,7 @@ pub State is saved_state.Stored {
   // This runs after every change, whichever mutation, job or sign-up made it. If a rule is broken,
   // nothing is saved. Each `proved require` has the prover show that no change can break its rule.
   fn rules(before: State, after: State, edit tx: saved_state.Tx) {
-    State { names, meetings } = after
+    State { names, meetings, ballots } = after
     is_secretary = roles.is_secretary(tx.role)
 
     only_own_name = names.all_changes(before.names, (member_id, _, _) => member_id == tx.user_id)
@@ -70,6 +75,32 @@ pub State is saved_state.Stored {
     is_final = meetings.all_old_rows(before.meetings, was => was.stage is not :closed(_))
     kept_is_final = tx.keeps_rule("a closed meeting never changes", is_final)
     proved require kept_is_final
+
+    is_in_time = ballots.all_changes(before.ballots, ((id, _), _, _) => {
+      before.meetings.get(id) is some(held)
+        and held.stage is :open
+        and tx.now < held.details.closes_at
+    })
+
+    kept_is_in_time = tx.keeps_rule("a ballot changes only while the voting is open", is_in_time)
+    proved require kept_is_in_time
+
+    fits_register = ballots.all_changes(before.ballots, ((id, holder_id), _, new_row) => {
+      held = meetings.get(id) else return false
+      held.register.get(holder_id) is some(holding) and inside(new_row)?.shares == holding.shares
+    })
+
+    kept_fits_register =
+      tx.keeps_rule("a ballot has the shares that the register gives its holder", fits_register)
+    proved require kept_fits_register
+
+    by_holder = ballots.all_changes(before.ballots, ((_, holder_id), old_row, new_row) => {
+      holder_id == tx.user_id or keeps_wishes(inside(old_row), inside(new_row))
+    })
+
+    kept_by_holder =
+      tx.keeps_rule("only a holder changes their instructions, or who their proxy is", by_holder)
+    proved require kept_by_holder
   }
 }
 
@@ -81,4 +112,14 @@ fn keeps_terms(was: Meeting, changed: Meeting, now: Moment) -> Bool {
     and changed.resolutions == was.resolutions
     and Details { ..changed.details, closes_at: due } == was.details
     and (changed.details.closes_at == due or now < due < changed.details.closes_at)
+}
+
+fn keeps_wishes(old_ballot: Ballot?, new_ballot: Ballot?) -> Bool {
+  (some(was), some(changed)) = (old_ballot, new_ballot) else return false
+  changed.instructions == was.instructions and changed.proxy_id == was.proxy_id
+}
+
+fn inside(row: Private<Ballot>?) -> Ballot? {
+  stored = try row
+  try stored.read(private_rows.read_as(stored.owner))
 }

@@ -1,5 +1,6 @@
 // These tests break each rule in `State.rules` on purpose. The mutations never do, so nothing else
 // would notice if a rule were weakened or removed.
+import ../share/shares { Split }
 import ./meeting { Holding, Motion, Resolution, Stage }
 
 const closes_at = Moment.epoch() + 24h
@@ -23,6 +24,7 @@ fn is_allowed(
 ) -> Bool {
   var before = State {}
   before.meetings.insert("agm", sample_meeting(stage))
+  put_ballot(edit before, "ann", anns_ballot())
   role = if user_id == "sue" { Role.secretary } else { Role.member }
   var after = copy before, tx = saved_state.fake_tx(user_id, now, role.rank())
   make_edit(edit after)
@@ -91,4 +93,41 @@ test "a meeting isn't extended or reopened once it's over" {
     :closed(closes_at),
     db => db.meetings.put("agm", sample_meeting(:open)),
   )
+}
+
+// ## Ballots
+
+// Ann has voted for the dividend, and has named Bo as her proxy.
+fn anns_ballot() -> Ballot {
+  var marked = Ballot { shares: 100, proxy_id: "bo" }
+  marked.instruct("dividend", Split { in_favor: 100 })
+  marked
+}
+
+fn put_ballot(edit db: State, holder_id: Str, take marked: Ballot) {
+  db.ballots.put(("agm", holder_id), Private(holder_id, marked))
+}
+
+test "a ballot changes only while the voting is open" {
+  blank = Ballot { shares: 100 }
+  expect is_allowed("ann", :open, now: closes_at - 1ms, db => put_ballot(edit db, "ann", blank))
+  expect not is_allowed("ann", :open, now: closes_at, db => put_ballot(edit db, "ann", blank))
+  stage = each(Stage.draft, Stage.closed(Moment.epoch()))
+  expect not is_allowed("ann", stage, db => put_ballot(edit db, "ann", blank))
+}
+
+test "a ballot has the shares that the register gives its holder" {
+  expect is_allowed("bo", :open, db => put_ballot(edit db, "bo", Ballot { shares: 100 }))
+  expect not is_allowed("bo", :open, db => put_ballot(edit db, "bo", Ballot { shares: 101 }))
+  expect not is_allowed("mal", :open, db => put_ballot(edit db, "mal", Ballot { shares: 100 }))
+}
+
+test "only a holder changes their instructions, or who their proxy is" {
+  var reversed = anns_ballot()
+  reversed.instruct("dividend", Split { against: 100 })
+  changed = each(reversed, Ballot { ..anns_ballot(), proxy_id: "cy" })
+  expect is_allowed("ann", :open, db => put_ballot(edit db, "ann", changed))
+  expect not is_allowed(each("bo", "cy", "sue"), :open, db => put_ballot(edit db, "ann", changed))
+  expect not is_allowed("bo", :open, db => put_ballot(edit db, "cy", anns_ballot()))
+  expect not is_allowed("bo", :open, db => db.ballots.remove(("agm", "ann")))
 }

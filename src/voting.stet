@@ -1,0 +1,70 @@
+// How a holder votes their own shares.
+import calls { Seen }
+import server/backend { Tx, User }
+import server/private_rows { Private }
+import ../share/figures
+import ../share/shares { Shares, Split }
+import ./access
+import ./ballot { Ballot }
+import ./meeting { Meeting }
+import ./state { State }
+
+// The vote that counts for a holding on one resolution.
+pub data Vote { split: Split, is_by_proxy: Bool }
+
+// A ballot as its holder or their proxy is shown it. `votes` is by the resolution's id.
+pub data BallotPaper {
+  key holder_id: Text,
+  shares: Shares,
+  proxy_id: Text?,
+  votes: Map<Text, Vote>,
+}
+
+pub fn BallotPaper.new(saved: Meeting, holder_id: Str, marked: Ballot) -> BallotPaper {
+  var votes = Map<Text, Vote>()
+  for resolution in saved.resolutions {
+    split = marked.counted(resolution.id) else continue
+    votes[resolution.id] = Vote { split, is_by_proxy: not marked.instructions.has(resolution.id) }
+  }
+
+  BallotPaper { holder_id, shares: marked.shares, proxy_id: marked.proxy_id, votes }
+}
+
+// This is none for a secretary who holds no shares.
+export query my_ballot(user: User, db: State, id: Text) -> BallotPaper? {
+  saved = access.visible_meeting(db, user, id)
+  BallotPaper(saved, user.id, try access.own_ballot(db, user, id))
+}
+
+// Gives the user's own vote on a resolution, or withdraws it if `vote` is none. `seen` is their own
+// earlier vote and never their proxy's, so nothing that a proxy does can get this refused.
+export mutation cast(
+  user: User,
+  edit db: State,
+  edit tx: Tx,
+  id: Text,
+  resolution_id: Text,
+  seen: Seen<Split?>,
+  vote: Split?,
+) {
+  saved = access.meeting_to_vote_at(db, user, id, tx.now)
+  var own = access.ballot_to_mark(db, user, id)
+  check_vote(saved, resolution_id, vote, own.shares)
+  seen.check_unchanged(own.instructions.get(resolution_id), message: changed_elsewhere)
+  own.instruct(resolution_id, vote)
+  db.ballots.put((id, user.id), Private(user.id, own))
+}
+
+pub const changed_elsewhere =
+  "This vote has just been changed somewhere else. Check it, and try again."
+
+pub fn check_vote(saved: Meeting, resolution_id: Str, vote: Split?, shares: Shares) {
+  if not saved.resolutions.any(it => it.id == resolution_id) {
+    fail calls.not_found("This meeting has no such resolution.")
+  }
+
+  if vote is some(split) and split.total() != shares {
+    (placed, held) = (figures.shares(split.total()), shares.with_commas())
+    fail calls.invalid("That adds up to {placed}, but it has to be exactly {held}.")
+  }
+}

@@ -1,0 +1,103 @@
+import server/scenarios { anonymous, kill, start, wait }
+import ./account { joined }
+import ./company { Company, Member, in_draft, opened }
+import ./main { play }
+import ./register
+
+with scenarios
+
+// The call for a holder's first vote on a resolution.
+pub fn first_vote(firm: Company, resolution_id: Str, split: Split) -> calls.ExportCall<()> {
+  Server.voting.cast(firm.id, resolution_id, nothing_seen(), split)
+}
+
+pub fn nothing_seen() -> Seen<Split?> { Seen<Split?>.of(none) }
+
+pub fn vote_of(firm: Company, holder: Member, resolution_id: Str) -> Vote? {
+  paper = holder.client.send(Server.voting.my_ballot(firm.id)) else panic("they hold shares")
+  try paper.votes.get(resolution_id)
+}
+
+test "a holder divides their shares, changes their mind, and withdraws the vote" {
+  play(() => {
+    firm = opened()
+    (ann, id, accounts) = (firm.ann.client, firm.id, firm.accounts)
+    (divided, opposed) =
+      (Split { in_favor: 350, against: 100, abstain: 50 }, Split { against: 500 })
+    ann.send(first_vote(firm, accounts, divided))
+    expect vote_of(firm, firm.ann, accounts) == Vote { split: divided, is_by_proxy: false }
+    expect vote_of(firm, firm.ann, firm.articles) is none
+      and vote_of(firm, firm.bo, accounts) is none
+
+    expect ann.send(first_vote(firm, accounts, opposed)) fails e and e.message == changed_elsewhere
+    ann.send(Server.voting.cast(id, accounts, Seen.of(some(divided)), opposed))
+    expect vote_of(firm, firm.ann, accounts)?.split == opposed
+    ann.send(Server.voting.cast(id, accounts, Seen.of(some(opposed)), none))
+    expect vote_of(firm, firm.ann, accounts) is none
+  })
+}
+
+test "a vote has to place exactly the holder's shares, on one of the meeting's resolutions" {
+  play(() => {
+    firm = opened()
+    di = firm.di.client
+    expect di.send(first_vote(firm, firm.accounts, Split { in_favor: 50, abstain: 1 })) fails e
+      and e.message == "That adds up to 51 shares, but it has to be exactly 50."
+    expect di.send(first_vote(firm, firm.accounts, Split { against: 49 })) fails e
+      and e.kind is :invalid
+    expect di.send(first_vote(firm, "made-up", Split { against: 50 })) fails e
+      and e.message == "This meeting has no such resolution."
+
+    // These add up to 50 too, but no page could send them.
+    ids = `"id":"` + firm.id + `","resolution_id":"` + firm.accounts + `","seen":null`
+    expect di.post("/_calls/voting/cast", `{` + ids + `,"vote":{"in_favor":950,"against":-900}}`)
+        .status()
+      == 400
+    expect di.post("/_calls/voting/cast", `{` + ids + `,"vote":{"in_favor":40,"against":10}}`)
+        .status()
+      == 200
+  })
+}
+
+test "only someone on the register can vote" {
+  play(() => {
+    firm = opened()
+    vote = first_vote(firm, firm.accounts, Split { in_favor: 50 })
+    expect anonymous().send(vote) fails e and e.kind is :signed_out
+    expect joined("mal").send(vote) fails e and e.kind is :not_found
+    expect firm.sue.client.send(vote) fails e and e.message == "You hold no shares at this meeting."
+    expect firm.sue.client.send(Server.voting.my_ballot(firm.id)) is none
+  })
+}
+
+test "nobody votes before the voting opens" {
+  play(() => {
+    firm = in_draft()
+    register.enter(firm.sue.client, firm.id, "Sue", 50)
+    vote = first_vote(firm, firm.accounts, Split { in_favor: 50 })
+    expect firm.di.client.send(vote) fails e and e.kind is :not_found
+    expect firm.sue.client.send(vote) fails e and e.message == "The voting hasn't opened yet."
+  })
+}
+
+test "nobody votes once the secretary has closed the voting, or its time has passed" {
+  play(() => {
+    firm = opened()
+    if each(true, false) { firm.close() } else { wait(48h) }
+    expect firm.di.client.send(first_vote(firm, firm.accounts, Split { in_favor: 50 })) fails e
+      and e.message == "The voting has closed."
+  })
+}
+
+test "a vote outlasts a restart, and can be sent again if its reply was lost" {
+  play(() => {
+    firm = opened()
+    same_call = firm.di.client.with_header("idempotency-key", "first-vote")
+    vote = first_vote(firm, firm.accounts, Split { in_favor: 50 })
+    same_call.send(vote)
+    kill()
+    start([])
+    expect vote_of(firm, firm.di, firm.accounts)?.split == Split { in_favor: 50 }
+    same_call.send(vote)
+  })
+}
