@@ -47,3 +47,5 @@ The brief is silent on these, and a company's articles may say otherwise. Each h
 - To open, a meeting needs a holder, a resolution and a closing time that's still to come.
 - Percentages are shown rounded down to a tenth, so a near miss never reads as 50% or 100%. Results go by the exact numbers of shares.
 - An invitation can't be deleted while its person is on a register.
+- Nobody can name a proxy whose account is disabled.
+- A holder's own vote erases their proxy's on that resolution. If they withdraw it, the proxy has to vote again.

@@ -3,6 +3,7 @@
 import calls
 import server/backend { Staff, User }
 import server/private_rows
+import ../share/shares { Shares }
 import ./ballot { Ballot }
 import ./meeting { Meeting }
 import ./roles
@@ -55,19 +56,31 @@ pub fn meeting_to_vote_at(db: State, user: User, id: Str, now: Moment) -> Meetin
 // ## Ballots
 // main.stet lists the only functions that can look inside a saved ballot.
 
-// Returns none if they aren't on the register. A holder who has done nothing has a blank ballot.
-fn ballot_of(db: State, saved: Meeting, id: Str, holder_id: Str) -> Ballot? {
-  holding = try saved.register.get(holder_id)
-  stored = db.ballots.get((id, holder_id)) else return Ballot { shares: holding.shares }
+// A holder who has done nothing yet has a blank ballot.
+fn ballot_of(db: State, id: Str, holder_id: Str, shares: Shares) -> Ballot {
+  claim result.shares == shares
+
+  stored = db.ballots.get((id, holder_id)) else return Ballot { shares }
   marked = stored.read(private_rows.read_as(holder_id)) else panic("a ballot is its holder's")
-  if marked.shares != holding.shares { panic("State.rules keeps a ballot's shares as registered") }
+  if marked.shares != shares { panic("State.rules keeps a ballot's shares as registered") }
   marked
 }
 
-pub fn own_ballot(db: State, user: User, id: Str) -> Ballot? {
-  ballot_of(db, try db.meetings.get(id), id, user.id)
+// Returns none if the user isn't on the register.
+pub fn own_ballot(db: State, user: User, id: Str, saved: Meeting) -> Ballot? {
+  holding = try saved.register.get(user.id)
+  ballot_of(db, id, user.id, holding.shares)
 }
 
-pub fn ballot_to_mark(db: State, user: User, id: Str) -> Ballot {
-  own_ballot(db, user, id) else fail calls.forbidden("You hold no shares at this meeting.")
+pub fn ballot_to_mark(db: State, user: User, id: Str, saved: Meeting) -> Ballot {
+  own_ballot(db, user, id, saved) else fail calls.forbidden("You hold no shares at this meeting.")
+}
+
+// Returns none unless the holder has named the user as their proxy.
+pub fn carried_ballot(db: State, user: User, id: Str, saved: Meeting, holder_id: Str) -> Ballot? {
+  claim if result is some(theirs) { theirs.proxy_id == user.id }
+
+  holding = try saved.register.get(holder_id)
+  marked = ballot_of(db, id, holder_id, holding.shares)
+  if marked.proxy_id == user.id { marked } else { none }
 }

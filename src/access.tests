@@ -10,6 +10,7 @@ import ./meeting { Details, Motion }
 import ./meetings
 import ./people { invited }
 import ./poll
+import ./proxies
 import ./register { enter }
 import ./resolutions
 import ./voting { nothing_seen }
@@ -53,11 +54,10 @@ fn set_up_users(name: Str) -> Customer {
   expect signed_out.post("/_calls/sign_out", "").status() == 204
   ((clerk, _), (leaver, leaver_id)) =
     (invited("clerk-{name}", :secretary), invited("left-{name}", :secretary))
-  papers = open_meeting_for(admin, name)
-  (id, resolution_id) = (papers.id, papers.resolutions[0].id)
-  user.send(Server.voting.cast(id, resolution_id, nothing_seen(), Split { in_favor: 70 }))
+  friend = joined("friend-{name}")
+  vote_and_carry(admin, user, friend, name)
   Customer {
-    people: [user],
+    people: [user, friend],
     staff: [copy admin, copy clerk],  // They may see every user's data.
     staff_only: [
       "/_calls/people/*", "/_calls/drafting/*", "/_calls/poll/*", "/_calls/register/*",
@@ -66,6 +66,19 @@ fn set_up_users(name: Str) -> Customer {
     refused: [(signed_out, "/_calls/account/my_name"), (clerk, only_for_admins)],
     leavers: [(leaver, admin.new_call(Server.people.set_disabled(leaver_id, true)))],
   }
+}
+
+// Has the user vote their own shares, and a friend's as their proxy.
+fn vote_and_carry(secretary: TestClient, user: TestClient, friend: TestClient, name: Str) {
+  papers = open_meeting_for(secretary, name)
+  (id, resolution_id) = (papers.id, papers.resolutions[0].id)
+  (user_id, friend_id) = (papers.holders[0].id, papers.holders[1].id)
+  friend.send(Server.proxies.appoint(id, Seen<Text?>.of(none), user_id))
+  user.send(Server.proxies.appoint(id, Seen<Text?>.of(none), friend_id))
+  user.send(Server.voting.cast(id, resolution_id, nothing_seen(), Split { in_favor: 70 }))
+  user.send(Server.proxies.cast(id, friend_id, resolution_id, nothing_seen(), Split {
+    against: 30,
+  }))
 }
 
 // Opens a meeting whose register has this user and a friend of theirs, but not the other user.

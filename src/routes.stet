@@ -7,6 +7,7 @@ import ./drafting
 import ./meetings
 import ./people
 import ./poll
+import ./proxies
 import ./register
 import ./reset
 import ./resolutions
@@ -27,6 +28,7 @@ pub fn add(edit router: backend.Router) {
   meetings.add_routes(edit router)
   people.add_routes(edit router)
   poll.add_routes(edit router)
+  proxies.add_routes(edit router)
   register.add_routes(edit router)
   reset.add_routes(edit router)
   resolutions.add_routes(edit router)

@@ -101,6 +101,13 @@ pub State is saved_state.Stored {
     kept_by_holder =
       tx.keeps_rule("only a holder changes their instructions, or who their proxy is", by_holder)
     proved require kept_by_holder
+
+    by_proxy = ballots.all_changes(before.ballots, ((_, holder_id), old_row, _) => {
+      holder_id == tx.user_id or inside(old_row)?.proxy_id == tx.user_id
+    })
+
+    kept_by_proxy = tx.keeps_rule("only the proxy whom a holder named votes for them", by_proxy)
+    proved require kept_by_proxy
   }
 }
 

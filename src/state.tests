@@ -131,3 +131,10 @@ test "only a holder changes their instructions, or who their proxy is" {
   expect not is_allowed("bo", :open, db => put_ballot(edit db, "cy", anns_ballot()))
   expect not is_allowed("bo", :open, db => db.ballots.remove(("agm", "ann")))
 }
+
+test "only the proxy whom a holder named votes for them" {
+  var marked = anns_ballot()
+  expect marked.vote_by_proxy("auditor", Split { against: 100 })
+  expect is_allowed("bo", :open, db => put_ballot(edit db, "ann", marked))
+  expect not is_allowed(each("cy", "sue", ""), :open, db => put_ballot(edit db, "ann", marked))
+}

@@ -33,7 +33,7 @@ pub fn BallotPaper.new(saved: Meeting, holder_id: Str, marked: Ballot) -> Ballot
 // This is none for a secretary who holds no shares.
 export query my_ballot(user: User, db: State, id: Text) -> BallotPaper? {
   saved = access.visible_meeting(db, user, id)
-  BallotPaper(saved, user.id, try access.own_ballot(db, user, id))
+  BallotPaper(saved, user.id, try access.own_ballot(db, user, id, saved))
 }
 
 // Gives the user's own vote on a resolution, or withdraws it if `vote` is none. `seen` is their own
@@ -48,7 +48,7 @@ export mutation cast(
   vote: Split?,
 ) {
   saved = access.meeting_to_vote_at(db, user, id, tx.now)
-  var own = access.ballot_to_mark(db, user, id)
+  var own = access.ballot_to_mark(db, user, id, saved)
   check_vote(saved, resolution_id, vote, own.shares)
   seen.check_unchanged(own.instructions.get(resolution_id), message: changed_elsewhere)
   own.instruct(resolution_id, vote)

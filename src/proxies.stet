@@ -1,0 +1,66 @@
+// Naming a proxy, and voting as one.
+import calls { Seen }
+import server/backend { Tx, User }
+import server/private_rows { Private }
+import ../share/shares { Split }
+import ./access
+import ./state { State }
+import ./voting { BallotPaper }
+
+// Names the user's proxy, or removes them if `proxy_id` is none.
+export mutation appoint(
+  user: User,
+  edit db: State,
+  edit tx: Tx,
+  id: Text,
+  seen: Seen<Text?>,
+  proxy_id: Text?,
+) {
+  saved = access.meeting_to_vote_at(db, user, id, tx.now)
+  var own = access.ballot_to_mark(db, user, id, saved)
+  seen.check_unchanged(own.proxy_id)
+  if proxy_id is some(chosen) {
+    if chosen == user.id or not saved.register.has(chosen) {
+      fail calls.invalid("Your proxy has to be another holder on this meeting's register.")
+    }
+
+    if tx.members.get(chosen)?.disabled != false {
+      fail calls.invalid("Their account has been disabled, so they couldn't vote for you.")
+    }
+  }
+
+  own.appoint(proxy_id)
+  db.ballots.put((id, user.id), Private(user.id, own))
+}
+
+// The ballots of the holders who have named the user.
+export query carried(user: User, db: State, id: Text) -> List<BallotPaper> {
+  saved = access.visible_meeting(db, user, id)
+  saved.register.keys().filter_map(holder_id => {
+    BallotPaper(saved, holder_id, try access.carried_ballot(db, user, id, saved, holder_id))
+  })
+}
+
+// Votes another holder's shares, or withdraws that vote if `vote` is none.
+export mutation cast(
+  user: User,
+  edit db: State,
+  edit tx: Tx,
+  id: Text,
+  holder_id: Text,
+  resolution_id: Text,
+  seen: Seen<Split?>,
+  vote: Split?,
+) {
+  saved = access.meeting_to_vote_at(db, user, id, tx.now)
+  var theirs = access.carried_ballot(db, user, id, saved, holder_id)
+    else fail calls.forbidden("You aren't their proxy. They may have just changed their mind.")
+  voting.check_vote(saved, resolution_id, vote, theirs.shares)
+  earlier = copy theirs.counted(resolution_id)
+  if not theirs.vote_by_proxy(resolution_id, vote) {
+    fail calls.forbidden("They've left their own instructions on this resolution, and those stand.")
+  }
+
+  seen.check_unchanged(earlier, message: voting.changed_elsewhere)
+  db.ballots.put((id, holder_id), Private(holder_id, theirs))
+}

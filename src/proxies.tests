@@ -1,0 +1,135 @@
+import calls { ExportCall }
+import tasks
+import server/scenarios { wait }
+import ./account { joined }
+import ./company { Company, Member, opened }
+import ./main { play }
+import ./people
+import ./voting { Vote, first_vote, nothing_seen, vote_of }
+
+with scenarios
+
+// Has a holder name their first proxy.
+pub fn name_proxy(firm: Company, holder: Member, proxy: Member) {
+  holder.client.send(Server.proxies.appoint(firm.id, Seen<Text?>.of(none), proxy.id))
+}
+
+// The call for a proxy's first vote on a resolution.
+pub fn vote_for(firm: Company, holder: Member, resolution_id: Str, split: Split) -> ExportCall<()> {
+  Server.proxies.cast(firm.id, holder.id, resolution_id, nothing_seen(), split)
+}
+
+const anns_wish = Split { in_favor: 400, abstain: 100 }
+const bos_wish = Split { against: 500 }
+
+fn bo_carries_ann() -> Company {
+  firm = opened()
+  name_proxy(firm, firm.ann, firm.bo)
+  firm
+}
+
+test "a proxy sees the instructions that they carry, and decides only the rest" {
+  play(() => {
+    firm = bo_carries_ann()
+    bo = firm.bo.client
+    firm.ann.client.send(first_vote(firm, firm.accounts, anns_wish))
+    attempt = each(some(bos_wish), none)
+    expect bo.send(
+      Server.proxies.cast(firm.id, firm.ann.id, firm.accounts, Seen.of(some(anns_wish)), attempt)
+    ) fails e
+      and e.message == "They've left their own instructions on this resolution, and those stand."
+    bo.send(vote_for(firm, firm.ann, firm.articles, bos_wish))
+
+    [paper] = bo.send(Server.proxies.carried(firm.id)) else panic("Bo carries one ballot")
+    expect paper.holder_id == firm.ann.id and paper.shares == 500
+    expect paper.votes.values() == [
+      Vote { split: anns_wish, is_by_proxy: false },
+      Vote { split: bos_wish, is_by_proxy: true },
+    ]
+    expect vote_of(firm, firm.bo, firm.articles) is none
+  })
+}
+
+test "a holder overrules their proxy, even from a screen that doesn't show the proxy's vote" {
+  play(() => {
+    firm = bo_carries_ann()
+    firm.bo.client.send(vote_for(firm, firm.ann, firm.accounts, bos_wish))
+    firm.ann.client.send(first_vote(firm, firm.accounts, anns_wish))
+    expect vote_of(firm, firm.ann, firm.accounts) == Vote { split: anns_wish, is_by_proxy: false }
+  })
+}
+
+test "if a holder and their proxy vote at the same moment, the holder's vote counts" {
+  play(() => {
+    firm = bo_carries_ann()
+    racers = [
+      (copy firm.ann.client, first_vote(firm, firm.accounts, anns_wish)),
+      (copy firm.bo.client, vote_for(firm, firm.ann, firm.accounts, bos_wish)),
+    ]
+    simulate(only: [], () => {
+      replies = tasks.map_index(2, i => racers[i].0.post_call(racers[i].1))
+      expect replies[0].status() == 200
+    })
+
+    expect vote_of(firm, firm.ann, firm.accounts) == Vote { split: anns_wish, is_by_proxy: false }
+  })
+}
+
+test "a proxy who's removed or replaced loses their votes, and their sight of the ballot" {
+  play(() => {
+    firm = bo_carries_ann()
+    (ann, bo) = (firm.ann.client, firm.bo.client)
+    ann.send(first_vote(firm, firm.articles, anns_wish))
+    bo.send(vote_for(firm, firm.ann, firm.accounts, bos_wish))
+    expect name_proxy(firm, firm.ann, firm.di) fails e and e.code == "changed_elsewhere"
+    successor = if each(true, false) { some(copy firm.cy.id) } else { none }
+    ann.send(Server.proxies.appoint(firm.id, Seen.of(some(copy firm.bo.id)), successor))
+
+    expect vote_of(firm, firm.ann, firm.accounts) is none
+    expect vote_of(firm, firm.ann, firm.articles)?.split == anns_wish
+    expect bo.send(Server.proxies.carried(firm.id)).is_empty()
+    expect bo.send(vote_for(firm, firm.ann, firm.accounts, bos_wish)) fails e
+      and e.message.contains("You aren't their proxy")
+  })
+}
+
+test "shares don't pass along a chain of proxies, or to anyone who wasn't named" {
+  play(() => {
+    firm = bo_carries_ann()
+    name_proxy(firm, firm.bo, firm.cy)
+    name_proxy(firm, firm.cy, firm.ann)
+    expect firm.cy.client.send(Server.proxies.carried(firm.id)).map(it => it.shares) == [300]
+    vote = vote_for(firm, firm.ann, firm.accounts, bos_wish)
+    for other in [firm.cy, firm.di, firm.sue] {
+      expect other.client.send(vote) fails e and e.kind is :forbidden
+    }
+
+    expect joined("mal").send(vote) fails e and e.kind is :not_found
+    firm.bo.client.send(vote)
+  })
+}
+
+test "a proxy has to be another holder, whose account works" {
+  play(() => {
+    firm = opened()
+    firm.sue.client.send(Server.people.set_disabled(firm.di.id, true))
+    for unfit in [firm.ann, firm.sue] {
+      expect name_proxy(firm, firm.ann, unfit) fails e and e.message.contains("another holder")
+    }
+
+    expect name_proxy(firm, firm.ann, firm.di) fails e and e.message.contains("has been disabled")
+  })
+}
+
+test "a proxy votes the holder's number of shares, and only until closing" {
+  play(() => {
+    firm = bo_carries_ann()
+    bo = firm.bo.client
+    expect bo.send(vote_for(firm, firm.ann, firm.accounts, Split { against: 300 })) fails e
+      and e.message == "That adds up to 300 shares, but it has to be exactly 500."
+    wait(48h)
+    expect bo.send(vote_for(firm, firm.ann, firm.accounts, bos_wish)) fails e
+      and e.message == "The voting has closed."
+    expect name_proxy(firm, firm.cy, firm.bo) fails e and e.message == "The voting has closed."
+  })
+}
