@@ -10,10 +10,10 @@ pub type Shares = Int
 pub type Portion = Int
   where 0 <= it <= max_shares, "Enter a whole number of shares, from 0 to a trillion."
 
-pub table Choice | label: Str {
-  in_favor       | "For"
-  against        | "Against"
-  abstain        | "Abstain"
+pub table Choice | label: Str | after_number: Str {
+  in_favor       | "For"      | "for"
+  against        | "Against"  | "against"
+  abstain        | "Abstain"  | "abstaining"
 }
 
 pub data Split { in_favor: Portion = 0, against: Portion = 0, abstain: Portion = 0 }

@@ -64,7 +64,7 @@ pub fn check_vote(saved: Meeting, resolution_id: Str, vote: Split?, shares: Shar
   }
 
   if vote is some(split) and split.total() != shares {
-    (placed, held) = (figures.shares(split.total()), shares.with_commas())
+    (placed, held) = (figures.share_count(split.total()), shares.with_commas())
     fail calls.invalid("That adds up to {placed}, but it has to be exactly {held}.")
   }
 }

@@ -1,3 +1,4 @@
+import test_tabs { css }
 import server/scenarios { anonymous, kill, start, wait }
 import ./account { joined }
 import ./company { Company, Member, in_draft, opened }
@@ -99,5 +100,77 @@ test "a vote outlasts a restart, and can be sent again if its reply was lost" {
     start([])
     expect vote_of(firm, firm.di, firm.accounts)?.split == Split { in_favor: 50 }
     same_call.send(vote)
+  })
+}
+
+// ## Through the page
+
+test "a holder's ballot shows each vote as they make it" with test_tabs {
+  play(() => {
+    firm = opened()
+    tab = firm.page_of(firm.bo)
+    expect tab.is_visible("Your 300 shares: voted on 0 of 2 resolutions")
+    tab.click("Against: Accounts")
+    expect tab.texts(css(".receipt")) == ["You voted 300 against.", "You haven't voted yet."]
+
+    tab.click("Divide shares: Articles")
+    tab.type("Shares for", "200")
+    expect tab.is_visible("100 shares still to place")
+    tab.type("Shares against", "70")
+    tab.type("Shares abstaining", "40")
+    expect tab.is_visible("10 shares too many")
+    tab.click("Save vote")
+    expect tab.is_visible("That adds up to 310 shares, but it has to be exactly 300.")
+    tab.type("Shares abstaining", "30")
+    tab.click("Save vote")
+    expect tab.is_visible("Your 300 shares: voted on 2 of 2 resolutions")
+    expect tab.texts(css("[aria-pressed=true]")) == ["Against", "Divide shares"]
+
+    tab.click("Withdraw: Accounts")
+    expect tab.texts(css(".receipt"))
+      == ["You haven't voted yet.", "You voted 200 for, 70 against, 30 abstaining."]
+  })
+}
+
+test "a choice that's left blank in a division gets no shares" with test_tabs {
+  play(() => {
+    firm = opened()
+    tab = firm.page_of(firm.di)
+    tab.click("For: Accounts")
+    tab.click("Divide shares: Accounts")
+    tab.type("Shares for", "")
+    tab.type("Shares against", "20")
+    tab.type("Shares abstaining", "30")
+    tab.click("Save vote")
+    expect tab.is_visible("You voted 20 against, 30 abstaining.")
+  })
+}
+
+test "a vote gets through a bad network, and isn't shown as saved if it doesn't" with test_tabs {
+  play(() => {
+    firm = opened()
+    tab = firm.page_of(firm.di)
+    tab.set_network(each(:lost_request(1), :lost_reply(1), :repeat(5s)))
+    tab.click("For: Accounts")
+    wait(45s)
+    expect not tab.screen().contains(changed_elsewhere)
+    tab.set_network(:offline)
+    tab.click("For: Articles")
+    wait(1m)
+    expect tab.screen().contains("The server can't be reached")
+    expect tab.texts(css(".receipt")) == ["You voted 50 for.", "You haven't voted yet."]
+  })
+}
+
+test "a vote that arrives after closing is refused, and the holder is told" with test_tabs {
+  play(() => {
+    firm = opened()
+    tab = firm.page_of(firm.di)
+    tab.set_network(:late_request(5s))
+    tab.click("For: Accounts")
+    firm.close()
+    wait(20s)
+    expect tab.is_visible("The voting has closed.") and not tab.is_visible("For: Accounts")
+    expect vote_of(firm, firm.di, firm.accounts) is none
   })
 }

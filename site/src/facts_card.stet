@@ -7,10 +7,10 @@ pub view FactsCard(papers: Papers) {
     <h2>"At a glance"</h2>
     <dl class="facts">
       <div><dt>"Holders"</dt><dd>"{papers.holders.size}"</dd></div>
-      <div><dt>"On the register"</dt><dd>{figures.shares(papers.total_shares)}</dd></div>
+      <div><dt>"On the register"</dt><dd>{figures.share_count(papers.total_shares)}</dd></div>
       <div>
         <dt>"Quorum of {papers.details.quorum}%"</dt>
-        <dd>{figures.shares(papers.quorum_shares)}</dd>
+        <dd>{figures.share_count(papers.quorum_shares)}</dd>
       </div>
     </dl>
   </section>

@@ -52,7 +52,7 @@ view DraftControls(papers: Papers) {
 fn opening_summary(papers: Papers) -> Text {
   holders = papers.holders.size.with_noun("holder", "holders")
   resolutions = papers.resolutions.size.with_noun("resolution", "resolutions")
-  "{holders} with {figures.shares(papers.total_shares)} will vote on {resolutions}. "
+  "{holders} with {figures.share_count(papers.total_shares)} will vote on {resolutions}. "
     + "After this, nobody can change the register, the resolutions or the quorum."
 }
 

@@ -1,0 +1,55 @@
+// A holder's own ballot, which they can change until the voting closes.
+import calls { Seen }
+import icons { Icon }
+import ../../share/figures
+import ../../src/meeting { Resolution }
+import ../../src/meetings { Papers }
+import ../../src/voting { BallotPaper, Vote }
+import ./resolution_text { ResolutionText }
+import ./vote_buttons { VoteButtons }
+
+pub view OwnBallot(papers: Papers, ballot: BallotPaper) {
+  live total = papers.resolutions.size
+  live is_complete = ballot.votes.size == @total
+
+  <div class="alert summary" class.success={@is_complete} role="status">
+    <Icon name={if @is_complete { icons.circle_check } else { icons.vote }}/>
+    <div>
+      <strong>
+        "Your {figures.share_count(ballot.shares)}: voted on {ballot.votes.size} of {@total.with_noun("resolution", "resolutions")}"
+      </strong>
+      if papers.stage is :open {
+        <p>"Each vote is saved as you make it, and you can change it until the voting closes."</p>
+      }
+    </div>
+  </div>
+  for i, resolution in papers.resolutions {
+    <article class="card stack">
+      <ResolutionText number={i + 1} motion={resolution.motion}/>
+      <OwnVote papers={papers} resolution={resolution} ballot={ballot}/>
+    </article>
+  }
+}
+
+view OwnVote(papers: Papers, resolution: Resolution, ballot: BallotPaper) {
+  live vote: Vote? = ballot.votes.get(resolution.id)
+  live own = if @vote?.is_by_proxy == false { @vote?.split } else { none }
+
+  if papers.stage is :open {
+    <VoteButtons
+      subject={resolution.motion.title}
+      held={ballot.shares}
+      current={@own}
+      on.vote={await Server.voting.cast(papers.id, resolution.id, Seen.of(@own), value)}
+    />
+  }
+  <p class="receipt" class.muted={@vote is none} aria-live="polite">
+    match @vote {
+      some(cast) if cast.is_by_proxy => "Your proxy voted {figures.split(cast.split)}."
+      some(cast) => "You voted {figures.split(cast.split)}."
+      none if papers.stage is not :open => "Your shares were absent."
+      none if ballot.proxy_id is not none => "Your proxy decides, unless you vote."
+      none => "You haven't voted yet."
+    }
+  </p>
+}

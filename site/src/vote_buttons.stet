@@ -1,0 +1,100 @@
+// The controls for voting one holding on one resolution, which holders and proxies both use.
+import editing { Draft }
+import icons { Icon }
+import ../../share/figures
+import ../../share/shares { Choice, Portion, Shares, Split }
+import ./layout { Field }
+
+// `subject` ends each button's label for a screen reader. `on.vote` gets none for a withdrawal.
+pub view VoteButtons(subject: Text, held: Shares, current: Split?, on.vote: Split?) {
+  var is_dividing = false
+  live is_divided = current is some(split) and Choice.all.all(choice => split.on(choice) < held)
+
+  action send(vote: Split?) {
+    skip if running
+
+    await on.vote(vote)
+    @is_dividing = false
+  }
+
+  <div class="choices" aria-busy={send.running}>
+    for choice in Choice.all {
+      is_chosen = current == Split.whole(choice, held)
+      <button
+        class="choice-{choice.name}"
+        aria-label="{choice.label}: {subject}"
+        aria-pressed={is_chosen}
+        on.click={send(Split.whole(choice, held))}
+      >
+        if is_chosen { <Icon name={icons.check}/> }
+        {choice.label}
+      </button>
+    }
+    if held > 1 {
+      <button
+        class="ghost"
+        aria-label="Divide shares: {subject}"
+        aria-pressed={@is_divided}
+        on.click={@is_dividing = not @is_dividing}
+      >
+        <Icon name={icons.chart_pie}/>"Divide shares"
+      </button>
+    }
+    if current is not none {
+      <button class="ghost" aria-label="Withdraw: {subject}" on.click={send(none)}>
+        "Withdraw"
+      </button>
+    }
+  </div>
+  if @is_dividing {
+    <Division
+      held={held}
+      start={current}
+      on.save={
+        await on.vote(value.split())
+        @is_dividing = false
+      }
+      on.cancel={@is_dividing = false}
+    />
+  }
+}
+
+// A Split as it's typed, where a blank means no shares.
+data Typed { in_favor: Portion?, against: Portion?, abstain: Portion? }
+
+fn Typed.new(split: Split?) -> Typed {
+  Typed { in_favor: split?.in_favor, against: split?.against, abstain: split?.abstain }
+}
+
+fn Typed.split(self) -> Split {
+  Split { in_favor: @in_favor else 0, against: @against else 0, abstain: @abstain else 0 }
+}
+
+view Division(held: Shares, start: Split?, on.save: Typed, on.cancel) {
+  var draft = Draft.of(Typed(start))
+  live left = held - (@draft.value()?.split().total() else 0)
+
+  <form class="division" edits={edit @draft} key={1} on.submit={await on.save(form)}>
+    <div class="columns tight">
+      <Field label="Shares for" inputmode="numeric" value={edit @draft.in_favor} autofocus/>
+      <Field label="Shares against" inputmode="numeric" value={edit @draft.against}/>
+      <Field label="Shares abstaining" inputmode="numeric" value={edit @draft.abstain}/>
+    </div>
+    <div class="row">
+      <button class="primary">"Save vote"</button>
+      <button type="button" on.click={on.cancel()}>"Cancel"</button>
+      <output class="end" class.danger={@left < 0}>
+        if @draft.value() is not none { {remainder(@left)} }
+      </output>
+    </div>
+  </form>
+}
+
+fn remainder(left: Int) -> Text {
+  if left == 0 { return "All placed" }
+  if left > 0 {
+    "{figures.share_count(left)} still to place"
+  } else {
+    "{figures.share_count(-left)} too many"
+  }
+}
