@@ -51,3 +51,6 @@ td dialog { text-align: start; white-space: normal }
 .facts > div { display: flex; flex-wrap: wrap; justify-content: space-between; gap: 0 1rem }
 .facts dt { color: var(--muted-foreground) }
 .facts dd { margin: 0; font-weight: 600; font-variant-numeric: tabular-nums }
+
+.person { display: flex; align-items: center; gap: 0.75rem; overflow-wrap: anywhere }
+.person > div { flex: 1 }

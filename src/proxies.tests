@@ -1,5 +1,6 @@
 import calls { ExportCall }
 import tasks
+import test_tabs { css }
 import server/scenarios { wait }
 import ./account { joined }
 import ./company { Company, Member, opened }
@@ -131,5 +132,70 @@ test "a proxy votes the holder's number of shares, and only until closing" {
     expect bo.send(vote_for(firm, firm.ann, firm.accounts, bos_wish)) fails e
       and e.message == "The voting has closed."
     expect name_proxy(firm, firm.cy, firm.bo) fails e and e.message == "The voting has closed."
+  })
+}
+
+// ## Through the page
+
+test "a holder names a proxy, sees how they voted, and removes them" with test_tabs {
+  play(() => {
+    firm = opened()
+    ann = firm.page_of(firm.ann)
+    ann.click("Proxy")
+    expect ann.texts(css("[role=option]")) == ["Bo", "Cy", "Di"]
+    ann.click(css("[role=option]", text: "Cy"))
+    ann.click("Appoint proxy")
+    expect ann.texts(css(".person strong")) == ["Cy"]
+    firm.cy.client.send(vote_for(firm, firm.ann, firm.accounts, Split { against: 500 }))
+    wait(2s)
+    expect ann.texts(css(".receipt"))
+      == ["Your proxy voted 500 against.", "Your proxy decides, unless you vote."]
+
+    firm.cy.client.send(vote_for(firm, firm.ann, firm.articles, Split { against: 500 }))
+    wait(2s)
+    ann.click("For: Articles")
+    ann.click("Remove proxy")
+    ann.click("Remove")
+    expect ann.texts(css(".receipt")) == ["You haven't voted yet.", "You voted 500 for."]
+  })
+}
+
+test "a proxy's page shows whose shares they carry, with buttons only where they decide"
+    with test_tabs {
+  play(() => {
+    firm = bo_carries_ann()
+    name_proxy(firm, firm.di, firm.bo)
+    name_proxy(firm, firm.bo, firm.cy)
+    firm.ann.client.send(first_vote(firm, firm.accounts, anns_wish))
+    bo = firm.page_of(firm.bo)
+    bo.click("As proxy")
+    expect bo.is_visible("You carry 550 shares for Ann and Di")
+    expect bo.is_visible("Your own proxy can't vote these shares. Only you can.")
+    expect not bo.is_visible("For: Accounts, for Ann")
+    bo.click("Against: Accounts, for Di")
+    bo.click("Abstain: Articles, for Ann")
+    bo.click("For: Articles, for Ann")
+    expect bo.texts(css(".carried strong"))[..2] == ["Ann, 500 shares", "Di, 50 shares"]
+    expect bo.texts(css(".receipt")) == [
+      "They instructed 400 for, 100 abstaining.",
+      "You voted 50 against.",
+      "You voted 500 for.",
+      "No instructions, so this is yours to decide.",
+    ]
+  })
+}
+
+test "a proxy's vote that's overtaken by the holder's is refused, and they're told why"
+    with test_tabs {
+  play(() => {
+    firm = bo_carries_ann()
+    (ann, bo) = (firm.page_of(firm.ann), firm.page_of(firm.bo))
+    bo.click("As proxy")
+    bo.set_network(:late_request(2s))
+    bo.click("Against: Accounts, for Ann")
+    ann.click("For: Accounts")
+    wait(5s)
+    expect bo.is_visible("They've left their own instructions on this resolution, and those stand.")
+    expect bo.is_visible("They instructed 500 for.") and ann.is_visible("You voted 500 for.")
   })
 }

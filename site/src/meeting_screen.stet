@@ -3,11 +3,14 @@ import widgets/tabs
 import ../../src/account
 import ../../src/meeting { Stage }
 import ../../src/meetings { Papers }
+import ../../src/proxies
 import ../../src/voting
 import ./agenda_editor { AgendaEditor }
+import ./carried_ballots { CarriedBallots }
 import ./facts_card { FactsCard }
 import ./layout { Shell }
 import ./own_ballot { OwnBallot }
+import ./proxy_card { ProxyCard }
 import ./register_editor { RegisterEditor }
 import ./register_table { RegisterTable }
 import ./resolution_text { Agenda }
@@ -16,24 +19,28 @@ import ./stage { ClosingTime, StageBadge }
 
 table Tab     | label: Str {
   ballot      | "Your ballot"
+  proxy       | "As proxy"
   resolutions | "Resolutions"
   register    | "Register"
 }
 
-// A ballot lists the resolutions too, so they need their own tab only without one.
-table is_offered(tab: Tab, stage: Stage, is_holder: Bool) -> Bool {
-  :ballot      | :open or :closed(_) | true  => true
-  :resolutions | :draft              | _     => true
-  :resolutions | _                   | false => true
-  :register    | _                   | _     => true
-  _            | _                   | _     => false
+fn tabs_for(stage: Stage, is_holder: Bool, is_proxy: Bool) -> List<Tab> {
+  has_ballot = is_holder and stage is not :draft
+  Tab.all.filter(tab => match tab {
+    :ballot => has_ballot
+    :proxy => is_proxy
+    :resolutions => not has_ballot  // A ballot lists them too.
+    :register => true
+  })
 }
 
 view MeetingScreen(id: Text, edit tab: Tab? = none) at "/meetings/{id}" in Shell {
   live papers = await Server.meetings.papers(id)
   live ballot = await Server.voting.my_ballot(id)
+  live carried = await Server.proxies.carried(id)
   live is_secretary = await Server.account.is_secretary()
-  live offered = Tab.all.filter(it => is_offered(it, @papers.stage, @ballot is not none))
+  live offered =
+    tabs_for(@papers.stage, is_holder: @ballot is not none, is_proxy: not @carried.is_empty())
   live shown = @offered.first_where(it => it == @tab) else @offered.first() else Tab.register
 
   <title>{@papers.details.title}</title>
@@ -52,6 +59,11 @@ view MeetingScreen(id: Text, edit tab: Tab? = none) at "/meetings/{id}" in Shell
       <tabs.Panel id="meeting" class="stack">
         match @shown {
           :ballot => if @ballot is some(ballot) { <OwnBallot papers={@papers} ballot={ballot}/> }
+          :proxy => <CarriedBallots
+            papers={@papers}
+            carried={@carried}
+            has_own_proxy={@ballot?.proxy_id is not none}
+          />
           :resolutions if @papers.stage is :draft => <AgendaEditor papers={@papers}/>
           :resolutions => <Agenda resolutions={@papers.resolutions}/>
           :register if @papers.stage is :draft => <RegisterEditor papers={@papers}/>
@@ -61,6 +73,9 @@ view MeetingScreen(id: Text, edit tab: Tab? = none) at "/meetings/{id}" in Shell
     </div>
     <aside class="stack">
       if @is_secretary { <SecretaryCard papers={@papers}/> }
+      if @papers.stage is :open and @papers.holders.size > 1 and @ballot is some(ballot) {
+        <ProxyCard papers={@papers} ballot={ballot}/>
+      }
       <FactsCard papers={@papers}/>
     </aside>
   </div>

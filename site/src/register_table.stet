@@ -30,3 +30,7 @@ pub view RegisterTable(papers: Papers) {
   </data_table.Table>
   if @table.page_count > 1 { <data_table.Footer table={@table}/> }
 }
+
+pub fn name_of(papers: Papers, holder_id: Str) -> Text {
+  papers.holders.first_where(it => it.id == holder_id)?.holding.name else ""
+}

@@ -1,0 +1,75 @@
+// The ballots that a proxy carries for other holders, resolution by resolution.
+import avatar { Avatar }
+import calls { Seen }
+import icons { Icon }
+import locale
+import ../../share/figures
+import ../../src/meeting { Resolution }
+import ../../src/meetings { Papers }
+import ../../src/proxies
+import ../../src/voting { BallotPaper, Vote }
+import ./register_table { name_of }
+import ./resolution_text { ResolutionText }
+import ./vote_buttons { VoteButtons }
+
+pub view CarriedBallots(papers: Papers, carried: List<BallotPaper>, has_own_proxy: Bool) {
+  live names = locale.list(carried.map(it => name_of(papers, it.holder_id)))
+
+  <div class="alert summary">
+    <Icon name={icons.users}/>
+    <div>
+      <strong>"You carry {figures.share_count(carried.sum(it => it.shares))} for {@names}"</strong>
+      if papers.stage is :open {
+        <p>"You decide only where they've left no instructions. They can see how you vote."</p>
+      }
+    </div>
+  </div>
+  if has_own_proxy and papers.stage is :open {
+    <p class="alert warning">"Your own proxy can't vote these shares. Only you can."</p>
+  }
+  for i, resolution in papers.resolutions {
+    <article class="card stack">
+      <ResolutionText number={i + 1} motion={resolution.motion}/>
+      for ballot in carried {
+        <CarriedVote papers={papers} resolution={resolution} ballot={ballot}/>
+      }
+    </article>
+  }
+}
+
+view CarriedVote(papers: Papers, resolution: Resolution, ballot: BallotPaper) {
+  live name = name_of(papers, ballot.holder_id)
+  live vote: Vote? = ballot.votes.get(resolution.id)
+  live is_instructed = @vote?.is_by_proxy == false
+
+  <div class="carried">
+    <div class="person">
+      <Avatar name={@name}/>
+      <div>
+        <strong>"{@name}, {figures.share_count(ballot.shares)}"</strong>
+        <p class="receipt" class.muted={@vote is none} aria-live="polite">
+          match @vote {
+            some(cast) if cast.is_by_proxy => "You voted {figures.split(cast.split)}."
+            some(cast) => "They instructed {figures.split(cast.split)}."
+            none if papers.stage is :open => "No instructions, so this is yours to decide."
+            none => "These shares were absent."
+          }
+        </p>
+      </div>
+      if @is_instructed {
+        <span class="badge end"><Icon name={icons.lock}/>"Instructed"</span>
+      }
+    </div>
+    if papers.stage is :open and not @is_instructed {
+      <VoteButtons
+        subject="{resolution.motion.title}, for {@name}"
+        held={ballot.shares}
+        current={@vote?.split}
+        on.vote={
+          seen = Seen.of(@vote?.split)
+          await Server.proxies.cast(papers.id, ballot.holder_id, resolution.id, seen, value)
+        }
+      />
+    }
+  </div>
+}

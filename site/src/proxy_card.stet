@@ -1,0 +1,65 @@
+// Where a holder names their proxy, or removes them.
+import avatar { Avatar }
+import calls
+import locale
+import text_search
+import widgets/combobox
+import widgets/dialog
+import ../../src/meetings { Papers }
+import ../../src/proxies
+import ../../src/voting { BallotPaper }
+import ./register_table { name_of }
+
+pub view ProxyCard(papers: Papers, ballot: BallotPaper) {
+  live decision = calls.deciding_on(ballot.proxy_id)
+
+  action remove(name: Text) {
+    skip if running
+
+    detail = "Any votes that they cast for you will no longer count. Your own votes stay."
+    if await dialog.confirm("Remove {name} as your proxy?", detail, accept: "Remove") {
+      await Server.proxies.appoint(papers.id, @decision.seen, none)
+    }
+  }
+
+  <section class="card stack">
+    if ballot.proxy_id is some(proxy_id) {
+      name = name_of(papers, proxy_id)
+      <h2>"Your proxy"</h2>
+      <p class="person"><Avatar name={name}/><strong>{name}</strong></p>
+      <p class="muted">"They decide only where you haven't voted. Your own vote always wins."</p>
+      <button on.click={remove(name)}>"Remove proxy"</button>
+    } else {
+      <h2>"Can't take part?"</h2>
+      <p class="muted">
+        "Name another holder as your proxy. They'll see any votes that you make, and decide the rest for you."
+      </p>
+      <form on.submit={await Server.proxies.appoint(papers.id, @decision.seen, form)}>
+        <HolderPicker papers={papers} except_id={ballot.holder_id}/>
+        <button>"Appoint proxy"</button>
+      </form>
+    }
+  </section>
+}
+
+view HolderPicker(papers: Papers, except_id: Text) {
+  var search = ""
+  live matches = candidates(papers, except_id, @search)
+
+  <combobox.SearchableSelect
+    name="proxy_id"
+    aria-label="Proxy"
+    placeholder="Choose a holder"
+    required
+    options={@matches}
+    on.search={@search = value}
+  />
+}
+
+fn candidates(papers: Papers, except_id: Str, search: Str) -> List<combobox.Option> {
+  var options = papers.holders
+    .filter(it => it.id != except_id and text_search.contains(it.holding.name, search))
+    .map(it => combobox.Option { value: it.id, label: it.holding.name })
+  locale.sort_by(edit options, it => it.label)
+  options
+}
