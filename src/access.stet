@@ -84,3 +84,19 @@ pub fn carried_ballot(db: State, user: User, id: Str, saved: Meeting, holder_id:
   marked = ballot_of(db, id, holder_id, holding.shares)
   if marked.proxy_id == user.id { marked } else { none }
 }
+
+// Returns each holder's ballot, or none until the voting has closed.
+pub fn ballots_to_count(db: State, id: Str, saved: Meeting) -> List<Ballot>? {
+  claim (result is not none) == (saved.stage is :closed(_))
+  claim if result is some(ballots) {
+    ballots.sum(it => it.shares) == saved.register.values().sum(it => it.shares)
+  }
+
+  if saved.stage is not :closed(_) { return none }
+  var ballots = List<Ballot>()
+  for holder_id, holding in saved.register {
+    ballots.push(ballot_of(db, id, holder_id, holding.shares))
+  }
+
+  ballots
+}

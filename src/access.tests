@@ -56,6 +56,7 @@ fn set_up_users(name: Str) -> Customer {
     (invited("clerk-{name}", :secretary), invited("left-{name}", :secretary))
   friend = joined("friend-{name}")
   vote_and_carry(admin, user, friend, name)
+  admin.send(Server.poll.close(open_meeting_for(admin, name).id))
   Customer {
     people: [user, friend],
     staff: [copy admin, copy clerk],  // They may see every user's data.

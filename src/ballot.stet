@@ -26,6 +26,13 @@ pub fn Ballot.counted(self, resolution_id: Str) -> Split? {
   try @proxy_votes.get(resolution_id)
 }
 
+// Naming a proxy isn't taking part, until the proxy votes.
+pub fn Ballot.took_part(self) -> Bool {
+  claim result == any id: Text { @counted(id) is not none }
+
+  @instructions.size > 0 or @proxy_votes.size > 0
+}
+
 // Gives the holder's own vote, or withdraws it if `vote` is none.
 pub fn Ballot.instruct(edit self, resolution_id: Str, vote: Split?) {
   proved require if vote is some(split) { split.total() == @shares }

@@ -21,6 +21,7 @@ import ./state { database }
 claim never uses private_rows.read_as except [
   access.own_ballot,
   access.carried_ballot,
+  access.ballots_to_count,
   state.State.rules,
 ]
 

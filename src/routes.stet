@@ -11,6 +11,7 @@ import ./proxies
 import ./register
 import ./reset
 import ./resolutions
+import ./results
 import ./state { database }
 import ./voting
 
@@ -32,6 +33,7 @@ pub fn add(edit router: backend.Router) {
   register.add_routes(edit router)
   reset.add_routes(edit router)
   resolutions.add_routes(edit router)
+  results.add_routes(edit router)
   voting.add_routes(edit router)
   backend.add_sign_out(edit router, database)
   router.background(() => poll.close_when_due())
