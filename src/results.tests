@@ -1,5 +1,6 @@
 import tasks
-import server/scenarios { kill, start }
+import test_tabs { css }
+import server/scenarios { kill, start, wait }
 import ../share/shares { Split }
 import ./account { joined }
 import ./company { Company, opened }
@@ -91,5 +92,57 @@ test "a vote counts once, even if the server crashes or its disk fails while it'
     same_call.send(vote)
     firm.close()
     expect results_of(firm).decisions[0].tally == Tally { in_favor: 300, absent: 700 }
+  })
+}
+
+// ## Through the page
+
+test "at closing, a holder's page turns to the results" with test_tabs {
+  play(() => {
+    firm = contested()
+    tab = firm.page_of(firm.cy)
+    expect not tab.is_visible("Results")
+    firm.close()
+    wait(3s)
+    expect tab.is_visible("1 of 2 resolutions passed")
+    expect tab.is_visible("950 of 1,000 shares (95%). The quorum is 500.")
+    expect tab.screen().contains("closed the voting early. It was due to close Mar 3, 2027")
+    expect tab.texts(css(".outcome")) == ["Passed", "Not passed"]
+    expect tab.texts(css(".legend dt"))[..4] == ["For", "Against", "Abstaining", "Absent"]
+    expect tab.texts(css(".legend dd"))
+      == ["410 41%", "340 34%", "200 20%", "50 5%", "599 59.9%", "201 20.1%", "0 0%", "200 20%"]
+    expect tab.texts(css(".margin")) == [
+      "410 of the 750 that count were for it (54.6%). It needed 376.",
+      "599 of the 800 that count were for it (74.8%). It needed 600.",
+    ]
+
+    expect width_of(tab, ".present") == "95%" and width_of(tab, ".mark") == "50%"
+    parts = [1, 2, 3, 4].map(n => width_of(tab, "article:first-of-type .tally > :nth-child({n})"))
+    expect parts == ["41%", "34%", "20%", "5%"]
+
+    tab.click("Your ballot")
+    expect tab.texts(css(".receipt")) == ["You voted 150 for.", "Your shares were absent."]
+  })
+}
+
+fn width_of(tab: test_tabs.BrowserTab, selector: Str) -> Text {
+  (tab.attribute(css(selector), "style") else "").replace("width:", "").replace(";", "").trim()
+}
+
+test "with too few shares, even a unanimous vote passes nothing" with test_tabs {
+  play(() => {
+    firm = opened()
+    name_proxy(firm, firm.ann, firm.bo)
+    for resolution_id in [firm.accounts, firm.articles] {
+      firm.bo.client.send(first_vote(firm, resolution_id, Split { in_favor: 300 }))
+      firm.cy.client.send(first_vote(firm, resolution_id, Split { in_favor: 150 }))
+    }
+
+    wait(48h)
+    tab = firm.page_of(firm.di)
+    expect tab.is_visible("Too few shares took part, so nothing passed.")
+    expect tab.is_visible("450 of 1,000 shares (45%). The quorum is 500.")
+    expect tab.texts(css(".outcome")) == ["No quorum", "No quorum"]
+    expect not tab.screen().contains("closed the voting early")
   })
 }

@@ -66,6 +66,7 @@ view CarriedVote(papers: Papers, resolution: Resolution, ballot: BallotPaper) {
         held={ballot.shares}
         current={@vote?.split}
         on.vote={
+          // allow(unchecked-edit): A new vote doesn't depend on the old one. This only stops a late call.
           seen = Seen.of(@vote?.split)
           await Server.proxies.cast(papers.id, ballot.holder_id, resolution.id, seen, value)
         }

@@ -4,6 +4,7 @@ import ../../src/account
 import ../../src/meeting { Stage }
 import ../../src/meetings { Papers }
 import ../../src/proxies
+import ../../src/results
 import ../../src/voting
 import ./agenda_editor { AgendaEditor }
 import ./carried_ballots { CarriedBallots }
@@ -14,10 +15,12 @@ import ./proxy_card { ProxyCard }
 import ./register_editor { RegisterEditor }
 import ./register_table { RegisterTable }
 import ./resolution_text { Agenda }
+import ./result_sheet { ResultSheet }
 import ./secretary_card { SecretaryCard }
 import ./stage { ClosingTime, StageBadge }
 
 table Tab     | label: Str {
+  results     | "Results"
   ballot      | "Your ballot"
   proxy       | "As proxy"
   resolutions | "Resolutions"
@@ -27,6 +30,7 @@ table Tab     | label: Str {
 fn tabs_for(stage: Stage, is_holder: Bool, is_proxy: Bool) -> List<Tab> {
   has_ballot = is_holder and stage is not :draft
   Tab.all.filter(tab => match tab {
+    :results => stage is :closed(_)
     :ballot => has_ballot
     :proxy => is_proxy
     :resolutions => not has_ballot  // A ballot lists them too.
@@ -38,6 +42,7 @@ view MeetingScreen(id: Text, edit tab: Tab? = none) at "/meetings/{id}" in Shell
   live papers = await Server.meetings.papers(id)
   live ballot = await Server.voting.my_ballot(id)
   live carried = await Server.proxies.carried(id)
+  live results = await Server.results.get(id)
   live is_secretary = await Server.account.is_secretary()
   live offered =
     tabs_for(@papers.stage, is_holder: @ballot is not none, is_proxy: not @carried.is_empty())
@@ -58,6 +63,9 @@ view MeetingScreen(id: Text, edit tab: Tab? = none) at "/meetings/{id}" in Shell
       </tabs.Tabs>
       <tabs.Panel id="meeting" class="stack">
         match @shown {
+          :results => if @results is some(results) {
+            <ResultSheet papers={@papers} results={results}/>
+          }
           :ballot => if @ballot is some(ballot) { <OwnBallot papers={@papers} ballot={ballot}/> }
           :proxy => <CarriedBallots
             papers={@papers}

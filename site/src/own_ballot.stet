@@ -40,7 +40,10 @@ view OwnVote(papers: Papers, resolution: Resolution, ballot: BallotPaper) {
       subject={resolution.motion.title}
       held={ballot.shares}
       current={@own}
-      on.vote={await Server.voting.cast(papers.id, resolution.id, Seen.of(@own), value)}
+      on.vote={
+        // allow(unchecked-edit): A new vote doesn't depend on the old one. This only stops a late call.
+        await Server.voting.cast(papers.id, resolution.id, Seen.of(@own), value)
+      }
     />
   }
   <p class="receipt" class.muted={@vote is none} aria-live="polite">

@@ -71,7 +71,7 @@ fn Typed.split(self) -> Split {
 }
 
 view Division(held: Shares, start: Split?, on.save: Typed, on.cancel) {
-  var draft = Draft.of(Typed(start))
+  var draft = Draft<Typed>.blank().preset((edit typed) => typed.set(Typed(start)))
   live left = held - (@draft.value()?.split().total() else 0)
 
   <form class="division" edits={edit @draft} key={1} on.submit={await on.save(form)}>

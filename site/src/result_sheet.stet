@@ -1,0 +1,61 @@
+// A closed meeting's results: whether enough shares took part, and which resolutions passed.
+import icons { Icon }
+import locale
+import ../../share/figures
+import ../../src/count { Outcome, Tally }
+import ../../src/meetings { Papers }
+import ../../src/results { Decision, Results }
+import ./resolution_text { ResolutionText }
+import ./share_bars { QuorumBar, TallyBar }
+
+pub view ResultSheet(papers: Papers, results: Results) {
+  <Verdict papers={papers} results={results}/>
+  for i, decision in results.decisions key decision.resolution.id {
+    <article class="card stack decision">
+      <ResolutionText number={i + 1} motion={decision.resolution.motion}>
+        <OutcomeBadge outcome={decision.outcome}/>
+      </ResolutionText>
+      <TallyBar tally={decision.tally} total={papers.total_shares}/>
+      if results.has_quorum { <p class="margin muted">{margin(decision)}</p> }
+    </article>
+  }
+}
+
+view Verdict(papers: Papers, results: Results) {
+  live passed = results.decisions.count(it => it.outcome is :passed)
+
+  <section class="card stack verdict">
+    <hgroup>
+      if results.has_quorum {
+        <h2>
+          "{@passed} of {results.decisions.size.with_noun("resolution", "resolutions")} passed"
+        </h2>
+        <p>"Enough shares took part to make a quorum."</p>
+      } else {
+        <h2>"No quorum"</h2>
+        <p>"Too few shares took part, so nothing passed."</p>
+      }
+    </hgroup>
+    <QuorumBar papers={papers} present={results.present}/>
+    if papers.stage is :closed(at) and at < papers.details.closes_at {
+      <small class="muted">
+        "The secretary closed the voting early. It was due to close {locale.date_time(papers.details.closes_at)}."
+      </small>
+    }
+  </section>
+}
+
+view OutcomeBadge(outcome: Outcome) {
+  match outcome {
+    :passed => <span class="badge success outcome"><Icon name={icons.check}/>"Passed"</span>
+    :rejected => <span class="badge danger outcome"><Icon name={icons.x}/>"Not passed"</span>
+    :no_quorum => <span class="badge warning outcome">"No quorum"</span>
+  }
+}
+
+fn margin(decision: Decision) -> Text {
+  Decision { tally, base, needed, .. } = decision
+  if base == 0 { return "No shares were voted for or against." }
+  "{tally.in_favor.with_commas()} of the {base.with_commas()} that count were for it "
+    + "({figures.percent(tally.in_favor, base)}). It needed {needed.with_commas()}."
+}
