@@ -8,7 +8,8 @@
   --font-size: 15px;
 }
 
-.shell > main { max-width: 68rem }
+article > p { margin-block: 0 }
+.card.stack { --gap: 0.9rem }
 .short-form { max-width: 30rem }
 .long-form { max-width: 44rem }
 
@@ -48,9 +49,11 @@ td dialog { text-align: start; white-space: normal }
 .who { display: grid; padding-block: 0.25rem; overflow-wrap: anywhere }
 
 .facts { display: grid; gap: 0.5rem; margin: 0 }
-.facts > div { display: flex; flex-wrap: wrap; justify-content: space-between; gap: 0 1rem }
+.facts > div { display: flex; flex-wrap: wrap; justify-content: space-between; align-items: baseline; gap: 0 1rem }
 .facts dt { color: var(--muted-foreground) }
 .facts dd { margin: 0; font-weight: 600; font-variant-numeric: tabular-nums }
 
 .person { display: flex; align-items: center; gap: 0.75rem; overflow-wrap: anywhere }
 .person > div { flex: 1 }
+
+.agenda > li { padding: 1rem 1rem 1rem 0.5rem }

@@ -20,6 +20,9 @@ pub view OwnBallot(papers: Papers, ballot: BallotPaper) {
       </strong>
       if papers.stage is :open {
         <p>"Each vote is saved as you make it, and you can change it until the voting closes."</p>
+        if ballot.proxy_id is none and papers.holders.size > 1 {
+          <a class="narrow-only" href="#proxy">"Or name a proxy"</a>
+        }
       }
     </div>
   </div>

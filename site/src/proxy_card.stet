@@ -22,7 +22,7 @@ pub view ProxyCard(papers: Papers, ballot: BallotPaper) {
     }
   }
 
-  <section class="card stack">
+  <section class="card stack" id="proxy">
     if ballot.proxy_id is some(proxy_id) {
       name = name_of(papers, proxy_id)
       <h2>"Your proxy"</h2>

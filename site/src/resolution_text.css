@@ -2,7 +2,8 @@
 .title { display: flex; gap: 1rem; align-items: start; justify-content: space-between }
 .title > .row { flex: none; gap: 0.25rem }
 hgroup { display: grid; gap: 0.1rem; min-width: 0 }
-h3 { font-size: 1.2rem }
+h3 { font: 600 1.3rem/1.3 var(--font-heading) }
+p { margin: 0 }
 
 .ordinal {
   color: var(--primary-text);

@@ -1,3 +1,4 @@
-.verdict h2 { font-size: 1.5rem }
+.verdict { border-top: 3px solid var(--primary) }
+.verdict h2 { font: 600 1.7rem/1.3 var(--font-heading) }
 .decision { break-inside: avoid }
 .outcome { padding: 0.25rem 0.7rem; font-size: 0.9rem; font-weight: 600 }

@@ -24,7 +24,7 @@ pub view ResultSheet(papers: Papers, results: Results) {
 view Verdict(papers: Papers, results: Results) {
   live passed = results.decisions.count(it => it.outcome is :passed)
 
-  <section class="card stack verdict">
+  <div class="card stack verdict">
     <hgroup>
       if results.has_quorum {
         <h2>
@@ -42,7 +42,7 @@ view Verdict(papers: Papers, results: Results) {
         "The secretary closed the voting early. It was due to close {locale.date_time(papers.details.closes_at)}."
       </small>
     }
-  </section>
+  </div>
 }
 
 view OutcomeBadge(outcome: Outcome) {

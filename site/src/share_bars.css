@@ -11,7 +11,7 @@
 .legend { display: grid; grid-template-columns: repeat(auto-fit, minmax(8rem, 1fr)); gap: 0.75rem; margin: 0 }
 .legend dt { display: flex; align-items: center; gap: 0.4rem; color: var(--muted-foreground) }
 .legend dd { margin: 0; font-size: 1.2rem; font-weight: 600; overflow-wrap: anywhere }
-.legend small { font-size: 0.8rem; font-weight: 400 }
+.legend small { display: inline; font-size: 0.8rem; font-weight: 400 }
 .swatch { width: 0.65rem; height: 0.65rem; border-radius: 2px }
 
 .quorum { display: grid; gap: 0.6rem }

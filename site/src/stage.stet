@@ -6,7 +6,7 @@ pub view StageBadge(stage: Stage) {
   match stage {
     :draft => <span class="badge warning">"Draft"</span>
     :open => <span class="badge success">"Voting open"</span>
-    :closed(_) => <span class="badge">"Closed"</span>
+    :closed(_) => <span class="badge primary">"Counted"</span>
   }
 }
 

@@ -13,7 +13,7 @@
   box-shadow: inset 0 0 0 1px var(--ink);
 }
 
-.division { padding: 1rem; border-radius: var(--radius); background: var(--muted) }
+.division { max-width: none; padding: 1rem; border-radius: var(--radius); background: var(--muted) }
 
 @media (max-width: 40rem) {
   .choices > button:not(.ghost) { flex: 1 1 30%; padding-inline: 0.25rem }
