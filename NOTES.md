@@ -17,9 +17,9 @@ The brief is silent on these, and a company's articles may say otherwise. Each h
 | | Sees | Does |
 |-|-|-|
 | A visitor | The sign-in form | Nothing. Accounts are by invitation |
-| A holder | Each meeting whose register they're on, once its voting has opened: the resolutions, the register and their own ballot. After closing, the results and who took part | Votes their own shares, changes or withdraws a vote, and names or removes a proxy |
+| A holder | Each meeting whose register they're on, once its voting has opened: the resolutions, the register and their own ballot. After closing, the results, who took part and who their proxy was | Votes their own shares, changes or withdraws a vote, and names or removes a proxy |
 | A proxy | Also whose shares they carry, and those holders' instructions | Votes those shares where the holder left no instructions |
-| A secretary | Every meeting, email addresses, and who has taken part so far, but not how they voted | Prepares meetings, opens, extends and closes their voting, and invites and disables members. They vote only if they're on the register |
+| A secretary | Every meeting, email addresses, and who has taken part or named a proxy so far, but not how they voted | Prepares meetings, opens, extends and closes their voting, and invites and disables members. They vote only if they're on the register |
 | An admin | The same as a secretary | Also gives out roles |
 
 ### Voting

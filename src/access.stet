@@ -8,6 +8,7 @@ import ./ballot { Ballot }
 import ./meeting { Meeting }
 import ./roles
 import ./state { State }
+import ./turnout { Attendance }
 
 // ## Meetings
 
@@ -99,4 +100,14 @@ pub fn ballots_to_count(db: State, id: Str, saved: Meeting) -> List<Ballot>? {
   }
 
   ballots
+}
+
+// A secretary may follow who has taken part, so as to remind the rest. Holders see it at closing.
+pub fn attendance(db: State, user: User, id: Str, saved: Meeting) -> List<Attendance>? {
+  claim if result is not none { roles.is_secretary(user.role) or saved.stage is :closed(_) }
+
+  if saved.stage is not :closed(_) and not roles.is_secretary(user.role) { return none }
+  saved.register.map((holder_id, holding) => {
+    Attendance(holder_id, ballot_of(db, id, holder_id, holding.shares))
+  })
 }

@@ -22,6 +22,7 @@ claim never uses private_rows.read_as except [
   access.own_ballot,
   access.carried_ballot,
   access.ballots_to_count,
+  access.attendance,
   state.State.rules,
 ]
 

@@ -13,6 +13,7 @@ import ./reset
 import ./resolutions
 import ./results
 import ./state { database }
+import ./turnout
 import ./voting
 
 // To keep one user from filling the server, add `calls_per_tenant` (`stet doc OVERLOAD`).
@@ -34,6 +35,7 @@ pub fn add(edit router: backend.Router) {
   reset.add_routes(edit router)
   resolutions.add_routes(edit router)
   results.add_routes(edit router)
+  turnout.add_routes(edit router)
   voting.add_routes(edit router)
   backend.add_sign_out(edit router, database)
   router.background(() => poll.close_when_due())

@@ -5,6 +5,7 @@ import ../../src/meeting { Stage }
 import ../../src/meetings { Papers }
 import ../../src/proxies
 import ../../src/results
+import ../../src/turnout
 import ../../src/voting
 import ./agenda_editor { AgendaEditor }
 import ./carried_ballots { CarriedBallots }
@@ -43,6 +44,7 @@ view MeetingScreen(id: Text, edit tab: Tab? = none) at "/meetings/{id}" in Shell
   live ballot = await Server.voting.my_ballot(id)
   live carried = await Server.proxies.carried(id)
   live results = await Server.results.get(id)
+  live turnout = await Server.turnout.get(id)
   live is_secretary = await Server.account.is_secretary()
   live offered =
     tabs_for(@papers.stage, is_holder: @ballot is not none, is_proxy: not @carried.is_empty())
@@ -75,12 +77,14 @@ view MeetingScreen(id: Text, edit tab: Tab? = none) at "/meetings/{id}" in Shell
           :resolutions if @papers.stage is :draft => <AgendaEditor papers={@papers}/>
           :resolutions => <Agenda resolutions={@papers.resolutions}/>
           :register if @papers.stage is :draft => <RegisterEditor papers={@papers}/>
-          :register => <RegisterTable papers={@papers}/>
+          :register => <RegisterTable papers={@papers} turnout={@turnout}/>
         }
       </tabs.Panel>
     </div>
     <aside class="stack">
-      if @is_secretary { <SecretaryCard papers={@papers}/> }
+      if @is_secretary {
+        <SecretaryCard papers={@papers} present={(@turnout else []).sum(it => it.shares_present)}/>
+      }
       if @papers.stage is :open and @papers.holders.size > 1 and @ballot is some(ballot) {
         <ProxyCard papers={@papers} ballot={ballot}/>
       }

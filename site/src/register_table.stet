@@ -1,20 +1,47 @@
-// The register of a meeting that has opened.
+// The register of a meeting that has opened, with who took part if the user may see that.
 import fields
 import extra/data_table
 import ../../share/figures
-import ../../src/meetings { Papers }
+import ../../src/meetings { Holder, Papers }
+import ../../src/turnout { Attendance }
 
-data Line { id: Text, name: Text, shares: Int }
+type Presence = in_person | both_ways | by_proxy | absent
+
+table presence(in_person: Bool, by_proxy: Bool) -> Presence {
+  true  | false => :in_person
+  true  | true  => :both_ways
+  false | true  => :by_proxy
+  false | false => :absent
+}
+
+data Line {
+  id: Text,
+  name: Text,
+  shares: Int,
+  proxy: Text = "",
+  presence: Presence = :absent,
+  voted: Int = 0,
+}
 
 Line is fields.Fields
 
-pub view RegisterTable(papers: Papers) {
-  live lines =
-    papers.holders.map(it => Line { id: it.id, name: it.holding.name, shares: it.holding.shares })
+fn Line.new(papers: Papers, holder: Holder, turnout: [Attendance]) -> Line {
+  var line = Line { id: holder.id, name: holder.holding.name, shares: holder.holding.shares }
+  theirs = turnout.first_where(it => it.holder_id == holder.id) else return line
+  if theirs.proxy_id is some(proxy_id) { line.proxy = name_of(papers, proxy_id) }
+  line.presence = presence(theirs.in_person > 0, theirs.by_proxy > 0)
+  line.voted = theirs.in_person + theirs.by_proxy
+  line
+}
+
+pub view RegisterTable(papers: Papers, turnout: List<Attendance>?) {
+  live lines = papers.holders.map(holder => Line(papers, holder, turnout else []))
   live columns = [
-    data_table.column("name", "Holder", cell_class: "wrap"),
+    data_table.column("name", "Holder", cell_class: "wrap", also_shows: ["proxy"]),
     data_table.column("shares", "Shares"),
     data_table.column("stake", "Stake", numeric: true, has_data: false),
+    data_table.column("presence", "Took part", hidden: turnout is none),
+    data_table.column("voted", "Voted on", hidden: turnout is none),
   ]
   live table = data_table.table(@lines, it => it.id, @columns, default_sort: "-shares")
 
@@ -24,11 +51,31 @@ pub view RegisterTable(papers: Papers) {
       match field {
         "shares" => "{line.shares.with_commas()}"
         "stake" => "{figures.percent(line.shares, papers.total_shares)}"
-        else => "{@table.cell_text(line, field)}"
+        "presence" => <TookPart presence={line.presence} is_open={papers.stage is :open}/>
+        "voted" => "{line.voted} of {papers.resolutions.size}"
+        else => <Who line={line}/>
       }
     }
   </data_table.Table>
   if @table.page_count > 1 { <data_table.Footer table={@table}/> }
+}
+
+view Who(line: Line) {
+  <div class="who">
+    {line.name}
+    if not line.proxy.is_empty() { <small class="muted">"Proxy: {line.proxy}"</small> }
+  </div>
+}
+
+view TookPart(presence: Presence, is_open: Bool) {
+  <span class="status" class.success={presence != :absent}>
+    match presence {
+      :in_person => "In person"
+      :both_ways => "In person and by proxy"
+      :by_proxy => "By proxy"
+      :absent => if is_open { "Not yet" } else { "Absent" }
+    }
+  </span>
 }
 
 pub fn name_of(papers: Papers, holder_id: Str) -> Text {

@@ -9,10 +9,11 @@ import ../../src/drafting
 import ../../src/meetings { Papers }
 import ../../src/poll
 import ./layout { Field }
+import ./share_bars { QuorumBar }
 
-pub view SecretaryCard(papers: Papers) {
+pub view SecretaryCard(papers: Papers, present: Int) {
   if papers.stage is :draft { <DraftControls papers={papers}/> }
-  if papers.stage is :open { <OpenControls papers={papers}/> }
+  if papers.stage is :open { <OpenControls papers={papers} present={present}/> }
 }
 
 view DraftControls(papers: Papers) {
@@ -56,7 +57,7 @@ fn opening_summary(papers: Papers) -> Text {
     + "After this, nobody can change the register, the resolutions or the quorum."
 }
 
-view OpenControls(papers: Papers) {
+view OpenControls(papers: Papers, present: Int) {
   var is_extending = false
 
   action close() {
@@ -75,7 +76,9 @@ view OpenControls(papers: Papers) {
   }
 
   <section class="card stack">
-    <h2>"Running the vote"</h2>
+    <h2>"Turnout so far"</h2>
+    <QuorumBar papers={papers} present={present}/>
+    <p class="muted">"Nobody sees the totals for and against until the voting closes."</p>
     <div class="row">
       <button on.click={@is_extending = true}>"Extend"</button>
       <button on.click={close()}>"Close and count"</button>

@@ -1,0 +1,29 @@
+// Who has taken part in a meeting. Nothing here depends on which way anyone voted.
+import server/backend { User }
+import ./access
+import ./ballot { Ballot }
+import ./state { State }
+
+// `in_person` and `by_proxy` are how many resolutions the holding was voted on in each way.
+pub data Attendance {
+  holder_id: Text,
+  proxy_id: Text?,
+  in_person: Int,
+  by_proxy: Int,
+  shares_present: Int,
+}
+
+pub fn Attendance.new(holder_id: Str, marked: Ballot) -> Attendance {
+  Attendance {
+    holder_id,
+    proxy_id: marked.proxy_id,
+    in_person: marked.instructions.size,
+    by_proxy: marked.proxy_votes.count((id, _) => not marked.instructions.has(id)),
+    shares_present: if marked.took_part() { marked.shares } else { 0 },
+  }
+}
+
+// Until the voting closes, this is none for everyone but a secretary.
+export query get(user: User, db: State, id: Text) -> List<Attendance>? {
+  access.attendance(db, user, id, access.visible_meeting(db, user, id))
+}

@@ -1,0 +1,29 @@
+import test_tabs { css }
+import server/scenarios { wait }
+import ./account { joined }
+import ./main { play }
+import ./results { contested }
+
+with scenarios
+
+test "the secretary follows who has voted, and holders see that after closing" with test_tabs {
+  play(() => {
+    firm = contested()
+    (sue, di) = (firm.page_of(firm.sue), firm.page_of(firm.di))
+    expect sue.is_visible("950 of 1,000 shares (95%). The quorum is 500.")
+    sue.click("Register")
+    di.click("Register")
+    expect sue.texts(css("td .status"))
+      == ["In person and by proxy", "In person", "In person", "Not yet"]
+    expect sue.texts(css("td:nth-child(5)")) == ["2 of 2", "2 of 2", "1 of 2", "0 of 2"]
+    expect sue.texts(css(".who small")) == ["Proxy: Bo", "Proxy: Cy"]
+    expect di.count(css("td .status")) == 0
+    expect firm.di.client.send(Server.turnout.get(firm.id)) is none
+
+    firm.close()
+    wait(3s)
+    expect di.texts(css("td .status"))
+      == ["In person and by proxy", "In person", "In person", "Absent"]
+    expect joined("mal").send(Server.turnout.get(firm.id)) fails e and e.kind is :not_found
+  })
+}
