@@ -3,6 +3,7 @@ import server/backend { Now, User }
 import ./access
 import ./count
 import ./meeting { Details, Holding, Meeting, Resolution, Stage }
+import ./standing { Standing }
 import ./state { State }
 
 pub data ListedMeeting {
@@ -11,6 +12,7 @@ pub data ListedMeeting {
   stage: Stage,
   holder_count: Int,
   resolution_count: Int,
+  standing: Standing,
 }
 
 // The newest comes first.
@@ -22,6 +24,7 @@ export query list(user: User, db: State) -> List<ListedMeeting> {
       stage: saved.stage,
       holder_count: saved.register.size,
       resolution_count: saved.resolutions.size,
+      standing: standing.of(db, user, id, saved),
     }
   })
 }

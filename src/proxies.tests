@@ -175,6 +175,7 @@ test "a proxy's page shows whose shares they carry, with buttons only where they
     bo.click("Against: Accounts, for Di")
     bo.click("Abstain: Articles, for Ann")
     bo.click("For: Articles, for Ann")
+    expect bo.texts(css("[role=tab] .badge")) == ["1 to decide"]
     expect bo.texts(css(".carried strong"))[..2] == ["Ann, 500 shares", "Di, 50 shares"]
     expect bo.texts(css(".receipt")) == [
       "They instructed 400 for, 100 abstaining.",

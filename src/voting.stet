@@ -18,6 +18,7 @@ pub data BallotPaper {
   shares: Shares,
   proxy_id: Text?,
   votes: Map<Text, Vote>,
+  unvoted: Int,  // how many resolutions have no vote yet
 }
 
 pub fn BallotPaper.new(saved: Meeting, holder_id: Str, marked: Ballot) -> BallotPaper {
@@ -27,7 +28,8 @@ pub fn BallotPaper.new(saved: Meeting, holder_id: Str, marked: Ballot) -> Ballot
     votes[resolution.id] = Vote { split, is_by_proxy: not marked.instructions.has(resolution.id) }
   }
 
-  BallotPaper { holder_id, shares: marked.shares, proxy_id: marked.proxy_id, votes }
+  unvoted = saved.resolutions.size - votes.size
+  BallotPaper { holder_id, shares: marked.shares, proxy_id: marked.proxy_id, votes, unvoted }
 }
 
 // This is none for a secretary who holds no shares.

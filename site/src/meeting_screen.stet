@@ -46,6 +46,7 @@ view MeetingScreen(id: Text, edit tab: Tab? = none) at "/meetings/{id}" in Shell
   live results = await Server.results.get(id)
   live turnout = await Server.turnout.get(id)
   live is_secretary = await Server.account.is_secretary()
+  live undecided = @carried.sum(it => it.unvoted)
   live offered =
     tabs_for(@papers.stage, is_holder: @ballot is not none, is_proxy: not @carried.is_empty())
   live shown = @offered.first_where(it => it == @tab) else @offered.first() else Tab.register
@@ -61,7 +62,12 @@ view MeetingScreen(id: Text, edit tab: Tab? = none) at "/meetings/{id}" in Shell
         selected={@shown}
         on.select={@tab = value}
       >
-        view label(item) { {item.label} }
+        view label(item) {
+          {item.label}
+          if item is :proxy and @papers.stage is :open and @undecided > 0 {
+            <span class="badge warning" aria-hidden="true">"{@undecided} to decide"</span>
+          }
+        }
       </tabs.Tabs>
       <tabs.Panel id="meeting" class="stack">
         match @shown {

@@ -2,6 +2,7 @@
 import icons { Icon }
 import ../../src/account
 import ../../src/meetings { ListedMeeting }
+import ../../src/standing { ToDo }
 import ./layout { Shell }
 import ./stage { ClosingTime, StageBadge }
 
@@ -52,6 +53,27 @@ view MeetingCard(meeting: ListedMeeting) {
         " · {meeting.holder_count.with_noun("holder", "holders")}"
       </p>
     </div>
-    <StageBadge stage={meeting.stage}/>
+    match meeting.standing {
+      :no_ballot => <StageBadge stage={meeting.stage}/>
+      :voting(to_do) => <Reminders to_do={to_do}/>
+      :no_quorum => <span class="badge">"No quorum"</span>
+      :decided(passed) => <span class="badge primary">
+        "{passed} of {meeting.resolution_count} passed"
+      </span>
+    }
+    <Icon name={icons.chevron_right} class="muted wide-only"/>
   </article>
+}
+
+view Reminders(to_do: ToDo) {
+  if to_do.own == 0 {
+    <span class="badge success">"Your ballot is complete"</span>
+  } else if to_do.has_proxy {
+    <span class="badge">"{to_do.own} left to your proxy"</span>
+  } else {
+    <span class="badge warning">"{to_do.own} waiting for your vote"</span>
+  }
+  if to_do.carried > 0 {
+    <span class="badge warning">"{to_do.carried} to decide as proxy"</span>
+  }
 }

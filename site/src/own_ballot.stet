@@ -10,7 +10,7 @@ import ./vote_buttons { VoteButtons }
 
 pub view OwnBallot(papers: Papers, ballot: BallotPaper) {
   live total = papers.resolutions.size
-  live is_complete = ballot.votes.size == @total
+  live is_complete = ballot.unvoted == 0
 
   <div class="alert summary" class.success={@is_complete} role="status">
     <Icon name={if @is_complete { icons.circle_check } else { icons.vote }}/>
