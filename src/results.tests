@@ -146,3 +146,19 @@ test "with too few shares, even a unanimous vote passes nothing" with test_tabs 
     expect not tab.screen().contains("closed the voting early")
   })
 }
+
+test "the spreadsheet has each resolution's figures" with test_tabs {
+  play(() => {
+    firm = contested()
+    firm.close()
+    tab = firm.page_of(firm.sue)
+    tab.click("Download CSV")
+    [file] = tab.downloads() else panic("there's one download")
+    expect file.body.starts_with("\u{feff}")
+    expect file.text().replace(`"`, "").lines() == [
+      "No.,Resolution,Majority,For,Against,Abstaining,Absent,Needed,Result",
+      "1,Accounts,more than half of the shares voted for or against,410,340,200,50,376,Passed",
+      "2,Articles,at least three quarters of the shares voted for or against,599,201,0,200,600,Not passed",
+    ]
+  })
+}

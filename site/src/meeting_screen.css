@@ -5,3 +5,7 @@ h1 { font-size: clamp(1.6rem, 4vw, 2.1rem) }
 @media screen and (min-width: 60rem) {
   .body { grid-template-columns: minmax(0, 1fr) 21rem }
 }
+
+@media print {
+  aside, .body :global([role=tablist]) { display: none }
+}

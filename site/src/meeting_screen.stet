@@ -11,6 +11,7 @@ import ./agenda_editor { AgendaEditor }
 import ./carried_ballots { CarriedBallots }
 import ./facts_card { FactsCard }
 import ./layout { Shell }
+import ./minutes_card { MinutesCard }
 import ./own_ballot { OwnBallot }
 import ./proxy_card { ProxyCard }
 import ./register_editor { RegisterEditor }
@@ -93,6 +94,9 @@ view MeetingScreen(id: Text, edit tab: Tab? = none) at "/meetings/{id}" in Shell
       }
       if @papers.stage is :open and @papers.holders.size > 1 and @ballot is some(ballot) {
         <ProxyCard papers={@papers} ballot={ballot}/>
+      }
+      if @shown is :results and @results is some(results) {
+        <MinutesCard papers={@papers} results={results}/>
       }
       <FactsCard papers={@papers}/>
     </aside>
