@@ -49,3 +49,4 @@ The brief is silent on these, and a company's articles may say otherwise. Each h
 - An invitation can't be deleted while its person is on a register.
 - Nobody can name a proxy whose account is disabled.
 - A holder's own vote erases their proxy's on that resolution. If they withdraw it, the proxy has to vote again.
+- Holders are emailed when the voting opens and when it closes, and a proxy when they're named. A disabled account gets no mail.

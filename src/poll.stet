@@ -4,6 +4,7 @@ import server/backend { Staff, Tx }
 import server/jobs
 import ./access
 import ./meeting { Meeting }
+import ./notices
 import ./state { database, State }
 
 export mutation open(secretary: Staff, edit db: State, edit tx: Tx, id: Text, revision: Seen<Int>) {
@@ -11,6 +12,7 @@ export mutation open(secretary: Staff, edit db: State, edit tx: Tx, id: Text, re
   revision.check_unchanged(draft.revision)
   if draft.obstacle_to_opening(tx.now) is some(reason) { fail calls.invalid(reason) }
   db.meetings.put(id, Meeting { ..draft, stage: :open })
+  notices.tell_holders(edit tx, id, draft, :opened)
 }
 
 export mutation extend(
@@ -37,6 +39,7 @@ export mutation close(secretary: Staff, edit db: State, edit tx: Tx, id: Text) {
   saved = access.any_meeting(db, secretary, id)
   access.check_voting_is_open(saved, tx.now)
   db.meetings.put(id, Meeting { ..saved, stage: :closed(tx.now) })
+  notices.tell_holders(edit tx, id, saved, :closed)
 }
 
 // Closes each meeting when its time comes, until the server stops. This can run late, so ballots
@@ -49,4 +52,5 @@ fn close_on_time(edit db: State, edit tx: Tx, id: Str) {
   saved = db.meetings.get(id) else return
   if not saved.is_overdue(tx.now) { return }
   db.meetings.put(id, Meeting { ..saved, stage: :closed(saved.details.closes_at) })
+  notices.tell_holders(edit tx, id, saved, :closed)
 }

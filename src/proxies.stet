@@ -4,6 +4,8 @@ import server/backend { Tx, User }
 import server/private_rows { Private }
 import ../share/shares { Split }
 import ./access
+import ./meeting { Meeting }
+import ./notices
 import ./state { State }
 import ./voting { BallotPaper }
 
@@ -19,18 +21,25 @@ export mutation appoint(
   saved = access.meeting_to_vote_at(db, user, id, tx.now)
   var own = access.ballot_to_mark(db, user, id, saved)
   seen.check_unchanged(own.proxy_id)
+  if proxy_id == own.proxy_id { return }
   if proxy_id is some(chosen) {
-    if chosen == user.id or not saved.register.has(chosen) {
-      fail calls.invalid("Your proxy has to be another holder on this meeting's register.")
-    }
-
-    if tx.members.get(chosen)?.disabled != false {
-      fail calls.invalid("Their account has been disabled, so they couldn't vote for you.")
-    }
+    check_can_serve(tx, saved, chosen)
+    holding = saved.register.get(user.id) else panic("only a holder has a ballot")
+    notices.tell(edit tx, id, chosen, :named_proxy(holding.name))
   }
 
   own.appoint(proxy_id)
   db.ballots.put((id, user.id), Private(user.id, own))
+}
+
+fn check_can_serve(tx: Tx, saved: Meeting, proxy_id: Str) {
+  if proxy_id == tx.user_id or not saved.register.has(proxy_id) {
+    fail calls.invalid("Your proxy has to be another holder on this meeting's register.")
+  }
+
+  if tx.members.get(proxy_id)?.disabled != false {
+    fail calls.invalid("Their account has been disabled, so they couldn't vote for you.")
+  }
 }
 
 // The ballots of the holders who have named the user.

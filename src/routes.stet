@@ -5,6 +5,7 @@ import ./account
 import ./account_mail
 import ./drafting
 import ./meetings
+import ./notices
 import ./people
 import ./poll
 import ./proxies
@@ -38,6 +39,7 @@ pub fn add(edit router: backend.Router) {
   turnout.add_routes(edit router)
   voting.add_routes(edit router)
   backend.add_sign_out(edit router, database)
+  router.background(() => notices.send_all())
   router.background(() => poll.close_when_due())
   router.background(() => account_mail.send_codes(database))
   router.background(() => account_mail.send_links(database))

@@ -1,0 +1,74 @@
+// The emails that tell holders about a meeting. None of them says how anyone voted.
+import error
+import json { Json }
+import smtp
+import server/backend { Tx }
+import server/jobs
+import server/mail
+import ./account_mail
+import ./mail_settings { Mailer }
+import ./meeting { Meeting }
+import ./state { database }
+
+pub type News = opened | named_proxy(holder_name: Text) | closed
+
+// The mail is written when it's sent, so it has the closing time as it is by then.
+data Notice { meeting_id: Text, recipient_id: Text, news: News }
+
+Notice is Json { is_saved = true }
+
+data Notices {}
+
+Notices is jobs.Queue {
+  name = "notices"
+  Value = Notice
+}
+
+pub fn tell(edit tx: Tx, meeting_id: Str, recipient_id: Str, news: News) {
+  Notices {}.add(edit tx, meeting_id, Notice { meeting_id, recipient_id, news })
+}
+
+pub fn tell_holders(edit tx: Tx, meeting_id: Str, held: Meeting, news: News) {
+  for holder_id, _ in held.register { tell(edit tx, meeting_id, holder_id, news) }
+}
+
+// Sends the notices until the server stops. `account_mail.send_links` logs any bad setting.
+pub fn send_all() {
+  (mailer, site_url) = account_mail.read_settings() catch _ { return }
+  Notices {}.run_calls(database, :one_peer, job => send(mailer, site_url, job.value))
+}
+
+fn send(mailer: Mailer, site_url: Href, notice: Notice) {
+  recipient = database.members().get(notice.recipient_id) else return
+  if recipient.disabled { return }
+  held = database.state().meetings.get(notice.meeting_id) else return
+  address = smtp.Address.parse_international(recipient.name)
+    else fail jobs.give_up(error.other("a holder's address can't be mailed"))
+  link: Href = "{site_url}/meetings/{notice.meeting_id}"
+  message = smtp.Mail {
+    sender: smtp.Mailbox { name: "", address: mailer.sender },
+    to: [smtp.Mailbox { name: "", address }],
+    subject: subject(notice.news),
+    text: "{held.details.title}\n\n{explanation(notice.news, held)}\n\n{link}\n",
+  }
+
+  with mail.Transport = mailer.relay { jobs.require_sent(mail.try_send("", message)) }
+}
+
+table subject(news: News) -> Text {
+  :opened         => "The voting is open"
+  :named_proxy(_) => "You've been named as a proxy"
+  :closed         => "The results are in"
+}
+
+fn explanation(news: News, held: Meeting) -> Text {
+  match news {
+    :opened => "Please vote your shares, or name a proxy, before {in_utc(held.details.closes_at)}."
+    :named_proxy(name) =>
+      "{name} has asked you to vote their shares where they leave no instructions."
+    :closed => "The voting has closed, and you can see which resolutions passed."
+  }
+}
+
+// The server doesn't know the reader's time zone.
+fn in_utc(moment: Moment) -> Text { "{moment}".first_bytes(16).replace("T", " at ") + " UTC" }
