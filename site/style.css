@@ -57,3 +57,4 @@ td dialog { text-align: start; white-space: normal }
 .person > div { flex: 1 }
 
 .agenda > li { padding: 1rem 1rem 1rem 0.5rem }
+.people { align-items: start }
