@@ -1,9 +1,10 @@
 import calls { Edit, Seen }
 import server/access_test { Customer }
-import server/scenarios { TestClient, anonymous }
+import server/scenarios { Reply, TestClient, anonymous }
 import server/two_worlds
 import ../share/shares { Split }
 import ./account { joined, signed_in }
+import ./company
 import ./drafting { agm }
 import ./main { play }
 import ./meeting { Details, Motion }
@@ -14,6 +15,7 @@ import ./proxies
 import ./register { enter }
 import ./resolutions
 import ./voting { nothing_seen }
+import ./results
 
 // This fails if a user can see or change what's another's, or use what's only for staff. It finds
 // each export by itself, so it covers those that are added later.
@@ -25,10 +27,9 @@ test "each route keeps users apart" with scenarios {
   ])
 }
 
-// The test above lets a `:shared` route send anything. This one plays a scene twice, changing only
-// a secret, and fails if any route then sends an outsider something different. Copy it for each
-// thing that your app hides, such as a private title or a bid.
-test "only staff can tell what a member's email address is" with scenarios {
+// Each of the next tests plays a scene twice, changing only a secret, and fails if any route then
+// sends an outsider something different.
+test "only a secretary can tell what a member's email address is" with scenarios {
   set_time_limit(5m)
   two_worlds.run(play, worlds => {
     (admin, (bo, _)) = (signed_in("admin"), invited("bo"))
@@ -39,6 +40,51 @@ test "only staff can tell what a member's email address is" with scenarios {
       () => admin.post_call(Server.people.invite("Ann", "amy@example.com", :member)),
     )
   })
+}
+
+test "until closing, only a holder's proxy can tell which way they voted" with scenarios {
+  set_time_limit(5m)
+  two_worlds.run(
+    play,
+    worlds => {
+      firm = company.opened()
+      proxies.name_proxy(firm, firm.ann, firm.bo)
+      proxies.name_proxy(firm, firm.bo, firm.cy)
+      ann = firm.ann.client
+      _ = worlds.secretly_either(
+        owner: ann,
+        outsiders: [firm.sue.client, firm.cy.client, anonymous()],
+        () => ann.post_call(voting.first_vote(firm, firm.accounts, Split { in_favor: 500 })),
+        () => ann.post_call(voting.first_vote(firm, firm.accounts, Split {
+          against: 400,
+          abstain: 100,
+        })),
+      )
+      due = firm.papers().details.closes_at
+      _ = firm.sue.client.send(Server.poll.extend(firm.id, Edit.of(due, due + 1h)))
+    },
+    except: ["POST /_calls/poll/close"],  // Closing is meant to show the totals.
+  )
+}
+
+// Ann and Bo trade 300 votes, so the totals are the same in both worlds.
+test "after closing, others can tell no more about a vote than the totals show" with scenarios {
+  set_time_limit(5m)
+  two_worlds.run(play, worlds => {
+    firm = company.opened()
+    _ = worlds.secretly_either(
+      owner: firm.ann.client,
+      outsiders: [firm.sue.client, firm.cy.client],
+      () => both_vote(firm, Split { in_favor: 500 }, Split { against: 300 }),
+      () => both_vote(firm, Split { in_favor: 200, against: 300 }, Split { in_favor: 300 }),
+    )
+    firm.close()
+  })
+}
+
+fn both_vote(firm: company.Company, anns: Split, bos: Split) -> Reply {
+  firm.bo.client.send(voting.first_vote(firm, firm.accounts, bos))
+  firm.ann.client.post_call(voting.first_vote(firm, firm.accounts, anns))
 }
 
 // List what a lower role may use after `except`, so that a route that's added later is refused too.
@@ -56,7 +102,10 @@ fn set_up_users(name: Str) -> Customer {
     (invited("clerk-{name}", :secretary), invited("left-{name}", :secretary))
   friend = joined("friend-{name}")
   vote_and_carry(admin, user, friend, name)
-  admin.send(Server.poll.close(open_meeting_for(admin, name).id))
+  closed_id = open_meeting_for(admin, name).id
+  admin.send(Server.poll.close(closed_id))
+  _ = user.send(Server.results.get(closed_id))
+  _ = user.send(Server.turnout.get(closed_id))
   Customer {
     people: [user, friend],
     staff: [copy admin, copy clerk],  // They may see every user's data.
