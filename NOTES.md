@@ -45,7 +45,7 @@ The brief is silent on these, and a company's articles may say otherwise. Each h
 - Each meeting has its own register. A new one can start as a copy of an earlier meeting's.
 - An account is on a register only once, and no two of its holders have the same name.
 - To open, a meeting needs a holder, a resolution and a closing time that's still to come.
-- Percentages are shown rounded down to a tenth, so a near miss never reads as 50% or 100%. Results go by the exact numbers of shares.
+- Percentages are shown rounded down to two decimal places, so a near miss never reads as 50% or 100%. Results go by the exact numbers of shares.
 - An invitation can't be deleted while its person is on a register.
 - Nobody can name a proxy whose account is disabled.
 - A holder's own vote erases their proxy's on that resolution. If they withdraw it, the proxy has to vote again.

@@ -8,7 +8,7 @@
   --font-size: 15px;
 }
 
-article > p { margin-block: 0 }
+article > p, form > p { margin-block: 0 }
 .card.stack { --gap: 0.9rem }
 .short-form { max-width: 30rem }
 .long-form { max-width: 44rem }
@@ -44,6 +44,7 @@ dialog.editor { width: 40rem }
 
 /* A dialog that's opened from a table would otherwise inherit its cell's alignment. */
 td dialog { text-align: start; white-space: normal }
+td button.icon { margin: 0 }
 
 .columns.tight { --column-width: 9rem; --gap: 1rem }
 .who { display: grid; padding-block: 0.25rem; overflow-wrap: anywhere }
@@ -58,3 +59,4 @@ td dialog { text-align: start; white-space: normal }
 
 .agenda > li { padding: 1rem 1rem 1rem 0.5rem }
 .people { align-items: start }
+.people li { align-items: center; gap: 0.75rem }

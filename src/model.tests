@@ -13,7 +13,7 @@ type Item = Int where 0 <= it < 2
 
 // A choice of none withdraws a vote. `by_proxy` is sent by the holder's proxy, if they have one, or
 // else by the next holder along.
-type Step = in_person(Seat, Item, Choice?) | appoint(Seat, Seat?) | by_proxy(Seat, Item, Choice?)
+type Step = directly(Seat, Item, Choice?) | appoint(Seat, Seat?) | by_proxy(Seat, Item, Choice?)
 
 // Unlike the server, the model keeps one mark for each holder and resolution.
 data Mark { choice: Choice, is_own: Bool }
@@ -23,8 +23,8 @@ type Model { proxies: Map<Int, Int> = Map(), marks: Map<(Int, Int), Mark> = Map(
 // Returns whether the step is allowed.
 fn Model.apply(edit self, step: Step) -> Bool {
   match step {
-    :in_person(seat, item, some(choice)) => @marks[(seat, item)] = Mark { choice, is_own: true }
-    :in_person(seat, item, none) =>
+    :directly(seat, item, some(choice)) => @marks[(seat, item)] = Mark { choice, is_own: true }
+    :directly(seat, item, none) =>
       @marks.retain((at, mark) => at != (seat, item) or not mark.is_own)
     :appoint(seat, proxy) => {
       if proxy == seat { return false }
@@ -50,8 +50,8 @@ fn seats(firm: company.Company) -> List<company.Member> {
 fn is_accepted(firm: company.Company, model: Model, step: Step) -> Bool {
   (members, items) = (seats(firm), [firm.accounts, firm.articles])
   (sender, call) = match step {
-    :in_person(seat, item, choice) | :by_proxy(seat, item, choice) => {
-      (holder, is_own) = (members[seat], step is :in_person(_, _, _))
+    :directly(seat, item, choice) | :by_proxy(seat, item, choice) => {
+      (holder, is_own) = (members[seat], step is :directly(_, _, _))
       vote = choice.map(it => Split.whole(it, holder.shares))
       mark = model.marks.get((seat, item))
       seen = if mark?.is_own == is_own {

@@ -87,7 +87,7 @@ test "the register shows each holding, its stake, and the total and quorum that 
     tab.click("Add holder")
     expect tab.texts(css(".who small")) == ["ann@example.com", "bo@example.com"]
     expect tab.texts(css("td:nth-child(2)")) == ["2,001", "1,000"]
-    expect tab.texts(css("td:nth-child(3)")) == ["66.6%", "33.3%"]
+    expect tab.texts(css("td:nth-child(3)")) == ["66.67%", "33.32%"]
     expect tab.texts(css(".facts dd")) == ["2", "3,001 shares", "1,501 shares"]
 
     tab.click("Edit Ann")

@@ -13,6 +13,7 @@ test "a secretary writes resolutions, reorders them, edits one and removes one" 
     tab = sue.open_tab("/meetings/{sue.send(Server.drafting.create(agm()))}")
     for (title, threshold) in [("Accounts", "over_half"), ("Articles", "three_quarters")] {
       tab.click("Add a resolution")
+      expect tab.value("Title") == ""
       tab.type("Title", title)
       tab.type("Majority needed", threshold)
       tab.click("Add")

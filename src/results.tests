@@ -112,8 +112,8 @@ test "at closing, a holder's page turns to the results" with test_tabs {
     expect tab.texts(css(".legend dd"))
       == ["410 41%", "340 34%", "200 20%", "50 5%", "599 59.9%", "201 20.1%", "0 0%", "200 20%"]
     expect tab.texts(css(".margin")) == [
-      "410 of the 750 that count were for it (54.6%). It needed 376.",
-      "599 of the 800 that count were for it (74.8%). It needed 600.",
+      "410 of the 750 that count were for it (54.66%). It needed 376.",
+      "599 of the 800 that count were for it (74.87%). It needed 600.",
     ]
 
     expect width_of(tab, ".present") == "95%" and width_of(tab, ".mark") == "50%"

@@ -4,11 +4,11 @@ import ./access
 import ./ballot { Ballot }
 import ./state { State }
 
-// `in_person` and `by_proxy` are how many resolutions the holding was voted on in each way.
+// `directly` and `by_proxy` are how many resolutions the holding was voted on in each way.
 pub data Attendance {
   holder_id: Text,
   proxy_id: Text?,
-  in_person: Int,
+  directly: Int,
   by_proxy: Int,
   shares_present: Int,
 }
@@ -17,7 +17,7 @@ pub fn Attendance.new(holder_id: Str, marked: Ballot) -> Attendance {
   Attendance {
     holder_id,
     proxy_id: marked.proxy_id,
-    in_person: marked.instructions.size,
+    directly: marked.instructions.size,
     by_proxy: marked.proxy_votes.count((id, _) => not marked.instructions.has(id)),
     shares_present: if marked.took_part() { marked.shares } else { 0 },
   }

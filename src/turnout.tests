@@ -14,7 +14,7 @@ test "the secretary follows who has voted, and holders see that after closing" w
     sue.click("Register")
     di.click("Register")
     expect sue.texts(css("td .status"))
-      == ["In person and by proxy", "In person", "In person", "Not yet"]
+      == ["Directly and by proxy", "Directly", "Directly", "Not yet"]
     expect sue.texts(css("td:nth-child(5)")) == ["2 of 2", "2 of 2", "1 of 2", "0 of 2"]
     expect sue.texts(css(".who small")) == ["Proxy: Bo", "Proxy: Cy"]
     expect di.count(css("td .status")) == 0
@@ -23,7 +23,7 @@ test "the secretary follows who has voted, and holders see that after closing" w
     firm.close()
     wait(3s)
     expect di.texts(css("td .status"))
-      == ["In person and by proxy", "In person", "In person", "Absent"]
+      == ["Directly and by proxy", "Directly", "Directly", "Absent"]
     expect joined("mal").send(Server.turnout.get(firm.id)) fails e and e.kind is :not_found
   })
 }

@@ -143,6 +143,10 @@ test "a choice that's left blank in a division gets no shares" with test_tabs {
     tab.type("Shares abstaining", "30")
     tab.click("Save vote")
     expect tab.is_visible("You voted 20 against, 30 abstaining.")
+    wait(2s)
+    expect not tab.screen().contains("may not have been saved")
+    tab.click("Divide shares: Accounts")
+    expect tab.value("Shares against") == "20" and tab.is_visible("All placed")
   })
 }
 

@@ -57,7 +57,7 @@ view CarriedVote(papers: Papers, resolution: Resolution, ballot: BallotPaper) {
         </p>
       </div>
       if @is_instructed {
-        <span class="badge end"><Icon name={icons.lock}/>"Instructed"</span>
+        <span class="badge end wide-only"><Icon name={icons.lock}/>"Instructed"</span>
       }
     </div>
     if papers.stage is :open and not @is_instructed {

@@ -36,7 +36,7 @@ pub view Shell(children: view()) in Layout {
     <header>
       <a class="brand" href="/"><Icon name={icons.landmark}/>"Quorum"</a>
       <nav>
-        <a href="/" aria-current={if @section == "meetings" { "page" }}>
+        <a href="/" aria-current={if @section is "meetings" | "new-meeting" { "page" }}>
           <Icon name={icons.vote}/>"Meetings"
         </a>
         if @is_secretary {

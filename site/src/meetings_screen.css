@@ -1,3 +1,4 @@
+.group { gap: 0.75rem; margin-bottom: 1rem }
 .meeting { position: relative; display: flex; flex-wrap: wrap; align-items: center; gap: 0.5rem 1rem }
 .meeting:hover { border-color: var(--ring) }
 .meeting > div { flex: 1 1 18rem; display: grid; gap: 0.15rem }

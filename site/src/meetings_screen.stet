@@ -36,7 +36,7 @@ view MeetingsScreen() at "/" in Shell {
 
 view Group(heading: Str, listed: [ListedMeeting]) {
   if not listed.is_empty() {
-    <div class="stack">
+    <div class="stack group">
       <h2>{heading}</h2>
       for meeting in listed { <MeetingCard meeting={meeting}/> }
     </div>
@@ -44,7 +44,7 @@ view Group(heading: Str, listed: [ListedMeeting]) {
 }
 
 view MeetingCard(meeting: ListedMeeting) {
-  <article class="card meeting">
+  <div class="card meeting">
     <div>
       <h3><a href="/meetings/{meeting.id}">{meeting.details.title}</a></h3>
       <p class="muted">
@@ -62,7 +62,7 @@ view MeetingCard(meeting: ListedMeeting) {
       </span>
     }
     <Icon name={icons.chevron_right} class="muted wide-only"/>
-  </article>
+  </div>
 }
 
 view Reminders(to_do: ToDo) {

@@ -5,10 +5,10 @@ import ../../share/figures
 import ../../src/meetings { Holder, Papers }
 import ../../src/turnout { Attendance }
 
-type Presence = in_person | both_ways | by_proxy | absent
+type Presence = directly | both_ways | by_proxy | absent
 
-table presence(in_person: Bool, by_proxy: Bool) -> Presence {
-  true  | false => :in_person
+table presence(directly: Bool, by_proxy: Bool) -> Presence {
+  true  | false => :directly
   true  | true  => :both_ways
   false | true  => :by_proxy
   false | false => :absent
@@ -29,8 +29,8 @@ fn Line.new(papers: Papers, holder: Holder, turnout: [Attendance]) -> Line {
   var line = Line { id: holder.id, name: holder.holding.name, shares: holder.holding.shares }
   theirs = turnout.first_where(it => it.holder_id == holder.id) else return line
   if theirs.proxy_id is some(proxy_id) { line.proxy = name_of(papers, proxy_id) }
-  line.presence = presence(theirs.in_person > 0, theirs.by_proxy > 0)
-  line.voted = theirs.in_person + theirs.by_proxy
+  line.presence = presence(theirs.directly > 0, theirs.by_proxy > 0)
+  line.voted = theirs.directly + theirs.by_proxy
   line
 }
 
@@ -70,8 +70,8 @@ view Who(line: Line) {
 view TookPart(presence: Presence, is_open: Bool) {
   <span class="status" class.success={presence != :absent}>
     match presence {
-      :in_person => "In person"
-      :both_ways => "In person and by proxy"
+      :directly => "Directly"
+      :both_ways => "Directly and by proxy"
       :by_proxy => "By proxy"
       :absent => if is_open { "Not yet" } else { "Absent" }
     }
