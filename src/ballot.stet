@@ -37,6 +37,9 @@ pub fn Ballot.took_part(self) -> Bool {
 pub fn Ballot.instruct(edit self, resolution_id: Str, vote: Split?) {
   proved require if vote is some(split) { split.total() == @shares }
   claim @instructions.get(resolution_id) == vote
+  claim every id: Text {
+    id == resolution_id or @counted(id) == (old self).counted(id)
+  }
 
   // allow(slow-guard): A ballot has at most one vote for each of a meeting's few resolutions.
   if vote is some(split) {
@@ -55,6 +58,9 @@ pub fn Ballot.vote_by_proxy(edit self, resolution_id: Str, vote: Split?) -> Bool
   claim identical(@instructions, old @instructions)
   claim result == not @instructions.has(resolution_id)
   claim if result { @counted(resolution_id) == vote } else { identical(self, old self) }
+  claim every id: Text {
+    id == resolution_id or @counted(id) == (old self).counted(id)
+  }
 
   if @instructions.has(resolution_id) { return false }
 
@@ -82,16 +88,17 @@ pub fn Ballot.appoint(edit self, take proxy_id: Text?) {
   @proxy_votes = Map()
 }
 
-// Whichever of the two is saved last, it's the holder's vote that counts.
-pub fn holder_prevails(ballot: Ballot, resolution_id: Str, own: Split, proxys: Split?) -> Bool {
+// Whichever of the two is saved last, it's the holder's vote that counts. Nothing calls this,
+// since it's only here to be proved.
+pub fn holder_prevails(ballot: Ballot, resolution_id: Str, own: Split, theirs: Split?) -> Bool {
   require own.total() == ballot.shares
-  require (proxys?.total() else ballot.shares) == ballot.shares
+  require (theirs?.total() else ballot.shares) == ballot.shares
   claim result
 
   var holder_first = copy ballot, proxy_first = copy ballot
   holder_first.instruct(resolution_id, own)
-  _ = holder_first.vote_by_proxy(resolution_id, proxys)
-  _ = proxy_first.vote_by_proxy(resolution_id, proxys)
+  _ = holder_first.vote_by_proxy(resolution_id, theirs)
+  _ = proxy_first.vote_by_proxy(resolution_id, theirs)
   proxy_first.instruct(resolution_id, own)
   holder_first.counted(resolution_id) == own and proxy_first.counted(resolution_id) == own
 }

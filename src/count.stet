@@ -40,10 +40,18 @@ pub fn shares_for_quorum(registered: Size, quorum: Quorum) -> Int {
 }
 
 // How many shares the majority is measured against.
-pub table Tally.base(self, basis: Basis) -> Size {
-  _ | :votes_cast   => @in_favor + @against
-  _ | :shares_voted => @in_favor + @against + @abstain
-  _ | :register     => @in_favor + @against + @abstain + @absent
+pub fn Tally.base(self, basis: Basis) -> Size {
+  claim result
+    == @in_favor
+      + @against
+      + (if basis is :votes_cast { 0 } else { @abstain })
+      + (if basis is :register { @absent } else { 0 })
+
+  match basis {
+    :votes_cast => @in_favor + @against
+    :shares_voted => @in_favor + @against + @abstain
+    :register => @in_favor + @against + @abstain + @absent
+  }
 }
 
 spec fn reaches(in_favor: Int, base: Int, threshold: Threshold) -> Bool {

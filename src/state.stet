@@ -19,11 +19,10 @@ pub MeetingIndexes is store.Indexes<Text, Meeting> {
 pub type State {
   // By user id. Show these to others, and not email addresses.
   pub names: store.Table<Text, Name> = store.Table(),
-  // by id
+  pub meetings: store.Table<Text, Meeting, store.InMemory, MeetingIndexes> = store.Table(),
 
   // By the meeting's id and the holder's, so a holder has at most one ballot at a meeting.
   pub ballots: store.Table<(Text, Text), Private<Ballot>> = store.Table(),
-  pub meetings: store.Table<Text, Meeting, store.InMemory, MeetingIndexes> = store.Table(),
 }
 
 pub State is store.Tables
@@ -36,7 +35,7 @@ pub const store_options: saved_state.Options = saved_state.Options {
     token_transport: :cookie,
     names: :confirmed_emails,
     // So that an admin who leaves can be removed by another. Any admin can then demote or disable
-    // the rest, so say that in your README.
+    // the rest.
     top_role: Role.admin.rank(),
   },
 }
@@ -50,14 +49,13 @@ pub State is saved_state.Stored {
   // nothing is saved. Each `proved require` has the prover show that no change can break its rule.
   fn rules(before: State, after: State, edit tx: saved_state.Tx) {
     State { names, meetings, ballots } = after
-    is_secretary = roles.is_secretary(tx.role)
+    is_secretary = tx.role >= Role.secretary.rank()
 
     only_own_name = names.all_changes(before.names, (member_id, _, _) => member_id == tx.user_id)
     tx.guard_rule("only a secretary can set someone else's name", only_own_name or is_secretary)
 
     by_secretary = meetings.all_changes(before.meetings, (_, old_row, new_row) => {
-      is_secretary
-        or (old_row is some(was) and was.is_overdue(tx.now) and new_row?.stage is some(:closed(_)))
+      is_secretary or closes_on_time(old_row, new_row, tx.now)
     })
 
     kept_by_secretary =
@@ -109,6 +107,13 @@ pub State is saved_state.Stored {
     kept_by_proxy = tx.keeps_rule("only the proxy whom a holder named votes for them", by_proxy)
     proved require kept_by_proxy
   }
+}
+
+// The rules share none of these tests with the mutations, so that one slip can't change both.
+
+fn closes_on_time(old_row: Meeting?, new_row: Meeting?, now: Moment) -> Bool {
+  (some(was), some(changed)) = (old_row, new_row) else return false
+  was.stage is :open and now >= was.details.closes_at and changed.stage is :closed(_)
 }
 
 // All that can happen to an open meeting is that it closes, or is given longer while it's running.
