@@ -1,4 +1,5 @@
 import test_tabs { css }
+import time
 import server/scenarios { kill, start, wait }
 import ./account { joined, signed_in }
 import ./company { in_draft, opened }
@@ -117,5 +118,19 @@ test "a secretary opens, extends and closes the voting, and a holder's page foll
     sue.click("Close it")
     wait(3s)
     expect ann.is_visible("Closed Mar 1, 2027, 9:00 AM")
+  })
+}
+
+test "a closing time that's far in the future is shown, and doesn't close anything" with test_tabs {
+  play(() => {
+    firm = opened()
+    far = each(time.parse("9999-12-31T23:59:00Z"), Moment.checked_from_ms(9_000_000_000_000_000))
+      else return
+    _ = firm.sue.client.send(
+      Server.poll.extend(firm.id, Edit.of(firm.papers().details.closes_at, far))
+    )
+    wait(72h)
+    expect firm.page_of(firm.ann).is_visible("Voting open")
+    expect firm.ann.client.open_tab("/").is_visible("AGM")
   })
 }

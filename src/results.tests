@@ -1,10 +1,14 @@
+import calls { Edit }
 import tasks
 import test_tabs { css }
 import server/scenarios { kill, start, wait }
 import ../share/shares { Split }
 import ./account { joined }
-import ./company { Company, opened }
+import ./company { Company, in_draft, opened }
+import ./drafting
 import ./main { play }
+import ./meeting { Details }
+import ./poll
 import ./proxies { name_proxy, vote_for }
 import ./voting { first_vote }
 
@@ -127,6 +131,33 @@ test "at closing, a holder's page turns to the results" with test_tabs {
 
 fn width_of(tab: test_tabs.BrowserTab, selector: Str) -> Text {
   (tab.attribute(css(selector), "style") else "").replace("width:", "").replace(";", "").trim()
+}
+
+test "a proxy's votes alone can make the quorum, and pass everything" with test_tabs {
+  play(() => {
+    firm = in_draft()
+    (sue, details) = (firm.sue.client, firm.papers().details)
+    _ = sue.send(Server.drafting.update(firm.id, Edit.of(details, Details {
+      ..details,
+      quorum: 40,
+    })))
+
+    sue.send(Server.poll.open(firm.id, firm.revision()))
+    name_proxy(firm, firm.bo, firm.di)
+    name_proxy(firm, firm.cy, firm.di)
+    firm.di.client.send(vote_for(firm, firm.bo, firm.accounts, Split { in_favor: 300 }))
+    firm.di.client.send(vote_for(firm, firm.cy, firm.articles, Split { in_favor: 150 }))
+    firm.close()
+
+    tab = firm.ann.client.open_tab("/")
+    expect tab.is_visible("2 of 2 passed")
+    tab.click("AGM")
+    expect tab.is_visible("2 of 2 resolutions passed") and tab.is_visible("Quorum of 40%")
+    expect tab.is_visible("450 of 1,000 shares (45%). The quorum is 400.")
+    expect width_of(tab, ".present") == "45%" and width_of(tab, ".mark") == "40%"
+    tab.click("Register")
+    expect tab.texts(css("td .status")) == ["Absent", "By proxy", "By proxy", "Absent"]
+  })
 }
 
 test "with too few shares, even a unanimous vote passes nothing" with test_tabs {
