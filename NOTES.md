@@ -10,6 +10,8 @@ The brief is silent on these, and a company's articles may say otherwise. Each h
 5. **Are votes secret?** A holder's votes are shown only to them and their proxy, even after closing. In a small company, the totals may still give them away.
 6. **Can the secretary close the voting early?** Yes, as a chair closes a poll. The results then say so, and give the time that had been announced.
 7. **What if a holder has no email address?** They need one to be entered. If they never accept their invitation, their shares count as absent.
+8. **What if the register turns out to be wrong after the voting has opened?** It can't be corrected. The secretary closes that meeting, and starts another from a copy of its register.
+9. **Can a secretary disable a holder during the voting?** Yes, since their account may be in the wrong hands. The holder then can't sign in, but their votes and their proxy stand.
 
 ## Rules that always hold
 
