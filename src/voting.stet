@@ -7,6 +7,7 @@ import ../share/shares { Shares, Split }
 import ./access
 import ./ballot { Ballot }
 import ./meeting { Meeting }
+import ./on_record
 import ./state { State }
 
 // The vote that counts for a holding on one resolution.
@@ -49,6 +50,22 @@ export mutation cast(
   seen: Seen<Split?>,
   vote: Split?,
 ) {
+  // A vote is accepted exactly when it's in time, fits, and replaces the one that the holder saw.
+  claim succeeds
+    == (on_record.is_open(old db, id, old tx.now)
+      and on_record.fits(old db, id, user.id, resolution_id, vote)
+      and seen.value == on_record.instruction(old db, id, user.id, resolution_id))
+
+  // It's saved as it was sent, and erases the proxy's vote. A withdrawal leaves that alone.
+  spec proxys_vote = on_record.proxy_vote(old db, id, user.id, resolution_id)
+  claim if succeeds {
+    on_record.instruction(db, id, user.id, resolution_id) == vote
+      and on_record.proxy_vote(db, id, user.id, resolution_id)
+        == if vote is none { proxys_vote } else { none }
+  }
+
+  claim on_record.differs_only_in_vote(db, old db, id, user.id, resolution_id)
+
   saved = access.meeting_to_vote_at(db, user, id, tx.now)
   var own = access.ballot_to_mark(db, user, id, saved)
   check_vote(saved, resolution_id, vote, own.shares)

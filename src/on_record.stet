@@ -1,0 +1,71 @@
+// What the saved rows say, for claims to compare the exports with. None of this is built, and it
+// calls none of the code that it judges, so that one slip can't change both.
+import server/private_rows
+import ../share/shares { Split }
+import ./ballot { Ballot }
+import ./state { State }
+
+// In each of these, `id` is the meeting's.
+
+pub spec fn is_open(db: State, id: Text, now: Moment) -> Bool {
+  db.meetings.row(id) is some(held) and held.stage is :open and now < held.details.closes_at
+}
+
+// Whether a vote, or a withdrawal, is on one of the meeting's resolutions and places a whole
+// holding.
+pub spec fn fits(db: State, id: Text, holder_id: Text, resolution_id: Text, vote: Split?) -> Bool {
+  db.meetings.row(id) is some(held)
+    and held.register.get(holder_id) is some(holding)
+    and held.resolutions.any(it => it.id == resolution_id)
+    and if vote is some(split) {
+      split.in_favor + split.against + split.abstain == holding.shares
+    }
+}
+
+spec fn ballot(db: State, id: Text, holder_id: Text) -> Ballot? {
+  stored = try db.ballots.row((id, holder_id))
+  try stored.read(private_rows.read_as(stored.owner))
+}
+
+pub spec fn proxy(db: State, id: Text, holder_id: Text) -> Text? {
+  (try ballot(db, id, holder_id)).proxy_id
+}
+
+pub spec fn instruction(db: State, id: Text, holder_id: Text, resolution_id: Text) -> Split? {
+  try (try ballot(db, id, holder_id)).instructions.get(resolution_id)
+}
+
+pub spec fn proxy_vote(db: State, id: Text, holder_id: Text, resolution_id: Text) -> Split? {
+  try (try ballot(db, id, holder_id)).proxy_votes.get(resolution_id)
+}
+
+// The vote that counts: the holder's own if they gave one, and otherwise their proxy's.
+pub spec fn vote(db: State, id: Text, holder_id: Text, resolution_id: Text) -> Split? {
+  if instruction(db, id, holder_id, resolution_id) is some(own) { return own }
+  proxy_vote(db, id, holder_id, resolution_id)
+}
+
+// Whether the meetings are as they were, and so is every ballot but this holder's.
+pub spec fn differs_only_in_ballot(db: State, was: State, id: Text, holder_id: Text) -> Bool {
+  identical(db.meetings, was.meetings) and every other: (Text, Text) {
+    other == (id, holder_id) or identical(db.ballots.row(other), was.ballots.row(other))
+  }
+}
+
+// The same, and that on this holder's ballot, only the one resolution may have changed.
+pub spec fn differs_only_in_vote(
+  db: State,
+  was: State,
+  id: Text,
+  holder_id: Text,
+  resolution_id: Text,
+) -> Bool {
+  differs_only_in_ballot(db, was, id, holder_id)
+    and proxy(db, id, holder_id) == proxy(was, id, holder_id)
+    and every other: Text {
+      if other != resolution_id {
+        instruction(db, id, holder_id, other) == instruction(was, id, holder_id, other)
+          and proxy_vote(db, id, holder_id, other) == proxy_vote(was, id, holder_id, other)
+      }
+    }
+}
