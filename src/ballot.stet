@@ -87,18 +87,3 @@ pub fn Ballot.appoint(edit self, take proxy_id: Text?) {
   @proxy_id = proxy_id
   @proxy_votes = Map()
 }
-
-// Whichever of the two is saved last, it's the holder's vote that counts. Nothing calls this,
-// since it's only here to be proved.
-pub fn holder_prevails(ballot: Ballot, resolution_id: Str, own: Split, theirs: Split?) -> Bool {
-  require own.total() == ballot.shares
-  require (theirs?.total() else ballot.shares) == ballot.shares
-  claim result
-
-  var holder_first = copy ballot, proxy_first = copy ballot
-  holder_first.instruct(resolution_id, own)
-  _ = holder_first.vote_by_proxy(resolution_id, theirs)
-  _ = proxy_first.vote_by_proxy(resolution_id, theirs)
-  proxy_first.instruct(resolution_id, own)
-  holder_first.counted(resolution_id) == own and proxy_first.counted(resolution_id) == own
-}

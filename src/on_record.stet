@@ -1,11 +1,23 @@
 // What the saved rows say, for claims to compare the exports with. None of this is built, and it
 // calls none of the code that it judges, so that one slip can't change both.
+import server/backend { User }
 import server/private_rows
 import ../share/shares { Split }
 import ./ballot { Ballot }
+import ./roles { Role }
 import ./state { State }
 
 // In each of these, `id` is the meeting's.
+
+pub spec fn is_holder(db: State, id: Text, user_id: Text) -> Bool {
+  db.meetings.row(id) is some(held) and held.register.has(user_id)
+}
+
+pub spec fn may_see(db: State, id: Text, user: User) -> Bool {
+  db.meetings.row(id) is some(held)
+    and (user.role >= Role.secretary.rank()
+      or (held.stage is not :draft and held.register.has(user.id)))
+}
 
 pub spec fn is_open(db: State, id: Text, now: Moment) -> Bool {
   db.meetings.row(id) is some(held) and held.stage is :open and now < held.details.closes_at

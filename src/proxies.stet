@@ -6,6 +6,7 @@ import ../share/shares { Split }
 import ./access
 import ./meeting { Meeting }
 import ./notices
+import ./on_record
 import ./state { State }
 import ./voting { BallotPaper }
 
@@ -18,6 +19,34 @@ export mutation appoint(
   seen: Seen<Text?>,
   proxy_id: Text?,
 ) {
+  spec former = on_record.proxy(old db, id, user.id)
+  spec can_serve = if proxy_id is some(chosen) {
+    chosen != old tx.user_id
+      and on_record.is_holder(old db, id, chosen)
+      and (old tx.members).get(chosen)?.disabled == false
+  }
+
+  claim succeeds
+    == (on_record.is_open(old db, id, old tx.now)
+      and on_record.is_holder(old db, id, user.id)
+      and seen.value == former
+      and (proxy_id == former or can_serve))
+
+  // The holder's own votes stay, and a former proxy's go.
+  claim if succeeds { on_record.proxy(db, id, user.id) == proxy_id }
+  claim every resolution_id: Text {
+    on_record.instruction(db, id, user.id, resolution_id)
+      == on_record.instruction(old db, id, user.id, resolution_id)
+  }
+
+  claim if succeeds and proxy_id != former {
+    every resolution_id: Text { on_record.proxy_vote(db, id, user.id, resolution_id) is none }
+  } else {
+    identical(db, old db)
+  }
+
+  claim on_record.differs_only_in_ballot(db, old db, id, user.id)
+
   saved = access.meeting_to_vote_at(db, user, id, tx.now)
   var own = access.ballot_to_mark(db, user, id, saved)
   seen.check_unchanged(own.proxy_id)
@@ -61,6 +90,32 @@ export mutation cast(
   seen: Seen<Split?>,
   vote: Split?,
 ) {
+  // It's accepted exactly when it's the user's to decide, is in time, fits, and replaces the one
+  // that they saw.
+  claim succeeds
+    == (on_record.may_see(old db, id, user)
+      and on_record.proxy(old db, id, holder_id) == user.id
+      and on_record.instruction(old db, id, holder_id, resolution_id) is none
+      and on_record.is_open(old db, id, old tx.now)
+      and on_record.fits(old db, id, holder_id, resolution_id, vote)
+      and seen.value == on_record.proxy_vote(old db, id, holder_id, resolution_id))
+
+  claim if succeeds {
+    on_record.proxy_vote(db, id, holder_id, resolution_id) == vote
+      and on_record.instruction(db, id, holder_id, resolution_id) is none
+  }
+
+  claim on_record.differs_only_in_vote(db, old db, id, holder_id, resolution_id)
+
+  // Whatever a proxy sends, every vote that any holder gave themselves still counts.
+  claim every member: Text {
+    every item: Text {
+      if on_record.instruction(old db, id, member, item) is some(own) {
+        on_record.vote(db, id, member, item) == own
+      }
+    }
+  }
+
   saved = access.meeting_to_vote_at(db, user, id, tx.now)
   var theirs = access.carried_ballot(db, user, id, saved, holder_id)
     else fail calls.forbidden("You aren't their proxy. They may have just changed their mind.")

@@ -66,6 +66,9 @@ export mutation cast(
 
   claim on_record.differs_only_in_vote(db, old db, id, user.id, resolution_id)
 
+  // A holder who's told that their vote was saved has it counted, whatever their proxy had done.
+  claim if succeeds and vote is not none { on_record.vote(db, id, user.id, resolution_id) == vote }
+
   saved = access.meeting_to_vote_at(db, user, id, tx.now)
   var own = access.ballot_to_mark(db, user, id, saved)
   check_vote(saved, resolution_id, vote, own.shares)
