@@ -6,6 +6,7 @@ import server/private_rows
 import ../share/shares { Shares }
 import ./ballot { Ballot }
 import ./meeting { Meeting }
+import ./on_record
 import ./roles
 import ./state { State }
 import ./turnout { Attendance }
@@ -25,6 +26,11 @@ pub fn meetings(db: State, user: User) -> List<(Text, Meeting)> {
 }
 
 pub fn visible_meeting(db: State, user: User, id: Str) -> Meeting {
+  claim succeeds == on_record.may_see(db, id, user)
+  claim if succeeds {
+    db.meetings.row(id) is some(held) and identical(result, held)
+  }
+
   if db.meetings.get(id) is some(saved) and may_see(user, saved) { return saved }
   fail calls.not_found(no_such_meeting)
 }
@@ -60,6 +66,7 @@ pub fn meeting_to_vote_at(db: State, user: User, id: Str, now: Moment) -> Meetin
 // A holder who has done nothing yet has a blank ballot.
 fn ballot_of(db: State, id: Str, holder_id: Str, shares: Shares) -> Ballot {
   claim result.shares == shares
+  claim identical(result, on_record.ballot_or_blank(db, id, holder_id, shares))
 
   stored = db.ballots.get((id, holder_id)) else return Ballot { shares }
   marked = stored.read(private_rows.read_as(holder_id)) else panic("a ballot is its holder's")
@@ -91,6 +98,22 @@ pub fn ballots_to_count(db: State, id: Str, saved: Meeting) -> List<Ballot>? {
   claim (result is not none) == (saved.stage is :closed(_))
   claim if result is some(ballots) {
     ballots.sum(it => it.shares) == saved.register.values().sum(it => it.shares)
+  }
+
+  claim if result is some(ballots) {
+    ballots.sum(it => if it.took_part() { it.shares } else { 0 })
+      == on_record.shares_present(db, id, saved)
+  }
+
+  claim if result is some(ballots) {
+    every item: Text {
+      ballots.sum(it => it.counted(item)?.in_favor else 0)
+          == on_record.shares_for(db, id, saved, item)
+        and ballots.sum(it => it.counted(item)?.against else 0)
+          == on_record.shares_against(db, id, saved, item)
+        and ballots.sum(it => it.counted(item)?.abstain else 0)
+          == on_record.shares_abstaining(db, id, saved, item)
+    }
   }
 
   if saved.stage is not :closed(_) { return none }

@@ -54,7 +54,7 @@ pub fn Tally.base(self, basis: Basis) -> Size {
   }
 }
 
-spec fn reaches(in_favor: Int, base: Int, threshold: Threshold) -> Bool {
+pub spec fn reaches(in_favor: Int, base: Int, threshold: Threshold) -> Bool {
   match threshold {
     :over_half => 2 * in_favor > base
     :two_thirds => 3 * in_favor >= 2 * base

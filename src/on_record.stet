@@ -2,8 +2,9 @@
 // calls none of the code that it judges, so that one slip can't change both.
 import server/backend { User }
 import server/private_rows
-import ../share/shares { Split }
+import ../share/shares { Shares, Split }
 import ./ballot { Ballot }
+import ./meeting { Meeting }
 import ./roles { Role }
 import ./state { State }
 
@@ -37,6 +38,10 @@ pub spec fn fits(db: State, id: Text, holder_id: Text, resolution_id: Text, vote
 spec fn ballot(db: State, id: Text, holder_id: Text) -> Ballot? {
   stored = try db.ballots.row((id, holder_id))
   try stored.read(private_rows.read_as(stored.owner))
+}
+
+pub spec fn ballot_or_blank(db: State, id: Text, holder_id: Text, shares: Shares) -> Ballot {
+  ballot(db, id, holder_id) else Ballot { shares }
 }
 
 pub spec fn proxy(db: State, id: Text, holder_id: Text) -> Text? {
@@ -80,4 +85,34 @@ pub spec fn differs_only_in_vote(
           and proxy_vote(db, id, holder_id, other) == proxy_vote(was, id, holder_id, other)
       }
     }
+}
+
+// ## The count
+
+// A holding takes part if it has a vote on anything, even to abstain.
+pub spec fn took_part(db: State, id: Text, holder_id: Text) -> Bool {
+  any resolution_id: Text { vote(db, id, holder_id, resolution_id) is not none }
+}
+
+// Each of these goes once through the register of `held`, the meeting that's saved under `id`.
+
+pub spec fn shares_present(db: State, id: Text, held: Meeting) -> Int {
+  held.register.keys()
+    .sum(holder_id => if took_part(db, id, holder_id) { shares_of(held, holder_id) } else { 0 })
+}
+
+pub spec fn shares_for(db: State, id: Text, held: Meeting, resolution_id: Text) -> Int {
+  held.register.keys().sum(holder_id => vote(db, id, holder_id, resolution_id)?.in_favor else 0)
+}
+
+pub spec fn shares_against(db: State, id: Text, held: Meeting, resolution_id: Text) -> Int {
+  held.register.keys().sum(holder_id => vote(db, id, holder_id, resolution_id)?.against else 0)
+}
+
+pub spec fn shares_abstaining(db: State, id: Text, held: Meeting, resolution_id: Text) -> Int {
+  held.register.keys().sum(holder_id => vote(db, id, holder_id, resolution_id)?.abstain else 0)
+}
+
+spec fn shares_of(held: Meeting, holder_id: Text) -> Int {
+  held.register.get(holder_id)?.shares else 0
 }

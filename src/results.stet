@@ -1,9 +1,11 @@
 // What a meeting decided.
 import server/backend { User }
+import ../share/majority { Majority }
 import ./access
 import ./ballot { Ballot }
 import ./count { Outcome, Tally }
 import ./meeting { Meeting, Resolution }
+import ./on_record
 import ./state { State }
 
 // `needed` is the fewest shares in favor that would carry it, out of `base`.
@@ -14,6 +16,11 @@ pub data Results { present: Int, has_quorum: Bool, decisions: List<Decision> }
 
 // This is none until the voting has closed.
 export query get(user: User, db: State, id: Text) -> Results? {
+  claim succeeds == on_record.may_see(db, id, user)
+  claim if succeeds {
+    (result is not none) == (db.meetings.row(id)?.stage is some(:closed(_)))
+  }
+
   // What's sent for each resolution adds up to the register as it's saved.
   claim if succeeds and result is some(results) {
     db.meetings.row(id) is some(held)
@@ -27,8 +34,61 @@ export query get(user: User, db: State, id: Text) -> Results? {
       }
   }
 
+  // Each holding is counted once, the way that its saved ballot has it.
+  claim if succeeds and result is some(results) and db.meetings.row(id) is some(held) {
+    every decision in results.decisions { is_tally_of_ballots(decision, db, id, held) }
+  }
+
+  claim if succeeds and result is some(results) and db.meetings.row(id) is some(held) {
+    results.present == on_record.shares_present(db, id, held)
+      and results.has_quorum
+        == (100 * results.present
+          >= held.details.quorum * held.register.values().sum(it => it.shares))
+  }
+
+  // Every resolution is decided, in order, by those totals and its own majority.
+  claim if succeeds and result is some(results) and db.meetings.row(id) is some(held) {
+    results.decisions.size == held.resolutions.size and every i, decision in results.decisions {
+      decision.resolution == held.resolutions[i]
+        and follows_from_tally(decision, results.has_quorum)
+    }
+  }
+
+  // The company is never bound without a quorum, or by a tie or a minority.
+  claim if succeeds and result is some(results) {
+    every decision in results.decisions {
+      if decision.outcome is :passed {
+        results.has_quorum and decision.tally.in_favor > decision.tally.against
+      }
+    }
+  }
+
   saved = access.visible_meeting(db, user, id)
   count_meeting(saved, try access.ballots_to_count(db, id, saved))
+}
+
+spec fn is_tally_of_ballots(decision: Decision, db: State, id: Text, held: Meeting) -> Bool {
+  (item, tally) = (decision.resolution.id, decision.tally)
+  tally.in_favor == on_record.shares_for(db, id, held, item)
+    and tally.against == on_record.shares_against(db, id, held, item)
+    and tally.abstain == on_record.shares_abstaining(db, id, held, item)
+}
+
+spec fn follows_from_tally(decision: Decision, has_quorum: Bool) -> Bool {
+  Decision { resolution, tally, base, needed, outcome } = decision
+  Majority { threshold, basis } = resolution.motion.majority
+  left_out = match basis {
+    :votes_cast => tally.abstain + tally.absent
+    :shares_voted => tally.absent
+    :register => 0
+  }
+
+  base == tally.in_favor + tally.against + tally.abstain + tally.absent - left_out
+    and every shares: Int {
+      (shares >= needed) == (shares > 0 and count.reaches(shares, base, threshold))
+    }
+    and (outcome is :no_quorum) == not has_quorum
+    and (outcome is :passed) == (has_quorum and tally.in_favor >= needed)
 }
 
 // `ballots` has one for each holder on the register, even if it's blank.
