@@ -113,6 +113,6 @@ pub spec fn shares_abstaining(db: State, id: Text, held: Meeting, resolution_id:
   held.register.keys().sum(holder_id => vote(db, id, holder_id, resolution_id)?.abstain else 0)
 }
 
-spec fn shares_of(held: Meeting, holder_id: Text) -> Int {
+pub spec fn shares_of(held: Meeting, holder_id: Text) -> Int {
   held.register.get(holder_id)?.shares else 0
 }

@@ -73,6 +73,16 @@ fn check_can_serve(tx: Tx, saved: Meeting, proxy_id: Str) {
 
 // The ballots of the holders who have named the user.
 export query carried(user: User, db: State, id: Text) -> List<BallotPaper> {
+  claim succeeds == on_record.may_see(db, id, user)
+  claim if succeeds and db.meetings.row(id) is some(held) {
+    result.map(it => it.holder_id)
+      == held.register.keys().filter(holder_id => on_record.proxy(db, id, holder_id) == user.id)
+  }
+
+  claim if succeeds {
+    every paper in result { paper.is_as_saved(db, id) }
+  }
+
   saved = access.visible_meeting(db, user, id)
   saved.register.keys().filter_map(holder_id => {
     BallotPaper(saved, holder_id, try access.carried_ballot(db, user, id, saved, holder_id))

@@ -23,8 +23,16 @@ pub data BallotPaper {
 }
 
 pub fn BallotPaper.new(saved: Meeting, holder_id: Str, marked: Ballot) -> BallotPaper {
+  claim result.holder_id == holder_id
+    and result.shares == marked.shares
+    and result.proxy_id == marked.proxy_id
+  claim every resolution in saved.resolutions { shows(result.votes, marked, resolution.id) }
+
   var votes = Map<Text, Vote>()
-  for resolution in saved.resolutions {
+  for done, resolution in saved.resolutions {
+    invariant every earlier in saved.resolutions[..done] { shows(votes, marked, earlier.id) }
+    invariant every item, _ in votes { marked.counted(item) is not none }
+
     split = marked.counted(resolution.id) else continue
     votes[resolution.id] = Vote { split, is_by_proxy: not marked.instructions.has(resolution.id) }
   }
@@ -33,8 +41,34 @@ pub fn BallotPaper.new(saved: Meeting, holder_id: Str, marked: Ballot) -> Ballot
   BallotPaper { holder_id, shares: marked.shares, proxy_id: marked.proxy_id, votes, unvoted }
 }
 
+spec fn shows(votes: Map<Text, Vote>, marked: Ballot, resolution_id: Text) -> Bool {
+  votes.get(resolution_id)?.split == marked.counted(resolution_id)
+    and if votes.get(resolution_id) is some(shown) {
+      shown.is_by_proxy == not marked.instructions.has(resolution_id)
+    }
+}
+
+// Whether a paper has its holder's shares and proxy, and each vote that counts, with who cast it.
+pub spec fn BallotPaper.is_as_saved(self, db: State, id: Text) -> Bool {
+  db.meetings.row(id) is some(held)
+    and @shares == on_record.shares_of(held, @holder_id)
+    and @proxy_id == on_record.proxy(db, id, @holder_id)
+    and every resolution in held.resolutions {
+      @votes.get(resolution.id)?.split == on_record.vote(db, id, @holder_id, resolution.id)
+        and if @votes.get(resolution.id) is some(shown) {
+          shown.is_by_proxy == (on_record.instruction(db, id, @holder_id, resolution.id) is none)
+        }
+    }
+}
+
 // This is none for a secretary who holds no shares.
 export query my_ballot(user: User, db: State, id: Text) -> BallotPaper? {
+  claim succeeds == on_record.may_see(db, id, user)
+  claim if succeeds { (result is not none) == on_record.is_holder(db, id, user.id) }
+  claim if succeeds and result is some(paper) {
+    paper.holder_id == user.id and paper.is_as_saved(db, id)
+  }
+
   saved = access.visible_meeting(db, user, id)
   BallotPaper(saved, user.id, try access.own_ballot(db, user, id, saved))
 }
