@@ -3,6 +3,7 @@ import server/backend { Now, User }
 import ./access
 import ./count
 import ./meeting { Details, Holding, Meeting, Resolution, Stage }
+import ./on_record
 import ./standing { Standing }
 import ./state { State }
 
@@ -45,6 +46,16 @@ pub data Papers {
 }
 
 export query papers(user: User, db: State, now: Now, id: Text) -> Papers {
+  claim succeeds == on_record.may_see(db, id, user)
+
+  // The results are shown and printed against these two figures.
+  claim if succeeds and db.meetings.row(id) is some(held) {
+    result.total_shares == held.register.values().sum(it => it.shares) and every present: Int {
+      (present >= result.quorum_shares)
+        == (100 * present >= held.details.quorum * result.total_shares)
+    }
+  }
+
   saved = access.visible_meeting(db, user, id)
   Meeting { details, stage, resolutions, register, revision } = saved
   holders = register.map((holder_id, holding) => Holder { id: holder_id, holding })

@@ -2,6 +2,8 @@
 import server/backend { User }
 import ./access
 import ./ballot { Ballot }
+import ./on_record
+import ./roles { Role }
 import ./state { State }
 
 // `directly` and `by_proxy` are how many resolutions the holding was voted on in each way.
@@ -25,5 +27,17 @@ pub fn Attendance.new(holder_id: Str, marked: Ballot) -> Attendance {
 
 // Until the voting closes, this is none for everyone but a secretary.
 export query get(user: User, db: State, id: Text) -> List<Attendance>? {
+  claim succeeds == on_record.may_see(db, id, user)
+  claim if succeeds and db.meetings.row(id) is some(held) {
+    (result is not none) == (user.role >= Role.secretary.rank() or held.stage is :closed(_))
+  }
+
+  // A secretary who closes the voting because this shows a quorum gets the same figure in the
+  // results.
+  claim if succeeds and result is some(lines) and db.meetings.row(id) is some(held) {
+    lines.map(it => it.holder_id) == held.register.keys()
+      and lines.sum(it => it.shares_present) == on_record.shares_present(db, id, held)
+  }
+
   access.attendance(db, user, id, access.visible_meeting(db, user, id))
 }
