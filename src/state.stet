@@ -106,6 +106,48 @@ pub State is saved_state.Stored {
 
     kept_by_proxy = tx.keeps_rule("only the proxy whom a holder named votes for them", by_proxy)
     proved require kept_by_proxy
+
+    is_unforged = ballots.all_changes(before.ballots, (_, old_row, new_row) => {
+      inside(old_row)?.proxy_id == tx.user_id
+        or adds_no_proxy_vote(inside(old_row), inside(new_row))
+    })
+
+    kept_is_unforged =
+      tx.keeps_rule("not even a holder can vote in their proxy's name", is_unforged)
+    proved require kept_is_unforged
+
+    starts_afresh = ballots.all_changes(before.ballots, (_, old_row, new_row) => {
+      changed = inside(new_row) else return true
+      changed.proxy_id == inside(old_row)?.proxy_id or changed.proxy_votes.size == 0
+    })
+
+    kept_starts_afresh = tx.keeps_rule("a proxy's votes go when they do", starts_afresh)
+    proved require kept_starts_afresh
+
+    can_serve = ballots.all_changes(before.ballots, ((id, holder_id), old_row, new_row) => {
+      named = inside(new_row)?.proxy_id else return true
+      inside(old_row)?.proxy_id == named
+        or (named != holder_id and meetings.read(id, held => held.register.has(named)) == true)
+    })
+
+    kept_can_serve = tx.keeps_rule("a proxy is another holder on the same register", can_serve)
+    proved require kept_can_serve
+
+    // Any other vote would be in no total, and yet would count toward the quorum.
+    is_on_agenda = ballots.all_changes(before.ballots, ((id, _), old_row, new_row) => {
+      meetings.read(id, held => keeps_to_agenda(inside(old_row), inside(new_row), held)) == true
+    })
+
+    kept_is_on_agenda = tx.keeps_rule("a vote is on one of the meeting's resolutions", is_on_agenda)
+    proved require kept_is_on_agenda
+
+    // The count couldn't open a ballot that had another owner.
+    is_holders = ballots.all_changes(
+      before.ballots,
+      ((_, holder_id), _, new_row) => new_row?.owner == holder_id,
+    )
+    kept_is_holders = tx.keeps_rule("a ballot belongs to its holder", is_holders)
+    proved require kept_is_holders
   }
 }
 
@@ -130,6 +172,20 @@ fn keeps_wishes(old_ballot: Ballot?, new_ballot: Ballot?) -> Bool {
   (some(was), some(changed)) = (old_ballot, new_ballot) else return false
   changed.instructions == was.instructions and changed.proxy_id == was.proxy_id
 }
+
+fn adds_no_proxy_vote(old_ballot: Ballot?, new_ballot: Ballot?) -> Bool {
+  changed = new_ballot else return true
+  changed.proxy_votes.all((id, vote) => old_ballot is some(was) and was.proxy_votes.get(id) == vote)
+}
+
+fn keeps_to_agenda(old_ballot: Ballot?, new_ballot: Ballot?, held: Meeting) -> Bool {
+  changed = new_ballot else return true
+  was = old_ballot else Ballot { shares: changed.shares }
+  changed.instructions.all((id, _) => was.instructions.has(id) or has_resolution(held, id))
+    and changed.proxy_votes.all((id, _) => was.proxy_votes.has(id) or has_resolution(held, id))
+}
+
+fn has_resolution(held: Meeting, id: Str) -> Bool { held.resolutions.any(it => it.id == id) }
 
 fn inside(row: Private<Ballot>?) -> Ballot? {
   stored = try row

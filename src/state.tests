@@ -9,22 +9,23 @@ fn sample_meeting(stage: Stage) -> Meeting {
   Meeting {
     details: Details { title: "AGM", closes_at },
     stage,
-    resolutions: [Resolution { id: "dividend", motion: Motion { title: "Dividend" } }],
+    resolutions: ["dividend", "auditor"].map(id => Resolution { id, motion: Motion { title: id } }),
     register: Map.of(["ann", "bo", "cy"], id => (Text(id), Holding { name: id, shares: 100 })),
   }
 }
 
-// Returns whether the rules let `user_id` make this edit, when the one meeting is at `stage`. Sue
-// is the secretary.
+// Returns whether the rules let `user_id` make this edit, when the one meeting is at `stage` and
+// Ann's ballot is `anns`. Sue is the secretary.
 fn is_allowed(
   user_id: Str,
   stage: Stage,
   now: Moment = Moment.epoch(),
+  anns: Ballot = anns_ballot(),
   make_edit: fn(edit State),
 ) -> Bool {
   var before = State {}
   before.meetings.insert("agm", sample_meeting(stage))
-  put_ballot(edit before, "ann", anns_ballot())
+  put_ballot(edit before, "ann", anns)
   role = if user_id == "sue" { Role.secretary } else { Role.member }
   var after = copy before, tx = saved_state.fake_tx(user_id, now, role.rank())
   make_edit(edit after)
@@ -132,9 +133,67 @@ test "only a holder changes their instructions, or who their proxy is" {
   expect not is_allowed("bo", :open, db => db.ballots.remove(("agm", "ann")))
 }
 
-test "only the proxy whom a holder named votes for them" {
+// Ann's ballot, once Bo has voted on it.
+fn with_bos_vote(resolution_id: Str = "auditor") -> Ballot {
   var marked = anns_ballot()
-  expect marked.vote_by_proxy("auditor", Split { against: 100 })
+  expect marked.vote_by_proxy(resolution_id, Split { against: 100 })
+  marked
+}
+
+test "only the proxy whom a holder named votes for them" {
+  marked = with_bos_vote()
   expect is_allowed("bo", :open, db => put_ballot(edit db, "ann", marked))
   expect not is_allowed(each("cy", "sue", ""), :open, db => put_ballot(edit db, "ann", marked))
+}
+
+test "only a holder or their proxy can take back the proxy's vote" {
+  user_id = each("ann", "bo", "cy", "sue", "")
+  expect is_allowed(
+    user_id,
+    :open,
+    anns: with_bos_vote(),
+    db => put_ballot(edit db, "ann", anns_ballot()),
+  ) == (user_id is "ann" | "bo")
+}
+
+test "not even a holder can vote in their proxy's name" {
+  expect not is_allowed("ann", :open, db => put_ballot(edit db, "ann", with_bos_vote()))
+  var reversed = with_bos_vote()
+  expect reversed.vote_by_proxy("auditor", Split { in_favor: 100 })
+  expect not is_allowed(
+    "ann",
+    :open,
+    anns: with_bos_vote(),
+    db => put_ballot(edit db, "ann", reversed),
+  )
+}
+
+test "a proxy's votes go when they do" {
+  proxy_id: Text? = each(some("cy"), none)
+  (cleared, kept) = (Ballot { ..anns_ballot(), proxy_id }, Ballot { ..with_bos_vote(), proxy_id })
+  expect is_allowed("ann", :open, anns: with_bos_vote(), db => put_ballot(edit db, "ann", cleared))
+  expect not is_allowed("ann", :open, anns: with_bos_vote(), db => put_ballot(edit db, "ann", kept))
+}
+
+test "a proxy is another holder on the same register" {
+  named = each("cy", "ann", "sue")
+  changed = Ballot { ..anns_ballot(), proxy_id: named }
+  expect is_allowed("ann", :open, db => put_ballot(edit db, "ann", changed)) == (named == "cy")
+}
+
+test "a vote is on one of the meeting's resolutions" {
+  (resolution_id, is_real) = each(("auditor", true), ("made-up", false))
+  var own = anns_ballot()
+  own.instruct(resolution_id, Split { abstain: 100 })
+  expect is_allowed("ann", :open, db => put_ballot(edit db, "ann", own)) == is_real
+  expect is_allowed("bo", :open, db => put_ballot(edit db, "ann", with_bos_vote(resolution_id)))
+    == is_real
+}
+
+test "a ballot belongs to its holder" {
+  expect not is_allowed(
+    "bo",
+    :open,
+    db => db.ballots.put(("agm", "ann"), Private("bo", with_bos_vote())),
+  )
 }
