@@ -74,6 +74,25 @@ pub State is saved_state.Stored {
     kept_is_final = tx.keeps_rule("a closed meeting never changes", is_final)
     proved require kept_is_final
 
+    opens_ready = meetings.all_changes(before.meetings, (_, old_row, new_row) => {
+      changed = new_row else return true
+      if old_row is some(was) and was.stage is not :draft { return true }
+      changed.stage is :draft or (changed.stage is :open and is_ready(changed, tx.now))
+    })
+
+    kept_opens_ready = tx.keeps_rule("a draft can only open, and only when it's ready", opens_ready)
+    proved require kept_opens_ready
+
+    // The results go by this time to say that the voting was closed early.
+    is_dated = meetings.all_changes(before.meetings, (_, _, new_row) => {
+      changed = new_row else return true
+      :closed(at) = changed.stage else return true
+      at == if tx.now < changed.details.closes_at { tx.now } else { changed.details.closes_at }
+    })
+
+    kept_is_dated = tx.keeps_rule("a closed meeting has the time that its voting ended", is_dated)
+    proved require kept_is_dated
+
     is_in_time = ballots.all_changes(before.ballots, ((id, _), _, _) => {
       before.meetings.get(id) is some(held)
         and held.stage is :open
@@ -156,6 +175,10 @@ pub State is saved_state.Stored {
 fn closes_on_time(old_row: Meeting?, new_row: Meeting?, now: Moment) -> Bool {
   (some(was), some(changed)) = (old_row, new_row) else return false
   was.stage is :open and now >= was.details.closes_at and changed.stage is :closed(_)
+}
+
+fn is_ready(held: Meeting, now: Moment) -> Bool {
+  held.register.size > 0 and held.resolutions.size > 0 and now < held.details.closes_at
 }
 
 // All that can happen to an open meeting is that it closes, or is given longer while it's running.

@@ -58,6 +58,34 @@ test "without a secretary, a meeting closes only when its time has come" {
   expect not is_allowed(each("", "ann"), :open, now: closes_at - 1ms, close)
 }
 
+test "a draft can only open, and only when it's ready" {
+  ready = sample_meeting(:open)
+  id = each("agm", "new")
+  expect is_allowed("sue", :draft, now: closes_at - 1ms, db => db.meetings.put(id, ready))
+  expect not is_allowed("sue", :draft, now: closes_at, db => db.meetings.put(id, ready))
+  unready = each(
+    Meeting { ..ready, resolutions: [] },
+    Meeting { ..ready, register: Map() },
+    sample_meeting(:closed(Moment.epoch())),
+  )
+  expect not is_allowed("sue", :draft, db => db.meetings.put(id, unready))
+}
+
+fn may_close(now: Moment, recorded: Moment) -> Bool {
+  is_allowed(
+    "sue",
+    :open,
+    now: now,
+    db => db.meetings.put("agm", sample_meeting(:closed(recorded))),
+  )
+}
+
+test "a closed meeting has the time that its voting ended" {
+  (early, late) = (closes_at - 1h, closes_at + 1h)
+  expect may_close(early, recorded: early) and not may_close(early, recorded: closes_at)
+  expect may_close(late, recorded: closes_at) and not may_close(late, recorded: late)
+}
+
 type Term = quorum | holding | majority | earlier_close
 
 fn alter(edit db: State, term: Term) {
