@@ -87,6 +87,14 @@ pub fn ballot_to_mark(db: State, user: User, id: Str, saved: Meeting) -> Ballot 
 // Returns none unless the holder has named the user as their proxy.
 pub fn carried_ballot(db: State, user: User, id: Str, saved: Meeting, holder_id: Str) -> Ballot? {
   claim if result is some(theirs) { theirs.proxy_id == user.id }
+  claim identical(
+    result,
+    if on_record.proxy(db, id, holder_id) == user.id {
+      on_record.registered_ballot(db, id, saved, holder_id)
+    } else {
+      none
+    },
+  )
 
   holding = try saved.register.get(holder_id)
   marked = ballot_of(db, id, holder_id, holding.shares)
@@ -114,6 +122,14 @@ pub fn ballots_to_count(db: State, id: Str, saved: Meeting) -> List<Ballot>? {
         and ballots.sum(it => it.counted(item)?.abstain else 0)
           == on_record.shares_abstaining(db, id, saved, item)
     }
+  }
+
+  claim if result is some(ballots) {
+    identical(
+      ballots,
+      saved.register.entry_list()
+        .map(it => on_record.ballot_or_blank(db, id, it.key, it.value.shares)),
+    )
   }
 
   if saved.stage is not :closed(_) { return none }

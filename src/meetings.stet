@@ -1,11 +1,15 @@
 // What holders and secretaries read about meetings.
 import server/backend { Now, User }
+import server/private_rows
 import ./access
 import ./count
 import ./meeting { Details, Holding, Meeting, Resolution, Stage }
 import ./on_record
+import ./proxies
+import ./results
 import ./standing { Standing }
 import ./state { State }
+import ./voting
 
 pub data ListedMeeting {
   key id: Text,
@@ -18,6 +22,9 @@ pub data ListedMeeting {
 
 // The newest comes first.
 export query list(user: User, db: State) -> List<ListedMeeting> {
+  // It opens ballots only through queries that secrecy.stet covers.
+  claim never uses private_rows.read_as except [results.get, voting.my_ballot, proxies.carried]
+
   access.meetings(db, user).map(((id, saved)) => {
     ListedMeeting {
       id,

@@ -44,6 +44,10 @@ pub spec fn ballot_or_blank(db: State, id: Text, holder_id: Text, shares: Shares
   ballot(db, id, holder_id) else Ballot { shares }
 }
 
+pub spec fn registered_ballot(db: State, id: Text, held: Meeting, holder_id: Text) -> Ballot? {
+  ballot_or_blank(db, id, holder_id, (try held.register.get(holder_id)).shares)
+}
+
 pub spec fn proxy(db: State, id: Text, holder_id: Text) -> Text? {
   (try ballot(db, id, holder_id)).proxy_id
 }
@@ -92,6 +96,15 @@ pub spec fn differs_only_in_vote(
 // A holding takes part if it has a vote on anything, even to abstain.
 pub spec fn took_part(db: State, id: Text, holder_id: Text) -> Bool {
   any resolution_id: Text { vote(db, id, holder_id, resolution_id) is not none }
+}
+
+// How many resolutions a holding was voted on by its holder, and how many by their proxy.
+pub spec fn vote_counts(db: State, id: Text, holder_id: Text) -> (Int, Int) {
+  marked = ballot(db, id, holder_id) else return (0, 0)
+  (
+    marked.instructions.size,
+    marked.proxy_votes.count((item, _) => not marked.instructions.has(item)),
+  )
 }
 
 // Each of these goes once through the register of `held`, the meeting that's saved under `id`.

@@ -2,6 +2,7 @@
 import server/backend { User }
 import ./access
 import ./ballot { Ballot }
+import ./meeting { Meeting }
 import ./on_record
 import ./roles { Role }
 import ./state { State }
@@ -25,6 +26,13 @@ pub fn Attendance.new(holder_id: Str, marked: Ballot) -> Attendance {
   }
 }
 
+pub spec fn Attendance.is_as_saved(self, db: State, id: Text, held: Meeting) -> Bool {
+  @proxy_id == on_record.proxy(db, id, @holder_id)
+    and (@directly, @by_proxy) == on_record.vote_counts(db, id, @holder_id)
+    and @shares_present
+      == if @directly + @by_proxy > 0 { on_record.shares_of(held, @holder_id) } else { 0 }
+}
+
 // Until the voting closes, this is none for everyone but a secretary.
 export query get(user: User, db: State, id: Text) -> List<Attendance>? {
   claim succeeds == on_record.may_see(db, id, user)
@@ -37,6 +45,10 @@ export query get(user: User, db: State, id: Text) -> List<Attendance>? {
   claim if succeeds and result is some(lines) and db.meetings.row(id) is some(held) {
     lines.map(it => it.holder_id) == held.register.keys()
       and lines.sum(it => it.shares_present) == on_record.shares_present(db, id, held)
+  }
+
+  claim if succeeds and result is some(lines) and db.meetings.row(id) is some(held) {
+    every line in lines { line.is_as_saved(db, id, held) }
   }
 
   access.attendance(db, user, id, access.visible_meeting(db, user, id))
