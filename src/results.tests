@@ -1,13 +1,14 @@
-import calls { Edit }
+import calls { Edit, Seen }
 import tasks
 import test_tabs { css }
-import server/scenarios { kill, start, wait }
+import server/scenarios { anonymous, kill, start, wait }
 import ../share/shares { Split }
-import ./account { joined }
-import ./company { Company, in_draft, opened }
+import ./account { joined, signed_in }
+import ./company { Company, Member, in_draft, opened }
 import ./drafting
 import ./main { play }
 import ./meeting { Details }
+import ./people
 import ./poll
 import ./proxies { name_proxy, vote_for }
 import ./voting { first_vote }
@@ -63,6 +64,85 @@ test "exactly the quorum is enough, and abstaining counts toward it" {
     firm.ann.client.send(first_vote(firm, firm.accounts, Split { in_favor: 1, abstain: 499 }))
     firm.close()
     expect results_of(firm).decisions.map(it => it.outcome) == [:passed, :rejected]
+  })
+}
+
+fn set_disabled(firm: Company, member: Member, is_disabled: Bool) {
+  firm.sue.client.send(Server.people.set_disabled(member.id, is_disabled))
+}
+
+test "a disabled holder is shut out, but their votes and their proxy stand" {
+  play(() => {
+    firm = opened()
+    (ann, bo) = (firm.ann.client, firm.bo.client)
+    name_proxy(firm, firm.ann, firm.bo)
+    ann.send(first_vote(firm, firm.accounts, Split { in_favor: 400, against: 100 }))
+    set_disabled(firm, firm.ann, true)
+    expect ann.send(first_vote(firm, firm.articles, Split { in_favor: 500 })) fails e
+      and e.kind is :signed_out
+    expect anonymous().send(Server.account.sign_in("ann@example.com", "a-password")) fails e
+      and e.message == "That account has been disabled."
+
+    expect bo.send(Server.proxies.carried(firm.id)).map(it => it.shares) == [500]
+    expect bo.send(vote_for(firm, firm.ann, firm.accounts, Split { against: 500 })) fails e
+      and e.message.contains("They've left their own instructions")
+    bo.send(vote_for(firm, firm.ann, firm.articles, Split { against: 500 }))
+    firm.close()
+    results = results_of(firm)
+    expect results.present == 500 and results.has_quorum
+    expect results.decisions.map(it => (it.tally, it.outcome)) == [
+      (Tally { in_favor: 400, against: 100, absent: 500 }, Outcome.passed),
+      (Tally { against: 500, absent: 500 }, Outcome.rejected),
+    ]
+  })
+}
+
+test "a secretary can't change a result by disabling a voter, a proxy or someone who's absent" {
+  play(() => {
+    firm = contested()
+    set_disabled(firm, each(firm.ann, firm.bo, firm.cy, firm.di), true)
+    firm.close()
+    results = firm.sue.client.send(Server.results.get(firm.id)) else panic("it has closed")
+    expect results.present == 950
+    expect results.decisions.map(it => it.tally) == [
+      Tally { in_favor: 410, against: 340, abstain: 200, absent: 50 },
+      Tally { in_favor: 599, against: 201, abstain: 0, absent: 200 },
+    ]
+  })
+}
+
+test "a holder who's enabled again can overrule their proxy, and replace one who's disabled" {
+  play(() => {
+    firm = contested()
+    set_disabled(firm, firm.ann, true)
+    set_disabled(firm, firm.bo, true)
+    set_disabled(firm, firm.ann, false)
+    ann = signed_in("ann")
+    ann.send(first_vote(firm, firm.articles, Split { abstain: 500 }))
+    ann.send(Server.proxies.appoint(firm.id, Seen.of(some(copy firm.bo.id)), firm.di.id))
+    expect firm.di.client.send(Server.proxies.carried(firm.id)).map(it => it.shares) == [500]
+    firm.close()
+    expect results_of(firm).decisions[1].tally
+      == Tally { in_favor: 99, against: 201, abstain: 500, absent: 200 }
+  })
+}
+
+test "a proxy's vote that races their removal never counts" {
+  play(() => {
+    firm = opened()
+    name_proxy(firm, firm.ann, firm.bo)
+    racers = [
+      (copy firm.ann.client, Server.proxies.appoint(firm.id, Seen.of(some(copy firm.bo.id)), none)),
+      (copy firm.bo.client, vote_for(firm, firm.ann, firm.accounts, Split { in_favor: 500 })),
+    ]
+    simulate(only: [], () => {
+      statuses = tasks.map_index(2, i => racers[i].0.post_call(racers[i].1).status())
+      expect statuses[0] == 200 and statuses[1] is 200 | 403
+    })
+
+    firm.close()
+    expect results_of(firm).present == 0
+    expect results_of(firm).decisions[0].tally == Tally { absent: 1_000 }
   })
 }
 
