@@ -191,26 +191,31 @@ fn keeps_terms(was: Meeting, changed: Meeting, now: Moment) -> Bool {
     and (changed.details.closes_at == due or now < due < changed.details.closes_at)
 }
 
-fn keeps_wishes(old_ballot: Ballot?, new_ballot: Ballot?) -> Bool {
+fn keeps_wishes(old_ballot: read Ballot?, new_ballot: read Ballot?) -> Bool {
   (some(was), some(changed)) = (old_ballot, new_ballot) else return false
   changed.instructions == was.instructions and changed.proxy_id == was.proxy_id
 }
 
-fn adds_no_proxy_vote(old_ballot: Ballot?, new_ballot: Ballot?) -> Bool {
+fn adds_no_proxy_vote(old_ballot: read Ballot?, new_ballot: read Ballot?) -> Bool {
   changed = new_ballot else return true
   changed.proxy_votes.all((id, vote) => old_ballot is some(was) and was.proxy_votes.get(id) == vote)
 }
 
-fn keeps_to_agenda(old_ballot: Ballot?, new_ballot: Ballot?, held: Meeting) -> Bool {
+fn keeps_to_agenda(old_ballot: read Ballot?, new_ballot: read Ballot?, held: Meeting) -> Bool {
   changed = new_ballot else return true
-  was = old_ballot else Ballot { shares: changed.shares }
-  changed.instructions.all((id, _) => was.instructions.has(id) or has_resolution(held, id))
-    and changed.proxy_votes.all((id, _) => was.proxy_votes.has(id) or has_resolution(held, id))
+  changed.instructions.all(
+    (id, _) => old_ballot?.instructions.has(id) == true or has_resolution(held, id)
+  )
+    and changed.proxy_votes.all(
+      (id, _) => old_ballot?.proxy_votes.has(id) == true or has_resolution(held, id)
+    )
 }
 
 fn has_resolution(held: Meeting, id: Str) -> Bool { held.resolutions.any(it => it.id == id) }
 
-fn inside(row: Private<Ballot>?) -> Ballot? {
+fn inside(row: Private<Ballot>?) -> read Ballot? {
+  from row
+
   stored = try row
-  try stored.read(private_rows.read_as(stored.owner))
+  stored.read(private_rows.read_as(stored.owner))
 }
