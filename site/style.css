@@ -60,3 +60,6 @@ td button.icon { margin: 0 }
 .agenda > li { padding: 1rem 1rem 1rem 0.5rem }
 .people { align-items: start }
 .people li { align-items: center; gap: 0.75rem }
+
+/* A printout goes in the minutes, so it leaves out who is signed in, and the button to sign out. */
+@media print { .shell > header { display: none } }

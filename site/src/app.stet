@@ -7,12 +7,15 @@ import ./account_screen
 import ./details_screens
 import ./meeting_screen
 import ./meetings_screen
+import ./minutes_card { BrowserPrinter, Printer }
 import ./people_screen
 import ./reset_screens
 import ./sign_in { Welcome }
 
 // The page's settings, which an ordinary app leaves as they are.
 const config = site.Config {}
+
+with Printer = BrowserPrinter {}
 
 // This takes a screen's place if there's no such address, or if a query that the screen awaits is
 // refused.

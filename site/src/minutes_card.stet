@@ -6,11 +6,22 @@ import ../../src/count { Outcome }
 import ../../src/meetings { Papers }
 import ../../src/results { Results }
 
+// A test can't see the browser's print dialog, so it provides this instead.
+pub port Printer {
+  print()
+}
+
+pub data BrowserPrinter {}
+
+pub BrowserPrinter is Printer {
+  fn print(self) { Window.print() }
+}
+
 pub view MinutesCard(papers: Papers, results: Results) {
   <section class="card stack">
     <h2>"For the minutes"</h2>
     <div class="row">
-      <button on.click={Window.print()}><Icon name={icons.printer}/>"Print"</button>
+      <button on.click={Printer.print()}><Icon name={icons.printer}/>"Print"</button>
       <button on.click={Files.download(File([spreadsheet(results)], "{papers.details.title}.csv"))}>
         <Icon name={icons.download}/>"Download CSV"
       </button>

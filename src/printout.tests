@@ -1,0 +1,117 @@
+// The printed results, which go in the minutes. These run in Chromium, with the page's print
+// styles.
+import calls { Edit }
+import test_tabs { BrowserTab, css }
+import server/scenarios { wait }
+import ../share/shares { Split }
+import ../site/src/minutes_card { Printer }
+import ./company { Company, Member, in_draft, opened }
+import ./main { play }
+import ./meeting { Holding, Motion }
+import ./poll
+import ./register
+import ./resolutions
+import ./results { contested }
+import ./voting { first_vote }
+
+with scenarios
+
+data FakePrinter {}
+
+FakePrinter is Printer {
+  fn print(self) {}
+}
+
+test "the Print button prints once" with test_tabs, Printer = FakePrinter {} {
+  play(() => {
+    firm = contested()
+    firm.close()
+    firm.page_of(firm.sue).click("Print")
+  })
+
+  expect Printer.print.calls.size == 1
+}
+
+fn printout(firm: Company, member: Member) -> BrowserTab {
+  tab = firm.page_of(member)
+  tab.resize(718, 1_047)  // A4, inside its margins
+  tab.set_printing(true)
+  tab
+}
+
+test "the printout has the whole result and nothing else, whoever prints it" with test_tabs {
+  set_time_limit(2m)
+  play(() => {
+    firm = contested()
+    firm.close()
+    for member in [firm.sue, firm.bo] {
+      expect printout(firm, member).screen().lines()[1..] == [
+        "AGM",
+        "CountedClosed Mar 1, 2027, 9:00 AM",
+        "1 of 2 resolutions passed",
+        "Enough shares took part to make a quorum.",
+        "950 of 1,000 shares (95%). The quorum is 500.",
+        "The secretary closed the voting early. It was due to close Mar 3, 2027, 9:00 AM.",
+        "Resolution 1 Accounts Passed Needs more than half of the shares voted for or against. "
+          + "For 410 41% Against 340 34% Abstaining 200 20% Absent 50 5% "
+          + "410 of the 750 that count were for it (54.66%). It needed 376.",
+        "Resolution 2 Articles Not passed "
+          + "Needs at least three quarters of the shares voted for or against. "
+          + "For 599 59.9% Against 201 20.1% Abstaining 0 0% Absent 200 20% "
+          + "599 of the 800 that count were for it (74.87%). It needed 600.",
+      ]
+    }
+  })
+}
+
+test "a printout with no quorum says that nothing passed" with test_tabs {
+  set_time_limit(2m)
+  play(() => {
+    firm = opened()
+    firm.bo.client.send(first_vote(firm, firm.accounts, Split { in_favor: 300 }))
+    wait(49h)
+    paper = printout(firm, firm.sue)
+    expect paper.is_visible("Closed Mar 3, 2027, 9:00 AM")
+    expect paper.is_visible("Too few shares took part, so nothing passed.")
+    expect paper.is_visible("300 of 1,000 shares (30%). The quorum is 500.")
+    expect paper.texts(css(".outcome")) == ["No quorum", "No quorum"]
+  })
+}
+
+test "nothing is cut off, with fifty resolutions, the longest wording and a trillion shares"
+    with test_tabs {
+  set_time_limit(2m)
+  play(() => {
+    firm = in_draft()
+    sue = firm.sue.client
+    longest = Motion { title: "W".repeat(150), wording: "w".repeat(4_000) }
+    for _ in 0..48 { sue.send(Server.resolutions.add(firm.id, longest)) }
+    largest = Holding { name: "Ann", shares: 1_000_000_000_000 }
+    _ = sue.send(
+      Server.register.update(
+        firm.id,
+        firm.ann.id,
+        Edit.of(firm.papers().holders[0].holding, largest),
+      )
+    )
+    sue.send(Server.poll.open(firm.id, firm.revision()))
+    firm.ann.client.send(first_vote(firm, firm.papers().resolutions[49].id, Split {
+      in_favor: largest.shares,
+    }))
+
+    firm.close()
+
+    paper = printout(firm, firm.sue)
+    expect paper.texts(css(".decision .wording")) == List.filled(48, Text(longest.wording))
+    expect paper.texts(css(".outcome")) == List.filled(49, Text("Not passed")) + ["Passed"]
+    expect paper.texts(css(".decision:last-of-type dd"))
+      == ["1,000,000,000,000 99.99%", "0 0%", "0 0%", "500 <0.01%"]
+    expect not paper.overflows_horizontally(css("html, main, .card, .legend dd"))
+
+    // A box that scrolled would be printed only as far as its first screenful.
+    last = paper.bounding_box(css(".decision:last-of-type"))
+    for around in paper.bounding_boxes(css(":has(.decision)")) {
+      expect around.y + around.height >= last.y + last.height
+    }
+  })
+}
