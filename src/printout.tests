@@ -106,6 +106,7 @@ test "nothing is cut off, with fifty resolutions, the longest wording and a tril
     expect paper.texts(css(".outcome")) == List.filled(49, Text("Not passed")) + ["Passed"]
     expect paper.texts(css(".decision:last-of-type dd"))
       == ["1,000,000,000,000 99.99%", "0 0%", "0 0%", "500 <0.01%"]
+    expect paper.texts(css(".margin"))[0] == "No shares were voted for or against."
     expect not paper.overflows_horizontally(css("html, main, .card, .legend dd"))
 
     // A box that scrolled would be printed only as far as its first screenful.

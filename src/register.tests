@@ -28,6 +28,20 @@ test "a new holder is invited once, and can't be deleted while they're on a regi
   })
 }
 
+test "an invitation can be deleted once its person is off the register, and its link then fails" {
+  play(() => {
+    (sue, since) = (signed_in("admin"), checkpoint())
+    id = sue.send(Server.drafting.create(agm()))
+    enter(sue, id, "Ann", 500)
+    (code, ann) = (mailed_code("ann", since), copy sue.send(Server.meetings.papers(id)).holders[0])
+    sue.send(Server.register.remove(id, ann.id, Seen.of(ann.holding)))
+    sue.send(Server.people.withdraw(ann.id))
+    expect sue.send(Server.people.list()).size == 1
+    expect anonymous().send(Server.reset.set_password(code, "a-password")) fails e
+      and e.kind is :invalid
+  })
+}
+
 test "nobody is on a register twice, however their address or their name is spelled" {
   play(() => {
     (sue, _) = (signed_in("admin"), joined("ann"))

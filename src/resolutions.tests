@@ -1,5 +1,6 @@
 import test_tabs { css }
 import server/scenarios
+import ../share/majority { Majority }
 import ./account { signed_in }
 import ./drafting { agm }
 import ./main { play }
@@ -71,5 +72,37 @@ test "a meeting takes fifty resolutions and no more" {
 
     expect sue.send(Server.resolutions.add(id, Motion { title: "One more" })) fails e
       and e.message == "A meeting can have at most 50 resolutions."
+  })
+}
+
+test "the majority that a secretary chooses is saved, and shown in its own words" with test_tabs {
+  (threshold, majority, words) = each(
+    (
+      "two_thirds",
+      Majority { threshold: :two_thirds, basis: :shares_voted },
+      "at least two thirds of the shares voted, abstentions included",
+    ),
+    (
+      "unanimous",
+      Majority { threshold: :unanimous, basis: :register },
+      "all of the shares on the register",
+    ),
+    (
+      "over_half",
+      Majority { threshold: :over_half, basis: :votes_cast },
+      "more than half of the shares voted for or against",
+    ),
+  )
+  play(() => {
+    sue = signed_in("admin")
+    id = sue.send(Server.drafting.create(agm()))
+    tab = sue.open_tab("/meetings/{id}")
+    tab.click("Add a resolution")
+    tab.type("Title", "Merger")
+    tab.type("Majority needed", threshold)
+    tab.type("Out of", majority.basis.name)
+    tab.click("Add")
+    expect tab.texts(css(".majority")) == ["Needs {words}."]
+    expect sue.send(Server.meetings.papers(id)).resolutions[0].motion.majority == majority
   })
 }

@@ -255,6 +255,9 @@ test "with too few shares, even a unanimous vote passes nothing" with test_tabs 
     expect tab.is_visible("450 of 1,000 shares (45%). The quorum is 500.")
     expect tab.texts(css(".outcome")) == ["No quorum", "No quorum"]
     expect not tab.screen().contains("closed the voting early")
+    tab.click("Download CSV")
+    rows = tab.downloads()[0].text().replace(`"`, "")
+    expect rows.lines()[1..].map(it => it.ends_with(",No quorum")) == [true, true]
   })
 }
 

@@ -3,6 +3,7 @@ import server/scenarios { anonymous, kill, start, wait }
 import ./account { joined }
 import ./company { Company, Member, in_draft, opened }
 import ./main { play }
+import ./people
 import ./register
 
 with scenarios
@@ -176,5 +177,18 @@ test "a vote that arrives after closing is refused, and the holder is told" with
     wait(20s)
     expect tab.is_visible("The voting has closed.") and not tab.is_visible("For: Accounts")
     expect vote_of(firm, firm.di, firm.accounts) is none
+  })
+}
+
+test "a page that's open stops showing a holder's votes when they're disabled" with test_tabs {
+  set_time_limit(2m)
+  play(() => {
+    firm = opened()
+    tab = firm.page_of(firm.di)
+    tab.click("For: Accounts")
+    expect tab.is_visible("You voted 50 for.")
+    firm.sue.client.send(Server.people.set_disabled(firm.di.id, true))
+    wait(90s)
+    expect tab.title() == "Sign in again" and not tab.is_visible("You voted 50 for.")
   })
 }
