@@ -124,6 +124,7 @@ pub fn ballots_to_count(db: State, id: Str, saved: Meeting) -> List<Ballot>? {
     }
   }
 
+  // No ballot is left out, repeated or replaced.
   claim if result is some(ballots) {
     identical(
       ballots,

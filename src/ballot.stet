@@ -41,6 +41,14 @@ pub fn Ballot.instruct(edit self, resolution_id: Str, vote: Split?) {
     id == resolution_id or @counted(id) == (old self).counted(id)
   }
 
+  claim @proxy_id == old @proxy_id
+  claim every id: Text {
+    if id != resolution_id {
+      @instructions.get(id) == (old @instructions).get(id)
+        and @proxy_votes.get(id) == (old @proxy_votes).get(id)
+    }
+  }
+
   // allow(slow-guard): A ballot has at most one vote for each of a meeting's few resolutions.
   if vote is some(split) {
     @instructions[resolution_id] = split

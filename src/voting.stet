@@ -109,6 +109,7 @@ export mutation cast(
   seen.check_unchanged(own.instructions.get(resolution_id), message: changed_elsewhere)
   own.instruct(resolution_id, vote)
   db.ballots.put((id, user.id), Private(user.id, own))
+  prove on_record.differs_only_in_ballot(db, old db, id, user.id)  // This shortens the search.
 }
 
 pub const changed_elsewhere =
