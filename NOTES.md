@@ -11,7 +11,8 @@ The brief is silent on these, and a company's articles may say otherwise. Each h
 6. **Can the secretary close the voting early?** Yes, as a chair closes a poll. The results then say so, and give the time that had been announced.
 7. **What if a holder has no email address?** They need one to be entered. If they never accept their invitation, their shares count as absent.
 8. **What if the register turns out to be wrong after the voting has opened?** It can't be corrected. The secretary closes that meeting, and starts another from a copy of its register.
-9. **Can a secretary disable a holder during the voting?** Yes, since their account may be in the wrong hands. The holder then can't sign in, but their votes and their proxy stand.
+9. **Can a secretary disable a holder during the voting?** Yes, since their account may be in the wrong hands. The holder then can't sign in, but their votes and their proxy stand. So do the votes that they cast as someone else's proxy.
+10. **Should a holder be told when their proxy is disabled?** They aren't. Their page still says that their proxy decides, and their shares are absent wherever neither has voted.
 
 ## Rules that always hold
 
@@ -52,3 +53,4 @@ The brief is silent on these, and a company's articles may say otherwise. Each h
 - Nobody can name a proxy whose account is disabled.
 - A holder's own vote erases their proxy's on that resolution. If they withdraw it, the proxy has to vote again.
 - Holders are emailed when the voting opens and when it closes, and a proxy when they're named. A disabled account gets no mail.
+- A printout has the meeting's heading and its results, and nothing about who printed it. Its times are in that person's time zone, which it doesn't name.

@@ -10,29 +10,43 @@ It's written in Stet, and needs Node 22.15 or later.
 Open http://127.0.0.1:8081, sign in with those, and start a meeting. Nobody can join by themselves. Putting someone on a register invites them, and until you set up mail, their link is printed in the terminal. An admin can do all that a secretary can, and names secretaries on the People screen. Admins can demote or disable each other.
 
 ## What's proved
-`stet prove` shows that no change the server can make breaks these (src/state.stet):
+`stet prove` shows that no change the server can make breaks these, even by a route that's added later (src/state.stet):
 - Only a holder changes their own instructions, or who their proxy is. Only that proxy votes for them.
-- A ballot has the shares that the register gives its holder, and changes only while the voting is open and before its closing time.
-- Only a secretary changes a meeting, apart from its closing on time. Once it has opened, its register, resolutions and quorum are fixed, and once it has closed, nothing in it changes.
+- A proxy is another holder on the register, and their votes go when they're removed or replaced.
+- A ballot has the shares that the register gives its holder, and takes votes only on its meeting's resolutions. It changes only while the voting is open and before its closing time.
+- Only a secretary changes a meeting, apart from its closing on time. It opens only with a holder, a resolution and time left. From then on its register, resolutions and quorum are fixed. Once it has closed, it has the time that the voting ended, and nothing in it changes.
 
-It also proves these of the count (src/ballot.stet, src/count.stet and src/results.stet):
-- Where a holder gave instructions, those are counted and not their proxy's vote, whichever came last. Changing a ballot's proxy drops the former one's votes.
-- The totals for, against and abstaining take one vote from each ballot. In the results that the server sends, those and the absent shares add up to the register.
-- Results are sent only for a closed meeting.
-- A resolution passes exactly when there's a quorum, some share is for it, and it has its majority. It never passes on a tie or a minority.
+It proves these of the calls that the page makes, against the saved ballots, for a meeting of any size:
+- **Voting** (src/voting.stet and src/proxies.stet). A vote, or a change of proxy, is accepted exactly when it's valid, in time and sent from a screen that has the value it replaces. It's saved as it was sent, and changes no other holder's ballot. A vote changes no other resolution.
+- **A holder prevails.** Once their vote is accepted, it's the one that counts, whatever their proxy sent before or sends afterward.
+- **What's shown.** A holder is sent their own ballot, and a proxy the ballots of just those who have named them, each with its shares and the votes that count. The turnout lists every holder as their ballot has them. Asking for a meeting's papers, ballots, turnout or results is refused unless you're a secretary, or it has opened and you're on its register.
+- **The count** (src/results.stet). Results are sent exactly when the meeting has closed. The totals for, against and abstaining take each holder's vote once, and with the absent shares they add up to the register. The quorum goes by the holdings that have a vote on anything.
+- **The outcome.** A resolution passes exactly when there's a quorum, some share is for it, and it has its majority. It never passes on a tie or a minority.
+- **Secrecy** (src/secrecy.stet). Until a meeting closes, no reply or refusal from those calls depends on which way a holding was voted, unless it goes to the holder or their proxy.
 
-The proofs take Stet's store on trust. A saved ballot is checked against the register each time that it's read, and one that didn't match would stop the count.
+### Where the proofs stop
+- They take Stet's store and its sign-in on trust, and end at the server's reply, so they don't cover the page.
+- They say nothing of a call that panics, or of how long one takes.
+- The rules about changes don't cover rows that another release saved.
+- A new call needs its own claims about what it saves or shows, and its own proof of secrecy. The compiler only limits which functions can open a ballot. Anyone who can read the server's disk can read the votes.
+
+## What's checked at run time
+- A ballot's owner and shares are compared with the register each time that it's read. One that didn't match would stop the count.
+- Each vote on a ballot has to place all of its shares.
+- Only a secretary can set someone else's name.
 
 ## What's only tested
 `stet test --scripts` covers the rest:
-- That a vote is saved as it was sent, and that the count finds each holder's ballot. Generated runs of votes and appointments are compared with a plain model.
-- Who may see what, including that nobody but a holder and their proxy can tell more about their vote than the totals show. The compiler also limits which functions can open a ballot. Anyone who can read the server's disk can read the votes.
-- That a proxy is another holder, the editing of a draft, and the emails.
-- Races, screens that are out of date, lost replies, crashes and restarts.
-- Everything on the page, except printing, which has no test.
+- That valid calls finish. Generated runs of two meetings are compared with a plain model, and the largest meeting, with 500 holders and 50 resolutions, votes through the built server.
+- That after closing, others can tell no more about a vote than the totals show, and who sees email addresses.
+- The list of meetings, and the counts of what's left to vote on.
+- That a draft is saved as the secretary entered it, that they can open, extend and close the voting, and that it closes by itself.
+- Accounts and emails, including that a disabled holder is shut out while their votes and their proxy stand.
+- Races, lost replies, crashes and restarts.
+- The page, the spreadsheet and the printout. The printout's tests use Chromium's print styles at the width of A4. They don't open the print dialog, or see where the sheets break.
 
 ## Reading the code
-Start with src/meeting.stet and src/ballot.stet, which have the data, and then src/state.stet and src/access.stet. Most other files in src/ export what the screens in site/src/ call, and share/ is used by both sides.
+Start with src/meeting.stet and src/ballot.stet, which have the data, and then src/state.stet and src/access.stet. Most other files in src/ export what the screens in site/src/ call, and share/ is used by both sides. The claims on those exports read the saved rows through src/on_record.stet.
 
 The page uses Stet's look, data table, sortable list, dialogs, tabs, menus, toasts and combobox. Its bars are drawn by hand, since Stet has no charts here. The register doesn't use the data table's spreadsheet grid, so that a stray key or paste can't change someone's holding.
 
