@@ -167,6 +167,19 @@ test "a vote gets through a bad network, and isn't shown as saved if it doesn't"
   })
 }
 
+test "a holder can correct a vote that's still being saved" with test_tabs {
+  play(() => {
+    firm = opened()
+    tab = firm.page_of(firm.di)
+    tab.set_network(:late_request(2s))
+    tab.click("For: Accounts")
+    wait(1s)
+    tab.click("Against: Accounts")
+    wait(20s)
+    expect vote_of(firm, firm.di, firm.accounts)?.split == Split { against: 50 }
+  })
+}
+
 test "a vote that arrives after closing is refused, and the holder is told" with test_tabs {
   play(() => {
     firm = opened()
