@@ -4,6 +4,7 @@ import calls { Seen }
 import icons { Icon }
 import locale
 import ../../share/figures
+import ../../share/shares { Split }
 import ../../src/meeting { Resolution }
 import ../../src/meetings { Papers }
 import ../../src/proxies
@@ -42,6 +43,15 @@ view CarriedVote(papers: Papers, resolution: Resolution, ballot: BallotPaper) {
   live vote: Vote? = ballot.votes.get(resolution.id)
   live is_instructed = @vote?.is_by_proxy == false
 
+  // A new vote replaces the one that's still on its way, if there is one.
+  live unsaved = Server.proxies.cast.pending.last_where(it => {
+    it.args.holder_id == ballot.holder_id and it.args.resolution_id == resolution.id
+  })
+
+  // allow(unchecked-edit): A new vote doesn't depend on the old one. This only stops a late call.
+  live replaced =
+    Seen<Split?>.of(if @unsaved is some(call) { call.args.vote } else { @vote?.split })
+
   <div class="carried">
     <div class="person">
       <Avatar name={@name}/>
@@ -65,10 +75,10 @@ view CarriedVote(papers: Papers, resolution: Resolution, ballot: BallotPaper) {
         subject="{resolution.motion.title}, for {@name}"
         held={ballot.shares}
         current={@vote?.split}
-        on.vote={
-          // allow(unchecked-edit): A new vote doesn't depend on the old one. This only stops a late call.
-          seen = Seen.of(@vote?.split)
-          await Server.proxies.cast(papers.id, ballot.holder_id, resolution.id, seen, value)
+        is_saving={@unsaved is not none}
+        on.vote={Server.proxies.cast(papers.id, ballot.holder_id, resolution.id, @replaced, value)}
+        on.divide={
+          await Server.proxies.cast(papers.id, ballot.holder_id, resolution.id, @replaced, value)
         }
       />
     }

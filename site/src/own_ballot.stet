@@ -2,6 +2,7 @@
 import calls { Seen }
 import icons { Icon }
 import ../../share/figures
+import ../../share/shares { Split }
 import ../../src/meeting { Resolution }
 import ../../src/meetings { Papers }
 import ../../src/voting { BallotPaper, Vote }
@@ -38,15 +39,20 @@ view OwnVote(papers: Papers, resolution: Resolution, ballot: BallotPaper) {
   live vote: Vote? = ballot.votes.get(resolution.id)
   live own = if @vote?.is_by_proxy == false { @vote?.split } else { none }
 
+  // A new vote replaces the one that's still on its way, if there is one.
+  live unsaved = Server.voting.cast.pending.last_where(it => it.args.resolution_id == resolution.id)
+
+  // allow(unchecked-edit): A new vote doesn't depend on the old one. This only stops a late call.
+  live replaced = Seen<Split?>.of(if @unsaved is some(call) { call.args.vote } else { @own })
+
   if papers.stage is :open {
     <VoteButtons
       subject={resolution.motion.title}
       held={ballot.shares}
       current={@own}
-      on.vote={
-        // allow(unchecked-edit): A new vote doesn't depend on the old one. This only stops a late call.
-        await Server.voting.cast(papers.id, resolution.id, Seen.of(@own), value)
-      }
+      is_saving={@unsaved is not none}
+      on.vote={Server.voting.cast(papers.id, resolution.id, @replaced, value)}
+      on.divide={await Server.voting.cast(papers.id, resolution.id, @replaced, value)}
     />
   }
   <p class="receipt" class.muted={@vote is none} aria-live="polite">

@@ -5,19 +5,26 @@ import ../../share/figures
 import ../../share/shares { Choice, Portion, Shares, Split }
 import ./layout { Field }
 
-// `subject` ends each button's label for a screen reader. `on.vote` gets none for a withdrawal.
-pub view VoteButtons(subject: Text, held: Shares, current: Split?, on.vote: Split?) {
+// `subject` ends each button's label for a screen reader. `on.vote` gets none for a withdrawal. It
+// mustn't await its save, since a button that's waiting drops its next press. `on.divide` should,
+// so that a refusal is shown in the form.
+pub view VoteButtons(
+  subject: Text,
+  held: Shares,
+  current: Split?,
+  is_saving: Bool,
+  on.vote: Split?,
+  on.divide: Split,
+) {
   var is_dividing = false
   live is_divided = current is some(split) and Choice.all.all(choice => split.on(choice) < held)
 
-  action send(vote: Split?) {
-    skip if running
-
-    await on.vote(vote)
+  fn send(vote: Split?) {
+    on.vote(vote)
     @is_dividing = false
   }
 
-  <div class="choices" aria-busy={send.running}>
+  <div class="choices" aria-busy={is_saving}>
     for choice in Choice.all {
       is_chosen = current == Split.whole(choice, held)
       <button
@@ -51,7 +58,7 @@ pub view VoteButtons(subject: Text, held: Shares, current: Split?, on.vote: Spli
       held={held}
       start={current}
       on.save={
-        await on.vote(value.split())
+        await on.divide(value.split())
         @is_dividing = false
       }
       on.cancel={@is_dividing = false}
