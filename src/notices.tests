@@ -1,4 +1,4 @@
-import server/scenarios { Checkpoint, checkpoint, wait }
+import server/scenarios { Checkpoint, checkpoint, set_peer, wait }
 import ./company { in_draft }
 import ./main { play }
 import ./people
@@ -29,5 +29,20 @@ test "holders hear when the voting opens and closes, and a proxy when they're na
     expect naming.contains("Ann has asked you") and closing.contains("The voting has closed")
     expect mail_to("ann", since).size == 2
     expect mail_to("di", since).is_empty() and mail_to("sue", since).is_empty()
+  })
+}
+
+test "mail that was held up doesn't ask for a vote at a meeting that has closed" {
+  play(() => {
+    firm = in_draft()
+    set_peer("smtp", :down)
+    firm.sue.client.send(Server.poll.open(firm.id, firm.revision()))
+    name_proxy(firm, firm.ann, firm.bo)
+    wait(1m)
+    firm.close()
+    since = checkpoint()
+    set_peer("smtp", :ok)
+    wait(30m)
+    expect mail_to("bo", since).map(it => it.contains("The voting has closed")) == [true]
   })
 }
