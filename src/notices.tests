@@ -1,9 +1,11 @@
+import calls { Seen }
 import server/scenarios { Checkpoint, checkpoint, set_peer, wait }
-import ./company { in_draft }
+import ./company { Company, Member, in_draft }
 import ./main { play }
 import ./people
 import ./poll
 import ./proxies { name_proxy }
+import ./voting
 
 with scenarios
 
@@ -44,5 +46,58 @@ test "mail that was held up doesn't ask for a vote at a meeting that has closed"
     set_peer("smtp", :ok)
     wait(30m)
     expect mail_to("bo", since).map(it => it.contains("The voting has closed")) == [true]
+  })
+}
+
+type Seat = Int where 0 <= it < 4
+
+// A holder names a proxy, or removes theirs if the two seats are the same.
+data Appointment { holder: Seat, proxy: Seat }
+
+const names: [Str] = ["Ann", "Bo", "Cy", "Di"]
+
+fn appoint(firm: Company, change: Appointment) {
+  holders: List<Member> = [firm.ann, firm.bo, firm.cy, firm.di]
+  client = holders[change.holder].client
+  seen = Seen<Text?>.of(client.send(Server.voting.my_ballot(firm.id))?.proxy_id)
+  proxy_id = if change.proxy == change.holder { none } else { some(copy holders[change.proxy].id) }
+  client.send(Server.proxies.appoint(firm.id, seen, proxy_id))
+}
+
+type Ending = still_open | closed_early | closed_on_time
+
+test "after an outage, each holder is mailed just what's still true" (
+  changes: [Appointment; 6],
+  ending: Ending,
+) {
+  set_time_limit(5m)
+  play(() => {
+    firm = in_draft()
+    set_peer("smtp", :down)
+    firm.sue.client.send(Server.poll.open(firm.id, firm.revision()))
+    var proxy_of: List<Int> = [0, 1, 2, 3]
+    for change in changes {
+      appoint(firm, change)
+      proxy_of[change.holder] = change.proxy
+    }
+
+    if ending is :closed_early { firm.close() }
+    wait(if ending is :closed_on_time { 49h } else { 1m })
+    since = checkpoint()
+    set_peer("smtp", :ok)
+    wait(30m)
+
+    for seat, name in names {
+      var expected: List<Text> = [if ending is :still_open { "Please vote" } else { "has closed" }]
+      for holder, proxy in proxy_of {
+        if ending is :still_open and proxy == seat and holder != seat {
+          expected.push("{names[holder]} has asked you")
+        }
+      }
+
+      received = mail_to(name.lower_ascii(), since)
+      expect received.size == expected.size
+      expect expected.all(words => received.any(it => it.contains(words)))
+    }
   })
 }
