@@ -52,5 +52,5 @@ The brief is silent on these, and a company's articles may say otherwise. Each h
 - An invitation can't be deleted while its person is on a register.
 - Nobody can name a proxy whose account is disabled.
 - A holder's own vote erases their proxy's on that resolution. If they withdraw it, the proxy has to vote again.
-- Holders are emailed when the voting opens and when it closes, and a proxy when they're named. A disabled account gets no mail.
+- Holders are emailed when the voting opens and when it closes, and a proxy when they're named. A disabled account gets no mail. Mail that's held up is dropped if it asks for a vote after closing, or names a proxy who has since been removed.
 - A printout has the meeting's heading and its results, and nothing about who printed it. Its times are in that person's time zone, which it doesn't name.

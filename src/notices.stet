@@ -24,12 +24,22 @@ Notices is jobs.Queue {
   Value = Notice
 }
 
-pub fn tell(edit tx: Tx, meeting_id: Str, recipient_id: Str, news: News) {
-  Notices {}.add(edit tx, meeting_id, Notice { meeting_id, recipient_id, news })
+pub fn tell_holders(edit tx: Tx, meeting_id: Str, held: Meeting, news: News) {
+  for recipient_id, _ in held.register {
+    Notices {}.add(edit tx, meeting_id, Notice { meeting_id, recipient_id, news })
+  }
 }
 
-pub fn tell_holders(edit tx: Tx, meeting_id: Str, held: Meeting, news: News) {
-  for holder_id, _ in held.register { tell(edit tx, meeting_id, holder_id, news) }
+// Tells the caller's new proxy, if there is one, and drops any mail that's waiting for their last.
+pub fn tell_proxy(edit tx: Tx, meeting_id: Str, holder_name: Str, proxy_id: Text?) {
+  owner: Text = "{meeting_id} {tx.user_id}"
+  Notices {}.remove_for(edit tx, owner)
+  recipient_id = proxy_id else return
+  Notices {}.add(edit tx, owner, Notice {
+    meeting_id,
+    recipient_id,
+    news: :named_proxy(holder_name),
+  })
 }
 
 // Sends the notices until the server stops. `account_mail.send_links` logs any bad setting.
@@ -42,6 +52,7 @@ fn send(mailer: Mailer, site_url: Href, notice: Notice) {
   recipient = database.members().get(notice.recipient_id) else return
   if recipient.disabled { return }
   held = database.state().meetings.get(notice.meeting_id) else return
+  if notice.news is not :closed and not held.takes_votes(Clock.now()) { return }
   address = smtp.Address.parse_international(recipient.name)
     else fail jobs.give_up(error.other("a holder's address can't be mailed"))
   link: Href = "{site_url}/meetings/{notice.meeting_id}"

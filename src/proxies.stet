@@ -51,12 +51,9 @@ export mutation appoint(
   var own = access.ballot_to_mark(db, user, id, saved)
   seen.check_unchanged(own.proxy_id)
   if proxy_id == own.proxy_id { return }
-  if proxy_id is some(chosen) {
-    check_can_serve(tx, saved, chosen)
-    holding = saved.register.get(user.id) else panic("only a holder has a ballot")
-    notices.tell(edit tx, id, chosen, :named_proxy(holding.name))
-  }
-
+  if proxy_id is some(chosen) { check_can_serve(tx, saved, chosen) }
+  holding = saved.register.get(user.id) else panic("only a holder has a ballot")
+  notices.tell_proxy(edit tx, id, holding.name, proxy_id)
   own.appoint(proxy_id)
   db.ballots.put((id, user.id), Private(user.id, own))
 }
