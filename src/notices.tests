@@ -1,6 +1,6 @@
 import calls { Seen }
 import server/scenarios { Checkpoint, checkpoint, set_peer, wait }
-import ./company { Company, Member, in_draft }
+import ./company { Company, Member, in_draft, opened }
 import ./main { play }
 import ./people
 import ./poll
@@ -99,5 +99,20 @@ test "after an outage, each holder is mailed just what's still true" (
       expect received.size == expected.size
       expect expected.all(words => received.any(it => it.contains(words)))
     }
+  })
+}
+
+test "a holder can't fill another's inbox by naming them over and over" {
+  play(() => {
+    firm = opened()
+    wait(1m)
+    since = checkpoint()
+    for _ in 0..30 {
+      appoint(firm, Appointment { holder: 0, proxy: 1 })
+      wait(2s)
+      appoint(firm, Appointment { holder: 0, proxy: 0 })
+    }
+
+    expect mail_to("bo", since).size == 5
   })
 }
