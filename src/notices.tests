@@ -116,3 +116,28 @@ test "a holder can't fill another's inbox by naming them over and over" {
     expect mail_to("bo", since).size == 5
   })
 }
+
+test "whoever a holder names, they cause few emails, hold up no others, and their proxy is told" (
+  named: [Seat; 16],
+) {
+  set_time_limit(5m)
+  play(() => {
+    firm = opened()
+    wait(1m)
+    start = checkpoint()
+    for proxy in named {
+      appoint(firm, Appointment { holder: 0, proxy })
+      wait(2s)
+      appoint(firm, Appointment { holder: 0, proxy: 0 })
+    }
+
+    settled = checkpoint()
+    name_proxy(firm, firm.ann, firm.bo)
+    name_proxy(firm, firm.di, firm.cy)
+    wait(1m)
+    expect start.outgoing_calls("MAIL ").count(it => it.contains("Ann has asked you")) <= 5
+    expect mail_to("cy", settled).size == 1
+    wait(5h)
+    expect mail_to("bo", settled).size == 1
+  })
+}
