@@ -5,6 +5,7 @@ import smtp
 import server/backend { Tx }
 import server/jobs
 import server/mail
+import server/rate
 import ./account_mail
 import ./mail_settings { Mailer }
 import ./meeting { Meeting }
@@ -45,7 +46,22 @@ pub fn tell_proxy(edit tx: Tx, meeting_id: Str, holder_name: Str, proxy_id: Text
 // Sends the notices until the server stops. `account_mail.send_links` logs any bad setting.
 pub fn send_all() {
   (mailer, site_url) = account_mail.read_settings() catch _ { return }
-  Notices {}.run_calls(database, :one_peer, job => send(mailer, site_url, job.value))
+  Notices {}.run_calls(database, :one_peer, job => send_in_turn(mailer, site_url, job.value))
+}
+
+// For each holder at each meeting. Otherwise they could fill an inbox, or use up the relay's quota.
+const proxy_mails = rate.Rate { name: "proxy_mails", n: 5, per: 24h, burst: 5 }
+
+fn send_in_turn(mailer: Mailer, site_url: Href, notice: Notice) {
+  :named_proxy(holder_name) = notice.news else return send(mailer, site_url, notice)
+  receipt = rate.try_charge(proxy_mails, "{notice.meeting_id} {holder_name}", 1)
+    else fail jobs.again_in(10m)
+  send(mailer, site_url, notice) catch failure {
+    rate.refund(proxy_mails, take receipt)
+    fail failure
+  }
+
+  rate.commit(take receipt)
 }
 
 fn send(mailer: Mailer, site_url: Href, notice: Notice) {
