@@ -1,13 +1,14 @@
 import test_tabs { css }
 import time
-import server/scenarios { kill, start, wait }
+import server/scenarios { anonymous, checkpoint, kill, start, wait }
 import ./account { joined, signed_in }
-import ./company { in_draft, opened }
+import ./company { Company, in_draft, opened }
 import ./drafting { agm }
 import ./main { play }
 import ./meeting { Details, Holding, Motion }
 import ./meetings
 import ./register { enter }
+import ./reset
 import ./resolutions
 
 with scenarios
@@ -43,6 +44,31 @@ test "holders see a meeting once it opens, but can't run it, and a stranger neve
       and e.kind is :forbidden
     expect stranger.send(Server.meetings.list()).is_empty()
     expect stranger.send(Server.meetings.papers(firm.id)) fails e and e.kind is :not_found
+  })
+}
+
+// Opens a draft for 48 hours, however long it has been waiting.
+fn open_afresh(firm: Company) {
+  _ = firm.sue.client.send(Server.drafting.update(firm.id, Edit.of(firm.papers().details, agm())))
+  firm.sue.client.send(Server.poll.open(firm.id, firm.revision()))
+  wait(1m)
+}
+
+// The code in each invitation that they've been mailed, oldest first.
+fn invitations_to(name: Str, since: scenarios.Checkpoint) -> List<Text> {
+  since.outgoing_calls("MAIL {name}@example.com")
+    .filter_map(mail => { Text(try mail.body.lines()[0].cut('#').1) })
+}
+
+test "a holder can still join if the voting opens over a week after they were entered" {
+  play(() => {
+    (firm, since) = (in_draft(), checkpoint())
+    enter(firm.sue.client, firm.id, "Ed", 5_000)
+    wait(200h)
+    open_afresh(firm)
+    code = invitations_to("ed", since).last() else panic("Ed was invited")
+    anonymous().send(Server.reset.set_password(code, "a-password"))
+    expect signed_in("ed").send(Server.meetings.list()).size == 1
   })
 }
 
