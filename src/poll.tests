@@ -7,9 +7,11 @@ import ./drafting { agm }
 import ./main { play }
 import ./meeting { Details, Holding, Motion }
 import ./meetings
+import ./people
 import ./register { enter }
 import ./reset
 import ./resolutions
+import ./roles
 
 with scenarios
 
@@ -69,6 +71,52 @@ test "a holder can still join if the voting opens over a week after they were en
     code = invitations_to("ed", since).last() else panic("Ed was invited")
     anonymous().send(Server.reset.set_password(code, "a-password"))
     expect signed_in("ed").send(Server.meetings.list()).size == 1
+  })
+}
+
+type WayIn = entered | invited_first | copied
+
+test "however and whenever a holder was entered, opening leaves them a link with days to run" {
+  (way, age) = (each(WayIn.all), each(1h, 23h, 25h, 167h, 169h, 600h))
+  play(() => {
+    var firm = in_draft()
+    (sue, since) = (copy firm.sue.client, checkpoint())
+    if way is :invited_first {
+      sue.send(Server.people.invite("Ed", "ed@example.com", :member))
+    }
+
+    enter(sue, firm.id, "Ed", 5_000)
+    if way is :copied {
+      next = sue.send(Server.drafting.create(agm()))
+      sue.send(Server.resolutions.add(next, Motion { title: "Accounts" }))
+      sue.send(Server.register.copy_from(next, firm.id))
+      firm.id = next
+    }
+
+    wait(age)
+    open_afresh(firm)
+    codes = invitations_to("ed", since)
+    expect codes.size == if age < 24h { 1 } else { 2 }  // A new link would end one that's fresh.
+    expect invitations_to("ann", since).is_empty()
+    wait(47h)
+    anonymous().send(Server.reset.set_password(codes[codes.size - 1], "a-password"))
+  })
+}
+
+test "opening doesn't invite anyone again whom the secretary couldn't invite by hand" {
+  play(() => {
+    (firm, admin) = (in_draft(), signed_in("admin"))
+    role = each(roles.Role.all)
+    admin.send(Server.people.invite("Ed", "ed@example.com", role))
+    enter(admin, firm.id, "Ed", 5_000)
+    if role is :member {
+      admin.send(Server.people.set_disabled(firm.papers().holders[4].id, true))
+    }
+
+    wait(200h)
+    since = checkpoint()
+    open_afresh(firm)
+    expect invitations_to("ed", since).is_empty()
   })
 }
 
