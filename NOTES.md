@@ -49,6 +49,7 @@ The brief is silent on these, and a company's articles may say otherwise. Each h
 - An account is on a register only once, and no two of its holders have the same name.
 - To open, a meeting needs a holder, a resolution and a closing time that's still to come.
 - Percentages are shown rounded down to two decimal places, so a near miss never reads as 50% or 100%. Results go by the exact numbers of shares.
+- An invitation lasts a week. Opening the voting sends a new one to each holder who hasn't accepted, unless theirs is under a day old or the secretary couldn't send it by hand. If that one expires too, they have to ask for another.
 - An invitation can't be deleted while its person is on a register.
 - Nobody can name a proxy whose account is disabled.
 - A holder's own vote erases their proxy's on that resolution. If they withdraw it, the proxy has to vote again.

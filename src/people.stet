@@ -45,9 +45,13 @@ export query list(staff: Staff) -> List<Person> {
     role: roles.with_rank(member.role),
     is_invited: member.invited,
     is_disabled: member.disabled,
-    may_change: member.role < staff.role
-      or (member.role == staff.role and staff.role >= Role.admin.rank() and member.id != staff.id),
+    may_change: may_change(staff, member),
   })
+}
+
+fn may_change(staff: Staff, member: members.Member) -> Bool {
+  member.role < staff.role
+    or (member.role == staff.role and staff.role >= Role.admin.rank() and member.id != staff.id)
 }
 
 // Adds a member, and mails them a link. Until they've used it, inviting them again sends a new one.
@@ -63,10 +67,26 @@ data Invitation { name: UserName, email: Text, role: Role }
 Invitation is backend.Change {
   fn save(self, staff: Staff, edit db: State, edit tx: Tx) {
     if @role is not :member { roles.check_at_least(staff.role, :admin) }
-    member = password_reset.invite(edit tx, @email, members.as_staff(staff), database)
-    members.set_role(edit tx, member.id, @role.rank(), members.as_staff(staff), database)
-    db.names.put(member.id, @name)
+    id = send_invitation(staff, edit db, edit tx, @email)
+    members.set_role(edit tx, id, @role.rank(), members.as_staff(staff), database)
+    db.names.put(id, @name)
   }
+}
+
+// Returns the id of their account.
+fn send_invitation(staff: Staff, edit db: State, edit tx: Tx, email: Str) -> Text {
+  invitee = password_reset.invite(edit tx, email, members.as_staff(staff), database)
+  db.invited_at.put(invitee.id, tx.now)
+  invitee.id
+}
+
+// Sends a new link to someone who hasn't accepted. That ends their old one, so one that's less than
+// a day old is left alone.
+pub fn renew_invitation(staff: Staff, edit db: State, edit tx: Tx, id: Str) {
+  member = tx.members.get(id) else panic("an account isn't deleted while it's on a register")
+  if not member.invited or member.disabled or not may_change(staff, member) { return }
+  if db.invited_at.get(id) is some(sent) and tx.now - sent < 24h { return }
+  _ = send_invitation(staff, edit db, edit tx, member.name)
 }
 
 // Returns the id of the account that has this address, which is a new invitee's if there was none.
@@ -78,9 +98,9 @@ pub fn find_or_invite(
   email: Str,
 ) -> Text {
   if tx.members.by_name(email) is some(member) { return member.id }
-  invitee = password_reset.invite(edit tx, email, members.as_staff(staff), database)
-  db.names.put(invitee.id, name)
-  invitee.id
+  id = send_invitation(staff, edit db, edit tx, email)
+  db.names.put(id, name)
+  id
 }
 
 // Removes someone who hasn't accepted, which ends their link and frees their address.
@@ -91,6 +111,7 @@ export mutation withdraw(staff: Staff, edit db: State, edit tx: Tx, id: Text) {
 
   members.withdraw_invitation(edit tx, id, members.as_staff(staff), database)
   db.names.remove(id)
+  db.invited_at.remove(id)
 }
 
 export mutation set_role(staff: Staff, edit _db: State, edit tx: Tx, id: Text, role: Role) {

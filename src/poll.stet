@@ -5,6 +5,7 @@ import server/jobs
 import ./access
 import ./meeting { Meeting }
 import ./notices
+import ./people
 import ./state { database, State }
 
 export mutation open(secretary: Staff, edit db: State, edit tx: Tx, id: Text, revision: Seen<Int>) {
@@ -12,6 +13,10 @@ export mutation open(secretary: Staff, edit db: State, edit tx: Tx, id: Text, re
   revision.check_unchanged(draft.revision)
   if draft.obstacle_to_opening(tx.now) is some(reason) { fail calls.invalid(reason) }
   db.meetings.put(id, Meeting { ..draft, stage: :open })
+  for holder_id, _ in draft.register {
+    people.renew_invitation(secretary, edit db, edit tx, holder_id)
+  }
+
   notices.tell_holders(edit tx, id, draft, :opened)
 }
 

@@ -19,6 +19,7 @@ pub MeetingIndexes is store.Indexes<Text, Meeting> {
 pub type State {
   // By user id. Show these to others, and not email addresses.
   pub names: store.Table<Text, Name> = store.Table(),
+  pub invited_at: store.Table<Text, Moment> = store.Table(),  // their latest invitation, by user id
   pub meetings: store.Table<Text, Meeting, store.InMemory, MeetingIndexes> = store.Table(),
 
   // By the meeting's id and the holder's, so a holder has at most one ballot at a meeting.
@@ -48,7 +49,7 @@ pub State is saved_state.Stored {
   // This runs after every change, whichever mutation, job or sign-up made it. If a rule is broken,
   // nothing is saved. Each `proved require` has the prover show that no change can break its rule.
   fn rules(before: State, after: State, edit tx: saved_state.Tx) {
-    State { names, meetings, ballots } = after
+    State { names, invited_at: _, meetings, ballots } = after
     is_secretary = tx.role >= Role.secretary.rank()
 
     only_own_name = names.all_changes(before.names, (member_id, _, _) => member_id == tx.user_id)
