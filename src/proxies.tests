@@ -200,3 +200,17 @@ test "a proxy's vote that's overtaken by the holder's is refused, and they're to
     expect bo.is_visible("They instructed 500 for.") and ann.is_visible("You voted 500 for.")
   })
 }
+
+test "a holder's open page tells them when their proxy is disabled" with test_tabs {
+  play(() => {
+    firm = bo_carries_ann()
+    ann = firm.page_of(firm.ann)
+    firm.sue.client.send(Server.people.set_disabled(firm.bo.id, true))
+    wait(5s)
+    expect ann.texts(css("#proxy .warning"))
+      == ["Their account has been disabled, so they can't vote for you."]
+    firm.sue.client.send(Server.people.set_disabled(firm.bo.id, false))
+    wait(5s)
+    expect ann.count(css("#proxy .warning")) == 0
+  })
+}
