@@ -3,9 +3,11 @@ import tasks
 import test_tabs { css }
 import server/scenarios { wait }
 import ./account { joined }
-import ./company { Company, Member, opened }
+import ./company { Company, Member, in_draft, opened }
 import ./main { play }
 import ./people
+import ./poll
+import ./register { enter }
 import ./voting { Vote, first_vote, nothing_seen, vote_of }
 
 with scenarios
@@ -212,5 +214,28 @@ test "a holder's open page tells them when their proxy is disabled" with test_ta
     firm.sue.client.send(Server.people.set_disabled(firm.bo.id, false))
     wait(5s)
     expect ann.count(css("#proxy .warning")) == 0
+  })
+}
+
+test "no screen leaves a vote to a proxy unless they can sign in" with test_tabs {
+  (has_joined, is_disabled) = (each(true, false), each(false, true))
+  play(() => {
+    firm = in_draft()
+    sue = firm.sue.client
+    if has_joined { _ = joined("ed") }
+    enter(sue, firm.id, "Ed", 1)
+    ed_id = copy firm.papers().holders[4].id
+    sue.send(Server.poll.open(firm.id, firm.revision()))
+    firm.ann.client.send(Server.proxies.appoint(firm.id, Seen<Text?>.of(none), ed_id))
+    if is_disabled { sue.send(Server.people.set_disabled(ed_id, true)) }
+
+    can_sign_in = has_joined and not is_disabled
+    ann = firm.ann.client.open_tab("/")
+    expect ann.is_visible(
+      if can_sign_in { "2 left to your proxy" } else { "2 waiting for your vote" }
+    )
+    ann.click("AGM")
+    expect ann.screen().contains("Your proxy decides") == can_sign_in
+    expect ann.screen().contains("they can't vote for you") == not can_sign_in
   })
 }
