@@ -12,7 +12,7 @@ The brief is silent on these, and a company's articles may say otherwise. Each h
 7. **What if a holder has no email address?** They need one to be entered. If they never accept their invitation, their shares count as absent.
 8. **What if the register turns out to be wrong after the voting has opened?** It can't be corrected. The secretary closes that meeting, and starts another from a copy of its register.
 9. **Can a secretary disable a holder during the voting?** Yes, since their account may be in the wrong hands. The holder then can't sign in, but their votes and their proxy stand. So do the votes that they cast as someone else's proxy.
-10. **Should a holder be told when their proxy is disabled?** They aren't. Their page still says that their proxy decides, and their shares are absent wherever neither has voted.
+10. **Should a holder be emailed when their proxy is disabled?** They aren't. Their page warns them, as it does of a proxy who hasn't accepted their invitation. If they don't look, their shares are absent wherever neither has voted.
 
 ## Rules that always hold
 

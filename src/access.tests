@@ -87,6 +87,17 @@ fn both_vote(firm: company.Company, anns: Split, bos: Split) -> Reply {
   firm.ann.client.post_call(voting.first_vote(firm, firm.accounts, anns))
 }
 
+test "only a holder is told that their own proxy can't sign in" with scenarios {
+  play(() => {
+    firm = company.opened()
+    proxies.name_proxy(firm, firm.ann, firm.bo)
+    firm.sue.client.send(Server.people.set_disabled(firm.bo.id, true))
+    asking = Server.proxies.hindrance(firm.id)
+    expect firm.ann.client.send(asking) is some(:disabled) and firm.cy.client.send(asking) is none
+    expect joined("mal").send(asking) fails e and e.kind is :not_found
+  })
+}
+
 // List what a lower role may use after `except`, so that a route that's added later is refused too.
 const only_for_admins = """
   /_calls/people/* except /_calls/people/list /_calls/people/invite /_calls/people/withdraw

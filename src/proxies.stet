@@ -7,7 +7,7 @@ import ./access
 import ./meeting { Meeting }
 import ./notices
 import ./on_record
-import ./state { State }
+import ./state { database, State }
 import ./voting { BallotPaper }
 
 // Names the user's proxy, or removes them if `proxy_id` is none.
@@ -66,6 +66,19 @@ fn check_can_serve(tx: Tx, saved: Meeting, proxy_id: Str) {
   if tx.members.get(proxy_id)?.disabled != false {
     fail calls.invalid("Their account has been disabled, so they couldn't vote for you.")
   }
+}
+
+pub type Hindrance = disabled | not_joined
+
+// Why the user's proxy can't sign in. It's none if they can, or if the user has no proxy.
+export query hindrance(user: User, id: Text) -> Hindrance? {
+  // It opens a ballot only through a query that secrecy.stet covers.
+  claim never uses private_rows.read_as except [voting.my_ballot]
+
+  proxy_id = try voting.my_ballot(user, database.state(), id)?.proxy_id
+  proxy = database.members().get(proxy_id) else panic("a holder has an account")
+  if proxy.disabled { return :disabled }
+  if proxy.invited { :not_joined } else { none }
 }
 
 // The ballots of the holders who have named the user.

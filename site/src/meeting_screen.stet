@@ -44,6 +44,7 @@ view MeetingScreen(id: Text, edit tab: Tab? = none) at "/meetings/{id}" in Shell
   live papers = await Server.meetings.papers(id)
   live ballot = await Server.voting.my_ballot(id)
   live carried = await Server.proxies.carried(id)
+  live hindrance = await Server.proxies.hindrance(id)
   live results = await Server.results.get(id)
   live turnout = await Server.turnout.get(id)
   live is_secretary = await Server.account.is_secretary()
@@ -75,7 +76,13 @@ view MeetingScreen(id: Text, edit tab: Tab? = none) at "/meetings/{id}" in Shell
           :results => if @results is some(results) {
             <ResultSheet papers={@papers} results={results}/>
           }
-          :ballot => if @ballot is some(ballot) { <OwnBallot papers={@papers} ballot={ballot}/> }
+          :ballot => if @ballot is some(ballot) {
+            <OwnBallot
+              papers={@papers}
+              ballot={ballot}
+              proxy_can_vote={ballot.proxy_id is not none and @hindrance is none}
+            />
+          }
           :proxy => <CarriedBallots
             papers={@papers}
             carried={@carried}
@@ -93,7 +100,7 @@ view MeetingScreen(id: Text, edit tab: Tab? = none) at "/meetings/{id}" in Shell
         <SecretaryCard papers={@papers} present={(@turnout else []).sum(it => it.shares_present)}/>
       }
       if @papers.stage is :open and @papers.holders.size > 1 and @ballot is some(ballot) {
-        <ProxyCard papers={@papers} ballot={ballot}/>
+        <ProxyCard papers={@papers} ballot={ballot} hindrance={@hindrance}/>
       }
       if @shown is :results and @results is some(results) {
         <MinutesCard papers={@papers} results={results}/>

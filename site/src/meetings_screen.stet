@@ -2,6 +2,7 @@
 import icons { Icon }
 import ../../src/account
 import ../../src/meetings { ListedMeeting }
+import ../../src/proxies
 import ../../src/standing { ToDo }
 import ./layout { Shell }
 import ./stage { ClosingTime, StageBadge }
@@ -55,7 +56,7 @@ view MeetingCard(meeting: ListedMeeting) {
     </div>
     match meeting.standing {
       :no_ballot => <StageBadge stage={meeting.stage}/>
-      :voting(to_do) => <Reminders to_do={to_do}/>
+      :voting(to_do) => <Reminders meeting_id={meeting.id} to_do={to_do}/>
       :no_quorum => <span class="badge">"No quorum"</span>
       :decided(passed) => <span class="badge primary">
         "{passed} of {meeting.resolution_count} passed"
@@ -65,10 +66,12 @@ view MeetingCard(meeting: ListedMeeting) {
   </div>
 }
 
-view Reminders(to_do: ToDo) {
+view Reminders(meeting_id: Text, to_do: ToDo) {
+  live hindrance = Server.proxies.hindrance(meeting_id)
+
   if to_do.own == 0 {
     <span class="badge success">"Your ballot is complete"</span>
-  } else if to_do.has_proxy {
+  } else if to_do.has_proxy and @hindrance is not some(some(_)) {
     <span class="badge">"{to_do.own} left to your proxy"</span>
   } else {
     <span class="badge warning">"{to_do.own} waiting for your vote"</span>

@@ -9,7 +9,7 @@ import ../../src/voting { BallotPaper, Vote }
 import ./resolution_text { ResolutionText }
 import ./vote_buttons { VoteButtons }
 
-pub view OwnBallot(papers: Papers, ballot: BallotPaper) {
+pub view OwnBallot(papers: Papers, ballot: BallotPaper, proxy_can_vote: Bool) {
   live total = papers.resolutions.size
   live is_complete = ballot.unvoted == 0
 
@@ -30,12 +30,17 @@ pub view OwnBallot(papers: Papers, ballot: BallotPaper) {
   for i, resolution in papers.resolutions {
     <article class="card stack">
       <ResolutionText number={i + 1} motion={resolution.motion}/>
-      <OwnVote papers={papers} resolution={resolution} ballot={ballot}/>
+      <OwnVote
+        papers={papers}
+        resolution={resolution}
+        ballot={ballot}
+        proxy_can_vote={proxy_can_vote}
+      />
     </article>
   }
 }
 
-view OwnVote(papers: Papers, resolution: Resolution, ballot: BallotPaper) {
+view OwnVote(papers: Papers, resolution: Resolution, ballot: BallotPaper, proxy_can_vote: Bool) {
   live vote: Vote? = ballot.votes.get(resolution.id)
   live own = if @vote?.is_by_proxy == false { @vote?.split } else { none }
 
@@ -60,7 +65,7 @@ view OwnVote(papers: Papers, resolution: Resolution, ballot: BallotPaper) {
       some(cast) if cast.is_by_proxy => "Your proxy voted {figures.split(cast.split)}."
       some(cast) => "You voted {figures.split(cast.split)}."
       none if papers.stage is not :open => "Your shares were absent."
-      none if ballot.proxy_id is not none => "Your proxy decides, unless you vote."
+      none if proxy_can_vote => "Your proxy decides, unless you vote."
       none => "You haven't voted yet."
     }
   </p>

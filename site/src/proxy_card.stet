@@ -6,11 +6,11 @@ import text_search
 import widgets/combobox
 import widgets/dialog
 import ../../src/meetings { Papers }
-import ../../src/proxies
+import ../../src/proxies { Hindrance }
 import ../../src/voting { BallotPaper }
 import ./register_table { name_of }
 
-pub view ProxyCard(papers: Papers, ballot: BallotPaper) {
+pub view ProxyCard(papers: Papers, ballot: BallotPaper, hindrance: Hindrance?) {
   live decision = calls.deciding_on(ballot.proxy_id)
 
   action remove(name: Text) {
@@ -27,7 +27,11 @@ pub view ProxyCard(papers: Papers, ballot: BallotPaper) {
       name = name_of(papers, proxy_id)
       <h2>"Your proxy"</h2>
       <p class="person"><Avatar name={name}/><strong>{name}</strong></p>
-      <p class="muted">"They decide only where you haven't voted. Your own vote always wins."</p>
+      if hindrance is some(reason) {
+        <p class="alert warning">{warning(reason)}</p>
+      } else {
+        <p class="muted">"They decide only where you haven't voted. Your own vote always wins."</p>
+      }
       <button on.click={remove(name)}>"Remove proxy"</button>
     } else {
       <h2>"Can't take part?"</h2>
@@ -40,6 +44,11 @@ pub view ProxyCard(papers: Papers, ballot: BallotPaper) {
       </form>
     }
   </section>
+}
+
+table warning(reason: Hindrance) -> Str {
+  :disabled   => "Their account has been disabled, so they can't vote for you."
+  :not_joined => "Until they accept their invitation, they can't vote for you."
 }
 
 view HolderPicker(papers: Papers, except_id: Text) {
