@@ -1,10 +1,11 @@
 // The printed results, which go in the minutes. These run in Chromium, with the page's print
 // styles.
 import calls { Edit }
-import test_tabs { BrowserTab, css }
+import test_tabs { BrowserTab, css, open_blank_tab }
 import server/scenarios { wait }
 import ../share/shares { Split }
 import ../site/src/minutes_card { Printer }
+import ./account { sign_in_by_form }
 import ./company { Company, Member, in_draft, opened }
 import ./main { play }
 import ./meeting { Holding, Motion }
@@ -61,6 +62,21 @@ test "the printout has the whole result and nothing else, whoever prints it" wit
           + "599 of the 800 that count were for it (74.87%). It needed 600.",
       ]
     }
+  })
+}
+
+test "a printout names the time zone that its times are in" with test_tabs {
+  set_time_limit(2m)
+  play(() => {
+    firm = opened()
+    firm.close()
+    paper = open_blank_tab()
+    paper.set_time_zone("America/New_York")
+    paper.visit("/meetings/{firm.id}")
+    sign_in_by_form(paper, "bo", "a-password")
+    paper.set_printing(true)
+    expect paper.is_visible("Closed Mar 1, 2027, 4:00 AM")
+    expect paper.is_visible("Time zone: America/New_York")
   })
 }
 
