@@ -55,4 +55,4 @@ The brief is silent on these, and a company's articles may say otherwise. Each h
 - A holder's own vote erases their proxy's on that resolution. If they withdraw it, the proxy has to vote again.
 - Holders are emailed when the voting opens and when it closes, and a proxy when they're named. A disabled account gets no mail. Mail that's held up is dropped if it asks for a vote after closing, or names a proxy who has since been removed.
 - A holder can change their proxy as often as they like, but after five emails about it, the next ones go at five a day. A restart resets that count.
-- A printout has the meeting's heading and its results, and nothing about who printed it. Its times are in that person's time zone, which it doesn't name.
+- A printout has the meeting's heading and its results, and nothing about who printed it. Its times are in that person's time zone, which it names.

@@ -53,6 +53,7 @@ test "the printout has the whole result and nothing else, whoever prints it" wit
         "Enough shares took part to make a quorum.",
         "950 of 1,000 shares (95%). The quorum is 500.",
         "The secretary closed the voting early. It was due to close Mar 3, 2027, 9:00 AM.",
+        "Time zone: UTC",
         "Resolution 1 Accounts Passed Needs more than half of the shares voted for or against. "
           + "For 410 41% Against 340 34% Abstaining 200 20% Absent 50 5% "
           + "410 of the 750 that count were for it (54.66%). It needed 376.",

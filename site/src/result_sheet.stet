@@ -42,6 +42,7 @@ view Verdict(papers: Papers, results: Results) {
         "The secretary closed the voting early. It was due to close {locale.date_time(papers.details.closes_at)}."
       </small>
     }
+    if locale.zone_name() is some(zone) { <p class="muted"><small>"Time zone: {zone}"</small></p> }
   </div>
 }
 
