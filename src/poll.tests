@@ -1,6 +1,7 @@
 import test_tabs { css }
 import time
 import server/scenarios { anonymous, checkpoint, kill, start, wait }
+import ../share/shares { Split }
 import ./account { joined, signed_in }
 import ./company { Company, in_draft, opened }
 import ./drafting { agm }
@@ -12,6 +13,7 @@ import ./register { enter }
 import ./reset
 import ./resolutions
 import ./roles
+import ./voting { first_vote }
 
 with scenarios
 
@@ -192,6 +194,27 @@ test "a secretary opens, extends and closes the voting, and a holder's page foll
     sue.click("Close it")
     wait(3s)
     expect ann.is_visible("Closed Mar 1, 2027, 9:00 AM")
+  })
+}
+
+// Ann's shares are exactly the quorum.
+const anns_vote = Split { in_favor: 500 }
+
+fn withdraw_anns_vote(firm: Company) {
+  firm.ann.client.send(Server.voting.cast(firm.id, firm.accounts, Seen.of(some(anns_vote)), none))
+}
+
+test "the voting isn't closed early if its quorum goes while the secretary is confirming"
+    with test_tabs {
+  play(() => {
+    firm = opened()
+    firm.ann.client.send(first_vote(firm, firm.accounts, anns_vote))
+    sue = firm.page_of(firm.sue)
+    sue.click("Close and count")
+    withdraw_anns_vote(firm)
+    wait(3s)
+    sue.click("Close it")
+    expect firm.papers().stage is :open
   })
 }
 
