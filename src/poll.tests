@@ -218,6 +218,43 @@ test "the voting isn't closed early if its quorum goes while the secretary is co
   })
 }
 
+type Meanwhile = nothing | another_vote | quorum_flips | extension
+
+test "closing early goes ahead just if what the secretary confirmed still holds" with test_tabs {
+  (had_quorum, meanwhile, is_late) = (each(true, false), each(Meanwhile.all), each(false, true))
+  play(() => {
+    firm = opened()
+    (ann, due) = (firm.ann.client, firm.papers().details.closes_at)
+    if had_quorum { ann.send(first_vote(firm, firm.accounts, anns_vote)) }
+    sue = firm.page_of(firm.sue)
+    sue.click("Close and count")
+    question = sue.screen()
+    if is_late {
+      sue.set_network(:late_request(1s))
+      sue.click("Close it")
+    }
+
+    match meanwhile {
+      :nothing => {}
+      :another_vote => firm.di.client.send(first_vote(firm, firm.accounts, Split { against: 50 }))
+      :quorum_flips if had_quorum => withdraw_anns_vote(firm)
+      :quorum_flips => ann.send(first_vote(firm, firm.accounts, anns_vote))
+      :extension => _ = firm.sue.client.send(Server.poll.extend(firm.id, Edit.of(due, due + 1h)))
+    }
+
+    wait(3s)
+    if not is_late { sue.click("Close it") }
+    is_stopped = meanwhile is :extension or (meanwhile is :quorum_flips and had_quorum)
+    expect (firm.papers().stage is :open) == is_stopped
+    expect question.contains("nothing will pass") == not had_quorum
+    if is_stopped {
+      sue.click("Close and count")
+      sue.click("Close it")
+      expect firm.papers().stage is :closed(_)
+    }
+  })
+}
+
 test "a closing time that's far in the future is shown, and doesn't close anything" with test_tabs {
   play(() => {
     firm = opened()
