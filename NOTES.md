@@ -48,6 +48,7 @@ The brief is silent on these, and a company's articles may say otherwise. Each h
 - Each meeting has its own register. A new one can start as a copy of an earlier meeting's.
 - An account is on a register only once, and no two of its holders have the same name.
 - To open, a meeting needs a holder, a resolution and a closing time that's still to come.
+- Before closing early, the secretary is told whether there's a quorum. The voting stays open if that quorum has gone by the time that they confirm, or if it has been extended.
 - Percentages are shown rounded down to two decimal places, so a near miss never reads as 50% or 100%. Results go by the exact numbers of shares.
 - An invitation lasts a week. Opening the voting sends a new one to each holder who hasn't accepted, unless theirs is under a day old or the secretary couldn't send it by hand. If that one expires too, they have to ask for another.
 - An invitation can't be deleted while its person is on a register.

@@ -114,7 +114,7 @@ fn set_up_users(name: Str) -> Customer {
   friend = joined("friend-{name}")
   vote_and_carry(admin, user, friend, name)
   closed_id = open_meeting_for(admin, name).id
-  admin.send(Server.poll.close(closed_id))
+  admin.send(company.closing(admin, closed_id))
   _ = user.send(Server.results.get(closed_id))
   _ = user.send(Server.turnout.get(closed_id))
   Customer {

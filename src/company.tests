@@ -61,7 +61,13 @@ pub fn opened() -> Company {
 
 pub fn Company.papers(self) -> meetings.Papers { @sue.client.send(Server.meetings.papers(@id)) }
 pub fn Company.revision(self) -> Seen<Int> { Seen.of(@papers().revision) }
-pub fn Company.close(self) { @sue.client.send(Server.poll.close(@id)) }
+pub fn Company.close(self) { @sue.client.send(closing(@sue.client, @id)) }
+
+// The call that closes a meeting's voting, with or without a quorum.
+pub fn closing(secretary: TestClient, id: Str) -> calls.ExportCall<()> {
+  due = secretary.send(Server.meetings.papers(id)).details.closes_at
+  Server.poll.close(id, Seen.of(due), had_quorum: false)
+}
 
 pub fn Company.page_of(self, member: Member) -> BrowserTab {
   member.client.open_tab("/meetings/{@id}")

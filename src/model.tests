@@ -7,6 +7,7 @@ import server/scenarios { TestClient, kill, start }
 import ../share/majority { Basis, Majority, Threshold }
 import ../share/shares { Shares, Split }
 import ./account { signed_in }
+import ./company { closing }
 import ./count { Outcome, Tally }
 import ./drafting { agm }
 import ./main { play }
@@ -171,7 +172,7 @@ fn Room.accepts(self, model: Model, action: Action) -> Bool {
       call = Server.proxies.cast(@id, @people[seat].id, @agenda[item], seen, vote)
       @people[sender].client.post_call(call)
     }
-    :close => @secretary.post_call(Server.poll.close(@id))
+    :close => @secretary.post_call(closing(@secretary, @id))
   }
 
   expect reply.status() < 500

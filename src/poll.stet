@@ -1,12 +1,16 @@
 // Opening a meeting's voting, extending it and closing it.
 import calls { Edit, Seen }
-import server/backend { Staff, Tx }
+import server/backend { Staff, Tx, User }
 import server/jobs
+import server/private_rows
 import ./access
+import ./count
 import ./meeting { Meeting }
 import ./notices
+import ./on_record
 import ./people
 import ./state { database, State }
+import ./turnout
 
 export mutation open(secretary: Staff, edit db: State, edit tx: Tx, id: Text, revision: Seen<Int>) {
   draft = access.draft(db, secretary, id)
@@ -39,10 +43,37 @@ export mutation extend(
   closes_at
 }
 
-// Closes the voting before its time.
-export mutation close(secretary: Staff, edit db: State, edit tx: Tx, id: Text) {
+// Closes the voting before its time. `due` and `had_quorum` are what the secretary was shown.
+export mutation close(
+  secretary: Staff,
+  edit db: State,
+  edit tx: Tx,
+  id: Text,
+  due: Seen<Moment>,
+  had_quorum: Bool,
+) {
+  // A secretary who closes the voting because they saw a quorum never voids the meeting.
+  claim if succeeds and had_quorum and (old db).meetings.row(id) is some(held) {
+    identical(db.ballots, old db.ballots)
+      and 100 * on_record.shares_present(old db, id, held)
+        >= held.details.quorum * held.register.values().sum(it => it.shares)
+  }
+
+  // It opens ballots only through a query that secrecy.stet covers.
+  claim never uses private_rows.read_as except [turnout.get]
+
   saved = access.any_meeting(db, secretary, id)
   access.check_voting_is_open(saved, tx.now)
+  due.check_unchanged(
+    saved.details.closes_at,
+    message: "The voting has just been extended, so it's still open.",
+  )
+  lines = turnout.get(User.of_staff(secretary), db, id) else panic("a secretary sees the turnout")
+  needed = count.shares_for_quorum(saved.total_shares(), saved.details.quorum)
+  if had_quorum and lines.sum(it => it.shares_present) < needed {
+    fail calls.invalid("There's no longer a quorum, so the voting is still open.")
+  }
+
   db.meetings.put(id, Meeting { ..saved, stage: :closed(tx.now) })
   notices.tell_holders(edit tx, id, saved, :closed)
 }

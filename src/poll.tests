@@ -43,7 +43,7 @@ test "holders see a meeting once it opens, but can't run it, and a stranger neve
     firm.sue.client.send(Server.poll.open(firm.id, firm.revision()))
 
     due = ann.send(Server.meetings.papers(firm.id)).details.closes_at
-    expect ann.send(Server.poll.close(firm.id)) fails e and e.kind is :forbidden
+    expect ann.send(company.closing(ann, firm.id)) fails e and e.kind is :forbidden
     expect ann.send(Server.poll.extend(firm.id, Edit.of(due, due + 1h))) fails e
       and e.kind is :forbidden
     expect stranger.send(Server.meetings.list()).is_empty()

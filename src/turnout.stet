@@ -40,8 +40,7 @@ export query get(user: User, db: State, id: Text) -> List<Attendance>? {
     (result is not none) == (user.role >= Role.secretary.rank() or held.stage is :closed(_))
   }
 
-  // A secretary who closes the voting because this shows a quorum gets the same figure in the
-  // results.
+  // If the voting closed now, the results would have the same figure.
   claim if succeeds and result is some(lines) and db.meetings.row(id) is some(held) {
     lines.map(it => it.holder_id) == held.register.keys()
       and lines.sum(it => it.shares_present) == on_record.shares_present(db, id, held)

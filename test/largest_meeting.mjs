@@ -152,7 +152,8 @@ try {
   await forEachSeat((seat) => seat !== chair && acceptInvitation(seat));
   await forEachSeat((seat) => vote(papers, seat));
   await checkCarried(papers);
-  await call(chair, "poll/close", { id: papers.id });
+  const due = papers.details.closes_at;
+  await call(chair, "poll/close", { id: papers.id, due, had_quorum: true });
   await checkResults(papers);
 } finally {
   server.kill();

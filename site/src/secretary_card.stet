@@ -1,5 +1,5 @@
 // The secretary's buttons for a meeting as a whole.
-import calls
+import calls { Seen }
 import editing { Draft }
 import locale
 import router
@@ -63,15 +63,17 @@ view OpenControls(papers: Papers, present: Int) {
   action close() {
     skip if running
 
-    due = locale.date_time(papers.details.closes_at)
-    detail = "Holders expect to have until {due}. The results are shown at once, and are final."
+    // allow(unchecked-edit): The question states both of these, and doesn't follow later changes.
+    due = Seen.of(papers.details.closes_at)
+    has_quorum = present >= papers.quorum_shares
+    detail = closing_summary(due.value, has_quorum)
     if await dialog.confirm(
       "Close the voting early?",
       detail,
       accept: "Close it",
       is_destructive: true,
     ) {
-      await Server.poll.close(papers.id)
+      await Server.poll.close(papers.id, due, has_quorum)
     }
   }
 
@@ -87,6 +89,12 @@ view OpenControls(papers: Papers, present: Int) {
       <Extension papers={papers} on.close={@is_extending = false}/>
     }
   </section>
+}
+
+fn closing_summary(due: Moment, has_quorum: Bool) -> Text {
+  quorum = if has_quorum { "There's a quorum." } else { "There's no quorum, so nothing will pass." }
+  "{quorum} Holders expect to have until {locale.date_time(due)}. "
+    + "The results are shown at once, and are final."
 }
 
 view Extension(papers: Papers, on.close) {
