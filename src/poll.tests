@@ -258,8 +258,8 @@ test "closing early goes ahead just if what the secretary confirmed still holds"
 test "a closing time that's far in the future is shown, and doesn't close anything" with test_tabs {
   play(() => {
     firm = opened()
-    far = each(time.parse("9999-12-31T23:59:00Z"), Moment.checked_from_ms(9_000_000_000_000_000))
-      else return
+    last_usual = time.parse("9999-12-31T23:59:00Z") else panic("that's a time")
+    far = last_usual + each(0h, 80_000_000h)  // A date field takes a year of up to six digits.
     _ = firm.sue.client.send(
       Server.poll.extend(firm.id, Edit.of(firm.papers().details.closes_at, far))
     )
