@@ -1,7 +1,7 @@
 import calls { ExportCall }
 import tasks
 import test_tabs { css }
-import server/scenarios { wait }
+import server/scenarios { TestClient, wait }
 import ./account { joined }
 import ./company { Company, Member, in_draft, opened }
 import ./main { play }
@@ -237,5 +237,29 @@ test "no screen leaves a vote to a proxy unless they can sign in" with test_tabs
     ann.click("AGM")
     expect ann.screen().contains("Your proxy decides") == can_sign_in
     expect ann.screen().contains("they can't vote for you") == not can_sign_in
+  })
+}
+
+// Has that many more holders, called h0, h1 and so on, each name Bo.
+fn bo_carries_many(count: Size) -> (Company, List<TestClient>) {
+  firm = in_draft()
+  holders = List.filled_by(count, seat => joined("h{seat}"))
+  for seat in 0..count { enter(firm.sue.client, firm.id, "h{seat}", 2) }
+  firm.sue.client.send(Server.poll.open(firm.id, firm.revision()))
+  for holder in holders {
+    holder.send(Server.proxies.appoint(firm.id, Seen<Text?>.of(none), firm.bo.id))
+  }
+
+  (firm, holders)
+}
+
+test "a proxy for many holders is shown ten at a time" with test_tabs {
+  play(() => {
+    (firm, _) = bo_carries_many(12)
+    bo = firm.page_of(firm.bo)
+    bo.click("As proxy")
+    expect bo.count(css("article:first-of-type .carried")) == 10
+    expect bo.is_visible("You carry 24 shares for 12 holders")
+    expect bo.texts(css("[role=tab] .badge")) == ["24 to decide"]
   })
 }
