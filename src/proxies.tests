@@ -263,3 +263,28 @@ test "a proxy for many holders is shown ten at a time" with test_tabs {
     expect bo.texts(css("[role=tab] .badge")) == ["24 to decide"]
   })
 }
+
+test "however many a proxy carries, each is on just one short page, even if the last leaves"
+    with test_tabs {
+  count = each(2, 10, 11, 20, 21)
+  play(() => {
+    (firm, holders) = bo_carries_many(count)
+    bo = firm.page_of(firm.bo)
+    bo.click("As proxy")
+    rows = css("article:first-of-type .carried strong")
+    var listed = List<Text>()
+    for page in 0..count.ceil_div(10) {
+      if page > 0 { bo.click("Next") }
+      expect bo.count(rows) <= 10
+      listed.extend(bo.texts(rows))
+    }
+
+    expect listed == List.filled_by(count, seat => "h{seat}, 2 shares")
+    last = holders[count - 1]
+    bo.click("For: Accounts, for h{count - 1}")
+    expect last.send(Server.voting.my_ballot(firm.id))?.unvoted == 1
+    last.send(Server.proxies.appoint(firm.id, Seen.of(some(copy firm.bo.id)), none))
+    wait(3s)
+    expect bo.texts(rows).last() == listed[count - 2]
+  })
+}
