@@ -53,6 +53,7 @@ The brief is silent on these, and a company's articles may say otherwise. Each h
 - An invitation lasts a week. Opening the voting sends a new one to each holder who hasn't accepted, unless theirs is under a day old or the secretary couldn't send it by hand. If that one expires too, they have to ask for another.
 - An invitation can't be deleted while its person is on a register.
 - Nobody can name a proxy whose account is disabled.
+- A proxy is shown ten holders at a time, and votes each holding separately.
 - A holder's own vote erases their proxy's on that resolution. If they withdraw it, the proxy has to vote again.
 - Holders are emailed when the voting opens and when it closes, and a proxy when they're named. A disabled account gets no mail. Mail that's held up is dropped if it asks for a vote after closing, or names a proxy who has since been removed.
 - A holder can change their proxy as often as they like, but after five emails about it, the next ones go at five a day. A restart resets that count.

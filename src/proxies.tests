@@ -274,7 +274,7 @@ test "however many a proxy carries, each is on just one short page, even if the 
     rows = css("article:first-of-type .carried strong")
     var listed = List<Text>()
     for page in 0..count.ceil_div(10) {
-      if page > 0 { bo.click("Next") }
+      if page > 0 { bo.click("Next page") }
       expect bo.count(rows) <= 10
       listed.extend(bo.texts(rows))
     }

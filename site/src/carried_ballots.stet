@@ -3,6 +3,7 @@ import avatar { Avatar }
 import calls { Seen }
 import icons { Icon }
 import locale
+import extra/data_table/pagination { Pagination }
 import ../../share/figures
 import ../../share/shares { Split }
 import ../../src/meeting { Resolution }
@@ -13,8 +14,20 @@ import ./register_table { name_of }
 import ./resolution_text { ResolutionText }
 import ./vote_buttons { VoteButtons }
 
+// Each is drawn once for every resolution, so hundreds at once would freeze the page.
+const holders_per_page = 10
+
 pub view CarriedBallots(papers: Papers, carried: List<BallotPaper>, has_own_proxy: Bool) {
-  live names = locale.list(carried.map(it => name_of(papers, it.holder_id)))
+  var wanted_page = 1
+  live page_count = max(carried.size.ceil_div(holders_per_page), 1)
+  live page = @wanted_page.clamp(1, @page_count)  // The last page can go, as holders leave.
+  live start = (@page - 1) * holders_per_page
+  live shown: List<BallotPaper> = carried[@start..min(@start + holders_per_page, carried.size)]
+  live names = if @page_count > 1 {
+    "{carried.size} holders"
+  } else {
+    locale.list(carried.map(it => name_of(papers, it.holder_id)))
+  }
 
   <div class="alert summary">
     <Icon name={icons.users}/>
@@ -28,10 +41,18 @@ pub view CarriedBallots(papers: Papers, carried: List<BallotPaper>, has_own_prox
   if has_own_proxy and papers.stage is :open {
     <p class="alert warning">"Your own proxy can't vote these shares. Only you can."</p>
   }
+  if @page_count > 1 {
+    <Pagination
+      page={@page}
+      page_count={@page_count}
+      label="Holders"
+      on.change={@wanted_page = value}
+    />
+  }
   for i, resolution in papers.resolutions {
     <article class="card stack">
       <ResolutionText number={i + 1} motion={resolution.motion}/>
-      for ballot in carried {
+      for ballot in @shown {
         <CarriedVote papers={papers} resolution={resolution} ballot={ballot}/>
       }
     </article>
