@@ -56,6 +56,16 @@ test "nobody is on a register twice, however their address or their name is spel
   })
 }
 
+test "an extra space doesn't make a name different" {
+  play(() => {
+    sue = signed_in("admin")
+    id = sue.send(Server.drafting.create(agm()))
+    sue.send(Server.register.add(id, "ann@example.com", Holding { name: "Ann Lee", shares: 1 }))
+    namesake = Server.register.add(id, "lee@example.com", Holding { name: "Ann  Lee", shares: 1 })
+    expect sue.send(namesake) fails e and e.message.contains("Another holder has that name")
+  })
+}
+
 test "a copied register is the new meeting's own, and never replaces one that has holders" {
   play(() => {
     sue = signed_in("admin")
