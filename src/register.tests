@@ -66,6 +66,15 @@ test "an extra space doesn't make a name different" {
   })
 }
 
+test "nor does any spacing, or any character that can't be seen" {
+  taken = Holding { name: "Ann Lee", shares: 1 }
+  draft = Meeting { details: agm(), register: Map.of(["ann"], id => (Text(id), copy taken)) }
+  gap = each(" ", "  ", "\t", "\n", "\u{a0}", "\u{2009}", " \u{200b} ")
+  unseen = each("", "\u{ad}", "\u{200b}", "\u{200e}", "\u{feff}")
+  expect check_name_is_free(draft, "other", "{unseen}An{unseen}n{gap}Lee{unseen}") fails _
+  check_name_is_free(draft, "other", "Anne{unseen}{gap}Lee")
+}
+
 test "a copied register is the new meeting's own, and never replaces one that has holders" {
   play(() => {
     sue = signed_in("admin")
