@@ -46,7 +46,7 @@ The brief is silent on these, and a company's articles may say otherwise. Each h
 ## Other rules
 - A meeting has at most 500 holders and 50 resolutions, and a holder at most 1,000,000,000,000 shares. Each share has one vote.
 - Each meeting has its own register. A new one can start as a copy of an earlier meeting's.
-- An account is on a register only once, and no two of its holders have the same name.
+- An account is on a register only once, and its holders' names have to differ in more than case, spacing or invisible characters. Letters from different alphabets count as different, even if they look alike.
 - To open, a meeting needs a holder, a resolution and a closing time that's still to come.
 - Before closing early, the secretary is told whether there's a quorum. The voting stays open if that quorum has gone by the time that they confirm, or if it has been extended.
 - Percentages are shown rounded down to two decimal places, so a near miss never reads as 50% or 100%. Results go by the exact numbers of shares.

@@ -82,8 +82,14 @@ fn holding_of(draft: Meeting, holder_id: Str) -> Holding {
 
 // Holders choose their proxy by name, so two with the same one could be mistaken for each other.
 fn check_name_is_free(draft: Meeting, holder_id: Str, name: Str) {
-  key = unicode.name_key(name)
-  if draft.register.any((id, other) => id != holder_id and unicode.name_key(other.name) == key) {
+  key = as_read(name)
+  if draft.register.any((id, other) => id != holder_id and as_read(other.name) == key) {
     fail calls.invalid("Another holder has that name. Add an initial or a town.", field: "name")
   }
+}
+
+// A name without its case, its spacing or any invisible characters, which pasted text often has.
+fn as_read(name: Str) -> Text {
+  visible = unicode.split_where(name, unicode.is_default_ignorable).join("")
+  unicode.name_key(unicode.words(visible).join(" "))
 }
