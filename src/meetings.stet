@@ -55,6 +55,17 @@ pub data Papers {
 export query papers(user: User, db: State, now: Now, id: Text) -> Papers {
   claim succeeds == on_record.may_see(db, id, user)
 
+  // A vote and a proxy are chosen by their words and sent by their id, so each pair has to be
+  // right.
+  claim if succeeds and db.meetings.row(id) is some(held) {
+    result.id == id
+      and result.details == held.details
+      and result.stage == held.stage
+      and result.resolutions == held.resolutions
+      and result.holders.map(it => it.id) == held.register.keys()
+      and every holder in result.holders { held.register.get(holder.id) == holder.holding }
+  }
+
   // The results are shown and printed against these two figures.
   claim if succeeds and db.meetings.row(id) is some(held) {
     result.total_shares == held.register.values().sum(it => it.shares) and every present: Int {
