@@ -39,13 +39,20 @@ test "holders see a meeting once it opens, but can't run it, and a stranger neve
     (firm, stranger) = (in_draft(), joined("mal"))
     ann = firm.ann.client
     expect ann.send(Server.meetings.papers(firm.id)) fails e and e.kind is :not_found
-    expect ann.send(Server.poll.open(firm.id, firm.revision())) fails e and e.kind is :forbidden
+    for member in [ann, stranger] {
+      expect member.send(Server.poll.open(firm.id, firm.revision())) fails e
+        and e.kind is :forbidden
+    }
+
     firm.sue.client.send(Server.poll.open(firm.id, firm.revision()))
 
     due = ann.send(Server.meetings.papers(firm.id)).details.closes_at
-    expect ann.send(company.closing(ann, firm.id)) fails e and e.kind is :forbidden
-    expect ann.send(Server.poll.extend(firm.id, Edit.of(due, due + 1h))) fails e
-      and e.kind is :forbidden
+    for member in [ann, stranger] {
+      expect member.send(company.closing(ann, firm.id)) fails e and e.kind is :forbidden
+      expect member.send(Server.poll.extend(firm.id, Edit.of(due, due + 1h))) fails e
+        and e.kind is :forbidden
+    }
+
     expect stranger.send(Server.meetings.list()).is_empty()
     expect stranger.send(Server.meetings.papers(firm.id)) fails e and e.kind is :not_found
   })

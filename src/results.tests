@@ -97,7 +97,7 @@ test "a disabled holder is shut out, but their votes and their proxy stand" {
   })
 }
 
-test "a secretary can't change a result by disabling a voter, a proxy or someone who's absent" {
+test "disabling a voter, a proxy or someone who's absent changes no vote that's been cast" {
   play(() => {
     firm = contested()
     set_disabled(firm, each(firm.ann, firm.bo, firm.cy, firm.di), true)
