@@ -1,18 +1,20 @@
 # Notes
 
 ## Open questions
-The brief is silent on these, and a company's articles may say otherwise. Each has the answer that the app gives today.
+The brief is silent on these, and a company's articles may say otherwise. Each has the answer that the app gives today. **Settle 1, 6 and 9 before a real meeting,** since each can decide a result.
 
-1. **Is the quorum for the meeting, or for each resolution?** For the meeting. A holder's shares take part if they were voted on at least one resolution, even to abstain. Naming a proxy who never votes isn't taking part.
+1. **Is the quorum for the meeting, or for each resolution?** For the meeting. A holder's shares take part if they were voted on at least one resolution, even to abstain. Naming a proxy who never votes isn't taking part. So once there's a quorum, one share of a thousand can pass a resolution that nobody else votes on, unless its majority is of the whole register. The alternative is a quorum for each resolution.
 2. **What is a majority measured against?** The secretary chooses for each resolution: the votes for and against, those and the abstentions, or every share on the register.
 3. **Can a holder vote only some of their shares?** No. A vote places all of them, and any that the holder wants to keep out go under abstain. So on each resolution, a proxy decides all of a holding or none of it.
 4. **Who is "another member"?** Another holder on the same meeting's register. A proxy can't pass on the shares that they carry, even if they name a proxy for their own.
 5. **Are votes secret?** A holder's votes are shown only to them and their proxy, even after closing. In a small company, the totals may still give them away.
-6. **Can the secretary close the voting early?** Yes, as a chair closes a poll. The results then say so, and give the time that had been announced.
+6. **Can the secretary close the voting early?** Yes, as a chair closes a poll. The results then say so, and give the time that had been announced. A secretary sees who has voted, so they can close as soon as their allies make a quorum. They can also extend without limit, which is neither emailed nor shown in the results. The alternative is to close early only after a warning, or once everyone has voted.
 7. **What if a holder has no email address?** They need one to be entered. If they never accept their invitation, their shares count as absent.
 8. **What if the register turns out to be wrong after the voting has opened?** It can't be corrected. The secretary closes that meeting, and starts another from a copy of its register.
-9. **Can a secretary disable a holder during the voting?** Yes, since their account may be in the wrong hands. The holder then can't sign in, but their votes and their proxy stand. So do the votes that they cast as someone else's proxy.
+9. **Can a secretary disable a holder during the voting?** Yes, since their account may be in the wrong hands. The holder then can't sign in, but their votes and their proxy stand. So do the votes that they cast as someone else's proxy. This lets a secretary pass a resolution by shutting out an opponent who hasn't voted yet, and the results show that holder just as absent. The alternatives are to leave it to an admin during the voting, or to name in the results anyone who was disabled.
 10. **Should a holder be emailed when their proxy is disabled?** They aren't. Their page warns them, as it does of a proxy who hasn't accepted their invitation. If they don't look, their shares are absent wherever neither has voted.
+11. **Is a quorum of at least a whole percentage enough?** That's all that can be entered. "More than half" has to be 51%, and "a third" 34%, each of which asks a little too much.
+12. **Who checks that an address is the holder's?** Only the secretary. Whoever reads its mail can vote those shares.
 
 ## Rules that always hold
 

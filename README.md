@@ -19,13 +19,15 @@ Open http://127.0.0.1:8081, sign in with those, and start a meeting. Nobody can 
 It proves these of the calls that the page makes, against the saved ballots, for a meeting of any size:
 - **Voting** (src/voting.stet and src/proxies.stet). A vote, or a change of proxy, is accepted exactly when it's valid, in time and sent from a screen that has the value it replaces. It's saved as it was sent, and changes no other holder's ballot. A vote changes no other resolution.
 - **A holder prevails.** Once their vote is accepted, it's the one that counts, whatever their proxy sent before or sends afterward.
-- **What's shown.** A holder is sent their own ballot, and a proxy the ballots of just those who have named them, each with its shares and the votes that count. The turnout lists every holder as their ballot has them. Asking for a meeting's papers, ballots, turnout or results is refused unless you're a secretary, or it has opened and you're on its register.
+- **What's shown.** A holder is sent their own ballot, and a proxy the ballots of just those who have named them, each with its shares and the votes that count. The papers have the resolutions and the register as they're saved, and the turnout lists every holder as their ballot has them. Asking for a meeting's papers, ballots, turnout or results is refused unless you're a secretary, or it has opened and you're on its register.
+- **Closing early** (src/poll.stet). If the secretary confirmed it with a quorum, it goes ahead only if there still is one.
 - **The count** (src/results.stet). Results are sent exactly when the meeting has closed. The totals for, against and abstaining take each holder's vote once, and with the absent shares they add up to the register. The quorum goes by the holdings that have a vote on anything.
 - **The outcome.** A resolution passes exactly when there's a quorum, some share is for it, and it has its majority. It never passes on a tie or a minority.
 - **Secrecy** (src/secrecy.stet). Until a meeting closes, no reply or refusal from those calls depends on which way a holding was voted, unless it goes to the holder or their proxy.
 
 ### Where the proofs stop
 - They take Stet's store and its sign-in on trust, and end at the server's reply, so they don't cover the page.
+- They count the votes that were cast, and don't show that everyone had the chance to cast one. A secretary can disable a holder, or close early (questions 6 and 9 in NOTES.md).
 - They say nothing of a call that panics, or of how long one takes.
 - The rules about changes don't cover rows that another release saved.
 - A new call needs its own claims about what it saves or shows, and its own proof of secrecy. The compiler only limits which functions can open a ballot. Anyone who can read the server's disk can read the votes.
@@ -41,14 +43,14 @@ It proves these of the calls that the page makes, against the saved ballots, for
 - That after closing, others can tell no more about a vote than the totals show, and who sees email addresses.
 - The list of meetings, and the counts of what's left to vote on.
 - That a draft is saved as the secretary entered it, that they can open, extend and close the voting, and that it closes by itself.
-- Accounts and emails, including that a disabled holder is shut out while their votes and their proxy stand.
-- Races, lost replies, crashes and restarts.
+- Accounts and emails, including that a disabled holder is shut out while their votes and their proxy stand, that invitations are renewed as the voting opens, and that a holder is warned if their proxy can't sign in.
+- Races, lost replies, crashes and restarts, and that the last button pressed is the vote that counts on a slow connection.
 - The page, the spreadsheet and the printout. The printout's tests use Chromium's print styles at the width of A4. They don't open the print dialog, or see where the sheets break.
 
 ## Reading the code
 Start with src/meeting.stet and src/ballot.stet, which have the data, and then src/state.stet and src/access.stet. Most other files in src/ export what the screens in site/src/ call, and share/ is used by both sides. The claims on those exports read the saved rows through src/on_record.stet.
 
-The page uses Stet's look, data table, sortable list, dialogs, tabs, menus, toasts and combobox. Its bars are drawn by hand, since Stet has no charts here. The register doesn't use the data table's spreadsheet grid, so that a stray key or paste can't change someone's holding.
+The page uses Stet's look, data table and its pagination, sortable list, dialogs, tabs, menus, toasts and combobox. Its bars are drawn by hand, since Stet has no charts here. The register doesn't use the data table's spreadsheet grid, so that a stray key or paste can't change someone's holding.
 
 ## Putting it online
 Stet's pages are experimental.
