@@ -2,7 +2,7 @@ import test_tabs { css }
 import time
 import server/scenarios { anonymous, checkpoint, kill, start, wait }
 import ../share/shares { Split }
-import ./account { joined, signed_in }
+import ./account { joined, sign_in_by_form, signed_in }
 import ./company { Company, in_draft, opened }
 import ./drafting { agm }
 import ./main { play }
@@ -273,5 +273,38 @@ test "a closing time that's far in the future is shown, and doesn't close anythi
     wait(72h)
     expect firm.page_of(firm.ann).is_visible("Voting open")
     expect firm.ann.client.open_tab("/").is_visible("AGM")
+  })
+}
+
+fn expect_year_10000_refused(tab: test_tabs.BrowserTab, button: Str) {
+  tab.type("Voting closes", "9999-12-31T19:00")  // In New York, that's midnight UTC.
+  tab.click(button)
+  expect tab.is_visible("The voting has to close by the end of the year 9999, in UTC.")
+}
+
+test "no form takes a closing time in the year 10000, and the minute before is mailed properly"
+    with test_tabs {
+  set_time_limit(2m)
+  play(() => {
+    (firm, since) = (in_draft(), checkpoint())
+    sue = test_tabs.open_blank_tab()
+    sue.set_time_zone("America/New_York")
+    sue.visit("/new-meeting")
+    sign_in_by_form(sue, "sue", "a-password")
+    sue.type("Title", "EGM")
+    expect_year_10000_refused(sue, "Create draft")
+
+    sue.visit("/meetings/{firm.id}/details")
+    expect_year_10000_refused(sue, "Save")
+    sue.type("Voting closes", "9999-12-31T18:59")
+    sue.click("Save")
+    sue.click("Open the voting")
+    sue.click("Open it")
+    wait(1m)
+    [opening] = since.outgoing_calls("MAIL bo@example.com") else panic("Bo gets one email")
+    expect opening.contains("before 9999-12-31 at 23:59 UTC.")
+
+    sue.click("Extend")
+    expect_year_10000_refused(sue, "Save")
   })
 }
