@@ -84,6 +84,20 @@ pub State is saved_state.Stored {
     kept_opens_ready = tx.keeps_rule("a draft can only open, and only when it's ready", opens_ready)
     proved require kept_opens_ready
 
+    // An email has four digits for the year. A time that an earlier release took may stay, so long
+    // as it isn't announced.
+    is_in_range = meetings.all_changes(before.meetings, (_, old_row, new_row) => {
+      changed = new_row else return true
+      changed.details.closes_at < start_of_year_10000
+        or (old_row is some(was)
+          and was.details.closes_at == changed.details.closes_at
+          and not (was.stage is :draft and changed.stage is :open))
+    })
+
+    kept_is_in_range =
+      tx.keeps_rule("no closing time after the year 9999 is set or announced", is_in_range)
+    proved require kept_is_in_range
+
     // The results go by this time to say that the voting was closed early.
     is_dated = meetings.all_changes(before.meetings, (_, _, new_row) => {
       changed = new_row else return true
@@ -172,6 +186,8 @@ pub State is saved_state.Stored {
 }
 
 // The rules share none of these tests with the mutations, so that one slip can't change both.
+
+const start_of_year_10000 = Moment.from_seconds(253_402_300_800)
 
 fn closes_on_time(old_row: Meeting?, new_row: Meeting?, now: Moment) -> Bool {
   (some(was), some(changed)) = (old_row, new_row) else return false

@@ -124,6 +124,15 @@ test "a meeting isn't extended or reopened once it's over" {
   )
 }
 
+test "no closing time after the year 9999 is set or announced" {
+  last = start_of_year_10000 - 1ms
+  expect "{last}" == "9999-12-31T23:59:59.999Z"
+  (stage, time) = (each(Stage.draft, Stage.open), each(last, last + 1ms))
+  expect is_allowed("sue", stage, db => {
+    change_meeting(edit db, it => { it.details.closes_at = time })
+  }) == (time == last)
+}
+
 // ## Ballots
 
 // Ann has voted for the dividend, and has named Bo as her proxy.
