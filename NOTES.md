@@ -47,6 +47,7 @@ None.
 - The quorum is at least a whole percentage, so "more than half" has to be 51%, and "a third" 34%.
 - The secretary chooses what each majority is measured against: the votes for and against, those and the abstentions, or every share on the register. Under the first two, those who stay silent on a resolution leave it to those who vote, however few.
 - To open, a meeting needs a holder, a resolution and a closing time that's still to come.
+- A closing time after the year 9999 in UTC is refused wherever it's entered. A draft that an earlier release saved with one can't open until it's changed.
 - If the register turns out to be wrong after opening, the secretary starts another meeting from a copy of it. The first closes by the usual rules.
 - An invitation lasts a week. Opening the voting sends a new one to each holder who hasn't accepted, unless theirs is under a day old or the secretary couldn't send it by hand. If that one expires too, they have to ask for another.
 - An invitation can't be deleted while its person is on a register.

@@ -15,6 +15,7 @@ Open http://127.0.0.1:8081, sign in with those, and start a meeting. Nobody can 
 - A proxy is another holder on the register, and their votes go when they're removed or replaced.
 - A ballot has the shares that the register gives its holder, and takes votes only on its meeting's resolutions. It changes only while the voting is open and before its closing time.
 - Only a secretary changes a meeting, apart from its closing on time. It opens only with a holder, a resolution and time left. From then on its register, resolutions and quorum are fixed. Once it has closed, it has the time that the voting ended, and nothing in it changes.
+- No meeting is given a closing time after the year 9999 in UTC, or opens with one.
 
 It proves these of the calls that the page makes, against the saved ballots, for a meeting of any size:
 - **Voting** (src/voting.stet and src/proxies.stet). A vote, or a change of proxy, is accepted exactly when it's valid, in time and sent from a screen that has the value it replaces. It's saved as it was sent, and changes no other holder's ballot. A vote changes no other resolution.

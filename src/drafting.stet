@@ -1,13 +1,14 @@
 // How a secretary starts a meeting, changes its details, or throws it away.
 import calls { Edit, Seen }
 import server/backend { Now, Staff, Tx }
+import ../share/closing_time
 import ./access
 import ./meeting { Details, Meeting }
 import ./state { State }
 
 // Returns the new meeting's id.
 export mutation create(_: Staff, edit db: State, edit tx: Tx, details: Details) -> Text {
-  check_still_to_come(details.closes_at, tx.now)
+  check_closing_time(details.closes_at, tx.now)
   id = tx.new_id()
   db.meetings.insert(id, Meeting { details })
   id
@@ -22,7 +23,7 @@ export mutation update(
 ) -> Details {
   var draft = access.draft(db, secretary, id)
   draft.details = change.over(draft.details)
-  check_still_to_come(draft.details.closes_at, now)
+  check_closing_time(draft.details.closes_at, now)
   save(edit db, id, draft)
   draft.details
 }
@@ -38,8 +39,12 @@ pub fn save(edit db: State, id: Str, take draft: Meeting) {
   db.meetings.put(id, draft)
 }
 
-fn check_still_to_come(closes_at: Moment, now: Moment) {
+fn check_closing_time(closes_at: Moment, now: Moment) {
   if closes_at <= now {
     fail calls.invalid("That time has already passed.", field: "closes_at")
+  }
+
+  if closing_time.is_too_far(closes_at) {
+    fail calls.invalid(closing_time.too_far, field: "closes_at")
   }
 }

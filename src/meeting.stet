@@ -1,4 +1,5 @@
 // A meeting as it's saved. A form shows the message that follows each `where`.
+import ../share/closing_time
 import ../share/majority { Majority }
 import ../share/shares { Shares }
 
@@ -50,5 +51,8 @@ pub fn Meeting.obstacle_to_opening(self, now: Moment) -> Text? {
   if @resolutions.is_empty() { return "Add a resolution first." }
   if @register.size == 0 { return "Put the holders on the register first." }
   if @details.closes_at <= now { return "The closing time has passed. Set a later one first." }
+
+  // An earlier release may have saved such a time.
+  if closing_time.is_too_far(@details.closes_at) { return closing_time.too_far }
   none
 }

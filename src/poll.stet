@@ -3,6 +3,7 @@ import calls { Edit, Seen }
 import server/backend { Staff, Tx, User }
 import server/jobs
 import server/private_rows
+import ../share/closing_time
 import ./access
 import ./count
 import ./meeting { Meeting }
@@ -38,6 +39,7 @@ export mutation extend(
     fail calls.invalid("Holders have been told the closing time, so it can only be put later.")
   }
 
+  if closing_time.is_too_far(closes_at) { fail calls.invalid(closing_time.too_far) }
   saved.details.closes_at = closes_at
   db.meetings.put(id, saved)
   closes_at

@@ -265,11 +265,12 @@ test "closing early goes ahead just if what the secretary confirmed still holds"
 test "a closing time that's far in the future is shown, and doesn't close anything" with test_tabs {
   play(() => {
     firm = opened()
-    last_usual = time.parse("9999-12-31T23:59:00Z") else panic("that's a time")
-    far = last_usual + each(0h, 80_000_000h)  // A date field takes a year of up to six digits.
-    _ = firm.sue.client.send(
-      Server.poll.extend(firm.id, Edit.of(firm.papers().details.closes_at, far))
-    )
+    (sue, due) = (firm.sue.client, firm.papers().details.closes_at)
+    last = time.parse("9999-12-31T23:59:59.999Z") else panic("that's a time")
+    _ = sue.send(Server.poll.extend(firm.id, Edit.of(due, last)))
+    expect sue.send(
+      Server.poll.extend(firm.id, Edit.of(last, last + each(1ms, 80_000_000h)))
+    ) fails e and e.message.contains("by the end of the year 9999")
     wait(72h)
     expect firm.page_of(firm.ann).is_visible("Voting open")
     expect firm.ann.client.open_tab("/").is_visible("AGM")
@@ -277,9 +278,13 @@ test "a closing time that's far in the future is shown, and doesn't close anythi
 }
 
 fn expect_year_10000_refused(tab: test_tabs.BrowserTab, button: Str) {
+  refusal = "The voting has to close by the end of the year 9999, in UTC."
+  tab.type("Voting closes", "10000-01-01T00:00")
+  tab.click(button)
+  expect tab.is_visible(refusal) and tab.count(css(".field-error")) == 1
   tab.type("Voting closes", "9999-12-31T19:00")  // In New York, that's midnight UTC.
   tab.click(button)
-  expect tab.is_visible("The voting has to close by the end of the year 9999, in UTC.")
+  expect tab.is_visible(refusal)
 }
 
 test "no form takes a closing time in the year 10000, and the minute before is mailed properly"

@@ -1,6 +1,7 @@
 // The secretary's forms for starting a meeting, and for changing a draft's details.
 import editing { Draft }
 import router
+import ../../share/closing_time
 import ../../src/drafting
 import ../../src/meeting { Details }
 import ../../src/meetings
@@ -64,10 +65,19 @@ view DetailsFields(edit details: Draft<Details>) {
     ></textarea>
   </label>
   <div class="columns">
-    <Field label="Voting closes" type="datetime-local" value={edit @details.closes_at} required/>
+    <ClosingTimeField closes_at={edit @details.closes_at}/>
     <Field label="Quorum (% of shares)" inputmode="numeric" value={edit @details.quorum} required/>
   </div>
   <p class="muted">
     "The time is in your own time zone. Unless at least the quorum takes part, nothing passes."
   </p>
+}
+
+pub view ClosingTimeField(edit closes_at: Draft<Moment>) {
+  <div>
+    <Field label="Voting closes" type="datetime-local" value={edit @closes_at} required/>
+
+    // A longer year never reaches the server, and the form only says that it isn't a date.
+    if @closes_at.text().cut('-').0.size > 4 { <small role="status">{closing_time.too_far}</small> }
+  </div>
 }

@@ -8,7 +8,7 @@ import ../../share/figures
 import ../../src/drafting
 import ../../src/meetings { Papers }
 import ../../src/poll
-import ./layout { Field }
+import ./details_screens { ClosingTimeField }
 import ./share_bars { QuorumBar }
 
 pub view SecretaryCard(papers: Papers, present: Int) {
@@ -110,7 +110,7 @@ view Extension(papers: Papers, on.close) {
       }
     >
       <h2>"Extend the voting"</h2>
-      <Field label="Voting closes" type="datetime-local" value={edit @draft} required/>
+      <ClosingTimeField closes_at={edit @draft}/>
       <footer>
         <button class="primary">"Save"</button>
         <button type="button" on.click={on.close()}>"Cancel"</button>
