@@ -62,6 +62,7 @@ test "until closing, only a holder's proxy can tell which way they voted" with s
       )
       due = firm.papers().details.closes_at
       _ = firm.sue.client.send(Server.poll.extend(firm.id, Edit.of(due, due + 1h)))
+      firm.warn()
     },
     except: ["POST /_calls/poll/close"],  // Closing is meant to show the totals.
   )
@@ -152,5 +153,6 @@ fn open_meeting_for(secretary: TestClient, name: Str) -> meetings.Papers {
   secretary.send(Server.poll.open(id, Seen.of(papers.revision)))
   due = papers.details.closes_at
   _ = secretary.send(Server.poll.extend(id, Edit.of(due, due + 1h)))
+  secretary.send(Server.poll.warn(id))
   papers
 }

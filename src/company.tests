@@ -1,11 +1,12 @@
 // The company that most scenes begin with. Its register has 1,000 shares: 500 are Ann's, 300 Bo's,
 // 150 Cy's and 50 Di's. Sue is the secretary, and holds none.
-import calls { Seen }
+import calls { Edit, Seen }
 import test_tabs { BrowserTab }
-import server/scenarios { TestClient }
+import time
+import server/scenarios { TestClient, checkpoint, wait }
 import ../share/majority { Majority }
 import ./drafting { agm }
-import ./meeting { Motion }
+import ./meeting { Details, Motion }
 import ./meetings
 import ./people { invited }
 import ./poll
@@ -47,6 +48,41 @@ pub fn in_draft() -> Company {
   }
 }
 
+// Another draft, at which Ann has 500 shares, Bo 400, Cy 100 and Di none. It closes in a week, on
+// 8 March at 09:00. Each resolution needs three quarters, and if there's one, it has both names.
+pub fn of_three(resolution_count: Int = 1) -> Company {
+  ((sue, sue_id), (di, di_id)) = (invited("sue", :secretary), invited("di"))
+  id = sue.send(Server.drafting.create(Details { ..agm(), closes_at: on_march(8, "09:00:00") }))
+  motion = Motion { title: "Articles", majority: Majority { threshold: :three_quarters } }
+  for _ in 0..resolution_count { sue.send(Server.resolutions.add(id, motion)) }
+  agenda = sue.send(Server.meetings.papers(id)).resolutions
+  Company {
+    ann: holder(sue, id, "Ann", 500),
+    bo: holder(sue, id, "Bo", 400),
+    cy: holder(sue, id, "Cy", 100),
+    di: Member { client: di, id: di_id, shares: 0 },
+    sue: Member { client: sue, id: sue_id, shares: 0 },
+    id,
+    accounts: agenda[0].id,
+    articles: agenda[resolution_count - 1].id,
+  }
+}
+
+// That meeting, once its opening has been mailed.
+pub fn three_opened(resolution_count: Int = 1) -> Company {
+  company = of_three(resolution_count)
+  company.open()
+  wait(1m)
+  company
+}
+
+// A scene starts on Monday 1 March, just after 09:00.
+pub fn on_march(day: Int, clock: Str) -> Moment {
+  time.parse("2027-03-{day.zero_pad(2)}T{clock}Z") else panic("that's a time")
+}
+
+pub fn wait_until(moment: Moment) { wait(moment - Moment.from_ms(checkpoint().at)) }
+
 fn holder(secretary: TestClient, meeting_id: Str, name: Str, shares: Int) -> Member {
   (client, id) = invited(name.lower_ascii())
   enter(secretary, meeting_id, name, shares)
@@ -55,13 +91,20 @@ fn holder(secretary: TestClient, meeting_id: Str, name: Str, shares: Int) -> Mem
 
 pub fn opened() -> Company {
   company = in_draft()
-  company.sue.client.send(Server.poll.open(company.id, company.revision()))
+  company.open()
   company
 }
 
 pub fn Company.papers(self) -> meetings.Papers { @sue.client.send(Server.meetings.papers(@id)) }
 pub fn Company.revision(self) -> Seen<Int> { Seen.of(@papers().revision) }
+pub fn Company.open(self) { @sue.client.send(Server.poll.open(@id, @revision())) }
 pub fn Company.close(self) { @sue.client.send(closing(@sue.client, @id)) }
+pub fn Company.warn(self) { @sue.client.send(Server.poll.warn(@id)) }
+
+pub fn Company.extend(self, by: Duration) {
+  due = @papers().details.closes_at
+  _ = @sue.client.send(Server.poll.extend(@id, Edit.of(due, due + by)))
+}
 
 // The call that closes a meeting's voting, with or without a quorum.
 pub fn closing(secretary: TestClient, id: Str) -> calls.ExportCall<()> {

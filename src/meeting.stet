@@ -33,6 +33,9 @@ pub data Meeting {
 
   // This goes up with each edit, so nobody opens or deletes a draft that they haven't seen.
   revision: Int = 0,
+
+  // When the holders were warned that the voting may close early, unless it's been extended since.
+  warned_at: Moment? = none,
 }
 
 pub fn Meeting.total_shares(self) -> Size { @register.values().sum(it => it.shares) }
@@ -44,6 +47,15 @@ pub fn Meeting.takes_votes(self, now: Moment) -> Bool {
 // Whether its closing time has come, though it hasn't been marked as closed yet.
 pub fn Meeting.is_overdue(self, now: Moment) -> Bool {
   @stage is :open and now >= @details.closes_at
+}
+
+pub const warning_period = 24h
+
+// The time that a standing warning gave the holders.
+pub fn Meeting.may_close_from(self) -> Moment? { (try @warned_at) + warning_period }
+
+pub fn Meeting.has_time_to_warn(self, now: Moment) -> Bool {
+  now + warning_period < @details.closes_at
 }
 
 // Returns what the secretary has to do before the voting can open, or none if it's ready.

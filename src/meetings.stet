@@ -50,6 +50,7 @@ pub data Papers {
   total_shares: Int,
   quorum_shares: Int,
   obstacle: Text?,  // what keeps a draft from being opened
+  may_close_from: Moment?,  // if the holders have been warned
 }
 
 export query papers(user: User, db: State, now: Now, id: Text) -> Papers {
@@ -75,7 +76,7 @@ export query papers(user: User, db: State, now: Now, id: Text) -> Papers {
   }
 
   saved = access.visible_meeting(db, user, id)
-  Meeting { details, stage, resolutions, register, revision } = saved
+  Meeting { details, stage, resolutions, register, revision, .. } = saved
   holders = register.map((holder_id, holding) => Holder { id: holder_id, holding })
   total_shares = saved.total_shares()
   quorum_shares = count.shares_for_quorum(total_shares, details.quorum)
@@ -90,5 +91,6 @@ export query papers(user: User, db: State, now: Now, id: Text) -> Papers {
     total_shares,
     quorum_shares,
     obstacle,
+    may_close_from: saved.may_close_from(),
   }
 }

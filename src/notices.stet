@@ -11,7 +11,7 @@ import ./mail_settings { Mailer }
 import ./meeting { Meeting }
 import ./state { database }
 
-pub type News = opened | named_proxy(holder_name: Text) | closed
+pub type News = opened | named_proxy(holder_name: Text) | warned(may_close_from: Moment) | closed
 
 // The mail is written when it's sent, so it has the closing time as it is by then.
 data Notice { meeting_id: Text, recipient_id: Text, news: News }
@@ -68,7 +68,7 @@ fn send(mailer: Mailer, site_url: Href, notice: Notice) {
   recipient = database.members().get(notice.recipient_id) else return
   if recipient.disabled { return }
   held = database.state().meetings.get(notice.meeting_id) else return
-  if notice.news is not :closed and not held.takes_votes(Clock.now()) { return }
+  if not is_still_true(notice.news, held) { return }
   address = smtp.Address.parse_international(recipient.name)
     else fail jobs.give_up(error.other("a holder's address can't be mailed"))
   link: Href = "{site_url}/meetings/{notice.meeting_id}"
@@ -82,9 +82,18 @@ fn send(mailer: Mailer, site_url: Href, notice: Notice) {
   with mail.Transport = mailer.relay { jobs.require_sent(mail.try_send("", message)) }
 }
 
+fn is_still_true(news: News, held: Meeting) -> Bool {
+  if news is not :closed and not held.takes_votes(Clock.now()) { return false }
+  match news {
+    :warned(may_close_from) => held.may_close_from() == may_close_from
+    :opened | :named_proxy(_) | :closed => true
+  }
+}
+
 table subject(news: News) -> Text {
   :opened         => "The voting is open"
   :named_proxy(_) => "You've been named as a proxy"
+  :warned(_) => "The voting may close early"
   :closed         => "The results are in"
 }
 
@@ -93,6 +102,8 @@ fn explanation(news: News, held: Meeting) -> Text {
     :opened => "Please vote your shares, or name a proxy, before {in_utc(held.details.closes_at)}."
     :named_proxy(name) =>
       "{name} has asked you to vote their shares where they leave no instructions."
+    :warned(may_close_from) => "The voting may close at any time from {in_utc(may_close_from)}. "
+      + "Please see that your shares are voted before then."
     :closed => "The voting has closed, and you can see which resolutions passed."
   }
 }

@@ -9,7 +9,7 @@ import ./voting
 
 with scenarios
 
-fn mail_to(name: Str, since: Checkpoint) -> List<Text> {
+pub fn mail_to(name: Str, since: Checkpoint) -> List<Text> {
   since.outgoing_calls("MAIL {name}@example.com").map(it => copy it.body)
 }
 

@@ -1,4 +1,4 @@
-// Opening a meeting's voting, extending it and closing it.
+// Opening a meeting's voting, extending it, warning that it may close, and closing it.
 import calls { Edit, Seen }
 import server/backend { Staff, Tx, User }
 import server/jobs
@@ -40,9 +40,25 @@ export mutation extend(
   }
 
   if closing_time.is_too_far(closes_at) { fail calls.invalid(closing_time.too_far) }
+  if closes_at == saved.details.closes_at { return closes_at }
   saved.details.closes_at = closes_at
+  saved.warned_at = none
   db.meetings.put(id, saved)
   closes_at
+}
+
+// Tells the holders that in 24 hours, the voting may be closed without waiting for them.
+export mutation warn(secretary: Staff, edit db: State, edit tx: Tx, id: Text) {
+  var saved = access.any_meeting(db, secretary, id)
+  access.check_voting_is_open(saved, tx.now)
+  if not saved.has_time_to_warn(tx.now) {
+    fail calls.invalid("The voting closes within 24 hours anyway, so it's too late for a warning.")
+  }
+
+  if saved.warned_at is not none { return }
+  saved.warned_at = tx.now
+  db.meetings.put(id, saved)
+  notices.tell_holders(edit tx, id, saved, :warned(tx.now + meeting.warning_period))
 }
 
 // Closes the voting before its time. `due` and `had_quorum` are what the secretary was shown.

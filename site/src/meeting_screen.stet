@@ -1,4 +1,5 @@
 // One meeting. What it shows depends on its stage, and on who is looking.
+import locale
 import widgets/tabs
 import ../../src/account
 import ../../src/meeting { Stage }
@@ -119,6 +120,11 @@ view Heading(papers: Papers) {
       <StageBadge stage={papers.stage}/>
       <span><ClosingTime stage={papers.stage} closes_at={@details.closes_at}/></span>
     </p>
+    if papers.stage is :open and papers.may_close_from is some(earliest) {
+      <p class="alert warning">
+        "The voting may close early, at any time from {locale.date_time(earliest)}."
+      </p>
+    }
     if not @details.notice.is_blank() { <p class="wording">{@details.notice}</p> }
   </div>
 }

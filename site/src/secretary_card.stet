@@ -77,12 +77,23 @@ view OpenControls(papers: Papers, present: Int) {
     }
   }
 
+  action warn() {
+    skip if running
+
+    detail = "Every holder is emailed that in 24 hours, you may close the voting. "
+      + "It stays open until you do, or until its closing time."
+    if await dialog.confirm("Warn the holders?", detail, accept: "Send the warning") {
+      await Server.poll.warn(papers.id)
+    }
+  }
+
   <section class="card stack">
     <h2>"Turnout so far"</h2>
     <QuorumBar papers={papers} present={present}/>
     <p class="muted">"Nobody sees the totals for and against until the voting closes."</p>
     <div class="row">
       <button on.click={@is_extending = true}>"Extend"</button>
+      if papers.may_close_from is none { <button on.click={warn()}>"Warn the holders"</button> }
       <button on.click={close()}>"Close and count"</button>
     </div>
     if @is_extending {
