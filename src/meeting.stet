@@ -36,6 +36,9 @@ pub data Meeting {
 
   // When the holders were warned that the voting may close early, unless it's been extended since.
   warned_at: Moment? = none,
+
+  // The closing time that it opened with, if it has been extended.
+  extended_from: Moment? = none,
 }
 
 pub fn Meeting.total_shares(self) -> Size { @register.values().sum(it => it.shares) }

@@ -11,7 +11,7 @@ import ./mail_settings { Mailer }
 import ./meeting { Meeting }
 import ./state { database }
 
-pub type News = opened | named_proxy(holder_name: Text) | warned(may_close_from: Moment) | closed
+pub type News = opened | named_proxy(holder_name: Text) | warned(may_close_from: Moment) | extended(closes_at: Moment) | closed
 
 // The mail is written when it's sent, so it has the closing time as it is by then.
 data Notice { meeting_id: Text, recipient_id: Text, news: News }
@@ -86,6 +86,7 @@ fn is_still_true(news: News, held: Meeting) -> Bool {
   if news is not :closed and not held.takes_votes(Clock.now()) { return false }
   match news {
     :warned(may_close_from) => held.may_close_from() == may_close_from
+    :extended(closes_at) => held.details.closes_at == closes_at
     :opened | :named_proxy(_) | :closed => true
   }
 }
@@ -94,6 +95,7 @@ table subject(news: News) -> Text {
   :opened         => "The voting is open"
   :named_proxy(_) => "You've been named as a proxy"
   :warned(_) => "The voting may close early"
+  :extended(_) => "The voting has been extended"
   :closed         => "The results are in"
 }
 
@@ -104,6 +106,7 @@ fn explanation(news: News, held: Meeting) -> Text {
       "{name} has asked you to vote their shares where they leave no instructions."
     :warned(may_close_from) => "The voting may close at any time from {in_utc(may_close_from)}. "
       + "Please see that your shares are voted before then."
+    :extended(closes_at) => "The voting has been extended, and now closes on {in_utc(closes_at)}."
     :closed => "The voting has closed, and you can see which resolutions passed."
   }
 }

@@ -41,9 +41,11 @@ export mutation extend(
 
   if closing_time.is_too_far(closes_at) { fail calls.invalid(closing_time.too_far) }
   if closes_at == saved.details.closes_at { return closes_at }
+  if saved.extended_from is none { saved.extended_from = saved.details.closes_at }
   saved.details.closes_at = closes_at
   saved.warned_at = none
   db.meetings.put(id, saved)
+  notices.tell_holders(edit tx, id, saved, :extended(closes_at))
   closes_at
 }
 

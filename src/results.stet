@@ -11,8 +11,19 @@ import ./state { State }
 // `needed` is the fewest shares in favor that would carry it, out of `base`.
 pub data Decision { resolution: Resolution, tally: Tally, base: Int, needed: Int, outcome: Outcome }
 
+// What the minutes should say about how the voting went.
+pub data Exceptions {
+  warned_at: Moment?,  // only if it was closed early
+  extended_from: Moment?,
+}
+
 // `present` is how many shares took part.
-pub data Results { present: Int, has_quorum: Bool, decisions: List<Decision> }
+pub data Results {
+  present: Int,
+  has_quorum: Bool,
+  decisions: List<Decision>,
+  exceptions: Exceptions,
+}
 
 // This is none until the voting has closed.
 export query get(user: User, db: State, id: Text) -> Results? {
@@ -107,7 +118,15 @@ fn count_meeting(held: Meeting, ballots: [Ballot]) -> Results {
   present = ballots.sum(it => if it.took_part() { it.shares } else { 0 })
   has_quorum = present >= count.shares_for_quorum(held.total_shares(), held.details.quorum)
   decisions = held.resolutions.map(resolution => decide(resolution, ballots, has_quorum))
-  Results { present, has_quorum, decisions }
+  Results { present, has_quorum, decisions, exceptions: exceptions_at(held) }
+}
+
+fn exceptions_at(held: Meeting) -> Exceptions {
+  is_early = held.stage is :closed(at) and at < held.details.closes_at
+  Exceptions {
+    warned_at: if is_early { held.warned_at } else { none },
+    extended_from: held.extended_from,
+  }
 }
 
 fn decide(resolution: Resolution, ballots: [Ballot], has_quorum: Bool) -> Decision {

@@ -77,3 +77,17 @@ test "a warning that's held up is dropped if it's canceled, and only a later one
     expect warnings.all(it => it.contains("2027-03-02 at 10:00 UTC"))
   })
 }
+
+test "the results of a meeting that was closed early give its warning, if that still stood"
+    with test_tabs {
+  play(() => {
+    (firm, is_canceled) = (three_opened(), each(false, true))
+    wait_until(on_march(1, "10:00:00"))
+    firm.warn()
+    if is_canceled { firm.extend(1h) }
+    firm.close()
+    page = firm.page_of(firm.cy).screen()
+    expect page.contains("The holders were warned Mar 1, 2027, 10:00 AM") == not is_canceled
+    expect not page.contains("The voting may close early")
+  })
+}

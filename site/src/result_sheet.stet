@@ -4,7 +4,7 @@ import locale
 import ../../share/figures
 import ../../src/count { Outcome, Tally }
 import ../../src/meetings { Papers }
-import ../../src/results { Decision, Results }
+import ../../src/results { Decision, Exceptions, Results }
 import ./resolution_text { ResolutionText }
 import ./share_bars { QuorumBar, TallyBar }
 
@@ -42,8 +42,18 @@ view Verdict(papers: Papers, results: Results) {
         "The secretary closed the voting early. It was due to close {locale.date_time(papers.details.closes_at)}."
       </small>
     }
+    <ExceptionNotes exceptions={results.exceptions}/>
     if locale.zone_name() is some(zone) { <p class="muted"><small>"Time zone: {zone}"</small></p> }
   </div>
+}
+
+view ExceptionNotes(exceptions: Exceptions) {
+  if exceptions.warned_at is some(at) {
+    <p class="muted exception"><small>"The holders were warned {locale.date_time(at)} that it might close early."</small></p>
+  }
+  if exceptions.extended_from is some(announced) {
+    <p class="muted exception"><small>"The voting was extended. The closing time announced at its opening was {locale.date_time(announced)}."</small></p>
+  }
 }
 
 view OutcomeBadge(outcome: Outcome) {

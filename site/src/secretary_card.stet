@@ -122,6 +122,7 @@ view Extension(papers: Papers, on.close) {
     >
       <h2>"Extend the voting"</h2>
       <ClosingTimeField closes_at={edit @draft}/>
+      <p class="muted">"Every holder is emailed the new time, and any warning is canceled."</p>
       <footer>
         <button class="primary">"Save"</button>
         <button type="button" on.click={on.close()}>"Cancel"</button>
