@@ -151,3 +151,11 @@ pub fn attendance(db: State, user: User, id: Str, saved: Meeting) -> List<Attend
     Attendance(holder_id, ballot_of(db, id, holder_id, holding.shares))
   })
 }
+
+// Whether every holding has a vote that counts on every resolution.
+pub fn all_have_voted(db: State, _secretary: Staff, id: Str, saved: Meeting) -> Bool {
+  saved.register.all((holder_id, holding) => {
+    marked = ballot_of(db, id, holder_id, holding.shares)
+    saved.resolutions.all(it => marked.counted(it.id) is not none)
+  })
+}

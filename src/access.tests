@@ -79,7 +79,7 @@ test "after closing, others can tell no more about a vote than the totals show" 
       () => both_vote(firm, Split { in_favor: 500 }, Split { against: 300 }),
       () => both_vote(firm, Split { in_favor: 200, against: 300 }, Split { in_favor: 300 }),
     )
-    firm.close()
+    firm.warn_and_close()
   })
 }
 

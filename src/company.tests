@@ -101,6 +101,13 @@ pub fn Company.open(self) { @sue.client.send(Server.poll.open(@id, @revision()))
 pub fn Company.close(self) { @sue.client.send(closing(@sue.client, @id)) }
 pub fn Company.warn(self) { @sue.client.send(Server.poll.warn(@id)) }
 
+// Closes the voting early whoever has voted, which takes a day.
+pub fn Company.warn_and_close(self) {
+  @warn()
+  wait(24h)
+  @close()
+}
+
 pub fn Company.extend(self, by: Duration) {
   due = @papers().details.closes_at
   _ = @sue.client.send(Server.poll.extend(@id, Edit.of(due, due + by)))

@@ -24,6 +24,7 @@ claim never uses private_rows.read_as except [
   access.carried_ballot,
   access.ballots_to_count,
   access.attendance,
+  access.all_have_voted,
   state.State.rules,
 ]
 

@@ -49,7 +49,7 @@ pub data Papers {
   holders: List<Holder>,
   total_shares: Int,
   quorum_shares: Int,
-  obstacle: Text?,  // what keeps a draft from being opened
+  obstacle: Text?,          // what keeps a draft from being opened
   may_close_from: Moment?,  // if the holders have been warned
 }
 

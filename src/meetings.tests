@@ -24,7 +24,7 @@ test "the list tells each person what's waiting for them, and then what was deci
     expect badges(firm.cy) == ["1 waiting for your vote", "2 to decide as proxy"]
     expect badges(firm.di) == ["2 left to your proxy"]
     expect badges(firm.sue) == ["Voting open"]
-    firm.close()
+    firm.warn_and_close()
     expect badges(firm.di) == ["1 of 2 passed"]
   })
 }

@@ -3,7 +3,7 @@
 // server's code.
 import calls { Seen }
 import random
-import server/scenarios { TestClient, kill, start }
+import server/scenarios { TestClient, kill, start, wait }
 import ../share/majority { Basis, Majority, Threshold }
 import ../share/shares { Shares, Split }
 import ./account { signed_in }
@@ -54,6 +54,7 @@ type Model {
   terms: Terms,
   proxies: Map<Int, Int> = Map(),
   votes: Map<(Int, Int), Vote> = Map(),
+  is_warned: Bool = false,  // a day ago
   is_closed: Bool = false,
 }
 
@@ -86,7 +87,10 @@ fn Model.apply(edit self, action: Action) -> Bool {
         @votes[(seat, item)] = Vote { split, is_by_proxy: true }
       }
     }
-    :close => @is_closed = true
+    :close => {
+      if @has_quorum() and @votes.size < seats * items and not @is_warned { return false }
+      @is_closed = true
+    }
   }
 
   true
@@ -109,6 +113,12 @@ fn Model.tally(self, item: Int) -> Tally {
 
 fn Model.shares_present(self, seat: Int) -> Int {
   if @votes.any((at, _) => at.0 == seat) { @terms.holdings[seat] } else { 0 }
+}
+
+fn Model.present(self) -> Int { List.filled_by(seats, seat => @shares_present(seat)).sum() }
+
+fn Model.has_quorum(self) -> Bool {
+  100 * @present() >= @terms.quorum * @terms.holdings.sum(it => it)
 }
 
 fn base_of(tally: Tally, basis: Basis, registered: Int) -> Int {
@@ -221,8 +231,7 @@ fn Room.compare_ballots(self, model: Model) {
 fn Room.compare_results(self, model: Model) {
   counted = @people[0].client.send(Server.results.get(@id)) else panic("it has closed")
   registered = model.terms.holdings.sum(it => it)
-  present = List.filled_by(seats, seat => model.shares_present(seat)).sum()
-  has_quorum = 100 * present >= model.terms.quorum * registered
+  (present, has_quorum) = (model.present(), model.has_quorum())
   expect (counted.present, counted.has_quorum) == (present, has_quorum)
   expect counted.decisions.map(it => copy it.resolution.id) == @agenda
 
@@ -261,11 +270,18 @@ fn compare(terms: [Terms; 2], steps: [Step]) {
       expect is_accepted == models[at].apply(step.action)
     }
 
+    for at, room in rooms {
+      if not models[at].is_closed { secretary.send(Server.poll.warn(room.id)) }
+    }
+
     kill()
+    wait(24h)
     start([])
     for at, room in rooms {
       room.compare_ballots(models[at])
-      expect room.accepts(models[at], :close) == not models[at].is_closed
+      models[at].is_warned = true
+      is_accepted = room.accepts(models[at], :close)
+      expect is_accepted == models[at].apply(:close)
       room.compare_results(models[at])
     }
   })

@@ -11,7 +11,12 @@ import ./mail_settings { Mailer }
 import ./meeting { Meeting }
 import ./state { database }
 
-pub type News = opened | named_proxy(holder_name: Text) | warned(may_close_from: Moment) | extended(closes_at: Moment) | closed
+pub type News =
+  | opened
+  | named_proxy(holder_name: Text)
+  | warned(may_close_from: Moment)
+  | extended(closes_at: Moment)
+  | closed
 
 // The mail is written when it's sent, so it has the closing time as it is by then.
 data Notice { meeting_id: Text, recipient_id: Text, news: News }
@@ -94,8 +99,8 @@ fn is_still_true(news: News, held: Meeting) -> Bool {
 table subject(news: News) -> Text {
   :opened         => "The voting is open"
   :named_proxy(_) => "You've been named as a proxy"
-  :warned(_) => "The voting may close early"
-  :extended(_) => "The voting has been extended"
+  :warned(_)      => "The voting may close early"
+  :extended(_)    => "The voting has been extended"
   :closed         => "The results are in"
 }
 

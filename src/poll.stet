@@ -1,11 +1,11 @@
 // Opening a meeting's voting, extending it, warning that it may close, and closing it.
 import calls { Edit, Seen }
-import server/backend { Staff, Tx, User }
+import server/backend { Now, Staff, Tx }
 import server/jobs
 import server/private_rows
 import ../share/closing_time
 import ./access
-import ./count
+import ./early_closing { Ruling }
 import ./meeting { Meeting }
 import ./notices
 import ./on_record
@@ -63,6 +63,22 @@ export mutation warn(secretary: Staff, edit db: State, edit tx: Tx, id: Text) {
   notices.tell_holders(edit tx, id, saved, :warned(tx.now + meeting.warning_period))
 }
 
+pub data Choices { closing: Ruling, may_warn: Bool }
+
+// What a secretary can do now, or none if the voting isn't open. Time alone can change that, so
+// this takes no `db`, which has the page ask again every two seconds.
+export query choices(secretary: Staff, now: Now, id: Text) -> Choices? {
+  claim never uses private_rows.read_as except [early_closing.ruling]
+
+  db = database.state()
+  saved = access.any_meeting(db, secretary, id)
+  if not saved.takes_votes(now) { return none }
+  Choices {
+    closing: early_closing.ruling(db, secretary, id, saved, now),
+    may_warn: saved.warned_at is none and saved.has_time_to_warn(now),
+  }
+}
+
 // Closes the voting before its time. `due` and `had_quorum` are what the secretary was shown.
 export mutation close(
   secretary: Staff,
@@ -79,8 +95,8 @@ export mutation close(
         >= held.details.quorum * held.register.values().sum(it => it.shares)
   }
 
-  // It opens ballots only through a query that secrecy.stet covers.
-  claim never uses private_rows.read_as except [turnout.get]
+  // It opens ballots only through functions that secrecy.stet covers.
+  claim never uses private_rows.read_as except [turnout.get, early_closing.ruling]
 
   saved = access.any_meeting(db, secretary, id)
   access.check_voting_is_open(saved, tx.now)
@@ -88,10 +104,14 @@ export mutation close(
     saved.details.closes_at,
     message: "The voting has just been extended, so it's still open.",
   )
-  lines = turnout.get(User.of_staff(secretary), db, id) else panic("a secretary sees the turnout")
-  needed = count.shares_for_quorum(saved.total_shares(), saved.details.quorum)
-  if had_quorum and lines.sum(it => it.shares_present) < needed {
+  if had_quorum and not early_closing.has_quorum(db, secretary, id, saved) {
     fail calls.invalid("There's no longer a quorum, so the voting is still open.")
+  }
+
+  if early_closing.ruling(db, secretary, id, saved, tx.now) is :refused(_) {
+    fail calls.invalid(
+      "The voting is still open. There's a quorum, and some holders have yet to vote, so they need 24 hours' warning."
+    )
   }
 
   db.meetings.put(id, Meeting { ..saved, stage: :closed(tx.now) })

@@ -215,6 +215,8 @@ test "the voting isn't closed early if its quorum goes while the secretary is co
     with test_tabs {
   play(() => {
     firm = opened()
+    firm.warn()
+    wait(24h)
     firm.ann.client.send(first_vote(firm, firm.accounts, anns_vote))
     sue = firm.page_of(firm.sue)
     sue.click("Close and count")
@@ -227,10 +229,13 @@ test "the voting isn't closed early if its quorum goes while the secretary is co
 
 type Meanwhile = nothing | another_vote | quorum_flips | extension
 
-test "closing early goes ahead just if what the secretary confirmed still holds" with test_tabs {
+test "after a warning, closing goes ahead just if what the secretary confirmed still holds"
+    with test_tabs {
   (had_quorum, meanwhile, is_late) = (each(true, false), each(Meanwhile.all), each(false, true))
   play(() => {
     firm = opened()
+    firm.warn()
+    wait(24h)
     (ann, due) = (firm.ann.client, firm.papers().details.closes_at)
     if had_quorum { ann.send(first_vote(firm, firm.accounts, anns_vote)) }
     sue = firm.page_of(firm.sue)
@@ -254,7 +259,9 @@ test "closing early goes ahead just if what the secretary confirmed still holds"
     is_stopped = meanwhile is :extension or (meanwhile is :quorum_flips and had_quorum)
     expect (firm.papers().stage is :open) == is_stopped
     expect question.contains("nothing will pass") == not had_quorum
-    if is_stopped {
+    if meanwhile is :extension and had_quorum {
+      expect sue.is_disabled("Close and count")  // The extension has canceled the warning.
+    } else if is_stopped {
       sue.click("Close and count")
       sue.click("Close it")
       expect firm.papers().stage is :closed(_)

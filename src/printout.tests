@@ -26,7 +26,7 @@ FakePrinter is Printer {
 test "the Print button prints once" with test_tabs, Printer = FakePrinter {} {
   play(() => {
     firm = contested()
-    firm.close()
+    firm.warn_and_close()
     firm.page_of(firm.sue).click("Print")
   })
 
@@ -44,15 +44,16 @@ test "the printout has the whole result and nothing else, whoever prints it" wit
   set_time_limit(2m)
   play(() => {
     firm = contested()
-    firm.close()
+    firm.warn_and_close()
     for member in [firm.sue, firm.bo] {
       expect printout(firm, member).screen().lines()[1..] == [
         "AGM",
-        "CountedClosed Mar 1, 2027, 9:00 AM",
+        "CountedClosed Mar 2, 2027, 9:00 AM",
         "1 of 2 resolutions passed",
         "Enough shares took part to make a quorum.",
         "950 of 1,000 shares (95%). The quorum is 500.",
         "The secretary closed the voting early. It was due to close Mar 3, 2027, 9:00 AM.",
+        "The holders were warned Mar 1, 2027, 9:00 AM that it might close early.",
         "Time zone: UTC",
         "Resolution 1 Accounts Passed Needs more than half of the shares voted for or against. "
           + "For 410 41% Against 340 34% Abstaining 200 20% Absent 50 5% "
@@ -116,7 +117,7 @@ test "nothing is cut off, with fifty resolutions, the longest wording and a tril
       in_favor: largest.shares,
     }))
 
-    firm.close()
+    firm.warn_and_close()
 
     paper = printout(firm, firm.sue)
     expect paper.texts(css(".decision .wording")) == List.filled(48, Text(longest.wording))

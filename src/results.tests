@@ -44,7 +44,7 @@ test "the results come only at closing, are the same for everyone, and outlast a
     firm = contested()
     asking = Server.results.get(firm.id)
     expect firm.sue.client.send(asking) is none and firm.ann.client.send(asking) is none
-    firm.close()
+    firm.warn_and_close()
     results = results_of(firm)
     expect results.present == 950 and results.has_quorum
     expect results.decisions.map(it => (it.tally, it.needed, it.outcome)) == [
@@ -62,7 +62,7 @@ test "exactly the quorum is enough, and abstaining counts toward it" {
   play(() => {
     firm = opened()
     firm.ann.client.send(first_vote(firm, firm.accounts, Split { in_favor: 1, abstain: 499 }))
-    firm.close()
+    firm.warn_and_close()
     expect results_of(firm).decisions.map(it => it.outcome) == [:passed, :rejected]
   })
 }
@@ -87,7 +87,7 @@ test "a disabled holder is shut out, but their votes and their proxy stand" {
     expect bo.send(vote_for(firm, firm.ann, firm.accounts, Split { against: 500 })) fails e
       and e.message.contains("They've left their own instructions")
     bo.send(vote_for(firm, firm.ann, firm.articles, Split { against: 500 }))
-    firm.close()
+    firm.warn_and_close()
     results = results_of(firm)
     expect results.present == 500 and results.has_quorum
     expect results.decisions.map(it => (it.tally, it.outcome)) == [
@@ -101,7 +101,7 @@ test "disabling a voter, a proxy or someone who's absent changes no vote that's 
   play(() => {
     firm = contested()
     set_disabled(firm, each(firm.ann, firm.bo, firm.cy, firm.di), true)
-    firm.close()
+    firm.warn_and_close()
     results = firm.sue.client.send(Server.results.get(firm.id)) else panic("it has closed")
     expect results.present == 950
     expect results.decisions.map(it => it.tally) == [
@@ -121,7 +121,7 @@ test "a holder who's enabled again can overrule their proxy, and replace one who
     ann.send(first_vote(firm, firm.articles, Split { abstain: 500 }))
     ann.send(Server.proxies.appoint(firm.id, Seen.of(some(copy firm.bo.id)), firm.di.id))
     expect firm.di.client.send(Server.proxies.carried(firm.id)).map(it => it.shares) == [500]
-    firm.close()
+    firm.warn_and_close()
     expect results_of(firm).decisions[1].tally
       == Tally { in_favor: 99, against: 201, abstain: 500, absent: 200 }
   })
@@ -149,6 +149,8 @@ test "a proxy's vote that races their removal never counts" {
 test "a vote that races the closing is either counted or refused" {
   play(() => {
     firm = opened()
+    firm.warn()
+    wait(24h)
     holders = [copy firm.ann, copy firm.bo, copy firm.cy, copy firm.di]
     simulate(only: [], () => {
       accepted = tasks.map_index(5, i => {
@@ -174,7 +176,7 @@ test "a vote counts once, even if the server crashes or its disk fails while it'
     vote = first_vote(firm, firm.accounts, Split { in_favor: 300 })
     _ = simulate(() => same_call.post_call(vote))
     same_call.send(vote)
-    firm.close()
+    firm.warn_and_close()
     expect results_of(firm).decisions[0].tally == Tally { in_favor: 300, absent: 700 }
   })
 }
@@ -184,6 +186,8 @@ test "a vote counts once, even if the server crashes or its disk fails while it'
 test "at closing, a holder's page turns to the results" with test_tabs {
   play(() => {
     firm = contested()
+    firm.warn()
+    wait(24h)
     tab = firm.page_of(firm.cy)
     expect not tab.is_visible("Results")
     firm.close()
@@ -227,7 +231,7 @@ test "a proxy's votes alone can make the quorum, and pass everything" with test_
     name_proxy(firm, firm.cy, firm.di)
     firm.di.client.send(vote_for(firm, firm.bo, firm.accounts, Split { in_favor: 300 }))
     firm.di.client.send(vote_for(firm, firm.cy, firm.articles, Split { in_favor: 150 }))
-    firm.close()
+    firm.warn_and_close()
 
     tab = firm.ann.client.open_tab("/")
     expect tab.is_visible("2 of 2 passed")
@@ -264,7 +268,7 @@ test "with too few shares, even a unanimous vote passes nothing" with test_tabs 
 test "the spreadsheet has each resolution's figures" with test_tabs {
   play(() => {
     firm = contested()
-    firm.close()
+    firm.warn_and_close()
     tab = firm.page_of(firm.sue)
     tab.click("Download CSV")
     [file] = tab.downloads() else panic("there's one download")

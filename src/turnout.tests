@@ -9,6 +9,8 @@ with scenarios
 test "the secretary follows who has voted, and holders see that after closing" with test_tabs {
   play(() => {
     firm = contested()
+    firm.warn()
+    wait(24h)
     (sue, di) = (firm.page_of(firm.sue), firm.page_of(firm.di))
     expect sue.is_visible("950 of 1,000 shares (95%). The quorum is 500.")
     sue.click("Register")

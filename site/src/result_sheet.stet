@@ -49,10 +49,16 @@ view Verdict(papers: Papers, results: Results) {
 
 view ExceptionNotes(exceptions: Exceptions) {
   if exceptions.warned_at is some(at) {
-    <p class="muted exception"><small>"The holders were warned {locale.date_time(at)} that it might close early."</small></p>
+    <p class="muted exception">
+      <small>"The holders were warned {locale.date_time(at)} that it might close early."</small>
+    </p>
   }
   if exceptions.extended_from is some(announced) {
-    <p class="muted exception"><small>"The voting was extended. The closing time announced at its opening was {locale.date_time(announced)}."</small></p>
+    <p class="muted exception">
+      <small>
+        "The voting was extended. The closing time announced at its opening was {locale.date_time(announced)}."
+      </small>
+    </p>
   }
 }
 

@@ -7,7 +7,7 @@ import widgets/dialog
 import ../../share/figures
 import ../../src/drafting
 import ../../src/meetings { Papers }
-import ../../src/poll
+import ../../src/poll { Choices }
 import ./details_screens { ClosingTimeField }
 import ./share_bars { QuorumBar }
 
@@ -59,6 +59,8 @@ fn opening_summary(papers: Papers) -> Text {
 
 view OpenControls(papers: Papers, present: Int) {
   var is_extending = false
+  live reply = Server.poll.choices(papers.id)
+  live choices = @reply else none
 
   action close() {
     skip if running
@@ -91,15 +93,34 @@ view OpenControls(papers: Papers, present: Int) {
     <h2>"Turnout so far"</h2>
     <QuorumBar papers={papers} present={present}/>
     <p class="muted">"Nobody sees the totals for and against until the voting closes."</p>
+    if @choices is some(choices) { <p class="advice">{advice(choices)}</p> }
     <div class="row">
       <button on.click={@is_extending = true}>"Extend"</button>
-      if papers.may_close_from is none { <button on.click={warn()}>"Warn the holders"</button> }
-      <button on.click={close()}>"Close and count"</button>
+      if @choices?.may_warn == true { <button on.click={warn()}>"Warn the holders"</button> }
+      <button disabled={@choices?.closing is not some(:allowed(_))} on.click={close()}>
+        "Close and count"
+      </button>
     </div>
     if @is_extending {
       <Extension papers={papers} on.close={@is_extending = false}/>
     }
   </section>
+}
+
+fn advice(choices: Choices) -> Text {
+  until_voted = "You can't close the voting until every holding has voted on everything"
+  match choices.closing {
+    :allowed(:all_voted) =>
+      "You can close the voting now, since every holding has voted on everything."
+    :allowed(:warned) =>
+      "You can close the voting now, since the holders have had 24 hours' warning."
+    :allowed(:no_quorum) => "You can close the voting now, but with no quorum, nothing would pass."
+    :refused(some(earliest)) => "{until_voted}, or until {locale.date_time(earliest)}."
+    :refused(none) if choices.may_warn =>
+      "{until_voted}, or until 24 hours after you warn the holders."
+    :refused(none) =>
+      "{until_voted}. It closes by itself within 24 hours, so it's too late for a warning."
+  }
 }
 
 fn closing_summary(due: Moment, has_quorum: Bool) -> Text {

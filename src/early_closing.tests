@@ -1,0 +1,175 @@
+import calls { Seen }
+import tasks
+import test_tabs { BrowserTab, css }
+import server/scenarios { wait }
+import ../share/shares { Split }
+import ./company { Company, Member, on_march, three_opened, wait_until }
+import ./count { Outcome, Tally }
+import ./main { play }
+import ./poll
+import ./proxies { name_proxy, vote_for }
+import ./results
+import ./voting { first_vote }
+
+with scenarios
+
+// Votes for the first resolution.
+pub fn vote_in_favor(firm: Company, holder: Member) {
+  holder.client.send(first_vote(firm, firm.accounts, Split { in_favor: holder.shares }))
+}
+
+pub fn first_decision(firm: Company) -> (Tally, Outcome) {
+  counted = firm.sue.client.send(Server.results.get(firm.id)) else panic("the voting is still open")
+  (counted.decisions[0].tally, counted.decisions[0].outcome)
+}
+
+fn expect_refusal(firm: Company) {
+  expect firm.close() fails e and e.message.contains("they need 24 hours' warning")
+  expect firm.papers().stage is :open
+}
+
+fn advice(tab: BrowserTab) -> Text { tab.texts(css(".advice")).join("") }
+
+test "with a quorum and votes still to come, closing takes a full 24 hours' warning" {
+  play(() => {
+    firm = three_opened()
+    vote_in_favor(firm, firm.ann)
+    expect_refusal(firm)
+    wait_until(on_march(1, "10:00:00"))
+    firm.warn()
+    wait(1h)
+    firm.warn()
+    wait_until(on_march(2, "09:59:59"))
+    expect_refusal(firm)
+    wait(1s)
+    firm.close()
+
+    // Each call takes a few milliseconds to arrive.
+    expect firm.papers().stage is :closed(at) and at.round_down(1s) == on_march(2, "10:00:00")
+    expect first_decision(firm) == (Tally { in_favor: 500, absent: 500 }, Outcome.passed)
+    expect firm.bo.client.send(Server.results.get(firm.id))?.exceptions.warned_at?.round_down(1s)
+      == on_march(1, "10:00:00")
+  })
+}
+
+test "with no warning, every holding has to have voted on everything as it closes" with test_tabs {
+  play(() => {
+    firm = three_opened(resolution_count: 2)
+    (ann, cy) = (firm.ann.client, firm.cy.client)
+    for resolution_id in [firm.accounts, firm.articles] {
+      ann.send(first_vote(firm, resolution_id, Split { in_favor: 500 }))
+      cy.send(first_vote(firm, resolution_id, Split { against: 100 }))
+    }
+
+    name_proxy(firm, firm.bo, firm.cy)
+    cy.send(vote_for(firm, firm.bo, firm.accounts, Split { against: 400 }))
+    expect_refusal(firm)
+    cy.send(vote_for(firm, firm.bo, firm.articles, Split { abstain: 400 }))
+    sue = firm.page_of(firm.sue)
+    expect advice(sue)
+      == "You can close the voting now, since every holding has voted on everything."
+    sue.click("Close and count")
+    ann.send(
+      Server.voting.cast(firm.id, firm.accounts, Seen.of(some(Split { in_favor: 500 })), none)
+    )
+    wait(3s)
+    sue.click("Close it")
+    expect sue.screen().contains("they need 24 hours' warning") and firm.papers().stage is :open
+
+    vote_in_favor(firm, firm.ann)
+    wait(3s)
+    sue.click("Close and count")
+    sue.click("Close it")
+    expect sue.is_visible("1 of 2 resolutions passed") and sue.count(css(".exception")) == 0
+  })
+}
+
+test "with no quorum it closes at once, unless one is made while the secretary is confirming"
+    with test_tabs {
+  play(() => {
+    (firm, cy_votes) = (three_opened(), each(false, true))
+    vote_in_favor(firm, firm.bo)
+    sue = firm.page_of(firm.sue)
+    expect advice(sue) == "You can close the voting now, but with no quorum, nothing would pass."
+    sue.click("Close and count")
+    if cy_votes { vote_in_favor(firm, firm.cy) }
+    sue.click("Close it")
+    if cy_votes {
+      expect sue.screen().contains("they need 24 hours' warning") and firm.papers().stage is :open
+    } else {
+      expect first_decision(firm) == (Tally { in_favor: 400, absent: 600 }, Outcome.no_quorum)
+    }
+  })
+}
+
+test "a warning that an extension has canceled doesn't allow closing" {
+  play(() => {
+    firm = three_opened()
+    vote_in_favor(firm, firm.ann)
+    firm.warn()
+    wait(each(1h, 25h))
+    firm.extend(24h)
+    wait(24h)
+    expect_refusal(firm)
+    firm.extend(24h)
+    wait_until(on_march(10, "09:01:00"))
+    expect firm.bo.client.send(Server.results.get(firm.id))?.exceptions.extended_from
+      == on_march(8, "09:00:00")
+  })
+}
+
+test "the secretary's screen says what they can do or when, and follows the clock" with test_tabs {
+  play(() => {
+    firm = three_opened()
+    vote_in_favor(firm, firm.ann)
+    wait_until(on_march(1, "10:00:00"))
+    monday = firm.page_of(firm.sue)
+    expect advice(monday).ends_with("or until 24 hours after you warn the holders.")
+    monday.click("Warn the holders")
+    monday.click("Send the warning")
+    monday.close()
+
+    wait_until(on_march(2, "09:59:50"))
+    tuesday = firm.page_of(firm.sue)
+    expect advice(tuesday)
+      == "You can't close the voting until every holding has voted on everything, "
+        + "or until Mar 2, 2027, 10:00 AM."
+    expect tuesday.is_disabled("Close and count")
+    wait(15s)
+    expect advice(tuesday).ends_with("now, since the holders have had 24 hours' warning.")
+    tuesday.click("Close and count")
+    tuesday.click("Close it")
+    expect tuesday.is_visible("1 of 1 resolution passed")
+  })
+}
+
+test "on the last day, the screen offers no warning" with test_tabs {
+  play(() => {
+    firm = three_opened()
+    vote_in_favor(firm, firm.ann)
+    wait_until(on_march(7, "09:00:00"))
+    sue = firm.page_of(firm.sue)
+    expect advice(sue)
+      .ends_with("It closes by itself within 24 hours, so it's too late for a warning.")
+    expect sue.is_disabled("Close and count") and not sue.is_visible("Warn the holders")
+    expect firm.ann.client.send(Server.poll.choices(firm.id)) fails e and e.kind is :forbidden
+  })
+}
+
+test "a closing that races the vote that makes the quorum never passes anything" {
+  play(() => {
+    firm = three_opened()
+    racers = [
+      (copy firm.sue.client, company.closing(firm.sue.client, firm.id)),
+      (copy firm.ann.client, first_vote(firm, firm.accounts, Split { in_favor: 500 })),
+    ]
+    simulate(only: [], () => {
+      statuses = tasks.map_index(2, i => racers[i].0.post_call(racers[i].1).status())
+      if firm.papers().stage is :open {
+        expect statuses == [400, 200]
+      } else {
+        expect statuses == [200, 403] and first_decision(firm).1 is :no_quorum
+      }
+    })
+  })
+}
