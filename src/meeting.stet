@@ -39,6 +39,9 @@ pub data Meeting {
 
   // The closing time that it opened with, if it has been extended.
   extended_from: Moment? = none,
+
+  // The ids of those who were disabled during the voting. It's complete once that has closed.
+  disabled_holders: Set<Text> = Set(),
 }
 
 pub fn Meeting.total_shares(self) -> Size { @register.values().sum(it => it.shares) }

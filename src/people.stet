@@ -11,6 +11,8 @@ import server/password_reset
 import ./account
 import ./account { UserName }
 import ./account_mail
+import ./disabling
+import ./poll
 import ./roles
 import ./roles { Role }
 import ./state { database, State }
@@ -119,17 +121,23 @@ export mutation set_role(staff: Staff, edit _db: State, edit tx: Tx, id: Text, r
   members.set_role(edit tx, id, role.rank(), members.as_staff(staff), database)
 }
 
-// For someone who has left. They're signed out and can't sign in, and their rows stay.
+// For someone who has left, or whose account is in the wrong hands. They're signed out and can't
+// sign in, and their rows stay.
 export mutation set_disabled(
   staff: Staff,
-  edit _db: State,
+  edit db: State,
   edit tx: Tx,
   id: Text,
   is_disabled: Bool,
 ) {
+  poll.close_overdue(edit db, edit tx)  // Their results go by the accounts as they were until now.
+  was_disabled = tx.members.get(id)?.disabled
   if is_disabled {
     members.disable(edit tx, id, members.as_staff(staff), database)
   } else {
     members.enable(edit tx, id, members.as_staff(staff), database)
   }
+
+  if was_disabled == is_disabled { return }
+  disabling.record_change(edit db, id)
 }

@@ -5,6 +5,7 @@ import server/jobs
 import server/private_rows
 import ../share/closing_time
 import ./access
+import ./disabling
 import ./early_closing { Ruling }
 import ./meeting { Meeting }
 import ./notices
@@ -114,8 +115,7 @@ export mutation close(
     )
   }
 
-  db.meetings.put(id, Meeting { ..saved, stage: :closed(tx.now) })
-  notices.tell_holders(edit tx, id, saved, :closed)
+  end_voting(edit db, edit tx, id, saved, tx.now)
 }
 
 // Closes each meeting when its time comes, until the server stops. This can run late, so ballots
@@ -124,9 +124,20 @@ pub fn close_when_due() {
   jobs.when_due(database, db => db.meetings.times(it => it.closes), close_on_time)
 }
 
+// Closes any meeting that `close_when_due` is late for.
+pub fn close_overdue(edit db: State, edit tx: Tx) {
+  for id in db.open_meeting_ids() { close_on_time(edit db, edit tx, id) }
+}
+
 fn close_on_time(edit db: State, edit tx: Tx, id: Str) {
   saved = db.meetings.get(id) else return
   if not saved.is_overdue(tx.now) { return }
-  db.meetings.put(id, Meeting { ..saved, stage: :closed(saved.details.closes_at) })
+  end_voting(edit db, edit tx, id, saved, saved.details.closes_at)
+}
+
+fn end_voting(edit db: State, edit tx: Tx, id: Str, saved: Meeting, at: Moment) {
+  var ended = Meeting { ..saved, stage: :closed(at) }
+  disabling.record_at_closing(edit ended, tx)
+  db.meetings.put(id, ended)
   notices.tell_holders(edit tx, id, saved, :closed)
 }

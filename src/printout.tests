@@ -134,3 +134,24 @@ test "nothing is cut off, with fifty resolutions, the longest wording and a tril
     }
   })
 }
+
+test "the printout gives the warning, the extension and who was disabled" with test_tabs {
+  set_time_limit(2m)
+  play(() => {
+    firm = contested()
+    firm.extend(24h)
+    results.set_disabled(firm, firm.bo, true)
+    results.set_disabled(firm, firm.bo, false)
+    wait(1h)
+    firm.warn_and_close()
+    for member in [firm.sue, firm.ann] {
+      paper = printout(firm, member)
+      expect paper.is_visible(
+        "The holders were warned Mar 1, 2027, 10:00 AM that it might close early."
+      )
+      expect paper.screen().contains("announced at its opening was Mar 3, 2027, 9:00 AM.")
+      expect paper.screen().contains("Holders whose accounts were disabled during the voting:")
+      expect paper.texts(css(".exception li")) == ["Bo"] and paper.is_visible("Bo")
+    }
+  })
+}

@@ -15,6 +15,7 @@ pub data Decision { resolution: Resolution, tally: Tally, base: Int, needed: Int
 pub data Exceptions {
   warned_at: Moment?,  // only if it was closed early
   extended_from: Moment?,
+  disabled_ids: List<Text>,  // in the order of the register
 }
 
 // `present` is how many shares took part.
@@ -126,6 +127,7 @@ fn exceptions_at(held: Meeting) -> Exceptions {
   Exceptions {
     warned_at: if is_early { held.warned_at } else { none },
     extended_from: held.extended_from,
+    disabled_ids: held.register.keys().filter(id => held.disabled_holders.has(id)),
   }
 }
 

@@ -67,7 +67,7 @@ test "exactly the quorum is enough, and abstaining counts toward it" {
   })
 }
 
-fn set_disabled(firm: Company, member: Member, is_disabled: Bool) {
+pub fn set_disabled(firm: Company, member: Member, is_disabled: Bool) {
   firm.sue.client.send(Server.people.set_disabled(member.id, is_disabled))
 }
 

@@ -28,6 +28,8 @@ pub type State {
 
 pub State is store.Tables
 
+pub fn State.open_meeting_ids(self) -> List<Text> { @meetings.all_by(it => it.closes.index).keys() }
+
 pub const database = saved_state.Database<State>.new()
 
 // Users sign in with an email address that they've shown is theirs. Their session is in a cookie.

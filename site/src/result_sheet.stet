@@ -5,6 +5,7 @@ import ../../share/figures
 import ../../src/count { Outcome, Tally }
 import ../../src/meetings { Papers }
 import ../../src/results { Decision, Exceptions, Results }
+import ./register_table { name_of }
 import ./resolution_text { ResolutionText }
 import ./share_bars { QuorumBar, TallyBar }
 
@@ -42,12 +43,12 @@ view Verdict(papers: Papers, results: Results) {
         "The secretary closed the voting early. It was due to close {locale.date_time(papers.details.closes_at)}."
       </small>
     }
-    <ExceptionNotes exceptions={results.exceptions}/>
+    <ExceptionNotes papers={papers} exceptions={results.exceptions}/>
     if locale.zone_name() is some(zone) { <p class="muted"><small>"Time zone: {zone}"</small></p> }
   </div>
 }
 
-view ExceptionNotes(exceptions: Exceptions) {
+view ExceptionNotes(papers: Papers, exceptions: Exceptions) {
   if exceptions.warned_at is some(at) {
     <p class="muted exception">
       <small>"The holders were warned {locale.date_time(at)} that it might close early."</small>
@@ -59,6 +60,12 @@ view ExceptionNotes(exceptions: Exceptions) {
         "The voting was extended. The closing time announced at its opening was {locale.date_time(announced)}."
       </small>
     </p>
+  }
+  if not exceptions.disabled_ids.is_empty() {
+    <div class="exception">
+      "Holders whose accounts were disabled during the voting:"
+      <ul>for id in exceptions.disabled_ids { <li>{name_of(papers, id)}</li> }</ul>
+    </div>
   }
 }
 
