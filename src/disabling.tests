@@ -1,11 +1,18 @@
+import calls { Seen }
 import test_tabs { css }
-import server/scenarios { kill, move_clock, start, wait }
+import server/scenarios { anonymous, checkpoint, kill, move_clock, set_peer, start, wait }
 import ./account { signed_in }
 import ./company { Company, of_three, on_march, three_opened, wait_until }
 import ./count { Outcome, Tally }
+import ./drafting { agm }
 import ./early_closing { first_decision, vote_in_favor }
 import ./main { play }
+import ./meeting { Details, Motion }
+import ./notices { mail_to }
 import ./proxies { name_proxy }
+import ./register
+import ./reset
+import ./resolutions
 import ./results { set_disabled }
 
 with scenarios
@@ -80,5 +87,95 @@ test "what happens after the closing time isn't recorded, even if the closing ru
     wait(1m)
     expect named(firm) == [firm.bo.id]
     expect firm.papers().stage == :closed(on_march(8, "09:00:00"))
+  })
+}
+
+// ## Mail
+
+const shut_out = "so you can't sign in. Please ask the secretary"
+const proxy_lost = "so they can't sign in. Please vote your shares yourself, or name another proxy."
+
+test "a disabled holder is told, and so is anyone whose proxy they are, but not after closing" {
+  play(() => {
+    firm = three_opened()
+    name_proxy(firm, firm.cy, firm.bo)
+    vote_in_favor(firm, firm.ann)
+    wait(1m)
+    since = checkpoint()
+    for _ in 0..2 {
+      set_disabled(firm, firm.bo, true)
+      wait(1m)
+    }
+
+    expect mail_to("bo", since).map(it => it.contains(shut_out)) == [true]
+    expect mail_to("cy", since).map(it => it.contains(proxy_lost)) == [true]
+    expect since.outgoing_calls("MAIL ").size == 2
+
+    anonymous().send(Server.reset.send_link("bo@example.com"))
+    firm.extend(1h)
+    firm.warn_and_close()
+    wait(1m)
+    expect mail_to("bo", since).size == 1
+
+    closed = checkpoint()
+    set_disabled(firm, firm.cy, true)
+    wait(1m)
+    expect closed.outgoing_calls("MAIL ").is_empty()
+  })
+}
+
+test "a holder is told once for each open meeting, however often they're disabled" {
+  play(() => {
+    firm = three_opened()
+    sue = firm.sue.client
+    id = sue.send(Server.drafting.create(Details { ..agm(), title: "EGM" }))
+    sue.send(Server.resolutions.add(id, Motion { title: "Sell up" }))
+    sue.send(Server.register.copy_from(id, firm.id))
+    Company { ..firm, id }.open()
+    wait(1m)
+    since = checkpoint()
+    for is_disabled in [true, false, true] {
+      set_disabled(firm, firm.bo, is_disabled)
+      wait(1m)
+      start([])
+    }
+
+    expect mail_to("bo", since).map(it => Text(it.lines()[0])).sorted() == ["AGM", "EGM"]
+  })
+}
+
+type Meanwhile = nothing | enabled | disabled_again | proxy_replaced | closed
+
+test "mail about a disabled holder that's held up is sent only if it's still true" {
+  play(() => {
+    (firm, meanwhile) = (three_opened(), each(Meanwhile.all))
+    name_proxy(firm, firm.cy, firm.bo)
+    wait(1m)
+    set_peer("smtp", :down)
+    set_disabled(firm, firm.bo, true)
+    if meanwhile is :enabled | :disabled_again { set_disabled(firm, firm.bo, false) }
+    if meanwhile is :disabled_again { set_disabled(firm, firm.bo, true) }
+    if meanwhile is :closed { firm.close() }
+    if meanwhile is :proxy_replaced {
+      firm.cy.client.send(
+        Server.proxies.appoint(firm.id, Seen.of(some(copy firm.bo.id)), firm.ann.id)
+      )
+    }
+
+    since = checkpoint()
+    set_peer("smtp", :ok)
+    wait(30m)
+    told = (mail_to("bo", since).size, mail_to("cy", since).count(it => it.contains(proxy_lost)))
+    expect told == match meanwhile {
+      :nothing | :disabled_again => (1, 1)
+      :proxy_replaced => (1, 0)
+      :enabled | :closed => (0, 0)
+    }
+
+    if meanwhile is :enabled {
+      set_disabled(firm, firm.bo, true)
+      wait(1m)
+      expect mail_to("bo", since).map(it => it.contains(shut_out)) == [true]
+    }
   })
 }

@@ -9,13 +9,15 @@ import server/rate
 import ./account_mail
 import ./mail_settings { Mailer }
 import ./meeting { Meeting }
-import ./state { database }
+import ./state { database, State }
 
 pub type News =
   | opened
   | named_proxy(holder_name: Text)
   | warned(may_close_from: Moment)
   | extended(closes_at: Moment)
+  | disabled
+  | proxy_disabled(proxy_id: Text)
   | closed
 
 // The mail is written when it's sent, so it has the closing time as it is by then.
@@ -36,10 +38,11 @@ pub fn tell_holders(edit tx: Tx, meeting_id: Str, held: Meeting, news: News) {
   }
 }
 
-// Tells the caller's new proxy, if there is one, and drops any mail that's waiting for their last.
+// Tells the caller's new proxy, if there is one, and drops any waiting mail to or about their last.
 pub fn tell_proxy(edit tx: Tx, meeting_id: Str, holder_name: Str, proxy_id: Text?) {
   owner: Text = "{meeting_id} {tx.user_id}"
   Notices {}.remove_for(edit tx, owner)
+  Notices {}.remove_for(edit tx, lost_proxy_owner(meeting_id, copy tx.user_id))
   recipient_id = proxy_id else return
   Notices {}.add(edit tx, owner, Notice {
     meeting_id,
@@ -48,32 +51,61 @@ pub fn tell_proxy(edit tx: Tx, meeting_id: Str, holder_name: Str, proxy_id: Text
   })
 }
 
+pub fn tell_disabled(edit tx: Tx, meeting_id: Str, recipient_id: Str) {
+  notice = Notice { meeting_id, recipient_id, news: :disabled }
+  replace_waiting(edit tx, "disabled {meeting_id} {recipient_id}", notice)
+}
+
+pub fn tell_proxy_is_disabled(edit tx: Tx, meeting_id: Str, recipient_id: Str, proxy_id: Str) {
+  notice = Notice { meeting_id, recipient_id, news: :proxy_disabled(proxy_id) }
+  replace_waiting(edit tx, lost_proxy_owner(meeting_id, recipient_id), notice)
+}
+
+fn lost_proxy_owner(meeting_id: Str, holder_id: Str) -> Text {
+  "lost proxy {meeting_id} {holder_id}"
+}
+
+fn replace_waiting(edit tx: Tx, owner: Str, notice: Notice) {
+  Notices {}.remove_for(edit tx, owner)
+  Notices {}.add(edit tx, owner, notice)
+}
+
 // Sends the notices until the server stops. `account_mail.send_links` logs any bad setting.
 pub fn send_all() {
   (mailer, site_url) = account_mail.read_settings() catch _ { return }
-  Notices {}.run_calls(database, :one_peer, job => send_in_turn(mailer, site_url, job.value))
+  Notices {}.run(database, :one_peer, job => send_in_turn(mailer, site_url, job.value), record)
+}
+
+type Delivery = sent | dropped
+
+// This waits for the sending, so a mail that's dropped doesn't use up a disabled holder's one.
+fn record(edit db: State, edit tx: Tx, notice: Notice, delivery: Delivery) {
+  if notice.news is :disabled and delivery is :sent {
+    db.told_disabled_at.put((notice.meeting_id, notice.recipient_id), tx.now)
+  }
 }
 
 // For each holder at each meeting. Otherwise they could fill an inbox, or use up the relay's quota.
 const proxy_mails = rate.Rate { name: "proxy_mails", n: 5, per: 24h, burst: 5 }
 
-fn send_in_turn(mailer: Mailer, site_url: Href, notice: Notice) {
+fn send_in_turn(mailer: Mailer, site_url: Href, notice: Notice) -> Delivery {
   :named_proxy(holder_name) = notice.news else return send(mailer, site_url, notice)
   receipt = rate.try_charge(proxy_mails, "{notice.meeting_id} {holder_name}", 1)
     else fail jobs.again_in(10m)
-  send(mailer, site_url, notice) catch failure {
+  delivery = send(mailer, site_url, notice) catch failure {
     rate.refund(proxy_mails, take receipt)
     fail failure
   }
 
   rate.commit(take receipt)
+  delivery
 }
 
-fn send(mailer: Mailer, site_url: Href, notice: Notice) {
-  recipient = database.members().get(notice.recipient_id) else return
-  if recipient.disabled { return }
-  held = database.state().meetings.get(notice.meeting_id) else return
-  if not is_still_true(notice.news, held) { return }
+fn send(mailer: Mailer, site_url: Href, notice: Notice) -> Delivery {
+  recipient = database.members().get(notice.recipient_id) else return :dropped
+  if recipient.disabled and notice.news is not :disabled { return :dropped }
+  held = database.state().meetings.get(notice.meeting_id) else return :dropped
+  if not is_still_news(notice, held) { return :dropped }
   address = smtp.Address.parse_international(recipient.name)
     else fail jobs.give_up(error.other("a holder's address can't be mailed"))
   link: Href = "{site_url}/meetings/{notice.meeting_id}"
@@ -85,23 +117,32 @@ fn send(mailer: Mailer, site_url: Href, notice: Notice) {
   }
 
   with mail.Transport = mailer.relay { jobs.require_sent(mail.try_send("", message)) }
+  :sent
 }
 
-fn is_still_true(news: News, held: Meeting) -> Bool {
+fn is_still_news(notice: Notice, held: Meeting) -> Bool {
+  Notice { meeting_id, recipient_id, news } = notice
   if news is not :closed and not held.takes_votes(Clock.now()) { return false }
   match news {
     :warned(may_close_from) => held.may_close_from() == may_close_from
     :extended(closes_at) => held.details.closes_at == closes_at
+    :disabled => is_disabled(recipient_id)
+      and not database.state().told_disabled_at.has((meeting_id, recipient_id))
+    :proxy_disabled(proxy_id) => is_disabled(proxy_id)
     :opened | :named_proxy(_) | :closed => true
   }
 }
 
+fn is_disabled(member_id: Str) -> Bool { database.members().get(member_id)?.disabled == true }
+
 table subject(news: News) -> Text {
-  :opened         => "The voting is open"
-  :named_proxy(_) => "You've been named as a proxy"
-  :warned(_)      => "The voting may close early"
-  :extended(_)    => "The voting has been extended"
-  :closed         => "The results are in"
+  :opened            => "The voting is open"
+  :named_proxy(_)    => "You've been named as a proxy"
+  :warned(_)         => "The voting may close early"
+  :extended(_)       => "The voting has been extended"
+  :disabled          => "Your account has been disabled"
+  :proxy_disabled(_) => "Your proxy can't vote for you"
+  :closed            => "The results are in"
 }
 
 fn explanation(news: News, held: Meeting) -> Text {
@@ -112,6 +153,10 @@ fn explanation(news: News, held: Meeting) -> Text {
     :warned(may_close_from) => "The voting may close at any time from {in_utc(may_close_from)}. "
       + "Please see that your shares are voted before then."
     :extended(closes_at) => "The voting has been extended, and now closes on {in_utc(closes_at)}."
+    :disabled => "The voting is open, but your account has been disabled, so you can't sign in. "
+      + "Please ask the secretary about it."
+    :proxy_disabled(_) => "Your proxy's account has been disabled, so they can't sign in. "
+      + "Please vote your shares yourself, or name another proxy."
     :closed => "The voting has closed, and you can see which resolutions passed."
   }
 }

@@ -30,7 +30,8 @@ test "holders hear when the voting opens and closes, and a proxy when they're na
     expect opening.contains("https://app.example/meetings/{firm.id}")
     expect naming.contains("Ann has asked you") and closing.contains("The voting has closed")
     expect mail_to("ann", since).size == 2
-    expect mail_to("di", since).is_empty() and mail_to("sue", since).is_empty()
+    expect mail_to("di", since).map(it => it.contains("you can't sign in")) == [true]
+    expect mail_to("sue", since).is_empty()
   })
 }
 

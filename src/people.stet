@@ -8,6 +8,7 @@ import calls
 import server/backend { After, Staff, Tx }
 import server/members
 import server/password_reset
+import server/private_rows
 import ./account
 import ./account { UserName }
 import ./account_mail
@@ -16,6 +17,7 @@ import ./poll
 import ./roles
 import ./roles { Role }
 import ./state { database, State }
+import ./turnout
 
 // If the role went to whoever joined first, a stranger could take over a new server. If no admin
 // can sign in, a new ADMIN_EMAIL adds another, who can then disable the old ones.
@@ -130,6 +132,9 @@ export mutation set_disabled(
   id: Text,
   is_disabled: Bool,
 ) {
+  // It opens ballots only through a query that secrecy.stet covers.
+  claim never uses private_rows.read_as except [turnout.get]
+
   poll.close_overdue(edit db, edit tx)  // Their results go by the accounts as they were until now.
   was_disabled = tx.members.get(id)?.disabled
   if is_disabled {
@@ -140,4 +145,5 @@ export mutation set_disabled(
 
   if was_disabled == is_disabled { return }
   disabling.record_change(edit db, id)
+  if is_disabled { disabling.announce(db, edit tx, staff, id) }
 }

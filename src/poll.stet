@@ -21,6 +21,7 @@ export mutation open(secretary: Staff, edit db: State, edit tx: Tx, id: Text, re
   db.meetings.put(id, Meeting { ..draft, stage: :open })
   for holder_id, _ in draft.register {
     people.renew_invitation(secretary, edit db, edit tx, holder_id)
+    if tx.members.get(holder_id)?.disabled == true { notices.tell_disabled(edit tx, id, holder_id) }
   }
 
   notices.tell_holders(edit tx, id, draft, :opened)

@@ -24,6 +24,9 @@ pub type State {
 
   // By the meeting's id and the holder's, so a holder has at most one ballot at a meeting.
   pub ballots: store.Table<(Text, Text), Private<Ballot>> = store.Table(),
+
+  // When a holder was emailed that they can't sign in, by the meeting's id and theirs.
+  pub told_disabled_at: store.Table<(Text, Text), Moment> = store.Table(),
 }
 
 pub State is store.Tables
@@ -51,7 +54,7 @@ pub State is saved_state.Stored {
   // This runs after every change, whichever mutation, job or sign-up made it. If a rule is broken,
   // nothing is saved. Each `proved require` has the prover show that no change can break its rule.
   fn rules(before: State, after: State, edit tx: saved_state.Tx) {
-    State { names, invited_at: _, meetings, ballots } = after
+    State { names, invited_at: _, meetings, ballots, told_disabled_at: _ } = after
     is_secretary = tx.role >= Role.secretary.rank()
 
     only_own_name = names.all_changes(before.names, (member_id, _, _) => member_id == tx.user_id)
