@@ -154,6 +154,8 @@ pub fn attendance(db: State, user: User, id: Str, saved: Meeting) -> List<Attend
 
 // Whether every holding has a vote that counts on every resolution.
 pub fn all_have_voted(db: State, _secretary: Staff, id: Str, saved: Meeting) -> Bool {
+  claim result == on_record.all_have_voted(db, id, saved)
+
   saved.register.all((holder_id, holding) => {
     marked = ballot_of(db, id, holder_id, holding.shares)
     saved.resolutions.all(it => marked.counted(it.id) is not none)

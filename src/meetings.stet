@@ -67,6 +67,10 @@ export query papers(user: User, db: State, now: Now, id: Text) -> Papers {
       and every holder in result.holders { held.register.get(holder.id) == holder.holding }
   }
 
+  claim if succeeds and db.meetings.row(id) is some(held) {
+    result.may_close_from == held.warned_at.map(at => at + 24h)
+  }
+
   // The results are shown and printed against these two figures.
   claim if succeeds and db.meetings.row(id) is some(held) {
     result.total_shares == held.register.values().sum(it => it.shares) and every present: Int {

@@ -129,3 +129,41 @@ pub spec fn shares_abstaining(db: State, id: Text, held: Meeting, resolution_id:
 pub spec fn shares_of(held: Meeting, holder_id: Text) -> Int {
   held.register.get(holder_id)?.shares else 0
 }
+
+// ## Closing early
+
+pub spec fn has_quorum(db: State, id: Text, held: Meeting) -> Bool {
+  100 * shares_present(db, id, held)
+    >= held.details.quorum * held.register.values().sum(it => it.shares)
+}
+
+pub spec fn all_have_voted(db: State, id: Text, held: Meeting) -> Bool {
+  every holder_id, _ in held.register {
+    every resolution in held.resolutions { vote(db, id, holder_id, resolution.id) is not none }
+  }
+}
+
+pub spec fn may_close_early(db: State, id: Text, held: Meeting, now: Moment) -> Bool {
+  all_have_voted(db, id, held)
+    or not has_quorum(db, id, held)
+    or (held.warned_at is some(at) and now - at >= 24h)
+}
+
+// ## Disabled holders
+
+// Whether a meeting is as it was, except that if `is_named`, its record names this holder too.
+pub spec fn differs_only_in_record(
+  db: State,
+  was: State,
+  id: Text,
+  holder_id: Text,
+  is_named: Bool,
+) -> Bool {
+  (some(before), some(after)) = (was.meetings.row(id), db.meetings.row(id)) else return false
+  identical(after, Meeting { ..before, disabled_holders: after.disabled_holders })
+    and every other: Text {
+      after.disabled_holders.has(other)
+        == (before.disabled_holders.has(other)
+          or (is_named and other == holder_id and before.register.has(holder_id)))
+    }
+}

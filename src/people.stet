@@ -13,7 +13,7 @@ import ./account
 import ./account { UserName }
 import ./account_mail
 import ./disabling
-import ./poll
+import ./on_record
 import ./roles
 import ./roles { Role }
 import ./state { database, State }
@@ -132,18 +132,25 @@ export mutation set_disabled(
   id: Text,
   is_disabled: Bool,
 ) {
+  // Where the voting is open, the record gains just a holder whose account this disables or
+  // enables.
+  spec flips = (old tx.members).get(id)?.disabled == not is_disabled
+  claim every meeting_id: Text {
+    if succeeds and on_record.is_open(old db, meeting_id, old tx.now) {
+      on_record.differs_only_in_record(db, old db, meeting_id, id, flips)
+    }
+  }
+
   // It opens ballots only through a query that secrecy.stet covers.
   claim never uses private_rows.read_as except [turnout.get]
 
-  poll.close_overdue(edit db, edit tx)  // Their results go by the accounts as they were until now.
-  was_disabled = tx.members.get(id)?.disabled
+  is_change = tx.members.get(id)?.disabled == not is_disabled
+  if is_change { disabling.record_change(edit db, edit tx, id) }
   if is_disabled {
     members.disable(edit tx, id, members.as_staff(staff), database)
   } else {
     members.enable(edit tx, id, members.as_staff(staff), database)
   }
 
-  if was_disabled == is_disabled { return }
-  disabling.record_change(edit db, id)
-  if is_disabled { disabling.announce(db, edit tx, staff, id) }
+  if is_change and is_disabled { disabling.announce(db, edit tx, staff, id) }
 }

@@ -11,6 +11,7 @@ import ./meeting { Meeting }
 import ./notices
 import ./on_record
 import ./people
+import ./roles { Role }
 import ./state { database, State }
 import ./turnout
 
@@ -90,6 +91,16 @@ export mutation close(
   due: Seen<Moment>,
   had_quorum: Bool,
 ) {
+  // It's accepted exactly when there's a ground for it, and what the secretary confirmed holds.
+  claim if secretary.role >= Role.secretary.rank() {
+    succeeds
+      == (on_record.is_open(old db, id, old tx.now)
+        and (old db).meetings.row(id) is some(held)
+        and due.value == held.details.closes_at
+        and (not had_quorum or on_record.has_quorum(old db, id, held))
+        and on_record.may_close_early(old db, id, held, old tx.now))
+  }
+
   // A secretary who closes the voting because they saw a quorum never voids the meeting.
   claim if succeeds and had_quorum and (old db).meetings.row(id) is some(held) {
     identical(db.ballots, old db.ballots)
@@ -125,20 +136,25 @@ pub fn close_when_due() {
   jobs.when_due(database, db => db.meetings.times(it => it.closes), close_on_time)
 }
 
-// Closes any meeting that `close_when_due` is late for.
-pub fn close_overdue(edit db: State, edit tx: Tx) {
-  for id in db.open_meeting_ids() { close_on_time(edit db, edit tx, id) }
-}
+pub fn close_on_time(edit db: State, edit tx: Tx, id: Str) {
+  claim db.meetings.differs_only_at(old db.meetings, id)
+  claim db.meetings.row(id)?.details.closes_at == (old db).meetings.row(id)?.details.closes_at
+  claim if on_record.is_open(old db, id, old tx.now) { identical(db, old db) }
 
-fn close_on_time(edit db: State, edit tx: Tx, id: Str) {
   saved = db.meetings.get(id) else return
   if not saved.is_overdue(tx.now) { return }
   end_voting(edit db, edit tx, id, saved, saved.details.closes_at)
 }
 
 fn end_voting(edit db: State, edit tx: Tx, id: Str, saved: Meeting, at: Moment) {
-  var ended = Meeting { ..saved, stage: :closed(at) }
-  disabling.record_at_closing(edit ended, tx)
-  db.meetings.put(id, ended)
+  // The record gains just the holders who are still disabled.
+  claim db.meetings.row(id) is some(ended) and every member_id: Text {
+    ended.disabled_holders.has(member_id)
+      == (saved.disabled_holders.has(member_id)
+        or (saved.register.has(member_id) and (old tx.members).get(member_id)?.disabled == true))
+  }
+
+  disabled_holders = disabling.at_closing(saved, tx)
+  db.meetings.put(id, Meeting { ..saved, stage: :closed(at), disabled_holders })
   notices.tell_holders(edit tx, id, saved, :closed)
 }

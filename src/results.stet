@@ -75,8 +75,22 @@ export query get(user: User, db: State, id: Text) -> Results? {
     }
   }
 
+  // The exceptions are those on the meeting's row, which never changes once it has closed.
+  claim if succeeds and result is some(results) and db.meetings.row(id) is some(held) {
+    results.exceptions.is_as_saved(held)
+  }
+
   saved = access.visible_meeting(db, user, id)
   count_meeting(saved, try access.ballots_to_count(db, id, saved))
+}
+
+spec fn Exceptions.is_as_saved(self, held: Meeting) -> Bool {
+  :closed(at) = held.stage else return false
+  @warned_at == (if at < held.details.closes_at { held.warned_at } else { none })
+    and @extended_from == held.extended_from
+    and every id: Text {
+      @disabled_ids.has(id) == (held.register.has(id) and held.disabled_holders.has(id))
+    }
 }
 
 spec fn is_tally_of_ballots(decision: Decision, db: State, id: Text, held: Meeting) -> Bool {

@@ -3,8 +3,10 @@
 // differ only in such votes, and compares the replies, including any refusal. Add one for each new
 // export that reads a ballot.
 import calls { Seen }
-import server/backend { Now, Tx, User }
+import server/backend { Now, Staff, Tx, User }
 import ../share/shares { Split }
+import ./early_closing
+import ./meeting { Meeting }
 import ./meetings
 import ./on_record
 import ./proxies
@@ -84,6 +86,26 @@ pub fn in_papers(one: State, other: State, user: User, now: Now, id: Text) -> Pr
 
   first = reply(() => meetings.papers(user, one, now, id))
   second = reply(() => meetings.papers(user, other, now, id))
+  proof_only(identical(first, second))
+}
+
+// This also leaves in view whether everyone has voted on everything.
+pub fn in_ruling(
+  one: State,
+  other: State,
+  secretary: Staff,
+  now: Now,
+  id: Text,
+  saved: Meeting,
+) -> ProofOnly<Bool> fails nothing {
+  proved require differ_only_in_secrets(one, other, User.of_staff(secretary))
+  proved require one.meetings.row(id) is some(held) and identical(saved, held)
+  proved require on_record.all_have_voted(one, id, saved)
+    == on_record.all_have_voted(other, id, saved)
+  claim result
+
+  first = reply(() => early_closing.ruling(one, secretary, id, saved, now))
+  second = reply(() => early_closing.ruling(other, secretary, id, saved, now))
   proof_only(identical(first, second))
 }
 

@@ -6,6 +6,7 @@ import server/saved_state
 import server/store
 import ./ballot { Ballot }
 import ./meeting { Details, Meeting, Name }
+import ./on_record
 import ./roles { Role }
 
 pub data MeetingIndexes { closes: store.Due }
@@ -31,7 +32,13 @@ pub type State {
 
 pub State is store.Tables
 
-pub fn State.open_meeting_ids(self) -> List<Text> { @meetings.all_by(it => it.closes.index).keys() }
+pub fn State.open_meeting_ids(self) -> List<Text> {
+  claim every id: Text {
+    if @meetings.row(id)?.stage is some(:open) { result.has(id) }
+  }
+
+  @meetings.all_by(it => it.closes.index).keys()
+}
 
 pub const database = saved_state.Database<State>.new()
 
@@ -112,6 +119,45 @@ pub State is saved_state.Stored {
 
     kept_is_dated = tx.keeps_rule("a closed meeting has the time that its voting ended", is_dated)
     proved require kept_is_dated
+
+    is_fair = meetings.all_changes(before.meetings, (id, old_row, new_row) => {
+      (some(was), some(changed)) = (old_row, new_row) else return true
+      changed.stage is not :closed(_)
+        or tx.now >= was.details.closes_at
+        or (was.warned_at is some(at) and at <= tx.now - 24h)
+        or lacks_quorum(after, id, was)
+        or is_fully_voted(after, id, was)
+    })
+
+    kept_is_fair =
+      tx.keeps_rule("nothing passes early without every vote, or a day's warning", is_fair)
+    proved require kept_is_fair
+
+    warns_truly = meetings.all_changes(before.meetings, (_, old_row, new_row) => {
+      changed = new_row else return true
+      was = old_row else return changed.warned_at is none
+      if is_extension(was, changed) { return changed.warned_at is none }
+      changed.warned_at == was.warned_at
+        or (was.stage is :open and was.warned_at is none and changed.warned_at == tx.now)
+    })
+
+    kept_warns_truly =
+      tx.keeps_rule("a warning stands from when it's given until an extension", warns_truly)
+    proved require kept_warns_truly
+
+    keeps_first_time = meetings.all_changes(before.meetings, (_, old_row, new_row) => {
+      changed = new_row else return true
+      was = old_row else return changed.extended_from is none
+      if is_extension(was, changed) and was.extended_from is none {
+        return changed.extended_from == was.details.closes_at
+      }
+
+      changed.extended_from == was.extended_from
+    })
+
+    kept_keeps_first_time =
+      tx.keeps_rule("an extended meeting keeps its first closing time", keeps_first_time)
+    proved require kept_keeps_first_time
 
     is_in_time = ballots.all_changes(before.ballots, ((id, _), _, _) => {
       before.meetings.get(id) is some(held)
@@ -211,6 +257,39 @@ fn keeps_terms(was: Meeting, changed: Meeting, now: Moment) -> Bool {
     and changed.resolutions == was.resolutions
     and Details { ..changed.details, closes_at: due } == was.details
     and (changed.details.closes_at == due or now < due < changed.details.closes_at)
+}
+
+fn is_extension(was: Meeting, changed: Meeting) -> Bool {
+  was.stage is :open and changed.details.closes_at != was.details.closes_at
+}
+
+fn lacks_quorum(db: State, id: Text, held: Meeting) -> Bool {
+  claim result == not on_record.has_quorum(db, id, held)
+
+  present = held.register.keys().sum(holder_id => {
+    if has_voted(db, id, holder_id) { held.register.get(holder_id)?.shares else 0 } else { 0 }
+  })
+
+  100 * present < held.details.quorum * held.register.values().sum(it => it.shares)
+}
+
+fn has_voted(db: State, id: Text, holder_id: Text) -> Bool {
+  claim result == on_record.took_part(db, id, holder_id)
+
+  row = db.ballots.get((id, holder_id))
+  inside(row) is some(marked) and (marked.instructions.size > 0 or marked.proxy_votes.size > 0)
+}
+
+fn is_fully_voted(db: State, id: Text, held: Meeting) -> Bool {
+  claim result == on_record.all_have_voted(db, id, held)
+
+  held.register.all((holder_id, _) => {
+    row = db.ballots.get((id, holder_id))
+    held.resolutions.all(it => {
+      inside(row) is some(marked)
+        and (marked.instructions.has(it.id) or marked.proxy_votes.has(it.id))
+    })
+  })
 }
 
 fn keeps_wishes(old_ballot: read Ballot?, new_ballot: read Ballot?) -> Bool {

@@ -14,17 +14,18 @@ fn sample_meeting(stage: Stage) -> Meeting {
   }
 }
 
-// Returns whether the rules let `user_id` make this edit, when the one meeting is at `stage` and
-// Ann's ballot is `anns`. Sue is the secretary.
+// Returns whether the rules let `user_id` make this edit, when the one meeting is `held` at `stage`
+// and Ann's ballot is `anns`. Sue is the secretary.
 fn is_allowed(
   user_id: Str,
   stage: Stage,
   now: Moment = Moment.epoch(),
   anns: Ballot = anns_ballot(),
+  held: Meeting = sample_meeting(:draft),
   make_edit: fn(edit State),
 ) -> Bool {
   var before = State {}
-  before.meetings.insert("agm", sample_meeting(stage))
+  before.meetings.insert("agm", Meeting { ..held, stage })
   put_ballot(edit before, "ann", anns)
   role = if user_id == "sue" { Role.secretary } else { Role.member }
   var after = copy before, tx = saved_state.fake_tx(user_id, now, role.rank())
@@ -110,7 +111,10 @@ test "once a meeting has opened, its terms are fixed" {
 }
 
 fn extend(edit db: State) {
-  change_meeting(edit db, it => { it.details.closes_at += 1h })
+  change_meeting(edit db, it => {
+    it.details.closes_at += 1h
+    it.extended_from = closes_at
+  })
 }
 
 test "a meeting isn't extended or reopened once it's over" {
@@ -129,8 +133,66 @@ test "no closing time after the year 9999 is set or announced" {
   expect "{last}" == "9999-12-31T23:59:59.999Z"
   (stage, time) = (each(Stage.draft, Stage.open), each(last, last + 1ms))
   expect is_allowed("sue", stage, db => {
+    if stage is :open { extend(edit db) }
     change_meeting(edit db, it => { it.details.closes_at = time })
   }) == (time == last)
+
+  var held = sample_meeting(:open)
+  held.details.closes_at = time
+  expect is_allowed("sue", :draft, held: held, db => db.meetings.put("agm", held)) == (time == last)
+  expect (held.obstacle_to_opening(Moment.epoch()) is none) == (time == last)
+}
+
+// ## Warnings and extensions
+
+fn may_close_early(held: Meeting, anns: Ballot = anns_ballot()) -> Bool {
+  is_allowed("sue", :open, anns: anns, held: held, db => {
+    change_meeting(edit db, it => { it.stage = :closed(Moment.epoch()) })
+  })
+}
+
+test "nothing passes early without every vote, or a day's warning" {
+  var held = sample_meeting(:open)
+  held.details.quorum = 34  // Ann has a third.
+  expect may_close_early(held)
+  held.details.quorum = 33
+  expect not may_close_early(held, anns: each(anns_ballot(), with_bos_vote()))
+  expect may_close_early(Meeting { ..held, warned_at: Moment.epoch() - 24h })
+  expect not may_close_early(Meeting { ..held, warned_at: Moment.epoch() - 24h + 1ms })
+  held.register.retain((id, _) => id == "ann")
+  expect may_close_early(held, anns: with_bos_vote()) and not may_close_early(held)
+}
+
+fn may_set_warning(held: Meeting, warned_at: Moment?) -> Bool {
+  is_allowed("sue", held.stage, held: held, db => db.meetings.put("agm", Meeting {
+    ..held,
+    warned_at,
+  }))
+}
+
+test "a warning stands from when it's given until an extension" {
+  (now, held) = (Moment.epoch(), sample_meeting(:open))
+  expect may_set_warning(held, now) and not may_set_warning(held, now - 1ms)
+  expect not may_set_warning(sample_meeting(:draft), now)
+
+  warned = Meeting { ..held, warned_at: now - 1h }
+  expect not may_set_warning(warned, now) and not may_set_warning(warned, none)
+  expect not is_allowed("sue", :draft, db => db.meetings.put("egm", warned))
+  expect not is_allowed("sue", :open, held: warned, extend)
+  expect is_allowed("sue", :open, held: warned, db => {
+    extend(edit db)
+    change_meeting(edit db, it => { it.warned_at = none })
+  })
+}
+
+test "an extended meeting keeps its first closing time" {
+  expect not is_allowed("sue", :open, db => change_meeting(edit db, it => {
+    it.details.closes_at += 1h
+  }))
+
+  extended = Meeting { ..sample_meeting(:open), extended_from: closes_at - 1h }
+  expect not is_allowed("sue", :open, held: extended, extend)
+  expect not is_allowed("sue", :open, db => db.meetings.put(each("agm", "egm"), extended))
 }
 
 // ## Ballots

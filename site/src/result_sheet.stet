@@ -64,7 +64,9 @@ view ExceptionNotes(papers: Papers, exceptions: Exceptions) {
   if not exceptions.disabled_ids.is_empty() {
     <div class="exception">
       "Holders whose accounts were disabled during the voting:"
-      <ul>for id in exceptions.disabled_ids { <li>{name_of(papers, id)}</li> }</ul>
+      <ul>
+        for id in exceptions.disabled_ids { <li>{name_of(papers, id)}</li> }
+      </ul>
     </div>
   }
 }
