@@ -48,6 +48,14 @@ pub spec fn registered_ballot(db: State, id: Text, held: Meeting, holder_id: Tex
   ballot_or_blank(db, id, holder_id, (try held.register.get(holder_id)).shares)
 }
 
+// Whether a holder's ballot is saved as theirs, with the shares that the register gives them.
+pub spec fn has_own_ballot(db: State, id: Text, holder_id: Text) -> Bool {
+  db.meetings.row(id) is some(held)
+    and db.ballots.row((id, holder_id))?.owner == holder_id
+    and ballot(db, id, holder_id) is some(marked)
+    and marked.shares == shares_of(held, holder_id)
+}
+
 pub spec fn proxy(db: State, id: Text, holder_id: Text) -> Text? {
   (try ballot(db, id, holder_id)).proxy_id
 }

@@ -46,6 +46,7 @@ export mutation appoint(
   }
 
   claim on_record.differs_only_in_ballot(db, old db, id, user.id)
+  claim if succeeds and proxy_id != former { on_record.has_own_ballot(db, id, user.id) }
 
   saved = access.meeting_to_vote_at(db, user, id, tx.now)
   var own = access.ballot_to_mark(db, user, id, saved)
