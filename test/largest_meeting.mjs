@@ -2,12 +2,13 @@
 // Takes the largest meeting that's allowed through the built server: 500 holders with a trillion
 // shares each, and 50 resolutions with the longest wording. Holders from all down the register vote
 // at the same time, themselves or by proxy, and the results are compared with a count made here.
+// On the way they're warned, the voting is extended, and the proxy of 400 of them is disabled.
 import assert from "node:assert/strict";
 import { spawn } from "node:child_process";
 import { setTimeout as sleep } from "node:timers/promises";
 
 const { PROGRAM, URL: site } = process.env;
-const [password, shares] = ["a-long-password", 1e12];
+const [password, shares, day] = ["a-long-password", 1e12, 86_400_000];
 const address = (seat) => `holder${seat}@example.com`;
 const settings = { ADMIN_EMAIL: address(0), ADMIN_PASSWORD: password, SMTP: "log" };
 const server = spawn(PROGRAM, { env: { ...process.env, ...settings }, timeout: 300_000 });
@@ -37,11 +38,12 @@ function proxyVote(seat, item) {
 }
 
 const countedVote = (seat, item) => ownVote(seat, item) ?? proxyVote(seat, item);
+const abstention = { in_favor: 0, against: 0, abstain: shares };
 
 function expectedDecision(item) {
   const tally = { in_favor: 0, against: 0, abstain: 0, absent: 0 };
   for (const seat of seats) {
-    const vote = countedVote(seat, item) ?? { absent: shares };
+    const vote = countedVote(seat, item) ?? abstention;
     for (const [part, amount] of Object.entries(vote)) tally[part] += amount;
   }
   return { tally, outcome: tally.in_favor > tally.against ? "passed" : "rejected" };
@@ -81,7 +83,7 @@ function addHolder(id, seat) {
 }
 
 async function openMeeting() {
-  const closes_at = new Date(Date.now() + 3_600_000).toISOString();
+  const closes_at = new Date(Date.now() + 7 * day).toISOString();
   const id = await call(chair, "drafting/create", { details: { title: "AGM", closes_at } });
   const motion = { title: "議".repeat(150), wording: "議".repeat(4000) };
   for (const seat of seats) await addHolder(id, seat);
@@ -134,10 +136,41 @@ async function checkCarried({ id, holders, resolutions }) {
   );
 }
 
-async function checkResults({ id }) {
-  const { present, has_quorum, decisions } = await call(seats.at(-1), "results/get", { id });
-  const voters = seats.filter((seat) => items.some((item) => countedVote(seat, item)));
-  assert.deepEqual([present, has_quorum], [voters.length * shares, true]);
+const waitForMail = (words, count) => waitFor(words, () => log.split(words).length - 1 === count);
+
+// Returns the new closing time.
+async function warnAndExtend({ id, details }) {
+  await call(chair, "poll/warn", { id });
+  await waitForMail("may close at any time from", 500);
+  const now = new Date(Date.parse(details.closes_at) + day).toISOString();
+  await call(chair, "poll/extend", { id, change: { was: details.closes_at, now } });
+  await waitForMail("and now closes on", 500);
+  return now;
+}
+
+async function disableChairForAWhile({ holders }) {
+  const [deputy, id] = [1, holders[chair].id];
+  await call(chair, "people/set_role", { id: holders[deputy].id, role: "admin" });
+  await call(deputy, "people/set_disabled", { id, is_disabled: true });
+  await waitForMail("or name another proxy", 400);
+  await waitForMail("Please ask the secretary", 1);
+  await call(deputy, "people/set_disabled", { id, is_disabled: false });
+  await signIn(chair);
+}
+
+async function abstainOnTheRest({ id, resolutions }, seat) {
+  for (const item of items.filter((item) => !countedVote(seat, item))) {
+    const resolution_id = resolutions[item].id;
+    await call(seat, "voting/cast", { id, resolution_id, seen: null, vote: abstention });
+  }
+}
+
+async function checkResults({ id, details, holders }) {
+  const results = await call(seats.at(-1), "results/get", { id });
+  const { present, has_quorum, decisions, exceptions } = results;
+  assert.deepEqual([present, has_quorum], [seats.length * shares, true]);
+  assert.deepEqual(exceptions.disabled_ids, [holders[chair].id]);
+  assert.equal(exceptions.extended_from, details.closes_at);
   assert.deepEqual(
     decisions.map(({ tally, outcome }) => ({ tally, outcome })),
     items.map(expectedDecision),
@@ -152,8 +185,13 @@ try {
   await forEachSeat((seat) => seat !== chair && acceptInvitation(seat));
   await forEachSeat((seat) => vote(papers, seat));
   await checkCarried(papers);
-  const due = papers.details.closes_at;
-  await call(chair, "poll/close", { id: papers.id, due, had_quorum: true });
+  const [id, due] = [papers.id, await warnAndExtend(papers)];
+  await disableChairForAWhile(papers);
+  const close = () => call(chair, "poll/close", { id, due, had_quorum: true });
+  await assert.rejects(close(), /some holders have yet to vote/);
+  await forEachSeat((seat) => abstainOnTheRest(papers, seat));
+  assert.deepEqual((await call(chair, "poll/choices", { id })).closing, { allowed: "all_voted" });
+  await close();
   await checkResults(papers);
 } finally {
   server.kill();
