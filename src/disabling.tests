@@ -9,6 +9,7 @@ import ./early_closing { first_decision, vote_in_favor }
 import ./main { play }
 import ./meeting { Details, Motion }
 import ./notices { mail_to }
+import ./people
 import ./proxies { name_proxy }
 import ./register
 import ./reset
@@ -177,5 +178,19 @@ test "mail about a disabled holder that's held up is sent only if it's still tru
       wait(1m)
       expect mail_to("bo", since).map(it => it.contains(shut_out)) == [true]
     }
+  })
+}
+
+test "an invitation that was held up isn't sent to an account that has been disabled" {
+  play(() => {
+    firm = of_three()
+    set_peer("smtp", :down)
+    register.enter(firm.sue.client, firm.id, "Ed", 5)
+    firm.open()
+    firm.sue.client.send(Server.people.set_disabled(firm.papers().holders[3].id, true))
+    since = checkpoint()
+    set_peer("smtp", :ok)
+    wait(30m)
+    expect mail_to("ed", since).map(it => it.contains(shut_out)) == [true]
   })
 }

@@ -57,3 +57,16 @@ test "the results give the first closing time, and no warning that came to nothi
     }
   })
 }
+
+test "saving the form untouched keeps a warning, though the field can't show seconds"
+    with test_tabs {
+  play(() => {
+    firm = company.opened()
+    firm.extend(30s)
+    firm.warn()
+    (before, sue) = (firm.papers(), firm.page_of(firm.sue))
+    sue.click("Extend")
+    sue.click("Save")
+    expect not sue.is_visible("Save") and firm.papers() == before
+  })
+}
