@@ -60,6 +60,7 @@ None.
 ### Warning, extending and closing early
 - A secretary may close early only if, at that moment, every holding has a vote that counts on every resolution, or there's no quorum, or a warning has stood for at least 24 hours. Their screen says whether they can, and if not, what they can do or when they can.
 - Before closing early, the secretary is told whether there's a quorum. The voting stays open if that quorum has gone by the time that they confirm, or if it has been extended.
+- The 24 hours run from the moment that the secretary warns, even if the mail is held up.
 - A warning closes nothing, and leaves the closing time alone. The meeting's page shows the time from which the voting may close.
 - A warning is refused if the voting closes in 24 hours or less. While one stands, another changes nothing and sends nothing.
 - Putting the closing time later cancels any warning. Saving the same time changes nothing and sends nothing.
@@ -78,4 +79,4 @@ None.
 - Percentages are shown rounded down to two decimal places, so a near miss never reads as 50% or 100%. Results go by the exact numbers of shares.
 - If the voting was closed early, the results say so, with the time that it was due and when any standing warning was given. If it was extended, they give the closing time that was announced at the opening. If no holder was disabled, they say nothing of that.
 - A printout has the meeting's heading and all of its results, and nothing about who printed it. Its times are in that person's time zone, which it names. The spreadsheet has only each resolution's figures.
-- Earlier releases kept no record of extensions or disabled holders, so a meeting that closed under one shows neither. For a meeting that was open at the upgrade, the record starts from the closing time and the accounts as they were then.
+- Earlier releases kept no record of extensions or disabled holders, so a meeting that closed under one shows neither. For a meeting that was open at the upgrade, the record starts from the closing time and the accounts as they were then, and the upgrade itself sends no mail.

@@ -1,6 +1,6 @@
 # Quorum
 
-Ballots for a private company's shareholder meetings. The secretary enters the register and the resolutions, each with the majority that it needs. Holders divide their shares among for, against and abstain, or name another holder as their proxy. At closing, everyone sees whether there was a quorum, and which resolutions passed. [NOTES.md](NOTES.md) has the rules, and the questions that the brief left open.
+Ballots for a private company's shareholder meetings. The secretary enters the register and the resolutions, each with the majority that it needs. Holders divide their shares among for, against and abstain, or name another holder as their proxy. At closing, everyone sees whether there was a quorum, which resolutions passed, and whether the voting was closed early, was extended or had a holder disabled. [NOTES.md](NOTES.md) has the rules.
 
 ## Starting it
 It's written in Stet, and needs Node 22.15 or later.
@@ -15,20 +15,23 @@ Open http://127.0.0.1:8081, sign in with those, and start a meeting. Nobody can 
 - A proxy is another holder on the register, and their votes go when they're removed or replaced.
 - A ballot has the shares that the register gives its holder, and takes votes only on its meeting's resolutions. It changes only while the voting is open and before its closing time.
 - Only a secretary changes a meeting, apart from its closing on time. It opens only with a holder, a resolution and time left. From then on its register, resolutions and quorum are fixed. Once it has closed, it has the time that the voting ended, and nothing in it changes.
+- A meeting closes before its time only if every holding has a vote on every resolution, or there's no quorum, or a warning has stood for 24 hours. A warning can't be backdated, and an extension cancels it. That it's mailed is only tested.
+- A meeting's first extension records the closing time that it replaced, and nothing changes that record.
 - No meeting is given a closing time after the year 9999 in UTC, or opens with one.
 
 It proves these of the calls that the page makes, against the saved ballots, for a meeting of any size:
 - **Voting** (src/voting.stet and src/proxies.stet). A vote, or a change of proxy, is accepted exactly when it's valid, in time and sent from a screen that has the value it replaces. It's saved as it was sent, and changes no other holder's ballot. A vote changes no other resolution.
 - **A holder prevails.** Once their vote is accepted, it's the one that counts, whatever their proxy sent before or sends afterward.
 - **What's shown.** A holder is sent their own ballot, and a proxy the ballots of just those who have named them, each with its shares and the votes that count. The papers have the resolutions and the register as they're saved, and the turnout lists every holder as their ballot has them. Asking for a meeting's papers, ballots, turnout or results is refused unless you're a secretary, or it has opened and you're on its register.
-- **Closing early** (src/poll.stet). If the secretary confirmed it with a quorum, it goes ahead only if there still is one.
+- **Closing early** (src/poll.stet). While the voting is open, it's accepted exactly when one of those three grounds holds, the closing time is the one that the secretary saw, and any quorum that they saw is still there.
+- **Disabled holders** (src/people.stet and src/disabling.stet). Disabling or enabling a holder adds them, and nobody else, to the record of each meeting of theirs that's taking votes. Closing adds just the holders who are still disabled. The results list exactly the holders on that record, which never changes afterward. That nothing else edits it before closing, and that a closing which runs late goes by the accounts as they were at the closing time, are only tested.
 - **The count** (src/results.stet). Results are sent exactly when the meeting has closed. The totals for, against and abstaining take each holder's vote once, and with the absent shares they add up to the register. The quorum goes by the holdings that have a vote on anything.
 - **The outcome.** A resolution passes exactly when there's a quorum, some share is for it, and it has its majority. It never passes on a tie or a minority.
 - **Secrecy** (src/secrecy.stet). Until a meeting closes, no reply or refusal from those calls depends on which way a holding was voted, unless it goes to the holder or their proxy.
 
 ### Where the proofs stop
 - They take Stet's store and its sign-in on trust, and end at the server's reply, so they don't cover the page.
-- They count the votes that were cast, and don't show that everyone had the chance to cast one. A secretary can disable a holder, or close early (questions 6 and 9 in NOTES.md).
+- They don't show that everyone could vote. A secretary can still disable a holder, whom the results then name. A warning's 24 hours run from when it's given, even if its mail is held up.
 - They say nothing of a call that panics, or of how long one takes.
 - The rules about changes don't cover rows that another release saved.
 - A new call needs its own claims about what it saves or shows, and its own proof of secrecy. The compiler only limits which functions can open a ballot. Anyone who can read the server's disk can read the votes.
@@ -43,8 +46,8 @@ It proves these of the calls that the page makes, against the saved ballots, for
 - That valid calls finish. Generated runs of two meetings are compared with a plain model, and the largest meeting, with 500 holders and 50 resolutions, votes through the built server.
 - That after closing, others can tell no more about a vote than the totals show, and who sees email addresses.
 - The list of meetings, and the counts of what's left to vote on.
-- That a draft is saved as the secretary entered it, that they can open, extend and close the voting, and that it closes by itself.
-- Accounts and emails, including that a disabled holder is shut out while their votes and their proxy stand, that invitations are renewed as the voting opens, and that a holder is warned if their proxy can't sign in.
+- That a draft is saved as the secretary entered it, that they can open and extend the voting, when they can warn, what their screen says about closing, and that the voting closes by itself. Generated runs of warnings, extensions, disablings and closings are compared with a second model.
+- Accounts and emails, including who is mailed about a warning, an extension or a disabled account, that mail is dropped once it's untrue, that a disabled holder is shut out while their votes and their proxy stand, that invitations are renewed as the voting opens, and that a holder is warned if their proxy can't sign in.
 - Races, lost replies, crashes and restarts, and that the last button pressed is the vote that counts on a slow connection.
 - The page, the spreadsheet and the printout. The printout's tests use Chromium's print styles at the width of A4. They don't open the print dialog, or see where the sheets break.
 
