@@ -1,7 +1,7 @@
 import calls { Edit, Seen }
 import tasks
 import test_tabs { css }
-import server/scenarios { anonymous, kill, start, wait }
+import server/scenarios { anonymous, kill, move_clock, start, wait }
 import ../share/shares { Split }
 import ./account { joined, signed_in }
 import ./company { Company, Member, in_draft, opened }
@@ -150,7 +150,7 @@ test "a vote that races the closing is either counted or refused" {
   play(() => {
     firm = opened()
     firm.warn()
-    wait(24h)
+    move_clock(24h)
     holders = [copy firm.ann, copy firm.bo, copy firm.cy, copy firm.di]
     simulate(only: [], () => {
       accepted = tasks.map_index(5, i => {
@@ -176,7 +176,7 @@ test "a vote counts once, even if the server crashes or its disk fails while it'
     vote = first_vote(firm, firm.accounts, Split { in_favor: 300 })
     _ = simulate(() => same_call.post_call(vote))
     same_call.send(vote)
-    firm.warn_and_close()
+    firm.close()
     expect results_of(firm).decisions[0].tally == Tally { in_favor: 300, absent: 700 }
   })
 }
