@@ -1,7 +1,7 @@
 # Notes
 
 ## Open questions
-None.
+- Should people be able to change their names? The paper ticket's third case has Tom change his, but no screen does that once an invitation is accepted, and none was added. The record of forms keeps its own copy of the name, so it would stay the same.
 
 ## Rules that always hold
 
@@ -9,26 +9,29 @@ None.
 | | Sees | Does |
 |-|-|-|
 | A visitor | The sign-in form | Nothing. Accounts are by invitation |
-| A holder | Each meeting whose register they're on, once its voting has opened: the resolutions, the register, any warning and their own ballot. After closing, the results, who took part, who their proxy was and who was disabled | Votes their own shares, changes or withdraws a vote, and names or removes a proxy |
+| A holder | Each meeting whose register they're on, once its voting has opened: the resolutions, the register, any warning and their own ballot. After closing, the results, who took part, who their proxy was, who was disabled and the record of forms | Votes their own shares, changes or withdraws a vote, and names or removes a proxy |
+| A paper holder | Nothing, since they have no account | Hands a form to a secretary |
 | A proxy | Also whose shares they carry, and those holders' instructions | Votes those shares where the holder left no instructions |
-| A secretary | Every meeting, email addresses, and who has taken part or named a proxy so far, but not how they voted | Prepares meetings, opens, extends and closes their voting, warns of an early closing, and invites and disables members. They vote only if they're on the register |
+| A secretary | Every meeting, email addresses, and who has taken part or named a proxy so far. Each paper form as it was entered, even after closing, and whether its holder has acted online, but no vote that was made online | Prepares meetings, opens, extends and closes their voting, warns of an early closing, prints, records, replaces and withdraws forms, and invites and disables members. They vote only if they're on the register |
 | An admin | The same as a secretary | Also gives out roles |
 
 ### Voting
 - A proxy never overrides a holder's own instructions, whichever was saved last.
-- Only I can give my instructions or choose my proxy, and only the proxy that I've named can vote for me.
+- Only I can give my instructions or choose my proxy, online or on a form that a secretary records. Only the proxy that I've named can vote for me.
+- A paper form never overrides what a holder did online, whichever was saved last, and a proxy overrides neither.
+- Nobody's form is recorded, replaced or withdrawn without the results saying who did it and when.
 - When I remove or replace my proxy, the votes that they cast for me no longer count.
-- A proxy is another holder on the same meeting's register. They can't pass on the shares that they carry, even if they name a proxy for their own.
+- A proxy is another holder on the same meeting's register, and never a paper holder. They can't pass on the shares that they carry, even if they name a proxy for their own.
 - Nobody votes more shares, or fewer, than the register gives them. Any that a holder wants to keep out go under abstain, so on each resolution a proxy decides all of a holding or none of it.
-- Which way a holding was voted is shown only to its holder and their proxy, even after closing. In a small company, the totals may still give it away.
+- Which way a holding was voted is shown only to its holder and their proxy, even after closing, except that secretaries see a form as it was entered. In a small company, the totals may still give it away.
 - No ballot changes before the voting opens, after it closes, or once its closing time has come.
 
 ### Counting
-- Each share counts at most once on a resolution.
+- Each share counts at most once on a resolution, on paper or online.
 - The shares for, against, abstaining and absent always add up to the register.
 - Nothing passes without a quorum, on a tie, or with no shares for it.
 - The quorum is for the whole meeting. A holding takes part if it was voted on at least one resolution, even to abstain. Naming a proxy who never votes isn't taking part.
-- Nothing passes before the closing time unless every holding has voted on everything, or the holders had 24 hours' warning.
+- Nothing passes before the closing time unless every holding has voted on everything and no holder with an account has a form, or the holders had 24 hours' warning and every paper holder has a form.
 - The results name exactly the holders whose accounts were disabled at any moment of the voting, and never change afterward.
 - Nobody sees any totals for or against before closing, not even the secretary.
 
@@ -43,7 +46,8 @@ None.
 - A meeting has at most 500 holders and 50 resolutions, and a holder at most 1,000,000,000,000 shares. Each share has one vote.
 - Each meeting has its own register. A new one can start as a copy of an earlier meeting's.
 - An account is on a register only once, and its holders' names have to differ in more than case, spacing or invisible characters. Letters from different alphabets count as different, even if they look alike.
-- A holder needs an email address to be entered. Only the secretary checks that it's theirs, and whoever reads its mail can vote those shares. If they never accept their invitation, their shares are absent.
+- Only the secretary checks that a holder's email address is theirs, and whoever reads its mail can vote those shares. If they never accept their invitation or hand in a form, their shares are absent.
+- A holder who is entered with no address is a paper holder. They have no account and get no mail. The register and any copy of it mark them, and its limits and its rule on names cover them. To give one an address, or take one away, the secretary removes the holder from the draft and adds them again.
 - The quorum is at least a whole percentage, so "more than half" has to be 51%, and "a third" 34%.
 - The secretary chooses what each majority is measured against: the votes for and against, those and the abstentions, or every share on the register. Under the first two, those who stay silent on a resolution leave it to those who vote, however few.
 - To open, a meeting needs a holder, a resolution and a closing time that's still to come.
@@ -57,8 +61,17 @@ None.
 - A proxy is shown ten holders at a time, and votes each holding separately.
 - A holder's own vote erases their proxy's on that resolution. If they withdraw it, the proxy has to vote again.
 
+### Paper forms
+- While the voting is open, a secretary can print a blank form for any holder. It has the meeting's title, notice and closing time, with its time zone, the holder's name and shares, each resolution with three boxes, and lines for a proxy and a signature.
+- While it's open, they can also record, replace or withdraw a holder's one form. On each resolution it places all of the holder's shares or is blank, and it needs a vote or a proxy. It's saved whole or not at all.
+- A change is refused if the form has changed since that secretary saw it, even if it has been changed back. Saving the same form again counts as a replacement.
+- A form's votes are the holder's own instructions, and the rules on proxies and their mail apply as if the holder had made each change. So a replacement may keep a proxy who has since been disabled, and that proxy's votes stand wherever it's blank.
+- A holder with an account sees what came from their form, and can change or withdraw each vote, or the proxy. The rest stands, and what they've overruled never comes back. A form never gets their online change refused.
+- Nobody can record, replace or withdraw the form of a holder who is disabled, or who has given or withdrawn a vote for their own shares, or named or removed a proxy, online at that meeting. That includes repeating what their form says, and anything done under an earlier release, but not voting as someone's proxy. The secretary's screen says why.
+
 ### Warning, extending and closing early
-- A secretary may close early only if, at that moment, every holding has a vote that counts on every resolution, or there's no quorum, or a warning has stood for at least 24 hours. Their screen says whether they can, and if not, what they can do or when they can.
+- A secretary may close early only on one of three grounds, at that moment: there's no quorum; every holding has a vote that counts on every resolution, and no holder with an account has a form; or a warning has stood for at least 24 hours, and every paper holder has a form. Their screen says whether they can, and if not, what's in the way, naming any paper holders with no form.
+- For those grounds, any form counts, even one that only names a proxy, was recorded after the warning, or has been wholly overruled online.
 - Before closing early, the secretary is told whether there's a quorum. The voting stays open if that quorum has gone by the time that they confirm, or if it has been extended.
 - The 24 hours run from the moment that the secretary warns, even if the mail is held up.
 - A warning closes nothing, and leaves the closing time alone. The meeting's page shows the time from which the voting may close.
@@ -69,14 +82,16 @@ None.
 - A secretary can disable a holder during the voting, since their account may be in the wrong hands. The holder then can't sign in, but their votes and their proxy stand. So do the votes that they cast as someone else's proxy.
 
 ### Mail
-- Holders are emailed when the voting opens, when they're warned, when it's extended and when it closes, and a proxy when they're named.
+- Holders with an account are emailed when the voting opens, when they're warned, when it's extended and when it closes, and a proxy when they're named.
 - A holder whose account is disabled during a meeting's voting, even from before it opened, is emailed that they can't sign in and should ask the secretary. That's once for each meeting, however often they're disabled. A disabled account gets no other mail, so it misses a warning too.
 - Each time that a proxy is disabled, each holder who has them at an open meeting is emailed to vote or name another.
-- Mail that's held up is dropped once it's no longer true: the voting has closed, the warning was canceled, the closing time has moved again, the account has been enabled, or the proxy has been removed.
+- A holder with an account is emailed each time that their form is recorded, replaced or withdrawn, with the time and without the votes. That mail goes even after closing. If they're disabled before it goes, it waits until they're enabled.
+- Other mail that's held up is dropped once it's no longer true: the voting has closed, the warning was canceled, the closing time has moved again, the account has been enabled, or the proxy has been removed.
 - A holder can change their proxy as often as they like, but after five emails about it, the next ones go at five a day. A restart resets that count.
 
 ### Results
 - Percentages are shown rounded down to two decimal places, so a near miss never reads as 50% or 100%. Results go by the exact numbers of shares.
 - If the voting was closed early, the results say so, with the time that it was due and when any standing warning was given. If it was extended, they give the closing time that was announced at the opening. If no holder was disabled, they say nothing of that.
+- The results list each recording, replacement and withdrawal of a form, oldest first, with the holder, the time and the secretary's name as it was then, but no votes. If there were none, they say nothing of forms.
 - A printout has the meeting's heading and all of its results, and nothing about who printed it. Its times are in that person's time zone, which it names. The spreadsheet has only each resolution's figures.
 - Earlier releases kept no record of extensions or disabled holders, so a meeting that closed under one shows neither. For a meeting that was open at the upgrade, the record starts from the closing time and the accounts as they were then, and the upgrade itself sends no mail.
