@@ -3,10 +3,10 @@
 import calls { Edit, Seen }
 import test_tabs { BrowserTab }
 import time
-import server/scenarios { TestClient, checkpoint, wait }
+import server/scenarios { TestClient, anonymous, checkpoint, wait }
 import ../share/majority { Majority }
 import ./drafting { agm }
-import ./meeting { Details, Motion }
+import ./meeting { Details, Holding, Motion }
 import ./meetings
 import ./people { invited }
 import ./poll
@@ -76,6 +76,41 @@ pub fn three_opened(resolution_count: Int = 1) -> Company {
   company
 }
 
+// A third draft, which also closes in a week. Ann has 400 shares and Bo 300. Cy has 200 and Di 100,
+// both on paper. Each resolution needs more than half of the votes.
+pub fn with_paper(has_bo_joined: Bool = true) -> Company {
+  (sue, sue_id) = invited("sue", :secretary)
+  details = Details { ..agm(), notice: "At the mill.", closes_at: on_march(8, "09:00:00") }
+  id = sue.send(Server.drafting.create(details))
+  for title in ["Accounts", "Articles"] {
+    sue.send(Server.resolutions.add(id, Motion { title, wording: "To adopt the {title}." }))
+  }
+
+  agenda = sue.send(Server.meetings.papers(id)).resolutions
+  Company {
+    ann: holder(sue, id, "Ann", 400),
+    bo: if has_bo_joined {
+      holder(sue, id, "Bo", 300)
+    } else {
+      offline_holder(sue, id, "Bo", 300, "bo@example.com")
+    },
+    cy: offline_holder(sue, id, "Cy", 200, none),
+    di: offline_holder(sue, id, "Di", 100, none),
+    sue: Member { client: sue, id: sue_id, shares: 0 },
+    id,
+    accounts: agenda[0].id,
+    articles: agenda[1].id,
+  }
+}
+
+// That meeting, once its opening has been mailed.
+pub fn paper_opened(has_bo_joined: Bool = true) -> Company {
+  company = with_paper(has_bo_joined)
+  company.open()
+  wait(1m)
+  company
+}
+
 // A scene starts on Monday 1 March, just after 09:00.
 pub fn on_march(day: Int, clock: Str) -> Moment {
   time.parse("2027-03-{day.zero_pad(2)}T{clock}Z") else panic("that's a time")
@@ -87,6 +122,13 @@ fn holder(secretary: TestClient, meeting_id: Str, name: Str, shares: Int) -> Mem
   (client, id) = invited(name.lower_ascii())
   enter(secretary, meeting_id, name, shares)
   Member { client, id, shares }
+}
+
+// A holder who never signs in.
+fn offline_holder(secretary: TestClient, id: Str, name: Str, shares: Int, email: Text?) -> Member {
+  secretary.send(Server.register.add(id, email, Holding { name, shares }))
+  holders = secretary.send(Server.meetings.papers(id)).holders
+  Member { client: anonymous(), id: holders[holders.size - 1].id, shares }
 }
 
 pub fn opened() -> Company {

@@ -29,7 +29,7 @@ pub data Meeting {
   details: Details,
   stage: Stage = :draft,
   resolutions: List<Resolution> = [],
-  register: Map<Text, Holding> = Map(),  // by the id of the holder's account
+  register: Map<Text, Holding> = Map(),  // by the holder's id, which is their account's if any
 
   // This goes up with each edit, so nobody opens or deletes a draft that they haven't seen.
   revision: Int = 0,
@@ -42,6 +42,9 @@ pub data Meeting {
 
   // The ids of those who were disabled during the voting. It's complete once that has closed.
   disabled_holders: Set<Text> = Set(),
+
+  // The ids of those on the register who have no account.
+  paper_holders: Set<Text> = Set(),
 }
 
 pub fn Meeting.total_shares(self) -> Size { @register.values().sum(it => it.shares) }

@@ -37,7 +37,7 @@ export query list(user: User, db: State) -> List<ListedMeeting> {
   })
 }
 
-pub data Holder { key id: Text, holding: Holding }
+pub data Holder { key id: Text, holding: Holding, is_on_paper: Bool }
 
 // The meeting's papers, which are the same for everyone who may see them.
 pub data Papers {
@@ -64,7 +64,10 @@ export query papers(user: User, db: State, now: Now, id: Text) -> Papers {
       and result.stage == held.stage
       and result.resolutions == held.resolutions
       and result.holders.map(it => it.id) == held.register.keys()
-      and every holder in result.holders { held.register.get(holder.id) == holder.holding }
+      and every holder in result.holders {
+        held.register.get(holder.id) == holder.holding
+          and holder.is_on_paper == held.paper_holders.has(holder.id)
+      }
   }
 
   claim if succeeds and db.meetings.row(id) is some(held) {
@@ -81,7 +84,10 @@ export query papers(user: User, db: State, now: Now, id: Text) -> Papers {
 
   saved = access.visible_meeting(db, user, id)
   Meeting { details, stage, resolutions, register, revision, .. } = saved
-  holders = register.map((holder_id, holding) => Holder { id: holder_id, holding })
+  holders = register.map((holder_id, holding) => {
+    Holder { id: holder_id, holding, is_on_paper: saved.paper_holders.has(holder_id) }
+  })
+
   total_shares = saved.total_shares()
   quorum_shares = count.shares_for_quorum(total_shares, details.quorum)
   obstacle = if stage is :draft { saved.obstacle_to_opening(now) } else { none }

@@ -102,6 +102,7 @@ fn send_in_turn(mailer: Mailer, site_url: Href, notice: Notice) -> Delivery {
 }
 
 fn send(mailer: Mailer, site_url: Href, notice: Notice) -> Delivery {
+  // A paper holder has no account, and so gets no mail.
   recipient = database.members().get(notice.recipient_id) else return :dropped
   if recipient.disabled and notice.news is not :disabled { return :dropped }
   held = database.state().meetings.get(notice.meeting_id) else return :dropped

@@ -14,6 +14,10 @@ pub spec fn is_holder(db: State, id: Text, user_id: Text) -> Bool {
   db.meetings.row(id) is some(held) and held.register.has(user_id)
 }
 
+pub spec fn is_paper_holder(db: State, id: Text, holder_id: Text) -> Bool {
+  db.meetings.row(id) is some(held) and held.paper_holders.has(holder_id)
+}
+
 pub spec fn may_see(db: State, id: Text, user: User) -> Bool {
   db.meetings.row(id) is some(held)
     and (user.role >= Role.secretary.rank()

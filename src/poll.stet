@@ -21,6 +21,7 @@ export mutation open(secretary: Staff, edit db: State, edit tx: Tx, id: Text, re
   if draft.obstacle_to_opening(tx.now) is some(reason) { fail calls.invalid(reason) }
   db.meetings.put(id, Meeting { ..draft, stage: :open })
   for holder_id, _ in draft.register {
+    if draft.paper_holders.has(holder_id) { continue }
     people.renew_invitation(secretary, edit db, edit tx, holder_id)
     if tx.members.get(holder_id)?.disabled == true { notices.tell_disabled(edit tx, id, holder_id) }
   }

@@ -23,6 +23,7 @@ export mutation appoint(
   spec can_serve = if proxy_id is some(chosen) {
     chosen != old tx.user_id
       and on_record.is_holder(old db, id, chosen)
+      and not on_record.is_paper_holder(old db, id, chosen)
       and (old tx.members).get(chosen)?.disabled == false
   }
 
@@ -62,6 +63,10 @@ export mutation appoint(
 fn check_can_serve(tx: Tx, saved: Meeting, proxy_id: Str) {
   if proxy_id == tx.user_id or not saved.register.has(proxy_id) {
     fail calls.invalid("Your proxy has to be another holder on this meeting's register.")
+  }
+
+  if saved.paper_holders.has(proxy_id) {
+    fail calls.invalid("A paper holder has no account, so they can't be a proxy.")
   }
 
   if tx.members.get(proxy_id)?.disabled != false {

@@ -11,13 +11,14 @@ import ./state { State }
 
 const max_holders = 500
 
-// Puts the owner of `email` on the register, and invites them if they have no account.
-export mutation add(_: Staff, id: Text, email: Text, holding: Holding) -> After<NewHolder, ()> {
-  account_mail.check_can_send()
+// Puts the owner of `email` on the register, and invites them if they have no account. With no
+// address, they're a paper holder.
+export mutation add(_: Staff, id: Text, email: Text?, holding: Holding) -> After<NewHolder, ()> {
+  if email is not none { account_mail.check_can_send() }
   After(NewHolder { meeting_id: id, email, holding })
 }
 
-data NewHolder { meeting_id: Text, email: Text, holding: Holding }
+data NewHolder { meeting_id: Text, email: Text?, holding: Holding }
 
 NewHolder is backend.Change {
   fn save(self, secretary: Staff, edit db: State, edit tx: Tx) {
@@ -26,13 +27,19 @@ NewHolder is backend.Change {
       fail calls.invalid("A register can have at most {max_holders} holders.")
     }
 
-    holder_id = people.find_or_invite(secretary, edit db, edit tx, @holding.name, @email.trim())
+    holder_id = if @email is some(email) {
+      people.find_or_invite(secretary, edit db, edit tx, @holding.name, email.trim())
+    } else {
+      tx.new_id()
+    }
+
     if draft.register.has(holder_id) {
       fail calls.invalid("That address is on the register already.", field: "email")
     }
 
     check_name_is_free(draft, holder_id, @holding.name)
     draft.register[holder_id] = @holding
+    if @email is none { draft.paper_holders.add(holder_id) }
     drafting.save(edit db, @meeting_id, draft)
   }
 }
@@ -62,6 +69,7 @@ export mutation remove(
   var draft = access.draft(db, secretary, id)
   seen.check_unchanged(holding_of(draft, holder_id))
   draft.register.retain((other_id, _) => other_id != holder_id)
+  _ = draft.paper_holders.swap_remove(holder_id)
   drafting.save(edit db, id, draft)
 }
 
@@ -72,7 +80,9 @@ export mutation copy_from(secretary: Staff, edit db: State, id: Text, source_id:
     fail calls.invalid("This register has holders on it already.")
   }
 
-  draft.register = access.any_meeting(db, secretary, source_id).register
+  source = access.any_meeting(db, secretary, source_id)
+  draft.register = source.register
+  draft.paper_holders = source.paper_holders
   drafting.save(edit db, id, draft)
 }
 

@@ -212,10 +212,11 @@ pub State is saved_state.Stored {
     can_serve = ballots.all_changes(before.ballots, ((id, holder_id), old_row, new_row) => {
       named = inside(new_row)?.proxy_id else return true
       inside(old_row)?.proxy_id == named
-        or (named != holder_id and meetings.read(id, held => held.register.has(named)) == true)
+        or (named != holder_id and meetings.read(id, held => has_account(held, named)) == true)
     })
 
-    kept_can_serve = tx.keeps_rule("a proxy is another holder on the same register", can_serve)
+    kept_can_serve =
+      tx.keeps_rule("a proxy is another holder on the same register, with an account", can_serve)
     proved require kept_can_serve
 
     // Any other vote would be in no total, and yet would count toward the quorum.
@@ -254,9 +255,14 @@ fn keeps_terms(was: Meeting, changed: Meeting, now: Moment) -> Bool {
   due = was.details.closes_at
   changed.stage is not :draft
     and changed.register == was.register
+    and changed.paper_holders == was.paper_holders
     and changed.resolutions == was.resolutions
     and Details { ..changed.details, closes_at: due } == was.details
     and (changed.details.closes_at == due or now < due < changed.details.closes_at)
+}
+
+fn has_account(held: Meeting, holder_id: Str) -> Bool {
+  held.register.has(holder_id) and not held.paper_holders.has(holder_id)
 }
 
 fn is_extension(was: Meeting, changed: Meeting) -> Bool {

@@ -87,13 +87,14 @@ test "a closed meeting has the time that its voting ended" {
   expect may_close(late, recorded: closes_at) and not may_close(late, recorded: late)
 }
 
-type Term = quorum | holding | majority | earlier_close
+type Term = quorum | holding | on_paper | majority | earlier_close
 
 fn alter(edit db: State, term: Term) {
   change_meeting(edit db, it => {
     match term {
       :quorum => it.details.quorum = 1
       :holding => it.register["ann"] = Holding { name: "ann", shares: 101 }
+      :on_paper => it.paper_holders.add("cy")
       :majority => it.resolutions[0].motion.majority.threshold = :unanimous
       :earlier_close => it.details.closes_at -= 1h
     }
@@ -278,6 +279,22 @@ test "a proxy is another holder on the same register" {
   named = each("cy", "ann", "sue")
   changed = Ballot { ..anns_ballot(), proxy_id: named }
   expect is_allowed("ann", :open, db => put_ballot(edit db, "ann", changed)) == (named == "cy")
+}
+
+fn with_cy_on_paper() -> Meeting {
+  var held = sample_meeting(:open)
+  held.paper_holders.add("cy")
+  held
+}
+
+test "a paper holder isn't a proxy" {
+  changed = Ballot { ..anns_ballot(), proxy_id: "cy" }
+  expect not is_allowed(
+    "ann",
+    :open,
+    held: with_cy_on_paper(),
+    db => put_ballot(edit db, "ann", changed),
+  )
 }
 
 test "a vote is on one of the meeting's resolutions" {

@@ -16,12 +16,14 @@ pub view NewHolder(meeting_id: Text) {
   >
     <div class="columns tight">
       <Field label="Holder's name" id="new-holder" name="name" required autocomplete="off"/>
-      <Field label="Email" name="email" type="email" required autocomplete="off"/>
+      <Field label="Email" name="email" type="email" autocomplete="off"/>
       <Field label="Shares held" name="shares" inputmode="numeric" required autocomplete="off"/>
     </div>
     <div class="row">
       <button>"Add holder"</button>
-      <small class="muted">"Anyone who has no account yet is emailed an invitation."</small>
+      <small class="muted">
+        "A new address is emailed an invitation. Leave it blank for a holder who votes on paper."
+      </small>
     </div>
   </form>
 }

@@ -14,7 +14,7 @@ import ./facts_card { FactsCard }
 import ./layout { Shell }
 import ./minutes_card { MinutesCard }
 import ./own_ballot { OwnBallot }
-import ./proxy_card { ProxyCard }
+import ./proxy_card { ProxyCard, possible_proxies }
 import ./register_editor { RegisterEditor }
 import ./register_table { RegisterTable }
 import ./resolution_text { Agenda }
@@ -100,7 +100,9 @@ view MeetingScreen(id: Text, edit tab: Tab? = none) at "/meetings/{id}" in Shell
       if @is_secretary {
         <SecretaryCard papers={@papers} present={(@turnout else []).sum(it => it.shares_present)}/>
       }
-      if @papers.stage is :open and @papers.holders.size > 1 and @ballot is some(ballot) {
+      if @papers.stage is :open
+          and @ballot is some(ballot)
+          and not possible_proxies(@papers, ballot.holder_id).is_empty() {
         <ProxyCard papers={@papers} ballot={ballot} hindrance={@hindrance}/>
       }
       if @shown is :results and @results is some(results) {

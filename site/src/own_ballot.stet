@@ -6,6 +6,7 @@ import ../../share/shares { Split }
 import ../../src/meeting { Resolution }
 import ../../src/meetings { Papers }
 import ../../src/voting { BallotPaper, Vote }
+import ./proxy_card { possible_proxies }
 import ./resolution_text { ResolutionText }
 import ./vote_buttons { VoteButtons }
 
@@ -21,7 +22,7 @@ pub view OwnBallot(papers: Papers, ballot: BallotPaper, proxy_can_vote: Bool) {
       </strong>
       if papers.stage is :open {
         <p>"Each vote is saved as you make it, and you can change it until the voting closes."</p>
-        if ballot.proxy_id is none and papers.holders.size > 1 {
+        if ballot.proxy_id is none and not possible_proxies(papers, ballot.holder_id).is_empty() {
           <a class="narrow-only" href="#proxy">"Or name a proxy"</a>
         }
       }

@@ -5,7 +5,7 @@ import locale
 import text_search
 import widgets/combobox
 import widgets/dialog
-import ../../src/meetings { Papers }
+import ../../src/meetings { Holder, Papers }
 import ../../src/proxies { Hindrance }
 import ../../src/voting { BallotPaper }
 import ./register_table { name_of }
@@ -65,9 +65,13 @@ view HolderPicker(papers: Papers, except_id: Text) {
   />
 }
 
+pub fn possible_proxies(papers: Papers, holder_id: Str) -> List<Holder> {
+  papers.holders.filter(it => it.id != holder_id and not it.is_on_paper)
+}
+
 fn candidates(papers: Papers, except_id: Str, search: Str) -> List<combobox.Option> {
-  var options = papers.holders
-    .filter(it => it.id != except_id and text_search.contains(it.holding.name, search))
+  var options = possible_proxies(papers, except_id)
+    .filter(it => text_search.contains(it.holding.name, search))
     .map(it => combobox.Option { value: it.id, label: it.holding.name })
   locale.sort_by(edit options, it => it.label)
   options

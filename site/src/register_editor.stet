@@ -12,7 +12,14 @@ import ../../src/people { Person }
 import ../../src/register
 import ./holder_forms { EditHolder, NewHolder }
 
-data Entry { id: Text, holding: Holding, email: Text, is_invited: Bool, is_disabled: Bool }
+data Entry {
+  id: Text,
+  holding: Holding,
+  email: Text,
+  is_on_paper: Bool,
+  is_invited: Bool,
+  is_disabled: Bool,
+}
 
 Entry is fields.Fields
 
@@ -22,6 +29,7 @@ fn Entry.new(holder: Holder, accounts: [Person]) -> Entry {
     id: holder.id,
     holding: holder.holding,
     email: account?.email else "",
+    is_on_paper: holder.is_on_paper,
     is_invited: account?.is_invited else false,
     is_disabled: account?.is_disabled else false,
   }
@@ -80,7 +88,9 @@ view Who(entry: Entry) {
   <div class="who">
     <span class="row">
       {entry.holding.name}
-      if entry.is_disabled {
+      if entry.is_on_paper {
+        <span class="badge">"On paper"</span>
+      } else if entry.is_disabled {
         <span class="badge danger">"Disabled"</span>
       } else if entry.is_invited {
         <span class="badge">"Invited"</span>

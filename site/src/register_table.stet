@@ -18,6 +18,7 @@ data Line {
   id: Text,
   name: Text,
   shares: Int,
+  is_on_paper: Bool,
   proxy: Text = "",
   presence: Presence = :absent,
   voted: Int = 0,
@@ -26,7 +27,8 @@ data Line {
 Line is fields.Fields
 
 fn Line.new(papers: Papers, holder: Holder, turnout: [Attendance]) -> Line {
-  var line = Line { id: holder.id, name: holder.holding.name, shares: holder.holding.shares }
+  Holder { id, holding, is_on_paper } = holder
+  var line = Line { id, name: holding.name, shares: holding.shares, is_on_paper }
   theirs = turnout.first_where(it => it.holder_id == holder.id) else return line
   if theirs.proxy_id is some(proxy_id) { line.proxy = name_of(papers, proxy_id) }
   line.presence = presence(theirs.directly > 0, theirs.by_proxy > 0)
@@ -62,7 +64,10 @@ pub view RegisterTable(papers: Papers, turnout: List<Attendance>?) {
 
 view Who(line: Line) {
   <div class="who">
-    {line.name}
+    <span class="row">
+      {line.name}
+      if line.is_on_paper { <span class="badge">"On paper"</span> }
+    </span>
     if not line.proxy.is_empty() { <small class="muted">"Proxy: {line.proxy}"</small> }
   </div>
 }

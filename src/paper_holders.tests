@@ -1,0 +1,82 @@
+// Holders who have no account.
+import calls { Edit, Seen }
+import test_tabs { css }
+import server/scenarios { checkpoint, wait }
+import ./company { Company, paper_opened, with_paper }
+import ./drafting { agm }
+import ./main { play }
+import ./meeting { Holding }
+import ./notices { mail_to }
+import ./people
+import ./proxies { name_proxy }
+import ./register
+
+with scenarios
+
+fn names_on_paper(firm: Company) -> List<Text> {
+  firm.papers().holders.filter(it => it.is_on_paper).map(it => Text(it.holding.name))
+}
+
+test "a holder who is entered with no address is marked, and gets no account" with test_tabs {
+  play(() => {
+    firm = with_paper()
+    tab = firm.page_of(firm.sue)
+    tab.click("Register")
+    tab.type("Holder's name", " ann ")
+    tab.type("Shares held", "5")
+    tab.click("Add holder")
+    expect tab.is_visible("Another holder has that name. Add an initial or a town.")
+    tab.type("Holder's name", "Ed")
+    tab.click("Add holder")
+    expect names_on_paper(firm) == ["Cy", "Di", "Ed"]
+    expect tab.texts(css(".who:has(.badge)")) == ["Cy On paper", "Di On paper", "Ed On paper"]
+    expect register.enter(firm.sue.client, firm.id, "CY", 5) fails e
+      and e.message.contains("Another holder has that name")
+    expect firm.sue.client.send(Server.people.list()).map(it => copy it.name).sorted()
+      == ["Admin", "ann", "bo", "sue"]
+  })
+}
+
+test "paper holders are on the register, get no mail and can't be proxies" with test_tabs {
+  play(() => {
+    (firm, since) = (with_paper(), checkpoint())
+    firm.open()
+    wait(1m)
+    expect (mail_to("ann", since).size, mail_to("bo", since).size) == (1, 1)
+    expect since.outgoing_calls("MAIL ").size == 2
+    expect name_proxy(firm, firm.ann, firm.cy) fails e and e.message.contains("can't be a proxy")
+
+    ann = firm.page_of(firm.ann)
+    ann.click("Register")
+    expect ann.texts(css(".facts dd")) == ["4", "1,000 shares", "500 shares"]
+    expect ann.texts(css(".who")) == ["Ann", "Bo", "Cy On paper", "Di On paper"]
+    ann.click("Proxy")
+    expect ann.texts(css("[role=option]")) == ["Bo"]
+  })
+}
+
+test "the only holder with an account isn't offered a proxy" with test_tabs {
+  play(() => {
+    firm = with_paper()
+    bos = Seen.of(firm.papers().holders[1].holding)
+    firm.sue.client.send(Server.register.remove(firm.id, firm.bo.id, bos))
+    firm.open()
+    expect firm.page_of(firm.ann).count(css("#proxy, a[href='#proxy']")) == 0
+  })
+}
+
+test "a copied register has the same paper holders, who can be edited and removed" {
+  play(() => {
+    firm = paper_opened()
+    sue = firm.sue.client
+    next = Company { ..firm, id: sue.send(Server.drafting.create(agm())) }
+    sue.send(Server.register.copy_from(next.id, firm.id))
+    holders = next.papers().holders
+    expect holders == firm.papers().holders and names_on_paper(next) == ["Cy", "Di"]
+
+    renaming = Edit.of(holders[2].holding, Holding { name: "Cyd", shares: 1 })
+    _ = sue.send(Server.register.update(next.id, firm.cy.id, renaming))
+    sue.send(Server.register.remove(next.id, firm.di.id, Seen.of(holders[3].holding)))
+    expect names_on_paper(next) == ["Cyd"] and names_on_paper(firm) == ["Cy", "Di"]
+  })
+}
