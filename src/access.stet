@@ -68,7 +68,7 @@ fn ballot_of(db: State, id: Str, holder_id: Str, shares: Shares) -> Ballot {
   claim result.shares == shares
   claim identical(result, on_record.ballot_or_blank(db, id, holder_id, shares))
 
-  stored = db.ballots.get((id, holder_id)) else return Ballot { shares }
+  stored = db.ballots.get((id, holder_id)) else return Ballot.blank(shares)
   marked = stored.read(private_rows.read_as(holder_id)) else panic("a ballot is its holder's")
   if marked.shares != shares { panic("State.rules keeps a ballot's shares as registered") }
   marked

@@ -2,15 +2,33 @@
 // votes, so neither can overwrite the other, and the order in which they're saved can't matter.
 import ../share/shares { Shares, Split }
 
+// A paper form, as a secretary entered it. `votes` is by the resolution's id, and leaves out those
+// on which the form is blank.
+pub data Form { votes: Map<Text, Split> = Map(), proxy_id: Text? = none }
+
 // Both maps are by the resolution's id.
 pub data Ballot {
   shares: Shares,
   instructions: Map<Text, Split> = Map(),
   proxy_id: Text? = none,
   proxy_votes: Map<Text, Split> = Map(),
+
+  // This stays as it was entered when the holder overrules it, so it never shows an online vote.
+  form: Form? = none,
+  form_revision: Int = 0,  // how often a form has been recorded, replaced or withdrawn
+
+  // What the form put on this ballot, and the holder hasn't overruled.
+  instructions_from_form: Set<Text> = Set(),
+  is_proxy_from_form: Bool = false,
+
+  // Before there were forms, a ballot was only saved once its holder had used it online. So that's
+  // the default, and a new one is made by `Ballot.blank`.
+  was_used_online: Bool = true,
 }
   where instructions.all((_, split) => split.total() == shares)
     and proxy_votes.all((_, split) => split.total() == shares)
+
+pub fn Ballot.blank(shares: Shares) -> Ballot { Ballot { shares, was_used_online: false } }
 
 // The vote that counts on a resolution, or none if these shares are absent from it.
 pub fn Ballot.counted(self, resolution_id: Str) -> Split? {
@@ -33,7 +51,7 @@ pub fn Ballot.took_part(self) -> Bool {
   @instructions.size > 0 or @proxy_votes.size > 0
 }
 
-// Gives the holder's own vote, or withdraws it if `vote` is none.
+// Gives the holder's own vote online, or withdraws it if `vote` is none.
 pub fn Ballot.instruct(edit self, resolution_id: Str, vote: Split?) {
   proved require if vote is some(split) { split.total() == @shares }
   claim @instructions.get(resolution_id) == vote
@@ -48,6 +66,9 @@ pub fn Ballot.instruct(edit self, resolution_id: Str, vote: Split?) {
         and @proxy_votes.get(id) == (old @proxy_votes).get(id)
     }
   }
+
+  @was_used_online = true
+  _ = @instructions_from_form.swap_remove(resolution_id)
 
   // allow(slow-guard): A ballot has at most one vote for each of a meeting's few resolutions.
   if vote is some(split) {
@@ -82,7 +103,7 @@ pub fn Ballot.vote_by_proxy(edit self, resolution_id: Str, vote: Split?) -> Bool
   true
 }
 
-// Names a proxy, or removes the present one if `proxy_id` is none.
+// Names a proxy online, or removes the present one if `proxy_id` is none.
 pub fn Ballot.appoint(edit self, take proxy_id: Text?) {
   claim @proxy_id == proxy_id and identical(@instructions, old @instructions)
 
@@ -91,7 +112,32 @@ pub fn Ballot.appoint(edit self, take proxy_id: Text?) {
     every id: Text { @counted(id) == @instructions.get(id) }
   }
 
+  @was_used_online = true
+  @is_proxy_from_form = false
   if proxy_id == @proxy_id { return }
   @proxy_id = proxy_id
   @proxy_votes = Map()
+}
+
+// The ballot once `form` has taken the place of any earlier one. None withdraws that.
+pub fn Ballot.with_form(self, form: Form?) -> Ballot {
+  proved require not @was_used_online
+  proved require if form is some(entered) {
+    every _, split in entered.votes { split.total() == @shares }
+  }
+
+  Form { votes, proxy_id } = (form else Form {})
+  var proxy_votes = if proxy_id == @proxy_id { copy @proxy_votes } else { Map<Text, Split>() }
+  proxy_votes.retain((id, _) => not votes.has(id))
+  Ballot {
+    shares: @shares,
+    instructions: votes,
+    proxy_id,
+    proxy_votes,
+    form,
+    form_revision: @form_revision + 1,
+    instructions_from_form: Set.of(votes.keys()),
+    is_proxy_from_form: proxy_id is not none,
+    was_used_online: false,
+  }
 }

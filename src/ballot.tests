@@ -30,3 +30,40 @@ test "a proxy's votes go when they do, but not when they're named again" {
   ballot.appoint(each(some("cy"), none))
   expect ballot.counted("auditor") is none and ballot.counted("dividend") == divided
 }
+
+// A form that's all for these resolutions.
+pub fn form_for(resolution_ids: [Str], proxy_id: Text? = none) -> Form {
+  Form { votes: Map.of(resolution_ids, id => (Text(id), all_for)), proxy_id }
+}
+
+fn on_paper(form: Form) -> Ballot { Ballot.blank(100).with_form(form) }
+
+test "a proxy's votes stand where a new form is blank, unless it names someone else" {
+  var ballot = on_paper(form_for([], "bo"))
+  expect ballot.vote_by_proxy("dividend", divided) and ballot.vote_by_proxy("auditor", divided)
+  ballot = ballot.with_form(form_for(["dividend"], "bo"))
+  expect not ballot.vote_by_proxy("dividend", divided)
+  expect ballot.counted("dividend") == all_for and ballot.counted("auditor") == divided
+
+  ballot = ballot.with_form(form_for([], "bo"))
+  expect ballot.counted("dividend") is none and ballot.counted("auditor") == divided
+  expect not ballot.with_form(each(some(form_for([], "cy")), none)).took_part()
+}
+
+test "a holder overrules just one part of their form, which stays as it was entered" {
+  form = form_for(["dividend", "auditor"], "bo")
+  var ballot = on_paper(form)
+  vote = each(some(divided), some(all_for), none)
+  ballot.instruct("dividend", vote)
+  expect ballot.counted("dividend") == vote and ballot.counted("auditor") == all_for
+  expect ballot.instructions_from_form == Set.of([Text("auditor")]) and ballot.is_proxy_from_form
+  expect ballot.was_used_online and ballot.form == form
+}
+
+test "choosing a proxy online counts as using the ballot, and a proxy's vote doesn't" {
+  var ballot = on_paper(form_for(["dividend"], "bo"))
+  expect ballot.vote_by_proxy("auditor", divided) and not ballot.was_used_online
+  ballot.appoint(each(some("bo"), some("cy"), none))
+  expect ballot.was_used_online and not ballot.is_proxy_from_form
+  expect ballot.counted("dividend") == all_for
+}

@@ -45,7 +45,7 @@ spec fn ballot(db: State, id: Text, holder_id: Text) -> Ballot? {
 }
 
 pub spec fn ballot_or_blank(db: State, id: Text, holder_id: Text, shares: Shares) -> Ballot {
-  ballot(db, id, holder_id) else Ballot { shares }
+  ballot(db, id, holder_id) else Ballot { shares, was_used_online: false }
 }
 
 pub spec fn registered_ballot(db: State, id: Text, held: Meeting, holder_id: Text) -> Ballot? {
