@@ -47,6 +47,11 @@ pub data Meeting {
   paper_holders: Set<Text> = Set(),
 }
 
+pub type FormAction = recorded | replaced | withdrawn
+
+// An entry in a meeting's record of forms. It has the secretary's name as it was at the time.
+pub data FormChange { holder_id: Text, action: FormAction, at: Moment, secretary_name: Text }
+
 pub fn Meeting.total_shares(self) -> Size { @register.values().sum(it => it.shares) }
 
 pub fn Meeting.takes_votes(self, now: Moment) -> Bool {

@@ -4,8 +4,8 @@ import server/members
 import server/private_rows { Private }
 import server/saved_state
 import server/store
-import ./ballot { Ballot }
-import ./meeting { Details, Meeting, Name }
+import ./ballot { Ballot, Form }
+import ./meeting { Details, FormChange, Meeting, Name }
 import ./on_record
 import ./roles { Role }
 
@@ -28,6 +28,9 @@ pub type State {
 
   // When a holder was emailed that they can't sign in, by the meeting's id and theirs.
   pub told_disabled_at: store.Table<(Text, Text), Moment> = store.Table(),
+
+  // By the meeting's id, and how many of its entries came earlier.
+  pub form_changes: store.Table<(Text, Int), FormChange> = store.Table(),
 }
 
 pub State is store.Tables
@@ -61,7 +64,7 @@ pub State is saved_state.Stored {
   // This runs after every change, whichever mutation, job or sign-up made it. If a rule is broken,
   // nothing is saved. Each `proved require` has the prover show that no change can break its rule.
   fn rules(before: State, after: State, edit tx: saved_state.Tx) {
-    State { names, invited_at: _, meetings, ballots, told_disabled_at: _ } = after
+    State { names, invited_at: _, meetings, ballots, told_disabled_at: _, form_changes } = after
     is_secretary = tx.role >= Role.secretary.rank()
 
     only_own_name = names.all_changes(before.names, (member_id, _, _) => member_id == tx.user_id)
@@ -178,15 +181,19 @@ pub State is saved_state.Stored {
     proved require kept_fits_register
 
     by_holder = ballots.all_changes(before.ballots, ((_, holder_id), old_row, new_row) => {
-      holder_id == tx.user_id or keeps_wishes(inside(old_row), inside(new_row))
+      holder_id == tx.user_id
+        or keeps_wishes(inside(old_row), inside(new_row))
+        or changes_form(inside(old_row), inside(new_row))
     })
 
     kept_by_holder =
-      tx.keeps_rule("only a holder changes their instructions, or who their proxy is", by_holder)
+      tx.keeps_rule("only a holder or their form changes their instructions or proxy", by_holder)
     proved require kept_by_holder
 
-    by_proxy = ballots.all_changes(before.ballots, ((_, holder_id), old_row, _) => {
-      holder_id == tx.user_id or inside(old_row)?.proxy_id == tx.user_id
+    by_proxy = ballots.all_changes(before.ballots, ((_, holder_id), old_row, new_row) => {
+      holder_id == tx.user_id
+        or inside(old_row)?.proxy_id == tx.user_id
+        or changes_form(inside(old_row), inside(new_row))
     })
 
     kept_by_proxy = tx.keeps_rule("only the proxy whom a holder named votes for them", by_proxy)
@@ -234,6 +241,41 @@ pub State is saved_state.Stored {
     )
     kept_is_holders = tx.keeps_rule("a ballot belongs to its holder", is_holders)
     proved require kept_is_holders
+
+    is_as_entered = ballots.all_changes(before.ballots, (_, old_row, new_row) => {
+      not changes_form(inside(old_row), inside(new_row))
+        or (is_secretary and follows_form(inside(new_row)))
+    })
+
+    kept_is_as_entered =
+      tx.keeps_rule("only a secretary changes a form, and it counts as entered", is_as_entered)
+    proved require kept_is_as_entered
+
+    online_prevails = ballots.all_changes(before.ballots, (_, old_row, new_row) => {
+      respects_online_use(inside(old_row), inside(new_row))
+    })
+
+    kept_online_prevails =
+      tx.keeps_rule("a form never overrides what a holder did online", online_prevails)
+    proved require kept_online_prevails
+
+    is_recorded = ballots.all_changes(before.ballots, ((id, holder_id), old_row, new_row) => {
+      not changes_form(inside(old_row), inside(new_row)) or adds_entry(before, after, id, holder_id)
+    })
+
+    kept_is_recorded = tx.keeps_rule("each change of a form goes on the record", is_recorded)
+    proved require kept_is_recorded
+
+    is_true = form_changes.all_changes(before.form_changes, ((id, _), old_row, new_row) => {
+      old_row is none
+        and new_row is some(entry)
+        and entry.at == tx.now
+        and entry.secretary_name == (before.names.get(tx.user_id) else "")
+        and has_happened(before, after, id, entry)
+    })
+
+    kept_is_true = tx.keeps_rule("the record of forms is true, and is never rewritten", is_true)
+    proved require kept_is_true
   }
 }
 
@@ -319,6 +361,41 @@ fn keeps_to_agenda(old_ballot: read Ballot?, new_ballot: read Ballot?, held: Mee
 }
 
 fn has_resolution(held: Meeting, id: Str) -> Bool { held.resolutions.any(it => it.id == id) }
+
+fn changes_form(old_ballot: read Ballot?, new_ballot: read Ballot?) -> Bool {
+  old_ballot?.form != new_ballot?.form
+    or (old_ballot?.form_revision else 0) != (new_ballot?.form_revision else 0)
+}
+
+fn follows_form(new_ballot: read Ballot?) -> Bool {
+  changed = new_ballot else return false
+  form = changed.form else Form {}
+  changed.instructions == form.votes and changed.proxy_id == form.proxy_id
+}
+
+// A holder's own change marks their ballot for good, and no form changes on one that's marked.
+fn respects_online_use(old_ballot: read Ballot?, new_ballot: read Ballot?) -> Bool {
+  was_marked = old_ballot?.was_used_online == true
+  if changes_form(old_ballot, new_ballot) { return not was_marked }
+  new_ballot?.was_used_online == true or (not was_marked and keeps_wishes(old_ballot, new_ballot))
+}
+
+fn adds_entry(before: State, after: State, id: Text, holder_id: Text) -> Bool {
+  next = before.form_changes.count_under(id)
+  not before.form_changes.has((id, next))
+    and after.form_changes.get((id, next))?.holder_id == holder_id
+}
+
+fn has_happened(before: State, after: State, id: Text, entry: FormChange) -> Bool {
+  old_row = before.ballots.get((id, entry.holder_id))
+  new_row = after.ballots.get((id, entry.holder_id))
+  (had_form, has_form) = (inside(old_row)?.form is not none, inside(new_row)?.form is not none)
+  changes_form(inside(old_row), inside(new_row)) and match entry.action {
+    :recorded => not had_form and has_form
+    :replaced => had_form and has_form
+    :withdrawn => had_form and not has_form
+  }
+}
 
 fn inside(row: Private<Ballot>?) -> read Ballot? {
   from row

@@ -1,7 +1,8 @@
 // These tests break each rule in `State.rules` on purpose. The mutations never do, so nothing else
 // would notice if a rule were weakened or removed.
 import ../share/shares { Split }
-import ./meeting { Holding, Motion, Resolution, Stage }
+import ./ballot { form_for }
+import ./meeting { FormAction, Holding, Motion, Resolution, Stage }
 
 const closes_at = Moment.epoch() + 24h
 
@@ -15,7 +16,7 @@ fn sample_meeting(stage: Stage) -> Meeting {
 }
 
 // Returns whether the rules let `user_id` make this edit, when the one meeting is `held` at `stage`
-// and Ann's ballot is `anns`. Sue is the secretary.
+// and Ann's ballot is `anns`. Sue is the secretary, and has one entry in the record of forms.
 fn is_allowed(
   user_id: Str,
   stage: Stage,
@@ -25,6 +26,8 @@ fn is_allowed(
   make_edit: fn(edit State),
 ) -> Bool {
   var before = State {}
+  before.names.insert("sue", "Sue")
+  before.form_changes.insert(("agm", 0), sues_entry("cy", :withdrawn))
   before.meetings.insert("agm", Meeting { ..held, stage })
   put_ballot(edit before, "ann", anns)
   role = if user_id == "sue" { Role.secretary } else { Role.member }
@@ -312,4 +315,86 @@ test "a ballot belongs to its holder" {
     :open,
     db => db.ballots.put(("agm", "ann"), Private("bo", with_bos_vote())),
   )
+}
+
+// ## Forms
+
+fn sues_entry(holder_id: Str, action: FormAction) -> FormChange {
+  FormChange { holder_id, action, at: Moment.epoch(), secretary_name: "Sue" }
+}
+
+fn on_paper() -> Ballot { Ballot.blank(100).with_form(form_for(["dividend"], "bo")) }
+
+// Saves Ann's ballot, and puts that on the record.
+fn put_form(edit db: State, marked: Ballot, entry: FormChange = sues_entry("ann", :replaced)) {
+  put_ballot(edit db, "ann", marked)
+  db.form_changes.put(("agm", 1), entry)
+}
+
+fn replaced() -> Ballot { on_paper().with_form(form_for(["auditor"])) }
+
+test "only a secretary changes a form, and it counts as entered" {
+  expect is_allowed("sue", :open, anns: on_paper(), db => put_form(edit db, replaced()))
+  nameless = FormChange { ..sues_entry("ann", :replaced), secretary_name: "" }
+  for user_id in ["ann", "bo", ""] {
+    expect not is_allowed(
+      user_id,
+      :open,
+      anns: on_paper(),
+      db => put_form(edit db, replaced(), nameless),
+    )
+  }
+
+  for other in [
+    Ballot { ..replaced(), instructions: Map() },
+    Ballot { ..replaced(), proxy_id: "cy" },
+  ] {
+    expect not is_allowed("sue", :open, anns: on_paper(), db => put_form(edit db, other))
+  }
+}
+
+test "a form never overrides what a holder did online" {
+  var overruled = on_paper()
+  if each(true, false) { overruled.instruct("dividend", none) } else { overruled.appoint(none) }
+  expect is_allowed("ann", :open, anns: on_paper(), db => put_ballot(edit db, "ann", overruled))
+  expect not is_allowed("sue", :open, anns: overruled, db => put_form(edit db, replaced()))
+
+  unmarked = Ballot { ..overruled, was_used_online: false }
+  anns = each(on_paper(), overruled)
+  expect not is_allowed("ann", :open, anns: anns, db => put_ballot(edit db, "ann", unmarked))
+}
+
+test "each change of a form goes on the record" {
+  changed = each(replaced(), on_paper().with_form(none), on_paper().with_form(on_paper().form))
+  expect not is_allowed("sue", :open, anns: on_paper(), db => put_ballot(edit db, "ann", changed))
+}
+
+test "the record of forms is true, and is never rewritten" {
+  truth = sues_entry("ann", :replaced)
+  for entry in [
+    sues_entry("bo", :replaced),
+    sues_entry("ann", :recorded),
+    sues_entry("ann", :withdrawn),
+    FormChange { ..truth, at: Moment.epoch() - 1ms },
+    FormChange { ..truth, secretary_name: "Tom" },
+  ] {
+    expect not is_allowed(
+      "sue",
+      :open,
+      anns: on_paper(),
+      db => put_form(edit db, replaced(), entry),
+    )
+  }
+
+  expect not is_allowed(
+    "sue",
+    :open,
+    anns: on_paper(),
+    db => db.form_changes.put(("agm", 1), truth),
+  )
+  expect not is_allowed("sue", :open, db => db.form_changes.remove(("agm", 0)))
+  expect not is_allowed("sue", :open, anns: on_paper(), db => {
+    put_form(edit db, replaced())
+    db.form_changes.put(("agm", 0), truth)
+  })
 }
