@@ -2,9 +2,9 @@
 // test the user themselves.
 import calls
 import server/backend { Staff, User }
-import server/private_rows
+import server/private_rows { Private }
 import ../share/shares { Shares }
-import ./ballot { Ballot }
+import ./ballot { Ballot, Form }
 import ./meeting { Meeting }
 import ./on_record
 import ./roles
@@ -160,4 +160,32 @@ pub fn all_have_voted(db: State, _secretary: Staff, id: Str, saved: Meeting) -> 
     marked = ballot_of(db, id, holder_id, holding.shares)
     saved.resolutions.all(it => marked.counted(it.id) is not none)
   })
+}
+
+// ## Paper forms
+// A secretary works on these without being given the ballot, which may have votes made online.
+
+pub data FormFile { form: Form?, revision: Int, was_used_online: Bool }
+
+pub fn form_file(
+  db: State,
+  _secretary: Staff,
+  id: Str,
+  holder_id: Str,
+  shares: Shares,
+) -> FormFile {
+  Ballot { form, form_revision, was_used_online, .. } = ballot_of(db, id, holder_id, shares)
+  FormFile { form, revision: form_revision, was_used_online }
+}
+
+pub fn put_form(
+  edit db: State,
+  _secretary: Staff,
+  id: Str,
+  holder_id: Str,
+  shares: Shares,
+  form: Form?,
+) {
+  marked = ballot_of(db, id, holder_id, shares).with_form(form)
+  db.ballots.put((id, holder_id), Private(holder_id, marked))
 }

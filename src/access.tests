@@ -4,10 +4,12 @@ import server/scenarios { Reply, TestClient, anonymous }
 import server/two_worlds
 import ../share/shares { Split }
 import ./account { joined, signed_in }
+import ./ballot { Form }
 import ./company
 import ./drafting { agm }
+import ./forms
 import ./main { play }
-import ./meeting { Details, Motion }
+import ./meeting { Details, Holding, Motion }
 import ./meetings
 import ./people { invited }
 import ./poll
@@ -123,7 +125,7 @@ fn set_up_users(name: Str) -> Customer {
     staff: [copy admin, copy clerk],  // They may see every user's data.
     staff_only: [
       "/_calls/people/*", "/_calls/drafting/*", "/_calls/poll/*", "/_calls/register/*",
-      "/_calls/resolutions/*",
+      "/_calls/resolutions/*", "/_calls/forms/*",
     ],
     refused: [(signed_out, "/_calls/account/my_name"), (clerk, only_for_admins)],
     leavers: [(leaver, admin.new_call(Server.people.set_disabled(leaver_id, true)))],
@@ -143,16 +145,21 @@ fn vote_and_carry(secretary: TestClient, user: TestClient, friend: TestClient, n
   }))
 }
 
-// Opens a meeting whose register has this user and a friend of theirs, but not the other user.
+// Opens a meeting whose register has this user, their friend and their aunt, but not the other
+// user.
 fn open_meeting_for(secretary: TestClient, name: Str) -> meetings.Papers {
   id = secretary.send(Server.drafting.create(Details { ..agm(), title: "AGM of {name}" }))
   secretary.send(Server.resolutions.add(id, Motion { title: "Pay {name}" }))
   enter(secretary, id, name, 70)
   enter(secretary, id, "friend-{name}", 30)
+  secretary.send(Server.register.add(id, none, Holding { name: "Aunt of {name}", shares: 5 }))
   papers = secretary.send(Server.meetings.papers(id))
   secretary.send(Server.poll.open(id, Seen.of(papers.revision)))
   due = papers.details.closes_at
   _ = secretary.send(Server.poll.extend(id, Edit.of(due, due + 1h)))
   secretary.send(Server.poll.warn(id))
+  (aunt_id, form) = (papers.holders[2].id, Form { proxy_id: papers.holders[0].id })
+  secretary.send(Server.forms.save(id, aunt_id, Seen.of(0), form))
+  _ = secretary.send(Server.forms.get(id, aunt_id))
   papers
 }

@@ -26,6 +26,8 @@ claim never uses private_rows.read_as except [
   access.ballots_to_count,
   access.attendance,
   access.all_have_voted,
+  access.form_file,
+  access.put_form,
   state.State.rules,
 ]
 

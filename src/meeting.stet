@@ -1,4 +1,5 @@
 // A meeting as it's saved. A form shows the message that follows each `where`.
+import json { Json }
 import ../share/closing_time
 import ../share/majority { Majority }
 import ../share/shares { Shares }
@@ -51,6 +52,8 @@ pub type FormAction = recorded | replaced | withdrawn
 
 // An entry in a meeting's record of forms. It has the secretary's name as it was at the time.
 pub data FormChange { holder_id: Text, action: FormAction, at: Moment, secretary_name: Text }
+
+pub FormChange is Json  // The results send all of it.
 
 pub fn Meeting.total_shares(self) -> Size { @register.values().sum(it => it.shares) }
 

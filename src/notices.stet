@@ -38,11 +38,11 @@ pub fn tell_holders(edit tx: Tx, meeting_id: Str, held: Meeting, news: News) {
   }
 }
 
-// Tells the caller's new proxy, if there is one, and drops any waiting mail to or about their last.
-pub fn tell_proxy(edit tx: Tx, meeting_id: Str, holder_name: Str, proxy_id: Text?) {
-  owner: Text = "{meeting_id} {tx.user_id}"
+// Tells a holder's new proxy, if there is one, and drops any waiting mail to or about their last.
+pub fn tell_proxy(edit tx: Tx, meeting_id: Str, holder_id: Str, holder_name: Str, proxy_id: Text?) {
+  owner: Text = "{meeting_id} {holder_id}"
   Notices {}.remove_for(edit tx, owner)
-  Notices {}.remove_for(edit tx, lost_proxy_owner(meeting_id, copy tx.user_id))
+  Notices {}.remove_for(edit tx, lost_proxy_owner(meeting_id, holder_id))
   recipient_id = proxy_id else return
   Notices {}.add(edit tx, owner, Notice {
     meeting_id,

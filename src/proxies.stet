@@ -21,7 +21,7 @@ export mutation appoint(
 ) {
   spec former = on_record.proxy(old db, id, user.id)
   spec can_serve = if proxy_id is some(chosen) {
-    chosen != old tx.user_id
+    chosen != user.id
       and on_record.is_holder(old db, id, chosen)
       and not on_record.is_paper_holder(old db, id, chosen)
       and (old tx.members).get(chosen)?.disabled == false
@@ -53,16 +53,16 @@ export mutation appoint(
   var own = access.ballot_to_mark(db, user, id, saved)
   seen.check_unchanged(own.proxy_id)
   if proxy_id == own.proxy_id { return }
-  if proxy_id is some(chosen) { check_can_serve(tx, saved, chosen) }
+  if proxy_id is some(chosen) { check_can_serve(tx, saved, user.id, chosen) }
   holding = saved.register.get(user.id) else panic("only a holder has a ballot")
-  notices.tell_proxy(edit tx, id, holding.name, proxy_id)
+  notices.tell_proxy(edit tx, id, user.id, holding.name, proxy_id)
   own.appoint(proxy_id)
   db.ballots.put((id, user.id), Private(user.id, own))
 }
 
-fn check_can_serve(tx: Tx, saved: Meeting, proxy_id: Str) {
-  if proxy_id == tx.user_id or not saved.register.has(proxy_id) {
-    fail calls.invalid("Your proxy has to be another holder on this meeting's register.")
+pub fn check_can_serve(tx: Tx, saved: Meeting, holder_id: Str, proxy_id: Str) {
+  if proxy_id == holder_id or not saved.register.has(proxy_id) {
+    fail calls.invalid("A proxy has to be another holder on this meeting's register.")
   }
 
   if saved.paper_holders.has(proxy_id) {
@@ -70,7 +70,7 @@ fn check_can_serve(tx: Tx, saved: Meeting, proxy_id: Str) {
   }
 
   if tx.members.get(proxy_id)?.disabled != false {
-    fail calls.invalid("Their account has been disabled, so they couldn't vote for you.")
+    fail calls.invalid("That proxy's account has been disabled, so they couldn't vote.")
   }
 }
 

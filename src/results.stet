@@ -4,7 +4,7 @@ import ../share/majority { Majority }
 import ./access
 import ./ballot { Ballot }
 import ./count { Outcome, Tally }
-import ./meeting { Meeting, Resolution }
+import ./meeting { FormChange, Meeting, Resolution }
 import ./on_record
 import ./state { State }
 
@@ -24,6 +24,7 @@ pub data Results {
   has_quorum: Bool,
   decisions: List<Decision>,
   exceptions: Exceptions,
+  form_changes: List<FormChange>,  // oldest first
 }
 
 // This is none until the voting has closed.
@@ -81,7 +82,8 @@ export query get(user: User, db: State, id: Text) -> Results? {
   }
 
   saved = access.visible_meeting(db, user, id)
-  count_meeting(saved, try access.ballots_to_count(db, id, saved))
+  ballots = try access.ballots_to_count(db, id, saved)
+  count_meeting(saved, ballots, db.form_changes.all().under(id).values())
 }
 
 spec fn Exceptions.is_as_saved(self, held: Meeting) -> Bool {
@@ -118,7 +120,7 @@ spec fn follows_from_tally(decision: Decision, has_quorum: Bool) -> Bool {
 }
 
 // `ballots` has one for each holder on the register, even if it's blank.
-fn count_meeting(held: Meeting, ballots: [Ballot]) -> Results {
+fn count_meeting(held: Meeting, ballots: [Ballot], take form_changes: List<FormChange>) -> Results {
   claim result.present == ballots.sum(it => if it.took_part() { it.shares } else { 0 })
   claim result.has_quorum
     == (100 * result.present >= held.details.quorum * held.register.values().sum(it => it.shares))
@@ -133,7 +135,7 @@ fn count_meeting(held: Meeting, ballots: [Ballot]) -> Results {
   present = ballots.sum(it => if it.took_part() { it.shares } else { 0 })
   has_quorum = present >= count.shares_for_quorum(held.total_shares(), held.details.quorum)
   decisions = held.resolutions.map(resolution => decide(resolution, ballots, has_quorum))
-  Results { present, has_quorum, decisions, exceptions: exceptions_at(held) }
+  Results { present, has_quorum, decisions, exceptions: exceptions_at(held), form_changes }
 }
 
 fn exceptions_at(held: Meeting) -> Exceptions {

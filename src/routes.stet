@@ -4,6 +4,7 @@ import server/http
 import ./account
 import ./account_mail
 import ./drafting
+import ./forms
 import ./meetings
 import ./notices
 import ./people
@@ -28,6 +29,7 @@ pub fn config() -> http.Config {
 pub fn add(edit router: backend.Router) {
   account.add_routes(edit router)
   drafting.add_routes(edit router)
+  forms.add_routes(edit router)
   meetings.add_routes(edit router)
   people.add_routes(edit router)
   poll.add_routes(edit router)

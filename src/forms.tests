@@ -1,0 +1,210 @@
+import tasks
+import server/scenarios { checkpoint, wait }
+import ../share/shares { Split }
+import ./company { Company, Member, on_march, paper_opened, wait_until, with_paper }
+import ./main { play }
+import ./notices { mail_to }
+import ./people { invited }
+import ./proxies { vote_for }
+import ./results { Results, set_disabled }
+import ./voting { first_vote }
+
+with scenarios
+
+pub fn form_of(firm: Company, first: Split?, second: Split?, proxy_id: Text? = none) -> Form {
+  var form = Form { proxy_id }
+  if first is some(split) { form.votes[firm.accounts] = split }
+  if second is some(split) { form.votes[firm.articles] = split }
+  form
+}
+
+pub fn all_for(holder: Member) -> Split { Split { in_favor: holder.shares } }
+pub fn all_against(holder: Member) -> Split { Split { against: holder.shares } }
+
+pub fn for_both(firm: Company, holder: Member) -> Form {
+  form_of(firm, all_for(holder), all_for(holder))
+}
+
+pub fn on_file(firm: Company, holder: Member) -> FormFile {
+  firm.sue.client.send(Server.forms.get(firm.id, holder.id))
+}
+
+// The call that saves a form, from a screen that's up to date now.
+pub fn saving(firm: Company, holder: Member, form: Form?) -> calls.ExportCall<()> {
+  Server.forms.save(firm.id, holder.id, Seen.of(on_file(firm, holder).revision), form)
+}
+
+pub fn hand_in(firm: Company, holder: Member, form: Form?) {
+  firm.sue.client.send(saving(firm, holder, form))
+}
+
+pub fn vote_for_both(firm: Company, holder: Member) {
+  for item in [firm.accounts, firm.articles] {
+    holder.client.send(first_vote(firm, item, all_for(holder)))
+  }
+}
+
+// Waits for the closing time, unless the voting has closed already.
+pub fn final_results(firm: Company) -> Results {
+  if firm.papers().stage is :open { wait_until(on_march(8, "09:00:10")) }
+  firm.ann.client.send(Server.results.get(firm.id)) else panic("it has closed")
+}
+
+// For, against, abstaining and absent, on each resolution.
+pub fn totals(firm: Company) -> List<(Int, Int, Int, Int)> {
+  final_results(firm).decisions
+    .map(it => (it.tally.in_favor, it.tally.against, it.tally.abstain, it.tally.absent))
+}
+
+pub fn record_of(firm: Company) -> List<Text> {
+  final_results(firm).form_changes.map(it => "{it.action.name} by {it.secretary_name}")
+}
+
+test "a paper holder with no form is absent" {
+  play(() => {
+    firm = paper_opened()
+    vote_for_both(firm, firm.ann)
+    expect totals(firm) == [(400, 0, 0, 600), (400, 0, 0, 600)]
+    expect not final_results(firm).has_quorum and record_of(firm).is_empty()
+  })
+}
+
+pub fn cys_form(firm: Company) -> Form {
+  form_of(firm, Split { in_favor: 150, against: 50 }, none, firm.bo.id)
+}
+
+// Cy's form leaves the second resolution to Bo, who votes against it. Ann is for both.
+pub fn bo_carries_cy() -> Company {
+  (firm, since) = (paper_opened(), checkpoint())
+  hand_in(firm, firm.cy, cys_form(firm))
+  firm.bo.client.send(vote_for(firm, firm.cy, firm.articles, all_against(firm.cy)))
+  vote_for_both(firm, firm.ann)
+  wait(1m)
+  expect mail_to("bo", since).map(it => it.contains("Cy has asked you")) == [true]
+  firm
+}
+
+test "a form's votes are instructions, and secretaries see it without the proxy's" {
+  play(() => {
+    (firm, (tom, _)) = (bo_carries_cy(), invited("tom", :secretary))
+    expect firm.bo.client.send(vote_for(firm, firm.cy, firm.accounts, all_against(firm.cy))) fails e
+      and e.message.contains("their own instructions")
+    if each(false, true) {
+      expect totals(firm) == [(550, 50, 0, 400), (400, 200, 0, 400)]
+      expect final_results(firm).decisions.all(it => it.outcome is :passed)
+    }
+
+    asking = Server.forms.get(firm.id, firm.cy.id)
+    for secretary in [firm.sue.client, tom] { expect secretary.send(asking).form == cys_form(firm) }
+    for holder in [firm.ann, firm.bo] {
+      expect holder.client.send(asking) fails e and e.kind is :forbidden
+    }
+  })
+}
+
+test "a replacement keeps the same proxy's votes, a withdrawal doesn't, and a stale one is refused" {
+  play(() => {
+    (firm, (tom, _), since) = (bo_carries_cy(), invited("tom", :secretary), checkpoint())
+    stale = [saving(firm, firm.cy, for_both(firm, firm.cy)), saving(firm, firm.cy, none)]
+    tom.send(saving(firm, firm.cy, form_of(firm, all_against(firm.cy), none, firm.bo.id)))
+    for call in stale {
+      expect firm.sue.client.send(call) fails e and e.code == "changed_elsewhere"
+    }
+
+    wait(1m)
+    expect since.outgoing_calls("MAIL ").is_empty()
+    if each(false, true) {
+      hand_in(firm, firm.cy, none)
+      expect totals(firm) == [(400, 0, 0, 600), (400, 0, 0, 600)]
+      expect not final_results(firm).has_quorum
+      expect record_of(firm) == ["recorded by sue", "replaced by tom", "withdrawn by sue"]
+    } else {
+      expect totals(firm) == [(400, 200, 0, 400), (400, 200, 0, 400)]
+    }
+  })
+}
+
+test "a late recording doesn't bring back a form that has been withdrawn meanwhile" {
+  play(() => {
+    firm = paper_opened()
+    late = saving(firm, firm.cy, cys_form(firm))
+    hand_in(firm, firm.cy, cys_form(firm))
+    hand_in(firm, firm.cy, none)
+    expect firm.sue.client.send(late) fails e and e.code == "changed_elsewhere"
+  })
+}
+
+fn expect_refusal(firm: Company, holder: Member, form: Form?, words: Str) {
+  expect hand_in(firm, holder, form) fails e and e.message.contains(words)
+  expect on_file(firm, holder) == FormFile { form: none, revision: 0, was_used_online: false }
+}
+
+test "nothing of a refused form is saved, mailed or listed" {
+  play(() => {
+    (firm, since) = (with_paper(), checkpoint())
+    (cy, good) = (firm.cy, cys_form(firm))
+    expect_refusal(firm, cy, good, "hasn't opened yet")
+    firm.open()
+    short = form_of(firm, all_for(cy), Split { against: 199 }, firm.bo.id)
+    expect_refusal(firm, cy, short, "Resolution 2 has 199 shares, but it needs exactly 200")
+    expect_refusal(firm, cy, form_of(firm, Split { abstain: 201 }, none), "has 201 shares")
+    expect_refusal(firm, cy, for_both(Company { ..firm, articles: "x" }, cy), "no such resolution")
+    expect_refusal(firm, cy, Form {}, "needs a vote or a proxy")
+    expect_refusal(firm, cy, none, "no form to withdraw")
+    expect_refusal(firm, cy, Form { ..good, proxy_id: firm.di.id }, "can't be a proxy")
+    expect_refusal(firm, cy, Form { ..good, proxy_id: firm.sue.id }, "another holder")
+    expect_refusal(firm, firm.bo, Form { proxy_id: firm.bo.id }, "another holder")
+    expect firm.ann.client.send(saving(firm, cy, good)) fails e and e.kind is :forbidden
+    expect firm.sue.client.send(Server.forms.save(firm.id, firm.sue.id, Seen.of(0), good)) fails e
+      and e.kind is :not_found
+
+    set_disabled(firm, firm.bo, true)
+    expect_refusal(firm, firm.bo, for_both(firm, firm.bo), "This holder's account is disabled")
+    expect_refusal(firm, cy, good, "That proxy's account has been disabled")
+    set_disabled(firm, firm.bo, false)
+    wait_until(on_march(8, "09:00:00"))
+    expect_refusal(firm, cy, good, "The voting has closed")
+
+    expect totals(firm) == [(0, 0, 0, 1_000), (0, 0, 0, 1_000)] and record_of(firm).is_empty()
+    expect not mail_to("bo", since).any(it => it.contains("has asked you") or it.contains("form"))
+  })
+}
+
+test "a replacement may keep a proxy who has since been disabled" {
+  play(() => {
+    (firm, since) = (bo_carries_cy(), checkpoint())
+    set_disabled(firm, firm.bo, true)
+    hand_in(firm, firm.cy, Form { proxy_id: firm.bo.id })
+    wait(1m)
+    expect since.outgoing_calls("MAIL ").map(it => it.contains("you can't sign in")) == [true]
+    expect totals(firm) == [(400, 0, 0, 600), (400, 200, 0, 400)]
+  })
+}
+
+test "mail to a proxy that's held up is dropped only if that holder's form has removed them" {
+  play(() => {
+    firm = paper_opened()
+    scenarios.set_peer("smtp", :down)
+    for holder in [firm.cy, firm.di] { hand_in(firm, holder, Form { proxy_id: firm.bo.id }) }
+    hand_in(firm, firm.di, each(some(Form { proxy_id: firm.ann.id }), none))
+    since = checkpoint()
+    scenarios.set_peer("smtp", :ok)
+    wait(30m)
+    expect mail_to("bo", since).map(it => it.contains("Cy has asked you")) == [true]
+  })
+}
+
+test "of two secretaries who record a form at once, just one is accepted and listed" {
+  play(() => {
+    (firm, (tom, _)) = (paper_opened(), invited("tom", :secretary))
+    entered = [for_both(firm, firm.cy), cys_form(firm)]
+    (senders, sent) = ([firm.sue.client, tom], entered.map(it => saving(firm, firm.cy, it)))
+    simulate(only: [], () => {
+      statuses = tasks.map_index(2, i => senders[i].post_call(sent[i]).status())
+      winner = statuses.find(200) else panic("one is accepted")
+      expect statuses[1 - winner] == 400 and on_file(firm, firm.cy).form == entered[winner]
+      firm.close()
+      expect record_of(firm) == [["recorded by sue", "recorded by tom"][winner]]
+    })
+  })
+}
