@@ -7,7 +7,6 @@ import ./access { FormFile }
 import ./account
 import ./ballot { Form }
 import ./meeting { FormAction, FormChange, Holding, Meeting }
-import ./notices
 import ./proxies
 import ./state { State }
 
@@ -35,8 +34,7 @@ export mutation save(
     else fail calls.invalid("There's no form to withdraw.")
   if form is some(entered) { check_form(saved, entered, holding.shares) }
   if form?.proxy_id != filed.form?.proxy_id {
-    if form?.proxy_id is some(chosen) { proxies.check_can_serve(tx, saved, holder_id, chosen) }
-    notices.tell_proxy(edit tx, id, holder_id, holding.name, form?.proxy_id)
+    proxies.check_and_tell(edit tx, id, saved, holder_id, form?.proxy_id)
   }
 
   access.put_form(edit db, secretary, id, holder_id, holding.shares, form)

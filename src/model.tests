@@ -204,6 +204,7 @@ fn Room.expected_paper(self, model: Model, seat: Int) -> BallotPaper {
     holder_id: @people[seat].id,
     shares: model.terms.holdings[seat],
     proxy_id: @id_of(model.proxies.get(seat)),
+    is_proxy_from_form: false,
     votes,
     unvoted: items - votes.size,
   }

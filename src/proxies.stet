@@ -10,7 +10,8 @@ import ./on_record
 import ./state { database, State }
 import ./voting { BallotPaper }
 
-// Names the user's proxy, or removes them if `proxy_id` is none.
+// Names the user's proxy, or removes them if `proxy_id` is none. `seen` may leave out a proxy who
+// came from a form, so that no form can get this refused.
 export mutation appoint(
   user: User,
   edit db: State,
@@ -51,16 +52,20 @@ export mutation appoint(
 
   saved = access.meeting_to_vote_at(db, user, id, tx.now)
   var own = access.ballot_to_mark(db, user, id, saved)
-  seen.check_unchanged(own.proxy_id)
-  if proxy_id == own.proxy_id { return }
-  if proxy_id is some(chosen) { check_can_serve(tx, saved, user.id, chosen) }
-  holding = saved.register.get(user.id) else panic("only a holder has a ballot")
-  notices.tell_proxy(edit tx, id, user.id, holding.name, proxy_id)
+  if seen.value is not none or not own.is_proxy_from_form { seen.check_unchanged(own.proxy_id) }
+  if proxy_id != own.proxy_id { check_and_tell(edit tx, id, saved, user.id, proxy_id) }
   own.appoint(proxy_id)
   db.ballots.put((id, user.id), Private(user.id, own))
 }
 
-pub fn check_can_serve(tx: Tx, saved: Meeting, holder_id: Str, proxy_id: Str) {
+// Each change of a holder's proxy goes through this, whether it's made online or by a form.
+pub fn check_and_tell(edit tx: Tx, id: Str, saved: Meeting, holder_id: Str, proxy_id: Text?) {
+  if proxy_id is some(chosen) { check_can_serve(tx, saved, holder_id, chosen) }
+  holding = saved.register.get(holder_id) else panic("only a holder has a ballot")
+  notices.tell_proxy(edit tx, id, holder_id, holding.name, proxy_id)
+}
+
+fn check_can_serve(tx: Tx, saved: Meeting, holder_id: Str, proxy_id: Str) {
   if proxy_id == holder_id or not saved.register.has(proxy_id) {
     fail calls.invalid("A proxy has to be another holder on this meeting's register.")
   }

@@ -11,13 +11,14 @@ import ./on_record
 import ./state { State }
 
 // The vote that counts for a holding on one resolution.
-pub data Vote { split: Split, is_by_proxy: Bool }
+pub data Vote { split: Split, is_by_proxy: Bool, is_from_form: Bool = false }
 
 // A ballot as its holder or their proxy is shown it. `votes` is by the resolution's id.
 pub data BallotPaper {
   key holder_id: Text,
   shares: Shares,
   proxy_id: Text?,
+  is_proxy_from_form: Bool,
   votes: Map<Text, Vote>,
   unvoted: Int,  // how many resolutions have no vote yet
 }
@@ -34,11 +35,22 @@ pub fn BallotPaper.new(saved: Meeting, holder_id: Str, marked: Ballot) -> Ballot
     invariant every item, _ in votes { marked.counted(item) is not none }
 
     split = marked.counted(resolution.id) else continue
-    votes[resolution.id] = Vote { split, is_by_proxy: not marked.instructions.has(resolution.id) }
+    votes[resolution.id] = Vote {
+      split,
+      is_by_proxy: not marked.instructions.has(resolution.id),
+      is_from_form: marked.instructions_from_form.has(resolution.id),
+    }
   }
 
   unvoted = saved.resolutions.size - votes.size
-  BallotPaper { holder_id, shares: marked.shares, proxy_id: marked.proxy_id, votes, unvoted }
+  BallotPaper {
+    holder_id,
+    shares: marked.shares,
+    proxy_id: marked.proxy_id,
+    is_proxy_from_form: marked.is_proxy_from_form,
+    votes,
+    unvoted,
+  }
 }
 
 spec fn shows(votes: Map<Text, Vote>, marked: Ballot, resolution_id: Text) -> Bool {
@@ -74,7 +86,8 @@ export query my_ballot(user: User, db: State, id: Text) -> BallotPaper? {
 }
 
 // Gives the user's own vote on a resolution, or withdraws it if `vote` is none. `seen` is their own
-// earlier vote and never their proxy's, so nothing that a proxy does can get this refused.
+// earlier vote and never their proxy's, so nothing that a proxy does can get this refused. Nor can
+// a form, since the page leaves its votes out too.
 export mutation cast(
   user: User,
   edit db: State,
@@ -106,7 +119,10 @@ export mutation cast(
   saved = access.meeting_to_vote_at(db, user, id, tx.now)
   var own = access.ballot_to_mark(db, user, id, saved)
   check_vote(saved, resolution_id, vote, own.shares)
-  seen.check_unchanged(own.instructions.get(resolution_id), message: changed_elsewhere)
+  if seen.value is not none or not own.instructions_from_form.has(resolution_id) {
+    seen.check_unchanged(own.instructions.get(resolution_id), message: changed_elsewhere)
+  }
+
   own.instruct(resolution_id, vote)
   db.ballots.put((id, user.id), Private(user.id, own))
   prove on_record.differs_only_in_ballot(db, old db, id, user.id)  // This shortens the search.

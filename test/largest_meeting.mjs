@@ -131,7 +131,11 @@ async function checkCarried({ id, holders, resolutions }) {
     carried.map((paper) => [paper.holder_id, resolutions.map((it) => paper.votes[it.id])]),
     seats.filter(hasProxy).map((seat) => [
       holders[seat].id,
-      items.map((item) => ({ split: countedVote(seat, item), is_by_proxy: !ownVote(seat, item) })),
+      items.map((item) => ({
+        split: countedVote(seat, item),
+        is_by_proxy: !ownVote(seat, item),
+        is_from_form: false,
+      })),
     ]),
   );
 }

@@ -44,12 +44,13 @@ pub view OwnBallot(papers: Papers, ballot: BallotPaper, proxy_can_vote: Bool) {
 view OwnVote(papers: Papers, resolution: Resolution, ballot: BallotPaper, proxy_can_vote: Bool) {
   live vote: Vote? = ballot.votes.get(resolution.id)
   live own = if @vote?.is_by_proxy == false { @vote?.split } else { none }
+  live online = if @vote?.is_from_form == true { none } else { @own }
 
   // A new vote replaces the one that's still on its way, if there is one.
   live unsaved = Server.voting.cast.pending.last_where(it => it.args.resolution_id == resolution.id)
 
   // allow(unchecked-edit): A new vote doesn't depend on the old one. This only stops a late call.
-  live replaced = Seen<Split?>.of(if @unsaved is some(call) { call.args.vote } else { @own })
+  live replaced = Seen<Split?>.of(if @unsaved is some(call) { call.args.vote } else { @online })
 
   if papers.stage is :open {
     <VoteButtons
@@ -64,6 +65,7 @@ view OwnVote(papers: Papers, resolution: Resolution, ballot: BallotPaper, proxy_
   <p class="receipt" class.muted={@vote is none} aria-live="polite">
     match @vote {
       some(cast) if cast.is_by_proxy => "Your proxy voted {figures.split(cast.split)}."
+      some(cast) if cast.is_from_form => "From your paper form: {figures.split(cast.split)}."
       some(cast) => "You voted {figures.split(cast.split)}."
       none if papers.stage is not :open => "Your shares were absent."
       none if proxy_can_vote => "Your proxy decides, unless you vote."

@@ -11,7 +11,9 @@ import ../../src/voting { BallotPaper }
 import ./register_table { name_of }
 
 pub view ProxyCard(papers: Papers, ballot: BallotPaper, hindrance: Hindrance?) {
-  live decision = calls.deciding_on(ballot.proxy_id)
+  // The holder's choice stands whatever a form says, so a change of form mustn't stop it.
+  live named_online = if ballot.is_proxy_from_form { none } else { ballot.proxy_id }
+  live decision = calls.deciding_on(@named_online)
 
   action remove(name: Text) {
     skip if running
@@ -27,6 +29,7 @@ pub view ProxyCard(papers: Papers, ballot: BallotPaper, hindrance: Hindrance?) {
       name = name_of(papers, proxy_id)
       <h2>"Your proxy"</h2>
       <p class="person"><Avatar name={name}/><strong>{name}</strong></p>
+      if ballot.is_proxy_from_form { <p>"Named on your paper form."</p> }
       if hindrance is some(reason) {
         <p class="alert warning">{warning(reason)}</p>
       } else {
