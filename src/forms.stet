@@ -7,6 +7,7 @@ import ./access { FormFile }
 import ./account
 import ./ballot { Form }
 import ./meeting { FormAction, FormChange, Holding, Meeting }
+import ./notices
 import ./proxies
 import ./state { State }
 
@@ -41,6 +42,7 @@ export mutation save(
   secretary_name = account.name_of(db, tx.user_id)
   entry = FormChange { holder_id, action, at: tx.now, secretary_name }
   db.form_changes.insert((id, db.form_changes.count_under(id)), entry)
+  notices.tell_form_changed(edit tx, id, entry)
 }
 
 const changed_elsewhere = "This holder's form has changed since you saw it, so nothing was saved."

@@ -8,7 +8,7 @@ import server/mail
 import server/rate
 import ./account_mail
 import ./mail_settings { Mailer }
-import ./meeting { Meeting }
+import ./meeting { FormAction, FormChange, Meeting }
 import ./state { database, State }
 
 pub type News =
@@ -19,6 +19,7 @@ pub type News =
   | disabled
   | proxy_disabled(proxy_id: Text)
   | closed
+  | form_changed(action: FormAction, at: Moment)
 
 // The mail is written when it's sent, so it has the closing time as it is by then.
 data Notice { meeting_id: Text, recipient_id: Text, news: News }
@@ -59,6 +60,12 @@ pub fn tell_disabled(edit tx: Tx, meeting_id: Str, recipient_id: Str) {
 pub fn tell_proxy_is_disabled(edit tx: Tx, meeting_id: Str, recipient_id: Str, proxy_id: Str) {
   notice = Notice { meeting_id, recipient_id, news: :proxy_disabled(proxy_id) }
   replace_waiting(edit tx, lost_proxy_owner(meeting_id, recipient_id), notice)
+}
+
+pub fn tell_form_changed(edit tx: Tx, meeting_id: Str, change: FormChange) {
+  FormChange { holder_id, action, at, .. } = change
+  notice = Notice { meeting_id, recipient_id: holder_id, news: :form_changed(action, at) }
+  Notices {}.add(edit tx, "form {meeting_id} {holder_id}", notice)
 }
 
 fn lost_proxy_owner(meeting_id: Str, holder_id: Str) -> Text {
@@ -104,6 +111,9 @@ fn send_in_turn(mailer: Mailer, site_url: Href, notice: Notice) -> Delivery {
 fn send(mailer: Mailer, site_url: Href, notice: Notice) -> Delivery {
   // A paper holder has no account, and so gets no mail.
   recipient = database.members().get(notice.recipient_id) else return :dropped
+
+  // This waits, or else disabling a holder would keep them from ever hearing of their form.
+  if recipient.disabled and notice.news is :form_changed(_, _) { fail jobs.again_in(10m) }
   if recipient.disabled and notice.news is not :disabled { return :dropped }
   held = database.state().meetings.get(notice.meeting_id) else return :dropped
   if not is_still_news(notice, held) { return :dropped }
@@ -123,27 +133,31 @@ fn send(mailer: Mailer, site_url: Href, notice: Notice) -> Delivery {
 
 fn is_still_news(notice: Notice, held: Meeting) -> Bool {
   Notice { meeting_id, recipient_id, news } = notice
-  if news is not :closed and not held.takes_votes(Clock.now()) { return false }
+  if news is not :closed | :form_changed(_, _) and not held.takes_votes(Clock.now()) {
+    return false
+  }
+
   match news {
     :warned(may_close_from) => held.may_close_from() == may_close_from
     :extended(closes_at) => held.details.closes_at == closes_at
     :disabled => is_disabled(recipient_id)
       and not database.state().told_disabled_at.has((meeting_id, recipient_id))
     :proxy_disabled(proxy_id) => is_disabled(proxy_id)
-    :opened | :named_proxy(_) | :closed => true
+    :opened | :named_proxy(_) | :closed | :form_changed(_, _) => true
   }
 }
 
 fn is_disabled(member_id: Str) -> Bool { database.members().get(member_id)?.disabled == true }
 
 table subject(news: News) -> Text {
-  :opened            => "The voting is open"
-  :named_proxy(_)    => "You've been named as a proxy"
-  :warned(_)         => "The voting may close early"
-  :extended(_)       => "The voting has been extended"
-  :disabled          => "Your account has been disabled"
-  :proxy_disabled(_) => "Your proxy can't vote for you"
-  :closed            => "The results are in"
+  :opened                  => "The voting is open"
+  :named_proxy(_)          => "You've been named as a proxy"
+  :warned(_)               => "The voting may close early"
+  :extended(_)             => "The voting has been extended"
+  :disabled                => "Your account has been disabled"
+  :proxy_disabled(_)       => "Your proxy can't vote for you"
+  :closed                  => "The results are in"
+  :form_changed(action, _) => "Your paper form has been {action.name}"
 }
 
 fn explanation(news: News, held: Meeting) -> Text {
@@ -159,6 +173,10 @@ fn explanation(news: News, held: Meeting) -> Text {
     :proxy_disabled(_) => "Your proxy's account has been disabled, so they can't sign in. "
       + "Please vote your shares yourself, or name another proxy."
     :closed => "The voting has closed, and you can see which resolutions passed."
+    :form_changed(action, at) =>
+      "Your paper form was {action.name} by a secretary on {in_utc(at)}. "
+        + "If you didn't ask for that, please object at once. "
+        + "Anything that you do online before the voting closes overrules a form."
   }
 }
 

@@ -1,10 +1,12 @@
 import calls { Seen }
 import server/scenarios { Checkpoint, checkpoint, set_peer, wait }
-import ./company { Company, Member, in_draft, opened }
+import ./company { Company, Member, in_draft, on_march, opened, paper_opened, wait_until }
+import ./forms { for_both, hand_in }
 import ./main { play }
 import ./people
 import ./poll
 import ./proxies { name_proxy }
+import ./results { set_disabled }
 import ./voting
 
 with scenarios
@@ -140,5 +142,46 @@ test "whoever a holder names, they cause few emails, hold up no others, and thei
     expect mail_to("cy", settled).size == 1
     wait(5h)
     expect mail_to("bo", settled).size == 1
+  })
+}
+
+test "a holder is told of their form, but not its votes, even if they've never joined" {
+  play(() => {
+    firm = paper_opened(has_bo_joined: each(true, false))
+    wait_until(on_march(1, "10:00:00"))
+    since = checkpoint()
+    for holder in [firm.bo, firm.cy] { hand_in(firm, holder, for_both(firm, holder)) }
+    wait(1m)
+    expect since.outgoing_calls("MAIL ").size == 1
+    expect mail_to("bo", since)[0].lines().filter(it => not it.is_blank()) == [
+      "AGM",
+      "Your paper form was recorded by a secretary on 2027-03-01 at 10:00 UTC. "
+        + "If you didn't ask for that, please object at once. "
+        + "Anything that you do online before the voting closes overrules a form.",
+      "https://app.example/meetings/{firm.id}",
+    ]
+  })
+}
+
+test "each mail about a form outlasts the closing, and waits while its holder is disabled" {
+  play(() => {
+    (firm, is_disabled) = (paper_opened(), each(false, true))
+    set_peer("smtp", :down)
+    form = for_both(firm, firm.bo)
+    for change in [some(copy form), some(copy form), none] { hand_in(firm, firm.bo, change) }
+    firm.close()
+    set_disabled(firm, firm.bo, is_disabled)
+    since = checkpoint()
+    set_peer("smtp", :ok)
+    if is_disabled {
+      wait(96h)  // Mail that fails is given up after three days.
+      expect mail_to("bo", since).is_empty() and mail_to("ann", since).size == 1
+      set_disabled(firm, firm.bo, false)
+    }
+
+    wait(30m)
+    for action in ["recorded", "replaced", "withdrawn"] {
+      expect mail_to("bo", since).count(it => it.contains("form was {action}")) == 1
+    }
   })
 }
