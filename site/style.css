@@ -57,6 +57,8 @@ td button.icon { margin: 0 }
 .person { display: flex; align-items: center; gap: 0.75rem; overflow-wrap: anywhere }
 .person > div { flex: 1 }
 
+.missing-forms { max-height: 12rem; margin: 0; overflow: auto; overflow-wrap: anywhere }
+
 .agenda > li { padding: 1rem 1rem 1rem 0.5rem }
 .people { align-items: start }
 .people li { align-items: center; gap: 0.75rem }

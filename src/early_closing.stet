@@ -5,12 +5,19 @@ import ./count
 import ./meeting { Meeting }
 import ./on_record
 import ./state { State }
-import ./turnout
+import ./turnout { Attendance }
 
 pub type Ground = all_voted | no_quorum | warned
 
-// `from` is when a standing warning will allow it.
-pub type Ruling = allowed(Ground) | refused(from: Moment?)
+pub type Warning = not_given | running(until: Moment) | has_stood
+
+pub data Obstacles {
+  warning: Warning,
+  formless_ids: List<Text>,     // the paper holders with no form, whom a warning can't reach
+  has_account_with_form: Bool,  // Such a holder needs time to object.
+}
+
+pub type Ruling = allowed(Ground) | refused(Obstacles)
 
 pub fn ruling(db: State, secretary: Staff, id: Text, saved: Meeting, now: Now) -> Ruling {
   proved require db.meetings.row(id) is some(held) and identical(saved, held)
@@ -19,10 +26,25 @@ pub fn ruling(db: State, secretary: Staff, id: Text, saved: Meeting, now: Now) -
     (result is :allowed(_)) == on_record.may_close_early(db, id, saved, now)
   }
 
-  if not has_quorum(db, secretary, id, saved) { return :allowed(:no_quorum) }
-  if access.all_have_voted(db, secretary, id, saved) { return :allowed(:all_voted) }
-  earliest = saved.may_close_from() else return :refused(none)
-  if now >= earliest { :allowed(:warned) } else { :refused(earliest) }
+  lines = turnout.get(User.of_staff(secretary), db, id) else panic("a secretary sees the turnout")
+  if not makes_quorum(saved, lines) { return :allowed(:no_quorum) }
+
+  has_account_with_form = lines.any(it => it.has_form and not saved.paper_holders.has(it.holder_id))
+  if not has_account_with_form and access.all_have_voted(db, secretary, id, saved) {
+    return :allowed(:all_voted)
+  }
+
+  warning = warning_at(saved, now)
+  formless_ids = lines
+    .filter(it => saved.paper_holders.has(it.holder_id) and not it.has_form)
+    .map(it => copy it.holder_id)
+  if warning is :has_stood and formless_ids.is_empty() { return :allowed(:warned) }
+  :refused(Obstacles { warning, formless_ids, has_account_with_form })
+}
+
+fn warning_at(saved: Meeting, now: Moment) -> Warning {
+  earliest = saved.may_close_from() else return :not_given
+  if now >= earliest { :has_stood } else { :running(earliest) }
 }
 
 pub fn has_quorum(db: State, secretary: Staff, id: Text, saved: Meeting) -> Bool {
@@ -30,6 +52,10 @@ pub fn has_quorum(db: State, secretary: Staff, id: Text, saved: Meeting) -> Bool
   claim if succeeds { result == on_record.has_quorum(db, id, saved) }
 
   lines = turnout.get(User.of_staff(secretary), db, id) else panic("a secretary sees the turnout")
+  makes_quorum(saved, lines)
+}
+
+fn makes_quorum(saved: Meeting, lines: [Attendance]) -> Bool {
   lines.sum(it => it.shares_present)
     >= count.shares_for_quorum(saved.total_shares(), saved.details.quorum)
 }

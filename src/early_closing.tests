@@ -3,8 +3,9 @@ import tasks
 import test_tabs { BrowserTab, css }
 import server/scenarios { wait }
 import ../share/shares { Split }
-import ./company { Company, Member, on_march, three_opened, wait_until }
+import ./company { Company, Member, on_march, paper_opened, three_opened, wait_until }
 import ./count { Outcome, Tally }
+import ./forms { all_for, for_both, form_of, hand_in, totals, vote_for_both }
 import ./main { play }
 import ./poll
 import ./proxies { name_proxy, vote_for }
@@ -171,5 +172,71 @@ test "a closing that races the vote that makes the quorum never passes anything"
         expect statuses == [200, 403] and first_decision(firm).1 is :no_quorum
       }
     })
+  })
+}
+
+// ## With paper forms
+
+// Everyone but Di, who is on paper, has voted on everything.
+fn waiting_for_di() -> Company {
+  firm = paper_opened()
+  for holder in [firm.ann, firm.bo] { vote_for_both(firm, holder) }
+  hand_in(firm, firm.cy, for_both(firm, firm.cy))
+  firm
+}
+
+test "a warning is a ground only while every paper holder has a form" with test_tabs {
+  play(() => {
+    firm = waiting_for_di()
+    partial = form_of(firm, all_for(firm.di), none)
+    if each(false, true) {
+      hand_in(firm, firm.di, partial)
+      hand_in(firm, firm.di, none)
+    }
+
+    expect firm.warn_and_close() fails e and e.message.contains("some paper holders have no form")
+    sue = firm.page_of(firm.sue)
+    expect advice(sue)
+      == "You can't close the voting yet, though the warning has stood for 24 hours."
+    expect sue.texts(css(".missing-forms li")) == ["Di"] and sue.is_disabled("Close and count")
+
+    hand_in(firm, firm.di, partial)
+    wait(3s)
+    expect sue.count(css(".missing-forms")) == 0
+    sue.click("Close and count")
+    sue.click("Close it")
+    expect firm.papers().stage is :closed(_)
+      and totals(firm) == [(1_000, 0, 0, 0), (900, 0, 0, 100)]
+  })
+}
+
+test "paper holders' forms count toward every holding's having voted" {
+  play(() => {
+    firm = waiting_for_di()
+    hand_in(firm, firm.di, form_of(firm, all_for(firm.di), none))
+    expect_refusal(firm)
+    hand_in(firm, firm.di, for_both(firm, firm.di))
+    firm.close()
+  })
+}
+
+test "while a holder with an account has a form, it takes a warning" with test_tabs {
+  play(() => {
+    firm = paper_opened(has_bo_joined: false)
+    vote_for_both(firm, firm.ann)
+    for holder in [firm.cy, firm.di, firm.bo] { hand_in(firm, holder, for_both(firm, holder)) }
+    expect_refusal(firm)
+    sue = firm.page_of(firm.sue)
+    expect advice(sue)
+      == "A holder with an account needs time to object to their paper form, so it takes a warning. "
+        + "You can't close the voting until 24 hours after you warn the holders."
+    sue.click("Warn the holders")
+    sue.click("Send the warning")
+    expect advice(sue).ends_with("You can't close the voting until Mar 2, 2027, 9:01 AM.")
+    sue.close()
+    expect_refusal(firm)
+    wait(24h)
+    firm.close()
+    expect forms.final_results(firm).present == 1_000
   })
 }

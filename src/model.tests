@@ -225,6 +225,7 @@ fn Room.compare_ballots(self, model: Model) {
       directly: paper.votes.count((_, vote) => not vote.is_by_proxy),
       by_proxy: paper.votes.count((_, vote) => vote.is_by_proxy),
       shares_present: model.shares_present(seat),
+      has_form: false,
     }
   }
 }

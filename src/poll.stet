@@ -6,7 +6,7 @@ import server/private_rows
 import ../share/closing_time
 import ./access
 import ./disabling
-import ./early_closing { Ruling }
+import ./early_closing { Obstacles, Ruling }
 import ./meeting { Meeting }
 import ./notices
 import ./on_record
@@ -122,13 +122,21 @@ export mutation close(
     fail calls.invalid("There's no longer a quorum, so the voting is still open.")
   }
 
-  if early_closing.ruling(db, secretary, id, saved, tx.now) is :refused(_) {
-    fail calls.invalid(
-      "The voting is still open. There's a quorum, and some holders have yet to vote, so they need 24 hours' warning."
-    )
+  if early_closing.ruling(db, secretary, id, saved, tx.now) is :refused(obstacles) {
+    fail calls.invalid("The voting is still open. There's a quorum, and {in_words(obstacles)}")
   }
 
   end_voting(edit db, edit tx, id, saved, tx.now)
+}
+
+fn in_words(obstacles: Obstacles) -> Text {
+  if not obstacles.formless_ids.is_empty() {
+    "some paper holders have no form. A warning can't reach them."
+  } else if obstacles.has_account_with_form {
+    "a holder with an account has a paper form, so they need 24 hours' warning."
+  } else {
+    "some holders have yet to vote, so they need 24 hours' warning."
+  }
 }
 
 // Closes each meeting when its time comes, until the server stops. This can run late, so ballots

@@ -127,9 +127,11 @@ pub State is saved_state.Stored {
       (some(was), some(changed)) = (old_row, new_row) else return true
       changed.stage is not :closed(_)
         or tx.now >= was.details.closes_at
-        or (was.warned_at is some(at) and at <= tx.now - 24h)
+        or (was.warned_at is some(at)
+          and at <= tx.now - 24h
+          and paper_holders_have_forms(after, id, was))
         or lacks_quorum(after, id, was)
-        or is_fully_voted(after, id, was)
+        or (is_fully_voted(after, id, was) and only_paper_holders_have_forms(after, id, was))
     })
 
     kept_is_fair =
@@ -340,6 +342,23 @@ fn is_fully_voted(db: State, id: Text, held: Meeting) -> Bool {
   })
 }
 
+fn paper_holders_have_forms(db: State, id: Text, held: Meeting) -> Bool {
+  held.register.all(
+    (holder_id, _) => not held.paper_holders.has(holder_id) or has_form(db, id, holder_id)
+  )
+}
+
+fn only_paper_holders_have_forms(db: State, id: Text, held: Meeting) -> Bool {
+  held.register.all(
+    (holder_id, _) => held.paper_holders.has(holder_id) or not has_form(db, id, holder_id)
+  )
+}
+
+fn has_form(db: State, id: Text, holder_id: Text) -> Bool {
+  row = db.ballots.get((id, holder_id))
+  inside(row)?.form is not none
+}
+
 fn keeps_wishes(old_ballot: read Ballot?, new_ballot: read Ballot?) -> Bool {
   (some(was), some(changed)) = (old_ballot, new_ballot) else return false
   changed.instructions == was.instructions and changed.proxy_id == was.proxy_id
@@ -389,11 +408,11 @@ fn adds_entry(before: State, after: State, id: Text, holder_id: Text) -> Bool {
 fn has_happened(before: State, after: State, id: Text, entry: FormChange) -> Bool {
   old_row = before.ballots.get((id, entry.holder_id))
   new_row = after.ballots.get((id, entry.holder_id))
-  (had_form, has_form) = (inside(old_row)?.form is not none, inside(new_row)?.form is not none)
+  (had_one, has_one) = (inside(old_row)?.form is not none, inside(new_row)?.form is not none)
   changes_form(inside(old_row), inside(new_row)) and match entry.action {
-    :recorded => not had_form and has_form
-    :replaced => had_form and has_form
-    :withdrawn => had_form and not has_form
+    :recorded => not had_one and has_one
+    :replaced => had_one and has_one
+    :withdrawn => had_one and not has_one
   }
 }
 

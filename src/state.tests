@@ -364,6 +364,23 @@ test "a form never overrides what a holder did online" {
   expect not is_allowed("ann", :open, anns: anns, db => put_ballot(edit db, "ann", unmarked))
 }
 
+test "a warning is no ground without each paper holder's form, nor every vote with another's" {
+  (day_ago, complete) =
+    (Moment.epoch() - 24h, on_paper().with_form(form_for(["dividend", "auditor"])))
+  var held = Meeting { ..with_cy_on_paper(), warned_at: day_ago }
+  held.details.quorum = 33
+  expect not may_close_early(held)
+
+  held.register.retain((id, _) => id == "ann")
+  held.paper_holders = Set()
+  expect may_close_early(held, anns: complete)
+  expect not may_close_early(Meeting { ..held, warned_at: none }, anns: complete)
+
+  held.paper_holders.add("ann")
+  expect may_close_early(held, anns: on_paper())
+  expect may_close_early(Meeting { ..held, warned_at: none }, anns: complete)
+}
+
 test "each change of a form goes on the record" {
   changed = each(replaced(), on_paper().with_form(none), on_paper().with_form(on_paper().form))
   expect not is_allowed("sue", :open, anns: on_paper(), db => put_ballot(edit db, "ann", changed))

@@ -14,6 +14,7 @@ pub data Attendance {
   directly: Int,
   by_proxy: Int,
   shares_present: Int,
+  has_form: Bool,
 }
 
 pub fn Attendance.new(holder_id: Str, marked: Ballot) -> Attendance {
@@ -23,6 +24,7 @@ pub fn Attendance.new(holder_id: Str, marked: Ballot) -> Attendance {
     directly: marked.instructions.size,
     by_proxy: marked.proxy_votes.count((id, _) => not marked.instructions.has(id)),
     shares_present: if marked.took_part() { marked.shares } else { 0 },
+    has_form: marked.form is not none,
   }
 }
 

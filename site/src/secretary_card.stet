@@ -6,9 +6,11 @@ import router
 import widgets/dialog
 import ../../share/figures
 import ../../src/drafting
+import ../../src/early_closing { Obstacles }
 import ../../src/meetings { Papers }
 import ../../src/poll { Choices }
 import ./details_screens { ClosingTimeField }
+import ./register_table { name_of }
 import ./share_bars { QuorumBar }
 
 pub view SecretaryCard(papers: Papers, present: Int) {
@@ -82,7 +84,7 @@ view OpenControls(papers: Papers, present: Int) {
   action warn() {
     skip if running
 
-    detail = "Every holder is emailed that in 24 hours, you may close the voting. "
+    detail = "Every holder with an account is emailed that in 24 hours, you may close the voting. "
       + "It stays open until you do, or until its closing time."
     if await dialog.confirm("Warn the holders?", detail, accept: "Send the warning") {
       await Server.poll.warn(papers.id)
@@ -94,6 +96,9 @@ view OpenControls(papers: Papers, present: Int) {
     <QuorumBar papers={papers} present={present}/>
     <p class="muted">"Nobody sees the totals for and against until the voting closes."</p>
     if @choices is some(choices) { <p class="advice">{advice(choices)}</p> }
+    if @choices?.closing is some(:refused(obstacles)) {
+      <MissingForms papers={papers} holder_ids={obstacles.formless_ids}/>
+    }
     <div class="row">
       <button on.click={@is_extending = true}>"Extend"</button>
       if @choices?.may_warn == true { <button on.click={warn()}>"Warn the holders"</button> }
@@ -108,18 +113,40 @@ view OpenControls(papers: Papers, present: Int) {
 }
 
 fn advice(choices: Choices) -> Text {
-  until_voted = "You can't close the voting until every holding has voted on everything"
   match choices.closing {
     :allowed(:all_voted) =>
       "You can close the voting now, since every holding has voted on everything."
     :allowed(:warned) =>
       "You can close the voting now, since the holders have had 24 hours' warning."
     :allowed(:no_quorum) => "You can close the voting now, but with no quorum, nothing would pass."
-    :refused(some(earliest)) => "{until_voted}, or until {locale.date_time(earliest)}."
-    :refused(none) if choices.may_warn =>
-      "{until_voted}, or until 24 hours after you warn the holders."
-    :refused(none) =>
-      "{until_voted}. It closes by itself within 24 hours, so it's too late for a warning."
+    :refused(obstacles) => in_words(obstacles, choices.may_warn)
+  }
+}
+
+fn in_words(obstacles: Obstacles, may_warn: Bool) -> Text {
+  (lead, link) = if obstacles.has_account_with_form {
+    (
+      "A holder with an account needs time to object to their paper form, so it takes a warning",
+      ". You can't close the voting until",
+    )
+  } else {
+    ("You can't close the voting until every holding has voted on everything", ", or until")
+  }
+
+  match obstacles.warning {
+    :has_stood => "You can't close the voting yet, though the warning has stood for 24 hours."
+    :running(earliest) => "{lead}{link} {locale.date_time(earliest)}."
+    :not_given if may_warn => "{lead}{link} 24 hours after you warn the holders."
+    :not_given => "{lead}. It closes by itself within 24 hours, so it's too late for a warning."
+  }
+}
+
+view MissingForms(papers: Papers, holder_ids: [Text]) {
+  if not holder_ids.is_empty() {
+    <p>"A warning can't reach these paper holders, so closing early takes a form from each:"</p>
+    <ul class="missing-forms" tabindex="0" aria-label="Paper holders with no form">
+      for id in holder_ids { <li>{name_of(papers, id)}</li> }
+    </ul>
   }
 }
 
@@ -143,7 +170,9 @@ view Extension(papers: Papers, on.close) {
     >
       <h2>"Extend the voting"</h2>
       <ClosingTimeField closes_at={edit @draft}/>
-      <p class="muted">"Every holder is emailed the new time, and any warning is canceled."</p>
+      <p class="muted">
+        "Every holder with an account is emailed the new time, and any warning is canceled."
+      </p>
       <footer>
         <button class="primary">"Save"</button>
         <button type="button" on.click={on.close()}>"Cancel"</button>
