@@ -3,6 +3,7 @@ import server/scenarios { checkpoint, wait }
 import ../share/shares { Split }
 import ./company { Company, Member, on_march, paper_opened, wait_until, with_paper }
 import ./main { play }
+import ./meeting { Details }
 import ./notices { mail_to }
 import ./people { invited }
 import ./proxies { vote_for }
@@ -207,4 +208,17 @@ test "of two secretaries who record a form at once, just one is accepted and lis
       expect record_of(firm) == [["recorded by sue", "recorded by tom"][winner]]
     })
   })
+}
+
+// No screen changes a name, so this edits the table.
+test "the results keep a secretary's name as it was, and leave out other meetings' forms" {
+  at = Moment.epoch()
+  var db = State {}
+  var held = Meeting { details: Details { title: "AGM", closes_at: at }, stage: :closed(at) }
+  held.register["ann"] = Holding { name: "Ann", shares: 1 }
+  db.meetings.insert("agm", held)
+  entry = FormChange { holder_id: "ann", action: :recorded, at, secretary_name: "Tom" }
+  for id in ["ag", "agm", "agm2"] { db.form_changes.insert((id, 0), entry) }
+  db.names.put("tom", "Thomas")
+  expect results.get(backend.fake_user("ann"), db, "agm")?.form_changes == some([entry])
 }

@@ -7,8 +7,10 @@ import ../share/shares { Split }
 import ../site/src/minutes_card { Printer }
 import ./account { sign_in_by_form }
 import ./company { Company, Member, in_draft, opened }
+import ./forms { bo_carries_cy, for_both, hand_in, saving }
 import ./main { play }
 import ./meeting { Holding, Motion }
+import ./people { invited }
 import ./poll
 import ./register
 import ./resolutions
@@ -153,5 +155,39 @@ test "the printout gives the warning, the extension and who was disabled" with t
       expect paper.screen().contains("Holders whose accounts were disabled during the voting:")
       expect paper.texts(css(".exception li")) == ["Bo"] and paper.is_visible("Bo")
     }
+  })
+}
+
+test "the results and the printout list each change of a form, and none of its votes"
+    with test_tabs {
+  set_time_limit(2m)
+  play(() => {
+    (firm, (tom, _)) = (bo_carries_cy(), invited("tom", :secretary))
+    wait(1h)
+    tom.send(saving(firm, firm.cy, for_both(firm, firm.cy)))
+    hand_in(firm, firm.di, for_both(firm, firm.di))
+    wait(1h)
+    hand_in(firm, firm.cy, none)
+    wait(168h)
+    for tab in [firm.page_of(firm.bo), printout(firm, firm.sue)] {
+      expect tab.is_visible("Paper forms")
+        and tab.texts(css(".form-record li")) == [
+          "Cy: form recorded by sue, Mar 1, 2027, 9:01 AM",
+          "Cy: form replaced by tom, Mar 1, 2027, 10:02 AM",
+          "Di: form recorded by sue, Mar 1, 2027, 10:02 AM",
+          "Cy: form withdrawn by sue, Mar 1, 2027, 11:02 AM",
+        ]
+    }
+  })
+}
+
+test "with paper holders but no forms, it says nothing of forms" with test_tabs {
+  set_time_limit(2m)
+  play(() => {
+    firm = company.paper_opened()
+    firm.close()
+    paper = printout(firm, firm.sue)
+    expect paper.is_visible("Too few shares took part, so nothing passed.")
+    expect not paper.screen().contains("form")
   })
 }

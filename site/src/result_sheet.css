@@ -3,3 +3,5 @@
 .decision { break-inside: avoid }
 .outcome { padding: 0.25rem 0.7rem; font-size: 0.9rem; font-weight: 600 }
 .exception ul { margin-block: 0.25rem 0; overflow-wrap: anywhere }
+.form-record ol { margin: 0; overflow-wrap: anywhere }
+.form-record { break-inside: auto }

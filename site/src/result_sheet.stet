@@ -3,6 +3,7 @@ import icons { Icon }
 import locale
 import ../../share/figures
 import ../../src/count { Outcome, Tally }
+import ../../src/meeting { FormChange }
 import ../../src/meetings { Papers }
 import ../../src/results { Decision, Exceptions, Results }
 import ./register_table { name_of }
@@ -19,6 +20,9 @@ pub view ResultSheet(papers: Papers, results: Results) {
       <TallyBar tally={decision.tally} total={papers.total_shares}/>
       if results.has_quorum { <p class="margin muted">{margin(decision)}</p> }
     </article>
+  }
+  if not results.form_changes.is_empty() {
+    <RecordOfForms papers={papers} changes={results.form_changes}/>
   }
 }
 
@@ -69,6 +73,20 @@ view ExceptionNotes(papers: Papers, exceptions: Exceptions) {
       </ul>
     </div>
   }
+}
+
+view RecordOfForms(papers: Papers, changes: [FormChange]) {
+  <section class="card stack form-record">
+    <h2>"Paper forms"</h2>
+    <ol>
+      for i, change in changes key i {
+        <li>
+          <strong>{name_of(papers, change.holder_id)}</strong>
+          ": form {change.action.name} by {change.secretary_name}, {locale.date_time(change.at)}"
+        </li>
+      }
+    </ol>
+  </section>
 }
 
 view OutcomeBadge(outcome: Outcome) {
