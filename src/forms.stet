@@ -1,6 +1,7 @@
 // How a secretary records, replaces and withdraws the forms that holders hand in on paper.
 import calls { Seen }
-import server/backend { Staff, Tx }
+import server/backend { Now, Staff, Tx }
+import server/private_rows
 import ../share/figures
 import ../share/shares { Shares }
 import ./access { FormFile }
@@ -9,11 +10,24 @@ import ./ballot { Form }
 import ./meeting { FormAction, FormChange, Holding, Meeting }
 import ./notices
 import ./proxies
-import ./state { State }
+import ./state { database, State }
 
 export query get(secretary: Staff, db: State, id: Text, holder_id: Text) -> FormFile {
   holding = holding_of(access.any_meeting(db, secretary, id), holder_id)
   access.form_file(db, secretary, id, holder_id, holding.shares)
+}
+
+// Why a holder's form can't be changed now, or none if it can. This takes no `db`, which has the
+// page ask again every two seconds.
+export query obstacle(secretary: Staff, now: Now, id: Text, holder_id: Text) -> Text? {
+  // It opens a ballot only through a query that secrecy.stet covers.
+  claim never uses private_rows.read_as except [get]
+
+  db = database.state()
+  (saved, filed) = (access.any_meeting(db, secretary, id), get(secretary, db, id, holder_id))
+  is_disabled = database.members().get(holder_id)?.disabled == true
+  check_can_change(saved, filed, now, is_disabled) catch refusal { return refusal.message }
+  none
 }
 
 // Records or replaces a holder's form, or withdraws it if `form` is none.

@@ -5,6 +5,7 @@ import site
 import ./layout { Layout }
 import ./account_screen
 import ./details_screens
+import ./form_screen
 import ./meeting_screen
 import ./meetings_screen
 import ./minutes_card { BrowserPrinter, Printer }

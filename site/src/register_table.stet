@@ -22,6 +22,7 @@ data Line {
   proxy: Text = "",
   presence: Presence = :absent,
   voted: Int = 0,
+  has_form: Bool = false,
 }
 
 Line is fields.Fields
@@ -33,10 +34,11 @@ fn Line.new(papers: Papers, holder: Holder, turnout: [Attendance]) -> Line {
   if theirs.proxy_id is some(proxy_id) { line.proxy = name_of(papers, proxy_id) }
   line.presence = presence(theirs.directly > 0, theirs.by_proxy > 0)
   line.voted = theirs.directly + theirs.by_proxy
+  line.has_form = theirs.has_form
   line
 }
 
-pub view RegisterTable(papers: Papers, turnout: List<Attendance>?) {
+pub view RegisterTable(papers: Papers, turnout: List<Attendance>?, is_secretary: Bool) {
   live lines = papers.holders.map(holder => Line(papers, holder, turnout else []))
   live columns = [
     data_table.column("name", "Holder", cell_class: "wrap", also_shows: ["proxy"]),
@@ -44,6 +46,7 @@ pub view RegisterTable(papers: Papers, turnout: List<Attendance>?) {
     data_table.column("stake", "Stake", numeric: true, has_data: false),
     data_table.column("presence", "Took part", hidden: turnout is none),
     data_table.column("voted", "Voted on", hidden: turnout is none),
+    data_table.column("has_form", "Form", hidden: not is_secretary, searchable: false),
   ]
   live table = data_table.table(@lines, it => it.id, @columns, default_sort: "-shares")
 
@@ -55,6 +58,7 @@ pub view RegisterTable(papers: Papers, turnout: List<Attendance>?) {
         "stake" => "{figures.percent(line.shares, papers.total_shares)}"
         "presence" => <TookPart presence={line.presence} is_open={papers.stage is :open}/>
         "voted" => "{line.voted} of {papers.resolutions.size}"
+        "has_form" => if is_secretary { <FormLink papers={papers} line={line}/> }
         else => <Who line={line}/>
       }
     }
@@ -70,6 +74,13 @@ view Who(line: Line) {
     </span>
     if not line.proxy.is_empty() { <small class="muted">"Proxy: {line.proxy}"</small> }
   </div>
+}
+
+view FormLink(papers: Papers, line: Line) {
+  if line.has_form or papers.stage is :open {
+    verb = if line.has_form { "View" } else { "Add" }
+    <a href="/meetings/{papers.id}/forms/{line.id}" aria-label="{verb} form: {line.name}">{verb}</a>
+  }
 }
 
 view TookPart(presence: Presence, is_open: Bool) {
