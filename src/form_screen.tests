@@ -1,9 +1,11 @@
 // The secretary's screen for a holder's form.
 import test_tabs { BrowserTab, css }
 import server/scenarios { wait }
+import ../share/shares { Split }
 import ./company { Company, Member, paper_opened }
-import ./forms { all_against, bo_carries_cy, cys_form, for_both, hand_in, on_file }
+import ./forms { all_against, bo_carries_cy, cys_form, for_both, form_of, hand_in, on_file, saving }
 import ./main { play }
+import ./people { invited }
 import ./results { set_disabled }
 import ./voting { first_vote }
 
@@ -76,5 +78,77 @@ test "the screen says why a form can't be changed, and shows no vote that was ma
     wait(3s)
     expect sue.is_visible("{why}, so no form of theirs can be recorded, replaced or withdrawn.")
     expect as_entered(sue) == ["300 for", "300 for", "None"] and sue.count(css("main button")) == 0
+  })
+}
+
+test "a secretary types in a form, mends it when it's refused, and later replaces it" {
+  play(() => {
+    firm = paper_opened()
+    sue = form_page(firm, firm.cy)
+    sue.click("Record a form")
+    sue.click("Save the form")
+    expect sue.is_visible("A form needs a vote or a proxy.")
+    sue.click("Divided: 1. Accounts")
+    sue.type("Shares for", "150")
+    sue.type("Shares against", "49")
+    sue.click(css("[role=combobox]"))
+    expect sue.texts(css("[role=option]")) == ["Ann", "Bo"]
+    sue.click(css("[role=option]", text: "Bo"))
+    sue.click("Save the form")
+    expect sue.is_visible("Resolution 1 has 199 shares, but it needs exactly 200, or a blank.")
+    sue.type("Shares against", "50")
+    sue.click("Save the form")
+    expect on_file(firm, firm.cy).form == cys_form(firm)
+
+    sue.click("Replace the form")
+    sue.click("Abstain: 2. Articles")
+    sue.click("Save the form")
+    expect as_entered(sue) == ["150 for, 50 against", "200 abstaining", "Bo"]
+
+    sue.click("Replace the form")
+    (label, shown) = each(("Blank", "Blank"), ("For", "200 for"), ("Against", "200 against"))
+    sue.type("Shares for", "slip")  // This mustn't stop the form once it's out of sight.
+    sue.click("{label}: 1. Accounts")
+    sue.type(css("[role=combobox]"), "")
+    sue.press("tab")
+    sue.click("Save the form")
+    expect as_entered(sue) == [shown, "200 abstaining", "None"]
+  })
+}
+
+test "a replacement that began before another secretary's is refused, however often it's sent" {
+  play(() => {
+    (firm, (tom, _)) = (bo_carries_cy(), invited("tom", :secretary))
+    sue = form_page(firm, firm.cy)
+    sue.click("Replace the form")
+    sue.click("For: 2. Articles")
+    toms = form_of(firm, Split { against: 200 }, none, firm.bo.id)
+    tom.send(saving(firm, firm.cy, toms))
+    for _ in 0..2 {
+      sue.click("Save the form")
+      wait(3s)
+      expect sue.screen().contains("has changed since you saw it, so nothing was saved.")
+      expect on_file(firm, firm.cy).form == toms
+    }
+
+    expect as_entered(sue) == ["200 against", "Blank", "Bo"]
+    sue.click("Cancel")
+    sue.click("Replace the form")
+    expect sue.is_checked("Against: 1. Accounts") and sue.is_checked("Blank: 2. Articles")
+  })
+}
+
+test "a form whose reply is lost is recorded once" {
+  play(() => {
+    firm = paper_opened()
+    sue = form_page(firm, firm.cy)
+    sue.click("Record a form")
+    sue.click("For: 1. Accounts")
+    sue.set_network(:lost_reply(1))
+    sue.click("Save the form")
+    wait(20s)
+    expect sue.is_visible("Replace the form")
+    firm.close()
+    expect forms.record_of(firm) == ["recorded by sue"]
   })
 }

@@ -7,6 +7,7 @@ import ../../src/access { FormFile }
 import ../../src/ballot { Form }
 import ../../src/forms
 import ../../src/meetings { Holder, Papers }
+import ./form_editor { FormEditor }
 import ./layout { Shell }
 import ./register_table { name_of }
 
@@ -14,8 +15,10 @@ view FormScreen(id: Text, holder_id: Text) at "/meetings/{id}/forms/{holder_id}"
   live papers = await Server.meetings.papers(id)
   live filed = await Server.forms.get(id, holder_id)
   live obstacle = await Server.forms.obstacle(id, holder_id)
+  var being_replaced: FormFile? = none
 
   holder = @papers.holders.first_where(it => it.id == holder_id) else return
+
   <title>"Paper form for {holder.holding.name}"</title>
   <a class="row" href="/meetings/{id}?tab=register">
     <Icon name={icons.arrow_left}/>"Back to the register"
@@ -31,8 +34,26 @@ view FormScreen(id: Text, holder_id: Text) at "/meetings/{id}/forms/{holder_id}"
     } else {
       <p class="muted">"This holder has no form."</p>
     }
-    if @obstacle is none { <FormButtons meeting_id={id} holder={holder} filed={@filed}/> }
+    if @obstacle is none and @being_replaced is none {
+      <FormButtons
+        meeting_id={id}
+        holder={holder}
+        filed={@filed}
+        on.enter={@being_replaced = @filed}
+      />
+    }
   </section>
+  if @being_replaced is some(start) {
+    <section class="card stack long-form">
+      <h2>"New form"</h2>
+      if start.revision != @filed.revision {
+        <p class="alert warning">
+          "The saved form has changed since you began. Check it above, then cancel and start again."
+        </p>
+      }
+      <FormEditor papers={@papers} holder={holder} start={start} on.close={@being_replaced = none}/>
+    </section>
+  }
 }
 
 view AsEntered(papers: Papers, entered: Form) {
@@ -51,19 +72,27 @@ view AsEntered(papers: Papers, entered: Form) {
   </dl>
 }
 
-view FormButtons(meeting_id: Text, holder: Holder, filed: FormFile) {
+view FormButtons(meeting_id: Text, holder: Holder, filed: FormFile, on.enter) {
   live decision = calls.deciding_on(filed.revision)
 
   action withdraw() {
     skip if running
 
     detail = "Its votes will no longer count, and nor will its proxy's. The results will list this."
-    if await dialog.confirm("Withdraw this form?", detail, accept: "Withdraw", is_destructive: true) {
+    if await dialog.confirm(
+      "Withdraw this form?",
+      detail,
+      accept: "Withdraw",
+      is_destructive: true,
+    ) {
       await Server.forms.save(meeting_id, holder.id, @decision.seen, none)
     }
   }
 
   <div class="row">
+    <button class="primary" on.click={on.enter()}>
+      if filed.form is none { "Record a form" } else { "Replace the form" }
+    </button>
     if filed.form is not none { <button on.click={withdraw()}>"Withdraw the form"</button> }
   </div>
 }

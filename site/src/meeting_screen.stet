@@ -92,7 +92,11 @@ view MeetingScreen(id: Text, edit tab: Tab? = none) at "/meetings/{id}" in Shell
           :resolutions if @papers.stage is :draft => <AgendaEditor papers={@papers}/>
           :resolutions => <Agenda resolutions={@papers.resolutions}/>
           :register if @papers.stage is :draft => <RegisterEditor papers={@papers}/>
-          :register => <RegisterTable papers={@papers} turnout={@turnout} is_secretary={@is_secretary}/>
+          :register => <RegisterTable
+            papers={@papers}
+            turnout={@turnout}
+            is_secretary={@is_secretary}
+          />
         }
       </tabs.Panel>
     </div>

@@ -72,7 +72,7 @@ pub fn possible_proxies(papers: Papers, holder_id: Str) -> List<Holder> {
   papers.holders.filter(it => it.id != holder_id and not it.is_on_paper)
 }
 
-fn candidates(papers: Papers, except_id: Str, search: Str) -> List<combobox.Option> {
+pub fn candidates(papers: Papers, except_id: Str, search: Str) -> List<combobox.Option> {
   var options = possible_proxies(papers, except_id)
     .filter(it => text_search.contains(it.holding.name, search))
     .map(it => combobox.Option { value: it.id, label: it.holding.name })

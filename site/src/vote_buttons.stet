@@ -67,13 +67,13 @@ pub view VoteButtons(
 }
 
 // A Split as it's typed, where a blank means no shares.
-data Typed { in_favor: Portion?, against: Portion?, abstain: Portion? }
+pub data Typed { in_favor: Portion?, against: Portion?, abstain: Portion? }
 
-fn Typed.new(split: Split?) -> Typed {
+pub fn Typed.new(split: Split?) -> Typed {
   Typed { in_favor: split?.in_favor, against: split?.against, abstain: split?.abstain }
 }
 
-fn Typed.split(self) -> Split {
+pub fn Typed.split(self) -> Split {
   Split { in_favor: @in_favor else 0, against: @against else 0, abstain: @abstain else 0 }
 }
 
