@@ -191,3 +191,44 @@ test "with paper holders but no forms, it says nothing of forms" with test_tabs 
     expect not paper.screen().contains("form")
   })
 }
+
+// ## Blank forms
+
+test "a secretary prints a blank form even for a holder who has voted, and a holder can't"
+    with test_tabs, Printer = FakePrinter {} {
+  play(() => {
+    firm = bo_carries_cy()
+    sue = firm.page_of(firm.sue)
+    for control in ["Register", "Add form: Ann", "Blank form", "Print"] { sue.click(control) }
+    expect sue.is_visible("Voting form for Ann, who holds 400 shares")
+    ann = firm.ann.client.open_tab("/meetings/{firm.id}/forms/{firm.ann.id}/blank")
+    expect ann.is_visible("A secretary can print a holder's form while the voting is open.")
+  })
+
+  expect Printer.print.calls.size == 1
+}
+
+test "a blank form has the meeting, the holding and room to vote, and no earlier vote"
+    with test_tabs {
+  set_time_limit(2m)
+  play(() => {
+    firm = bo_carries_cy()
+    paper = firm.sue.client.open_tab("/meetings/{firm.id}/forms/{firm.cy.id}/blank")
+    paper.resize(718, 1_047)
+    paper.set_printing(true)
+    rest = "Needs more than half of the shares voted for or against. For Against Abstain"
+    expect paper.screen().lines()[1..] == [
+      "AGM",
+      "Voting form for Cy, who holds 200 shares",
+      "At the mill.",
+      "The secretary has to record this form before the voting closes on Mar 8, 2027, 9:00 AM (UTC).",
+      "For each resolution, tick one box, or divide all of your shares by writing a number in each. "
+        + "If you leave one blank, your proxy decides it, or else your shares are absent.",
+      "Resolution 1 Accounts To adopt the Accounts. {rest}",
+      "Resolution 2 Articles To adopt the Articles. {rest}",
+      "Proxy, if you want one: another holder, who has an account",
+      "Signature",
+    ]
+    expect paper.bounding_boxes(css(".box")).count(it => it.width > 100.0 and it.height > 30.0) == 6
+  })
+}

@@ -4,6 +4,7 @@ import calls { CallError }
 import site
 import ./layout { Layout }
 import ./account_screen
+import ./blank_form
 import ./details_screens
 import ./form_screen
 import ./meeting_screen

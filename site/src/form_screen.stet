@@ -23,10 +23,17 @@ view FormScreen(id: Text, holder_id: Text) at "/meetings/{id}/forms/{holder_id}"
   <a class="row" href="/meetings/{id}?tab=register">
     <Icon name={icons.arrow_left}/>"Back to the register"
   </a>
-  <hgroup>
-    <h1>"Paper form for {holder.holding.name}"</h1>
-    <p>"{@papers.details.title} · {figures.share_count(holder.holding.shares)}"</p>
-  </hgroup>
+  <header class="long-form">
+    <hgroup>
+      <h1>"Paper form for {holder.holding.name}"</h1>
+      <p>"{@papers.details.title} · {figures.share_count(holder.holding.shares)}"</p>
+    </hgroup>
+    if @papers.stage is :open {
+      <a class="button" href="/meetings/{id}/forms/{holder_id}/blank">
+        <Icon name={icons.printer}/>"Blank form"
+      </a>
+    }
+  </header>
   if @obstacle is some(reason) { <p class="alert warning long-form">{reason}</p> }
   <section class="card stack long-form">
     if @filed.form is some(entered) {
