@@ -1,17 +1,19 @@
-// Six people do things at two meetings in a generated order. Whether each is accepted, what
-// everyone is shown and the results all have to match a plain model, which calls none of the
-// server's code.
+// Six people do things at two meetings in a generated order, and a secretary saves forms for them
+// and for up to two paper holders. Whether each is accepted, what everyone is shown and the results
+// all have to match a plain model, which calls none of the server's code.
 import calls { Seen }
 import random
 import server/scenarios { TestClient, kill, start, wait }
 import ../share/majority { Basis, Majority, Threshold }
 import ../share/shares { Shares, Split }
 import ./account { signed_in }
+import ./ballot { Form }
 import ./company { closing }
 import ./count { Outcome, Tally }
 import ./drafting { agm }
+import ./forms
 import ./main { play }
-import ./meeting { Details, Motion, Quorum }
+import ./meeting { Details, FormAction, Holding, Motion, Quorum }
 import ./meetings
 import ./people { invited }
 import ./poll
@@ -25,24 +27,38 @@ import ./voting { BallotPaper, Vote }
 with scenarios
 
 const seats = 6
+const paper_seats = 2  // These come after the others.
 const items = 5
 
 type Seat = Int where 0 <= it < seats
+type AnySeat = Int where 0 <= it < seats + paper_seats
+type PaperCount = Int where 0 <= it <= paper_seats
 type Item = Int where 0 <= it < items
 type Twelfths = Int where 0 <= it <= 12
 
-data Terms { quorum: Quorum, holdings: [Shares; seats], majorities: [Majority; items] }
+data Terms {
+  quorum: Quorum,
+  holdings: [Shares; seats + paper_seats],
+  paper_count: PaperCount,
+  majorities: [Majority; items],
+}
+
+fn Terms.register(self) -> [Shares] { @holdings[..seats + @paper_count] }
 
 // Two places at which a holding is cut. Its three parts go for, against and abstaining.
 data Cuts { one: Twelfths, other: Twelfths }
 
+data Card { votes: [Cuts?; items], proxy: AnySeat? }
+
 // The first seat is the holder's, and cuts of none withdraw a vote. `by_proxy` is sent by the
-// holder's proxy, or by themselves if they have none, and `by_anyone` by the last seat.
+// holder's proxy, or if they have none, by themselves or a stand-in. `by_anyone` is sent by the
+// last seat.
 type Action =
   | directly(Seat, Item, Cuts?)
-  | appoint(Seat, Seat?)
-  | by_proxy(Seat, Item, Cuts?)
-  | by_anyone(Seat, Item, Cuts?, Seat)
+  | appoint(Seat, AnySeat?)
+  | by_proxy(AnySeat, Item, Cuts?)
+  | by_anyone(AnySeat, Item, Cuts?, Seat)
+  | form(AnySeat, Card?)
   | close
 
 data Step { is_at_second: Bool, action: Action }
@@ -54,11 +70,15 @@ type Model {
   terms: Terms,
   proxies: Map<Int, Int> = Map(),
   votes: Map<(Int, Int), Vote> = Map(),
+  cards: Map<Int, Card> = Map(),
+  went_online: Set<Int> = Set(),
+  chose_proxy_online: Set<Int> = Set(),
+  record: List<(Int, FormAction)> = [],
   is_warned: Bool = false,  // a day ago
   is_closed: Bool = false,
 }
 
-fn Model.split(self, seat: Seat, cuts: Cuts?) -> Split? {
+fn Model.split(self, seat: AnySeat, cuts: Cuts?) -> Split? {
   (Cuts { one, other }, held) = (try cuts, @terms.holdings[seat])
   (low, high) = (held * min(one, other) / 12, held * max(one, other) / 12)
   Split { in_favor: low, against: high - low, abstain: held - high }
@@ -68,17 +88,16 @@ fn Model.split(self, seat: Seat, cuts: Cuts?) -> Split? {
 fn Model.apply(edit self, action: Action) -> Bool {
   if @is_closed { return false }
   match action {
-    :directly(seat, item, cuts) => if @split(seat, cuts) is some(split) {
-      @votes[(seat, item)] = Vote { split, is_by_proxy: false }
-    } else {
-      @votes.retain((at, vote) => at != (seat, item) or vote.is_by_proxy)
+    :directly(seat, item, cuts) => {
+      @went_online.add(seat)
+      @instruct(seat, item, cuts, is_from_form: false)
     }
     :appoint(seat, proxy) => {
-      if proxy == seat { return false }
-      if proxy == @proxies.get(seat) { return true }
-      @votes.retain((at, vote) => at.0 != seat or not vote.is_by_proxy)
-      if proxy is some(other) { @proxies[seat] = other } else { _ = @proxies.swap_remove(seat) }
+      if not @appoint(seat, proxy) { return false }
+      @went_online.add(seat)
+      @chose_proxy_online.add(seat)
     }
+    :form(seat, card) => return @hand_in(seat, card)
     :by_anyone(seat, _, _, sender) if @proxies.get(seat) != sender => return false
     :by_proxy(seat, item, cuts) | :by_anyone(seat, item, cuts, _) => {
       if not @proxies.has(seat) or @votes.get((seat, item))?.is_by_proxy == false { return false }
@@ -88,7 +107,7 @@ fn Model.apply(edit self, action: Action) -> Bool {
       }
     }
     :close => {
-      if @has_quorum() and @votes.size < seats * items and not @is_warned { return false }
+      if not @may_close() { return false }
       @is_closed = true
     }
   }
@@ -96,9 +115,51 @@ fn Model.apply(edit self, action: Action) -> Bool {
   true
 }
 
+fn Model.instruct(edit self, seat: AnySeat, item: Int, cuts: Cuts?, is_from_form: Bool) {
+  if @split(seat, cuts) is some(split) {
+    @votes[(seat, item)] = Vote { split, is_by_proxy: false, is_from_form }
+  } else {
+    @votes.retain((at, vote) => at != (seat, item) or vote.is_by_proxy)
+  }
+}
+
+fn Model.appoint(edit self, seat: AnySeat, proxy: AnySeat?) -> Bool {
+  if proxy is some(other) and (other == seat or other >= seats) { return false }
+  if proxy == @proxies.get(seat) { return true }
+  @votes.retain((at, vote) => at.0 != seat or not vote.is_by_proxy)
+  if proxy is some(other) { @proxies[seat] = other } else { _ = @proxies.swap_remove(seat) }
+  true
+}
+
+// A form is as if the holder had made each of its changes.
+fn Model.hand_in(edit self, seat: AnySeat, card: Card?) -> Bool {
+  if seat >= @terms.register().size or @went_online.has(seat) { return false }
+  blank = Card { votes: [none; items], proxy: none }
+  if card == blank or (card is none and not @cards.has(seat)) { return false }
+  wishes = card else blank
+  if not @appoint(seat, wishes.proxy) { return false }
+  for item, cuts in wishes.votes { @instruct(seat, item, cuts, is_from_form: true) }
+  if card is none {
+    @record.push((seat, :withdrawn))
+    _ = @cards.swap_remove(seat)
+  } else {
+    @record.push((seat, if @cards.has(seat) { :replaced } else { :recorded }))
+    @cards[seat] = wishes
+  }
+
+  true
+}
+
+fn Model.may_close(self) -> Bool {
+  from_paper_holders = @cards.count((seat, _) => seat >= seats)
+  not @has_quorum()
+    or (@is_warned and from_paper_holders == @terms.paper_count)
+    or (@votes.size == @terms.register().size * items and from_paper_holders == @cards.size)
+}
+
 fn Model.tally(self, item: Int) -> Tally {
   var total = Tally {}
-  for seat, held in @terms.holdings {
+  for seat, held in @terms.register() {
     if @votes.get((seat, item)) is some(vote) {
       total.in_favor += vote.split.in_favor
       total.against += vote.split.against
@@ -115,10 +176,12 @@ fn Model.shares_present(self, seat: Int) -> Int {
   if @votes.any((at, _) => at.0 == seat) { @terms.holdings[seat] } else { 0 }
 }
 
-fn Model.present(self) -> Int { List.filled_by(seats, seat => @shares_present(seat)).sum() }
+fn Model.present(self) -> Int {
+  List.filled_by(@terms.register().size, seat => @shares_present(seat)).sum()
+}
 
 fn Model.has_quorum(self) -> Bool {
-  100 * @present() >= @terms.quorum * @terms.holdings.sum(it => it)
+  100 * @present() >= @terms.quorum * @terms.register().sum(it => it)
 }
 
 fn base_of(tally: Tally, basis: Basis, registered: Int) -> Int {
@@ -143,21 +206,46 @@ fn carries(in_favor: Int, base: Int, threshold: Threshold) -> Bool {
 // ## The same meeting on the server
 
 data Person { client: TestClient, id: Text }
-data Room { id: Text, secretary: TestClient, people: List<Person>, agenda: List<Text> }
+
+data Room {
+  id: Text,
+  secretary: TestClient,
+  people: List<Person>,
+  holder_ids: List<Text>,
+  agenda: List<Text>,
+}
 
 fn Room.new(secretary: TestClient, people: List<Person>, terms: Terms) -> Room {
   id = secretary.send(Server.drafting.create(Details { ..agm(), quorum: terms.quorum }))
-  for seat, held in terms.holdings { enter(secretary, id, "holder{seat}", held) }
+  for seat, held in terms.register() {
+    if seat < seats {
+      enter(secretary, id, "holder{seat}", held)
+    } else {
+      secretary.send(Server.register.add(id, none, Holding { name: "holder{seat}", shares: held }))
+    }
+  }
+
   for majority in terms.majorities {
     secretary.send(Server.resolutions.add(id, Motion { title: "Item", majority }))
   }
 
   papers = secretary.send(Server.meetings.papers(id))
   secretary.send(Server.poll.open(id, Seen.of(papers.revision)))
-  Room { id, secretary, people, agenda: papers.resolutions.map(it => copy it.id) }
+  holder_ids = papers.holders.map(it => copy it.id)
+  Room { id, secretary, people, holder_ids, agenda: papers.resolutions.map(it => copy it.id) }
 }
 
-fn Room.id_of(self, seat: Int?) -> Text? { @people[try seat].id }
+fn Room.id_of(self, seat: Int?) -> Text? { Text(@holder_ids.get(try seat) else "nobody") }
+
+fn Room.form_of(self, model: Model, seat: AnySeat, card: Card?) -> Form? {
+  Card { votes, proxy } = try card
+  var form = Form { proxy_id: @id_of(proxy) }
+  for item, cuts in votes {
+    if model.split(seat, cuts) is some(split) { form.votes[@agenda[item]] = split }
+  }
+
+  form
+}
 
 // Returns whether the server accepts the action, from a screen that shows what `model` has.
 fn Room.accepts(self, model: Model, action: Action) -> Bool {
@@ -175,12 +263,17 @@ fn Room.accepts(self, model: Model, action: Action) -> Bool {
       sender: Int = if action is :by_anyone(_, _, _, other) {
         other
       } else {
-        model.proxies.get(seat) else seat
+        model.proxies.get(seat) else (seat % seats)
       }
 
       (seen, vote) = (seen_vote(model, seat, item, is_by_proxy: true), model.split(seat, cuts))
-      call = Server.proxies.cast(@id, @people[seat].id, @agenda[item], seen, vote)
+      call = Server.proxies.cast(@id, @id_of(seat) else "", @agenda[item], seen, vote)
       @people[sender].client.post_call(call)
+    }
+    :form(seat, card) => {
+      (seen, form) =
+        (Seen<Int>.of(model.record.count(it => it.0 == seat)), @form_of(model, seat, card))
+      @secretary.post_call(Server.forms.save(@id, @id_of(seat) else "", seen, form))
     }
     :close => @secretary.post_call(closing(@secretary, @id))
   }
@@ -189,9 +282,10 @@ fn Room.accepts(self, model: Model, action: Action) -> Bool {
   reply.status() == 200
 }
 
-fn seen_vote(model: Model, seat: Seat, item: Item, is_by_proxy: Bool) -> Seen<Split?> {
+fn seen_vote(model: Model, seat: AnySeat, item: Item, is_by_proxy: Bool) -> Seen<Split?> {
   vote = model.votes.get((seat, item))
-  Seen<Split?>.of(if vote?.is_by_proxy == is_by_proxy { vote?.split } else { none })
+  is_senders = vote?.is_by_proxy == is_by_proxy and vote?.is_from_form == false
+  Seen<Split?>.of(if is_senders { vote?.split } else { none })
 }
 
 fn Room.expected_paper(self, model: Model, seat: Int) -> BallotPaper {
@@ -201,41 +295,48 @@ fn Room.expected_paper(self, model: Model, seat: Int) -> BallotPaper {
   }
 
   BallotPaper {
-    holder_id: @people[seat].id,
+    holder_id: @holder_ids[seat],
     shares: model.terms.holdings[seat],
     proxy_id: @id_of(model.proxies.get(seat)),
-    is_proxy_from_form: false,
+    is_proxy_from_form: model.proxies.has(seat) and not model.chose_proxy_online.has(seat),
     votes,
     unvoted: items - votes.size,
   }
 }
 
 fn Room.compare_ballots(self, model: Model) {
-  papers = List.filled_by(seats, seat => @expected_paper(model, seat))
+  papers = List.filled_by(model.terms.register().size, seat => @expected_paper(model, seat))
   lines = @secretary.send(Server.turnout.get(@id)) else panic("a secretary sees the turnout")
-  expect lines.size == seats
+  expect lines.size == papers.size
   for seat, person in @people {
-    paper = papers[seat]
-    expect person.client.send(Server.voting.my_ballot(@id)) == paper
+    expect person.client.send(Server.voting.my_ballot(@id)) == papers[seat]
     expect person.client.send(Server.proxies.carried(@id))
       == papers.filter(it => it.proxy_id == person.id)
+  }
+
+  for seat, paper in papers {
+    filed = @secretary.send(Server.forms.get(@id, paper.holder_id))
+    expect filed.form == @form_of(model, seat, model.cards.get(seat))
+    expect filed.was_used_online == model.went_online.has(seat)
     expect lines[seat] == Attendance {
-      holder_id: person.id,
+      holder_id: paper.holder_id,
       proxy_id: paper.proxy_id,
       directly: paper.votes.count((_, vote) => not vote.is_by_proxy),
       by_proxy: paper.votes.count((_, vote) => vote.is_by_proxy),
       shares_present: model.shares_present(seat),
-      has_form: false,
+      has_form: model.cards.has(seat),
     }
   }
 }
 
 fn Room.compare_results(self, model: Model) {
   counted = @people[0].client.send(Server.results.get(@id)) else panic("it has closed")
-  registered = model.terms.holdings.sum(it => it)
+  registered = model.terms.register().sum(it => it)
   (present, has_quorum) = (model.present(), model.has_quorum())
   expect (counted.present, counted.has_quorum) == (present, has_quorum)
   expect counted.decisions.map(it => copy it.resolution.id) == @agenda
+  expect counted.form_changes.map(it => (copy it.holder_id, it.action))
+    == model.record.map(((seat, action)) => (copy @holder_ids[seat], action))
 
   for item, decision in counted.decisions {
     (tally, Majority { threshold, basis }) = (model.tally(item), model.terms.majorities[item])
@@ -284,8 +385,16 @@ fn compare(terms: [Terms; 2], steps: [Step]) {
       models[at].is_warned = true
       is_accepted = room.accepts(models[at], :close)
       expect is_accepted == models[at].apply(:close)
-      room.compare_results(models[at])
     }
+
+    if not models.all(it => it.is_closed) {
+      kill()
+      wait(24h)
+      start([])
+      wait(10s)
+    }
+
+    for at, room in rooms { room.compare_results(models[at]) }
   })
 }
 
@@ -313,6 +422,33 @@ test "so are two busy meetings" (terms: [Terms; 2], seed: u64) {
       2..=3 => :by_anyone(seat, item, vote, other)
       4..=9 => :directly(seat, item, vote)
       else => :by_proxy(seat, item, vote)
+    }
+
+    Step { is_at_second: dice.below(2) == 0, action }
+  })
+
+  compare(terms, steps)
+}
+
+// Holders seldom go online here, since that ends their forms.
+test "and two that are mostly voted on paper" (terms: [Terms; 2], seed: u64) {
+  set_time_limit(5m)
+  var dice = random.new(seed)
+  steps = List.filled_by(160, _ => {
+    (seat, item) = (dice.below(seats + paper_seats), dice.below(items))
+    var card = Card { votes: [none; items], proxy: none }
+    for edit vote in card.votes {
+      if dice.below(3) == 0 { vote = Cuts { one: dice.below(13), other: dice.below(13) } }
+    }
+
+    // Most name the same proxy, so that many replacements keep theirs.
+    if dice.below(4) > 0 { card.proxy = max(dice.below(24) - 16, 0) }
+    action: Action = match dice.below(24) {
+      0 => :appoint(seat % seats, card.proxy)
+      1 => :directly(seat % seats, item, card.votes[item])
+      2..=3 => :form(seat, none)
+      4..=11 => :form(seat, card)
+      else => :by_proxy(seat, item, Cuts { one: dice.below(13), other: 12 })
     }
 
     Step { is_at_second: dice.below(2) == 0, action }
