@@ -3,6 +3,7 @@
 // shares each, and 50 resolutions with the longest wording. Holders from all down the register vote
 // at the same time, themselves or by proxy, and the results are compared with a count made here.
 // On the way they're warned, the voting is extended, and the proxy of 400 of them is disabled.
+// A second meeting of that size has paper holders, forms and absent shares, and closes at its time.
 import assert from "node:assert/strict";
 import { spawn } from "node:child_process";
 import { setTimeout as sleep } from "node:timers/promises";
@@ -40,10 +41,10 @@ function proxyVote(seat, item) {
 const countedVote = (seat, item) => ownVote(seat, item) ?? proxyVote(seat, item);
 const abstention = { in_favor: 0, against: 0, abstain: shares };
 
-function expectedDecision(item) {
+function expectedDecision(item, voteOf) {
   const tally = { in_favor: 0, against: 0, abstain: 0, absent: 0 };
   for (const seat of seats) {
-    const vote = countedVote(seat, item) ?? abstention;
+    const vote = voteOf(seat, item) ?? { absent: shares };
     for (const [part, amount] of Object.entries(vote)) tally[part] += amount;
   }
   return { tally, outcome: tally.in_favor > tally.against ? "passed" : "rejected" };
@@ -77,18 +78,22 @@ async function forEachSeat(act) {
   await Promise.all(range(8).map(async () => { for (const seat of waiting) await act(seat); }));
 }
 
-function addHolder(id, seat) {
+function addHolder(id, seat, email = address(seat)) {
   const holding = { name: `Holder ${seat}`, shares };
-  return call(chair, "register/add", { id, email: address(seat), holding });
+  return call(chair, "register/add", { id, email, holding });
 }
 
-async function openMeeting() {
-  const closes_at = new Date(Date.now() + 7 * day).toISOString();
-  const id = await call(chair, "drafting/create", { details: { title: "AGM", closes_at } });
+const closingIn = (ms) => ({ title: "AGM", closes_at: new Date(Date.now() + ms).toISOString() });
+
+async function openMeeting(duration, emailOf) {
+  const details = closingIn(day);
+  const id = await call(chair, "drafting/create", { details });
   const motion = { title: "議".repeat(150), wording: "議".repeat(4000) };
-  for (const seat of seats) await addHolder(id, seat);
+  for (const seat of seats) await addHolder(id, seat, emailOf(seat));
   for (const _ of items) await call(chair, "resolutions/add", { id, motion });
   await assert.rejects(addHolder(id, seats.length), /at most 500 holders/);
+  await assert.rejects(addHolder(id, seats.length, null), /at most 500 holders/);
+  await call(chair, "drafting/update", { id, change: { was: details, now: closingIn(duration) } });
   const papers = await call(chair, "meetings/papers", { id });
   await call(chair, "poll/open", { id, revision: papers.revision });
   return papers;
@@ -175,20 +180,102 @@ async function checkResults({ id, details, holders }) {
   assert.deepEqual([present, has_quorum], [seats.length * shares, true]);
   assert.deepEqual(exceptions.disabled_ids, [holders[chair].id]);
   assert.equal(exceptions.extended_from, details.closes_at);
+  assert.deepEqual(results.form_changes, []);
+  checkDecisions(decisions, (seat, item) => countedVote(seat, item) ?? abstention);
+}
+
+function checkDecisions(decisions, voteOf) {
   assert.deepEqual(
     decisions.map(({ tally, outcome }) => ({ tally, outcome })),
-    items.map(expectedDecision),
+    items.map((item) => expectedDecision(item, voteOf)),
   );
   assert.deepEqual([decisions[0].outcome, decisions.at(-1).outcome], ["passed", "rejected"]);
+}
+
+// ## The second meeting
+
+const isOnPaper = (seat) => seat % 2 === 1;
+const sendsNoForm = (seat) => seat % 11 === 5;
+const withdrawsForm = (seat) => seat % 11 === 6;
+const takesPart = (seat) => !sendsNoForm(seat) && !withdrawsForm(seat);
+
+// A form is blank on two resolutions at most, and any proxy decides the first of those.
+const leftToProxy = (seat) => seat % 60;
+const leftOut = (seat) => leftToProxy(seat) + 1;
+
+// A holder with an account overrules their form on this one.
+const overruled = (seat) => (3 * seat) % 50;
+
+function formVote(seat, item) {
+  if (item === leftToProxy(seat) || item === leftOut(seat)) return null;
+  const against = seat < 10 * item ? shares - seat : item;
+  return { in_favor: shares - against - seat, against, abstain: seat };
+}
+
+function voteWithForms(seat, item) {
+  if (!takesPart(seat)) return null;
+  if (!isOnPaper(seat) && item === overruled(seat)) return abstention;
+  return item === leftToProxy(seat) ? proxyVote(seat, item) : formVote(seat, item);
+}
+
+async function handInForm({ id, holders, resolutions }, seat) {
+  if (sendsNoForm(seat)) return;
+  const holder_id = holders[seat].id;
+  const save = (revision, form) => call(chair, "forms/save", { id, holder_id, revision, form });
+  const on = (item) => ({ id, resolution_id: resolutions[item].id, seen: null });
+  const votes = (voteOn) =>
+    Object.fromEntries(items.filter(voteOn).map((item) => [resolutions[item].id, voteOn(item)]));
+  const proxy_id = hasProxy(seat) ? holders[chair].id : null;
+  const form = { votes: votes((item) => formVote(seat, item)), proxy_id };
+  await save(0, { votes: votes(() => abstention), proxy_id: null });
+  await save(1, withdrawsForm(seat) ? null : form);
+  if (withdrawsForm(seat)) return;
+
+  if (hasProxy(seat) && leftToProxy(seat) < items.length) {
+    const vote = proxyVote(seat, leftToProxy(seat));
+    await call(chair, "proxies/cast", { ...on(leftToProxy(seat)), holder_id, vote });
+  }
+
+  if (!isOnPaper(seat)) {
+    await call(seat, "voting/cast", { ...on(overruled(seat)), vote: abstention });
+    await assert.rejects(save(2, null), /used their ballot online/);
+  }
+
+  assert.deepEqual((await call(chair, "forms/get", { id, holder_id })).form.votes, form.votes);
+}
+
+async function checkMissingForms({ id, holders }) {
+  const { closing } = await call(chair, "poll/choices", { id });
+  const missing = seats.filter((seat) => isOnPaper(seat) && !takesPart(seat));
+  assert.deepEqual(closing.refused.formless_ids, missing.map((seat) => holders[seat].id));
+}
+
+async function checkResultsWithForms({ id, holders }) {
+  const results = await waitFor("the closing", () => call(chair, "results/get", { id }));
+  assert.equal(results.present, seats.filter(takesPart).length * shares);
+  assert.ok(results.has_quorum && results.decisions.every((it) => it.tally.absent > 0));
+  checkDecisions(results.decisions, voteWithForms);
+  for (const seat of seats) {
+    const theirs = results.form_changes.filter((it) => it.holder_id === holders[seat].id);
+    const second = withdrawsForm(seat) ? "withdrawn" : "replaced";
+    assert.deepEqual(theirs.map((it) => it.action), sendsNoForm(seat) ? [] : ["recorded", second]);
+  }
 }
 
 try {
   await waitFor("the server", () => fetch(`${site}/healthz`).then((it) => it.ok, () => false));
   await signIn(chair);
-  const papers = await openMeeting();
+  const papers = await openMeeting(7 * day, address);
   await forEachSeat((seat) => seat !== chair && acceptInvitation(seat));
+
+  // The second meeting's time runs out while the first is being voted on.
+  const second = await openMeeting(30_000, (seat) => (isOnPaper(seat) ? null : address(seat)));
+  await forEachSeat((seat) => handInForm(second, seat));
+  await checkMissingForms(second);
   await forEachSeat((seat) => vote(papers, seat));
   await checkCarried(papers);
+  await checkResultsWithForms(second);
+
   const [id, due] = [papers.id, await warnAndExtend(papers)];
   await disableChairForAWhile(papers);
   const close = () => call(chair, "poll/close", { id, due, had_quorum: true });
