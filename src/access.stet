@@ -186,6 +186,12 @@ pub fn put_form(
   shares: Shares,
   form: Form?,
 ) {
-  marked = ballot_of(db, id, holder_id, shares).with_form(form)
-  db.ballots.put((id, holder_id), Private(holder_id, marked))
+  proved require not on_record.was_used_online(db, id, holder_id)
+  proved require if form is some(entered) {
+    every _, split in entered.votes { split.total() == shares }
+  }
+
+  marked = ballot_of(db, id, holder_id, shares)
+  if marked.proxy_id != marked.form?.proxy_id { panic("only a form names a proxy offline") }
+  db.ballots.put((id, holder_id), Private(holder_id, marked.with_form(form)))
 }

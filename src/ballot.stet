@@ -126,6 +126,18 @@ pub fn Ballot.with_form(self, form: Form?) -> Ballot {
     every _, split in entered.votes { split.total() == @shares }
   }
 
+  // It's as if the holder had given each vote, and named that proxy.
+  claim every id: Text {
+    result.counted(id)
+      == if form?.votes.get(id) is some(own) {
+        some(own)
+      } else if form?.proxy_id == @proxy_id {
+        @proxy_votes.get(id)
+      } else {
+        none
+      }
+  }
+
   Form { votes, proxy_id } = (form else Form {})
   var proxy_votes = if proxy_id == @proxy_id { copy @proxy_votes } else { Map<Text, Split>() }
   proxy_votes.retain((id, _) => not votes.has(id))

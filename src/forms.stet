@@ -9,10 +9,19 @@ import ./account
 import ./ballot { Form }
 import ./meeting { FormAction, FormChange, Holding, Meeting }
 import ./notices
+import ./on_record
 import ./proxies
 import ./state { database, State }
 
 export query get(secretary: Staff, db: State, id: Text, holder_id: Text) -> FormFile {
+  // Only a secretary changes the first two, so the reply never has a vote that was made online.
+  claim succeeds == on_record.is_holder(db, id, holder_id)
+  claim if succeeds {
+    identical(result.form, on_record.form(db, id, holder_id))
+      and result.revision == on_record.form_revision(db, id, holder_id)
+      and result.was_used_online == on_record.was_used_online(db, id, holder_id)
+  }
+
   holding = holding_of(access.any_meeting(db, secretary, id), holder_id)
   access.form_file(db, secretary, id, holder_id, holding.shares)
 }
@@ -40,6 +49,69 @@ export mutation save(
   revision: Seen<Int>,
   form: Form?,
 ) {
+  spec had_form = on_record.has_form(old db, id, holder_id)
+  spec named_before = on_record.form(old db, id, holder_id)?.proxy_id
+  spec is_valid = if form is some(entered) {
+    (entered.votes.size > 0 or entered.proxy_id is not none)
+      and every item, split in entered.votes { on_record.fits(old db, id, holder_id, item, split) }
+      and if entered.proxy_id is some(chosen) and named_before != chosen {
+        on_record.can_serve(old db, id, holder_id, chosen)
+          and (old tx.members).get(chosen)?.disabled == false
+      }
+  } else {
+    had_form
+  }
+
+  claim succeeds
+    == (on_record.is_open(old db, id, old tx.now)
+      and on_record.is_holder(old db, id, holder_id)
+      and not on_record.was_used_online(old db, id, holder_id)
+      and (old tx.members).get(holder_id)?.disabled != true
+      and revision.value == on_record.form_revision(old db, id, holder_id)
+      and is_valid)
+
+  // It's saved whole or not at all, and no screen that showed the earlier form can save over it.
+  claim on_record.differs_only_in_ballot(db, old db, id, holder_id)
+  claim if succeeds {
+    on_record.has_own_ballot(db, id, holder_id)
+      and identical(on_record.form(db, id, holder_id), form)
+      and on_record.form_revision(db, id, holder_id) > revision.value
+      and on_record.proxy(db, id, holder_id) == form?.proxy_id
+      and on_record.proxy(old db, id, holder_id) == named_before
+  } else {
+    identical(db, old db)
+  }
+
+  // Its votes are the holder's instructions. Where it's blank, the same proxy's votes stand.
+  spec keeps_proxy = form?.proxy_id == on_record.proxy(old db, id, holder_id)
+  claim if succeeds {
+    every item: Text {
+      on_record.instruction(db, id, holder_id, item) == form?.votes.get(item)
+        and on_record.proxy_vote(db, id, holder_id, item)
+          == if keeps_proxy and form?.votes.get(item) is none {
+            on_record.proxy_vote(old db, id, holder_id, item)
+          } else {
+            none
+          }
+    }
+  }
+
+  // The record gains one entry, at its end, which says who did what and when.
+  spec next = (old db).form_changes.count_in(:under(id))
+  claim every other: (Text, Int) {
+    other == (id, next) or identical(db.form_changes.row(other), (old db).form_changes.row(other))
+  }
+
+  claim if succeeds {
+    (old db).form_changes.row((id, next)) is none
+      and db.form_changes.row((id, next)) is some(added)
+      and added.holder_id == holder_id
+      and added.at == tx.now
+      and added.secretary_name == ((old db).names.row(tx.user_id) else "")
+      and (added.action is :recorded) == not had_form
+      and (added.action is :withdrawn) == (form is none)
+  }
+
   saved = access.any_meeting(db, secretary, id)
   holding = holding_of(saved, holder_id)
   filed = access.form_file(db, secretary, id, holder_id, holding.shares)

@@ -3,7 +3,7 @@
 import server/backend { User }
 import server/private_rows
 import ../share/shares { Shares, Split }
-import ./ballot { Ballot }
+import ./ballot { Ballot, Form }
 import ./meeting { Meeting }
 import ./roles { Role }
 import ./state { State }
@@ -78,6 +78,11 @@ pub spec fn vote(db: State, id: Text, holder_id: Text, resolution_id: Text) -> S
   proxy_vote(db, id, holder_id, resolution_id)
 }
 
+// Whether a holder may newly name this proxy, if their account isn't disabled.
+pub spec fn can_serve(db: State, id: Text, holder_id: Text, proxy_id: Text) -> Bool {
+  proxy_id != holder_id and is_holder(db, id, proxy_id) and not is_paper_holder(db, id, proxy_id)
+}
+
 // Whether the meetings are as they were, and so is every ballot but this holder's.
 pub spec fn differs_only_in_ballot(db: State, was: State, id: Text, holder_id: Text) -> Bool {
   identical(db.meetings, was.meetings) and every other: (Text, Text) {
@@ -101,6 +106,39 @@ pub spec fn differs_only_in_vote(
           and proxy_vote(db, id, holder_id, other) == proxy_vote(was, id, holder_id, other)
       }
     }
+}
+
+// ## Paper forms
+
+pub spec fn form(db: State, id: Text, holder_id: Text) -> Form? {
+  (try ballot(db, id, holder_id)).form
+}
+
+pub spec fn has_form(db: State, id: Text, holder_id: Text) -> Bool {
+  form(db, id, holder_id) is not none
+}
+
+pub spec fn form_revision(db: State, id: Text, holder_id: Text) -> Int {
+  ballot(db, id, holder_id)?.form_revision else 0
+}
+
+pub spec fn was_used_online(db: State, id: Text, holder_id: Text) -> Bool {
+  ballot(db, id, holder_id) is some(marked) and marked.was_used_online
+}
+
+pub spec fn is_from_form(db: State, id: Text, holder_id: Text, resolution_id: Text) -> Bool {
+  ballot(db, id, holder_id) is some(marked) and marked.instructions_from_form.has(resolution_id)
+}
+
+pub spec fn is_proxy_from_form(db: State, id: Text, holder_id: Text) -> Bool {
+  ballot(db, id, holder_id) is some(marked) and marked.is_proxy_from_form
+}
+
+// Whether a holder's form is as it was, and so is the record of forms.
+pub spec fn keeps_form(db: State, was: State, id: Text, holder_id: Text) -> Bool {
+  identical(db.form_changes, was.form_changes)
+    and identical(form(db, id, holder_id), form(was, id, holder_id))
+    and form_revision(db, id, holder_id) == form_revision(was, id, holder_id)
 }
 
 // ## The count
@@ -155,10 +193,22 @@ pub spec fn all_have_voted(db: State, id: Text, held: Meeting) -> Bool {
   }
 }
 
+pub spec fn an_account_has_form(db: State, id: Text, held: Meeting) -> Bool {
+  any holder_id in held.register.keys() {
+    not held.paper_holders.has(holder_id) and has_form(db, id, holder_id)
+  }
+}
+
+pub spec fn a_form_is_missing(db: State, id: Text, held: Meeting) -> Bool {
+  any holder_id in held.register.keys() {
+    held.paper_holders.has(holder_id) and not has_form(db, id, holder_id)
+  }
+}
+
 pub spec fn may_close_early(db: State, id: Text, held: Meeting, now: Moment) -> Bool {
-  all_have_voted(db, id, held)
+  (all_have_voted(db, id, held) and not an_account_has_form(db, id, held))
     or not has_quorum(db, id, held)
-    or (held.warned_at is some(at) and now - at >= 24h)
+    or (held.warned_at is some(at) and now - at >= 24h and not a_form_is_missing(db, id, held))
 }
 
 // ## Disabled holders

@@ -22,16 +22,15 @@ export mutation appoint(
 ) {
   spec former = on_record.proxy(old db, id, user.id)
   spec can_serve = if proxy_id is some(chosen) {
-    chosen != user.id
-      and on_record.is_holder(old db, id, chosen)
-      and not on_record.is_paper_holder(old db, id, chosen)
+    on_record.can_serve(old db, id, user.id, chosen)
       and (old tx.members).get(chosen)?.disabled == false
   }
 
   claim succeeds
     == (on_record.is_open(old db, id, old tx.now)
       and on_record.is_holder(old db, id, user.id)
-      and seen.value == former
+      and (seen.value == former
+        or (seen.value is none and on_record.is_proxy_from_form(old db, id, user.id)))
       and (proxy_id == former or can_serve))
 
   // The holder's own votes stay, and a former proxy's go.
@@ -44,11 +43,22 @@ export mutation appoint(
   claim if succeeds and proxy_id != former {
     every resolution_id: Text { on_record.proxy_vote(db, id, user.id, resolution_id) is none }
   } else {
+    every resolution_id: Text {
+      on_record.proxy_vote(db, id, user.id, resolution_id)
+        == on_record.proxy_vote(old db, id, user.id, resolution_id)
+    }
+  }
+
+  // Even naming the same proxy makes that the holder's own choice, which no form can then change.
+  claim if succeeds {
+    on_record.was_used_online(db, id, user.id) and not on_record.is_proxy_from_form(db, id, user.id)
+  } else {
     identical(db, old db)
   }
 
   claim on_record.differs_only_in_ballot(db, old db, id, user.id)
-  claim if succeeds and proxy_id != former { on_record.has_own_ballot(db, id, user.id) }
+  claim on_record.keeps_form(db, old db, id, user.id)
+  claim if succeeds { on_record.has_own_ballot(db, id, user.id) }
 
   saved = access.meeting_to_vote_at(db, user, id, tx.now)
   var own = access.ballot_to_mark(db, user, id, saved)
@@ -137,6 +147,10 @@ export mutation cast(
   }
 
   claim on_record.differs_only_in_vote(db, old db, id, holder_id, resolution_id)
+  claim if succeeds { on_record.has_own_ballot(db, id, holder_id) }
+  claim on_record.keeps_form(db, old db, id, holder_id)
+  claim on_record.was_used_online(db, id, holder_id)
+    == on_record.was_used_online(old db, id, holder_id)
 
   // Whatever a proxy sends, every vote that any holder gave themselves still counts.
   claim every member: Text {

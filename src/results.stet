@@ -81,9 +81,19 @@ export query get(user: User, db: State, id: Text) -> Results? {
     results.exceptions.is_as_saved(held)
   }
 
+  // They have the meeting's whole record of forms, in the order that it was made.
+  claim if succeeds and result is some(results) {
+    results.form_changes.size == db.form_changes.count_in(:under(id))
+      and every number, entry in results.form_changes { db.form_changes.row((id, number)) == entry }
+  }
+
   saved = access.visible_meeting(db, user, id)
   ballots = try access.ballots_to_count(db, id, saved)
-  count_meeting(saved, ballots, db.form_changes.all().under(id).values())
+  form_changes = List.filled_by(db.form_changes.count_under(id), number => {
+    db.form_changes.get((id, number)) else panic("entries are numbered from 0, and never removed")
+  })
+
+  count_meeting(saved, ballots, form_changes)
 }
 
 spec fn Exceptions.is_as_saved(self, held: Meeting) -> Bool {

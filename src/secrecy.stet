@@ -1,33 +1,48 @@
 // Proves that until a meeting closes, nobody but a holder and their proxy can tell which way the
-// holding was voted. Nothing calls this code. Each proof makes the same call on two States that
-// differ only in such votes, and compares the replies, including any refusal. Add one for each new
-// export that reads a ballot.
+// holding was voted, except that a secretary sees its form. Nothing calls this code. Each proof
+// makes the same call on two States that differ only in such votes, and compares the replies,
+// including any refusal. Add one for each new export that reads a ballot.
 import calls { Seen }
 import server/backend { Now, Staff, Tx, User }
 import ../share/shares { Split }
+import ./ballot { Form }
 import ./early_closing
+import ./forms
 import ./meeting { Meeting }
 import ./meetings
 import ./on_record
 import ./proxies
 import ./results
+import ./roles { Role }
 import ./state { State }
 import ./turnout
 import ./voting
 
-// This leaves in view who has a proxy and how many votes they've cast, which a secretary may see.
+// This leaves in view who has a proxy or a form and how many votes they've cast, which a secretary
+// may see.
 spec fn differ_only_in_secrets(one: State, other: State, user: User) -> Bool {
-  identical(one.meetings, other.meetings) and every id: Text {
-    every holder_id: Text {
-      if is_secret(one, id, holder_id, user) {
-        on_record.proxy(one, id, holder_id) == on_record.proxy(other, id, holder_id)
-          and on_record.vote_counts(one, id, holder_id)
-            == on_record.vote_counts(other, id, holder_id)
-      } else {
-        identical(one.ballots.row((id, holder_id)), other.ballots.row((id, holder_id)))
+  identical(one.meetings, other.meetings)
+    and identical(one.form_changes, other.form_changes)
+    and every id: Text {
+      every holder_id: Text {
+        if is_secret(one, id, holder_id, user) {
+          on_record.proxy(one, id, holder_id) == on_record.proxy(other, id, holder_id)
+            and on_record.vote_counts(one, id, holder_id)
+              == on_record.vote_counts(other, id, holder_id)
+            and on_record.has_form(one, id, holder_id) == on_record.has_form(other, id, holder_id)
+            and if user.role >= Role.secretary.rank() { have_same_file(one, other, id, holder_id) }
+        } else {
+          identical(one.ballots.row((id, holder_id)), other.ballots.row((id, holder_id)))
+        }
       }
     }
-  }
+}
+
+spec fn have_same_file(one: State, other: State, id: Text, holder_id: Text) -> Bool {
+  identical(on_record.form(one, id, holder_id), on_record.form(other, id, holder_id))
+    and on_record.form_revision(one, id, holder_id) == on_record.form_revision(other, id, holder_id)
+    and on_record.was_used_online(one, id, holder_id)
+      == on_record.was_used_online(other, id, holder_id)
 }
 
 spec fn is_secret(db: State, id: Text, holder_id: Text, user: User) -> Bool {
@@ -67,6 +82,14 @@ pub fn in_results(one: State, other: State, user: User, id: Text) -> ProofOnly<B
 
   first = reply(() => results.get(user, one, id))
   second = reply(() => results.get(user, other, id))
+  prove if (first, second) is (:sent(some(a)), :sent(some(b))) {
+    identical(a.form_changes, b.form_changes)
+  }
+
+  prove if (first, second) is (:sent(some(a)), :sent(some(b))) {
+    identical(a.decisions, b.decisions)
+  }
+
   proof_only(identical(first, second))
 }
 
@@ -109,7 +132,45 @@ pub fn in_ruling(
   proof_only(identical(first, second))
 }
 
-// Each mutation that reads a ballot. Its `seen` could otherwise be used to try a guess at a vote.
+pub fn in_form(
+  one: State,
+  other: State,
+  secretary: Staff,
+  id: Text,
+  holder_id: Text,
+) -> ProofOnly<Bool> fails nothing {
+  proved require differ_only_in_secrets(one, other, User.of_staff(secretary))
+  proved require secretary.role >= Role.secretary.rank()
+  claim result
+
+  first = reply(() => forms.get(secretary, one, id, holder_id))
+  second = reply(() => forms.get(secretary, other, id, holder_id))
+  proof_only(identical(first, second))
+}
+
+pub fn in_saving_a_form(
+  edit one: State,
+  edit other: State,
+  edit tx: Tx,
+  edit same_tx: Tx,
+  secretary: Staff,
+  id: Text,
+  holder_id: Text,
+  seen: Seen<Int>,
+  form: Form?,
+) -> ProofOnly<Bool> fails nothing {
+  proved require differ_only_in_secrets(one, other, User.of_staff(secretary))
+  proved require secretary.role >= Role.secretary.rank() and identical(tx, same_tx)
+  claim result
+
+  first = reply(() => forms.save(secretary, edit one, edit tx, id, holder_id, seen, form))
+  second = reply(() => forms.save(secretary, edit other, edit same_tx, id, holder_id, seen, form))
+  prove (first is :sent(_)) == (second is :sent(_))
+  proof_only(identical(first, second))
+}
+
+// Each other mutation that reads a ballot. Its `seen` could otherwise be used to try a guess at a
+// vote.
 pub type Change =
   | own_vote(resolution_id: Text, seen: Seen<Split?>, vote: Split?)
   | proxy_vote(holder_id: Text, resolution_id: Text, seen: Seen<Split?>, vote: Split?)

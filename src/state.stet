@@ -268,15 +268,24 @@ pub State is saved_state.Stored {
     kept_is_recorded = tx.keeps_rule("each change of a form goes on the record", is_recorded)
     proved require kept_is_recorded
 
-    is_true = form_changes.all_changes(before.form_changes, ((id, _), old_row, new_row) => {
-      old_row is none
-        and new_row is some(entry)
-        and entry.at == tx.now
-        and entry.secretary_name == (before.names.get(tx.user_id) else "")
-        and has_happened(before, after, id, entry)
+    is_kept = form_changes.all_old_rows(before.form_changes, _ => false)
+    kept_is_kept = tx.keeps_rule("the record of forms is never rewritten", is_kept)
+    proved require kept_is_kept
+
+    is_signed = form_changes.all_changes(before.form_changes, (_, _, new_row) => {
+      entry = new_row else return true
+      entry.at == tx.now and entry.secretary_name == (before.names.get(tx.user_id) else "")
     })
 
-    kept_is_true = tx.keeps_rule("the record of forms is true, and is never rewritten", is_true)
+    kept_is_signed = tx.keeps_rule("the record of forms says who did it, and when", is_signed)
+    proved require kept_is_signed
+
+    is_true = form_changes.all_changes(before.form_changes, ((id, _), _, new_row) => {
+      entry = new_row else return true
+      has_happened(before, after, id, entry)
+    })
+
+    kept_is_true = tx.keeps_rule("the record of forms has only what was done", is_true)
     proved require kept_is_true
   }
 }
@@ -343,12 +352,16 @@ fn is_fully_voted(db: State, id: Text, held: Meeting) -> Bool {
 }
 
 fn paper_holders_have_forms(db: State, id: Text, held: Meeting) -> Bool {
+  claim result == not on_record.a_form_is_missing(db, id, held)
+
   held.register.all(
     (holder_id, _) => not held.paper_holders.has(holder_id) or has_form(db, id, holder_id)
   )
 }
 
 fn only_paper_holders_have_forms(db: State, id: Text, held: Meeting) -> Bool {
+  claim result == not on_record.an_account_has_form(db, id, held)
+
   held.register.all(
     (holder_id, _) => held.paper_holders.has(holder_id) or not has_form(db, id, holder_id)
   )

@@ -386,7 +386,7 @@ test "each change of a form goes on the record" {
   expect not is_allowed("sue", :open, anns: on_paper(), db => put_ballot(edit db, "ann", changed))
 }
 
-test "the record of forms is true, and is never rewritten" {
+test "the record of forms has only what was done, by whom and when, and is never rewritten" {
   truth = sues_entry("ann", :replaced)
   for entry in [
     sues_entry("bo", :replaced),

@@ -30,6 +30,7 @@ pub fn Attendance.new(holder_id: Str, marked: Ballot) -> Attendance {
 
 pub spec fn Attendance.is_as_saved(self, db: State, id: Text, held: Meeting) -> Bool {
   @proxy_id == on_record.proxy(db, id, @holder_id)
+    and @has_form == on_record.has_form(db, id, @holder_id)
     and (@directly, @by_proxy) == on_record.vote_counts(db, id, @holder_id)
     and @shares_present
       == if @directly + @by_proxy > 0 { on_record.shares_of(held, @holder_id) } else { 0 }

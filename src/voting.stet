@@ -27,6 +27,7 @@ pub fn BallotPaper.new(saved: Meeting, holder_id: Str, marked: Ballot) -> Ballot
   claim result.holder_id == holder_id
     and result.shares == marked.shares
     and result.proxy_id == marked.proxy_id
+    and result.is_proxy_from_form == marked.is_proxy_from_form
   claim every resolution in saved.resolutions { shows(result.votes, marked, resolution.id) }
 
   var votes = Map<Text, Vote>()
@@ -57,6 +58,7 @@ spec fn shows(votes: Map<Text, Vote>, marked: Ballot, resolution_id: Text) -> Bo
   votes.get(resolution_id)?.split == marked.counted(resolution_id)
     and if votes.get(resolution_id) is some(shown) {
       shown.is_by_proxy == not marked.instructions.has(resolution_id)
+        and shown.is_from_form == marked.instructions_from_form.has(resolution_id)
     }
 }
 
@@ -65,10 +67,12 @@ pub spec fn BallotPaper.is_as_saved(self, db: State, id: Text) -> Bool {
   db.meetings.row(id) is some(held)
     and @shares == on_record.shares_of(held, @holder_id)
     and @proxy_id == on_record.proxy(db, id, @holder_id)
+    and @is_proxy_from_form == on_record.is_proxy_from_form(db, id, @holder_id)
     and every resolution in held.resolutions {
       @votes.get(resolution.id)?.split == on_record.vote(db, id, @holder_id, resolution.id)
         and if @votes.get(resolution.id) is some(shown) {
           shown.is_by_proxy == (on_record.instruction(db, id, @holder_id, resolution.id) is none)
+            and shown.is_from_form == on_record.is_from_form(db, id, @holder_id, resolution.id)
         }
     }
 }
@@ -101,7 +105,8 @@ export mutation cast(
   claim succeeds
     == (on_record.is_open(old db, id, old tx.now)
       and on_record.fits(old db, id, user.id, resolution_id, vote)
-      and seen.value == on_record.instruction(old db, id, user.id, resolution_id))
+      and (seen.value == on_record.instruction(old db, id, user.id, resolution_id)
+        or (seen.value is none and on_record.is_from_form(old db, id, user.id, resolution_id))))
 
   // It's saved as it was sent, and erases the proxy's vote. A withdrawal leaves that alone.
   spec proxys_vote = on_record.proxy_vote(old db, id, user.id, resolution_id)
@@ -112,9 +117,16 @@ export mutation cast(
   }
 
   claim on_record.differs_only_in_vote(db, old db, id, user.id, resolution_id)
+  claim on_record.keeps_form(db, old db, id, user.id)
 
   // A holder who's told that their vote was saved has it counted, whatever their proxy had done.
   claim if succeeds and vote is not none { on_record.vote(db, id, user.id, resolution_id) == vote }
+
+  // No form can then change, as State.rules has it.
+  claim if succeeds {
+    on_record.was_used_online(db, id, user.id)
+      and not on_record.is_from_form(db, id, user.id, resolution_id)
+  }
 
   saved = access.meeting_to_vote_at(db, user, id, tx.now)
   var own = access.ballot_to_mark(db, user, id, saved)

@@ -10,7 +10,10 @@ import ./layout { Shell }
 import ./minutes_card { Printer }
 import ./resolution_text { ResolutionText }
 
-view BlankFormScreen(id: Text, holder_id: Text) at "/meetings/{id}/forms/{holder_id}/blank" in Shell {
+view BlankFormScreen(
+  id: Text,
+  holder_id: Text,
+) at "/meetings/{id}/forms/{holder_id}/blank" in Shell {
   live papers = await Server.meetings.papers(id)
   live is_secretary = await Server.account.is_secretary()
   live holding = @papers.holders.first_where(it => it.id == holder_id)?.holding
@@ -18,7 +21,9 @@ view BlankFormScreen(id: Text, holder_id: Text) at "/meetings/{id}/forms/{holder
   <title>"Voting form"</title>
   if @is_secretary and @papers.stage is :open and @holding is some(holding) {
     <div class="row controls">
-      <button class="primary" on.click={Printer.print()}><Icon name={icons.printer}/>"Print"</button>
+      <button class="primary" on.click={Printer.print()}>
+        <Icon name={icons.printer}/>"Print"
+      </button>
       <a class="button" href="/meetings/{id}?tab=register">"Back to the register"</a>
     </div>
     <BlankForm papers={@papers} holding={holding}/>
@@ -32,7 +37,11 @@ view BlankForm(papers: Papers, holding: Holding) {
 
   <div class="stack long-form">
     <h1>{@details.title}</h1>
-    <p><strong>"Voting form for {holding.name}, who holds {figures.share_count(holding.shares)}"</strong></p>
+    <p>
+      <strong>
+        "Voting form for {holding.name}, who holds {figures.share_count(holding.shares)}"
+      </strong>
+    </p>
     if not @details.notice.is_blank() { <p class="wording">{@details.notice}</p> }
     <p>
       "The secretary has to record this form before the voting closes on {locale.date_time(@details.closes_at)}"
@@ -47,7 +56,9 @@ view BlankForm(papers: Papers, holding: Holding) {
       <article class="card stack">
         <ResolutionText number={i + 1} motion={resolution.motion}/>
         <div class="row">
-          for choice in Choice.all { <div class="choice">{choice.label}<div class="box"></div></div> }
+          for choice in Choice.all {
+            <div class="choice">{choice.label}<div class="box"></div></div>
+          }
         </div>
       </article>
     }
