@@ -70,6 +70,28 @@ test "until closing, only a holder's proxy can tell which way they voted" with s
   )
 }
 
+test "until closing, only secretaries and its proxy can tell which way a form voted"
+    with scenarios {
+  set_time_limit(5m)
+  two_worlds.run(
+    play,
+    worlds => {
+      firm = company.paper_opened()
+      (sue, cy) = (firm.sue.client, firm.cy)
+      sent = [forms.all_for(cy), forms.all_against(cy)].map(
+        vote => forms.saving(firm, cy, forms.form_of(firm, vote, none, firm.bo.id))
+      )
+      _ = worlds.secretly_either(
+        owner: sue,
+        outsiders: [firm.ann.client, anonymous()],
+        () => sue.post_call(sent[0]),
+        () => sue.post_call(sent[1]),
+      )
+    },
+    except: ["POST /_calls/poll/close"],
+  )
+}
+
 // Ann and Bo trade 300 votes, so the totals are the same in both worlds.
 test "after closing, others can tell no more about a vote than the totals show" with scenarios {
   set_time_limit(5m)
