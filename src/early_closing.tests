@@ -199,6 +199,7 @@ test "a warning is a ground only while every paper holder has a form" with test_
     expect advice(sue)
       == "You can't close the voting yet, though the warning has stood for 24 hours."
     expect sue.texts(css(".missing-forms li")) == ["Di"] and sue.is_disabled("Close and count")
+    expect sue.screen().contains("takes a form from each. 1 is still missing:")
 
     hand_in(firm, firm.di, partial)
     wait(3s)

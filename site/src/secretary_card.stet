@@ -143,7 +143,10 @@ fn in_words(obstacles: Obstacles, may_warn: Bool) -> Text {
 
 view MissingForms(papers: Papers, holder_ids: [Text]) {
   if not holder_ids.is_empty() {
-    <p>"A warning can't reach these paper holders, so closing early takes a form from each:"</p>
+    <p>
+      "A warning can't reach a paper holder, so closing early takes a form from each. "
+      "{holder_ids.size.with_noun("is", "are")} still missing:"
+    </p>
     <ul class="missing-forms" tabindex="0" aria-label="Paper holders with no form">
       for id in holder_ids { <li>{name_of(papers, id)}</li> }
     </ul>
