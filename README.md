@@ -1,60 +1,65 @@
 # Quorum
 
-Ballots for a private company's shareholder meetings. The secretary enters the register and the resolutions, each with the majority that it needs. Holders divide their shares among for, against and abstain, or name another holder as their proxy. At closing, everyone sees whether there was a quorum, which resolutions passed, and whether the voting was closed early, was extended or had a holder disabled. [NOTES.md](NOTES.md) has the rules.
+Ballots for a private company's shareholder meetings. The secretary enters the register and the resolutions, each with the majority that it needs. Holders divide their shares among for, against and abstain, or name another holder as their proxy. They do that online, or on a paper form that the secretary prints and records from the Register tab. At closing, everyone sees whether there was a quorum, which resolutions passed, who recorded each form, and whether the voting was closed early, was extended or had a holder disabled. [NOTES.md](NOTES.md) has the rules.
 
 ## Starting it
 It's written in Stet, and needs Node 22.15 or later.
 
     ADMIN_EMAIL=you@example.com ADMIN_PASSWORD=a-long-password stet run --watch
 
-Open http://127.0.0.1:8081, sign in with those, and start a meeting. Nobody can join by themselves. Putting someone on a register invites them, and until you set up mail, their link is printed in the terminal. An admin can do all that a secretary can, and names secretaries on the People screen. Admins can demote or disable each other.
+Open http://127.0.0.1:8081, sign in with those, and start a meeting. Nobody can join by themselves. Putting someone's address on a register invites them, and until you set up mail, their link is printed in the terminal. An admin can do all that a secretary can, and names secretaries on the People screen. Admins can demote or disable each other.
 
 ## What's proved
 `stet prove` shows that no change the server can make breaks these, even by a route that's added later (src/state.stet):
-- Only a holder changes their own instructions, or who their proxy is. Only that proxy votes for them.
-- A proxy is another holder on the register, and their votes go when they're removed or replaced.
+- A holder's instructions, and who their proxy is, are changed only by them, or by a secretary to just what their form says. Only that proxy votes for them.
+- Once a holder has changed a vote or their proxy online, nobody records, replaces or withdraws their form.
+- Each change of a form adds an entry to the meeting's record, with the holder, what was done, the time and the secretary's name. The record gains nothing else, and no entry is ever changed or removed.
+- A proxy is another holder on the register, and not a paper holder. Their votes go when they're removed or replaced.
 - A ballot has the shares that the register gives its holder, and takes votes only on its meeting's resolutions. It changes only while the voting is open and before its closing time.
-- Only a secretary changes a meeting, apart from its closing on time. It opens only with a holder, a resolution and time left. From then on its register, resolutions and quorum are fixed. Once it has closed, it has the time that the voting ended, and nothing in it changes.
-- A meeting closes before its time only if every holding has a vote on every resolution, or there's no quorum, or a warning has stood for 24 hours. A warning can't be backdated, and an extension cancels it. That it's mailed is only tested.
+- Only a secretary changes a meeting, apart from its closing on time. It opens only with a holder, a resolution and time left. From then on its register, paper holders, resolutions and quorum are fixed. Once it has closed, it has the time that the voting ended, and nothing in it changes.
+- A meeting closes before its time only on one of three grounds: there's no quorum; every holding has a vote on every resolution, and no holder with an account has a form; or a warning has stood for 24 hours, and every paper holder has a form. A warning can't be backdated, and an extension cancels it. That it's mailed is only tested.
 - A meeting's first extension records the closing time that it replaced, and nothing changes that record.
 - No meeting is given a closing time after the year 9999 in UTC, or opens with one.
 
 It proves these of the calls that the page makes, against the saved ballots, for a meeting of any size:
-- **Voting** (src/voting.stet and src/proxies.stet). A vote, or a change of proxy, is accepted exactly when it's valid, in time and sent from a screen that has the value it replaces. It's saved as it was sent, and changes no other holder's ballot. A vote changes no other resolution.
-- **A holder prevails.** Once their vote is accepted, it's the one that counts, whatever their proxy sent before or sends afterward.
-- **What's shown.** A holder is sent their own ballot, and a proxy the ballots of just those who have named them, each with its shares and the votes that count. The papers have the resolutions and the register as they're saved, and the turnout lists every holder as their ballot has them. Asking for a meeting's papers, ballots, turnout or results is refused unless you're a secretary, or it has opened and you're on its register.
+- **Voting** (src/voting.stet and src/proxies.stet). A vote, or a change of proxy, is accepted exactly when it's valid, in time and sent from a screen that has the value it replaces. That screen needn't have seen a form. It's saved as it was sent, and changes no other holder's ballot. A vote changes no other resolution.
+- **A holder prevails.** Once their vote is accepted, it's the one that counts, whatever their proxy or a form said before or says afterward.
+- **Paper forms** (src/forms.stet). A change is accepted exactly when it's valid, in time and sent from a screen that has the latest form, and its holder is neither disabled nor has used their ballot online. It's saved whole, as it was sent, and changes no other ballot. The same proxy's votes stand where it's blank. A secretary is sent the form as it was saved, which no online vote changes.
+- **What's shown.** A holder is sent their own ballot, and a proxy the ballots of just those who have named them, each with its shares and the votes that count. That the right ones are marked as from a form is only tested. The papers have the resolutions and the register as they're saved, and the turnout lists every holder as their ballot has them. Asking for a meeting's papers, ballots, turnout or results is refused unless you're a secretary, or it has opened and you're on its register.
 - **Closing early** (src/poll.stet). While the voting is open, it's accepted exactly when one of those three grounds holds, the closing time is the one that the secretary saw, and any quorum that they saw is still there.
 - **Disabled holders** (src/people.stet and src/disabling.stet). Disabling or enabling a holder adds them, and nobody else, to the record of each meeting of theirs that's taking votes. Closing adds just the holders who are still disabled. The results list exactly the holders on that record, which never changes afterward. That nothing else edits it before closing, and that a closing which runs late goes by the accounts as they were at the closing time, are only tested.
-- **The count** (src/results.stet). Results are sent exactly when the meeting has closed. The totals for, against and abstaining take each holder's vote once, and with the absent shares they add up to the register. The quorum goes by the holdings that have a vote on anything.
+- **The count** (src/results.stet). Results are sent exactly when the meeting has closed. The totals for, against and abstaining take each holder's vote once, and with the absent shares they add up to the register. The quorum goes by the holdings that have a vote on anything. The results have the meeting's whole record of forms, in order.
 - **The outcome.** A resolution passes exactly when there's a quorum, some share is for it, and it has its majority. It never passes on a tie or a minority.
-- **Secrecy** (src/secrecy.stet). Until a meeting closes, no reply or refusal from those calls depends on which way a holding was voted, unless it goes to the holder or their proxy.
+- **Secrecy** (src/secrecy.stet). Until a meeting closes, no reply or refusal from those calls depends on which way a holding was voted, unless it goes to the holder or their proxy, or it's a form that goes to a secretary.
 
 ### Where the proofs stop
 - They take Stet's store and its sign-in on trust, and end at the server's reply, so they don't cover the page.
 - They don't show that everyone could vote. A secretary can still disable a holder, whom the results then name. A warning's 24 hours run from when it's given, even if its mail is held up.
+- They don't show that a form is what its holder signed. A secretary could make one up, even after a warning has stood, and the results then say who recorded it.
 - They say nothing of a call that panics, or of how long one takes.
 - The rules about changes don't cover rows that another release saved.
 - A new call needs its own claims about what it saves or shows, and its own proof of secrecy. The compiler only limits which functions can open a ballot. Anyone who can read the server's disk can read the votes.
 
 ## What's checked at run time
 - A ballot's owner and shares are compared with the register each time that it's read. One that didn't match would stop the count.
+- Before a form is changed, the ballot's proxy has to be the one that the earlier form named. The results stop if the record of forms has a gap.
 - Each vote on a ballot has to place all of its shares.
 - Only a secretary can set someone else's name.
 
 ## What's only tested
 `stet test --scripts` covers the rest:
-- That valid calls finish. Generated runs of two meetings are compared with a plain model, and the largest meeting, with 500 holders and 50 resolutions, votes through the built server.
+- That valid calls finish. Generated runs of two meetings, with forms, are compared with a plain model. The largest meeting, with 500 holders and 50 resolutions, votes through the built server twice: once all online, and once with paper holders, forms and absent shares.
 - That after closing, others can tell no more about a vote than the totals show, and who sees email addresses.
 - The list of meetings, and the counts of what's left to vote on.
-- That a draft is saved as the secretary entered it, that they can open and extend the voting, when they can warn, what their screen says about closing, and that the voting closes by itself. Generated runs of warnings, extensions, disablings and closings are compared with a second model.
-- Accounts and emails, including who is mailed about a warning, an extension or a disabled account, that mail is dropped once it's untrue, that a disabled holder is shut out while their votes and their proxy stand, that invitations are renewed as the voting opens, and that a holder is warned if their proxy can't sign in.
+- That a draft is saved as the secretary entered or copied it, that they can open and extend the voting, when they can warn, what their screen says about closing or a form, and that the voting closes by itself. Generated runs of warnings, extensions, disablings and closings are compared with a second model.
+- Accounts and emails, including who is mailed about a form, a warning, an extension or a disabled account, that mail is dropped once it's untrue, that a disabled holder is shut out while their votes and their proxy stand, that invitations are renewed as the voting opens, and that a holder is warned if their proxy can't sign in.
 - Races, lost replies, crashes and restarts, and that the last button pressed is the vote that counts on a slow connection.
-- The page, the spreadsheet and the printout. The printout's tests use Chromium's print styles at the width of A4. They don't open the print dialog, or see where the sheets break.
+- The page, the spreadsheet, the printout and the blank form. The tests of printing use Chromium's print styles at the width of A4. They don't open the print dialog, or see where the sheets break.
 
 ## Reading the code
 Start with src/meeting.stet and src/ballot.stet, which have the data, and then src/state.stet and src/access.stet. Most other files in src/ export what the screens in site/src/ call, and share/ is used by both sides. The claims on those exports read the saved rows through src/on_record.stet.
 
-The page uses Stet's look, data table and its pagination, sortable list, dialogs, tabs, menus, toasts and combobox. Its bars are drawn by hand, since Stet has no charts here. The register doesn't use the data table's spreadsheet grid, so that a stray key or paste can't change someone's holding.
+The page uses Stet's look, data table and its pagination, sortable list, dialogs, tabs, menus, toasts and combobox. Its bars are drawn by hand, since Stet has no charts here. The register doesn't use the data table's spreadsheet grid, so that a stray key or paste can't change someone's holding. The record of forms is a plain list and not a data table, since it has one order and all of it goes in the minutes.
 
 ## Putting it online
 Stet's pages are experimental.
@@ -64,4 +69,4 @@ For a hosting service, run `stet release --verify --target x86_64-linux-gnu` and
 - STET_BEHIND_PROXY=https says that a proxy in front of it handles TLS. With no proxy, as on a local network, set it to `none`. Passwords and cookies then travel unencrypted.
 - DATA is the folder that it saves in, which has to be on a disk that lasts. After the first start, set DATA_THERE=1, so that it won't start empty if that disk is missing. Back it up with `out/backup --from FOLDER --to NEW_FOLDER`, and never with cp.
 - ADMIN_EMAIL and ADMIN_PASSWORD add an admin. Use an address that's yours, since its mail can reset the password. If no admin can sign in, a new address adds another.
-- SMTP is the mail relay's HOST:PORT, and SMTP_LOGIN is user:password@HOST if it needs a login. MAIL_FROM is the sender's address, and SITE_URL is where a mail's links lead. Without these, nobody can be put on a register. To try a built server on your own machine, SMTP=log prints the mail.
+- SMTP is the mail relay's HOST:PORT, and SMTP_LOGIN is user:password@HOST if it needs a login. MAIL_FROM is the sender's address, and SITE_URL is where a mail's links lead. Without these, only paper holders can be put on a register. To try a built server on your own machine, SMTP=log prints the mail.
