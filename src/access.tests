@@ -87,6 +87,8 @@ test "until closing, only secretaries and its proxy can tell which way a form vo
         () => sue.post_call(sent[0]),
         () => sue.post_call(sent[1]),
       )
+      forms.vote_for_both(firm, firm.ann)
+      proxies.name_proxy(firm, firm.ann, firm.bo)
     },
     except: ["POST /_calls/poll/close"],
   )
@@ -104,6 +106,8 @@ test "after closing, others can tell no more about a vote than the totals show" 
       () => both_vote(firm, Split { in_favor: 200, against: 300 }, Split { in_favor: 300 }),
     )
     firm.warn_and_close()
+    _ = forms.on_file(firm, firm.ann)
+    _ = firm.sue.client.send(Server.forms.obstacle(firm.id, firm.ann.id))
   })
 }
 
