@@ -1,7 +1,8 @@
 # Notes
 
 ## Open questions
-- Should people be able to change their names? The paper ticket's third case has Tom change his, but no screen does that once an invitation is accepted, and none was added. The record of forms keeps its own copy of the name, so it would stay the same.
+- Is it right that a press for all leaves out a holding whose holder has voted on that resolution? The ticket says "every holding that they carry", "in place of any earlier vote", but SPEC.md says that a proxy never overrides a holder's own instructions. That rule was kept, and the row counts only the holdings that are left.
+- Should a press for all be refused if the proxy has meanwhile voted in another tab or on another device, as a vote for one holding is? The ticket gives no such refusal, so it isn't. A press that's held up in one tab can therefore replace a later one from another.
 
 ## Rules that always hold
 
@@ -11,7 +12,7 @@
 | A visitor | The sign-in form | Nothing. Accounts are by invitation |
 | A holder | Each meeting whose register they're on, once its voting has opened: the resolutions, the register, any warning and their own ballot. After closing, the results, who took part, who their proxy was, who was disabled and the record of forms | Votes their own shares, changes or withdraws a vote, and names or removes a proxy |
 | A paper holder | Nothing, since they have no account | Hands a form to a secretary |
-| A proxy | Also whose shares they carry, and those holders' instructions | Votes those shares where the holder left no instructions |
+| A proxy | Also whose shares they carry, and those holders' instructions | Votes those shares where the holder left no instructions, one holding at a time or all in one press |
 | A secretary | Every meeting, email addresses, and who has taken part or named a proxy so far. Each paper form as it was entered, even after closing, and whether its holder has acted online, but no vote that was made online | Prepares meetings, opens, extends and closes their voting, warns of an early closing, prints, records, replaces and withdraws forms, and invites and disables members. They vote only if they're on the register |
 | An admin | The same as a secretary | Also gives out roles |
 
@@ -22,6 +23,7 @@
 - Nobody's form is recorded, replaced or withdrawn without the results saying who did it and when.
 - When I remove or replace my proxy, the votes that they cast for me no longer count.
 - A proxy is another holder on the same meeting's register, and never a paper holder. They can't pass on the shares that they carry, even if they name a proxy for their own.
+- A proxy's press for all is saved whole or not at all. It changes no other resolution, and never their own ballot.
 - Nobody votes more shares, or fewer, than the register gives them. Any that a holder wants to keep out go under abstain, so on each resolution a proxy decides all of a holding or none of it.
 - Which way a holding was voted is shown only to its holder and their proxy, even after closing, except that secretaries see a form as it was entered. In a small company, the totals may still give it away.
 - No ballot changes before the voting opens, after it closes, or once its closing time has come.
@@ -55,10 +57,15 @@
 - If the register turns out to be wrong after opening, the secretary starts another meeting from a copy of it. The first closes by the usual rules.
 - An invitation lasts a week. Opening the voting sends a new one to each holder who hasn't accepted, unless theirs is under a day old or the secretary couldn't send it by hand. If that one expires too, they have to ask for another.
 - An invitation can't be deleted while its person is on a register.
+- People can't change their names.
 
 ### Proxies
 - Nobody can name a proxy whose account is disabled. A holder's page warns them if their proxy is disabled, or hasn't accepted their invitation.
-- A proxy is shown ten holders at a time, and votes each holding separately.
+- A proxy is shown ten holders at a time, and can vote or divide each holding separately.
+- While the voting is open, a proxy who carries two or more holdings has one more row on each resolution: For, Against, Abstain and Withdraw. It covers each holding that they carry, on any page, unless its holder has voted on that resolution, online or on a form. It says how many holdings and shares that is, and its buttons are off if there are none.
+- A press on that row puts all of each such holding under that choice, in place of the proxy's earlier vote, even a divided one. Withdraw clears those votes. They're ordinary votes by proxy, and send no mail.
+- The press goes by whom they carry when it's saved, and does nothing for a holder who names them afterward. It's refused, with the reason, if the voting isn't open or they carry nobody. If all whom they carry have voted for themselves, it's accepted and changes nothing.
+- Of the presses in one tab, the last counts, whether it was for one holding or for all, even on a slow connection.
 - A holder's own vote erases their proxy's on that resolution. If they withdraw it, the proxy has to vote again.
 
 ### Paper forms
@@ -66,6 +73,7 @@
 - While it's open, they can also record, replace or withdraw a holder's one form. On each resolution it places all of the holder's shares or is blank, and it needs a vote or a proxy. It's saved whole or not at all.
 - A change is refused if the form has changed since that secretary saw it, even if it has been changed back. Saving the same form again counts as a replacement.
 - A form's votes are the holder's own instructions, and the rules on proxies and their mail apply as if the holder had made each change. So a replacement may keep a proxy who has since been disabled, and that proxy's votes stand wherever it's blank.
+- A form may be recorded just before an early closing. It may name the secretary who records it as proxy, if they could otherwise be one.
 - A holder with an account sees what came from their form, and can change or withdraw each vote, or the proxy. The rest stands, and what they've overruled never comes back. A form never gets their online change refused.
 - Nobody can record, replace or withdraw the form of a holder who is disabled, or who has given or withdrawn a vote for their own shares, or named or removed a proxy, online at that meeting. That includes repeating what their form says, and anything done under an earlier release, but not voting as someone's proxy. The secretary's screen says why.
 
