@@ -158,7 +158,7 @@ fn set_up_users(name: Str) -> Customer {
   }
 }
 
-// Has the user vote their own shares, and a friend's as their proxy.
+// Has the user vote their own shares, then a friend's as their proxy, and then all that they carry.
 fn vote_and_carry(secretary: TestClient, user: TestClient, friend: TestClient, name: Str) {
   papers = open_meeting_for(secretary, name)
   (id, resolution_id) = (papers.id, papers.resolutions[0].id)
@@ -169,6 +169,8 @@ fn vote_and_carry(secretary: TestClient, user: TestClient, friend: TestClient, n
   user.send(Server.proxies.cast(id, friend_id, resolution_id, nothing_seen(), Split {
     against: 30,
   }))
+
+  user.send(Server.proxies.cast_for_all(id, resolution_id, :abstain))
 }
 
 // Opens a meeting whose register has this user, their friend and their aunt, but not the other

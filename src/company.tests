@@ -77,8 +77,8 @@ pub fn three_opened(resolution_count: Int = 1) -> Company {
 }
 
 // A third draft, which also closes in a week. Ann has 400 shares and Bo 300. Cy has 200 and Di 100,
-// both on paper. Each resolution needs more than half of the votes.
-pub fn with_paper(has_bo_joined: Bool = true) -> Company {
+// on paper unless they've joined. Each resolution needs more than half of the votes.
+pub fn with_paper(has_bo_joined: Bool = true, has_cy_joined: Bool = false) -> Company {
   (sue, sue_id) = invited("sue", :secretary)
   details = Details { ..agm(), notice: "At the mill.", closes_at: on_march(8, "09:00:00") }
   id = sue.send(Server.drafting.create(details))
@@ -94,7 +94,11 @@ pub fn with_paper(has_bo_joined: Bool = true) -> Company {
     } else {
       offline_holder(sue, id, "Bo", 300, "bo@example.com")
     },
-    cy: offline_holder(sue, id, "Cy", 200, none),
+    cy: if has_cy_joined {
+      holder(sue, id, "Cy", 200)
+    } else {
+      offline_holder(sue, id, "Cy", 200, none)
+    },
     di: offline_holder(sue, id, "Di", 100, none),
     sue: Member { client: sue, id: sue_id, shares: 0 },
     id,

@@ -2,7 +2,7 @@
 import calls { Seen }
 import server/backend { Tx, User }
 import server/private_rows { Private }
-import ../share/shares { Split }
+import ../share/shares { Choice, Split }
 import ./access
 import ./meeting { Meeting }
 import ./notices
@@ -172,4 +172,32 @@ export mutation cast(
 
   seen.check_unchanged(earlier, message: voting.changed_elsewhere)
   db.ballots.put((id, holder_id), Private(holder_id, theirs))
+}
+
+// Puts each holding that the user carries under one choice, or withdraws those votes if `choice` is
+// none. It leaves out any whose holder has left instructions. It takes no `Seen`, since it goes by
+// the ballots as they are when it's saved.
+export mutation cast_for_all(
+  user: User,
+  edit db: State,
+  edit tx: Tx,
+  id: Text,
+  resolution_id: Text,
+  choice: Choice?,
+) {
+  saved = access.meeting_to_vote_at(db, user, id, tx.now)
+  voting.check_resolution(saved, resolution_id)
+  var carries_any = false
+  for holder_id in saved.register.keys() {
+    var theirs = access.carried_ballot(db, user, id, saved, holder_id) else continue
+    carries_any = true
+    vote = choice.map(it => Split.whole(it, theirs.shares))
+    if theirs.vote_by_proxy(resolution_id, vote) {
+      db.ballots.put((id, holder_id), Private(holder_id, theirs))
+    }
+  }
+
+  if not carries_any {
+    fail calls.forbidden("You aren't anyone's proxy at this meeting.")
+  }
 }

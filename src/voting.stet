@@ -143,11 +143,14 @@ export mutation cast(
 pub const changed_elsewhere =
   "This vote has just been changed somewhere else. Check it, and try again."
 
-pub fn check_vote(saved: Meeting, resolution_id: Str, vote: Split?, shares: Shares) {
+pub fn check_resolution(saved: Meeting, resolution_id: Str) {
   if not saved.resolutions.any(it => it.id == resolution_id) {
     fail calls.not_found("This meeting has no such resolution.")
   }
+}
 
+pub fn check_vote(saved: Meeting, resolution_id: Str, vote: Split?, shares: Shares) {
+  check_resolution(saved, resolution_id)
   if vote is some(split) and split.total() != shares {
     (placed, held) = (figures.share_count(split.total()), shares.with_commas())
     fail calls.invalid("That adds up to {placed}, but it has to be exactly {held}.")

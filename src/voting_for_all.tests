@@ -1,0 +1,198 @@
+// A proxy votes all that they carry in one press.
+import calls { ExportCall, Seen }
+import tasks
+import server/scenarios { anonymous, checkpoint, wait }
+import ../share/shares { Choice, Split }
+import ./account { joined }
+import ./ballot { Form }
+import ./company { Company, Member, on_march, wait_until, with_paper }
+import ./count { Outcome }
+import ./forms {
+  all_against, all_for, final_results, form_of, hand_in, on_file, record_of, totals, vote_for_both,
+}
+import ./main { play }
+import ./proxies { name_proxy, vote_for }
+import ./voting { Vote, first_vote, vote_of }
+
+with scenarios
+
+// Ann holds 400 shares. She carries Bo's 300, Cy's 200, and by a form that only names her,
+// Di's 100.
+pub fn ann_carries_all() -> Company {
+  firm = with_paper(has_cy_joined: true)
+  firm.open()
+  for holder in [firm.bo, firm.cy] { name_proxy(firm, holder, firm.ann) }
+  hand_in(firm, firm.di, Form { proxy_id: firm.ann.id })
+  wait(1m)
+  firm
+}
+
+pub fn for_all(firm: Company, resolution_id: Str, choice: Choice?) -> ExportCall<()> {
+  Server.proxies.cast_for_all(firm.id, resolution_id, choice)
+}
+
+fn removing_ann(firm: Company) -> ExportCall<()> {
+  Server.proxies.appoint(firm.id, Seen.of(some(copy firm.ann.id)), none)
+}
+
+fn outcomes(firm: Company) -> List<Outcome> { final_results(firm).decisions.map(it => it.outcome) }
+
+const all_absent = (0, 0, 0, 1_000)
+
+test "a press votes each holding by proxy, leaves the proxy's own vote, and mails nobody" {
+  play(() => {
+    (firm, since) = (ann_carries_all(), checkpoint())
+    firm.ann.client.send(first_vote(firm, firm.accounts, all_against(firm.ann)))
+    firm.ann.client.send(for_all(firm, firm.accounts, :in_favor))
+    expect vote_of(firm, firm.bo, firm.accounts)
+      == Vote { split: all_for(firm.bo), is_by_proxy: true }
+    wait(1m)
+    expect since.outgoing_calls("MAIL ").is_empty()
+    expect totals(firm) == [(600, 400, 0, 0), all_absent] and outcomes(firm) == [:passed, :rejected]
+  })
+}
+
+test "a press replaces a divided vote, and leaves the other resolution" {
+  play(() => {
+    firm = ann_carries_all()
+    ann = firm.ann.client
+    ann.send(vote_for(firm, firm.bo, firm.accounts, Split { in_favor: 100, against: 200 }))
+    ann.send(vote_for(firm, firm.cy, firm.articles, all_for(firm.cy)))
+    ann.send(for_all(firm, firm.accounts, :against))
+    expect totals(firm) == [(0, 600, 0, 400), (200, 0, 0, 800)]
+    expect outcomes(firm) == [:rejected, :passed]
+  })
+}
+
+test "withdrawing for all clears one resolution, and the quorum goes with the last" {
+  play(() => {
+    firm = ann_carries_all()
+    ann = firm.ann.client
+    for item in [firm.accounts, firm.articles] { ann.send(for_all(firm, item, :abstain)) }
+    ann.send(for_all(firm, firm.accounts, none))
+    if each(false, true) {
+      ann.send(for_all(firm, firm.articles, none))
+      expect totals(firm) == [all_absent, all_absent] and not final_results(firm).has_quorum
+    } else {
+      expect totals(firm) == [all_absent, (0, 0, 600, 400)] and final_results(firm).has_quorum
+      expect outcomes(firm) == [:rejected, :rejected]
+    }
+  })
+}
+
+test "a press never touches a holder's own vote, given online or on a form, before or after it" {
+  (choice, is_pressed_first) = (each(some(Choice.in_favor), none), each(false, true))
+  play(() => {
+    firm = ann_carries_all()
+    press = for_all(firm, firm.accounts, choice)
+    if is_pressed_first { firm.ann.client.send(press) }
+    firm.bo.client.send(first_vote(firm, firm.accounts, all_against(firm.bo)))
+    hand_in(firm, firm.di, form_of(firm, Split { abstain: 100 }, none, firm.ann.id))
+    if not is_pressed_first { firm.ann.client.send(press) }
+    expect totals(firm)[0] == if choice is none { (0, 300, 100, 600) } else { (200, 300, 100, 400) }
+  })
+}
+
+test "a press that finds only instructions changes nothing, even once they're withdrawn" {
+  play(() => {
+    firm = ann_carries_all()
+    for holder in [firm.bo, firm.cy] { vote_for_both(firm, holder) }
+    hand_in(firm, firm.di, none)
+    firm.ann.client.send(for_all(firm, firm.accounts, :against))
+    seen = Seen.of(some(all_for(firm.bo)))
+    firm.bo.client.send(Server.voting.cast(firm.id, firm.accounts, seen, none))
+    expect totals(firm) == [(200, 0, 0, 800), (500, 0, 0, 500)]
+  })
+}
+
+test "a press does nothing for a holder who has left, even if they name the proxy again" {
+  (is_pressed_first, further_steps) = (each(false, true), each(0, 1, 2))
+  play(() => {
+    firm = ann_carries_all()
+    press = for_all(firm, firm.accounts, :in_favor)
+    if is_pressed_first { firm.ann.client.send(press) }
+    firm.cy.client.send(removing_ann(firm))
+    if not is_pressed_first { firm.ann.client.send(press) }
+    if further_steps > 0 { name_proxy(firm, firm.cy, firm.ann) }
+    if further_steps > 1 { firm.ann.client.send(press) }
+    expect totals(firm)[0] == if further_steps > 1 { (600, 0, 0, 400) } else { (400, 0, 0, 600) }
+    expect final_results(firm).has_quorum == (further_steps > 1)
+  })
+}
+
+fn carried_votes(firm: Company) -> List<Split?> {
+  firm.ann.client.send(Server.proxies.carried(firm.id))
+    .map(it => it.votes.get(firm.accounts)?.split)
+}
+
+test "holders who leave or vote at the same moment as a press prevail, and it isn't refused" {
+  play(() => {
+    firm = ann_carries_all()
+    racers = [
+      (copy firm.ann.client, for_all(firm, firm.accounts, :in_favor)),
+      (copy firm.bo.client, first_vote(firm, firm.accounts, all_against(firm.bo))),
+      (copy firm.cy.client, removing_ann(firm)),
+    ]
+    simulate(only: [], () => {
+      expect tasks.map_index(3, i => racers[i].0.post_call(racers[i].1).status()) == [200, 200, 200]
+      expect carried_votes(firm) == [some(all_against(firm.bo)), some(all_for(firm.di))]
+      expect vote_of(firm, firm.cy, firm.accounts) is none
+    })
+  })
+}
+
+test "a press is saved whole or not at all, even if the server crashes or its disk fails" {
+  play(() => {
+    firm = ann_carries_all()
+    same_call = firm.ann.client.with_header("idempotency-key", "first-press")
+    press = for_all(firm, firm.accounts, :in_favor)
+    whole = [firm.bo, firm.cy, firm.di].map(it => some(all_for(it)))
+    _ = simulate(() => same_call.post_call(press))
+    expect carried_votes(firm) == whole or carried_votes(firm) == [none, none, none]
+    same_call.send(press)
+    expect carried_votes(firm) == whole
+  })
+}
+
+test "a press is refused unless its sender carries someone and the voting is open" {
+  play(() => {
+    firm = ann_carries_all()
+    press = for_all(firm, firm.accounts, :in_favor)
+    for sender in [firm.bo, firm.sue] {
+      expect sender.client.send(press) fails e
+        and e.message == "You aren't anyone's proxy at this meeting."
+    }
+
+    expect joined("mal").send(press) fails e and e.kind is :not_found
+    expect anonymous().send(press) fails e and e.kind is :signed_out
+    expect firm.ann.client.send(for_all(firm, "made-up", :in_favor)) fails e
+      and e.message == "This meeting has no such resolution."
+    wait_until(on_march(8, "09:00:00"))
+    expect firm.ann.client.send(press) fails e and e.message == "The voting has closed."
+    expect totals(firm) == [all_absent, all_absent]
+  })
+}
+
+test "a press on a draft is refused" {
+  play(() => {
+    firm = with_paper()
+    expect firm.sue.client.send(for_all(firm, firm.accounts, :in_favor)) fails e
+      and e.message == "The voting hasn't opened yet."
+  })
+}
+
+test "presses count toward closing at once, and leave a form and its record alone" {
+  play(() => {
+    firm = ann_carries_all()
+    filed = on_file(firm, firm.di)
+    vote_for_both(firm, firm.ann)
+    for item in [firm.accounts, firm.articles] {
+      firm.ann.client.send(for_all(firm, item, :in_favor))
+    }
+
+    firm.close()
+    expect totals(firm) == [(1_000, 0, 0, 0), (1_000, 0, 0, 0)]
+    expect on_file(firm, firm.di) == filed and filed.form == Form { proxy_id: firm.ann.id }
+    expect record_of(firm) == ["recorded by sue"]
+  })
+}
