@@ -1,6 +1,7 @@
 // A proxy votes all that they carry in one press.
 import calls { ExportCall, Seen }
 import tasks
+import test_tabs { BrowserTab, css }
 import server/scenarios { anonymous, checkpoint, wait }
 import ../share/shares { Choice, Split }
 import ./account { joined }
@@ -12,7 +13,7 @@ import ./forms {
 }
 import ./main { play }
 import ./proxies { name_proxy, vote_for }
-import ./voting { Vote, first_vote, vote_of }
+import ./voting { Vote, changed_elsewhere, first_vote, vote_of }
 
 with scenarios
 
@@ -194,5 +195,113 @@ test "presses count toward closing at once, and leave a form and its record alon
     expect totals(firm) == [(1_000, 0, 0, 0), (1_000, 0, 0, 0)]
     expect on_file(firm, firm.di) == filed and filed.form == Form { proxy_id: firm.ann.id }
     expect record_of(firm) == ["recorded by sue"]
+  })
+}
+
+// ## Through the page
+
+pub fn anns_tab(firm: Company) -> BrowserTab {
+  tab = firm.page_of(firm.ann)
+  tab.click("As proxy")
+  tab
+}
+
+fn rows(tab: BrowserTab) -> List<Text> { tab.texts(css(".for-all strong")) }
+fn marked(tab: BrowserTab) -> List<Text> { tab.texts(css(".for-all [aria-pressed=true]")) }
+
+test "each resolution has a row that says what it covers, and marks a choice that all are under"
+    with test_tabs {
+  play(() => {
+    tab = anns_tab(ann_carries_all())
+    expect rows(tab) == List.filled(2, Text("All at once: 3 holdings, 600 shares"))
+    expect tab.texts(css("article:first-of-type .for-all button"))
+      == ["For", "Against", "Abstain", "Withdraw"]
+    expect marked(tab).is_empty() and tab.count(css(".for-all p")) == 0
+
+    tab.click("For: Accounts, all at once")
+    tab.click("Abstain: Articles, all at once")
+    expect marked(tab) == ["For", "Abstain"]
+    tab.click("Against: Accounts, for Cy")
+    expect marked(tab) == ["Abstain"]
+    tab.click("Withdraw: Articles, all at once")
+    expect tab.texts(css(".receipt"))[..3]
+      == ["You voted 300 for.", "You voted 200 against.", "You voted 100 for."]
+    expect marked(tab).is_empty() and tab.texts(css("[role=tab] .badge")) == ["3 to decide"]
+  })
+}
+
+test "a row leaves out the holdings with instructions, and is off if that's all of them"
+    with test_tabs {
+  play(() => {
+    firm = ann_carries_all()
+    tab = anns_tab(firm)
+    vote_for_both(firm, firm.bo)
+    firm.cy.client.send(first_vote(firm, firm.accounts, all_for(firm.cy)))
+    hand_in(firm, firm.di, form_of(firm, all_for(firm.di), all_for(firm.di), firm.ann.id))
+    wait(5s)
+    expect rows(tab) == ["All at once: 0 holdings, 0 shares", "All at once: 1 holding, 200 shares"]
+    expect tab.texts(css(".for-all p")) == [
+      "This leaves out 3 holdings with instructions.",
+      "This leaves out 2 holdings with instructions.",
+    ]
+    expect tab.count(css("article:first-of-type .for-all button:disabled")) == 4
+    tab.click("Against: Articles, all at once")
+    expect marked(tab) == ["Against"]
+    expect tab.texts(css(".receipt"))[3..]
+      == ["They instructed 300 for.", "You voted 200 against.", "They instructed 100 for."]
+  })
+}
+
+test "the row goes when one holding is left, which can still be voted" with test_tabs {
+  play(() => {
+    firm = ann_carries_all()
+    tab = anns_tab(firm)
+    firm.bo.client.send(removing_ann(firm))
+    wait(5s)
+    expect rows(tab) == List.filled(2, Text("All at once: 2 holdings, 300 shares"))
+    firm.cy.client.send(removing_ann(firm))
+    wait(5s)
+    expect rows(tab).is_empty()
+    tab.click("For: Accounts, for Di")
+    expect carried_votes(firm) == [some(all_for(firm.di))]
+  })
+}
+
+test "the row goes at closing, and a press that comes too late is refused with the reason"
+    with test_tabs {
+  play(() => {
+    firm = ann_carries_all()
+    tab = anns_tab(firm)
+    tab.set_network(:late_request(5s))
+    tab.click("For: Accounts, all at once")
+    firm.close()
+    wait(20s)
+    expect tab.is_visible("The voting has closed.") and totals(firm) == [all_absent, all_absent]
+    tab.click("As proxy")
+    expect rows(tab).is_empty() and tab.is_visible("You carry 600 shares for Bo, Cy, and Di")
+  })
+}
+
+test "of a press for all and one for a holding, the later counts, even on a slow connection"
+    with test_tabs {
+  (is_for_all_first, fault) = (each(true, false), each(0..5))
+  play(() => {
+    firm = ann_carries_all()
+    tab = anns_tab(firm)
+    tab.set_network(match fault {
+      0 => :ok
+      1 => :late_request(5s)
+      2 => :late_reply(5s)
+      3 => :lost_reply(2)
+      else => :repeat(5s)
+    })
+
+    presses = ["For: Accounts, all at once", "Against: Accounts, for Cy"]
+    tab.click(presses[if is_for_all_first { 0 } else { 1 }])
+    tab.click(presses[if is_for_all_first { 1 } else { 0 }])
+    wait(30s)
+    expect not tab.screen().contains(changed_elsewhere)
+    tab.close()
+    expect totals(firm)[0] == if is_for_all_first { (400, 200, 0, 400) } else { (600, 0, 0, 400) }
   })
 }

@@ -5,14 +5,14 @@ import icons { Icon }
 import locale
 import extra/data_table/pagination { Pagination }
 import ../../share/figures
-import ../../share/shares { Split }
+import ../../share/shares { Choice, Split }
 import ../../src/meeting { Resolution }
 import ../../src/meetings { Papers }
 import ../../src/proxies
 import ../../src/voting { BallotPaper, Vote }
 import ./register_table { name_of }
 import ./resolution_text { ResolutionText }
-import ./vote_buttons { VoteButtons }
+import ./vote_buttons { ButtonsForAll, VoteButtons }
 
 // Each is drawn once for every resolution, so hundreds at once would freeze the page.
 const holders_per_page = 10
@@ -52,6 +52,9 @@ pub view CarriedBallots(papers: Papers, carried: List<BallotPaper>, has_own_prox
   for i, resolution in papers.resolutions {
     <article class="card stack">
       <ResolutionText number={i + 1} motion={resolution.motion}/>
+      if papers.stage is :open and carried.size >= 2 {
+        <VoteForAll id={papers.id} resolution={resolution} carried={carried}/>
+      }
       for ballot in @shown {
         <CarriedVote papers={papers} resolution={resolution} ballot={ballot}/>
       }
@@ -59,19 +62,59 @@ pub view CarriedBallots(papers: Papers, carried: List<BallotPaper>, has_own_prox
   }
 }
 
+fn has_instructions(ballot: BallotPaper, resolution_id: Str) -> Bool {
+  ballot.votes.get(resolution_id)?.is_by_proxy == false
+}
+
+// One row for the holdings on every page, apart from those that have instructions.
+view VoteForAll(id: Text, resolution: Resolution, carried: List<BallotPaper>) {
+  live covered = carried.filter(it => not has_instructions(it, resolution.id))
+  live left_out = carried.size - @covered.size
+  live current = Choice.all.first_where(choice => {
+    not @covered.is_empty()
+      and @covered.all(it => it.votes.get(resolution.id)?.split == Split.whole(choice, it.shares))
+  })
+
+  <div class="for-all">
+    <div>
+      <strong>
+        "All at once: {@covered.size.with_noun("holding", "holdings")}, {figures.share_count(@covered.sum(it => it.shares))}"
+      </strong>
+      if @left_out > 0 {
+        <p class="muted">"This leaves out {@left_out.with_noun("holding", "holdings")} with instructions."</p>
+      }
+    </div>
+    <ButtonsForAll
+      subject="{resolution.motion.title}, all at once"
+      current={@current}
+      is_saving={Server.proxies.cast_for_all.pending.any(it => it.args.resolution_id == resolution.id)}
+      is_disabled={@covered.is_empty()}
+      on.vote={Server.proxies.cast_for_all(id, resolution.id, value)}
+    />
+  </div>
+}
+
 view CarriedVote(papers: Papers, resolution: Resolution, ballot: BallotPaper) {
   live name = name_of(papers, ballot.holder_id)
   live vote: Vote? = ballot.votes.get(resolution.id)
-  live is_instructed = @vote?.is_by_proxy == false
+  live is_instructed = has_instructions(ballot, resolution.id)
 
-  // A new vote replaces the one that's still on its way, if there is one.
+  // A new vote replaces the last that's still on its way, whether that's for this holding or for all.
   live unsaved = Server.proxies.cast.pending.last_where(it => {
     it.args.holder_id == ballot.holder_id and it.args.resolution_id == resolution.id
   })
 
+  live unsaved_for_all =
+    Server.proxies.cast_for_all.pending.last_where(it => it.args.resolution_id == resolution.id)
+  live latest: Split? = match (@unsaved, @unsaved_for_all) {
+    (some(one), some(all)) if one.number > all.number => one.args.vote
+    (_, some(all)) => all.args.choice.map(it => Split.whole(it, ballot.shares))
+    (some(one), none) => one.args.vote
+    (none, none) => @vote?.split
+  }
+
   // allow(unchecked-edit): A new vote doesn't depend on the old one. This only stops a late call.
-  live replaced =
-    Seen<Split?>.of(if @unsaved is some(call) { call.args.vote } else { @vote?.split })
+  live replaced = Seen<Split?>.of(@latest)
 
   <div class="carried">
     <div class="person">
@@ -96,7 +139,7 @@ view CarriedVote(papers: Papers, resolution: Resolution, ballot: BallotPaper) {
         subject="{resolution.motion.title}, for {@name}"
         held={ballot.shares}
         current={@vote?.split}
-        is_saving={@unsaved is not none}
+        is_saving={@unsaved is not none or @unsaved_for_all is not none}
         on.vote={Server.proxies.cast(papers.id, ballot.holder_id, resolution.id, @replaced, value)}
         on.divide={
           await Server.proxies.cast(papers.id, ballot.holder_id, resolution.id, @replaced, value)

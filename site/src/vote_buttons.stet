@@ -1,4 +1,4 @@
-// The controls for voting one holding on one resolution, which holders and proxies both use.
+// The controls for voting on one resolution, which holders and proxies both use.
 import editing { Draft }
 import icons { Icon }
 import ../../share/figures
@@ -26,16 +26,12 @@ pub view VoteButtons(
 
   <div class="choices" aria-busy={is_saving}>
     for choice in Choice.all {
-      is_chosen = current == Split.whole(choice, held)
-      <button
-        class="choice-{choice.name}"
-        aria-label="{choice.label}: {subject}"
-        aria-pressed={is_chosen}
+      <ChoiceButton
+        choice={choice}
+        subject={subject}
+        is_chosen={current == Split.whole(choice, held)}
         on.click={send(Split.whole(choice, held))}
-      >
-        if is_chosen { <Icon name={icons.check}/> }
-        {choice.label}
-      </button>
+      />
     }
     if held > 1 {
       <button
@@ -64,6 +60,38 @@ pub view VoteButtons(
       on.cancel={@is_dividing = false}
     />
   }
+}
+
+// The same for several holdings at once, which can't be divided. `current` is the choice that they're
+// all under, if there is one.
+pub view ButtonsForAll(
+  subject: Text,
+  current: Choice?,
+  is_saving: Bool,
+  is_disabled: Bool,
+  on.vote: Choice?,
+) {
+  <div class="choices" aria-busy={is_saving}>
+    for choice in Choice.all {
+      <ChoiceButton
+        choice={choice}
+        subject={subject}
+        is_chosen={current == choice}
+        disabled={is_disabled}
+        on.click={on.vote(choice)}
+      />
+    }
+    <button class="ghost" aria-label="Withdraw: {subject}" disabled={is_disabled} on.click={on.vote(none)}>
+      "Withdraw"
+    </button>
+  </div>
+}
+
+view ChoiceButton(choice: Choice, subject: Text, is_chosen: Bool, ...button) {
+  <button class="choice-{choice.name}" aria-label="{choice.label}: {subject}" aria-pressed={is_chosen} ...>
+    if is_chosen { <Icon name={icons.check}/> }
+    {choice.label}
+  </button>
 }
 
 // A Split as it's typed, where a blank means no shares.
