@@ -5,7 +5,7 @@ import calls { Seen }
 import random
 import server/scenarios { TestClient, kill, start, wait }
 import ../share/majority { Basis, Majority, Threshold }
-import ../share/shares { Shares, Split }
+import ../share/shares { Choice, Shares, Split }
 import ./account { signed_in }
 import ./ballot { Form }
 import ./company { closing }
@@ -48,16 +48,23 @@ fn Terms.register(self) -> [Shares] { @holdings[..seats + @paper_count] }
 // Two places at which a holding is cut. Its three parts go for, against and abstaining.
 data Cuts { one: Twelfths, other: Twelfths }
 
+table cuts_for(choice: Choice) -> Cuts {
+  :in_favor => Cuts { one: 12, other: 12 }
+  :against  => Cuts { one: 0, other: 12 }
+  :abstain  => Cuts { one: 0, other: 0 }
+}
+
 data Card { votes: [Cuts?; items], proxy: AnySeat? }
 
 // The first seat is the holder's, and cuts of none withdraw a vote. `by_proxy` is sent by the
 // holder's proxy, or if they have none, by themselves or a stand-in. `by_anyone` is sent by the
-// last seat.
+// last seat. The seat in `for_all` is the proxy's.
 type Action =
   | directly(Seat, Item, Cuts?)
   | appoint(Seat, AnySeat?)
   | by_proxy(AnySeat, Item, Cuts?)
   | by_anyone(AnySeat, Item, Cuts?, Seat)
+  | for_all(Seat, Item, Choice?)
   | form(AnySeat, Card?)
   | close
 
@@ -105,6 +112,11 @@ fn Model.apply(edit self, action: Action) -> Bool {
       if @split(seat, cuts) is some(split) {
         @votes[(seat, item)] = Vote { split, is_by_proxy: true }
       }
+    }
+    :for_all(proxy, item, choice) => {
+      carried = @proxies.keys().filter(seat => @proxies.get(seat) == proxy)
+      for seat in carried { _ = @apply(:by_proxy(seat, item, choice.map(cuts_for))) }
+      return not carried.is_empty()
     }
     :close => {
       if not @may_close() { return false }
@@ -270,6 +282,8 @@ fn Room.accepts(self, model: Model, action: Action) -> Bool {
       call = Server.proxies.cast(@id, @id_of(seat) else "", @agenda[item], seen, vote)
       @people[sender].client.post_call(call)
     }
+    :for_all(proxy, item, choice) =>
+      @people[proxy].client.post_call(Server.proxies.cast_for_all(@id, @agenda[item], choice))
     :form(seat, card) => {
       (seen, form) =
         (Seen<Int>.of(model.record.count(it => it.0 == seat)), @form_of(model, seat, card))
@@ -416,11 +430,12 @@ test "so are two busy meetings" (terms: [Terms; 2], seed: u64) {
     // This leans toward voting for, so that some of the larger majorities are reached.
     cuts = Cuts { one: min(dice.below(24), 12), other: min(dice.below(24), 12) }
     vote = if dice.below(6) == 0 { none } else { some(cuts) }
-    action: Action = match if number < 16 { 0 } else { dice.below(20) } {
+    action: Action = match if number < 16 { 0 } else { dice.below(23) } {
       0 => :appoint(seat, other)
       1 => :appoint(seat, none)
       2..=3 => :by_anyone(seat, item, vote, other)
       4..=9 => :directly(seat, item, vote)
+      10..=12 => :for_all(seat, item, Choice.all.get(dice.below(4)))
       else => :by_proxy(seat, item, vote)
     }
 
@@ -443,11 +458,12 @@ test "and two that are mostly voted on paper" (terms: [Terms; 2], seed: u64) {
 
     // Most name the same proxy, so that many replacements keep theirs.
     if dice.below(4) > 0 { card.proxy = max(dice.below(24) - 16, 0) }
-    action: Action = match dice.below(24) {
+    action: Action = match dice.below(27) {
       0 => :appoint(seat % seats, card.proxy)
       1 => :directly(seat % seats, item, card.votes[item])
       2..=3 => :form(seat, none)
       4..=11 => :form(seat, card)
+      12..=14 => :for_all(dice.below(2), item, Choice.all.get(dice.below(4)))
       else => :by_proxy(seat, item, Cuts { one: dice.below(13), other: 12 })
     }
 
