@@ -1,4 +1,5 @@
 // However slowly its votes are saved, a holding ends up voted the way that was pressed last.
+import test_server
 import test_tabs { BrowserTab }
 import server/scenarios { wait }
 import ../share/shares { Choice, Split }
@@ -97,5 +98,56 @@ test "the last press counts, however a proxy mixes those for one holding and for
     expect [firm.bo, firm.cy].map(it => vote_of(firm, it, firm.accounts)?.split) == [bos, cys]
     expect vote_of(firm, firm.cy, firm.articles)?.split == cys_on_articles
     expect not tab.screen().contains(changed_elsewhere)
+  })
+}
+
+// Two buttons that both vote Cy's shares. The first votes them for.
+table Pair     | first: Str                   | second: Str {
+  all_then_one | "For: Accounts, all at once" | "Against: Accounts, for Cy"
+  all_then_all | "For: Accounts, all at once" | "Withdraw: Accounts, all at once"
+  one_then_all | "For: Accounts, for Cy"      | "Withdraw: Accounts, all at once"
+}
+
+test "a press counts though it's just like an unanswered one, which another has undone"
+    with test_tabs {
+  (pair, has_given_up) =
+    (each(Pair.all_then_one, Pair.all_then_all, Pair.one_then_all), each(false, true))
+  play(() => {
+    firm = ann_carries_all()
+    tab = anns_tab(firm)
+    tab.set_network(:lost_reply(if has_given_up { test_server.every_time } else { 3 }))
+    tab.click(pair.first)
+    if has_given_up {
+      wait(1m)
+      tab.set_network(:ok)
+      wait(10s)
+    }
+
+    tab.click(pair.second)
+    if not has_given_up {
+      for name in ["Register", "As proxy"] { tab.click(name) }  // This draws the buttons afresh.
+    }
+
+    wait(600ms)
+    tab.click(pair.first)
+    wait(30s)
+    expect vote_of(firm, firm.cy, firm.accounts)?.split == Split { in_favor: 200 }
+  })
+}
+
+test "a proxy's second try at a press that failed takes its notice away" with test_tabs {
+  button = each("For: Accounts, all at once", "For: Accounts, for Cy")
+  play(() => {
+    firm = ann_carries_all()
+    tab = anns_tab(firm)
+    tab.set_network(:offline)
+    tab.click(button)
+    wait(1m)
+    expect tab.screen().contains("The server can't be reached")
+    tab.set_network(:ok)
+    wait(10s)
+    tab.click(button)
+    expect vote_of(firm, firm.cy, firm.accounts)?.split == Split { in_favor: 200 }
+    expect not tab.screen().contains("The server can't be reached")
   })
 }

@@ -130,6 +130,7 @@ export mutation cast(
   resolution_id: Text,
   seen: Seen<Split?>,
   vote: Split?,
+  _round: Int = 0,  // only so that the page can tell a new press from a second try
 ) {
   // It's accepted exactly when it's the user's to decide, is in time, fits, and replaces the one
   // that they saw.
@@ -184,6 +185,7 @@ export mutation cast_for_all(
   id: Text,
   resolution_id: Text,
   choice: Choice?,
+  _round: Int = 0,  // as in `cast`
 ) {
   saved = access.meeting_to_vote_at(db, user, id, tx.now)
   voting.check_resolution(saved, resolution_id)

@@ -17,6 +17,19 @@ import ./vote_buttons { ButtonsForAll, VoteButtons }
 // Each is drawn once for every resolution, so hundreds at once would freeze the page.
 const holders_per_page = 10
 
+type Press = for_one | for_all(Choice?)
+data Round { press: Press, number: Int = 0 }
+
+var rounds = Map<Text, Round>()  // by the resolution's id
+
+// A call that's just like an unanswered one is taken for a second try of it, and isn't saved again.
+// That's wrong if another kind of press has come between, so each call carries this number.
+fn round_for(resolution_id: Str, press: Press) -> Int {
+  edit round = @rounds.get_or_insert(resolution_id, Round { press })
+  if round.press != press { round = Round { press, number: round.number + 1 } }
+  round.number
+}
+
 pub view CarriedBallots(papers: Papers, carried: List<BallotPaper>, has_own_proxy: Bool) {
   var wanted_page = 1
   live page_count = max(carried.size.ceil_div(holders_per_page), 1)
@@ -81,15 +94,22 @@ view VoteForAll(id: Text, resolution: Resolution, carried: List<BallotPaper>) {
         "All at once: {@covered.size.with_noun("holding", "holdings")}, {figures.share_count(@covered.sum(it => it.shares))}"
       </strong>
       if @left_out > 0 {
-        <p class="muted">"This leaves out {@left_out.with_noun("holding", "holdings")} with instructions."</p>
+        <p class="muted">
+          "This leaves out {@left_out.with_noun("holding", "holdings")} with instructions."
+        </p>
       }
     </div>
     <ButtonsForAll
       subject="{resolution.motion.title}, all at once"
       current={@current}
-      is_saving={Server.proxies.cast_for_all.pending.any(it => it.args.resolution_id == resolution.id)}
+      is_saving={Server.proxies.cast_for_all.pending.any(
+        it => it.args.resolution_id == resolution.id
+      )}
       is_disabled={@covered.is_empty()}
-      on.vote={Server.proxies.cast_for_all(id, resolution.id, value)}
+      on.vote={
+        round = round_for(resolution.id, :for_all(value))
+        Server.proxies.cast_for_all(id, resolution.id, value, round)
+      }
     />
   </div>
 }
@@ -99,7 +119,7 @@ view CarriedVote(papers: Papers, resolution: Resolution, ballot: BallotPaper) {
   live vote: Vote? = ballot.votes.get(resolution.id)
   live is_instructed = has_instructions(ballot, resolution.id)
 
-  // A new vote replaces the last that's still on its way, whether that's for this holding or for all.
+  // A new vote replaces the last one that's still on its way, for this holding or for all.
   live unsaved = Server.proxies.cast.pending.last_where(it => {
     it.args.holder_id == ballot.holder_id and it.args.resolution_id == resolution.id
   })
@@ -140,9 +160,15 @@ view CarriedVote(papers: Papers, resolution: Resolution, ballot: BallotPaper) {
         held={ballot.shares}
         current={@vote?.split}
         is_saving={@unsaved is not none or @unsaved_for_all is not none}
-        on.vote={Server.proxies.cast(papers.id, ballot.holder_id, resolution.id, @replaced, value)}
+        on.vote={
+          round = round_for(resolution.id, :for_one)
+          Server.proxies.cast(papers.id, ballot.holder_id, resolution.id, @replaced, value, round)
+        }
         on.divide={
-          await Server.proxies.cast(papers.id, ballot.holder_id, resolution.id, @replaced, value)
+          round = round_for(resolution.id, :for_one)
+          await Server.proxies.cast(
+            papers.id, ballot.holder_id, resolution.id, @replaced, value, round,
+          )
         }
       />
     }

@@ -62,8 +62,8 @@ pub view VoteButtons(
   }
 }
 
-// The same for several holdings at once, which can't be divided. `current` is the choice that they're
-// all under, if there is one.
+// The same for several holdings at once, which can't be divided. `current` is the choice that
+// they're all under, if there is one.
 pub view ButtonsForAll(
   subject: Text,
   current: Choice?,
@@ -81,14 +81,24 @@ pub view ButtonsForAll(
         on.click={on.vote(choice)}
       />
     }
-    <button class="ghost" aria-label="Withdraw: {subject}" disabled={is_disabled} on.click={on.vote(none)}>
+    <button
+      class="ghost"
+      aria-label="Withdraw: {subject}"
+      disabled={is_disabled}
+      on.click={on.vote(none)}
+    >
       "Withdraw"
     </button>
   </div>
 }
 
 view ChoiceButton(choice: Choice, subject: Text, is_chosen: Bool, ...button) {
-  <button class="choice-{choice.name}" aria-label="{choice.label}: {subject}" aria-pressed={is_chosen} ...>
+  <button
+    class="choice-{choice.name}"
+    aria-label="{choice.label}: {subject}"
+    aria-pressed={is_chosen}
+    ...
+  >
     if is_chosen { <Icon name={icons.check}/> }
     {choice.label}
   </button>
