@@ -12,8 +12,12 @@ import ./forms {
   all_against, all_for, final_results, form_of, hand_in, on_file, record_of, totals, vote_for_both,
 }
 import ./main { play }
+import ./meeting { Holding, Motion }
+import ./register { enter }
 import ./proxies { name_proxy, vote_for }
 import ./voting { Vote, changed_elsewhere, first_vote, vote_of }
+import ./drafting
+import ./resolutions
 
 with scenarios
 
@@ -304,4 +308,43 @@ test "of a press for all and one for a holding, the later counts, even on a slow
     tab.close()
     expect totals(firm)[0] == if is_for_all_first { (400, 200, 0, 400) } else { (600, 0, 0, 400) }
   })
+}
+
+test "a press covers 499 of the largest holdings, though the screen shows ten" with test_tabs {
+  set_time_limit(5m)
+  play(() => {
+    firm = ann_carries_499()
+    tab = anns_tab(firm)
+    expect tab.count(css("article:last-of-type .carried")) == 10
+    expect rows(tab)
+      == List.filled(50, Text("All at once: 499 holdings, 499,000,000,000,000 shares"))
+    tab.click("For: Item 50, all at once")
+    expect marked(tab) == ["For"]
+    tab.close()
+    others = List.filled(49, (0, 0, 0, 499_000_000_000_001))
+    expect totals(firm) == others + [(499_000_000_000_000, 0, 0, 1)]
+  })
+}
+
+// A meeting with 50 resolutions, at which Ann holds one share and the rest are on paper.
+fn ann_carries_499() -> Company {
+  earlier = with_paper()
+  sue = earlier.sue.client
+  id = sue.send(Server.drafting.create(earlier.papers().details))
+  for number in 1..=50 {
+    sue.send(Server.resolutions.add(id, Motion { title: "Item {number}" }))
+  }
+
+  enter(sue, id, "Ann", 1)
+  for seat in 0..499 {
+    sue.send(Server.register.add(id, none, Holding { name: "h{seat}", shares: 1_000_000_000_000 }))
+  }
+
+  firm = Company { ..earlier, id }
+  firm.open()
+  for holder in firm.papers().holders[1..] {
+    sue.send(Server.forms.save(id, holder.id, Seen.of(0), Form { proxy_id: firm.ann.id }))
+  }
+
+  firm
 }

@@ -4,6 +4,7 @@
 // at the same time, themselves or by proxy, and the results are compared with a count made here.
 // On the way they're warned, the voting is extended, and the proxy of 400 of them is disabled.
 // A second meeting of that size has paper holders, forms and absent shares, and closes at its time.
+// At a third, the chair carries everyone else, and votes all of their ballots in one press.
 import assert from "node:assert/strict";
 import { spawn } from "node:child_process";
 import { setTimeout as sleep } from "node:timers/promises";
@@ -262,6 +263,37 @@ async function checkResultsWithForms({ id, holders }) {
   }
 }
 
+// ## The third meeting
+
+// So that a press saves the largest ballots, each form abstains on all but these two resolutions.
+// Every seventh abstains on the first as well.
+const presses = new Map([[0, "in_favor"], [items.at(-1), "against"]]);
+const instructs = (seat, item) => !presses.has(item) || (item === 0 && seat % 7 === 1);
+
+function voteAfterPresses(seat, item) {
+  if (seat === chair || instructs(seat, item)) return abstention;
+  return { in_favor: 0, against: 0, abstain: 0, [presses.get(item)]: shares };
+}
+
+async function voteByPresses({ id, details, holders, resolutions }) {
+  await forEachSeat((seat) => {
+    const marked = resolutions.filter((_, item) => instructs(seat, item));
+    const votes = Object.fromEntries(marked.map((it) => [it.id, abstention]));
+    const [holder_id, form] = [holders[seat].id, { votes, proxy_id: holders[chair].id }];
+    return seat !== chair && call(chair, "forms/save", { id, holder_id, revision: 0, form });
+  });
+
+  for (const item of items) {
+    const on = { id, resolution_id: resolutions[item].id };
+    await call(chair, "voting/cast", { ...on, seen: null, vote: abstention });
+    const choice = presses.get(item);
+    if (choice) await call(chair, "proxies/cast_for_all", { ...on, choice });
+  }
+
+  await call(chair, "poll/close", { id, due: details.closes_at, had_quorum: true });
+  checkDecisions((await call(chair, "results/get", { id })).decisions, voteAfterPresses);
+}
+
 try {
   await waitFor("the server", () => fetch(`${site}/healthz`).then((it) => it.ok, () => false));
   await signIn(chair);
@@ -284,6 +316,7 @@ try {
   assert.deepEqual((await call(chair, "poll/choices", { id })).closing, { allowed: "all_voted" });
   await close();
   await checkResults(papers);
+  await voteByPresses(await openMeeting(day, (seat) => (seat === chair ? address(seat) : null)));
 } finally {
   server.kill();
 }
