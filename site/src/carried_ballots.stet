@@ -75,23 +75,34 @@ pub view CarriedBallots(papers: Papers, carried: List<BallotPaper>, has_own_prox
   }
 }
 
-fn has_instructions(ballot: BallotPaper, resolution_id: Str) -> Bool {
-  ballot.votes.get(resolution_id)?.is_by_proxy == false
+// What a press for all would cover. `choice` is the one that they're all under now, if any.
+data Coverage { holdings: Int = 0, shares: Int = 0, choice: Choice? = none }
+
+fn coverage(carried: [BallotPaper], resolution_id: Str) -> Coverage {
+  var covered = Coverage {}
+  for ballot in carried {
+    vote = ballot.votes.get(resolution_id)
+    if vote?.is_by_proxy == false { continue }
+    choice = Choice.all.first_where(it => vote?.split.on(it) == ballot.shares)
+    covered.choice = if covered.holdings == 0 or choice == covered.choice { choice } else { none }
+    covered.holdings += 1
+    covered.shares += ballot.shares
+  }
+
+  covered
 }
 
 // One row for the holdings on every page, apart from those that have instructions.
 view VoteForAll(id: Text, resolution: Resolution, carried: List<BallotPaper>) {
-  live covered = carried.filter(it => not has_instructions(it, resolution.id))
-  live left_out = carried.size - @covered.size
-  live current = Choice.all.first_where(choice => {
-    not @covered.is_empty()
-      and @covered.all(it => it.votes.get(resolution.id)?.split == Split.whole(choice, it.shares))
-  })
+  live covered = coverage(carried, resolution.id)
+  live left_out = carried.size - @covered.holdings
+  live is_saving =
+    Server.proxies.cast_for_all.pending.any(it => it.args.resolution_id == resolution.id)
 
   <div class="for-all">
     <div>
       <strong>
-        "All at once: {@covered.size.with_noun("holding", "holdings")}, {figures.share_count(@covered.sum(it => it.shares))}"
+        "All at once: {@covered.holdings.with_noun("holding", "holdings")}, {figures.share_count(@covered.shares)}"
       </strong>
       if @left_out > 0 {
         <p class="muted">
@@ -101,11 +112,9 @@ view VoteForAll(id: Text, resolution: Resolution, carried: List<BallotPaper>) {
     </div>
     <ButtonsForAll
       subject="{resolution.motion.title}, all at once"
-      current={@current}
-      is_saving={Server.proxies.cast_for_all.pending.any(
-        it => it.args.resolution_id == resolution.id
-      )}
-      is_disabled={@covered.is_empty()}
+      current={@covered.choice}
+      is_saving={@is_saving}
+      is_disabled={@covered.holdings == 0}
       on.vote={
         round = round_for(resolution.id, :for_all(value))
         Server.proxies.cast_for_all(id, resolution.id, value, round)
@@ -117,7 +126,7 @@ view VoteForAll(id: Text, resolution: Resolution, carried: List<BallotPaper>) {
 view CarriedVote(papers: Papers, resolution: Resolution, ballot: BallotPaper) {
   live name = name_of(papers, ballot.holder_id)
   live vote: Vote? = ballot.votes.get(resolution.id)
-  live is_instructed = has_instructions(ballot, resolution.id)
+  live is_instructed = @vote?.is_by_proxy == false
 
   // A new vote replaces the last one that's still on its way, for this holding or for all.
   live unsaved = Server.proxies.cast.pending.last_where(it => {
