@@ -84,7 +84,11 @@ pub fn Ballot.instruct(edit self, resolution_id: Str, vote: Split?) {
 // Gives or withdraws the proxy's vote. Returns false if the holder has left instructions.
 pub fn Ballot.vote_by_proxy(edit self, resolution_id: Str, vote: Split?) -> Bool {
   proved require if vote is some(split) { split.total() == @shares }
-  claim identical(@instructions, old @instructions)
+  claim identical(self, Ballot { ..old self, proxy_votes: @proxy_votes })
+  claim every id: Text {
+    id == resolution_id or @proxy_votes.get(id) == (old @proxy_votes).get(id)
+  }
+
   claim result == not @instructions.has(resolution_id)
   claim if result { @counted(resolution_id) == vote } else { identical(self, old self) }
   claim every id: Text {

@@ -2,7 +2,7 @@
 // calls none of the code that it judges, so that one slip can't change both.
 import server/backend { User }
 import server/private_rows
-import ../share/shares { Shares, Split }
+import ../share/shares { Choice, Shares, Split }
 import ./ballot { Ballot, Form }
 import ./meeting { Meeting }
 import ./roles { Role }
@@ -105,6 +105,51 @@ pub spec fn differs_only_in_vote(
         instruction(db, id, holder_id, other) == instruction(was, id, holder_id, other)
           and proxy_vote(db, id, holder_id, other) == proxy_vote(was, id, holder_id, other)
       }
+    }
+}
+
+// ## A proxy's press for all
+
+pub spec fn has_resolution(db: State, id: Text, resolution_id: Text) -> Bool {
+  db.meetings.row(id) is some(held) and held.resolutions.any(it => it.id == resolution_id)
+}
+
+pub spec fn carries(db: State, id: Text, proxy_id: Text, holder_id: Text) -> Bool {
+  is_holder(db, id, holder_id) and proxy(db, id, holder_id) == proxy_id
+}
+
+pub spec fn decides(
+  db: State,
+  id: Text,
+  proxy_id: Text,
+  holder_id: Text,
+  resolution_id: Text,
+) -> Bool {
+  carries(db, id, proxy_id, holder_id) and instruction(db, id, holder_id, resolution_id) is none
+}
+
+// Whether a holder's ballot is as it was, except that on one resolution, their proxy's vote has all
+// of their shares under `choice`, or is gone if that's none.
+pub spec fn follows_press(
+  db: State,
+  was: State,
+  id: Text,
+  holder_id: Text,
+  resolution_id: Text,
+  choice: Choice?,
+) -> Bool {
+  (some(before), some(after)) =
+    (ballot(was, id, holder_id), ballot(db, id, holder_id)) else return false
+  has_own_ballot(db, id, holder_id)
+    and identical(after, Ballot { ..before, proxy_votes: after.proxy_votes })
+    and after.proxy_votes.get(resolution_id) == match choice {
+      some(:in_favor) => some(Split { in_favor: after.shares })
+      some(:against) => some(Split { against: after.shares })
+      some(:abstain) => some(Split { abstain: after.shares })
+      none => none
+    }
+    and every other: Text {
+      other == resolution_id or after.proxy_votes.get(other) == before.proxy_votes.get(other)
     }
 }
 

@@ -187,15 +187,69 @@ export mutation cast_for_all(
   choice: Choice?,
   _round: Int = 0,  // as in `cast`
 ) {
+  claim succeeds
+    == (on_record.may_see(old db, id, user)
+      and on_record.is_open(old db, id, old tx.now)
+      and on_record.has_resolution(old db, id, resolution_id)
+      and any holder_id: Text { on_record.carries(old db, id, user.id, holder_id) })
+
+  // It's saved for every holding that's the user's to decide, or for none, and nothing else
+  // changes.
+  claim if fails { identical(db, old db) }
+  claim identical(db, State { ..old db, ballots: db.ballots }) and identical(tx, old tx)
+  claim if succeeds {
+    every at: (Text, Text) {
+      if at.0 == id and on_record.decides(old db, id, user.id, at.1, resolution_id) {
+        on_record.follows_press(db, old db, id, at.1, resolution_id, choice)
+      } else {
+        identical(db.ballots.row(at), (old db).ballots.row(at))
+      }
+    }
+  }
+
+  // Whatever is pressed, the user's own ballot stays, and each holder's own votes still count.
+  claim identical(db.ballots.row((id, user.id)), (old db).ballots.row((id, user.id)))
+  claim every member: Text {
+    every item: Text {
+      if on_record.instruction(old db, id, member, item) is some(own) {
+        on_record.vote(db, id, member, item) == own
+      }
+    }
+  }
+
   saved = access.meeting_to_vote_at(db, user, id, tx.now)
   voting.check_resolution(saved, resolution_id)
+  holder_ids = saved.register.keys()
   var carries_any = false
-  for holder_id in saved.register.keys() {
+  for done, holder_id in holder_ids {
+    invariant carries_any
+      == any earlier in holder_ids[..done] { on_record.carries(old db, id, user.id, earlier) }
+    invariant carries_any or identical(db, old db)
+    invariant identical(db, State { ..old db, ballots: db.ballots })
+    invariant identical(db.ballots.row((id, user.id)), (old db).ballots.row((id, user.id)))
+    invariant every at: (Text, Text) {
+      if at.0 == id
+          and holder_ids[..done].has(at.1)
+          and on_record.decides(old db, id, user.id, at.1, resolution_id) {
+        on_record.follows_press(db, old db, id, at.1, resolution_id, choice)
+      } else {
+        identical(db.ballots.row(at), (old db).ballots.row(at))
+      }
+    }
+
     var theirs = access.carried_ballot(db, user, id, saved, holder_id) else continue
+    if holder_id == user.id {
+      panic("State.rules keeps a holder from being their own proxy")
+    }
+
     carries_any = true
     vote = choice.map(it => Split.whole(it, theirs.shares))
     if theirs.vote_by_proxy(resolution_id, vote) {
+      prove not holder_ids[..done].has(holder_id)
+      prove identical(db.ballots.row((id, holder_id)), (old db).ballots.row((id, holder_id)))
       db.ballots.put((id, holder_id), Private(holder_id, theirs))
+      prove on_record.has_own_ballot(db, id, holder_id)
+      prove on_record.follows_press(db, old db, id, holder_id, resolution_id, choice)
     }
   }
 

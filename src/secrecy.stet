@@ -4,7 +4,7 @@
 // including any refusal. Add one for each new export that reads a ballot.
 import calls { Seen }
 import server/backend { Now, Staff, Tx, User }
-import ../share/shares { Split }
+import ../share/shares { Choice, Split }
 import ./ballot { Form }
 import ./early_closing
 import ./forms
@@ -165,6 +165,30 @@ pub fn in_saving_a_form(
 
   first = reply(() => forms.save(secretary, edit one, edit tx, id, holder_id, seen, form))
   second = reply(() => forms.save(secretary, edit other, edit same_tx, id, holder_id, seen, form))
+  prove (first is :sent(_)) == (second is :sent(_))
+  proof_only(identical(first, second))
+}
+
+pub fn in_a_press_for_all(
+  edit one: State,
+  edit other: State,
+  edit tx: Tx,
+  edit same_tx: Tx,
+  user: User,
+  id: Text,
+  item: Text,
+  choice: Choice?,
+) -> ProofOnly<Bool> fails nothing {
+  proved require differ_only_in_secrets(one, other, user) and identical(tx, same_tx)
+  claim result
+
+  prove every holder_id: Text {
+    on_record.carries(one, id, user.id, holder_id)
+      == on_record.carries(other, id, user.id, holder_id)
+  }
+
+  first = reply(() => proxies.cast_for_all(user, edit one, edit tx, id, item, choice))
+  second = reply(() => proxies.cast_for_all(user, edit other, edit same_tx, id, item, choice))
   prove (first is :sent(_)) == (second is :sent(_))
   proof_only(identical(first, second))
 }
