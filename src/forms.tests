@@ -7,6 +7,7 @@ import ./meeting { Details }
 import ./notices { mail_to }
 import ./people { invited }
 import ./proxies { vote_for }
+import ./register { enter }
 import ./results { Results, set_disabled }
 import ./voting { first_vote }
 
@@ -179,6 +180,22 @@ test "a replacement may keep a proxy who has since been disabled" {
     wait(1m)
     expect since.outgoing_calls("MAIL ").map(it => it.contains("you can't sign in")) == [true]
     expect totals(firm) == [(400, 0, 0, 600), (400, 200, 0, 400)]
+  })
+}
+
+test "a form may name the secretary who records it, and come just before an early closing" {
+  play(() => {
+    firm = with_paper()
+    enter(firm.sue.client, firm.id, "Sue", 1)
+    firm.open()
+    vote_for_both(firm, firm.ann)
+    for holder in [firm.cy, firm.di] { hand_in(firm, holder, for_both(firm, holder)) }
+    firm.warn()
+    wait(24h)
+    hand_in(firm, firm.bo, Form { proxy_id: firm.sue.id })
+    firm.sue.client.send(vote_for(firm, firm.bo, firm.accounts, all_against(firm.bo)))
+    firm.close()
+    expect totals(firm) == [(700, 300, 0, 1), (700, 0, 0, 301)]
   })
 }
 
