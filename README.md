@@ -1,6 +1,6 @@
 # Quorum
 
-Ballots for a private company's shareholder meetings. The secretary enters the register and the resolutions, each with the majority that it needs. Holders divide their shares among for, against and abstain, or name another holder as their proxy. They do that online, or on a paper form that the secretary prints and records from the Register tab. At closing, everyone sees whether there was a quorum, which resolutions passed, who recorded each form, and whether the voting was closed early, was extended or had a holder disabled. [NOTES.md](NOTES.md) has the rules.
+Ballots for a private company's shareholder meetings. The secretary enters the register and the resolutions, each with the majority that it needs. Holders divide their shares among for, against and abstain, or name another holder as their proxy, who can vote all that they carry in one press. Holders do that online, or on a paper form that the secretary prints and records from the Register tab. At closing, everyone sees whether there was a quorum, which resolutions passed, who recorded each form, and whether the voting was closed early, was extended or had a holder disabled. [NOTES.md](NOTES.md) has the rules.
 
 ## Starting it
 It's written in Stet, and needs Node 22.15 or later.
@@ -22,7 +22,8 @@ Open http://127.0.0.1:8081, sign in with those, and start a meeting. Nobody can 
 - No meeting is given a closing time after the year 9999 in UTC, or opens with one.
 
 It proves these of the calls that the page makes, against the saved ballots, for a meeting of any size:
-- **Voting** (src/voting.stet and src/proxies.stet). A vote, or a change of proxy, is accepted exactly when it's valid, in time and sent from a screen that has the value it replaces. That screen needn't have seen a form. It's saved as it was sent, and changes no other holder's ballot. A vote changes no other resolution.
+- **Voting** (src/voting.stet and src/proxies.stet). A vote for one holding, or a change of proxy, is accepted exactly when it's valid, in time and sent from a screen that has the value it replaces. That screen needn't have seen a form. It's saved as it was sent, and changes no other holder's ballot. A vote changes no other resolution.
+- **A proxy's press for all** (src/proxies.stet). It's accepted exactly when it's in time, on one of the meeting's resolutions, and from someone who carries a holding there. Each holding that they carry then has all of its shares under that choice, or no vote after a withdrawal, unless its holder has voted on that resolution. Nothing else changes: no other resolution, no holder's own vote or form, and not the proxy's own ballot. It sends no mail, and a refused one changes nothing. What the row says it covers is only tested.
 - **A holder prevails.** Once their vote is accepted, it's the one that counts, whatever their proxy or a form said before or says afterward.
 - **Paper forms** (src/forms.stet). A change is accepted exactly when it's valid, in time and sent from a screen that has the latest form, and its holder is neither disabled nor has used their ballot online. It's saved whole, as it was sent, and changes no other ballot. The same proxy's votes stand where it's blank. A secretary is sent the form as it was saved, which no online vote changes.
 - **What's shown.** A holder is sent their own ballot, and a proxy the ballots of just those who have named them, each with its shares and the votes that count. That the right ones are marked as from a form is only tested. The papers have the resolutions and the register as they're saved, and the turnout lists every holder as their ballot has them. Asking for a meeting's papers, ballots, turnout or results is refused unless you're a secretary, or it has opened and you're on its register.
@@ -43,17 +44,19 @@ It proves these of the calls that the page makes, against the saved ballots, for
 ## What's checked at run time
 - A ballot's owner and shares are compared with the register each time that it's read. One that didn't match would stop the count.
 - Before a form is changed, the ballot's proxy has to be the one that the earlier form named. The results stop if the record of forms has a gap.
+- A press for all stops, and saves nothing, if the proxy's own ballot names them as its proxy. No change can save such a ballot.
 - Each vote on a ballot has to place all of its shares.
 - Only a secretary can set someone else's name.
 
 ## What's only tested
 `stet test --scripts` covers the rest:
-- That valid calls finish. Generated runs of two meetings, with forms, are compared with a plain model. The largest meeting, with 500 holders and 50 resolutions, votes through the built server twice: once all online, and once with paper holders, forms and absent shares.
+- That valid calls finish. Generated runs of two meetings, with forms and presses for all, are compared with a plain model. The largest meeting, with 500 holders and 50 resolutions, votes through the built server three times: all online; with paper holders, forms and absent shares; and with one proxy pressing for the other 499.
 - That after closing, others can tell no more about a vote than the totals show, and who sees email addresses.
 - The list of meetings, and the counts of what's left to vote on.
 - That a draft is saved as the secretary entered or copied it, that they can open and extend the voting, when they can warn, what their screen says about closing or a form, and that the voting closes by itself. Generated runs of warnings, extensions, disablings and closings are compared with a second model.
 - Accounts and emails, including who is mailed about a form, a warning, an extension or a disabled account, that mail is dropped once it's untrue, that a disabled holder is shut out while their votes and their proxy stand, that invitations are renewed as the voting opens, and that a holder is warned if their proxy can't sign in.
-- Races, lost replies, crashes and restarts, and that the last button pressed is the vote that counts on a slow connection.
+- Races, lost replies, crashes and restarts, including that a crash leaves a press for all whole or unsaved.
+- That the last button pressed in a tab is the vote that counts on a slow connection, whether it's for one holding or for all.
 - The page, the spreadsheet, the printout and the blank form. The tests of printing use Chromium's print styles at the width of A4. They don't open the print dialog, or see where the sheets break.
 
 ## Reading the code
