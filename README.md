@@ -22,21 +22,21 @@ Open http://127.0.0.1:8081, sign in with those, and start a meeting. Nobody can 
 - No meeting is given a closing time after the year 9999 in UTC, or opens with one.
 
 It proves these of the calls that the page makes, against the saved ballots, for a meeting of any size:
-- **Voting** (src/voting.stet and src/proxies.stet). A vote for one holding, or a change of proxy, is accepted exactly when it's valid, in time and sent from a screen that has the value it replaces. That screen needn't have seen a form. It's saved as it was sent, and changes no other holder's ballot. A vote changes no other resolution.
+- **Voting** (src/voting.stet and src/proxies.stet). A vote for one holding, or a change of proxy, is accepted exactly when it's valid and in time, and its sender had seen the vote or proxy that it replaces. A holder needn't have seen what came from their form. It's saved as it was sent, and changes no other holder's ballot. A vote changes no other resolution.
 - **A proxy's press for all** (src/proxies.stet). It's accepted exactly when it's in time, on one of the meeting's resolutions, and from someone who carries a holding there. Each holding that they carry then has all of its shares under that choice, or no vote after a withdrawal, unless its holder has voted on that resolution. Nothing else changes: no other resolution, no holder's own vote or form, and not the proxy's own ballot. It sends no mail, and a refused one changes nothing. What the row says it covers is only tested.
-- **A holder prevails.** Once their vote is accepted, it's the one that counts, whatever their proxy or a form said before or says afterward.
-- **Paper forms** (src/forms.stet). A change is accepted exactly when it's valid, in time and sent from a screen that has the latest form, and its holder is neither disabled nor has used their ballot online. It's saved whole, as it was sent, and changes no other ballot. The same proxy's votes stand where it's blank. A secretary is sent the form as it was saved, which no online vote changes.
+- **A holder prevails.** Once their online vote is accepted, it's the one that counts, whatever their proxy or a form said before or says afterward. A proxy can't override a vote on a form either.
+- **Paper forms** (src/forms.stet). Recording, replacing or withdrawing a form is accepted exactly when it's valid and in time, the secretary had seen the latest form, and the holder isn't disabled and hasn't used their ballot online. It's saved whole, as it was sent, and changes no other ballot. If a new form keeps the same proxy, their votes stand where it's blank. A secretary is sent the form as it was saved, which no online vote changes.
 - **What's shown.** A holder is sent their own ballot, and a proxy the ballots of just those who have named them, each with its shares and the votes that count. That the right ones are marked as from a form is only tested. The papers have the resolutions and the register as they're saved, and the turnout lists every holder as their ballot has them. Asking for a meeting's papers, ballots, turnout or results is refused unless you're a secretary, or it has opened and you're on its register.
-- **Closing early** (src/poll.stet). While the voting is open, it's accepted exactly when one of those three grounds holds, the closing time is the one that the secretary saw, and any quorum that they saw is still there.
-- **Disabled holders** (src/people.stet and src/disabling.stet). Disabling or enabling a holder adds them, and nobody else, to the record of each meeting of theirs that's taking votes. Closing adds just the holders who are still disabled. The results list exactly the holders on that record, which never changes afterward. That nothing else edits it before closing, and that a closing which runs late goes by the accounts as they were at the closing time, are only tested.
+- **Closing early** (src/poll.stet). While the voting is open, a secretary's request to close it is accepted exactly when one of the three grounds above holds, the closing time is the one that they saw, and any quorum that they saw is still there. That the meeting then closes is only tested.
+- **Disabled holders** (src/people.stet and src/disabling.stet). Each meeting has a list of the holders who were disabled during its voting. Disabling or enabling a holder then adds them, and nobody else. The results show exactly that list, which never changes after closing. That it's complete is only tested: that every closing adds those who are disabled at that time, even if it runs late, and that nothing else edits it.
 - **The count** (src/results.stet). Results are sent exactly when the meeting has closed. The totals for, against and abstaining take each holder's vote once, and with the absent shares they add up to the register. The quorum goes by the holdings that have a vote on anything. The results have the meeting's whole record of forms, in order.
 - **The outcome.** A resolution passes exactly when there's a quorum, some share is for it, and it has its majority. It never passes on a tie or a minority.
 - **Secrecy** (src/secrecy.stet). Until a meeting closes, no reply or refusal from those calls depends on which way a holding was voted, unless it goes to the holder or their proxy, or it's a form that goes to a secretary.
 
 ### Where the proofs stop
-- They take Stet's store and its sign-in on trust, and end at the server's reply, so they don't cover the page.
+- They take Stet's store and its sign-in on trust, and end at the server's reply, so they don't cover the page, or whether it sends each press.
 - They don't show that everyone could vote. A secretary can still disable a holder, whom the results then name. A warning's 24 hours run from when it's given, even if its mail is held up.
-- They don't show that a form is what its holder signed. A secretary could make one up, even after a warning has stood, and the results then say who recorded it.
+- They don't show that a form is what its holder signed. A secretary could make one up or withdraw one, even after a warning has stood, and the results then say who did it. Whoever a form names as proxy, which may be that secretary, sees the holder's online votes until the holder removes them.
 - They say nothing of a call that panics, or of how long one takes.
 - The rules about changes don't cover rows that another release saved.
 - A new call needs its own claims about what it saves or shows, and its own proof of secrecy. The compiler only limits which functions can open a ballot. Anyone who can read the server's disk can read the votes.
@@ -56,7 +56,7 @@ It proves these of the calls that the page makes, against the saved ballots, for
 - That a draft is saved as the secretary entered or copied it, that they can open and extend the voting, when they can warn, what their screen says about closing or a form, and that the voting closes by itself. Generated runs of warnings, extensions, disablings and closings are compared with a second model.
 - Accounts and emails, including who is mailed about a form, a warning, an extension or a disabled account, that mail is dropped once it's untrue, that a disabled holder is shut out while their votes and their proxy stand, that invitations are renewed as the voting opens, and that a holder is warned if their proxy can't sign in.
 - Races, lost replies, crashes and restarts, including that a crash leaves a press for all whole or unsaved.
-- That the last button pressed in a tab is the vote that counts on a slow connection, whether it's for one holding or for all.
+- That the last button pressed in a tab is the vote that counts on a slow connection, whether it's for one holding or for all. [REVIEWS.md](REVIEWS.md) has a case where it isn't.
 - The page, the spreadsheet, the printout and the blank form. The tests of printing use Chromium's print styles at the width of A4. They don't open the print dialog, or see where the sheets break.
 
 ## Reading the code
