@@ -3,10 +3,12 @@ import test_server
 import test_tabs { BrowserTab }
 import server/scenarios { wait }
 import ../share/shares { Choice, Split }
-import ./company { opened }
+import ./ballot { Form }
+import ./company { Company, opened, paper_opened }
+import ./forms { all_against, final_results, hand_in, totals }
 import ./main { play }
 import ./proxies { name_proxy }
-import ./voting { changed_elsewhere, vote_of }
+import ./voting { changed_elsewhere, first_vote, vote_of }
 import ./voting_for_all { ann_carries_all, anns_tab }
 
 with scenarios
@@ -149,5 +151,115 @@ test "a proxy's second try at a press that failed takes its notice away" with te
     tab.click(button)
     expect vote_of(firm, firm.cy, firm.accounts)?.split == Split { in_favor: 200 }
     expect not tab.screen().contains("The server can't be reached")
+  })
+}
+
+// ## Changing a vote on a bad connection
+
+// Ann and Bo have voted against the accounts.
+fn both_against() -> Company {
+  firm = paper_opened()
+  for holder in [firm.bo, firm.ann] {
+    holder.client.send(first_vote(firm, firm.accounts, all_against(holder)))
+  }
+
+  firm
+}
+
+// Waits, and checks all the while that the page doesn't blame another tab or an earlier try.
+fn wait_unblamed(tab: BrowserTab, seconds: Int) {
+  for _ in 0..seconds {
+    wait(1s)
+    screen = tab.screen()
+    expect not screen.contains(changed_elsewhere) and not screen.contains("earlier try")
+  }
+}
+
+fn click_slowly(tab: BrowserTab, buttons: [Str]) {
+  for button in buttons {
+    tab.click(button)
+    wait(1s)
+  }
+}
+
+test "a holder's last press counts after a visit to the register" with test_tabs {
+  play(() => {
+    firm = both_against()
+    tab = firm.page_of(firm.ann)
+    tab.set_network(each(:lost_request(5), :lost_reply(5)))
+    click_slowly(tab, ["For: Accounts", "Against: Accounts", "Register", "Your ballot"])
+    tab.click("For: Accounts")
+    wait_unblamed(tab, 40)
+    tab.close()
+    expect totals(firm)[0] == (400, 300, 0, 300)
+    expect final_results(firm).decisions[0].outcome is :passed
+  })
+}
+
+test "so does a proxy's for one holding" with test_tabs {
+  play(() => {
+    firm = paper_opened()
+    name_proxy(firm, firm.bo, firm.ann)
+    firm.ann.client.send(first_vote(firm, firm.accounts, all_against(firm.ann)))
+    tab = anns_tab(firm)
+    if each(false, true) { click_slowly(tab, ["Against: Accounts, for Bo"]) }
+    tab.set_network(each(:lost_request(5), :lost_reply(5)))
+    click_slowly(tab, ["For: Accounts, for Bo", "Against: Accounts, for Bo", "Register"])
+    click_slowly(tab, ["As proxy", "For: Accounts, for Bo"])
+    wait_unblamed(tab, 40)
+    tab.close()
+    expect totals(firm)[0] == (300, 400, 0, 300)
+  })
+}
+
+type Outage = offline | lost_requests | lost_replies | all_replies_lost
+
+fn Outage.begin(self, tab: BrowserTab) {
+  match self {
+    :offline => tab.set_network(:offline)
+    :lost_requests => tab.set_network(:lost_request(test_server.every_time))
+    :lost_replies => tab.set_network(:lost_reply(test_server.every_time))
+    :all_replies_lost => tab.set_network(:lost_reply(test_server.every_time), only: "/_calls/")
+  }
+}
+
+test "a press counts though the one before it was given up" with test_tabs {
+  (outage, seconds) = (Outage.all[each(0..4)], each(15, 25))
+  play(() => {
+    firm = both_against()
+    tab = firm.page_of(firm.ann)
+    outage.begin(tab)
+    tab.click("Abstain: Accounts")
+    wait_unblamed(tab, 20)
+    tab.click("For: Accounts")
+    wait_unblamed(tab, seconds)
+    tab.set_network(:ok)
+    wait_unblamed(tab, 30)
+    tab.close()
+    expect totals(firm)[0] == (400, 300, 0, 300)
+  })
+}
+
+test "so does a proxy's after a press for all, unless the holder has voted" with test_tabs {
+  (outage, bo_abstains) = (each(Outage.offline, Outage.lost_replies), each(false, true))
+  play(() => {
+    firm = paper_opened()
+    name_proxy(firm, firm.bo, firm.ann)
+    hand_in(firm, firm.di, Form { proxy_id: firm.ann.id })
+    tab = anns_tab(firm)
+    outage.begin(tab)
+    tab.click("For: Accounts, all at once")
+    wait_unblamed(tab, 20)
+    tab.click("Against: Accounts, for Bo")
+    if bo_abstains {
+      firm.bo.client.send(first_vote(firm, firm.accounts, Split { abstain: 300 }))
+    }
+
+    wait_unblamed(tab, 15)
+    tab.set_network(:ok)
+    wait_unblamed(tab, 30)
+    expect tab.screen().contains("They've left their own instructions") == bo_abstains
+    expect vote_of(firm, firm.bo, firm.accounts)?.split
+      == Split.whole(if bo_abstains { :abstain } else { :against }, 300)
   })
 }
