@@ -1,6 +1,7 @@
 // However slowly its votes are saved, a holding ends up voted the way that was pressed last.
+import calls { Seen }
 import test_server
-import test_tabs { BrowserTab }
+import test_tabs { BrowserTab, css }
 import server/scenarios { wait }
 import ../share/shares { Choice, Split }
 import ./ballot { Form }
@@ -168,8 +169,8 @@ fn both_against() -> Company {
 
 // Waits, and checks all the while that the page doesn't blame another tab or an earlier try.
 fn wait_unblamed(tab: BrowserTab, seconds: Int) {
-  for _ in 0..seconds {
-    wait(1s)
+  for waited in 0..seconds by 5 {
+    wait(1s * min(seconds - waited, 5))
     screen = tab.screen()
     expect not screen.contains(changed_elsewhere) and not screen.contains("earlier try")
   }
@@ -261,5 +262,127 @@ test "so does a proxy's after a press for all, unless the holder has voted" with
     expect tab.screen().contains("They've left their own instructions") == bo_abstains
     expect vote_of(firm, firm.bo, firm.accounts)?.split
       == Split.whole(if bo_abstains { :abstain } else { :against }, 300)
+  })
+}
+
+// ## Any run of presses, on any connection
+
+type Button = own(Choice) | own_division | for_bo(Choice) | for_cy(Choice) | for_all(Choice?)
+
+table Pause      | seconds: Int {
+  short          | 1
+  long           | 20
+  past_giving_up | 45
+}
+
+// `outage` is the state of the network from this press to the next.
+data Step { outage: Outage?, leaves_first: Bool, button: Button, pause: Pause }
+
+// Returns the vote that the press asks for, by the holder's position among Ann, Bo and Cy.
+fn Button.press(self, tab: BrowserTab) -> List<(Int, Split?)> {
+  tab.click(if self is :own(_) | :own_division { "Your ballot" } else { "As proxy" })
+  wait(1s)
+  match self {
+    :own(choice) => {
+      tab.click("{choice.label}: Accounts")
+      [(0, Split.whole(choice, 400))]
+    }
+    :own_division => {
+      // A form that's waiting for an answer takes no presses.
+      if tab.count(css(".division[aria-busy=true]")) > 0 { return [] }
+      if not tab.is_visible("Save vote") { tab.click("Divide shares: Accounts") }
+      for (field, text) in [("for", "100"), ("against", "300"), ("abstaining", "0")] {
+        tab.type("Shares {field}", text)
+      }
+
+      tab.click("Save vote")
+      [(0, Split { in_favor: 100, against: 300 })]
+    }
+    :for_bo(choice) => {
+      tab.click("{choice.label}: Accounts, for Bo")
+      [(1, Split.whole(choice, 300))]
+    }
+    :for_cy(choice) => {
+      tab.click("{choice.label}: Accounts, for Cy")
+      [(2, Split.whole(choice, 200))]
+    }
+    :for_all(choice) => {
+      tab.click("{choice?.label else "Withdraw"}: Accounts, all at once")
+      [(1, choice.map(it => Split.whole(it, 300))), (2, choice.map(it => Split.whole(it, 200)))]
+    }
+  }
+}
+
+fn admits_failure(tab: BrowserTab) -> Bool {
+  screen = tab.screen()
+  screen.contains("server can't be reached") or screen.contains("may not have been saved")
+}
+
+test "on any connection, the last press for each holding counts, or the page says truly why not" (
+  steps: [Step; 5],
+) with test_tabs {
+  set_time_limit(5m)
+  play(() => {
+    firm = ann_carries_all()
+    tab = firm.page_of(firm.ann)
+    var wanted: List<Split?> = [none, none, none], is_excused = [false, false, false]
+    for i, step in steps {
+      if step.outage is some(outage) { outage.begin(tab) } else { tab.set_network(:ok) }
+      if step.leaves_first { click_slowly(tab, ["Register"]) }
+
+      // Only an outage that goes on for half a minute after a press may lose it.
+      lasting = steps[i..].find_where(it => it.outage is none) else steps.size - i
+      may_be_lost = steps[i..i + lasting].sum(it => it.pause.seconds + 2) > 25
+      for (holder, vote) in step.button.press(tab) {
+        wanted[holder] = vote
+        is_excused[holder] = may_be_lost
+      }
+
+      wait_unblamed(tab, step.pause.seconds)
+    }
+
+    tab.set_network(:ok)
+    wait_unblamed(tab, 40)
+    for i, holder in [firm.ann, firm.bo, firm.cy] {
+      expect vote_of(firm, holder, firm.accounts)?.split == wanted[i]
+        or (is_excused[i] and admits_failure(tab))
+    }
+  })
+}
+
+test "a vote that's changed on another device meanwhile stands, and the tab is told so"
+    with test_tabs {
+  (is_by_proxy, loses_replies) = (each(false, true), each(false, true))
+  play(() => {
+    firm = ann_carries_all()
+    (holder, subject) = if is_by_proxy {
+      (firm.bo, "Accounts, for Bo")
+    } else {
+      (firm.ann, "Accounts")
+    }
+
+    tab = if is_by_proxy { anns_tab(firm) } else { firm.page_of(firm.ann) }
+    click_slowly(tab, ["Against: {subject}"])
+    tab.set_network(if loses_replies { :lost_reply(test_server.every_time) } else { :offline })
+    tab.click("Abstain: {subject}")
+    wait(20s)
+    tab.click("For: {subject}")
+
+    // Where the abstention was saved, she puts back the very vote that the tab still shows.
+    meant = if loses_replies { some(all_against(holder)) } else { none }
+    seen = Seen.of(vote_of(firm, holder, firm.accounts)?.split)
+    firm.ann.client.send(
+      if is_by_proxy {
+        Server.proxies.cast(firm.id, holder.id, firm.accounts, seen, meant)
+      } else {
+        Server.voting.cast(firm.id, firm.accounts, seen, meant)
+      }
+    )
+
+    wait(15s)
+    tab.set_network(:ok)
+    wait(30s)
+    expect vote_of(firm, holder, firm.accounts)?.split == meant
+    expect tab.screen().contains(changed_elsewhere)
   })
 }
