@@ -18,6 +18,7 @@
 
 ### Voting
 - A proxy never overrides a holder's own instructions, whichever was saved last.
+- The last vote that I pressed in a tab counts, or I'm told truthfully why not.
 - Only I can give my instructions or choose my proxy, online or on a form that a secretary records. Only the proxy that I've named can vote for me.
 - A paper form never overrides what a holder did online, whichever was saved last, and a proxy overrides neither.
 - Nobody's form is recorded, replaced or withdrawn without the results saying who did it and when.
@@ -65,8 +66,11 @@
 - While the voting is open, a proxy who carries two or more holdings has one more row on each resolution: For, Against, Abstain and Withdraw. It covers each holding that they carry, on any page, unless its holder has voted on that resolution, online or on a form. It says how many holdings and shares that is, and its buttons are off if there are none.
 - A press on that row puts all of each such holding under that choice, in place of the proxy's earlier vote, even a divided one. Withdraw clears those votes. They're ordinary votes by proxy, and send no mail.
 - The press goes by whom they carry when it's saved, and does nothing for a holder who names them afterward. It's refused, with the reason, if the voting isn't open or they carry nobody. If all whom they carry have voted for themselves, it's accepted and changes nothing.
-- Of the presses in one tab, the last counts, whether it was for one holding or for all, even on a slow connection.
 - A holder's own vote erases their proxy's on that resolution. If they withdraw it, the proxy has to vote again.
+
+### A bad connection
+- Of the presses for a holding in one tab, the last counts, whether it was for that holding or for all, and whatever became of the earlier ones. A press that can't reach the server for 30 seconds is given up, and the page says so.
+- A vote for one holding is refused if the saved vote has been changed in another tab or on another device. If the server never said whether an earlier press was saved, neither that press's vote nor the one before it counts as such a change.
 
 ### Paper forms
 - While the voting is open, a secretary can print a blank form for any holder. It has the meeting's title, notice and closing time, with its time zone, the holder's name and shares, each resolution with three boxes, and lines for a proxy and a signature.

@@ -130,7 +130,6 @@ export mutation cast(
   resolution_id: Text,
   seen: Seen<Split?>,
   vote: Split?,
-  _round: Int = 0,  // only so that the page can tell a new press from a second try
 ) {
   // It's accepted exactly when it's the user's to decide, is in time, fits, and replaces the one
   // that they saw.
@@ -185,7 +184,6 @@ export mutation cast_for_all(
   id: Text,
   resolution_id: Text,
   choice: Choice?,
-  _round: Int = 0,  // as in `cast`
 ) {
   claim succeeds
     == (on_record.may_see(old db, id, user)

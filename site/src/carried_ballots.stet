@@ -1,6 +1,5 @@
 // The ballots that a proxy carries for other holders, resolution by resolution.
 import avatar { Avatar }
-import calls { Seen }
 import icons { Icon }
 import locale
 import extra/data_table/pagination { Pagination }
@@ -10,25 +9,13 @@ import ../../src/meeting { Resolution }
 import ../../src/meetings { Papers }
 import ../../src/proxies
 import ../../src/voting { BallotPaper, Vote }
+import ./presses { Press, Single }
 import ./register_table { name_of }
 import ./resolution_text { ResolutionText }
 import ./vote_buttons { ButtonsForAll, VoteButtons }
 
 // Each is drawn once for every resolution, so hundreds at once would freeze the page.
 const holders_per_page = 10
-
-type Press = for_one | for_all(Choice?)
-data Round { press: Press, number: Int = 0 }
-
-var rounds = Map<Text, Round>()  // by the resolution's id
-
-// A call that's just like an unanswered one is taken for a second try of it, and isn't saved again.
-// That's wrong if another kind of press has come between, so each call carries this number.
-fn round_for(resolution_id: Str, press: Press) -> Int {
-  edit round = @rounds.get_or_insert(resolution_id, Round { press })
-  if round.press != press { round = Round { press, number: round.number + 1 } }
-  round.number
-}
 
 pub view CarriedBallots(papers: Papers, carried: List<BallotPaper>, has_own_proxy: Bool) {
   var wanted_page = 1
@@ -115,10 +102,7 @@ view VoteForAll(id: Text, resolution: Resolution, carried: List<BallotPaper>) {
       current={@covered.choice}
       is_saving={@is_saving}
       is_disabled={@covered.holdings == 0}
-      on.vote={
-        round = round_for(resolution.id, :for_all(value))
-        Server.proxies.cast_for_all(id, resolution.id, value, round)
-      }
+      on.vote={presses.start(id, resolution.id, :for_all(value))}
     />
   </div>
 }
@@ -127,23 +111,17 @@ view CarriedVote(papers: Papers, resolution: Resolution, ballot: BallotPaper) {
   live name = name_of(papers, ballot.holder_id)
   live vote: Vote? = ballot.votes.get(resolution.id)
   live is_instructed = @vote?.is_by_proxy == false
+  live is_saving = Server.proxies.cast_for_all.pending.any(
+    it => it.args.resolution_id == resolution.id
+  )
+    or Server.proxies.cast.pending.any(it => {
+      it.args.holder_id == ballot.holder_id and it.args.resolution_id == resolution.id
+    })
 
-  // A new vote replaces the last one that's still on its way, for this holding or for all.
-  live unsaved = Server.proxies.cast.pending.last_where(it => {
-    it.args.holder_id == ballot.holder_id and it.args.resolution_id == resolution.id
-  })
-
-  live unsaved_for_all =
-    Server.proxies.cast_for_all.pending.last_where(it => it.args.resolution_id == resolution.id)
-  live latest: Split? = match (@unsaved, @unsaved_for_all) {
-    (some(one), some(all)) if one.number > all.number => one.args.vote
-    (_, some(all)) => all.args.choice.map(it => Split.whole(it, ballot.shares))
-    (some(one), none) => one.args.vote
-    (none, none) => @vote?.split
+  fn press(wanted: Split?) -> Press {
+    BallotPaper { holder_id, shares, .. } = ballot
+    :for_one(Single { holder_id, shares, is_own: false, shown: @vote?.split, vote: wanted })
   }
-
-  // allow(unchecked-edit): A new vote doesn't depend on the old one. This only stops a late call.
-  live replaced = Seen<Split?>.of(@latest)
 
   <div class="carried">
     <div class="person">
@@ -168,17 +146,9 @@ view CarriedVote(papers: Papers, resolution: Resolution, ballot: BallotPaper) {
         subject="{resolution.motion.title}, for {@name}"
         held={ballot.shares}
         current={@vote?.split}
-        is_saving={@unsaved is not none or @unsaved_for_all is not none}
-        on.vote={
-          round = round_for(resolution.id, :for_one)
-          Server.proxies.cast(papers.id, ballot.holder_id, resolution.id, @replaced, value, round)
-        }
-        on.divide={
-          round = round_for(resolution.id, :for_one)
-          await Server.proxies.cast(
-            papers.id, ballot.holder_id, resolution.id, @replaced, value, round,
-          )
-        }
+        is_saving={@is_saving}
+        on.vote={presses.start(papers.id, resolution.id, press(value))}
+        on.divide={await presses.finish(papers.id, resolution.id, press(value))}
       />
     }
   </div>

@@ -1,11 +1,11 @@
 // A holder's own ballot, which they can change until the voting closes.
-import calls { Seen }
 import icons { Icon }
 import ../../share/figures
 import ../../share/shares { Split }
 import ../../src/meeting { Resolution }
 import ../../src/meetings { Papers }
 import ../../src/voting { BallotPaper, Vote }
+import ./presses { Press, Single }
 import ./proxy_card { possible_proxies }
 import ./resolution_text { ResolutionText }
 import ./vote_buttons { VoteButtons }
@@ -45,21 +45,21 @@ view OwnVote(papers: Papers, resolution: Resolution, ballot: BallotPaper, proxy_
   live vote: Vote? = ballot.votes.get(resolution.id)
   live own = if @vote?.is_by_proxy == false { @vote?.split } else { none }
   live online = if @vote?.is_from_form == true { none } else { @own }
+  live is_saving = Server.voting.cast.pending.any(it => it.args.resolution_id == resolution.id)
 
-  // A new vote replaces the one that's still on its way, if there is one.
-  live unsaved = Server.voting.cast.pending.last_where(it => it.args.resolution_id == resolution.id)
-
-  // allow(unchecked-edit): A new vote doesn't depend on the old one. This only stops a late call.
-  live replaced = Seen<Split?>.of(if @unsaved is some(call) { call.args.vote } else { @online })
+  fn press(wanted: Split?) -> Press {
+    BallotPaper { holder_id, shares, .. } = ballot
+    :for_one(Single { holder_id, shares, is_own: true, shown: @online, vote: wanted })
+  }
 
   if papers.stage is :open {
     <VoteButtons
       subject={resolution.motion.title}
       held={ballot.shares}
       current={@own}
-      is_saving={@unsaved is not none}
-      on.vote={Server.voting.cast(papers.id, resolution.id, @replaced, value)}
-      on.divide={await Server.voting.cast(papers.id, resolution.id, @replaced, value)}
+      is_saving={@is_saving}
+      on.vote={presses.start(papers.id, resolution.id, press(value))}
+      on.divide={await presses.finish(papers.id, resolution.id, press(value))}
     />
   }
   <p class="receipt" class.muted={@vote is none} aria-live="polite">
