@@ -18,7 +18,7 @@ import ./results { set_disabled }
 
 with scenarios
 
-fn named(firm: Company) -> List<Text> {
+pub fn named(firm: Company) -> List<Text> {
   firm.sue.client.send(Server.results.get(firm.id))?.exceptions.disabled_ids
     else panic("it's still open")
 }

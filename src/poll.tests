@@ -66,7 +66,7 @@ fn open_afresh(firm: Company) {
 }
 
 // The code in each invitation that they've been mailed, oldest first.
-fn invitations_to(name: Str, since: scenarios.Checkpoint) -> List<Text> {
+pub fn invitations_to(name: Str, since: scenarios.Checkpoint) -> List<Text> {
   since.outgoing_calls("MAIL {name}@example.com")
     .filter_map(mail => { Text(try mail.body.lines()[0].cut('#').1) })
 }

@@ -1,0 +1,68 @@
+// Disabling someone ends their invitation, so enabling them has to give them another way in.
+import test_tabs
+import server/scenarios { anonymous, checkpoint, wait }
+import ./account { signed_in }
+import ./company { Company, Member, with_paper }
+import ./disabling { named }
+import ./forms { final_results, totals, vote_for_both }
+import ./main { play }
+import ./poll { invitations_to }
+import ./reset
+import ./results { set_disabled }
+
+with scenarios
+
+fn lets_in(code: Str) -> Bool {
+  anonymous().send(Server.reset.set_password(code, "a-password")) catch refusal {
+    expect refusal.message == "This link has been used or has expired."
+    return false
+  }
+
+  true
+}
+
+fn bo_signed_in(firm: Company) -> Member { Member { ..firm.bo, client: signed_in("bo") } }
+
+test "a holder who's disabled and enabled before accepting gets a new invitation, and can vote"
+    with test_tabs {
+  play(() => {
+    (since, firm) = (checkpoint(), with_paper(has_bo_joined: false))
+    office = firm.sue.client.open_tab("/people")
+    for button in ["Disable", "Enable"] {
+      wait(1m)
+      office.click("Manage bo@example.com")
+      office.click(button)
+    }
+
+    office.close()
+    wait(1h)
+    firm.open()
+    wait(1m)
+    [first, second] = invitations_to("bo", since) else panic("Bo is invited twice")
+    expect not lets_in(first) and lets_in(second)
+    for holder in [firm.ann, bo_signed_in(firm)] { vote_for_both(firm, holder) }
+    expect totals(firm)[0] == (700, 0, 0, 300)
+    expect final_results(firm).decisions[0].outcome is :passed and named(firm).is_empty()
+  })
+}
+
+test "enabling invites only someone who was disabled and hasn't accepted" {
+  play(() => {
+    firm = with_paper(has_bo_joined: false)
+    firm.open()
+    wait(1m)
+    for holder in [firm.bo, firm.ann] { set_disabled(firm, holder, true) }
+    wait(1h)
+    since = checkpoint()
+    for holder in [firm.bo, firm.ann, firm.bo] {
+      set_disabled(firm, holder, false)
+      wait(1m)
+    }
+
+    [code] = invitations_to("bo", since) else panic("Bo is invited once more")
+    expect since.outgoing_calls("MAIL ").size == 1 and lets_in(code)
+    vote_for_both(firm, bo_signed_in(firm))
+    firm.close()
+    expect named(firm) == [firm.ann.id, firm.bo.id]
+  })
+}
