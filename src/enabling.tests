@@ -9,6 +9,8 @@ import ./main { play }
 import ./poll { invitations_to }
 import ./reset
 import ./results { set_disabled }
+import ./roles { Role }
+import ./people
 
 with scenarios
 
@@ -64,5 +66,60 @@ test "enabling invites only someone who was disabled and hasn't accepted" {
     vote_for_both(firm, bo_signed_in(firm))
     firm.close()
     expect named(firm) == [firm.ann.id, firm.bo.id]
+  })
+}
+
+type Step = disable | enable | make_secretary | invite_by_hand | open | wait_hours | wait_days
+
+test "whatever is done to an invitee, their newest link works for a week unless they're disabled" (
+  steps: [Step; 6],
+) {
+  set_time_limit(2m)
+  play(() => {
+    (since, firm) = (checkpoint(), with_paper(has_bo_joined: false))
+    admin = signed_in("admin")
+    var is_disabled = false, links = 1, age = 0h, is_draft = true, role = Role.member
+    for step in steps {
+      wait(1m)
+      var is_invited = false
+      match step {
+        :disable | :enable => {
+          admin.send(Server.people.set_disabled(firm.bo.id, step is :disable))
+          is_invited = is_disabled and step is :enable
+          is_disabled = step is :disable
+        }
+        :make_secretary => {
+          role = :secretary
+          admin.send(Server.people.set_role(firm.bo.id, role))
+        }
+        :invite_by_hand if not is_disabled => {
+          admin.send(Server.people.invite("Bo", "bo@example.com", role))
+          is_invited = true
+        }
+        :open if is_draft and firm.papers().obstacle is none => {
+          admin.send(Server.poll.open(firm.id, firm.revision()))
+          is_draft = false
+          is_invited = not is_disabled and age >= 24h
+        }
+        :wait_hours | :wait_days => {
+          pause = if step is :wait_hours { 2h } else { 80h }
+          wait(pause)
+          age += pause
+        }
+        :invite_by_hand | :open => {}
+      }
+
+      if is_invited {
+        links += 1
+        age = 0h
+      }
+    }
+
+    wait(1m)
+    codes = invitations_to("bo", since)
+    expect codes.size == links
+    expect codes[..links - 1].all(code => not lets_in(code))
+    if age < 167h { wait(167h - age) }
+    expect lets_in(codes[links - 1]) == (not is_disabled and age < 168h)
   })
 }
