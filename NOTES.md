@@ -57,6 +57,7 @@
 - A closing time after the year 9999 in UTC is refused wherever it's entered. A draft that an earlier release saved with one can't open until it's changed.
 - If the register turns out to be wrong after opening, the secretary starts another meeting from a copy of it. The first closes by the usual rules.
 - An invitation lasts a week. Opening the voting sends a new one to each holder who hasn't accepted, unless theirs is under a day old or the secretary couldn't send it by hand. If that one expires too, they have to ask for another.
+- Disabling someone who hasn't accepted ends their link for good, and enabling them emails a new invitation. Enabling anyone else sends nothing.
 - An invitation can't be deleted while its person is on a register.
 - People can't change their names.
 

@@ -123,3 +123,15 @@ test "whatever is done to an invitee, their newest link works for a week unless 
     expect lets_in(codes[links - 1]) == (not is_disabled and age < 168h)
   })
 }
+
+test "an admin can enable another who hasn't accepted, and they keep their role" {
+  play(() => {
+    (since, admin) = (checkpoint(), signed_in("admin"))
+    admin.send(Server.people.invite("Ed", "ed@example.com", :admin))
+    ed = admin.send(Server.people.list()).first_where(it => it.name == "Ed") else panic("invited")
+    for is_disabled in [true, false] { admin.send(Server.people.set_disabled(ed.id, is_disabled)) }
+    wait(1m)
+    expect lets_in(invitations_to("ed", since).last() else panic("Ed has a link"))
+    expect signed_in("ed").send(Server.account.is_admin())
+  })
+}

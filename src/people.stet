@@ -152,5 +152,10 @@ export mutation set_disabled(
     members.enable(edit tx, id, members.as_staff(staff), database)
   }
 
-  if is_change and is_disabled { disabling.announce(db, edit tx, staff, id) }
+  if not is_change { return }
+  if is_disabled {
+    disabling.announce(db, edit tx, staff, id)
+  } else if tx.members.get(id) is some(member) and member.invited {
+    _ = send_invitation(staff, edit db, edit tx, member.name)  // Disabling them ended their link.
+  }
 }
