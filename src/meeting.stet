@@ -46,6 +46,9 @@ pub data Meeting {
 
   // The ids of those on the register who have no account.
   paper_holders: Set<Text> = Set(),
+
+  // This is none for a draft, and for a meeting that opened before such times were recorded.
+  opened_at: Moment? = none,
 }
 
 pub type FormAction = recorded | replaced | withdrawn

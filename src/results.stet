@@ -13,6 +13,8 @@ pub data Decision { resolution: Resolution, tally: Tally, base: Int, needed: Int
 
 // What the minutes should say about how the voting went.
 pub data Exceptions {
+  opened_at: Moment? = none,  // unless it opened before such times were recorded
+  was_short: Bool = false,  // whether it closed less than 24 hours after that
   warned_at: Moment?,  // only if it was closed early
   extended_from: Moment?,
   disabled_ids: List<Text>,  // in the order of the register
@@ -98,7 +100,9 @@ export query get(user: User, db: State, id: Text) -> Results? {
 
 spec fn Exceptions.is_as_saved(self, held: Meeting) -> Bool {
   :closed(at) = held.stage else return false
-  @warned_at == (if at < held.details.closes_at { held.warned_at } else { none })
+  @opened_at == held.opened_at
+    and @was_short == (held.opened_at is some(start) and at < start + 24h)
+    and @warned_at == (if at < held.details.closes_at { held.warned_at } else { none })
     and @extended_from == held.extended_from
     and every id: Text {
       @disabled_ids.has(id) == (held.register.has(id) and held.disabled_holders.has(id))

@@ -99,6 +99,19 @@ pub State is saved_state.Stored {
     kept_opens_ready = tx.keeps_rule("a draft can only open, and only when it's ready", opens_ready)
     proved require kept_opens_ready
 
+    is_opening_dated = meetings.all_changes(before.meetings, (_, old_row, new_row) => {
+      changed = new_row else return true
+      if old_row is some(was) and was.stage is not :draft {
+        return changed.opened_at == was.opened_at
+      }
+
+      changed.stage is :draft or changed.opened_at == tx.now
+    })
+
+    kept_is_opening_dated =
+      tx.keeps_rule("a meeting has the time that it opened, for good", is_opening_dated)
+    proved require kept_is_opening_dated
+
     // An email has four digits for the year. A time that an earlier release took may stay, so long
     // as it isn't announced.
     is_in_range = meetings.all_changes(before.meetings, (_, old_row, new_row) => {

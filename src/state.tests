@@ -45,7 +45,8 @@ test "only a secretary can set someone else's name" {
 test "only a secretary changes a meeting" {
   expect is_allowed("sue", :draft, db => db.meetings.put("egm", sample_meeting(:draft)))
   expect not is_allowed("ann", :draft, db => db.meetings.put("egm", sample_meeting(:draft)))
-  expect not is_allowed("ann", :draft, db => db.meetings.put("agm", sample_meeting(:open)))
+  opened = Meeting { ..sample_meeting(:open), opened_at: Moment.epoch() }
+  expect not is_allowed("ann", :draft, db => db.meetings.put("agm", opened))
   expect not is_allowed("ann", :draft, db => db.meetings.remove("agm"))
 }
 
@@ -63,16 +64,36 @@ test "without a secretary, a meeting closes only when its time has come" {
 }
 
 test "a draft can only open, and only when it's ready" {
-  ready = sample_meeting(:open)
+  ready = Meeting { ..sample_meeting(:open), opened_at: closes_at - 1ms }
   id = each("agm", "new")
   expect is_allowed("sue", :draft, now: closes_at - 1ms, db => db.meetings.put(id, ready))
-  expect not is_allowed("sue", :draft, now: closes_at, db => db.meetings.put(id, ready))
+  late = Meeting { ..ready, opened_at: closes_at }
+  expect not is_allowed("sue", :draft, now: closes_at, db => db.meetings.put(id, late))
   unready = each(
     Meeting { ..ready, resolutions: [] },
     Meeting { ..ready, register: Map() },
-    sample_meeting(:closed(Moment.epoch())),
+    Meeting { ..ready, stage: :closed(closes_at - 1ms) },
   )
-  expect not is_allowed("sue", :draft, db => db.meetings.put(id, unready))
+  expect not is_allowed("sue", :draft, now: closes_at - 1ms, db => db.meetings.put(id, unready))
+}
+
+test "a meeting has the time that it opened, for good" {
+  now = Moment.epoch()
+  times: List<Moment?> = [none, now - 1ms, now, now + 1ms]
+  for opened_at in times {
+    dated = Meeting { ..sample_meeting(:open), opened_at }
+    for id in ["agm", "new"] {
+      expect is_allowed("sue", :draft, db => db.meetings.put(id, dated)) == (opened_at == now)
+    }
+
+    for earlier in times {
+      held = Meeting { ..dated, opened_at: earlier }
+      expect is_allowed("sue", :open, held: held, db => {
+        db.meetings.put("agm", dated)
+        extend(edit db)
+      }) == (opened_at == earlier)
+    }
+  }
 }
 
 fn may_close(now: Moment, recorded: Moment) -> Bool {
@@ -141,7 +162,7 @@ test "no closing time after the year 9999 is set or announced" {
     change_meeting(edit db, it => { it.details.closes_at = time })
   }) == (time == last)
 
-  var held = sample_meeting(:open)
+  var held = Meeting { ..sample_meeting(:open), opened_at: Moment.epoch() }
   held.details.closes_at = time
   expect is_allowed("sue", :draft, held: held, db => db.meetings.put("agm", held)) == (time == last)
   expect (held.obstacle_to_opening(Moment.epoch()) is none) == (time == last)
