@@ -41,6 +41,7 @@
 ### Meetings
 - Only a secretary prepares, opens or extends a meeting, warns its holders, or closes it early.
 - Once the voting has opened, the register, the resolutions and the quorum never change, and the meeting can't be deleted. Its closing time can only be put later.
+- A meeting's recorded opening time is when it opened, and never changes.
 - A closed meeting never changes or reopens.
 
 ## Other rules
@@ -104,7 +105,9 @@
 
 ### Results
 - Percentages are shown rounded down to two decimal places, so a near miss never reads as 50% or 100%. Results go by the exact numbers of shares.
+- The results give the time that the voting opened. If it closed less than 24 hours later, for any reason, they say so. That goes by the exact moments, though times are shown to the minute. A vote may be as short as the secretary likes.
 - If the voting was closed early, the results say so, with the time that it was due and when any standing warning was given. If it was extended, they give the closing time that was announced at the opening. If no holder was disabled, they say nothing of that.
 - The results list each recording, replacement and withdrawal of a form, oldest first, with the holder, the time and the secretary's name as it was then, but no votes. If there were none, they say nothing of forms.
 - A printout has the meeting's heading and all of its results, and nothing about who printed it. Its times are in that person's time zone, which it names. The spreadsheet has only each resolution's figures.
+- A meeting that opened under a release which didn't record opening times shows neither that time nor that its voting was short.
 - Earlier releases kept no record of extensions or disabled holders, so a meeting that closed under one shows neither. For a meeting that was open at the upgrade, the record starts from the closing time and the accounts as they were then, and the upgrade itself sends no mail.

@@ -1,6 +1,6 @@
 # Quorum
 
-Ballots for a private company's shareholder meetings. The secretary enters the register and the resolutions, each with the majority that it needs. Holders divide their shares among for, against and abstain, or name another holder as their proxy, who can vote all that they carry in one press. Holders do that online, or on a paper form that the secretary prints and records from the Register tab. At closing, everyone sees whether there was a quorum, which resolutions passed, who recorded each form, and whether the voting was closed early, was extended or had a holder disabled. [NOTES.md](NOTES.md) has the rules.
+Ballots for a private company's shareholder meetings. The secretary enters the register and the resolutions, each with the majority that it needs. Holders divide their shares among for, against and abstain, or name another holder as their proxy, who can vote all that they carry in one press. Holders do that online, or on a paper form that the secretary prints and records from the Register tab. At closing, everyone sees whether there was a quorum, which resolutions passed, who recorded each form, when the voting opened, and whether it lasted under 24 hours, was closed early, was extended or had a holder disabled. [NOTES.md](NOTES.md) has the rules.
 
 ## Starting it
 It's written in Stet, and needs Node 22.15 or later.
@@ -18,6 +18,7 @@ Open http://127.0.0.1:8081, sign in with those, and start a meeting. Nobody can 
 - A ballot has the shares that the register gives its holder, and takes votes only on its meeting's resolutions. It changes only while the voting is open and before its closing time.
 - Only a secretary changes a meeting, apart from its closing on time. It opens only with a holder, a resolution and time left. From then on its register, paper holders, resolutions and quorum are fixed. Once it has closed, it has the time that the voting ended, and nothing in it changes.
 - A meeting closes before its time only on one of three grounds: there's no quorum; every holding has a vote on every resolution, and no holder with an account has a form; or a warning has stood for 24 hours, and every paper holder has a form. A warning can't be backdated, and an extension cancels it. That it's mailed is only tested.
+- A meeting is given the moment that it opens as its opening time, and nothing changes that. One that opened without such a record never gains one.
 - A meeting's first extension records the closing time that it replaced, and nothing changes that record.
 - No meeting is given a closing time after the year 9999 in UTC, or opens with one.
 
@@ -29,7 +30,7 @@ It proves these of the calls that the page makes, against the saved ballots, for
 - **What's shown.** A holder is sent their own ballot, and a proxy the ballots of just those who have named them, each with its shares and the votes that count. That the right ones are marked as from a form is only tested. The papers have the resolutions and the register as they're saved, and the turnout lists every holder as their ballot has them. Asking for a meeting's papers, ballots, turnout or results is refused unless you're a secretary, or it has opened and you're on its register.
 - **Closing early** (src/poll.stet). While the voting is open, a secretary's request to close it is accepted exactly when one of the three grounds above holds, the closing time is the one that they saw, and any quorum that they saw is still there. That the meeting then closes is only tested.
 - **Disabled holders** (src/people.stet and src/disabling.stet). Each meeting has a list of the holders who were disabled during its voting. Disabling or enabling a holder then adds them, and nobody else. The results show exactly that list, which never changes after closing. That it's complete is only tested: that every closing adds those who are disabled at that time, even if it runs late, and that nothing else edits it.
-- **The count** (src/results.stet). Results are sent exactly when the meeting has closed. The totals for, against and abstaining take each holder's vote once, and with the absent shares they add up to the register. The quorum goes by the holdings that have a vote on anything. The results have the meeting's whole record of forms, in order.
+- **The count** (src/results.stet). Results are sent exactly when the meeting has closed. The totals for, against and abstaining take each holder's vote once, and with the absent shares they add up to the register. The quorum goes by the holdings that have a vote on anything. The results have the meeting's whole record of forms, in order. They have its recorded opening time, and call the voting short exactly when it closed less than 24 hours after that.
 - **The outcome.** A resolution passes exactly when there's a quorum, some share is for it, and it has its majority. It never passes on a tie or a minority.
 - **Secrecy** (src/secrecy.stet). Until a meeting closes, no reply or refusal from those calls depends on which way a holding was voted, unless it goes to the holder or their proxy, or it's a form that goes to a secretary.
 

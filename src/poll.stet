@@ -19,7 +19,7 @@ export mutation open(secretary: Staff, edit db: State, edit tx: Tx, id: Text, re
   draft = access.draft(db, secretary, id)
   revision.check_unchanged(draft.revision)
   if draft.obstacle_to_opening(tx.now) is some(reason) { fail calls.invalid(reason) }
-  db.meetings.put(id, Meeting { ..draft, stage: :open })
+  db.meetings.put(id, Meeting { ..draft, stage: :open, opened_at: tx.now })
   for holder_id, _ in draft.register {
     if draft.paper_holders.has(holder_id) { continue }
     people.renew_invitation(secretary, edit db, edit tx, holder_id)

@@ -54,6 +54,7 @@ test "the printout has the whole result and nothing else, whoever prints it" wit
         "1 of 2 resolutions passed",
         "Enough shares took part to make a quorum.",
         "950 of 1,000 shares (95%). The quorum is 500.",
+        "The voting opened Mar 1, 2027, 9:00 AM.",
         "The secretary closed the voting early. It was due to close Mar 3, 2027, 9:00 AM.",
         "The holders were warned Mar 1, 2027, 9:00 AM that it might close early.",
         "Time zone: UTC",
@@ -80,6 +81,7 @@ test "a printout names the time zone that its times are in" with test_tabs {
     sign_in_by_form(paper, "bo", "a-password")
     paper.set_printing(true)
     expect paper.is_visible("Closed Mar 1, 2027, 4:00 AM")
+    expect paper.screen().contains("The voting opened Mar 1, 2027, 4:00 AM.")
     expect paper.is_visible("Time zone: America/New_York")
   })
 }

@@ -13,8 +13,8 @@ pub data Decision { resolution: Resolution, tally: Tally, base: Int, needed: Int
 
 // What the minutes should say about how the voting went.
 pub data Exceptions {
-  opened_at: Moment? = none,  // unless it opened before such times were recorded
-  was_short: Bool = false,  // whether it closed less than 24 hours after that
+  opened_at: Moment?,  // unless it opened before such times were recorded
+  was_short: Bool,     // whether it closed less than 24 hours after that
   warned_at: Moment?,  // only if it was closed early
   extended_from: Moment?,
   disabled_ids: List<Text>,  // in the order of the register
@@ -154,7 +154,10 @@ fn count_meeting(held: Meeting, ballots: [Ballot], take form_changes: List<FormC
 
 fn exceptions_at(held: Meeting) -> Exceptions {
   is_early = held.stage is :closed(at) and at < held.details.closes_at
+  was_short = held.stage is :closed(end) and held.opened_at is some(start) and end - start < 24h
   Exceptions {
+    opened_at: held.opened_at,
+    was_short,
     warned_at: if is_early { held.warned_at } else { none },
     extended_from: held.extended_from,
     disabled_ids: held.register.keys().filter(id => held.disabled_holders.has(id)),

@@ -159,6 +159,7 @@ test "whatever a secretary does, the closing, the mail and the record are as the
     noted =
       firm.sue.client.send(Server.results.get(firm.id))?.exceptions else panic("it has closed")
     opening = company.on_march(1, "09:00:00")
+    expect noted.opened_at?.round_down(1m) == opening
     expect noted.warned_at?.round_down(1h) == model.warned_at.map(hours => opening + 1h * hours)
     expect noted.extended_from == if model.due > 48 { some(announced) } else { none }
     expect noted.disabled_ids.size == model.ever_disabled.size

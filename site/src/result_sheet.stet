@@ -42,6 +42,16 @@ view Verdict(papers: Papers, results: Results) {
       }
     </hgroup>
     <QuorumBar papers={papers} present={results.present}/>
+    if results.exceptions.opened_at is some(start) {
+      <p class="muted opening">
+        <small>
+          "The voting opened {locale.date_time(start)}."
+          if results.exceptions.was_short {
+            " " <strong>"It was open for less than 24 hours."</strong>
+          }
+        </small>
+      </p>
+    }
     if papers.stage is :closed(at) and at < papers.details.closes_at {
       <small class="muted">
         "The secretary closed the voting early. It was due to close {locale.date_time(papers.details.closes_at)}."
