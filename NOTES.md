@@ -73,6 +73,8 @@
 ### A bad connection
 - Of the presses for a holding in one tab, the last counts, whether it was for that holding or for all, and whatever became of the earlier ones. A press that can't reach the server for 30 seconds is given up, and the page says so.
 - A vote for one holding is refused if the saved vote has been changed in another tab or on another device. If the server never said whether an earlier press was saved, neither that press's vote nor the one before it counts as such a change.
+- Doing something again after it has been undone takes effect, on every screen and whoever undid it. If a save got no answer, sending the same thing again is a mere retry while just what it saves is there, and is then saved and mailed only once.
+- After a form's save got no answer, a different entry in that form may be stopped once, with a request to check.
 
 ### Paper forms
 - While the voting is open, a secretary can print a blank form for any holder. It has the meeting's title, notice and closing time, with its time zone, the holder's name and shares, each resolution with three boxes, and lines for a proxy and a signature.

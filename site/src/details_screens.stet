@@ -1,4 +1,5 @@
 // The secretary's forms for starting a meeting, and for changing a draft's details.
+import calls { Edit }
 import editing { Draft }
 import router
 import ../../share/closing_time
@@ -6,9 +7,18 @@ import ../../src/drafting
 import ../../src/meeting { Details }
 import ../../src/meetings
 import ./layout { Field, Shell }
+import ./repeats
 
 view NewMeeting() at "/new-meeting" in Shell {
   var draft = Draft<Details>.blank()
+
+  fn create(details: Details) -> Text {
+    await repeats.save(
+      "create {details.title}",
+      () => await Server.drafting.create(details),
+      id => (await Server.meetings.list()).any(it => it.id == id and it.details == details),
+    )
+  }
 
   <title>"New meeting"</title>
   <hgroup>
@@ -20,7 +30,7 @@ view NewMeeting() at "/new-meeting" in Shell {
     edits={edit @draft}
     key={1}
     on.submit={
-      id = await Server.drafting.create(form)
+      id = await create(form)
       router.push("/meetings/{id}")
     }
   >
@@ -36,6 +46,16 @@ view EditDetails(id: Text) at "/meetings/{id}/details" in Shell {
   live papers = await Server.meetings.papers(id)
   var draft = Draft.of(@papers.details)
 
+  fn save(change: Edit<Details>) {
+    typed = @draft.value()
+    await repeats.save_at(
+      id,
+      "details",
+      () => await Server.drafting.update(id, change),
+      latest => latest.details == typed,
+    )
+  }
+
   <title>"Meeting details"</title>
   <h1>"Meeting details"</h1>
   <form
@@ -43,7 +63,7 @@ view EditDetails(id: Text) at "/meetings/{id}/details" in Shell {
     edits={edit @draft}
     key={id}
     on.submit={
-      await Server.drafting.update(id, form)
+      await save(form)
       router.push("/meetings/{id}")
     }
   >

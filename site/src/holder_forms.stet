@@ -1,15 +1,26 @@
 // The secretary's forms for adding a holder, and for correcting one.
+import calls { Edit }
 import editing { Draft }
 import widgets/dialog
 import ../../src/meeting { Holding }
 import ../../src/register
 import ./layout { Field }
+import ./repeats
 
 pub view NewHolder(meeting_id: Text) {
+  fn add(email: Text?, holding: Holding) {
+    await repeats.save_at(
+      meeting_id,
+      "add {holding.name}",
+      () => await Server.register.add(meeting_id, email, holding),
+      papers => papers.holders.any(it => it.holding == holding),
+    )
+  }
+
   <form
     class="card"
     on.submit={
-      await Server.register.add(meeting_id, form)
+      await add(form)
       form.reset()
       Window.focus("new-holder")
     }
@@ -31,12 +42,22 @@ pub view NewHolder(meeting_id: Text) {
 pub view EditHolder(meeting_id: Text, holder_id: Text, holding: Holding, on.close) {
   var draft = Draft.of(holding)
 
+  fn save(change: Edit<Holding>) {
+    typed = @draft.value()
+    await repeats.save_at(
+      meeting_id,
+      "edit {holder_id}",
+      () => await Server.register.update(meeting_id, holder_id, change),
+      papers => papers.holders.any(it => it.id == holder_id and it.holding == typed),
+    )
+  }
+
   <dialog.Dialog aria-label="Edit holder" on.close={on.close()}>
     <form
       edits={edit @draft}
       key={holder_id}
       on.submit={
-        await Server.register.update(meeting_id, holder_id, form)
+        await save(form)
         on.close()
       }
     >

@@ -2,12 +2,14 @@
 // page.
 import avatar { Avatar }
 import icons { Icon }
+import unicode
 import widgets/menus
 import widgets/toasts
-import ../../src/account
+import ../../src/account { UserName }
 import ../../src/people { Person }
 import ../../src/roles { Role }
 import ./layout { Field, Shell }
+import ./repeats
 
 view PeopleScreen() at "/people" in Shell {
   live everyone = await Server.people.list()
@@ -26,11 +28,24 @@ view PeopleScreen() at "/people" in Shell {
   </div>
 }
 
+fn invite(name: UserName, email: Text, role: Role) {
+  await repeats.save(
+    "invite {email}",
+    () => await Server.people.invite(name, email, role),
+    _ => (await Server.people.list()).any(it => {
+      unicode.equals_no_case(it.email, email.trim())
+        and it.name == name
+        and it.role == role
+        and not it.is_disabled
+    }),
+  )
+}
+
 view InvitationForm(is_admin: Bool) {
   <form
     class="card"
     on.submit={
-      await Server.people.invite(form)
+      await invite(form)
       form.reset()
     }
   >
@@ -67,8 +82,21 @@ view PersonMenu(person: Person, is_admin: Bool) {
   action invite_again() {
     skip if running
 
-    await Server.people.invite(person.name, person.email, person.role)
+    await invite(person.name, person.email, person.role)
     toasts.show("A new invitation is on its way to {person.email}.", kind: :success)
+  }
+
+  // These restart so that each press is a new call (see repeats.stet).
+  action set_role(role: Role) {
+    restart if running
+
+    await Server.people.set_role(person.id, role)
+  }
+
+  action set_disabled(is_disabled: Bool) {
+    restart if running
+
+    await Server.people.set_disabled(person.id, is_disabled)
   }
 
   <menus.Menu class="ghost icon" aria-label="Manage {person.email}">
@@ -77,11 +105,9 @@ view PersonMenu(person: Person, is_admin: Bool) {
       <menus.MenuItem on.click={invite_again()}>"Send a new invitation"</menus.MenuItem>
     }
     for role in Role.all.filter(it => is_admin and it != person.role) key role {
-      <menus.MenuItem on.click={await Server.people.set_role(person.id, role)}>
-        "Make {role.name}"
-      </menus.MenuItem>
+      <menus.MenuItem on.click={set_role(role)}>"Make {role.name}"</menus.MenuItem>
     }
-    <menus.MenuItem on.click={await Server.people.set_disabled(person.id, not person.is_disabled)}>
+    <menus.MenuItem on.click={set_disabled(not person.is_disabled)}>
       if person.is_disabled { "Enable" } else { "Disable" }
     </menus.MenuItem>
     if person.is_invited {

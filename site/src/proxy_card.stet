@@ -1,6 +1,6 @@
 // Where a holder names their proxy, or removes them.
 import avatar { Avatar }
-import calls
+import calls { Seen }
 import locale
 import text_search
 import widgets/combobox
@@ -9,18 +9,27 @@ import ../../src/meetings { Holder, Papers }
 import ../../src/proxies { Hindrance }
 import ../../src/voting { BallotPaper }
 import ./register_table { name_of }
+import ./repeats
 
 pub view ProxyCard(papers: Papers, ballot: BallotPaper, hindrance: Hindrance?) {
   // The holder's choice stands whatever a form says, so a change of form mustn't stop it.
   live named_online = if ballot.is_proxy_from_form { none } else { ballot.proxy_id }
   live decision = calls.deciding_on(@named_online)
 
+  fn appoint(seen: Seen<Text?>, proxy_id: Text?) {
+    await repeats.save(
+      "{papers.id} proxy",
+      () => await Server.proxies.appoint(papers.id, seen, proxy_id),
+      _ => (await Server.voting.my_ballot(papers.id))?.proxy_id == proxy_id,
+    )
+  }
+
   action remove(name: Text) {
     skip if running
 
     detail = "Any votes that they cast for you will no longer count. Your own votes stay."
     if await dialog.confirm("Remove {name} as your proxy?", detail, accept: "Remove") {
-      await Server.proxies.appoint(papers.id, @decision.seen, none)
+      await appoint(@decision.seen, none)
     }
   }
 
@@ -41,7 +50,7 @@ pub view ProxyCard(papers: Papers, ballot: BallotPaper, hindrance: Hindrance?) {
       <p class="muted">
         "Name another holder as your proxy. They'll see any votes that you make, and decide the rest for you."
       </p>
-      <form on.submit={await Server.proxies.appoint(papers.id, @decision.seen, form)}>
+      <form on.submit={await appoint(@decision.seen, form)}>
         <HolderPicker papers={papers} except_id={ballot.holder_id}/>
         <button>"Appoint proxy"</button>
       </form>

@@ -69,13 +69,19 @@ view EmptyRegister(meeting_id: Text) {
   live listed = Server.meetings.list()
   live others = (@listed else []).filter(it => it.id != meeting_id and it.holder_count > 0)
 
+  action copy_from(source_id: Text) {
+    restart if running  // so that each press is a new call (see repeats.stet)
+
+    await Server.register.copy_from(meeting_id, source_id)
+  }
+
   <div class="empty">
     <p>"Nobody is on the register yet."</p>
     if not @others.is_empty() {
       <menus.Menu>
         view label() { <Icon name={icons.copy_plus}/>"Copy another meeting's" }
         for other in @others {
-          <menus.MenuItem on.click={await Server.register.copy_from(meeting_id, other.id)}>
+          <menus.MenuItem on.click={copy_from(other.id)}>
             "{other.details.title} ({other.holder_count.with_noun("holder", "holders")})"
           </menus.MenuItem>
         }
@@ -106,7 +112,7 @@ view EntryButtons(meeting_id: Text, entry: Entry) {
   var is_editing = false
 
   action remove() {
-    skip if running
+    restart if running  // so that each press is a new call (see repeats.stet)
 
     if await dialog.confirm(
       "Take {@name} off the register?",

@@ -1,19 +1,30 @@
 // The dialogs in which the secretary writes a resolution.
+import calls { Edit }
 import editing { Draft }
 import widgets/dialog
 import ../../src/meeting { Motion, Resolution }
 import ../../src/resolutions
 import ./layout { Field }
+import ./repeats
 
 pub view NewResolution(meeting_id: Text, on.close) {
   var draft = Draft<Motion>.blank()
+
+  fn add(motion: Motion) {
+    await repeats.save_at(
+      meeting_id,
+      "propose {motion.title}",
+      () => await Server.resolutions.add(meeting_id, motion),
+      papers => papers.resolutions.any(it => it.motion == motion),
+    )
+  }
 
   <dialog.AlertDialog aria-label="New resolution" class="editor" on.close={on.close()}>
     <form
       edits={edit @draft}
       key={meeting_id}
       on.submit={
-        await Server.resolutions.add(meeting_id, form)
+        await add(form)
         on.close()
       }
     >
@@ -30,12 +41,22 @@ pub view NewResolution(meeting_id: Text, on.close) {
 pub view EditResolution(meeting_id: Text, resolution: Resolution, on.close) {
   var draft = Draft.of(resolution.motion)
 
+  fn save(change: Edit<Motion>) {
+    typed = @draft.value()
+    await repeats.save_at(
+      meeting_id,
+      "edit {resolution.id}",
+      () => await Server.resolutions.update(meeting_id, resolution.id, change),
+      papers => papers.resolutions.any(it => it.id == resolution.id and it.motion == typed),
+    )
+  }
+
   <dialog.AlertDialog aria-label="Edit resolution" class="editor" on.close={on.close()}>
     <form
       edits={edit @draft}
       key={resolution.id}
       on.submit={
-        await Server.resolutions.update(meeting_id, resolution.id, form)
+        await save(form)
         on.close()
       }
     >

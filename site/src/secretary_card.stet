@@ -82,7 +82,7 @@ view OpenControls(papers: Papers, present: Int) {
   }
 
   action warn() {
-    skip if running
+    restart if running  // so that each press is a new call (see repeats.stet)
 
     detail = "Every holder with an account is emailed that in 24 hours, you may close the voting. "
       + "It stays open until you do, or until its closing time."
