@@ -75,6 +75,50 @@ test "nor does any spacing, or any character that can't be seen" {
   check_name_is_free(draft, "other", "Anne{unseen}{gap}Lee")
 }
 
+fn names_at(secretary: TestClient, id: Str) -> List<Text> {
+  secretary.send(Server.meetings.papers(id)).holders.map(it => Text(it.holding.name))
+}
+
+fn on_paper(id: Str, name: Str) -> calls.ExportCall<()> {
+  Server.register.add(id, none, Holding { name, shares: 1 })
+}
+
+fn renaming(secretary: TestClient, id: Str, at: Int, name: Str) -> calls.ExportCall<Holding> {
+  holder = copy secretary.send(Server.meetings.papers(id)).holders[at]
+  Server.register.update(id, holder.id, Edit.of(holder.holding, Holding { name, shares: 1 }))
+}
+
+test "a twin of a name is refused, whether it's added or another holder is renamed to it" {
+  (first, twin) = each(
+    ("J. R. Smith", "J.R. Smith"),
+    ("De Vries", "DeVries"),
+    ("山田 太郎", "山田太郎"),
+    ("Ann", "Ann\u{1}"),
+    ("Ann", "Ann\u{2800}"),
+  )
+  play(() => {
+    sue = signed_in("admin")
+    id = sue.send(Server.drafting.create(agm()))
+    for name in [first, "Bo"] { sue.send(on_paper(id, name)) }
+    expect sue.send(on_paper(id, twin)) fails e and e.message.contains("Another holder has that")
+    expect sue.send(renaming(sue, id, 1, twin)) fails e
+      and e.message.contains("Another holder has that")
+    expect names_at(sue, id) == [first, "Bo"]
+    _ = sue.send(renaming(sue, id, 0, twin))
+    expect names_at(sue, id) == [twin, "Bo"]
+  })
+}
+
+test "names that read differently are accepted, and kept as they were typed" {
+  play(() => {
+    sue = signed_in("admin")
+    id = sue.send(Server.drafting.create(agm()))
+    names: List<Text> = ["Ann", "Anne", "José", "Jose", "J.  R. Smith", "JR Smith"]
+    for name in names { sue.send(on_paper(id, name)) }
+    expect names_at(sue, id) == names
+  })
+}
+
 test "a copied register is the new meeting's own, and never replaces one that has holders" {
   play(() => {
     sue = signed_in("admin")
