@@ -75,6 +75,35 @@ test "nor does any spacing, or any character that can't be seen" {
   check_name_is_free(draft, "other", "Anne{unseen}{gap}Lee")
 }
 
+fn is_free_beside(taken: Str, name: Str) -> Bool {
+  holding = Holding { name: taken, shares: 1 }
+  draft = Meeting { details: agm(), register: Map.of(["ann"], id => (Text(id), copy holding)) }
+  not (check_name_is_free(draft, "other", name) fails _)
+}
+
+// The first and last of each run of code points that a reader can't see, from Unicode's charts.
+const unseen_runs = [
+  (0x0, 0x20), (0x7f, 0xa0), (0xad, 0xad), (0x34f, 0x34f), (0x61c, 0x61c), (0x115f, 0x1160),
+  (0x1680, 0x1680), (0x17b4, 0x17b5), (0x180b, 0x180f), (0x2000, 0x200f), (0x2028, 0x202f),
+  (0x205f, 0x206f), (0x2800, 0x2800), (0x3000, 0x3000), (0x3164, 0x3164), (0xfe00, 0xfe0f),
+  (0xfeff, 0xfeff), (0xffa0, 0xffa0), (0xfff0, 0xfffc), (0x13430, 0x1343f), (0x13441, 0x13442),
+  (0x16fe4, 0x16fe4), (0x1bca0, 0x1bca3), (0x1d159, 0x1d159), (0x1d173, 0x1d17a),
+  (0xe0000, 0xe0fff),
+]
+
+test "a character makes a name different exactly when it can be seen, wherever it's put" {
+  set_time_limit(2m)
+  for code in List.filled_by(0x20000, i => i) + List.filled_by(0x1001, i => 0xe0000 + i) {
+    added = Char.of(code) else continue
+    is_seen = not unseen_runs.any(((first, last)) => first <= code <= last)
+    expect is_free_beside("Jo Li", "Jo Li{added}") == is_seen
+    if is_seen { continue }
+    for twin in ["{added}Jo Li", "J{added}o Li", "Jo{added}Li", "JOLI{added}{added}"] {
+      expect not is_free_beside("Jo Li", twin) and not is_free_beside(twin, "Jo Li")
+    }
+  }
+}
+
 fn names_at(secretary: TestClient, id: Str) -> List<Text> {
   secretary.send(Server.meetings.papers(id)).holders.map(it => Text(it.holding.name))
 }
