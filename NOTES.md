@@ -49,7 +49,8 @@
 ### Preparing a meeting
 - A meeting has at most 500 holders and 50 resolutions, and a holder at most 1,000,000,000,000 shares. Each share has one vote.
 - Each meeting has its own register. A new one can start as a copy of an earlier meeting's.
-- An account is on a register only once, and its holders' names have to differ in more than case, spacing or invisible characters. Letters from different alphabets count as different, even if they look alike.
+- An account is on a register only once, and its holders' names have to differ in more than case, spaces, control characters or characters that show as blank. Each is shown as it was typed.
+- A register that already has two such names can still be opened and copied. An edit of either holder is refused unless it makes the names differ.
 - Only the secretary checks that a holder's email address is theirs, and whoever reads its mail can vote those shares. If they never accept their invitation or hand in a form, their shares are absent.
 - A holder who is entered with no address is a paper holder. They have no account and get no mail. The register and any copy of it mark them, and its limits and its rule on names cover them. To give one an address, or take one away, the secretary removes the holder from the draft and adds them again.
 - The quorum is at least a whole percentage, so "more than half" has to be 51%, and "a third" 34%.

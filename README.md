@@ -9,6 +9,13 @@ It's written in Stet, and needs Node 22.15 or later.
 
 Open http://127.0.0.1:8081, sign in with those, and start a meeting. Nobody can join by themselves. Putting someone's address on a register invites them, and until you set up mail, their link is printed in the terminal. An admin can do all that a secretary can, and names secretaries on the People screen. Admins can demote or disable each other.
 
+## Names on a register
+Holders choose their proxy by name, so a register refuses a name that matches another once case, spaces, control characters and characters that show as blank are left out. It doesn't matter whether an accented letter was typed as one character or two. The comparison has limits, so the secretary should still read the register:
+- Case follows Unicode's default rules, and not any one language's. The Turkish "Yılmaz" and "YILMAZ" count as different, and so do "İpek" and "ipek".
+- Accents and punctuation count, so "José" differs from "Jose", and "J.R. Smith" from "JR Smith".
+- Letters that only look alike are different, such as a Latin A, a Cyrillic А and a full-width Ａ.
+- The blank characters are a fixed list. One that's blank only in some font isn't on it.
+
 ## What's proved
 `stet prove` shows that no change the server can make breaks these, even by a route that's added later (src/state.stet):
 - A holder's instructions, and who their proxy is, are changed only by them, or by a secretary to just what their form says. Only that proxy votes for them.
@@ -53,6 +60,7 @@ It proves these of the calls that the page makes, against the saved ballots, for
 `stet test --scripts` covers the rest:
 - That valid calls finish. Generated runs of two meetings, with forms and presses for all, are compared with a plain model. The largest meeting, with 500 holders and 50 resolutions, votes through the built server three times: all online; with paper holders, forms and absent shares; and with one proxy pressing for the other 499.
 - That after closing, others can tell no more about a vote than the totals show, and who sees email addresses.
+- Which names a register refuses.
 - The list of meetings, and the counts of what's left to vote on.
 - That a draft is saved as the secretary entered or copied it, that they can open and extend the voting, when they can warn, what their screen says about closing or a form, and that the voting closes by itself. Generated runs of warnings, extensions, disablings and closings are compared with a second model.
 - Accounts and emails, including who is mailed about a form, a warning, an extension or a disabled account, that mail is dropped once it's untrue, that a disabled holder is shut out while their votes and their proxy stand, that invitations are renewed as the voting opens and when an invitee is enabled, and that a holder is warned if their proxy can't sign in.

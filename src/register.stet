@@ -98,8 +98,25 @@ fn check_name_is_free(draft: Meeting, holder_id: Str, name: Str) {
   }
 }
 
-// A name without its case, its spacing or any invisible characters, which pasted text often has.
+// A name without its case, its spaces or any unseen characters, which pasted text often has.
 fn as_read(name: Str) -> Text {
-  visible = unicode.split_where(name, unicode.is_default_ignorable).join("")
-  unicode.name_key(unicode.words(visible).join(" "))
+  unicode.name_key(unicode.split_where(name, is_unseen).join(""))
+}
+
+fn is_unseen(c: Char) -> Bool {
+  c.is_space()
+    or unicode.category(c) is :control
+    or unicode.is_default_ignorable(c)
+    or is_other_blank(c)
+}
+
+// These show as blank too, though Unicode has no property that says so.
+table is_other_blank(c: Char) -> Bool {
+  '\u{2800}'                => true  // a Braille cell with no dots
+  '\u{fff9}'..='\u{fffc}'   => true  // the marks of an annotation, and of an embedded object
+  '\u{13430}'..='\u{1343f}' => true  // the controls that lay out hieroglyphs
+  '\u{13441}'..='\u{13442}' => true  // blank hieroglyphs
+  '\u{16fe4}'               => true  // the Khitan filler
+  '\u{1d159}'               => true  // a musical note with no head
+  else                      => false
 }

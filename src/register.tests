@@ -208,3 +208,10 @@ test "the register shows each holding, its stake, and the total and quorum that 
     expect tab.texts(css(".facts dd")) == ["1", "80 shares", "40 shares"]
   })
 }
+
+test "the comparison of names has the limits that README.md gives" {
+  (first, second) =
+    each(("Yılmaz", "YILMAZ"), ("İpek", "ipek"), ("A", "\u{410}"), ("A", "\u{ff21}"))
+  expect is_free_beside(first, second)
+  expect not is_free_beside("José", "JOSE\u{301}")
+}
