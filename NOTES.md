@@ -1,8 +1,7 @@
 # Notes
 
 ## Open questions
-- Is it right that a press for all leaves out a holding whose holder has voted on that resolution? The ticket says "every holding that they carry", "in place of any earlier vote", but SPEC.md says that a proxy never overrides a holder's own instructions. That rule was kept, and the row counts only the holdings that are left.
-- Should a press for all be refused if the proxy has meanwhile voted in another tab or on another device, as a vote for one holding is? The ticket gives no such refusal, so it isn't. A press that's held up in one tab can therefore replace a later one from another.
+None.
 
 ## Rules that always hold
 
@@ -69,6 +68,7 @@
 - While the voting is open, a proxy who carries two or more holdings has one more row on each resolution: For, Against, Abstain and Withdraw. It covers each holding that they carry, on any page, unless its holder has voted on that resolution, online or on a form. It says how many holdings and shares that is, and its buttons are off if there are none.
 - A press on that row puts all of each such holding under that choice, in place of the proxy's earlier vote, even a divided one. Withdraw clears those votes. They're ordinary votes by proxy, and send no mail.
 - The press goes by whom they carry when it's saved, and does nothing for a holder who names them afterward. It's refused, with the reason, if the voting isn't open or they carry nobody. If all whom they carry have voted for themselves, it's accepted and changes nothing.
+- It isn't refused because of a vote from another tab or device. So one that's held up can replace a later vote that the proxy made elsewhere.
 - A holder's own vote erases their proxy's on that resolution. If they withdraw it, the proxy has to vote again.
 
 ### A bad connection
@@ -104,6 +104,7 @@
 - Each time that a proxy is disabled, each holder who has them at an open meeting is emailed to vote or name another.
 - A holder with an account is emailed each time that their form is recorded, replaced or withdrawn, with the time and without the votes. That mail goes even after closing. If they're disabled before it goes, it waits until they're enabled.
 - Other mail that's held up is dropped once it's no longer true: the voting has closed, the warning was canceled, the closing time has moved again, the account has been enabled, or the proxy has been removed.
+- Mail that can't be delivered, including an invitation, is tried for three days and then given up. It's given up at once if the relay refuses its address or the message. Only the server's log says so. Time spent waiting for a holder to be enabled doesn't count.
 - A holder can change their proxy as often as they like, but after five emails about it, the next ones go at five a day. A restart resets that count.
 
 ### Results

@@ -63,7 +63,7 @@ It proves these of the calls that the page makes, against the saved ballots, for
 - Which names a register refuses.
 - The list of meetings, and the counts of what's left to vote on.
 - That a draft is saved as the secretary entered or copied it, that they can open and extend the voting, when they can warn, what their screen says about closing or a form, and that the voting closes by itself. Generated runs of warnings, extensions, disablings and closings are compared with a second model.
-- Accounts and emails, including who is mailed about a form, a warning, an extension or a disabled account, that mail is dropped once it's untrue, that a disabled holder is shut out while their votes and their proxy stand, that invitations are renewed as the voting opens and when an invitee is enabled, and that a holder is warned if their proxy can't sign in.
+- Accounts and emails, including who is mailed about a form, a warning, an extension or a disabled account, that mail is dropped once it's untrue or has failed for three days, that a disabled holder is shut out while their votes and their proxy stand, that invitations are renewed as the voting opens and when an invitee is enabled, and that a holder is warned if their proxy can't sign in.
 - Races, lost replies, crashes and restarts, including that a crash leaves a press for all whole or unsaved, that a retry is saved once, and that doing something again after it has been undone takes effect.
 - That the last button pressed in a tab is the vote that counts, whether it's for one holding or for all, or else the page says truthfully why not. Generated runs of presses go through slow connections and outages.
 - The page, the spreadsheet, the printout and the blank form. The tests of printing use Chromium's print styles at the width of A4. They don't open the print dialog, or see where the sheets break.

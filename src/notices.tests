@@ -185,3 +185,18 @@ test "each mail about a form outlasts the closing, and waits while its holder is
     }
   })
 }
+
+test "mail that can't be delivered is tried for three days, and then given up" {
+  outage = each(71h, 74h)
+  play(() => {
+    firm = paper_opened()
+    set_peer("smtp", :down)
+    hand_in(firm, firm.bo, for_both(firm, firm.bo))
+    firm.sue.client.send(Server.people.invite("Ed", "ed@example.com", :member))
+    wait(outage)
+    since = checkpoint()
+    set_peer("smtp", :ok)
+    wait(2h)
+    for name in ["bo", "ed"] { expect mail_to(name, since).size == Int(outage < 72h) }
+  })
+}

@@ -180,6 +180,7 @@ async function checkResults({ id, details, holders }) {
   const { present, has_quorum, decisions, exceptions } = results;
   assert.deepEqual([present, has_quorum], [seats.length * shares, true]);
   assert.deepEqual(exceptions.disabled_ids, [holders[chair].id]);
+  assert.ok(exceptions.opened_at && exceptions.was_short);
   assert.equal(exceptions.extended_from, details.closes_at);
   assert.deepEqual(results.form_changes, []);
   checkDecisions(decisions, (seat, item) => countedVote(seat, item) ?? abstention);
