@@ -17,8 +17,11 @@ pub fn record_change(edit db: State, edit tx: Tx, holder_id: Str) {
     }
   }
 
+  claim every id: Text { is_untouched_unless_open(db, old db, id) }
+
   ids = db.open_meeting_ids()
   for done, id in ids {
+    invariant every other: Text { is_untouched_unless_open(db, old db, other) }
     invariant tx.now == old tx.now
     invariant every other: Text {
       db.meetings.row(other)?.details.closes_at == (old db).meetings.row(other)?.details.closes_at
@@ -37,6 +40,10 @@ pub fn record_change(edit db: State, edit tx: Tx, holder_id: Str) {
     held.disabled_holders.add(holder_id)
     db.meetings.put(id, held)
   }
+}
+
+spec fn is_untouched_unless_open(db: State, was: State, id: Text) -> Bool {
+  was.meetings.row(id)?.stage is some(:open) or identical(db.meetings.row(id), was.meetings.row(id))
 }
 
 // The finished record of a meeting that's closing.

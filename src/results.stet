@@ -101,7 +101,7 @@ export query get(user: User, db: State, id: Text) -> Results? {
 spec fn Exceptions.is_as_saved(self, held: Meeting) -> Bool {
   :closed(at) = held.stage else return false
   @opened_at == held.opened_at
-    and @was_short == (held.opened_at is some(start) and at < start + 24h)
+    and @was_short == (held.opened_at is some(start) and at - start < 24h)
     and @warned_at == (if at < held.details.closes_at { held.warned_at } else { none })
     and @extended_from == held.extended_from
     and every id: Text {
