@@ -73,9 +73,9 @@ None.
 
 ### A bad connection
 - Of the presses for a holding in one tab, the last counts, whether it was for that holding or for all, and whatever became of the earlier ones. A press that can't reach the server for 30 seconds is given up, and the page says so.
-- A vote for one holding is refused if the saved vote has been changed in another tab or on another device. If the server never said whether an earlier press was saved, neither that press's vote nor the one before it counts as such a change.
+- A vote for one holding is refused if the saved vote has been changed in another tab or on another device. That goes by what the vote is, so it misses a change to the very vote that an unanswered press in this tab asked for. If the server never said whether that press was saved, it also misses a change back to the vote before.
 - Doing something again after it has been undone takes effect, on every screen and whoever undid it. If a save got no answer, sending the same thing again is a mere retry while just what it saves is there, and is then saved and mailed only once.
-- After a form's save got no answer, a different entry in that form may be stopped once, with a request to check.
+- After a form's save got no answer, a different entry in that form may be stopped once. And if replies are being lost again when it's redone, it may take one more press once they're back. Either way, the page asks the person to check.
 
 ### Paper forms
 - While the voting is open, a secretary can print a blank form for any holder. It has the meeting's title, notice and closing time, with its time zone, the holder's name and shares, each resolution with three boxes, and lines for a proxy and a signature.

@@ -1,4 +1,5 @@
 # Reviews
+Each review describes the code as it was then. Of their bugs, only the agenda that jumps back is still open, and README.md gives Turkish case as a limit. The owner has let their questions stand as the program answers them, except that the results now give the opening time.
 
 ## 2027-01-08, at ffd5251
 
