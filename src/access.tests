@@ -3,21 +3,23 @@ import server/access_test { Customer }
 import server/scenarios { Reply, TestClient, anonymous }
 import server/two_worlds
 import ../share/shares { Split }
-import ./account { joined, signed_in }
 import ./ballot { Form }
-import ./company
-import ./drafting { agm }
+import ./drafting
 import ./forms
 import ./main { play }
 import ./meeting { Details, Holding, Motion }
 import ./meetings
-import ./people { invited }
+import ./people
 import ./poll
 import ./proxies
-import ./register { enter }
+import ./register
 import ./resolutions
-import ./voting { nothing_seen }
 import ./results
+import ./voting
+import ./helpers/accounts { invited, joined, signed_in }
+import ./helpers/company { Company, agm, closing, enter, opened, paper_opened }
+import ./helpers/paper_forms { form_of, on_file, saving }
+import ./helpers/votes { all_against, all_for, first_vote, name_proxy, nothing_seen, vote_for_both }
 
 // This fails if a user can see or change what's another's, or use what's only for staff. It finds
 // each export by itself, so it covers those that are added later.
@@ -49,18 +51,15 @@ test "until closing, only a holder's proxy can tell which way they voted" with s
   two_worlds.run(
     play,
     worlds => {
-      firm = company.opened()
-      proxies.name_proxy(firm, firm.ann, firm.bo)
-      proxies.name_proxy(firm, firm.bo, firm.cy)
+      firm = opened()
+      name_proxy(firm, firm.ann, firm.bo)
+      name_proxy(firm, firm.bo, firm.cy)
       ann = firm.ann.client
       _ = worlds.secretly_either(
         owner: ann,
         outsiders: [firm.sue.client, firm.cy.client, anonymous()],
-        () => ann.post_call(voting.first_vote(firm, firm.accounts, Split { in_favor: 500 })),
-        () => ann.post_call(voting.first_vote(firm, firm.accounts, Split {
-          against: 400,
-          abstain: 100,
-        })),
+        () => ann.post_call(first_vote(firm, firm.accounts, Split { in_favor: 500 })),
+        () => ann.post_call(first_vote(firm, firm.accounts, Split { against: 400, abstain: 100 })),
       )
       due = firm.papers().details.closes_at
       _ = firm.sue.client.send(Server.poll.extend(firm.id, Edit.of(due, due + 1h)))
@@ -76,10 +75,10 @@ test "until closing, only secretaries and its proxy can tell which way a form vo
   two_worlds.run(
     play,
     worlds => {
-      firm = company.paper_opened()
+      firm = paper_opened()
       (sue, cy) = (firm.sue.client, firm.cy)
-      sent = [forms.all_for(cy), forms.all_against(cy)].map(
-        vote => forms.saving(firm, cy, forms.form_of(firm, vote, none, firm.bo.id))
+      sent = [all_for(cy), all_against(cy)].map(
+        vote => saving(firm, cy, form_of(firm, vote, none, firm.bo.id))
       )
       _ = worlds.secretly_either(
         owner: sue,
@@ -87,8 +86,8 @@ test "until closing, only secretaries and its proxy can tell which way a form vo
         () => sue.post_call(sent[0]),
         () => sue.post_call(sent[1]),
       )
-      forms.vote_for_both(firm, firm.ann)
-      proxies.name_proxy(firm, firm.ann, firm.bo)
+      vote_for_both(firm, firm.ann)
+      name_proxy(firm, firm.ann, firm.bo)
     },
     except: ["POST /_calls/poll/close"],
   )
@@ -98,7 +97,7 @@ test "until closing, only secretaries and its proxy can tell which way a form vo
 test "after closing, others can tell no more about a vote than the totals show" with scenarios {
   set_time_limit(5m)
   two_worlds.run(play, worlds => {
-    firm = company.opened()
+    firm = opened()
     _ = worlds.secretly_either(
       owner: firm.ann.client,
       outsiders: [firm.sue.client, firm.cy.client],
@@ -106,20 +105,20 @@ test "after closing, others can tell no more about a vote than the totals show" 
       () => both_vote(firm, Split { in_favor: 200, against: 300 }, Split { in_favor: 300 }),
     )
     firm.warn_and_close()
-    _ = forms.on_file(firm, firm.ann)
+    _ = on_file(firm, firm.ann)
     _ = firm.sue.client.send(Server.forms.obstacle(firm.id, firm.ann.id))
   })
 }
 
-fn both_vote(firm: company.Company, anns: Split, bos: Split) -> Reply {
-  firm.bo.client.send(voting.first_vote(firm, firm.accounts, bos))
-  firm.ann.client.post_call(voting.first_vote(firm, firm.accounts, anns))
+fn both_vote(firm: Company, anns: Split, bos: Split) -> Reply {
+  firm.bo.client.send(first_vote(firm, firm.accounts, bos))
+  firm.ann.client.post_call(first_vote(firm, firm.accounts, anns))
 }
 
 test "only a holder is told that their own proxy can't sign in" with scenarios {
   play(() => {
-    firm = company.opened()
-    proxies.name_proxy(firm, firm.ann, firm.bo)
+    firm = opened()
+    name_proxy(firm, firm.ann, firm.bo)
     firm.sue.client.send(Server.people.set_disabled(firm.bo.id, true))
     asking = Server.proxies.hindrance(firm.id)
     expect firm.ann.client.send(asking) is some(:disabled) and firm.cy.client.send(asking) is none
@@ -143,7 +142,7 @@ fn set_up_users(name: Str) -> Customer {
   friend = joined("friend-{name}")
   vote_and_carry(admin, user, friend, name)
   closed_id = open_meeting_for(admin, name).id
-  admin.send(company.closing(admin, closed_id))
+  admin.send(closing(admin, closed_id))
   _ = user.send(Server.results.get(closed_id))
   _ = user.send(Server.turnout.get(closed_id))
   Customer {

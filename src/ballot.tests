@@ -1,3 +1,5 @@
+import ./helpers/paper_forms { form_for }
+
 const all_for = Split { in_favor: 100 }
 const divided = Split { in_favor: 10, against: 60, abstain: 30 }
 
@@ -29,11 +31,6 @@ test "a proxy's votes go when they do, but not when they're named again" {
   expect ballot.counted("auditor") == all_for
   ballot.appoint(each(some("cy"), none))
   expect ballot.counted("auditor") is none and ballot.counted("dividend") == divided
-}
-
-// A form that's all for these resolutions.
-pub fn form_for(resolution_ids: [Str], proxy_id: Text? = none) -> Form {
-  Form { votes: Map.of(resolution_ids, id => (Text(id), all_for)), proxy_id }
 }
 
 fn on_paper(form: Form) -> Ballot { Ballot.blank(100).with_form(form) }

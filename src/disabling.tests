@@ -1,27 +1,24 @@
 import calls { Seen }
 import test_tabs { css }
 import server/scenarios { anonymous, checkpoint, kill, move_clock, set_peer, start, wait }
-import ./account { signed_in }
-import ./company { Company, of_three, on_march, three_opened, wait_until }
 import ./count { Outcome, Tally }
-import ./drafting { agm }
-import ./early_closing { first_decision, vote_in_favor }
+import ./drafting
 import ./main { play }
 import ./meeting { Details, Motion }
-import ./notices { mail_to }
 import ./people
-import ./proxies { name_proxy }
+import ./proxies
 import ./register
 import ./reset
 import ./resolutions
-import ./results { set_disabled }
+import ./results
+import ./helpers/accounts { signed_in }
+import ./helpers/calendar { on_march, wait_until }
+import ./helpers/company { Company, agm, enter, of_three, set_disabled, three_opened }
+import ./helpers/counts { first_decision, named }
+import ./helpers/inbox { mail_to }
+import ./helpers/votes { name_proxy, vote_in_favor }
 
 with scenarios
-
-pub fn named(firm: Company) -> List<Text> {
-  firm.sue.client.send(Server.results.get(firm.id))?.exceptions.disabled_ids
-    else panic("it's still open")
-}
 
 test "the results name a holder who was disabled for a day, and nobody who's disabled later"
     with test_tabs {
@@ -185,7 +182,7 @@ test "an invitation that was held up isn't sent to an account that has been disa
   play(() => {
     firm = of_three()
     set_peer("smtp", :down)
-    register.enter(firm.sue.client, firm.id, "Ed", 5)
+    enter(firm.sue.client, firm.id, "Ed", 5)
     firm.open()
     firm.sue.client.send(Server.people.set_disabled(firm.papers().holders[3].id, true))
     since = checkpoint()

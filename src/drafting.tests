@@ -1,12 +1,11 @@
 import test_tabs { css }
 import server/scenarios
-import ./account { joined, signed_in }
 import ./main { play }
 import ./meetings
+import ./helpers/accounts { joined, signed_in }
+import ./helpers/company { agm }
 
 with scenarios
-
-pub fn agm() -> Details { Details { title: "AGM", closes_at: Clock.now() + 48h } }
 
 test "a secretary starts a meeting, corrects it, and deletes it" with test_tabs {
   play(() => {

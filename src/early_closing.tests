@@ -3,26 +3,18 @@ import tasks
 import test_tabs { BrowserTab, css }
 import server/scenarios { wait }
 import ../share/shares { Split }
-import ./company { Company, Member, on_march, paper_opened, three_opened, wait_until }
 import ./count { Outcome, Tally }
-import ./forms { all_for, for_both, form_of, hand_in, totals, vote_for_both }
 import ./main { play }
 import ./poll
-import ./proxies { name_proxy, vote_for }
 import ./results
-import ./voting { first_vote }
+import ./voting
+import ./helpers/calendar { on_march, wait_until }
+import ./helpers/company { Company, closing, paper_opened, three_opened }
+import ./helpers/counts { final_results, first_decision, totals }
+import ./helpers/paper_forms { for_both, form_of, hand_in }
+import ./helpers/votes { all_for, first_vote, name_proxy, vote_for, vote_for_both, vote_in_favor }
 
 with scenarios
-
-// Votes for the first resolution.
-pub fn vote_in_favor(firm: Company, holder: Member) {
-  holder.client.send(first_vote(firm, firm.accounts, Split { in_favor: holder.shares }))
-}
-
-pub fn first_decision(firm: Company) -> (Tally, Outcome) {
-  counted = firm.sue.client.send(Server.results.get(firm.id)) else panic("the voting is still open")
-  (counted.decisions[0].tally, counted.decisions[0].outcome)
-}
 
 fn expect_refusal(firm: Company) {
   expect firm.close() fails e and e.message.contains("they need 24 hours' warning")
@@ -161,7 +153,7 @@ test "a closing that races the vote that makes the quorum never passes anything"
   play(() => {
     firm = three_opened()
     racers = [
-      (copy firm.sue.client, company.closing(firm.sue.client, firm.id)),
+      (copy firm.sue.client, closing(firm.sue.client, firm.id)),
       (copy firm.ann.client, first_vote(firm, firm.accounts, Split { in_favor: 500 })),
     ]
     simulate(only: [], () => {
@@ -238,6 +230,6 @@ test "while a holder with an account has a form, it takes a warning" with test_t
     expect_refusal(firm)
     wait(24h)
     firm.close()
-    expect forms.final_results(firm).present == 1_000
+    expect final_results(firm).present == 1_000
   })
 }

@@ -1,16 +1,17 @@
 // Disabling someone ends their invitation, so enabling them has to give them another way in.
 import test_tabs
 import server/scenarios { anonymous, checkpoint, wait }
-import ./account { signed_in }
-import ./company { Company, Member, with_paper }
-import ./disabling { named }
-import ./forms { final_results, totals, vote_for_both }
+import ./account
 import ./main { play }
-import ./poll { invitations_to }
-import ./reset
-import ./results { set_disabled }
-import ./roles { Role }
 import ./people
+import ./poll
+import ./reset
+import ./roles { Role }
+import ./helpers/accounts { signed_in }
+import ./helpers/company { Company, Member, set_disabled, with_paper }
+import ./helpers/counts { final_results, named, totals }
+import ./helpers/inbox { invitations_to }
+import ./helpers/votes { vote_for_both }
 
 with scenarios
 

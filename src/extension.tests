@@ -1,9 +1,10 @@
 // What the holders are told when the closing time is put later.
 import test_tabs { css }
 import server/scenarios { checkpoint, set_peer, wait }
-import ./company { on_march, three_opened, wait_until }
 import ./main { play }
-import ./notices { mail_to }
+import ./helpers/calendar { on_march, wait_until }
+import ./helpers/company { opened, three_opened }
+import ./helpers/inbox { mail_to }
 
 with scenarios
 
@@ -61,7 +62,7 @@ test "the results give the first closing time, and no warning that came to nothi
 test "saving the form untouched keeps a warning, though the field can't show seconds"
     with test_tabs {
   play(() => {
-    firm = company.opened()
+    firm = opened()
     firm.extend(30s)
     firm.warn()
     (before, sue) = (firm.papers(), firm.page_of(firm.sue))

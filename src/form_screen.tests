@@ -2,12 +2,13 @@
 import test_tabs { BrowserTab, css }
 import server/scenarios { wait }
 import ../share/shares { Split }
-import ./company { Company, Member, paper_opened }
-import ./forms { all_against, bo_carries_cy, cys_form, for_both, form_of, hand_in, on_file, saving }
 import ./main { play }
-import ./people { invited }
-import ./results { set_disabled }
-import ./voting { first_vote }
+import ./helpers/accounts { invited }
+import ./helpers/company { Company, Member, paper_opened, set_disabled }
+import ./helpers/counts { record_of }
+import ./helpers/midway { bo_carries_cy, cys_form }
+import ./helpers/paper_forms { for_both, form_of, hand_in, on_file, saving }
+import ./helpers/votes { all_against, first_vote }
 
 with scenarios, test_tabs
 
@@ -149,6 +150,6 @@ test "a form whose reply is lost is recorded once" {
     wait(20s)
     expect sue.is_visible("Replace the form")
     firm.close()
-    expect forms.record_of(firm) == ["recorded by sue"]
+    expect record_of(firm) == ["recorded by sue"]
   })
 }

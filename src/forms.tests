@@ -1,66 +1,19 @@
 import tasks
 import server/scenarios { checkpoint, wait }
 import ../share/shares { Split }
-import ./company { Company, Member, on_march, paper_opened, wait_until, with_paper }
 import ./main { play }
 import ./meeting { Details }
-import ./notices { mail_to }
-import ./people { invited }
-import ./proxies { vote_for }
-import ./register { enter }
-import ./results { Results, set_disabled }
-import ./voting { first_vote }
+import ./results
+import ./helpers/accounts { invited }
+import ./helpers/calendar { on_march, wait_until }
+import ./helpers/company { Company, Member, enter, paper_opened, set_disabled, with_paper }
+import ./helpers/counts { final_results, record_of, totals }
+import ./helpers/inbox { mail_to }
+import ./helpers/midway { bo_carries_cy, cys_form }
+import ./helpers/paper_forms { for_both, form_of, hand_in, on_file, saving }
+import ./helpers/votes { all_against, all_for, vote_for, vote_for_both }
 
 with scenarios
-
-pub fn form_of(firm: Company, first: Split?, second: Split?, proxy_id: Text? = none) -> Form {
-  var form = Form { proxy_id }
-  if first is some(split) { form.votes[firm.accounts] = split }
-  if second is some(split) { form.votes[firm.articles] = split }
-  form
-}
-
-pub fn all_for(holder: Member) -> Split { Split { in_favor: holder.shares } }
-pub fn all_against(holder: Member) -> Split { Split { against: holder.shares } }
-
-pub fn for_both(firm: Company, holder: Member) -> Form {
-  form_of(firm, all_for(holder), all_for(holder))
-}
-
-pub fn on_file(firm: Company, holder: Member) -> FormFile {
-  firm.sue.client.send(Server.forms.get(firm.id, holder.id))
-}
-
-// The call that saves a form, from a screen that's up to date now.
-pub fn saving(firm: Company, holder: Member, form: Form?) -> calls.ExportCall<()> {
-  Server.forms.save(firm.id, holder.id, Seen.of(on_file(firm, holder).revision), form)
-}
-
-pub fn hand_in(firm: Company, holder: Member, form: Form?) {
-  firm.sue.client.send(saving(firm, holder, form))
-}
-
-pub fn vote_for_both(firm: Company, holder: Member) {
-  for item in [firm.accounts, firm.articles] {
-    holder.client.send(first_vote(firm, item, all_for(holder)))
-  }
-}
-
-// Waits for the closing time, unless the voting has closed already.
-pub fn final_results(firm: Company) -> Results {
-  if firm.papers().stage is :open { wait_until(on_march(8, "09:00:10")) }
-  firm.ann.client.send(Server.results.get(firm.id)) else panic("it has closed")
-}
-
-// For, against, abstaining and absent, on each resolution.
-pub fn totals(firm: Company) -> List<(Int, Int, Int, Int)> {
-  final_results(firm).decisions
-    .map(it => (it.tally.in_favor, it.tally.against, it.tally.abstain, it.tally.absent))
-}
-
-pub fn record_of(firm: Company) -> List<Text> {
-  final_results(firm).form_changes.map(it => "{it.action.name} by {it.secretary_name}")
-}
 
 test "a paper holder with no form is absent" {
   play(() => {
@@ -69,21 +22,6 @@ test "a paper holder with no form is absent" {
     expect totals(firm) == [(400, 0, 0, 600), (400, 0, 0, 600)]
     expect not final_results(firm).has_quorum and record_of(firm).is_empty()
   })
-}
-
-pub fn cys_form(firm: Company) -> Form {
-  form_of(firm, Split { in_favor: 150, against: 50 }, none, firm.bo.id)
-}
-
-// Cy's form leaves the second resolution to Bo, who votes against it. Ann is for both.
-pub fn bo_carries_cy() -> Company {
-  (firm, since) = (paper_opened(), checkpoint())
-  hand_in(firm, firm.cy, cys_form(firm))
-  firm.bo.client.send(vote_for(firm, firm.cy, firm.articles, all_against(firm.cy)))
-  vote_for_both(firm, firm.ann)
-  wait(1m)
-  expect mail_to("bo", since).map(it => it.contains("Cy has asked you")) == [true]
-  firm
 }
 
 test "a form's votes are instructions, and secretaries see it without the proxy's" {

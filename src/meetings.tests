@@ -1,9 +1,9 @@
 import test_tabs { css }
 import server/scenarios { anonymous }
-import ./account { joined }
-import ./company { Member, opened }
 import ./main { play }
-import ./results { contested }
+import ./helpers/accounts { joined }
+import ./helpers/company { Member, opened }
+import ./helpers/midway { contested }
 
 with scenarios
 

@@ -6,23 +6,22 @@ import random
 import server/scenarios { TestClient, kill, start, wait }
 import ../share/majority { Basis, Majority, Threshold }
 import ../share/shares { Choice, Shares, Split }
-import ./account { signed_in }
 import ./ballot { Form }
-import ./company { closing }
 import ./count { Outcome, Tally }
-import ./drafting { agm }
+import ./drafting
 import ./forms
 import ./main { play }
 import ./meeting { Details, FormAction, Holding, Motion, Quorum }
 import ./meetings
-import ./people { invited }
 import ./poll
 import ./proxies
-import ./register { enter }
+import ./register
 import ./resolutions
 import ./results
 import ./turnout { Attendance }
 import ./voting { BallotPaper, Vote }
+import ./helpers/accounts { invited, signed_in }
+import ./helpers/company { agm, closing, enter }
 
 with scenarios
 

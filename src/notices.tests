@@ -1,19 +1,17 @@
 import calls { Seen }
-import server/scenarios { Checkpoint, checkpoint, set_peer, wait }
-import ./company { Company, Member, in_draft, on_march, opened, paper_opened, wait_until }
-import ./forms { for_both, hand_in }
+import server/scenarios { checkpoint, set_peer, wait }
 import ./main { play }
 import ./people
 import ./poll
-import ./proxies { name_proxy }
-import ./results { set_disabled }
+import ./proxies
 import ./voting
+import ./helpers/calendar { on_march, wait_until }
+import ./helpers/company { Company, Member, in_draft, opened, paper_opened, set_disabled }
+import ./helpers/inbox { mail_to }
+import ./helpers/paper_forms { for_both, hand_in }
+import ./helpers/votes { name_proxy }
 
 with scenarios
-
-pub fn mail_to(name: Str, since: Checkpoint) -> List<Text> {
-  since.outgoing_calls("MAIL {name}@example.com").map(it => copy it.body)
-}
 
 test "holders hear when the voting opens and closes, and a proxy when they're named" {
   play(() => {

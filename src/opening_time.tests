@@ -2,11 +2,13 @@
 import calls { Edit }
 import test_tabs { css }
 import server/scenarios { wait }
-import ./company { Company, on_march, wait_until, with_paper }
 import ./drafting
-import ./forms { totals, vote_for_both }
 import ./main { play }
 import ./meeting { Details }
+import ./helpers/calendar { on_march, wait_until }
+import ./helpers/company { Company, with_paper }
+import ./helpers/counts { totals }
+import ./helpers/votes { vote_for_both }
 
 with scenarios
 

@@ -3,13 +3,15 @@ import calls { Seen }
 import tasks
 import test_tabs { css }
 import server/scenarios { wait }
-import ./ballot { Form }
-import ./company { Company, Member, paper_opened }
-import ./forms { all_against, all_for, for_both, form_of, hand_in, on_file, saving, totals }
-import ./main { play }
-import ./proxies { name_proxy, vote_for }
-import ./voting { first_vote, vote_of }
 import ../share/shares { Split }
+import ./ballot { Form }
+import ./main { play }
+import ./proxies
+import ./voting
+import ./helpers/company { Company, Member, paper_opened }
+import ./helpers/counts { final_results, totals }
+import ./helpers/paper_forms { for_both, form_of, hand_in, on_file, saving }
+import ./helpers/votes { all_against, all_for, first_vote, name_proxy, vote_for, vote_of }
 
 with scenarios
 
@@ -39,7 +41,7 @@ test "a holder sees what came from their form, and overrules one vote of it" wit
 
     first = if withdraws { (0, 0, 400, 600) } else { (0, 300, 400, 300) }
     expect totals(firm) == [first, (300, 0, 400, 300)]
-    expect forms.final_results(firm).decisions.map(it => it.outcome is :passed) == [false, true]
+    expect final_results(firm).decisions.map(it => it.outcome is :passed) == [false, true]
   })
 }
 

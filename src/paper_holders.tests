@@ -2,14 +2,14 @@
 import calls { Edit, Seen }
 import test_tabs { css }
 import server/scenarios { checkpoint, wait }
-import ./company { Company, paper_opened, with_paper }
-import ./drafting { agm }
+import ./drafting
 import ./main { play }
 import ./meeting { Holding }
-import ./notices { mail_to }
 import ./people
-import ./proxies { name_proxy }
 import ./register
+import ./helpers/company { Company, agm, enter, paper_opened, with_paper }
+import ./helpers/inbox { mail_to }
+import ./helpers/votes { name_proxy }
 
 with scenarios
 
@@ -30,7 +30,7 @@ test "a holder who is entered with no address is marked, and gets no account" wi
     tab.click("Add holder")
     expect names_on_paper(firm) == ["Cy", "Di", "Ed"]
     expect tab.texts(css(".who:has(.badge)")) == ["Cy On paper", "Di On paper", "Ed On paper"]
-    expect register.enter(firm.sue.client, firm.id, "CY", 5) fails e
+    expect enter(firm.sue.client, firm.id, "CY", 5) fails e
       and e.message.contains("Another holder has that name")
     expect firm.sue.client.send(Server.people.list()).map(it => copy it.name).sorted()
       == ["Admin", "ann", "bo", "sue"]

@@ -2,18 +2,20 @@ import test_tabs { css }
 import time
 import server/scenarios { anonymous, checkpoint, kill, start, wait }
 import ../share/shares { Split }
-import ./account { joined, sign_in_by_form, signed_in }
-import ./company { Company, in_draft, opened }
-import ./drafting { agm }
+import ./drafting
 import ./main { play }
 import ./meeting { Details, Holding, Motion }
 import ./meetings
 import ./people
-import ./register { enter }
+import ./register
 import ./reset
 import ./resolutions
 import ./roles
-import ./voting { first_vote }
+import ./voting
+import ./helpers/accounts { joined, sign_in_by_form, signed_in }
+import ./helpers/company { Company, agm, closing, enter, in_draft, opened }
+import ./helpers/inbox { invitations_to }
+import ./helpers/votes { first_vote }
 
 with scenarios
 
@@ -48,7 +50,7 @@ test "holders see a meeting once it opens, but can't run it, and a stranger neve
 
     due = ann.send(Server.meetings.papers(firm.id)).details.closes_at
     for member in [ann, stranger] {
-      expect member.send(company.closing(ann, firm.id)) fails e and e.kind is :forbidden
+      expect member.send(closing(ann, firm.id)) fails e and e.kind is :forbidden
       expect member.send(Server.poll.extend(firm.id, Edit.of(due, due + 1h))) fails e
         and e.kind is :forbidden
     }
@@ -63,12 +65,6 @@ fn open_afresh(firm: Company) {
   _ = firm.sue.client.send(Server.drafting.update(firm.id, Edit.of(firm.papers().details, agm())))
   firm.sue.client.send(Server.poll.open(firm.id, firm.revision()))
   wait(1m)
-}
-
-// The code in each invitation that they've been mailed, oldest first.
-pub fn invitations_to(name: Str, since: scenarios.Checkpoint) -> List<Text> {
-  since.outgoing_calls("MAIL {name}@example.com")
-    .filter_map(mail => { Text(try mail.body.lines()[0].cut('#').1) })
 }
 
 test "a holder can still join if the voting opens over a week after they were entered" {

@@ -5,12 +5,15 @@ import test_tabs { BrowserTab, css }
 import server/scenarios { wait }
 import ../share/shares { Choice, Split }
 import ./ballot { Form }
-import ./company { Company, opened, paper_opened }
-import ./forms { all_against, final_results, hand_in, totals }
 import ./main { play }
-import ./proxies { name_proxy }
-import ./voting { changed_elsewhere, first_vote, vote_of }
-import ./voting_for_all { ann_carries_all, anns_tab }
+import ./proxies
+import ./voting { changed_elsewhere }
+import ./helpers/company { Company, opened, paper_opened }
+import ./helpers/counts { final_results, totals }
+import ./helpers/midway { ann_carries_all }
+import ./helpers/paper_forms { hand_in }
+import ./helpers/tabs { anns_tab, click_each }
+import ./helpers/votes { all_against, first_vote, for_all, name_proxy, vote_of }
 
 with scenarios
 
@@ -176,19 +179,12 @@ fn wait_unblamed(tab: BrowserTab, seconds: Int) {
   }
 }
 
-fn click_slowly(tab: BrowserTab, buttons: [Str]) {
-  for button in buttons {
-    tab.click(button)
-    wait(1s)
-  }
-}
-
 test "a holder's last press counts after a visit to the register" with test_tabs {
   play(() => {
     firm = both_against()
     tab = firm.page_of(firm.ann)
     tab.set_network(each(:lost_request(5), :lost_reply(5)))
-    click_slowly(tab, ["For: Accounts", "Against: Accounts", "Register", "Your ballot"])
+    click_each(tab, ["For: Accounts", "Against: Accounts", "Register", "Your ballot"])
     tab.click("For: Accounts")
     wait_unblamed(tab, 40)
     tab.close()
@@ -203,10 +199,10 @@ test "so does a proxy's for one holding" with test_tabs {
     name_proxy(firm, firm.bo, firm.ann)
     firm.ann.client.send(first_vote(firm, firm.accounts, all_against(firm.ann)))
     tab = anns_tab(firm)
-    if each(false, true) { click_slowly(tab, ["Against: Accounts, for Bo"]) }
+    if each(false, true) { click_each(tab, ["Against: Accounts, for Bo"]) }
     tab.set_network(each(:lost_request(5), :lost_reply(5)))
-    click_slowly(tab, ["For: Accounts, for Bo", "Against: Accounts, for Bo", "Register"])
-    click_slowly(tab, ["As proxy", "For: Accounts, for Bo"])
+    click_each(tab, ["For: Accounts, for Bo", "Against: Accounts, for Bo", "Register"])
+    click_each(tab, ["As proxy", "For: Accounts, for Bo"])
     wait_unblamed(tab, 40)
     tab.close()
     expect totals(firm)[0] == (300, 400, 0, 300)
@@ -328,7 +324,7 @@ test "on any connection, the last press for each holding counts, or the page say
     var wanted: List<Split?> = [none, none, none], is_excused = [false, false, false]
     for i, step in steps {
       if step.outage is some(outage) { outage.begin(tab) } else { tab.set_network(:ok) }
-      if step.leaves_first { click_slowly(tab, ["Register"]) }
+      if step.leaves_first { click_each(tab, ["Register"]) }
 
       // Only an outage that goes on for half a minute after a press may lose it.
       lasting = steps[i..].find_where(it => it.outage is none) else steps.size - i
@@ -362,7 +358,7 @@ test "a vote that's changed on another device meanwhile stands, and the tab is t
     }
 
     tab = if is_by_proxy { anns_tab(firm) } else { firm.page_of(firm.ann) }
-    click_slowly(tab, ["Against: {subject}"])
+    click_each(tab, ["Against: {subject}"])
     tab.set_network(if loses_replies { :lost_reply(test_server.every_time) } else { :offline })
     tab.click("Abstain: {subject}")
     wait(20s)

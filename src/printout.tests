@@ -5,17 +5,16 @@ import test_tabs { BrowserTab, css, open_blank_tab }
 import server/scenarios { wait }
 import ../share/shares { Split }
 import ../site/src/minutes_card { Printer }
-import ./account { sign_in_by_form }
-import ./company { Company, Member, in_draft, opened }
-import ./forms { bo_carries_cy, for_both, hand_in, saving }
 import ./main { play }
 import ./meeting { Holding, Motion }
-import ./people { invited }
 import ./poll
 import ./register
 import ./resolutions
-import ./results { contested }
-import ./voting { first_vote }
+import ./helpers/accounts { invited, sign_in_by_form }
+import ./helpers/company { Company, Member, in_draft, opened, paper_opened, set_disabled }
+import ./helpers/midway { bo_carries_cy, contested }
+import ./helpers/paper_forms { for_both, hand_in, saving }
+import ./helpers/votes { first_vote }
 
 with scenarios
 
@@ -144,8 +143,8 @@ test "the printout gives the warning, the extension and who was disabled" with t
   play(() => {
     firm = contested()
     firm.extend(24h)
-    results.set_disabled(firm, firm.bo, true)
-    results.set_disabled(firm, firm.bo, false)
+    set_disabled(firm, firm.bo, true)
+    set_disabled(firm, firm.bo, false)
     wait(1h)
     firm.warn_and_close()
     for member in [firm.sue, firm.ann] {
@@ -186,7 +185,7 @@ test "the results and the printout list each change of a form, and none of its v
 test "with paper holders but no forms, it says nothing of forms" with test_tabs {
   set_time_limit(2m)
   play(() => {
-    firm = company.paper_opened()
+    firm = paper_opened()
     firm.close()
     paper = printout(firm, firm.sue)
     expect paper.is_visible("Too few shares took part, so nothing passed.")

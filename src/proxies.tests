@@ -1,26 +1,15 @@
-import calls { ExportCall }
 import tasks
 import test_tabs { css }
 import server/scenarios { TestClient, wait }
-import ./account { joined }
-import ./company { Company, Member, in_draft, opened }
 import ./main { play }
 import ./people
 import ./poll
-import ./register { enter }
-import ./voting { Vote, first_vote, nothing_seen, vote_of }
+import ./voting { Vote }
+import ./helpers/accounts { joined }
+import ./helpers/company { Company, enter, in_draft, opened }
+import ./helpers/votes { first_vote, name_proxy, vote_for, vote_of }
 
 with scenarios
-
-// Has a holder name their first proxy.
-pub fn name_proxy(firm: Company, holder: Member, proxy: Member) {
-  holder.client.send(Server.proxies.appoint(firm.id, Seen<Text?>.of(none), proxy.id))
-}
-
-// The call for a proxy's first vote on a resolution.
-pub fn vote_for(firm: Company, holder: Member, resolution_id: Str, split: Split) -> ExportCall<()> {
-  Server.proxies.cast(firm.id, holder.id, resolution_id, nothing_seen(), split)
-}
 
 const anns_wish = Split { in_favor: 400, abstain: 100 }
 const bos_wish = Split { against: 500 }

@@ -1,17 +1,15 @@
 import test_tabs { css }
 import server/scenarios { TestClient, anonymous, checkpoint }
-import ./account { joined, mailed_code, signed_in }
-import ./drafting { agm }
+import ./account
+import ./drafting
 import ./main { play }
 import ./meetings
 import ./reset
+import ./helpers/accounts { joined, signed_in }
+import ./helpers/company { agm, enter }
+import ./helpers/inbox { mailed_code }
 
 with scenarios
-
-pub fn enter(secretary: TestClient, id: Str, name: Str, shares: Int) {
-  email = "{name.lower_ascii()}@example.com"
-  secretary.send(Server.register.add(id, email, Holding { name, shares }))
-}
 
 test "a new holder is invited once, and can't be deleted while they're on a register" {
   play(() => {

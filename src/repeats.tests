@@ -1,27 +1,21 @@
 // What a second press does, after a first that was saved but got no answer.
 import test_server
 import test_tabs { BrowserTab, css, role }
-import server/scenarios { anonymous, checkpoint, wait }
-import ./account { signed_in }
-import ./company { Company, on_march, paper_opened, wait_until, with_paper }
-import ./drafting { agm }
-import ./forms { on_file }
+import server/scenarios { checkpoint, wait }
+import ./drafting
 import ./main { play }
-import ./meetings
-import ./notices { mail_to }
-import ./people
-import ./register
-import ./voting
 import ./meeting
+import ./meetings
+import ./people
+import ./voting
+import ./helpers/accounts { signed_in }
+import ./helpers/calendar { on_march, wait_until }
+import ./helpers/company { Company, agm, enter, paper_opened, with_paper }
+import ./helpers/inbox { mail_to }
+import ./helpers/paper_forms { on_file }
+import ./helpers/tabs { click_each }
 
 with scenarios, test_tabs
-
-fn click_each(tab: BrowserTab, buttons: [Str]) {
-  for button in buttons {
-    tab.click(button)
-    wait(1s)
-  }
-}
 
 fn with_replies_lost(tab: BrowserTab, press: fn()) {
   tab.set_network(:lost_reply(test_server.every_time))
@@ -102,7 +96,7 @@ fn Deed.set_up(self) -> Company {
   if self is not :copy_register { return firm }
   sue = firm.sue.client
   source = sue.send(Server.drafting.create(meeting.Details { ..agm(), title: "Last year's" }))
-  register.enter(sue, source, "Ann", 400)
+  enter(sue, source, "Ann", 400)
   Company { ..firm, id: sue.send(Server.drafting.create(agm())) }
 }
 

@@ -1,10 +1,11 @@
 import test_tabs { css }
 import server/scenarios
 import ../share/majority { Majority }
-import ./account { signed_in }
-import ./drafting { agm }
+import ./drafting
 import ./main { play }
 import ./meetings
+import ./helpers/accounts { signed_in }
+import ./helpers/company { agm }
 
 with scenarios
 

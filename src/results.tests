@@ -3,40 +3,21 @@ import tasks
 import test_tabs { css }
 import server/scenarios { anonymous, kill, move_clock, start, wait }
 import ../share/shares { Split }
-import ./account { joined, signed_in }
-import ./company { Company, Member, in_draft, opened }
+import ./account
 import ./drafting
 import ./main { play }
 import ./meeting { Details }
-import ./people
 import ./poll
-import ./proxies { name_proxy, vote_for }
-import ./voting { first_vote }
+import ./proxies
+import ./helpers/accounts { joined, signed_in }
+import ./helpers/company { Company, in_draft, opened, set_disabled }
+import ./helpers/midway { contested }
+import ./helpers/votes { first_vote, name_proxy, vote_for }
 
 with scenarios
 
 fn results_of(firm: Company) -> Results {
   firm.di.client.send(Server.results.get(firm.id)) else panic("the voting is still open")
-}
-
-// Ann divides her shares on the accounts, and leaves the articles to Bo. Cy votes only on the
-// accounts. Di names Cy, who does nothing for them.
-pub fn contested() -> Company {
-  firm = opened()
-  name_proxy(firm, firm.ann, firm.bo)
-  name_proxy(firm, firm.di, firm.cy)
-  firm.bo.client.send(vote_for(firm, firm.ann, firm.accounts, Split { against: 500 }))
-  firm.bo.client.send(vote_for(firm, firm.ann, firm.articles, Split { in_favor: 500 }))
-  firm.ann.client.send(first_vote(firm, firm.accounts, Split {
-    in_favor: 260,
-    against: 40,
-    abstain: 200,
-  }))
-
-  firm.bo.client.send(first_vote(firm, firm.accounts, Split { against: 300 }))
-  firm.bo.client.send(first_vote(firm, firm.articles, Split { in_favor: 99, against: 201 }))
-  firm.cy.client.send(first_vote(firm, firm.accounts, Split { in_favor: 150 }))
-  firm
 }
 
 test "the results come only at closing, are the same for everyone, and outlast a restart" {
@@ -65,10 +46,6 @@ test "exactly the quorum is enough, and abstaining counts toward it" {
     firm.warn_and_close()
     expect results_of(firm).decisions.map(it => it.outcome) == [:passed, :rejected]
   })
-}
-
-pub fn set_disabled(firm: Company, member: Member, is_disabled: Bool) {
-  firm.sue.client.send(Server.people.set_disabled(member.id, is_disabled))
 }
 
 test "a disabled holder is shut out, but their votes and their proxy stand" {

@@ -1,8 +1,8 @@
 // These tests break each rule in `State.rules` on purpose. The mutations never do, so nothing else
 // would notice if a rule were weakened or removed.
 import ../share/shares { Split }
-import ./ballot { form_for }
 import ./meeting { FormAction, Holding, Motion, Resolution, Stage }
+import ./helpers/paper_forms { form_for }
 
 const closes_at = Moment.epoch() + 24h
 

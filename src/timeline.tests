@@ -5,15 +5,16 @@ import calls { Edit }
 import random
 import server/scenarios { checkpoint, kill, start, wait }
 import ../share/shares { Split }
-import ./account { signed_in }
-import ./company { Company, Member, in_draft }
 import ./main { play }
-import ./notices { mail_to }
 import ./people
 import ./poll
 import ./resolutions
 import ./results
-import ./voting { first_vote }
+import ./helpers/accounts { signed_in }
+import ./helpers/calendar { on_march }
+import ./helpers/company { Company, Member, closing, in_draft }
+import ./helpers/inbox { mail_to }
+import ./helpers/votes { first_vote }
 
 with scenarios
 
@@ -113,7 +114,7 @@ fn is_accepted(firm: Company, holders: [Member], step: Step) -> Bool {
       sue.post_call(Server.people.set_disabled(holders[seat].id, is_disabled))
     :warn => sue.post_call(Server.poll.warn(firm.id))
     :extend => sue.post_call(Server.poll.extend(firm.id, Edit.of(due, due + 1h * stride)))
-    :close => sue.post_call(company.closing(sue, firm.id))
+    :close => sue.post_call(closing(sue, firm.id))
   }
 
   expect reply.status() < 500
@@ -158,7 +159,7 @@ test "whatever a secretary does, the closing, the mail and the record are as the
     for seat, name in names { expect mail_to(name, since).size == model.mails[seat] }
     noted =
       firm.sue.client.send(Server.results.get(firm.id))?.exceptions else panic("it has closed")
-    opening = company.on_march(1, "09:00:00")
+    opening = on_march(1, "09:00:00")
     expect noted.opened_at?.round_down(1m) == opening
     expect noted.warned_at?.round_down(1h) == model.warned_at.map(hours => opening + 1h * hours)
     expect noted.extended_from == if model.due > 48 { some(announced) } else { none }

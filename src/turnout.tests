@@ -1,8 +1,8 @@
 import test_tabs { css }
 import server/scenarios { wait }
-import ./account { joined }
 import ./main { play }
-import ./results { contested }
+import ./helpers/accounts { joined }
+import ./helpers/midway { contested }
 
 with scenarios
 

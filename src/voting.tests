@@ -1,24 +1,12 @@
 import test_tabs { css }
 import server/scenarios { anonymous, kill, start, wait }
-import ./account { joined }
-import ./company { Company, Member, in_draft, opened }
 import ./main { play }
 import ./people
-import ./register
+import ./helpers/accounts { joined }
+import ./helpers/company { enter, in_draft, opened }
+import ./helpers/votes { first_vote, vote_of }
 
 with scenarios
-
-// The call for a holder's first vote on a resolution.
-pub fn first_vote(firm: Company, resolution_id: Str, split: Split) -> calls.ExportCall<()> {
-  Server.voting.cast(firm.id, resolution_id, nothing_seen(), split)
-}
-
-pub fn nothing_seen() -> Seen<Split?> { Seen<Split?>.of(none) }
-
-pub fn vote_of(firm: Company, holder: Member, resolution_id: Str) -> Vote? {
-  paper = holder.client.send(Server.voting.my_ballot(firm.id)) else panic("they hold shares")
-  try paper.votes.get(resolution_id)
-}
 
 test "a holder divides their shares, changes their mind, and withdraws the vote" {
   play(() => {
@@ -75,7 +63,7 @@ test "only someone on the register can vote" {
 test "nobody votes before the voting opens" {
   play(() => {
     firm = in_draft()
-    register.enter(firm.sue.client, firm.id, "Sue", 50)
+    enter(firm.sue.client, firm.id, "Sue", 50)
     vote = first_vote(firm, firm.accounts, Split { in_favor: 50 })
     expect firm.di.client.send(vote) fails e and e.kind is :not_found
     expect firm.sue.client.send(vote) fails e and e.message == "The voting hasn't opened yet."

@@ -4,37 +4,28 @@ import tasks
 import test_tabs { BrowserTab, css }
 import server/scenarios { anonymous, checkpoint, wait }
 import ../share/shares { Choice, Split }
-import ./account { joined }
 import ./ballot { Form }
-import ./company { Company, Member, on_march, wait_until, with_paper }
 import ./count { Outcome }
-import ./forms {
-  all_against, all_for, final_results, form_of, hand_in, on_file, record_of, totals, vote_for_both,
-}
+import ./drafting
+import ./forms
 import ./main { play }
 import ./meeting { Holding, Motion }
-import ./register { enter }
-import ./proxies { name_proxy, vote_for }
-import ./voting { Vote, changed_elsewhere, first_vote, vote_of }
-import ./drafting
+import ./proxies
+import ./register
 import ./resolutions
+import ./voting { Vote, changed_elsewhere }
+import ./helpers/accounts { joined }
+import ./helpers/calendar { on_march, wait_until }
+import ./helpers/company { Company, enter, with_paper }
+import ./helpers/counts { final_results, record_of, totals }
+import ./helpers/midway { ann_carries_all }
+import ./helpers/paper_forms { form_of, hand_in, on_file }
+import ./helpers/tabs { anns_tab }
+import ./helpers/votes {
+  all_against, all_for, first_vote, for_all, name_proxy, vote_for, vote_for_both, vote_of,
+}
 
 with scenarios
-
-// Ann holds 400 shares. She carries Bo's 300, Cy's 200, and by a form that only names her,
-// Di's 100.
-pub fn ann_carries_all() -> Company {
-  firm = with_paper(has_cy_joined: true)
-  firm.open()
-  for holder in [firm.bo, firm.cy] { name_proxy(firm, holder, firm.ann) }
-  hand_in(firm, firm.di, Form { proxy_id: firm.ann.id })
-  wait(1m)
-  firm
-}
-
-pub fn for_all(firm: Company, resolution_id: Str, choice: Choice?) -> ExportCall<()> {
-  Server.proxies.cast_for_all(firm.id, resolution_id, choice)
-}
 
 fn removing_ann(firm: Company) -> ExportCall<()> {
   Server.proxies.appoint(firm.id, Seen.of(some(copy firm.ann.id)), none)
@@ -203,12 +194,6 @@ test "presses count toward closing at once, and leave a form and its record alon
 }
 
 // ## Through the page
-
-pub fn anns_tab(firm: Company) -> BrowserTab {
-  tab = firm.page_of(firm.ann)
-  tab.click("As proxy")
-  tab
-}
 
 fn rows(tab: BrowserTab) -> List<Text> { tab.texts(css(".for-all strong")) }
 fn marked(tab: BrowserTab) -> List<Text> { tab.texts(css(".for-all [aria-pressed=true]")) }

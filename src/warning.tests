@@ -1,10 +1,11 @@
 // Warning the holders that the voting may close early.
 import test_tabs
 import server/scenarios { checkpoint, set_peer, wait }
-import ./company { of_three, on_march, three_opened, wait_until }
 import ./main { play }
-import ./notices { mail_to }
 import ./poll
+import ./helpers/calendar { on_march, wait_until }
+import ./helpers/company { of_three, three_opened }
+import ./helpers/inbox { mail_to }
 
 with scenarios
 

@@ -2,16 +2,17 @@
 // 150 Cy's and 50 Di's. Sue is the secretary, and holds none.
 import calls { Edit, Seen }
 import test_tabs { BrowserTab }
-import time
-import server/scenarios { TestClient, anonymous, checkpoint, wait }
-import ../share/majority { Majority }
-import ./drafting { agm }
-import ./meeting { Details, Holding, Motion }
-import ./meetings
-import ./people { invited }
-import ./poll
-import ./register { enter }
-import ./resolutions
+import server/scenarios { TestClient, anonymous, wait }
+import ../../share/majority { Majority }
+import ../drafting
+import ../meeting { Details, Holding, Motion }
+import ../meetings
+import ../people
+import ../poll
+import ../register
+import ../resolutions
+import ./accounts { invited }
+import ./calendar { on_march }
 
 pub data Member { client: TestClient, id: Text, shares: Int }
 
@@ -115,13 +116,6 @@ pub fn paper_opened(has_bo_joined: Bool = true) -> Company {
   company
 }
 
-// A scene starts on Monday 1 March, just after 09:00.
-pub fn on_march(day: Int, clock: Str) -> Moment {
-  time.parse("2027-03-{day.zero_pad(2)}T{clock}Z") else panic("that's a time")
-}
-
-pub fn wait_until(moment: Moment) { wait(moment - Moment.from_ms(checkpoint().at)) }
-
 fn holder(secretary: TestClient, meeting_id: Str, name: Str, shares: Int) -> Member {
   (client, id) = invited(name.lower_ascii())
   enter(secretary, meeting_id, name, shares)
@@ -167,4 +161,15 @@ pub fn closing(secretary: TestClient, id: Str) -> calls.ExportCall<()> {
 
 pub fn Company.page_of(self, member: Member) -> BrowserTab {
   member.client.open_tab("/meetings/{@id}")
+}
+
+pub fn set_disabled(firm: Company, member: Member, is_disabled: Bool) {
+  firm.sue.client.send(Server.people.set_disabled(member.id, is_disabled))
+}
+
+pub fn agm() -> Details { Details { title: "AGM", closes_at: Clock.now() + 48h } }
+
+pub fn enter(secretary: TestClient, id: Str, name: Str, shares: Int) {
+  email = "{name.lower_ascii()}@example.com"
+  secretary.send(Server.register.add(id, email, Holding { name, shares }))
 }
