@@ -17,9 +17,11 @@ import ./resolutions
 import ./results
 import ./voting
 import ./helpers/accounts { invited, joined, signed_in }
-import ./helpers/company { Company, agm, closing, enter, opened, paper_opened }
-import ./helpers/paper_forms { form_of, on_file, saving }
-import ./helpers/votes { all_against, all_for, first_vote, name_proxy, nothing_seen, vote_for_both }
+import ./helpers/company { Company, agm_details, close_call, enter_holder, opened, paper_opened }
+import ./helpers/paper_forms { form_of, form_on_file, save_form_call }
+import ./helpers/votes {
+  all_against, all_in_favor, name_proxy, nothing_seen, own_vote_call, vote_in_favor_of_both,
+}
 
 // This fails if a user can see or change what's another's, or use what's only for staff. It finds
 // each export by itself, so it covers those that are added later.
@@ -58,8 +60,11 @@ test "until closing, only a holder's proxy can tell which way they voted" with s
       _ = worlds.secretly_either(
         owner: ann,
         outsiders: [firm.sue.client, firm.cy.client, anonymous()],
-        () => ann.post_call(first_vote(firm, firm.accounts, Split { in_favor: 500 })),
-        () => ann.post_call(first_vote(firm, firm.accounts, Split { against: 400, abstain: 100 })),
+        () => ann.post_call(own_vote_call(firm, firm.accounts, Split { in_favor: 500 })),
+        () => ann.post_call(own_vote_call(firm, firm.accounts, Split {
+          against: 400,
+          abstain: 100,
+        })),
       )
       due = firm.papers().details.closes_at
       _ = firm.sue.client.send(Server.poll.extend(firm.id, Edit.of(due, due + 1h)))
@@ -77,8 +82,8 @@ test "until closing, only secretaries and its proxy can tell which way a form vo
     worlds => {
       firm = paper_opened()
       (sue, cy) = (firm.sue.client, firm.cy)
-      sent = [all_for(cy), all_against(cy)].map(
-        vote => saving(firm, cy, form_of(firm, vote, none, firm.bo.id))
+      sent = [all_in_favor(cy), all_against(cy)].map(
+        vote => save_form_call(firm, cy, form_of(firm, vote, none, firm.bo.id))
       )
       _ = worlds.secretly_either(
         owner: sue,
@@ -86,7 +91,7 @@ test "until closing, only secretaries and its proxy can tell which way a form vo
         () => sue.post_call(sent[0]),
         () => sue.post_call(sent[1]),
       )
-      vote_for_both(firm, firm.ann)
+      vote_in_favor_of_both(firm, firm.ann)
       name_proxy(firm, firm.ann, firm.bo)
     },
     except: ["POST /_calls/poll/close"],
@@ -105,14 +110,14 @@ test "after closing, others can tell no more about a vote than the totals show" 
       () => both_vote(firm, Split { in_favor: 200, against: 300 }, Split { in_favor: 300 }),
     )
     firm.warn_and_close()
-    _ = on_file(firm, firm.ann)
+    _ = form_on_file(firm, firm.ann)
     _ = firm.sue.client.send(Server.forms.obstacle(firm.id, firm.ann.id))
   })
 }
 
 fn both_vote(firm: Company, anns: Split, bos: Split) -> Reply {
-  firm.bo.client.send(first_vote(firm, firm.accounts, bos))
-  firm.ann.client.post_call(first_vote(firm, firm.accounts, anns))
+  firm.bo.client.send(own_vote_call(firm, firm.accounts, bos))
+  firm.ann.client.post_call(own_vote_call(firm, firm.accounts, anns))
 }
 
 test "only a holder is told that their own proxy can't sign in" with scenarios {
@@ -142,7 +147,7 @@ fn set_up_users(name: Str) -> Customer {
   friend = joined("friend-{name}")
   vote_and_carry(admin, user, friend, name)
   closed_id = open_meeting_for(admin, name).id
-  admin.send(closing(admin, closed_id))
+  admin.send(close_call(admin, closed_id))
   _ = user.send(Server.results.get(closed_id))
   _ = user.send(Server.turnout.get(closed_id))
   Customer {
@@ -175,10 +180,10 @@ fn vote_and_carry(secretary: TestClient, user: TestClient, friend: TestClient, n
 // Opens a meeting whose register has this user, their friend and their aunt, but not the other
 // user.
 fn open_meeting_for(secretary: TestClient, name: Str) -> meetings.Papers {
-  id = secretary.send(Server.drafting.create(Details { ..agm(), title: "AGM of {name}" }))
+  id = secretary.send(Server.drafting.create(Details { ..agm_details(), title: "AGM of {name}" }))
   secretary.send(Server.resolutions.add(id, Motion { title: "Pay {name}" }))
-  enter(secretary, id, name, 70)
-  enter(secretary, id, "friend-{name}", 30)
+  enter_holder(secretary, id, name, 70)
+  enter_holder(secretary, id, "friend-{name}", 30)
   secretary.send(Server.register.add(id, none, Holding { name: "Aunt of {name}", shares: 5 }))
   papers = secretary.send(Server.meetings.papers(id))
   secretary.send(Server.poll.open(id, Seen.of(papers.revision)))

@@ -1,4 +1,4 @@
-import ./helpers/paper_forms { form_for }
+import ./helpers/paper_forms { form_in_favor_of }
 
 const all_for = Split { in_favor: 100 }
 const divided = Split { in_favor: 10, against: 60, abstain: 30 }
@@ -36,19 +36,19 @@ test "a proxy's votes go when they do, but not when they're named again" {
 fn on_paper(form: Form) -> Ballot { Ballot.blank(100).with_form(form) }
 
 test "a proxy's votes stand where a new form is blank, unless it names someone else" {
-  var ballot = on_paper(form_for([], "bo"))
+  var ballot = on_paper(form_in_favor_of([], "bo"))
   expect ballot.vote_by_proxy("dividend", divided) and ballot.vote_by_proxy("auditor", divided)
-  ballot = ballot.with_form(form_for(["dividend"], "bo"))
+  ballot = ballot.with_form(form_in_favor_of(["dividend"], "bo"))
   expect not ballot.vote_by_proxy("dividend", divided)
   expect ballot.counted("dividend") == all_for and ballot.counted("auditor") == divided
 
-  ballot = ballot.with_form(form_for([], "bo"))
+  ballot = ballot.with_form(form_in_favor_of([], "bo"))
   expect ballot.counted("dividend") is none and ballot.counted("auditor") == divided
-  expect not ballot.with_form(each(some(form_for([], "cy")), none)).took_part()
+  expect not ballot.with_form(each(some(form_in_favor_of([], "cy")), none)).took_part()
 }
 
 test "a holder overrules just one part of their form, which stays as it was entered" {
-  form = form_for(["dividend", "auditor"], "bo")
+  form = form_in_favor_of(["dividend", "auditor"], "bo")
   var ballot = on_paper(form)
   vote = each(some(divided), some(all_for), none)
   ballot.instruct("dividend", vote)
@@ -58,7 +58,7 @@ test "a holder overrules just one part of their form, which stays as it was ente
 }
 
 test "choosing a proxy online counts as using the ballot, and a proxy's vote doesn't" {
-  var ballot = on_paper(form_for(["dividend"], "bo"))
+  var ballot = on_paper(form_in_favor_of(["dividend"], "bo"))
   expect ballot.vote_by_proxy("auditor", divided) and not ballot.was_used_online
   ballot.appoint(each(some("bo"), some("cy"), none))
   expect ballot.was_used_online and not ballot.is_proxy_from_form

@@ -13,10 +13,12 @@ import ./resolutions
 import ./results
 import ./helpers/accounts { signed_in }
 import ./helpers/calendar { on_march, wait_until }
-import ./helpers/company { Company, agm, enter, of_three, set_disabled, three_opened }
-import ./helpers/counts { first_decision, named }
+import ./helpers/company {
+  Company, agm_details, enter_holder, of_three, set_disabled, three_opened,
+}
+import ./helpers/counts { disabled_in_results, first_decision }
 import ./helpers/inbox { mail_to }
-import ./helpers/votes { name_proxy, vote_in_favor }
+import ./helpers/votes { name_proxy, vote_in_favor_of_accounts }
 
 with scenarios
 
@@ -25,7 +27,7 @@ test "the results name a holder who was disabled for a day, and nobody who's dis
   play(() => {
     firm = three_opened()
     name_proxy(firm, firm.cy, firm.bo)
-    vote_in_favor(firm, firm.ann)
+    vote_in_favor_of_accounts(firm, firm.ann)
     set_disabled(firm, firm.bo, true)
     wait(24h)
     set_disabled(firm, firm.bo, false)
@@ -52,9 +54,9 @@ test "a holder who's disabled from before the opening is named, whenever they're
     firm.open()
     if each(false, true) { set_disabled(firm, firm.bo, false) }
     if each(false, true) { firm.close() } else { wait(169h) }
-    expect named(firm) == [firm.bo.id]
+    expect disabled_in_results(firm) == [firm.bo.id]
     set_disabled(firm, firm.bo, false)
-    expect named(firm) == [firm.bo.id]
+    expect disabled_in_results(firm) == [firm.bo.id]
   })
 }
 
@@ -64,7 +66,8 @@ test "if no holder was disabled, the results say nothing of it" with test_tabs {
     set_disabled(firm, firm.di, true)  // Di holds no shares.
     set_disabled(firm, firm.bo, false)
     firm.close()
-    expect named(firm).is_empty() and not firm.page_of(firm.ann).screen().contains("disabled")
+    expect disabled_in_results(firm).is_empty()
+      and not firm.page_of(firm.ann).screen().contains("disabled")
   })
 }
 
@@ -83,7 +86,7 @@ test "what happens after the closing time isn't recorded, even if the closing ru
     }
 
     wait(1m)
-    expect named(firm) == [firm.bo.id]
+    expect disabled_in_results(firm) == [firm.bo.id]
     expect firm.papers().stage == :closed(on_march(8, "09:00:00"))
   })
 }
@@ -97,7 +100,7 @@ test "a disabled holder is told, and so is anyone whose proxy they are, but not 
   play(() => {
     firm = three_opened()
     name_proxy(firm, firm.cy, firm.bo)
-    vote_in_favor(firm, firm.ann)
+    vote_in_favor_of_accounts(firm, firm.ann)
     wait(1m)
     since = checkpoint()
     for _ in 0..2 {
@@ -126,7 +129,7 @@ test "a holder is told once for each open meeting, however often they're disable
   play(() => {
     firm = three_opened()
     sue = firm.sue.client
-    id = sue.send(Server.drafting.create(Details { ..agm(), title: "EGM" }))
+    id = sue.send(Server.drafting.create(Details { ..agm_details(), title: "EGM" }))
     sue.send(Server.resolutions.add(id, Motion { title: "Sell up" }))
     sue.send(Server.register.copy_from(id, firm.id))
     Company { ..firm, id }.open()
@@ -182,7 +185,7 @@ test "an invitation that was held up isn't sent to an account that has been disa
   play(() => {
     firm = of_three()
     set_peer("smtp", :down)
-    enter(firm.sue.client, firm.id, "Ed", 5)
+    enter_holder(firm.sue.client, firm.id, "Ed", 5)
     firm.open()
     firm.sue.client.send(Server.people.set_disabled(firm.papers().holders[3].id, true))
     since = checkpoint()

@@ -3,7 +3,7 @@ import server/scenarios
 import ./main { play }
 import ./meetings
 import ./helpers/accounts { joined, signed_in }
-import ./helpers/company { agm }
+import ./helpers/company { agm_details }
 
 with scenarios
 
@@ -36,7 +36,7 @@ test "a secretary starts a meeting, corrects it, and deletes it" with test_tabs 
 
 test "a member can't start, see, change or delete a draft" {
   play(() => {
-    (sue, ann, details) = (signed_in("admin"), joined("ann"), agm())
+    (sue, ann, details) = (signed_in("admin"), joined("ann"), agm_details())
     id = sue.send(Server.drafting.create(details))
     expect ann.send(Server.meetings.list()).is_empty()
     expect ann.send(Server.meetings.papers(id)) fails e and e.kind is :not_found
@@ -49,7 +49,7 @@ test "a member can't start, see, change or delete a draft" {
 
 test "a draft isn't deleted from a screen that's out of date" {
   play(() => {
-    (sue, details) = (signed_in("admin"), agm())
+    (sue, details) = (signed_in("admin"), agm_details())
     id = sue.send(Server.drafting.create(details))
     _ = sue.send(Server.drafting.update(id, Edit.of(details, Details { ..details, quorum: 75 })))
     expect sue.send(Server.drafting.delete(id, Seen.of(0))) fails e

@@ -9,10 +9,13 @@ import ./poll
 import ./results
 import ./voting
 import ./helpers/calendar { on_march, wait_until }
-import ./helpers/company { Company, closing, paper_opened, three_opened }
-import ./helpers/counts { final_results, first_decision, totals }
-import ./helpers/paper_forms { for_both, form_of, hand_in }
-import ./helpers/votes { all_for, first_vote, name_proxy, vote_for, vote_for_both, vote_in_favor }
+import ./helpers/company { Company, close_call, paper_opened, three_opened }
+import ./helpers/counts { final_results, final_totals, first_decision }
+import ./helpers/paper_forms { form_in_favor_of_both, form_of, save_form }
+import ./helpers/votes {
+  all_in_favor, name_proxy, own_vote_call, proxy_vote_call, vote_in_favor_of_accounts,
+  vote_in_favor_of_both,
+}
 
 with scenarios
 
@@ -26,7 +29,7 @@ fn advice(tab: BrowserTab) -> Text { tab.texts(css(".advice")).join("") }
 test "with a quorum and votes still to come, closing takes a full 24 hours' warning" {
   play(() => {
     firm = three_opened()
-    vote_in_favor(firm, firm.ann)
+    vote_in_favor_of_accounts(firm, firm.ann)
     expect_refusal(firm)
     wait_until(on_march(1, "10:00:00"))
     firm.warn()
@@ -50,14 +53,14 @@ test "with no warning, every holding has to have voted on everything as it close
     firm = three_opened(resolution_count: 2)
     (ann, cy) = (firm.ann.client, firm.cy.client)
     for resolution_id in [firm.accounts, firm.articles] {
-      ann.send(first_vote(firm, resolution_id, Split { in_favor: 500 }))
-      cy.send(first_vote(firm, resolution_id, Split { against: 100 }))
+      ann.send(own_vote_call(firm, resolution_id, Split { in_favor: 500 }))
+      cy.send(own_vote_call(firm, resolution_id, Split { against: 100 }))
     }
 
     name_proxy(firm, firm.bo, firm.cy)
-    cy.send(vote_for(firm, firm.bo, firm.accounts, Split { against: 400 }))
+    cy.send(proxy_vote_call(firm, firm.bo, firm.accounts, Split { against: 400 }))
     expect_refusal(firm)
-    cy.send(vote_for(firm, firm.bo, firm.articles, Split { abstain: 400 }))
+    cy.send(proxy_vote_call(firm, firm.bo, firm.articles, Split { abstain: 400 }))
     sue = firm.page_of(firm.sue)
     expect advice(sue)
       == "You can close the voting now, since every holding has voted on everything."
@@ -69,7 +72,7 @@ test "with no warning, every holding has to have voted on everything as it close
     sue.click("Close it")
     expect sue.screen().contains("they need 24 hours' warning") and firm.papers().stage is :open
 
-    vote_in_favor(firm, firm.ann)
+    vote_in_favor_of_accounts(firm, firm.ann)
     wait(3s)
     sue.click("Close and count")
     sue.click("Close it")
@@ -81,11 +84,11 @@ test "with no quorum it closes at once, unless one is made while the secretary i
     with test_tabs {
   play(() => {
     (firm, cy_votes) = (three_opened(), each(false, true))
-    vote_in_favor(firm, firm.bo)
+    vote_in_favor_of_accounts(firm, firm.bo)
     sue = firm.page_of(firm.sue)
     expect advice(sue) == "You can close the voting now, but with no quorum, nothing would pass."
     sue.click("Close and count")
-    if cy_votes { vote_in_favor(firm, firm.cy) }
+    if cy_votes { vote_in_favor_of_accounts(firm, firm.cy) }
     sue.click("Close it")
     if cy_votes {
       expect sue.screen().contains("they need 24 hours' warning") and firm.papers().stage is :open
@@ -98,7 +101,7 @@ test "with no quorum it closes at once, unless one is made while the secretary i
 test "a warning that an extension has canceled doesn't allow closing" {
   play(() => {
     firm = three_opened()
-    vote_in_favor(firm, firm.ann)
+    vote_in_favor_of_accounts(firm, firm.ann)
     firm.warn()
     wait(each(1h, 25h))
     firm.extend(24h)
@@ -114,7 +117,7 @@ test "a warning that an extension has canceled doesn't allow closing" {
 test "the secretary's screen says what they can do or when, and follows the clock" with test_tabs {
   play(() => {
     firm = three_opened()
-    vote_in_favor(firm, firm.ann)
+    vote_in_favor_of_accounts(firm, firm.ann)
     wait_until(on_march(1, "10:00:00"))
     monday = firm.page_of(firm.sue)
     expect advice(monday).ends_with("or until 24 hours after you warn the holders.")
@@ -139,7 +142,7 @@ test "the secretary's screen says what they can do or when, and follows the cloc
 test "on the last day, the screen offers no warning" with test_tabs {
   play(() => {
     firm = three_opened()
-    vote_in_favor(firm, firm.ann)
+    vote_in_favor_of_accounts(firm, firm.ann)
     wait_until(on_march(7, "09:00:00"))
     sue = firm.page_of(firm.sue)
     expect advice(sue)
@@ -153,8 +156,8 @@ test "a closing that races the vote that makes the quorum never passes anything"
   play(() => {
     firm = three_opened()
     racers = [
-      (copy firm.sue.client, closing(firm.sue.client, firm.id)),
-      (copy firm.ann.client, first_vote(firm, firm.accounts, Split { in_favor: 500 })),
+      (copy firm.sue.client, close_call(firm.sue.client, firm.id)),
+      (copy firm.ann.client, own_vote_call(firm, firm.accounts, Split { in_favor: 500 })),
     ]
     simulate(only: [], () => {
       statuses = tasks.map_index(2, i => racers[i].0.post_call(racers[i].1).status())
@@ -172,18 +175,18 @@ test "a closing that races the vote that makes the quorum never passes anything"
 // Everyone but Di, who is on paper, has voted on everything.
 fn waiting_for_di() -> Company {
   firm = paper_opened()
-  for holder in [firm.ann, firm.bo] { vote_for_both(firm, holder) }
-  hand_in(firm, firm.cy, for_both(firm, firm.cy))
+  for holder in [firm.ann, firm.bo] { vote_in_favor_of_both(firm, holder) }
+  save_form(firm, firm.cy, form_in_favor_of_both(firm, firm.cy))
   firm
 }
 
 test "a warning is a ground only while every paper holder has a form" with test_tabs {
   play(() => {
     firm = waiting_for_di()
-    partial = form_of(firm, all_for(firm.di), none)
+    partial = form_of(firm, all_in_favor(firm.di), none)
     if each(false, true) {
-      hand_in(firm, firm.di, partial)
-      hand_in(firm, firm.di, none)
+      save_form(firm, firm.di, partial)
+      save_form(firm, firm.di, none)
     }
 
     expect firm.warn_and_close() fails e and e.message.contains("some paper holders have no form")
@@ -193,22 +196,22 @@ test "a warning is a ground only while every paper holder has a form" with test_
     expect sue.texts(css(".missing-forms li")) == ["Di"] and sue.is_disabled("Close and count")
     expect sue.screen().contains("takes a form from each. 1 is still missing:")
 
-    hand_in(firm, firm.di, partial)
+    save_form(firm, firm.di, partial)
     wait(3s)
     expect sue.count(css(".missing-forms")) == 0
     sue.click("Close and count")
     sue.click("Close it")
     expect firm.papers().stage is :closed(_)
-      and totals(firm) == [(1_000, 0, 0, 0), (900, 0, 0, 100)]
+      and final_totals(firm) == [(1_000, 0, 0, 0), (900, 0, 0, 100)]
   })
 }
 
 test "paper holders' forms count toward every holding's having voted" {
   play(() => {
     firm = waiting_for_di()
-    hand_in(firm, firm.di, form_of(firm, all_for(firm.di), none))
+    save_form(firm, firm.di, form_of(firm, all_in_favor(firm.di), none))
     expect_refusal(firm)
-    hand_in(firm, firm.di, for_both(firm, firm.di))
+    save_form(firm, firm.di, form_in_favor_of_both(firm, firm.di))
     firm.close()
   })
 }
@@ -216,8 +219,11 @@ test "paper holders' forms count toward every holding's having voted" {
 test "while a holder with an account has a form, it takes a warning" with test_tabs {
   play(() => {
     firm = paper_opened(has_bo_joined: false)
-    vote_for_both(firm, firm.ann)
-    for holder in [firm.cy, firm.di, firm.bo] { hand_in(firm, holder, for_both(firm, holder)) }
+    vote_in_favor_of_both(firm, firm.ann)
+    for holder in [firm.cy, firm.di, firm.bo] {
+      save_form(firm, holder, form_in_favor_of_both(firm, holder))
+    }
+
     expect_refusal(firm)
     sue = firm.page_of(firm.sue)
     expect advice(sue)

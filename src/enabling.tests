@@ -9,9 +9,9 @@ import ./reset
 import ./roles { Role }
 import ./helpers/accounts { signed_in }
 import ./helpers/company { Company, Member, set_disabled, with_paper }
-import ./helpers/counts { final_results, named, totals }
-import ./helpers/inbox { invitations_to }
-import ./helpers/votes { vote_for_both }
+import ./helpers/counts { disabled_in_results, final_results, final_totals }
+import ./helpers/inbox { invitation_codes_to }
+import ./helpers/votes { vote_in_favor_of_both }
 
 with scenarios
 
@@ -41,11 +41,12 @@ test "a holder who's disabled and enabled before accepting gets a new invitation
     wait(1h)
     firm.open()
     wait(1m)
-    [first, second] = invitations_to("bo", since) else panic("Bo is invited twice")
+    [first, second] = invitation_codes_to("bo", since) else panic("Bo is invited twice")
     expect not lets_in(first) and lets_in(second)
-    for holder in [firm.ann, bo_signed_in(firm)] { vote_for_both(firm, holder) }
-    expect totals(firm)[0] == (700, 0, 0, 300)
-    expect final_results(firm).decisions[0].outcome is :passed and named(firm).is_empty()
+    for holder in [firm.ann, bo_signed_in(firm)] { vote_in_favor_of_both(firm, holder) }
+    expect final_totals(firm)[0] == (700, 0, 0, 300)
+    expect final_results(firm).decisions[0].outcome is :passed
+      and disabled_in_results(firm).is_empty()
   })
 }
 
@@ -62,11 +63,11 @@ test "enabling invites only someone who was disabled and hasn't accepted" {
       wait(1m)
     }
 
-    [code] = invitations_to("bo", since) else panic("Bo is invited once more")
+    [code] = invitation_codes_to("bo", since) else panic("Bo is invited once more")
     expect since.outgoing_calls("MAIL ").size == 1 and lets_in(code)
-    vote_for_both(firm, bo_signed_in(firm))
+    vote_in_favor_of_both(firm, bo_signed_in(firm))
     firm.close()
-    expect named(firm) == [firm.ann.id, firm.bo.id]
+    expect disabled_in_results(firm) == [firm.ann.id, firm.bo.id]
   })
 }
 
@@ -117,7 +118,7 @@ test "whatever is done to an invitee, their newest link works for a week unless 
     }
 
     wait(1m)
-    codes = invitations_to("bo", since)
+    codes = invitation_codes_to("bo", since)
     expect codes.size == links
     expect codes[..links - 1].all(code => not lets_in(code))
     if age < 167h { wait(167h - age) }
@@ -132,7 +133,7 @@ test "an admin can enable another who hasn't accepted, and they keep their role"
     ed = admin.send(Server.people.list()).first_where(it => it.name == "Ed") else panic("invited")
     for is_disabled in [true, false] { admin.send(Server.people.set_disabled(ed.id, is_disabled)) }
     wait(1m)
-    expect lets_in(invitations_to("ed", since).last() else panic("Ed has a link"))
+    expect lets_in(invitation_codes_to("ed", since).last() else panic("Ed has a link"))
     expect signed_in("ed").send(Server.account.is_admin())
   })
 }

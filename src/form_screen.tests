@@ -5,10 +5,12 @@ import ../share/shares { Split }
 import ./main { play }
 import ./helpers/accounts { invited }
 import ./helpers/company { Company, Member, paper_opened, set_disabled }
-import ./helpers/counts { record_of }
+import ./helpers/counts { final_record_of_forms }
 import ./helpers/midway { bo_carries_cy, cys_form }
-import ./helpers/paper_forms { for_both, form_of, hand_in, on_file, saving }
-import ./helpers/votes { all_against, first_vote }
+import ./helpers/paper_forms {
+  form_in_favor_of_both, form_of, form_on_file, save_form, save_form_call,
+}
+import ./helpers/votes { all_against, own_vote_call }
 
 with scenarios, test_tabs
 
@@ -29,7 +31,7 @@ test "a secretary finds a form from the register, reads it and withdraws it" {
     expect as_entered(sue) == ["150 for, 50 against", "Blank", "Bo"]
     sue.click("Withdraw the form")
     sue.click("Withdraw")
-    expect sue.is_visible("This holder has no form.") and on_file(firm, firm.cy).form is none
+    expect sue.is_visible("This holder has no form.") and form_on_file(firm, firm.cy).form is none
     sue.click("Back to the register")
     expect sue.is_visible("Add form: Cy")
   })
@@ -40,10 +42,10 @@ test "a form that's replaced while its withdrawal is being confirmed stays" {
     firm = bo_carries_cy()
     sue = form_page(firm, firm.cy)
     sue.click("Withdraw the form")
-    hand_in(firm, firm.cy, for_both(firm, firm.cy))
+    save_form(firm, firm.cy, form_in_favor_of_both(firm, firm.cy))
     wait(each(0s, 3s))
     sue.click("Withdraw")
-    expect on_file(firm, firm.cy).form == for_both(firm, firm.cy)
+    expect form_on_file(firm, firm.cy).form == form_in_favor_of_both(firm, firm.cy)
   })
 }
 
@@ -66,13 +68,13 @@ test "after closing a secretary still reads a form, and a holder never does" {
 test "the screen says why a form can't be changed, and shows no vote that was made online" {
   play(() => {
     firm = paper_opened()
-    hand_in(firm, firm.bo, for_both(firm, firm.bo))
+    save_form(firm, firm.bo, form_in_favor_of_both(firm, firm.bo))
     (sue, is_disabled) = (form_page(firm, firm.bo), each(true, false))
     why = if is_disabled {
       set_disabled(firm, firm.bo, true)
       "This holder's account is disabled"
     } else {
-      firm.bo.client.send(first_vote(firm, firm.accounts, all_against(firm.bo)))
+      firm.bo.client.send(own_vote_call(firm, firm.accounts, all_against(firm.bo)))
       "This holder has used their ballot online"
     }
 
@@ -99,7 +101,7 @@ test "a secretary types in a form, mends it when it's refused, and later replace
     expect sue.is_visible("Resolution 1 has 199 shares, but it needs exactly 200, or a blank.")
     sue.type("Shares against", "50")
     sue.click("Save the form")
-    expect on_file(firm, firm.cy).form == cys_form(firm)
+    expect form_on_file(firm, firm.cy).form == cys_form(firm)
 
     sue.click("Replace the form")
     sue.click("Abstain: 2. Articles")
@@ -124,12 +126,12 @@ test "a replacement that began before another secretary's is refused, however of
     sue.click("Replace the form")
     sue.click("For: 2. Articles")
     toms = form_of(firm, Split { against: 200 }, none, firm.bo.id)
-    tom.send(saving(firm, firm.cy, toms))
+    tom.send(save_form_call(firm, firm.cy, toms))
     for _ in 0..2 {
       sue.click("Save the form")
       wait(3s)
       expect sue.screen().contains("has changed since you saw it, so nothing was saved.")
-      expect on_file(firm, firm.cy).form == toms
+      expect form_on_file(firm, firm.cy).form == toms
     }
 
     expect as_entered(sue) == ["200 against", "Blank", "Bo"]
@@ -150,6 +152,6 @@ test "a form whose reply is lost is recorded once" {
     wait(20s)
     expect sue.is_visible("Replace the form")
     firm.close()
-    expect record_of(firm) == ["recorded by sue"]
+    expect final_record_of_forms(firm) == ["recorded by sue"]
   })
 }

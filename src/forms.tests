@@ -6,31 +6,34 @@ import ./meeting { Details }
 import ./results
 import ./helpers/accounts { invited }
 import ./helpers/calendar { on_march, wait_until }
-import ./helpers/company { Company, Member, enter, paper_opened, set_disabled, with_paper }
-import ./helpers/counts { final_results, record_of, totals }
+import ./helpers/company { Company, Member, enter_holder, paper_opened, set_disabled, with_paper }
+import ./helpers/counts { final_record_of_forms, final_results, final_totals }
 import ./helpers/inbox { mail_to }
 import ./helpers/midway { bo_carries_cy, cys_form }
-import ./helpers/paper_forms { for_both, form_of, hand_in, on_file, saving }
-import ./helpers/votes { all_against, all_for, vote_for, vote_for_both }
+import ./helpers/paper_forms {
+  form_in_favor_of_both, form_of, form_on_file, save_form, save_form_call,
+}
+import ./helpers/votes { all_against, all_in_favor, proxy_vote_call, vote_in_favor_of_both }
 
 with scenarios
 
 test "a paper holder with no form is absent" {
   play(() => {
     firm = paper_opened()
-    vote_for_both(firm, firm.ann)
-    expect totals(firm) == [(400, 0, 0, 600), (400, 0, 0, 600)]
-    expect not final_results(firm).has_quorum and record_of(firm).is_empty()
+    vote_in_favor_of_both(firm, firm.ann)
+    expect final_totals(firm) == [(400, 0, 0, 600), (400, 0, 0, 600)]
+    expect not final_results(firm).has_quorum and final_record_of_forms(firm).is_empty()
   })
 }
 
 test "a form's votes are instructions, and secretaries see it without the proxy's" {
   play(() => {
     (firm, (tom, _)) = (bo_carries_cy(), invited("tom", :secretary))
-    expect firm.bo.client.send(vote_for(firm, firm.cy, firm.accounts, all_against(firm.cy))) fails e
-      and e.message.contains("their own instructions")
+    expect firm.bo.client.send(
+      proxy_vote_call(firm, firm.cy, firm.accounts, all_against(firm.cy))
+    ) fails e and e.message.contains("their own instructions")
     if each(false, true) {
-      expect totals(firm) == [(550, 50, 0, 400), (400, 200, 0, 400)]
+      expect final_totals(firm) == [(550, 50, 0, 400), (400, 200, 0, 400)]
       expect final_results(firm).decisions.all(it => it.outcome is :passed)
     }
 
@@ -45,8 +48,11 @@ test "a form's votes are instructions, and secretaries see it without the proxy'
 test "a replacement keeps the same proxy's votes, a withdrawal doesn't, and a stale one is refused" {
   play(() => {
     (firm, (tom, _), since) = (bo_carries_cy(), invited("tom", :secretary), checkpoint())
-    stale = [saving(firm, firm.cy, for_both(firm, firm.cy)), saving(firm, firm.cy, none)]
-    tom.send(saving(firm, firm.cy, form_of(firm, all_against(firm.cy), none, firm.bo.id)))
+    stale = [
+      save_form_call(firm, firm.cy, form_in_favor_of_both(firm, firm.cy)),
+      save_form_call(firm, firm.cy, none),
+    ]
+    tom.send(save_form_call(firm, firm.cy, form_of(firm, all_against(firm.cy), none, firm.bo.id)))
     for call in stale {
       expect firm.sue.client.send(call) fails e and e.code == "changed_elsewhere"
     }
@@ -54,12 +60,13 @@ test "a replacement keeps the same proxy's votes, a withdrawal doesn't, and a st
     wait(1m)
     expect since.outgoing_calls("MAIL ").is_empty()
     if each(false, true) {
-      hand_in(firm, firm.cy, none)
-      expect totals(firm) == [(400, 0, 0, 600), (400, 0, 0, 600)]
+      save_form(firm, firm.cy, none)
+      expect final_totals(firm) == [(400, 0, 0, 600), (400, 0, 0, 600)]
       expect not final_results(firm).has_quorum
-      expect record_of(firm) == ["recorded by sue", "replaced by tom", "withdrawn by sue"]
+      expect final_record_of_forms(firm)
+        == ["recorded by sue", "replaced by tom", "withdrawn by sue"]
     } else {
-      expect totals(firm) == [(400, 200, 0, 400), (400, 200, 0, 400)]
+      expect final_totals(firm) == [(400, 200, 0, 400), (400, 200, 0, 400)]
     }
   })
 }
@@ -67,16 +74,16 @@ test "a replacement keeps the same proxy's votes, a withdrawal doesn't, and a st
 test "a late recording doesn't bring back a form that has been withdrawn meanwhile" {
   play(() => {
     firm = paper_opened()
-    late = saving(firm, firm.cy, cys_form(firm))
-    hand_in(firm, firm.cy, cys_form(firm))
-    hand_in(firm, firm.cy, none)
+    late = save_form_call(firm, firm.cy, cys_form(firm))
+    save_form(firm, firm.cy, cys_form(firm))
+    save_form(firm, firm.cy, none)
     expect firm.sue.client.send(late) fails e and e.code == "changed_elsewhere"
   })
 }
 
 fn expect_refusal(firm: Company, holder: Member, form: Form?, words: Str) {
-  expect hand_in(firm, holder, form) fails e and e.message.contains(words)
-  expect on_file(firm, holder) == FormFile { form: none, revision: 0, was_used_online: false }
+  expect save_form(firm, holder, form) fails e and e.message.contains(words)
+  expect form_on_file(firm, holder) == FormFile { form: none, revision: 0, was_used_online: false }
 }
 
 test "nothing of a refused form is saved, mailed or listed" {
@@ -85,27 +92,38 @@ test "nothing of a refused form is saved, mailed or listed" {
     (cy, good) = (firm.cy, cys_form(firm))
     expect_refusal(firm, cy, good, "hasn't opened yet")
     firm.open()
-    short = form_of(firm, all_for(cy), Split { against: 199 }, firm.bo.id)
+    short = form_of(firm, all_in_favor(cy), Split { against: 199 }, firm.bo.id)
     expect_refusal(firm, cy, short, "Resolution 2 has 199 shares, but it needs exactly 200")
     expect_refusal(firm, cy, form_of(firm, Split { abstain: 201 }, none), "has 201 shares")
-    expect_refusal(firm, cy, for_both(Company { ..firm, articles: "x" }, cy), "no such resolution")
+    expect_refusal(
+      firm,
+      cy,
+      form_in_favor_of_both(Company { ..firm, articles: "x" }, cy),
+      "no such resolution",
+    )
     expect_refusal(firm, cy, Form {}, "needs a vote or a proxy")
     expect_refusal(firm, cy, none, "no form to withdraw")
     expect_refusal(firm, cy, Form { ..good, proxy_id: firm.di.id }, "can't be a proxy")
     expect_refusal(firm, cy, Form { ..good, proxy_id: firm.sue.id }, "another holder")
     expect_refusal(firm, firm.bo, Form { proxy_id: firm.bo.id }, "another holder")
-    expect firm.ann.client.send(saving(firm, cy, good)) fails e and e.kind is :forbidden
+    expect firm.ann.client.send(save_form_call(firm, cy, good)) fails e and e.kind is :forbidden
     expect firm.sue.client.send(Server.forms.save(firm.id, firm.sue.id, Seen.of(0), good)) fails e
       and e.kind is :not_found
 
     set_disabled(firm, firm.bo, true)
-    expect_refusal(firm, firm.bo, for_both(firm, firm.bo), "This holder's account is disabled")
+    expect_refusal(
+      firm,
+      firm.bo,
+      form_in_favor_of_both(firm, firm.bo),
+      "This holder's account is disabled",
+    )
     expect_refusal(firm, cy, good, "That proxy's account has been disabled")
     set_disabled(firm, firm.bo, false)
     wait_until(on_march(8, "09:00:00"))
     expect_refusal(firm, cy, good, "The voting has closed")
 
-    expect totals(firm) == [(0, 0, 0, 1_000), (0, 0, 0, 1_000)] and record_of(firm).is_empty()
+    expect final_totals(firm) == [(0, 0, 0, 1_000), (0, 0, 0, 1_000)]
+      and final_record_of_forms(firm).is_empty()
     expect not mail_to("bo", since).any(it => it.contains("has asked you") or it.contains("form"))
   })
 }
@@ -114,26 +132,29 @@ test "a replacement may keep a proxy who has since been disabled" {
   play(() => {
     (firm, since) = (bo_carries_cy(), checkpoint())
     set_disabled(firm, firm.bo, true)
-    hand_in(firm, firm.cy, Form { proxy_id: firm.bo.id })
+    save_form(firm, firm.cy, Form { proxy_id: firm.bo.id })
     wait(1m)
     expect since.outgoing_calls("MAIL ").map(it => it.contains("you can't sign in")) == [true]
-    expect totals(firm) == [(400, 0, 0, 600), (400, 200, 0, 400)]
+    expect final_totals(firm) == [(400, 0, 0, 600), (400, 200, 0, 400)]
   })
 }
 
 test "a form may name the secretary who records it, and come just before an early closing" {
   play(() => {
     firm = with_paper()
-    enter(firm.sue.client, firm.id, "Sue", 1)
+    enter_holder(firm.sue.client, firm.id, "Sue", 1)
     firm.open()
-    vote_for_both(firm, firm.ann)
-    for holder in [firm.cy, firm.di] { hand_in(firm, holder, for_both(firm, holder)) }
+    vote_in_favor_of_both(firm, firm.ann)
+    for holder in [firm.cy, firm.di] {
+      save_form(firm, holder, form_in_favor_of_both(firm, holder))
+    }
+
     firm.warn()
     wait(24h)
-    hand_in(firm, firm.bo, Form { proxy_id: firm.sue.id })
-    firm.sue.client.send(vote_for(firm, firm.bo, firm.accounts, all_against(firm.bo)))
+    save_form(firm, firm.bo, Form { proxy_id: firm.sue.id })
+    firm.sue.client.send(proxy_vote_call(firm, firm.bo, firm.accounts, all_against(firm.bo)))
     firm.close()
-    expect totals(firm) == [(700, 300, 0, 1), (700, 0, 0, 301)]
+    expect final_totals(firm) == [(700, 300, 0, 1), (700, 0, 0, 301)]
   })
 }
 
@@ -141,8 +162,8 @@ test "mail to a proxy that's held up is dropped only if that holder's form has r
   play(() => {
     firm = paper_opened()
     scenarios.set_peer("smtp", :down)
-    for holder in [firm.cy, firm.di] { hand_in(firm, holder, Form { proxy_id: firm.bo.id }) }
-    hand_in(firm, firm.di, each(some(Form { proxy_id: firm.ann.id }), none))
+    for holder in [firm.cy, firm.di] { save_form(firm, holder, Form { proxy_id: firm.bo.id }) }
+    save_form(firm, firm.di, each(some(Form { proxy_id: firm.ann.id }), none))
     since = checkpoint()
     scenarios.set_peer("smtp", :ok)
     wait(30m)
@@ -153,14 +174,14 @@ test "mail to a proxy that's held up is dropped only if that holder's form has r
 test "of two secretaries who record a form at once, just one is accepted and listed" {
   play(() => {
     (firm, (tom, _)) = (paper_opened(), invited("tom", :secretary))
-    entered = [for_both(firm, firm.cy), cys_form(firm)]
-    (senders, sent) = ([firm.sue.client, tom], entered.map(it => saving(firm, firm.cy, it)))
+    entered = [form_in_favor_of_both(firm, firm.cy), cys_form(firm)]
+    (senders, sent) = ([firm.sue.client, tom], entered.map(it => save_form_call(firm, firm.cy, it)))
     simulate(only: [], () => {
       statuses = tasks.map_index(2, i => senders[i].post_call(sent[i]).status())
       winner = statuses.find(200) else panic("one is accepted")
-      expect statuses[1 - winner] == 400 and on_file(firm, firm.cy).form == entered[winner]
+      expect statuses[1 - winner] == 400 and form_on_file(firm, firm.cy).form == entered[winner]
       firm.close()
-      expect record_of(firm) == [["recorded by sue", "recorded by tom"][winner]]
+      expect final_record_of_forms(firm) == [["recorded by sue", "recorded by tom"][winner]]
     })
   })
 }

@@ -3,7 +3,7 @@ import server/scenarios { anonymous }
 import ./main { play }
 import ./helpers/accounts { joined }
 import ./helpers/company { Member, opened }
-import ./helpers/midway { contested }
+import ./helpers/midway { contested_meeting }
 
 with scenarios
 
@@ -19,7 +19,7 @@ fn badges(member: Member) -> List<Text> { member.client.open_tab("/").texts(css(
 test "the list tells each person what's waiting for them, and then what was decided"
     with test_tabs {
   play(() => {
-    firm = contested()
+    firm = contested_meeting()
     expect badges(firm.ann) == ["Your ballot is complete"]
     expect badges(firm.cy) == ["1 waiting for your vote", "2 to decide as proxy"]
     expect badges(firm.di) == ["2 left to your proxy"]

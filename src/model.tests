@@ -21,7 +21,7 @@ import ./results
 import ./turnout { Attendance }
 import ./voting { BallotPaper, Vote }
 import ./helpers/accounts { invited, signed_in }
-import ./helpers/company { agm, closing, enter }
+import ./helpers/company { agm_details, close_call, enter_holder }
 
 with scenarios
 
@@ -227,10 +227,10 @@ data Room {
 }
 
 fn Room.new(secretary: TestClient, people: List<Person>, terms: Terms) -> Room {
-  id = secretary.send(Server.drafting.create(Details { ..agm(), quorum: terms.quorum }))
+  id = secretary.send(Server.drafting.create(Details { ..agm_details(), quorum: terms.quorum }))
   for seat, held in terms.register() {
     if seat < seats {
-      enter(secretary, id, "holder{seat}", held)
+      enter_holder(secretary, id, "holder{seat}", held)
     } else {
       secretary.send(Server.register.add(id, none, Holding { name: "holder{seat}", shares: held }))
     }
@@ -288,7 +288,7 @@ fn Room.accepts(self, model: Model, action: Action) -> Bool {
         (Seen<Int>.of(model.record.count(it => it.0 == seat)), @form_of(model, seat, card))
       @secretary.post_call(Server.forms.save(@id, @id_of(seat) else "", seen, form))
     }
-    :close => @secretary.post_call(closing(@secretary, @id))
+    :close => @secretary.post_call(close_call(@secretary, @id))
   }
 
   expect reply.status() < 500

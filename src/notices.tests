@@ -8,7 +8,7 @@ import ./voting
 import ./helpers/calendar { on_march, wait_until }
 import ./helpers/company { Company, Member, in_draft, opened, paper_opened, set_disabled }
 import ./helpers/inbox { mail_to }
-import ./helpers/paper_forms { for_both, hand_in }
+import ./helpers/paper_forms { form_in_favor_of_both, save_form }
 import ./helpers/votes { name_proxy }
 
 with scenarios
@@ -148,7 +148,10 @@ test "a holder is told of their form, but not its votes, even if they've never j
     firm = paper_opened(has_bo_joined: each(true, false))
     wait_until(on_march(1, "10:00:00"))
     since = checkpoint()
-    for holder in [firm.bo, firm.cy] { hand_in(firm, holder, for_both(firm, holder)) }
+    for holder in [firm.bo, firm.cy] {
+      save_form(firm, holder, form_in_favor_of_both(firm, holder))
+    }
+
     wait(1m)
     expect since.outgoing_calls("MAIL ").size == 1
     expect mail_to("bo", since)[0].lines().filter(it => not it.is_blank()) == [
@@ -165,8 +168,8 @@ test "each mail about a form outlasts the closing, and waits while its holder is
   play(() => {
     (firm, is_disabled) = (paper_opened(), each(false, true))
     set_peer("smtp", :down)
-    form = for_both(firm, firm.bo)
-    for change in [some(copy form), some(copy form), none] { hand_in(firm, firm.bo, change) }
+    form = form_in_favor_of_both(firm, firm.bo)
+    for change in [some(copy form), some(copy form), none] { save_form(firm, firm.bo, change) }
     firm.close()
     set_disabled(firm, firm.bo, is_disabled)
     since = checkpoint()
@@ -189,7 +192,7 @@ test "mail that can't be delivered is tried for three days, and then given up" {
   play(() => {
     firm = paper_opened()
     set_peer("smtp", :down)
-    hand_in(firm, firm.bo, for_both(firm, firm.bo))
+    save_form(firm, firm.bo, form_in_favor_of_both(firm, firm.bo))
     firm.sue.client.send(Server.people.invite("Ed", "ed@example.com", :member))
     wait(outage)
     since = checkpoint()

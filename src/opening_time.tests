@@ -7,8 +7,8 @@ import ./main { play }
 import ./meeting { Details }
 import ./helpers/calendar { on_march, wait_until }
 import ./helpers/company { Company, with_paper }
-import ./helpers/counts { totals }
-import ./helpers/votes { vote_for_both }
+import ./helpers/counts { final_totals }
+import ./helpers/votes { vote_in_favor_of_both }
 
 with scenarios
 
@@ -19,7 +19,7 @@ fn half_hour_vote() -> Company {
   brief = Details { ..details, closes_at: on_march(1, "09:30:00") }
   _ = firm.sue.client.send(Server.drafting.update(firm.id, Edit.of(details, brief)))
   firm.open()
-  for holder in [firm.ann, firm.bo] { vote_for_both(firm, holder) }
+  for holder in [firm.ann, firm.bo] { vote_in_favor_of_both(firm, holder) }
   firm
 }
 
@@ -41,7 +41,7 @@ test "the results and the printout of a half-hour vote say when it opened, and t
   play(() => {
     firm = half_hour_vote()
     wait(31m)
-    expect totals(firm)[0] == (700, 0, 0, 300)
+    expect final_totals(firm)[0] == (700, 0, 0, 300)
     expect firm.page_of(firm.ann).is_visible("2 of 2 resolutions passed")
     expect everyone_reads(firm, [opened_on_monday, hurried])
   })

@@ -9,22 +9,26 @@ import ./main { play }
 import ./proxies
 import ./voting
 import ./helpers/company { Company, Member, paper_opened }
-import ./helpers/counts { final_results, totals }
-import ./helpers/paper_forms { for_both, form_of, hand_in, on_file, saving }
-import ./helpers/votes { all_against, all_for, first_vote, name_proxy, vote_for, vote_of }
+import ./helpers/counts { final_results, final_totals }
+import ./helpers/paper_forms {
+  form_in_favor_of_both, form_of, form_on_file, save_form, save_form_call,
+}
+import ./helpers/votes {
+  all_against, all_in_favor, name_proxy, own_vote_call, proxy_vote_call, vote_of,
+}
 
 with scenarios
 
 fn expect_no_more_forms(firm: Company, holder: Member) {
-  for form in [some(for_both(firm, holder)), none] {
-    expect hand_in(firm, holder, form) fails e and e.message.contains("used their ballot online")
+  for form in [some(form_in_favor_of_both(firm, holder)), none] {
+    expect save_form(firm, holder, form) fails e and e.message.contains("used their ballot online")
   }
 }
 
 test "a holder sees what came from their form, and overrules one vote of it" with test_tabs {
   play(() => {
     firm = paper_opened()
-    hand_in(firm, firm.bo, for_both(firm, firm.bo))
+    save_form(firm, firm.bo, form_in_favor_of_both(firm, firm.bo))
     (bo, marked) = (firm.page_of(firm.bo), "From your paper form: 300 for.")
     expect bo.texts(css(".receipt")) == [marked, marked]
     bo.click("Against: Accounts")
@@ -33,14 +37,14 @@ test "a holder sees what came from their form, and overrules one vote of it" wit
     if withdraws { bo.click("Withdraw: Accounts") }
     bo.close()
 
-    expect on_file(firm, firm.bo).form == for_both(firm, firm.bo)
+    expect form_on_file(firm, firm.bo).form == form_in_favor_of_both(firm, firm.bo)
     expect_no_more_forms(firm, firm.bo)
     for item in [firm.accounts, firm.articles] {
-      firm.ann.client.send(first_vote(firm, item, Split { abstain: 400 }))
+      firm.ann.client.send(own_vote_call(firm, item, Split { abstain: 400 }))
     }
 
     first = if withdraws { (0, 0, 400, 600) } else { (0, 300, 400, 300) }
-    expect totals(firm) == [first, (300, 0, 400, 300)]
+    expect final_totals(firm) == [first, (300, 0, 400, 300)]
     expect final_results(firm).decisions.map(it => it.outcome is :passed) == [false, true]
   })
 }
@@ -49,8 +53,8 @@ test "a holder withdraws their form's vote or removes its proxy, and the rest st
     with test_tabs {
   play(() => {
     firm = paper_opened()
-    hand_in(firm, firm.bo, form_of(firm, all_for(firm.bo), none, firm.ann.id))
-    firm.ann.client.send(vote_for(firm, firm.bo, firm.articles, all_against(firm.bo)))
+    save_form(firm, firm.bo, form_of(firm, all_in_favor(firm.bo), none, firm.ann.id))
+    firm.ann.client.send(proxy_vote_call(firm, firm.bo, firm.articles, all_against(firm.bo)))
     (bo, keeps_proxy) = (firm.page_of(firm.bo), each(true, false))
     if keeps_proxy {
       bo.click("Withdraw: Accounts")
@@ -62,7 +66,7 @@ test "a holder withdraws their form's vote or removes its proxy, and the rest st
     expect bo.is_visible("Named on your paper form.") == keeps_proxy
     bo.close()
     expect_no_more_forms(firm, firm.bo)
-    expect totals(firm)
+    expect final_totals(firm)
       == if keeps_proxy {
         [(0, 0, 0, 1_000), (0, 300, 0, 700)]
       } else {
@@ -76,8 +80,10 @@ test "a vote or a proxy that was taken back online still rules out a form" {
     firm = paper_opened()
     ann = firm.ann.client
     if each(true, false) {
-      ann.send(first_vote(firm, firm.accounts, all_for(firm.ann)))
-      ann.send(Server.voting.cast(firm.id, firm.accounts, Seen.of(some(all_for(firm.ann))), none))
+      ann.send(own_vote_call(firm, firm.accounts, all_in_favor(firm.ann)))
+      ann.send(
+        Server.voting.cast(firm.id, firm.accounts, Seen.of(some(all_in_favor(firm.ann))), none)
+      )
     } else {
       name_proxy(firm, firm.ann, firm.bo)
       ann.send(Server.proxies.appoint(firm.id, Seen.of(some(copy firm.bo.id)), none))
@@ -90,10 +96,13 @@ test "a vote or a proxy that was taken back online still rules out a form" {
 test "voting as a proxy doesn't, for the proxy or for the holder" {
   play(() => {
     firm = paper_opened()
-    hand_in(firm, firm.bo, Form { proxy_id: firm.ann.id })
-    firm.ann.client.send(vote_for(firm, firm.bo, firm.accounts, all_against(firm.bo)))
-    for holder in [firm.ann, firm.bo] { hand_in(firm, holder, for_both(firm, holder)) }
-    expect totals(firm) == [(700, 0, 0, 300), (700, 0, 0, 300)]
+    save_form(firm, firm.bo, Form { proxy_id: firm.ann.id })
+    firm.ann.client.send(proxy_vote_call(firm, firm.bo, firm.accounts, all_against(firm.bo)))
+    for holder in [firm.ann, firm.bo] {
+      save_form(firm, holder, form_in_favor_of_both(firm, holder))
+    }
+
+    expect final_totals(firm) == [(700, 0, 0, 300), (700, 0, 0, 300)]
   })
 }
 
@@ -101,14 +110,17 @@ test "a vote that races a form counts, whichever is saved first" {
   play(() => {
     firm = paper_opened()
     racers = [
-      (copy firm.bo.client, first_vote(firm, firm.accounts, all_against(firm.bo))),
-      (copy firm.sue.client, saving(firm, firm.bo, form_of(firm, all_for(firm.bo), none))),
+      (copy firm.bo.client, own_vote_call(firm, firm.accounts, all_against(firm.bo))),
+      (
+        copy firm.sue.client,
+        save_form_call(firm, firm.bo, form_of(firm, all_in_favor(firm.bo), none)),
+      ),
     ]
     simulate(only: [], () => {
       statuses = tasks.map_index(2, i => racers[i].0.post_call(racers[i].1).status())
-      expect statuses == [200, if on_file(firm, firm.bo).form is none { 403 } else { 200 }]
+      expect statuses == [200, if form_on_file(firm, firm.bo).form is none { 403 } else { 200 }]
       firm.close()
-      expect totals(firm) == [(0, 300, 0, 700), (0, 0, 0, 1_000)]
+      expect final_totals(firm) == [(0, 300, 0, 700), (0, 0, 0, 1_000)]
     })
   })
 }
@@ -119,7 +131,7 @@ test "a press that's on its way while the form is replaced or withdrawn still co
     with test_tabs {
   play(() => {
     (firm, press) = (paper_opened(), each(Press.all))
-    hand_in(firm, firm.bo, form_of(firm, all_for(firm.bo), none, firm.ann.id))
+    save_form(firm, firm.bo, form_of(firm, all_in_favor(firm.bo), none, firm.ann.id))
     bo = firm.page_of(firm.bo)
     if press is :remove_proxy { bo.click("Remove proxy") }
     bo.set_network(:offline)
@@ -129,7 +141,7 @@ test "a press that's on its way while the form is replaced or withdrawn still co
       :remove_proxy => "Remove"
     })
 
-    hand_in(firm, firm.bo, each(some(form_of(firm, Split { abstain: 300 }, none)), none))
+    save_form(firm, firm.bo, each(some(form_of(firm, Split { abstain: 300 }, none)), none))
     bo.set_network(:ok)
     wait(20s)
     expect_no_more_forms(firm, firm.bo)

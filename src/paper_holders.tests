@@ -7,7 +7,7 @@ import ./main { play }
 import ./meeting { Holding }
 import ./people
 import ./register
-import ./helpers/company { Company, agm, enter, paper_opened, with_paper }
+import ./helpers/company { Company, agm_details, enter_holder, paper_opened, with_paper }
 import ./helpers/inbox { mail_to }
 import ./helpers/votes { name_proxy }
 
@@ -30,7 +30,7 @@ test "a holder who is entered with no address is marked, and gets no account" wi
     tab.click("Add holder")
     expect names_on_paper(firm) == ["Cy", "Di", "Ed"]
     expect tab.texts(css(".who:has(.badge)")) == ["Cy On paper", "Di On paper", "Ed On paper"]
-    expect enter(firm.sue.client, firm.id, "CY", 5) fails e
+    expect enter_holder(firm.sue.client, firm.id, "CY", 5) fails e
       and e.message.contains("Another holder has that name")
     expect firm.sue.client.send(Server.people.list()).map(it => copy it.name).sorted()
       == ["Admin", "ann", "bo", "sue"]
@@ -69,7 +69,7 @@ test "a copied register has the same paper holders, who can be edited and remove
   play(() => {
     firm = paper_opened()
     sue = firm.sue.client
-    next = Company { ..firm, id: sue.send(Server.drafting.create(agm())) }
+    next = Company { ..firm, id: sue.send(Server.drafting.create(agm_details())) }
     sue.send(Server.register.copy_from(next.id, firm.id))
     holders = next.papers().holders
     expect holders == firm.papers().holders and names_on_paper(next) == ["Cy", "Di"]

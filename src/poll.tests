@@ -13,22 +13,22 @@ import ./resolutions
 import ./roles
 import ./voting
 import ./helpers/accounts { joined, sign_in_by_form, signed_in }
-import ./helpers/company { Company, agm, closing, enter, in_draft, opened }
-import ./helpers/inbox { invitations_to }
-import ./helpers/votes { first_vote }
+import ./helpers/company { Company, agm_details, close_call, enter_holder, in_draft, opened }
+import ./helpers/inbox { invitation_codes_to }
+import ./helpers/votes { own_vote_call }
 
 with scenarios
 
 test "a meeting opens only with a resolution, a holder and time left to vote" {
   play(() => {
     sue = signed_in("admin")
-    id = sue.send(Server.drafting.create(agm()))
+    id = sue.send(Server.drafting.create(agm_details()))
     expect sue.send(Server.poll.open(id, Seen.of(0))) fails e
       and e.message == "Add a resolution first."
     sue.send(Server.resolutions.add(id, Motion { title: "Accounts" }))
     expect sue.send(Server.poll.open(id, Seen.of(1))) fails e
       and e.message == "Put the holders on the register first."
-    enter(sue, id, "Ann", 500)
+    enter_holder(sue, id, "Ann", 500)
     expect sue.send(Server.poll.open(id, Seen.of(1))) fails e and e.code == "changed_elsewhere"
     wait(49h)
     expect sue.send(Server.poll.open(id, Seen.of(2))) fails e
@@ -50,7 +50,7 @@ test "holders see a meeting once it opens, but can't run it, and a stranger neve
 
     due = ann.send(Server.meetings.papers(firm.id)).details.closes_at
     for member in [ann, stranger] {
-      expect member.send(closing(ann, firm.id)) fails e and e.kind is :forbidden
+      expect member.send(close_call(ann, firm.id)) fails e and e.kind is :forbidden
       expect member.send(Server.poll.extend(firm.id, Edit.of(due, due + 1h))) fails e
         and e.kind is :forbidden
     }
@@ -62,7 +62,9 @@ test "holders see a meeting once it opens, but can't run it, and a stranger neve
 
 // Opens a draft for 48 hours, however long it has been waiting.
 fn open_afresh(firm: Company) {
-  _ = firm.sue.client.send(Server.drafting.update(firm.id, Edit.of(firm.papers().details, agm())))
+  _ = firm.sue.client.send(
+    Server.drafting.update(firm.id, Edit.of(firm.papers().details, agm_details()))
+  )
   firm.sue.client.send(Server.poll.open(firm.id, firm.revision()))
   wait(1m)
 }
@@ -70,10 +72,10 @@ fn open_afresh(firm: Company) {
 test "a holder can still join if the voting opens over a week after they were entered" {
   play(() => {
     (firm, since) = (in_draft(), checkpoint())
-    enter(firm.sue.client, firm.id, "Ed", 5_000)
+    enter_holder(firm.sue.client, firm.id, "Ed", 5_000)
     wait(200h)
     open_afresh(firm)
-    code = invitations_to("ed", since).last() else panic("Ed was invited")
+    code = invitation_codes_to("ed", since).last() else panic("Ed was invited")
     anonymous().send(Server.reset.set_password(code, "a-password"))
     expect signed_in("ed").send(Server.meetings.list()).size == 1
   })
@@ -90,9 +92,9 @@ test "however and whenever a holder was entered, opening leaves them a link with
       sue.send(Server.people.invite("Ed", "ed@example.com", :member))
     }
 
-    enter(sue, firm.id, "Ed", 5_000)
+    enter_holder(sue, firm.id, "Ed", 5_000)
     if way is :copied {
-      next = sue.send(Server.drafting.create(agm()))
+      next = sue.send(Server.drafting.create(agm_details()))
       sue.send(Server.resolutions.add(next, Motion { title: "Accounts" }))
       sue.send(Server.register.copy_from(next, firm.id))
       firm.id = next
@@ -100,9 +102,9 @@ test "however and whenever a holder was entered, opening leaves them a link with
 
     wait(age)
     open_afresh(firm)
-    codes = invitations_to("ed", since)
+    codes = invitation_codes_to("ed", since)
     expect codes.size == if age < 24h { 1 } else { 2 }  // A new link would end one that's fresh.
-    expect invitations_to("ann", since).is_empty()
+    expect invitation_codes_to("ann", since).is_empty()
     wait(47h)
     anonymous().send(Server.reset.set_password(codes[codes.size - 1], "a-password"))
   })
@@ -113,7 +115,7 @@ test "opening doesn't invite anyone again whom the secretary couldn't invite by 
     (firm, admin) = (in_draft(), signed_in("admin"))
     role = each(roles.Role.all)
     admin.send(Server.people.invite("Ed", "ed@example.com", role))
-    enter(admin, firm.id, "Ed", 5_000)
+    enter_holder(admin, firm.id, "Ed", 5_000)
     if role is :member {
       admin.send(Server.people.set_disabled(firm.papers().holders[4].id, true))
     }
@@ -121,7 +123,7 @@ test "opening doesn't invite anyone again whom the secretary couldn't invite by 
     wait(200h)
     since = checkpoint()
     open_afresh(firm)
-    expect invitations_to("ed", since).is_empty()
+    expect invitation_codes_to("ed", since).is_empty()
   })
 }
 
@@ -144,7 +146,7 @@ test "nothing in a meeting can be edited once it has opened" {
     expect is_too_late(() => sue.send(Server.resolutions.update(id, first.id, reworded)))
     expect is_too_late(() => sue.send(Server.resolutions.move(id, first.id, none)))
     expect is_too_late(() => sue.send(Server.resolutions.remove(id, Seen.of(first))))
-    expect is_too_late(() => enter(sue, id, "Ed", 1))
+    expect is_too_late(() => enter_holder(sue, id, "Ed", 1))
     expect is_too_late(() => sue.send(Server.register.update(id, ann.id, more_shares)))
     expect is_too_late(() => sue.send(Server.register.remove(id, ann.id, Seen.of(ann.holding))))
     expect is_too_late(() => sue.send(Server.poll.open(id, firm.revision())))
@@ -213,7 +215,7 @@ test "the voting isn't closed early if its quorum goes while the secretary is co
     firm = opened()
     firm.warn()
     wait(24h)
-    firm.ann.client.send(first_vote(firm, firm.accounts, anns_vote))
+    firm.ann.client.send(own_vote_call(firm, firm.accounts, anns_vote))
     sue = firm.page_of(firm.sue)
     sue.click("Close and count")
     withdraw_anns_vote(firm)
@@ -233,7 +235,7 @@ test "after a warning, closing goes ahead just if what the secretary confirmed s
     firm.warn()
     wait(24h)
     (ann, due) = (firm.ann.client, firm.papers().details.closes_at)
-    if had_quorum { ann.send(first_vote(firm, firm.accounts, anns_vote)) }
+    if had_quorum { ann.send(own_vote_call(firm, firm.accounts, anns_vote)) }
     sue = firm.page_of(firm.sue)
     sue.click("Close and count")
     question = sue.screen()
@@ -244,9 +246,10 @@ test "after a warning, closing goes ahead just if what the secretary confirmed s
 
     match meanwhile {
       :nothing => {}
-      :another_vote => firm.di.client.send(first_vote(firm, firm.accounts, Split { against: 50 }))
+      :another_vote =>
+        firm.di.client.send(own_vote_call(firm, firm.accounts, Split { against: 50 }))
       :quorum_flips if had_quorum => withdraw_anns_vote(firm)
-      :quorum_flips => ann.send(first_vote(firm, firm.accounts, anns_vote))
+      :quorum_flips => ann.send(own_vote_call(firm, firm.accounts, anns_vote))
       :extension => _ = firm.sue.client.send(Server.poll.extend(firm.id, Edit.of(due, due + 1h)))
     }
 

@@ -9,11 +9,11 @@ import ./main { play }
 import ./proxies
 import ./voting { changed_elsewhere }
 import ./helpers/company { Company, opened, paper_opened }
-import ./helpers/counts { final_results, totals }
+import ./helpers/counts { final_results, final_totals }
 import ./helpers/midway { ann_carries_all }
-import ./helpers/paper_forms { hand_in }
-import ./helpers/tabs { anns_tab, click_each }
-import ./helpers/votes { all_against, first_vote, for_all, name_proxy, vote_of }
+import ./helpers/paper_forms { save_form }
+import ./helpers/tabs { anns_proxy_tab, click_each }
+import ./helpers/votes { all_against, name_proxy, own_vote_call, vote_of }
 
 with scenarios
 
@@ -72,7 +72,7 @@ test "the last press counts, however a proxy mixes those for one holding and for
   set_time_limit(5m)
   play(() => {
     firm = ann_carries_all()
-    tab = anns_tab(firm)
+    tab = anns_proxy_tab(firm)
     tab.set_network(if loses_replies { :lost_reply(3) } else { :lost_request(3) })
     var bos: Split? = none, cys: Split? = none, cys_on_articles: Split? = none
     if divides_first { bos = divide(tab, "Accounts, for Bo") }
@@ -120,7 +120,7 @@ test "a press counts though it's just like an unanswered one, which another has 
     (each(Pair.all_then_one, Pair.all_then_all, Pair.one_then_all), each(false, true))
   play(() => {
     firm = ann_carries_all()
-    tab = anns_tab(firm)
+    tab = anns_proxy_tab(firm)
     tab.set_network(:lost_reply(if has_given_up { test_server.every_time } else { 3 }))
     tab.click(pair.first)
     if has_given_up {
@@ -145,7 +145,7 @@ test "a proxy's second try at a press that failed takes its notice away" with te
   button = each("For: Accounts, all at once", "For: Accounts, for Cy")
   play(() => {
     firm = ann_carries_all()
-    tab = anns_tab(firm)
+    tab = anns_proxy_tab(firm)
     tab.set_network(:offline)
     tab.click(button)
     wait(1m)
@@ -164,7 +164,7 @@ test "a proxy's second try at a press that failed takes its notice away" with te
 fn both_against() -> Company {
   firm = paper_opened()
   for holder in [firm.bo, firm.ann] {
-    holder.client.send(first_vote(firm, firm.accounts, all_against(holder)))
+    holder.client.send(own_vote_call(firm, firm.accounts, all_against(holder)))
   }
 
   firm
@@ -188,7 +188,7 @@ test "a holder's last press counts after a visit to the register" with test_tabs
     tab.click("For: Accounts")
     wait_unblamed(tab, 40)
     tab.close()
-    expect totals(firm)[0] == (400, 300, 0, 300)
+    expect final_totals(firm)[0] == (400, 300, 0, 300)
     expect final_results(firm).decisions[0].outcome is :passed
   })
 }
@@ -197,15 +197,15 @@ test "so does a proxy's for one holding" with test_tabs {
   play(() => {
     firm = paper_opened()
     name_proxy(firm, firm.bo, firm.ann)
-    firm.ann.client.send(first_vote(firm, firm.accounts, all_against(firm.ann)))
-    tab = anns_tab(firm)
+    firm.ann.client.send(own_vote_call(firm, firm.accounts, all_against(firm.ann)))
+    tab = anns_proxy_tab(firm)
     if each(false, true) { click_each(tab, ["Against: Accounts, for Bo"]) }
     tab.set_network(each(:lost_request(5), :lost_reply(5)))
     click_each(tab, ["For: Accounts, for Bo", "Against: Accounts, for Bo", "Register"])
     click_each(tab, ["As proxy", "For: Accounts, for Bo"])
     wait_unblamed(tab, 40)
     tab.close()
-    expect totals(firm)[0] == (300, 400, 0, 300)
+    expect final_totals(firm)[0] == (300, 400, 0, 300)
   })
 }
 
@@ -233,7 +233,7 @@ test "a press counts though the one before it was given up" with test_tabs {
     tab.set_network(:ok)
     wait_unblamed(tab, 30)
     tab.close()
-    expect totals(firm)[0] == (400, 300, 0, 300)
+    expect final_totals(firm)[0] == (400, 300, 0, 300)
   })
 }
 
@@ -242,14 +242,14 @@ test "so does a proxy's after a press for all, unless the holder has voted" with
   play(() => {
     firm = paper_opened()
     name_proxy(firm, firm.bo, firm.ann)
-    hand_in(firm, firm.di, Form { proxy_id: firm.ann.id })
-    tab = anns_tab(firm)
+    save_form(firm, firm.di, Form { proxy_id: firm.ann.id })
+    tab = anns_proxy_tab(firm)
     outage.begin(tab)
     tab.click("For: Accounts, all at once")
     wait_unblamed(tab, 20)
     tab.click("Against: Accounts, for Bo")
     if bo_abstains {
-      firm.bo.client.send(first_vote(firm, firm.accounts, Split { abstain: 300 }))
+      firm.bo.client.send(own_vote_call(firm, firm.accounts, Split { abstain: 300 }))
     }
 
     wait_unblamed(tab, 15)
@@ -357,7 +357,7 @@ test "a vote that's changed on another device meanwhile stands, and the tab is t
       (firm.ann, "Accounts")
     }
 
-    tab = if is_by_proxy { anns_tab(firm) } else { firm.page_of(firm.ann) }
+    tab = if is_by_proxy { anns_proxy_tab(firm) } else { firm.page_of(firm.ann) }
     click_each(tab, ["Against: {subject}"])
     tab.set_network(if loses_replies { :lost_reply(test_server.every_time) } else { :offline })
     tab.click("Abstain: {subject}")

@@ -12,9 +12,9 @@ import ./register
 import ./resolutions
 import ./helpers/accounts { invited, sign_in_by_form }
 import ./helpers/company { Company, Member, in_draft, opened, paper_opened, set_disabled }
-import ./helpers/midway { bo_carries_cy, contested }
-import ./helpers/paper_forms { for_both, hand_in, saving }
-import ./helpers/votes { first_vote }
+import ./helpers/midway { bo_carries_cy, contested_meeting }
+import ./helpers/paper_forms { form_in_favor_of_both, save_form, save_form_call }
+import ./helpers/votes { own_vote_call }
 
 with scenarios
 
@@ -26,7 +26,7 @@ FakePrinter is Printer {
 
 test "the Print button prints once" with test_tabs, Printer = FakePrinter {} {
   play(() => {
-    firm = contested()
+    firm = contested_meeting()
     firm.warn_and_close()
     firm.page_of(firm.sue).click("Print")
   })
@@ -44,7 +44,7 @@ fn printout(firm: Company, member: Member) -> BrowserTab {
 test "the printout has the whole result and nothing else, whoever prints it" with test_tabs {
   set_time_limit(2m)
   play(() => {
-    firm = contested()
+    firm = contested_meeting()
     firm.warn_and_close()
     for member in [firm.sue, firm.bo] {
       expect printout(firm, member).screen().lines()[1..] == [
@@ -89,7 +89,7 @@ test "a printout with no quorum says that nothing passed" with test_tabs {
   set_time_limit(2m)
   play(() => {
     firm = opened()
-    firm.bo.client.send(first_vote(firm, firm.accounts, Split { in_favor: 300 }))
+    firm.bo.client.send(own_vote_call(firm, firm.accounts, Split { in_favor: 300 }))
     wait(49h)
     paper = printout(firm, firm.sue)
     expect paper.is_visible("Closed Mar 3, 2027, 9:00 AM")
@@ -116,7 +116,7 @@ test "nothing is cut off, with fifty resolutions, the longest wording and a tril
       )
     )
     sue.send(Server.poll.open(firm.id, firm.revision()))
-    firm.ann.client.send(first_vote(firm, firm.papers().resolutions[49].id, Split {
+    firm.ann.client.send(own_vote_call(firm, firm.papers().resolutions[49].id, Split {
       in_favor: largest.shares,
     }))
 
@@ -141,7 +141,7 @@ test "nothing is cut off, with fifty resolutions, the longest wording and a tril
 test "the printout gives the warning, the extension and who was disabled" with test_tabs {
   set_time_limit(2m)
   play(() => {
-    firm = contested()
+    firm = contested_meeting()
     firm.extend(24h)
     set_disabled(firm, firm.bo, true)
     set_disabled(firm, firm.bo, false)
@@ -165,10 +165,10 @@ test "the results and the printout list each change of a form, and none of its v
   play(() => {
     (firm, (tom, _)) = (bo_carries_cy(), invited("tom", :secretary))
     wait(1h)
-    tom.send(saving(firm, firm.cy, for_both(firm, firm.cy)))
-    hand_in(firm, firm.di, for_both(firm, firm.di))
+    tom.send(save_form_call(firm, firm.cy, form_in_favor_of_both(firm, firm.cy)))
+    save_form(firm, firm.di, form_in_favor_of_both(firm, firm.di))
     wait(1h)
-    hand_in(firm, firm.cy, none)
+    save_form(firm, firm.cy, none)
     wait(168h)
     for tab in [firm.page_of(firm.bo), printout(firm, firm.sue)] {
       expect tab.is_visible("Paper forms")

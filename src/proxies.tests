@@ -6,8 +6,8 @@ import ./people
 import ./poll
 import ./voting { Vote }
 import ./helpers/accounts { joined }
-import ./helpers/company { Company, enter, in_draft, opened }
-import ./helpers/votes { first_vote, name_proxy, vote_for, vote_of }
+import ./helpers/company { Company, enter_holder, in_draft, opened }
+import ./helpers/votes { name_proxy, own_vote_call, proxy_vote_call, vote_of }
 
 with scenarios
 
@@ -24,13 +24,13 @@ test "a proxy sees the instructions that they carry, and decides only the rest" 
   play(() => {
     firm = bo_carries_ann()
     bo = firm.bo.client
-    firm.ann.client.send(first_vote(firm, firm.accounts, anns_wish))
+    firm.ann.client.send(own_vote_call(firm, firm.accounts, anns_wish))
     attempt = each(some(bos_wish), none)
     expect bo.send(
       Server.proxies.cast(firm.id, firm.ann.id, firm.accounts, Seen.of(some(anns_wish)), attempt)
     ) fails e
       and e.message == "They've left their own instructions on this resolution, and those stand."
-    bo.send(vote_for(firm, firm.ann, firm.articles, bos_wish))
+    bo.send(proxy_vote_call(firm, firm.ann, firm.articles, bos_wish))
 
     [paper] = bo.send(Server.proxies.carried(firm.id)) else panic("Bo carries one ballot")
     expect paper.holder_id == firm.ann.id and paper.shares == 500
@@ -45,8 +45,8 @@ test "a proxy sees the instructions that they carry, and decides only the rest" 
 test "a holder overrules their proxy, even from a screen that doesn't show the proxy's vote" {
   play(() => {
     firm = bo_carries_ann()
-    firm.bo.client.send(vote_for(firm, firm.ann, firm.accounts, bos_wish))
-    firm.ann.client.send(first_vote(firm, firm.accounts, anns_wish))
+    firm.bo.client.send(proxy_vote_call(firm, firm.ann, firm.accounts, bos_wish))
+    firm.ann.client.send(own_vote_call(firm, firm.accounts, anns_wish))
     expect vote_of(firm, firm.ann, firm.accounts) == Vote { split: anns_wish, is_by_proxy: false }
   })
 }
@@ -55,8 +55,8 @@ test "if a holder and their proxy vote at the same moment, the holder's vote cou
   play(() => {
     firm = bo_carries_ann()
     racers = [
-      (copy firm.ann.client, first_vote(firm, firm.accounts, anns_wish)),
-      (copy firm.bo.client, vote_for(firm, firm.ann, firm.accounts, bos_wish)),
+      (copy firm.ann.client, own_vote_call(firm, firm.accounts, anns_wish)),
+      (copy firm.bo.client, proxy_vote_call(firm, firm.ann, firm.accounts, bos_wish)),
     ]
     simulate(only: [], () => {
       replies = tasks.map_index(2, i => racers[i].0.post_call(racers[i].1))
@@ -71,8 +71,8 @@ test "a proxy who's removed or replaced loses their votes, and their sight of th
   play(() => {
     firm = bo_carries_ann()
     (ann, bo) = (firm.ann.client, firm.bo.client)
-    ann.send(first_vote(firm, firm.articles, anns_wish))
-    bo.send(vote_for(firm, firm.ann, firm.accounts, bos_wish))
+    ann.send(own_vote_call(firm, firm.articles, anns_wish))
+    bo.send(proxy_vote_call(firm, firm.ann, firm.accounts, bos_wish))
     expect name_proxy(firm, firm.ann, firm.di) fails e and e.code == "changed_elsewhere"
     successor = if each(true, false) { some(copy firm.cy.id) } else { none }
     ann.send(Server.proxies.appoint(firm.id, Seen.of(some(copy firm.bo.id)), successor))
@@ -80,7 +80,7 @@ test "a proxy who's removed or replaced loses their votes, and their sight of th
     expect vote_of(firm, firm.ann, firm.accounts) is none
     expect vote_of(firm, firm.ann, firm.articles)?.split == anns_wish
     expect bo.send(Server.proxies.carried(firm.id)).is_empty()
-    expect bo.send(vote_for(firm, firm.ann, firm.accounts, bos_wish)) fails e
+    expect bo.send(proxy_vote_call(firm, firm.ann, firm.accounts, bos_wish)) fails e
       and e.message.contains("You aren't their proxy")
   })
 }
@@ -91,7 +91,7 @@ test "shares don't pass along a chain of proxies, or to anyone who wasn't named"
     name_proxy(firm, firm.bo, firm.cy)
     name_proxy(firm, firm.cy, firm.ann)
     expect firm.cy.client.send(Server.proxies.carried(firm.id)).map(it => it.shares) == [300]
-    vote = vote_for(firm, firm.ann, firm.accounts, bos_wish)
+    vote = proxy_vote_call(firm, firm.ann, firm.accounts, bos_wish)
     for other in [firm.cy, firm.di, firm.sue] {
       expect other.client.send(vote) fails e and e.kind is :forbidden
     }
@@ -117,10 +117,10 @@ test "a proxy votes the holder's number of shares, and only until closing" {
   play(() => {
     firm = bo_carries_ann()
     bo = firm.bo.client
-    expect bo.send(vote_for(firm, firm.ann, firm.accounts, Split { against: 300 })) fails e
+    expect bo.send(proxy_vote_call(firm, firm.ann, firm.accounts, Split { against: 300 })) fails e
       and e.message == "That adds up to 300 shares, but it has to be exactly 500."
     wait(48h)
-    expect bo.send(vote_for(firm, firm.ann, firm.accounts, bos_wish)) fails e
+    expect bo.send(proxy_vote_call(firm, firm.ann, firm.accounts, bos_wish)) fails e
       and e.message == "The voting has closed."
     expect name_proxy(firm, firm.cy, firm.bo) fails e and e.message == "The voting has closed."
   })
@@ -137,12 +137,12 @@ test "a holder names a proxy, sees how they voted, and removes them" with test_t
     ann.click(css("[role=option]", text: "Cy"))
     ann.click("Appoint proxy")
     expect ann.texts(css(".person strong")) == ["Cy"]
-    firm.cy.client.send(vote_for(firm, firm.ann, firm.accounts, Split { against: 500 }))
+    firm.cy.client.send(proxy_vote_call(firm, firm.ann, firm.accounts, Split { against: 500 }))
     wait(2s)
     expect ann.texts(css(".receipt"))
       == ["Your proxy voted 500 against.", "Your proxy decides, unless you vote."]
 
-    firm.cy.client.send(vote_for(firm, firm.ann, firm.articles, Split { against: 500 }))
+    firm.cy.client.send(proxy_vote_call(firm, firm.ann, firm.articles, Split { against: 500 }))
     wait(2s)
     ann.click("For: Articles")
     ann.click("Remove proxy")
@@ -157,7 +157,7 @@ test "a proxy's page shows whose shares they carry, with buttons only where they
     firm = bo_carries_ann()
     name_proxy(firm, firm.di, firm.bo)
     name_proxy(firm, firm.bo, firm.cy)
-    firm.ann.client.send(first_vote(firm, firm.accounts, anns_wish))
+    firm.ann.client.send(own_vote_call(firm, firm.accounts, anns_wish))
     bo = firm.page_of(firm.bo)
     bo.click("As proxy")
     expect bo.is_visible("You carry 550 shares for Ann and Di")
@@ -212,7 +212,7 @@ test "no screen leaves a vote to a proxy unless they can sign in" with test_tabs
     firm = in_draft()
     sue = firm.sue.client
     if has_joined { _ = joined("ed") }
-    enter(sue, firm.id, "Ed", 1)
+    enter_holder(sue, firm.id, "Ed", 1)
     ed_id = copy firm.papers().holders[4].id
     sue.send(Server.poll.open(firm.id, firm.revision()))
     firm.ann.client.send(Server.proxies.appoint(firm.id, Seen<Text?>.of(none), ed_id))
@@ -233,7 +233,7 @@ test "no screen leaves a vote to a proxy unless they can sign in" with test_tabs
 fn bo_carries_many(count: Size) -> (Company, List<TestClient>) {
   firm = in_draft()
   holders = List.filled_by(count, seat => joined("h{seat}"))
-  for seat in 0..count { enter(firm.sue.client, firm.id, "h{seat}", 2) }
+  for seat in 0..count { enter_holder(firm.sue.client, firm.id, "h{seat}", 2) }
   firm.sue.client.send(Server.poll.open(firm.id, firm.revision()))
   for holder in holders {
     holder.send(Server.proxies.appoint(firm.id, Seen<Text?>.of(none), firm.bo.id))

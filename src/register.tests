@@ -6,7 +6,7 @@ import ./main { play }
 import ./meetings
 import ./reset
 import ./helpers/accounts { joined, signed_in }
-import ./helpers/company { agm, enter }
+import ./helpers/company { agm_details, enter_holder }
 import ./helpers/inbox { mailed_code }
 
 with scenarios
@@ -14,10 +14,10 @@ with scenarios
 test "a new holder is invited once, and can't be deleted while they're on a register" {
   play(() => {
     (sue, since) = (signed_in("admin"), checkpoint())
-    enter(sue, sue.send(Server.drafting.create(agm())), "Ann", 500)
+    enter_holder(sue, sue.send(Server.drafting.create(agm_details())), "Ann", 500)
     code = mailed_code("ann", since)
-    second = sue.send(Server.drafting.create(agm()))
-    enter(sue, second, "Ann", 500)
+    second = sue.send(Server.drafting.create(agm_details()))
+    enter_holder(sue, second, "Ann", 500)
     ann_id = copy sue.send(Server.meetings.papers(second)).holders[0].id
     expect sue.send(Server.people.withdraw(ann_id)) fails e
       and e.message == "They're on a meeting's register, so they can only be disabled."
@@ -29,8 +29,8 @@ test "a new holder is invited once, and can't be deleted while they're on a regi
 test "an invitation can be deleted once its person is off the register, and its link then fails" {
   play(() => {
     (sue, since) = (signed_in("admin"), checkpoint())
-    id = sue.send(Server.drafting.create(agm()))
-    enter(sue, id, "Ann", 500)
+    id = sue.send(Server.drafting.create(agm_details()))
+    enter_holder(sue, id, "Ann", 500)
     (code, ann) = (mailed_code("ann", since), copy sue.send(Server.meetings.papers(id)).holders[0])
     sue.send(Server.register.remove(id, ann.id, Seen.of(ann.holding)))
     sue.send(Server.people.withdraw(ann.id))
@@ -43,8 +43,8 @@ test "an invitation can be deleted once its person is off the register, and its 
 test "nobody is on a register twice, however their address or their name is spelled" {
   play(() => {
     (sue, _) = (signed_in("admin"), joined("ann"))
-    id = sue.send(Server.drafting.create(agm()))
-    enter(sue, id, "Ann", 500)
+    id = sue.send(Server.drafting.create(agm_details()))
+    enter_holder(sue, id, "Ann", 500)
     again = Server.register.add(id, " ANN@Example.com", Holding { name: "Annie", shares: 1 })
     expect sue.send(again) fails e and e.message == "That address is on the register already."
     namesake = Server.register.add(id, "other@example.com", Holding { name: "ann ", shares: 1 })
@@ -57,7 +57,7 @@ test "nobody is on a register twice, however their address or their name is spel
 test "an extra space doesn't make a name different" {
   play(() => {
     sue = signed_in("admin")
-    id = sue.send(Server.drafting.create(agm()))
+    id = sue.send(Server.drafting.create(agm_details()))
     sue.send(Server.register.add(id, "ann@example.com", Holding { name: "Ann Lee", shares: 1 }))
     namesake = Server.register.add(id, "lee@example.com", Holding { name: "Ann  Lee", shares: 1 })
     expect sue.send(namesake) fails e and e.message.contains("Another holder has that name")
@@ -66,7 +66,11 @@ test "an extra space doesn't make a name different" {
 
 test "nor does any spacing, or any character that can't be seen" {
   taken = Holding { name: "Ann Lee", shares: 1 }
-  draft = Meeting { details: agm(), register: Map.of(["ann"], id => (Text(id), copy taken)) }
+  draft = Meeting {
+    details: agm_details(),
+    register: Map.of(["ann"], id => (Text(id), copy taken)),
+  }
+
   gap = each(" ", "  ", "\t", "\n", "\u{a0}", "\u{2009}", " \u{200b} ")
   unseen = each("", "\u{ad}", "\u{200b}", "\u{200e}", "\u{feff}")
   expect check_name_is_free(draft, "other", "{unseen}An{unseen}n{gap}Lee{unseen}") fails _
@@ -75,7 +79,11 @@ test "nor does any spacing, or any character that can't be seen" {
 
 fn is_free_beside(taken: Str, name: Str) -> Bool {
   holding = Holding { name: taken, shares: 1 }
-  draft = Meeting { details: agm(), register: Map.of(["ann"], id => (Text(id), copy holding)) }
+  draft = Meeting {
+    details: agm_details(),
+    register: Map.of(["ann"], id => (Text(id), copy holding)),
+  }
+
   not (check_name_is_free(draft, "other", name) fails _)
 }
 
@@ -125,7 +133,7 @@ test "a twin of a name is refused, whether it's added or another holder is renam
   )
   play(() => {
     sue = signed_in("admin")
-    id = sue.send(Server.drafting.create(agm()))
+    id = sue.send(Server.drafting.create(agm_details()))
     for name in [first, "Bo"] { sue.send(on_paper(id, name)) }
     expect sue.send(on_paper(id, twin)) fails e and e.message.contains("Another holder has that")
     expect sue.send(renaming(sue, id, 1, twin)) fails e
@@ -139,7 +147,7 @@ test "a twin of a name is refused, whether it's added or another holder is renam
 test "names that read differently are accepted, and kept as they were typed" {
   play(() => {
     sue = signed_in("admin")
-    id = sue.send(Server.drafting.create(agm()))
+    id = sue.send(Server.drafting.create(agm_details()))
     names: List<Text> = ["Ann", "Anne", "José", "Jose", "J.  R. Smith", "JR Smith"]
     for name in names { sue.send(on_paper(id, name)) }
     expect names_at(sue, id) == names
@@ -149,9 +157,11 @@ test "names that read differently are accepted, and kept as they were typed" {
 test "a copied register is the new meeting's own, and never replaces one that has holders" {
   play(() => {
     sue = signed_in("admin")
-    (first, second) =
-      (sue.send(Server.drafting.create(agm())), sue.send(Server.drafting.create(agm())))
-    enter(sue, first, "Ann", 500)
+    (first, second) = (
+      sue.send(Server.drafting.create(agm_details())),
+      sue.send(Server.drafting.create(agm_details())),
+    )
+    enter_holder(sue, first, "Ann", 500)
     sue.send(Server.register.copy_from(second, first))
     ann = copy sue.send(Server.meetings.papers(second)).holders[0]
     sale = Edit.of(ann.holding, Holding { name: "Ann", shares: 301 })
@@ -167,7 +177,7 @@ test "a copied register is the new meeting's own, and never replaces one that ha
 test "an address that's mistyped is refused in plain words" {
   play(() => {
     sue = signed_in("admin")
-    id = sue.send(Server.drafting.create(agm()))
+    id = sue.send(Server.drafting.create(agm_details()))
     expect sue.send(Server.register.add(id, "ann", Holding { name: "Ann", shares: 1 })) fails e
       and e.message.contains("email address")
   })
@@ -177,8 +187,8 @@ test "the register shows each holding, its stake, and the total and quorum that 
     with test_tabs {
   play(() => {
     sue = signed_in("admin")
-    enter(sue, sue.send(Server.drafting.create(agm())), "Bo", 1_000)
-    tab = sue.open_tab("/meetings/{sue.send(Server.drafting.create(agm()))}")
+    enter_holder(sue, sue.send(Server.drafting.create(agm_details())), "Bo", 1_000)
+    tab = sue.open_tab("/meetings/{sue.send(Server.drafting.create(agm_details()))}")
     tab.click("Register")
     tab.click("Copy another meeting's")
     tab.click("AGM (1 holder)")

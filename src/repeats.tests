@@ -10,9 +10,9 @@ import ./people
 import ./voting
 import ./helpers/accounts { signed_in }
 import ./helpers/calendar { on_march, wait_until }
-import ./helpers/company { Company, agm, enter, paper_opened, with_paper }
+import ./helpers/company { Company, agm_details, enter_holder, paper_opened, with_paper }
 import ./helpers/inbox { mail_to }
-import ./helpers/paper_forms { on_file }
+import ./helpers/paper_forms { form_on_file }
 import ./helpers/tabs { click_each }
 
 with scenarios, test_tabs
@@ -95,9 +95,10 @@ fn Deed.set_up(self) -> Company {
   firm = with_paper()
   if self is not :copy_register { return firm }
   sue = firm.sue.client
-  source = sue.send(Server.drafting.create(meeting.Details { ..agm(), title: "Last year's" }))
-  enter(sue, source, "Ann", 400)
-  Company { ..firm, id: sue.send(Server.drafting.create(agm())) }
+  source =
+    sue.send(Server.drafting.create(meeting.Details { ..agm_details(), title: "Last year's" }))
+  enter_holder(sue, source, "Ann", 400)
+  Company { ..firm, id: sue.send(Server.drafting.create(agm_details())) }
 }
 
 fn Deed.open_tab(self, firm: Company, browser: Str = "desk") -> BrowserTab {
@@ -198,7 +199,7 @@ fn Deed.count(self, firm: Company) -> Int {
     :give_role => everyone.count(it => it.id == firm.bo.id and it.role is :secretary)
     :disable => everyone.count(it => it.is_disabled)
     :name_proxy => Int(firm.ann.client.send(Server.voting.my_ballot(firm.id))?.proxy_id is not none)
-    :record_form => Int(on_file(firm, firm.cy).form is not none)
+    :record_form => Int(form_on_file(firm, firm.cy).form is not none)
   }
 }
 

@@ -5,14 +5,14 @@ import ./drafting
 import ./main { play }
 import ./meetings
 import ./helpers/accounts { signed_in }
-import ./helpers/company { agm }
+import ./helpers/company { agm_details }
 
 with scenarios
 
 test "a secretary writes resolutions, reorders them, edits one and removes one" with test_tabs {
   play(() => {
     sue = signed_in("admin")
-    tab = sue.open_tab("/meetings/{sue.send(Server.drafting.create(agm()))}")
+    tab = sue.open_tab("/meetings/{sue.send(Server.drafting.create(agm_details()))}")
     for (title, threshold) in [("Accounts", "over_half"), ("Articles", "three_quarters")] {
       tab.click("Add a resolution")
       expect tab.value("Title") == ""
@@ -46,7 +46,7 @@ test "a secretary writes resolutions, reorders them, edits one and removes one" 
 test "a resolution isn't edited, moved or removed from a screen that's out of date" {
   play(() => {
     sue = signed_in("admin")
-    id = sue.send(Server.drafting.create(agm()))
+    id = sue.send(Server.drafting.create(agm_details()))
     sue.send(Server.resolutions.add(id, Motion { title: "Accounts" }))
     seen = copy sue.send(Server.meetings.papers(id)).resolutions[0]
     audit = Motion { title: "Audit" }
@@ -66,7 +66,7 @@ test "a resolution isn't edited, moved or removed from a screen that's out of da
 test "a meeting takes fifty resolutions and no more" {
   play(() => {
     sue = signed_in("admin")
-    id = sue.send(Server.drafting.create(agm()))
+    id = sue.send(Server.drafting.create(agm_details()))
     for number in 1..=50 {
       sue.send(Server.resolutions.add(id, Motion { title: "Item {number}" }))
     }
@@ -96,7 +96,7 @@ test "the majority that a secretary chooses is saved, and shown in its own words
   )
   play(() => {
     sue = signed_in("admin")
-    id = sue.send(Server.drafting.create(agm()))
+    id = sue.send(Server.drafting.create(agm_details()))
     tab = sue.open_tab("/meetings/{id}")
     tab.click("Add a resolution")
     tab.type("Title", "Merger")

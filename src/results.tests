@@ -11,8 +11,8 @@ import ./poll
 import ./proxies
 import ./helpers/accounts { joined, signed_in }
 import ./helpers/company { Company, in_draft, opened, set_disabled }
-import ./helpers/midway { contested }
-import ./helpers/votes { first_vote, name_proxy, vote_for }
+import ./helpers/midway { contested_meeting }
+import ./helpers/votes { name_proxy, own_vote_call, proxy_vote_call }
 
 with scenarios
 
@@ -22,7 +22,7 @@ fn results_of(firm: Company) -> Results {
 
 test "the results come only at closing, are the same for everyone, and outlast a restart" {
   play(() => {
-    firm = contested()
+    firm = contested_meeting()
     asking = Server.results.get(firm.id)
     expect firm.sue.client.send(asking) is none and firm.ann.client.send(asking) is none
     firm.warn_and_close()
@@ -42,7 +42,7 @@ test "the results come only at closing, are the same for everyone, and outlast a
 test "exactly the quorum is enough, and abstaining counts toward it" {
   play(() => {
     firm = opened()
-    firm.ann.client.send(first_vote(firm, firm.accounts, Split { in_favor: 1, abstain: 499 }))
+    firm.ann.client.send(own_vote_call(firm, firm.accounts, Split { in_favor: 1, abstain: 499 }))
     firm.warn_and_close()
     expect results_of(firm).decisions.map(it => it.outcome) == [:passed, :rejected]
   })
@@ -53,17 +53,17 @@ test "a disabled holder is shut out, but their votes and their proxy stand" {
     firm = opened()
     (ann, bo) = (firm.ann.client, firm.bo.client)
     name_proxy(firm, firm.ann, firm.bo)
-    ann.send(first_vote(firm, firm.accounts, Split { in_favor: 400, against: 100 }))
+    ann.send(own_vote_call(firm, firm.accounts, Split { in_favor: 400, against: 100 }))
     set_disabled(firm, firm.ann, true)
-    expect ann.send(first_vote(firm, firm.articles, Split { in_favor: 500 })) fails e
+    expect ann.send(own_vote_call(firm, firm.articles, Split { in_favor: 500 })) fails e
       and e.kind is :signed_out
     expect anonymous().send(Server.account.sign_in("ann@example.com", "a-password")) fails e
       and e.message == "That account has been disabled."
 
     expect bo.send(Server.proxies.carried(firm.id)).map(it => it.shares) == [500]
-    expect bo.send(vote_for(firm, firm.ann, firm.accounts, Split { against: 500 })) fails e
+    expect bo.send(proxy_vote_call(firm, firm.ann, firm.accounts, Split { against: 500 })) fails e
       and e.message.contains("They've left their own instructions")
-    bo.send(vote_for(firm, firm.ann, firm.articles, Split { against: 500 }))
+    bo.send(proxy_vote_call(firm, firm.ann, firm.articles, Split { against: 500 }))
     firm.warn_and_close()
     results = results_of(firm)
     expect results.present == 500 and results.has_quorum
@@ -76,7 +76,7 @@ test "a disabled holder is shut out, but their votes and their proxy stand" {
 
 test "disabling a voter, a proxy or someone who's absent changes no vote that's been cast" {
   play(() => {
-    firm = contested()
+    firm = contested_meeting()
     set_disabled(firm, each(firm.ann, firm.bo, firm.cy, firm.di), true)
     firm.warn_and_close()
     results = firm.sue.client.send(Server.results.get(firm.id)) else panic("it has closed")
@@ -90,12 +90,12 @@ test "disabling a voter, a proxy or someone who's absent changes no vote that's 
 
 test "a holder who's enabled again can overrule their proxy, and replace one who's disabled" {
   play(() => {
-    firm = contested()
+    firm = contested_meeting()
     set_disabled(firm, firm.ann, true)
     set_disabled(firm, firm.bo, true)
     set_disabled(firm, firm.ann, false)
     ann = signed_in("ann")
-    ann.send(first_vote(firm, firm.articles, Split { abstain: 500 }))
+    ann.send(own_vote_call(firm, firm.articles, Split { abstain: 500 }))
     ann.send(Server.proxies.appoint(firm.id, Seen.of(some(copy firm.bo.id)), firm.di.id))
     expect firm.di.client.send(Server.proxies.carried(firm.id)).map(it => it.shares) == [500]
     firm.warn_and_close()
@@ -110,7 +110,10 @@ test "a proxy's vote that races their removal never counts" {
     name_proxy(firm, firm.ann, firm.bo)
     racers = [
       (copy firm.ann.client, Server.proxies.appoint(firm.id, Seen.of(some(copy firm.bo.id)), none)),
-      (copy firm.bo.client, vote_for(firm, firm.ann, firm.accounts, Split { in_favor: 500 })),
+      (
+        copy firm.bo.client,
+        proxy_vote_call(firm, firm.ann, firm.accounts, Split { in_favor: 500 }),
+      ),
     ]
     simulate(only: [], () => {
       statuses = tasks.map_index(2, i => racers[i].0.post_call(racers[i].1).status())
@@ -136,7 +139,7 @@ test "a vote that races the closing is either counted or refused" {
           return 0
         }
 
-        vote = first_vote(firm, firm.accounts, Split { in_favor: holder.shares })
+        vote = own_vote_call(firm, firm.accounts, Split { in_favor: holder.shares })
         if holder.client.post_call(vote).status() == 200 { holder.shares } else { 0 }
       })
 
@@ -150,7 +153,7 @@ test "a vote counts once, even if the server crashes or its disk fails while it'
   play(() => {
     firm = opened()
     same_call = firm.bo.client.with_header("idempotency-key", "first-vote")
-    vote = first_vote(firm, firm.accounts, Split { in_favor: 300 })
+    vote = own_vote_call(firm, firm.accounts, Split { in_favor: 300 })
     _ = simulate(() => same_call.post_call(vote))
     same_call.send(vote)
     firm.close()
@@ -162,7 +165,7 @@ test "a vote counts once, even if the server crashes or its disk fails while it'
 
 test "at closing, a holder's page turns to the results" with test_tabs {
   play(() => {
-    firm = contested()
+    firm = contested_meeting()
     firm.warn()
     wait(24h)
     tab = firm.page_of(firm.cy)
@@ -206,8 +209,8 @@ test "a proxy's votes alone can make the quorum, and pass everything" with test_
     sue.send(Server.poll.open(firm.id, firm.revision()))
     name_proxy(firm, firm.bo, firm.di)
     name_proxy(firm, firm.cy, firm.di)
-    firm.di.client.send(vote_for(firm, firm.bo, firm.accounts, Split { in_favor: 300 }))
-    firm.di.client.send(vote_for(firm, firm.cy, firm.articles, Split { in_favor: 150 }))
+    firm.di.client.send(proxy_vote_call(firm, firm.bo, firm.accounts, Split { in_favor: 300 }))
+    firm.di.client.send(proxy_vote_call(firm, firm.cy, firm.articles, Split { in_favor: 150 }))
     firm.warn_and_close()
 
     tab = firm.ann.client.open_tab("/")
@@ -226,8 +229,8 @@ test "with too few shares, even a unanimous vote passes nothing" with test_tabs 
     firm = opened()
     name_proxy(firm, firm.ann, firm.bo)
     for resolution_id in [firm.accounts, firm.articles] {
-      firm.bo.client.send(first_vote(firm, resolution_id, Split { in_favor: 300 }))
-      firm.cy.client.send(first_vote(firm, resolution_id, Split { in_favor: 150 }))
+      firm.bo.client.send(own_vote_call(firm, resolution_id, Split { in_favor: 300 }))
+      firm.cy.client.send(own_vote_call(firm, resolution_id, Split { in_favor: 150 }))
     }
 
     wait(48h)
@@ -244,7 +247,7 @@ test "with too few shares, even a unanimous vote passes nothing" with test_tabs 
 
 test "the spreadsheet has each resolution's figures" with test_tabs {
   play(() => {
-    firm = contested()
+    firm = contested_meeting()
     firm.warn_and_close()
     tab = firm.page_of(firm.sue)
     tab.click("Download CSV")

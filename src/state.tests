@@ -2,7 +2,7 @@
 // would notice if a rule were weakened or removed.
 import ../share/shares { Split }
 import ./meeting { FormAction, Holding, Motion, Resolution, Stage }
-import ./helpers/paper_forms { form_for }
+import ./helpers/paper_forms { form_in_favor_of }
 
 const closes_at = Moment.epoch() + 24h
 
@@ -344,7 +344,9 @@ fn sues_entry(holder_id: Str, action: FormAction) -> FormChange {
   FormChange { holder_id, action, at: Moment.epoch(), secretary_name: "Sue" }
 }
 
-fn on_paper() -> Ballot { Ballot.blank(100).with_form(form_for(["dividend"], "bo")) }
+fn on_paper() -> Ballot {
+  Ballot.blank(100).with_form(form_in_favor_of(["dividend"], "bo"))
+}
 
 // Saves Ann's ballot, and puts that on the record.
 fn put_form(edit db: State, marked: Ballot, entry: FormChange = sues_entry("ann", :replaced)) {
@@ -352,7 +354,7 @@ fn put_form(edit db: State, marked: Ballot, entry: FormChange = sues_entry("ann"
   db.form_changes.put(("agm", 1), entry)
 }
 
-fn replaced() -> Ballot { on_paper().with_form(form_for(["auditor"])) }
+fn replaced() -> Ballot { on_paper().with_form(form_in_favor_of(["auditor"])) }
 
 test "only a secretary changes a form, and it counts as entered" {
   expect is_allowed("sue", :open, anns: on_paper(), db => put_form(edit db, replaced()))
@@ -387,7 +389,7 @@ test "a form never overrides what a holder did online" {
 
 test "a warning is no ground without each paper holder's form, nor every vote with another's" {
   (day_ago, complete) =
-    (Moment.epoch() - 24h, on_paper().with_form(form_for(["dividend", "auditor"])))
+    (Moment.epoch() - 24h, on_paper().with_form(form_in_favor_of(["dividend", "auditor"])))
   var held = Meeting { ..with_cy_on_paper(), warned_at: day_ago }
   held.details.quorum = 33
   expect not may_close_early(held)

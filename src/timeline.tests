@@ -12,9 +12,9 @@ import ./resolutions
 import ./results
 import ./helpers/accounts { signed_in }
 import ./helpers/calendar { on_march }
-import ./helpers/company { Company, Member, closing, in_draft }
+import ./helpers/company { Company, Member, close_call, in_draft }
 import ./helpers/inbox { mail_to }
-import ./helpers/votes { first_vote }
+import ./helpers/votes { own_vote_call }
 
 with scenarios
 
@@ -108,13 +108,13 @@ fn is_accepted(firm: Company, holders: [Member], step: Step) -> Bool {
       is_shut_out =
         sue.send(Server.people.list()).any(it => it.id == holders[seat].id and it.is_disabled)
       client = if is_shut_out { copy holders[seat].client } else { signed_in(names[seat]) }
-      client.post_call(first_vote(firm, firm.accounts, Split { in_favor: holdings[seat] }))
+      client.post_call(own_vote_call(firm, firm.accounts, Split { in_favor: holdings[seat] }))
     }
     :disable(seat, is_disabled) =>
       sue.post_call(Server.people.set_disabled(holders[seat].id, is_disabled))
     :warn => sue.post_call(Server.poll.warn(firm.id))
     :extend => sue.post_call(Server.poll.extend(firm.id, Edit.of(due, due + 1h * stride)))
-    :close => sue.post_call(closing(sue, firm.id))
+    :close => sue.post_call(close_call(sue, firm.id))
   }
 
   expect reply.status() < 500

@@ -2,13 +2,13 @@ import test_tabs { css }
 import server/scenarios { wait }
 import ./main { play }
 import ./helpers/accounts { joined }
-import ./helpers/midway { contested }
+import ./helpers/midway { contested_meeting }
 
 with scenarios
 
 test "the secretary follows who has voted, and holders see that after closing" with test_tabs {
   play(() => {
-    firm = contested()
+    firm = contested_meeting()
     firm.warn()
     wait(24h)
     (sue, di) = (firm.page_of(firm.sue), firm.page_of(firm.di))

@@ -3,8 +3,8 @@ import server/scenarios { anonymous, kill, start, wait }
 import ./main { play }
 import ./people
 import ./helpers/accounts { joined }
-import ./helpers/company { enter, in_draft, opened }
-import ./helpers/votes { first_vote, vote_of }
+import ./helpers/company { enter_holder, in_draft, opened }
+import ./helpers/votes { own_vote_call, vote_of }
 
 with scenarios
 
@@ -14,12 +14,13 @@ test "a holder divides their shares, changes their mind, and withdraws the vote"
     (ann, id, accounts) = (firm.ann.client, firm.id, firm.accounts)
     (divided, opposed) =
       (Split { in_favor: 350, against: 100, abstain: 50 }, Split { against: 500 })
-    ann.send(first_vote(firm, accounts, divided))
+    ann.send(own_vote_call(firm, accounts, divided))
     expect vote_of(firm, firm.ann, accounts) == Vote { split: divided, is_by_proxy: false }
     expect vote_of(firm, firm.ann, firm.articles) is none
       and vote_of(firm, firm.bo, accounts) is none
 
-    expect ann.send(first_vote(firm, accounts, opposed)) fails e and e.message == changed_elsewhere
+    expect ann.send(own_vote_call(firm, accounts, opposed)) fails e
+      and e.message == changed_elsewhere
     ann.send(Server.voting.cast(id, accounts, Seen.of(some(divided)), opposed))
     expect vote_of(firm, firm.ann, accounts)?.split == opposed
     ann.send(Server.voting.cast(id, accounts, Seen.of(some(opposed)), none))
@@ -31,11 +32,11 @@ test "a vote has to place exactly the holder's shares, on one of the meeting's r
   play(() => {
     firm = opened()
     di = firm.di.client
-    expect di.send(first_vote(firm, firm.accounts, Split { in_favor: 50, abstain: 1 })) fails e
+    expect di.send(own_vote_call(firm, firm.accounts, Split { in_favor: 50, abstain: 1 })) fails e
       and e.message == "That adds up to 51 shares, but it has to be exactly 50."
-    expect di.send(first_vote(firm, firm.accounts, Split { against: 49 })) fails e
+    expect di.send(own_vote_call(firm, firm.accounts, Split { against: 49 })) fails e
       and e.kind is :invalid
-    expect di.send(first_vote(firm, "made-up", Split { against: 50 })) fails e
+    expect di.send(own_vote_call(firm, "made-up", Split { against: 50 })) fails e
       and e.message == "This meeting has no such resolution."
 
     // These add up to 50 too, but no page could send them.
@@ -52,7 +53,7 @@ test "a vote has to place exactly the holder's shares, on one of the meeting's r
 test "only someone on the register can vote" {
   play(() => {
     firm = opened()
-    vote = first_vote(firm, firm.accounts, Split { in_favor: 50 })
+    vote = own_vote_call(firm, firm.accounts, Split { in_favor: 50 })
     expect anonymous().send(vote) fails e and e.kind is :signed_out
     expect joined("mal").send(vote) fails e and e.kind is :not_found
     expect firm.sue.client.send(vote) fails e and e.message == "You hold no shares at this meeting."
@@ -63,8 +64,8 @@ test "only someone on the register can vote" {
 test "nobody votes before the voting opens" {
   play(() => {
     firm = in_draft()
-    enter(firm.sue.client, firm.id, "Sue", 50)
-    vote = first_vote(firm, firm.accounts, Split { in_favor: 50 })
+    enter_holder(firm.sue.client, firm.id, "Sue", 50)
+    vote = own_vote_call(firm, firm.accounts, Split { in_favor: 50 })
     expect firm.di.client.send(vote) fails e and e.kind is :not_found
     expect firm.sue.client.send(vote) fails e and e.message == "The voting hasn't opened yet."
   })
@@ -74,7 +75,7 @@ test "nobody votes once the secretary has closed the voting, or its time has pas
   play(() => {
     firm = opened()
     if each(true, false) { firm.close() } else { wait(48h) }
-    expect firm.di.client.send(first_vote(firm, firm.accounts, Split { in_favor: 50 })) fails e
+    expect firm.di.client.send(own_vote_call(firm, firm.accounts, Split { in_favor: 50 })) fails e
       and e.message == "The voting has closed."
   })
 }
@@ -83,7 +84,7 @@ test "a vote outlasts a restart, and can be sent again if its reply was lost" {
   play(() => {
     firm = opened()
     same_call = firm.di.client.with_header("idempotency-key", "first-vote")
-    vote = first_vote(firm, firm.accounts, Split { in_favor: 50 })
+    vote = own_vote_call(firm, firm.accounts, Split { in_favor: 50 })
     same_call.send(vote)
     kill()
     start([])

@@ -32,7 +32,7 @@ pub data Company {
 // three quarters.
 pub fn in_draft() -> Company {
   (sue, sue_id) = invited("sue", :secretary)
-  id = sue.send(Server.drafting.create(agm()))
+  id = sue.send(Server.drafting.create(agm_details()))
   special = Majority { threshold: :three_quarters }
   sue.send(Server.resolutions.add(id, Motion { title: "Accounts" }))
   sue.send(Server.resolutions.add(id, Motion { title: "Articles", majority: special }))
@@ -53,7 +53,11 @@ pub fn in_draft() -> Company {
 // 8 March at 09:00. Each resolution needs three quarters, and if there's one, it has both names.
 pub fn of_three(resolution_count: Int = 1) -> Company {
   ((sue, sue_id), (di, di_id)) = (invited("sue", :secretary), invited("di"))
-  id = sue.send(Server.drafting.create(Details { ..agm(), closes_at: on_march(8, "09:00:00") }))
+  id = sue.send(Server.drafting.create(Details {
+    ..agm_details(),
+    closes_at: on_march(8, "09:00:00"),
+  }))
+
   motion = Motion { title: "Articles", majority: Majority { threshold: :three_quarters } }
   for _ in 0..resolution_count { sue.send(Server.resolutions.add(id, motion)) }
   agenda = sue.send(Server.meetings.papers(id)).resolutions
@@ -81,7 +85,7 @@ pub fn three_opened(resolution_count: Int = 1) -> Company {
 // on paper unless they've joined. Each resolution needs more than half of the votes.
 pub fn with_paper(has_bo_joined: Bool = true, has_cy_joined: Bool = false) -> Company {
   (sue, sue_id) = invited("sue", :secretary)
-  details = Details { ..agm(), notice: "At the mill.", closes_at: on_march(8, "09:00:00") }
+  details = Details { ..agm_details(), notice: "At the mill.", closes_at: on_march(8, "09:00:00") }
   id = sue.send(Server.drafting.create(details))
   for title in ["Accounts", "Articles"] {
     sue.send(Server.resolutions.add(id, Motion { title, wording: "To adopt the {title}." }))
@@ -118,7 +122,7 @@ pub fn paper_opened(has_bo_joined: Bool = true) -> Company {
 
 fn holder(secretary: TestClient, meeting_id: Str, name: Str, shares: Int) -> Member {
   (client, id) = invited(name.lower_ascii())
-  enter(secretary, meeting_id, name, shares)
+  enter_holder(secretary, meeting_id, name, shares)
   Member { client, id, shares }
 }
 
@@ -138,7 +142,7 @@ pub fn opened() -> Company {
 pub fn Company.papers(self) -> meetings.Papers { @sue.client.send(Server.meetings.papers(@id)) }
 pub fn Company.revision(self) -> Seen<Int> { Seen.of(@papers().revision) }
 pub fn Company.open(self) { @sue.client.send(Server.poll.open(@id, @revision())) }
-pub fn Company.close(self) { @sue.client.send(closing(@sue.client, @id)) }
+pub fn Company.close(self) { @sue.client.send(close_call(@sue.client, @id)) }
 pub fn Company.warn(self) { @sue.client.send(Server.poll.warn(@id)) }
 
 // Closes the voting early whoever has voted, which takes a day.
@@ -154,7 +158,7 @@ pub fn Company.extend(self, by: Duration) {
 }
 
 // The call that closes a meeting's voting, with or without a quorum.
-pub fn closing(secretary: TestClient, id: Str) -> calls.ExportCall<()> {
+pub fn close_call(secretary: TestClient, id: Str) -> calls.ExportCall<()> {
   due = secretary.send(Server.meetings.papers(id)).details.closes_at
   Server.poll.close(id, Seen.of(due), had_quorum: false)
 }
@@ -167,9 +171,9 @@ pub fn set_disabled(firm: Company, member: Member, is_disabled: Bool) {
   firm.sue.client.send(Server.people.set_disabled(member.id, is_disabled))
 }
 
-pub fn agm() -> Details { Details { title: "AGM", closes_at: Clock.now() + 48h } }
+pub fn agm_details() -> Details { Details { title: "AGM", closes_at: Clock.now() + 48h } }
 
-pub fn enter(secretary: TestClient, id: Str, name: Str, shares: Int) {
+pub fn enter_holder(secretary: TestClient, id: Str, name: Str, shares: Int) {
   email = "{name.lower_ascii()}@example.com"
   secretary.send(Server.register.add(id, email, Holding { name, shares }))
 }

@@ -11,12 +11,12 @@ pub fn final_results(firm: Company) -> Results {
 }
 
 // For, against, abstaining and absent, on each resolution.
-pub fn totals(firm: Company) -> List<(Int, Int, Int, Int)> {
+pub fn final_totals(firm: Company) -> List<(Int, Int, Int, Int)> {
   final_results(firm).decisions
     .map(it => (it.tally.in_favor, it.tally.against, it.tally.abstain, it.tally.absent))
 }
 
-pub fn record_of(firm: Company) -> List<Text> {
+pub fn final_record_of_forms(firm: Company) -> List<Text> {
   final_results(firm).form_changes.map(it => "{it.action.name} by {it.secretary_name}")
 }
 
@@ -25,7 +25,7 @@ pub fn first_decision(firm: Company) -> (Tally, Outcome) {
   (counted.decisions[0].tally, counted.decisions[0].outcome)
 }
 
-pub fn named(firm: Company) -> List<Text> {
+pub fn disabled_in_results(firm: Company) -> List<Text> {
   firm.sue.client.send(Server.results.get(firm.id))?.exceptions.disabled_ids
     else panic("it's still open")
 }

@@ -15,7 +15,7 @@ pub fn mailed_code(name: Str, since: Checkpoint) -> Text {
 }
 
 // The code in each invitation that they've been mailed, oldest first.
-pub fn invitations_to(name: Str, since: Checkpoint) -> List<Text> {
+pub fn invitation_codes_to(name: Str, since: Checkpoint) -> List<Text> {
   since.outgoing_calls("MAIL {name}@example.com")
     .filter_map(mail => { Text(try mail.body.lines()[0].cut('#').1) })
 }

@@ -4,26 +4,26 @@ import ../../share/shares { Split }
 import ../ballot { Form }
 import ./company { Company, opened, paper_opened, with_paper }
 import ./inbox { mail_to }
-import ./paper_forms { form_of, hand_in }
-import ./votes { all_against, first_vote, name_proxy, vote_for, vote_for_both }
+import ./paper_forms { form_of, save_form }
+import ./votes { all_against, name_proxy, own_vote_call, proxy_vote_call, vote_in_favor_of_both }
 
 // Ann divides her shares on the accounts, and leaves the articles to Bo. Cy votes only on the
 // accounts. Di names Cy, who does nothing for them.
-pub fn contested() -> Company {
+pub fn contested_meeting() -> Company {
   firm = opened()
   name_proxy(firm, firm.ann, firm.bo)
   name_proxy(firm, firm.di, firm.cy)
-  firm.bo.client.send(vote_for(firm, firm.ann, firm.accounts, Split { against: 500 }))
-  firm.bo.client.send(vote_for(firm, firm.ann, firm.articles, Split { in_favor: 500 }))
-  firm.ann.client.send(first_vote(firm, firm.accounts, Split {
+  firm.bo.client.send(proxy_vote_call(firm, firm.ann, firm.accounts, Split { against: 500 }))
+  firm.bo.client.send(proxy_vote_call(firm, firm.ann, firm.articles, Split { in_favor: 500 }))
+  firm.ann.client.send(own_vote_call(firm, firm.accounts, Split {
     in_favor: 260,
     against: 40,
     abstain: 200,
   }))
 
-  firm.bo.client.send(first_vote(firm, firm.accounts, Split { against: 300 }))
-  firm.bo.client.send(first_vote(firm, firm.articles, Split { in_favor: 99, against: 201 }))
-  firm.cy.client.send(first_vote(firm, firm.accounts, Split { in_favor: 150 }))
+  firm.bo.client.send(own_vote_call(firm, firm.accounts, Split { against: 300 }))
+  firm.bo.client.send(own_vote_call(firm, firm.articles, Split { in_favor: 99, against: 201 }))
+  firm.cy.client.send(own_vote_call(firm, firm.accounts, Split { in_favor: 150 }))
   firm
 }
 
@@ -34,9 +34,9 @@ pub fn cys_form(firm: Company) -> Form {
 // Cy's form leaves the second resolution to Bo, who votes against it. Ann is for both.
 pub fn bo_carries_cy() -> Company {
   (firm, since) = (paper_opened(), checkpoint())
-  hand_in(firm, firm.cy, cys_form(firm))
-  firm.bo.client.send(vote_for(firm, firm.cy, firm.articles, all_against(firm.cy)))
-  vote_for_both(firm, firm.ann)
+  save_form(firm, firm.cy, cys_form(firm))
+  firm.bo.client.send(proxy_vote_call(firm, firm.cy, firm.articles, all_against(firm.cy)))
+  vote_in_favor_of_both(firm, firm.ann)
   wait(1m)
   expect mail_to("bo", since).map(it => it.contains("Cy has asked you")) == [true]
   firm
@@ -48,7 +48,7 @@ pub fn ann_carries_all() -> Company {
   firm = with_paper(has_cy_joined: true)
   firm.open()
   for holder in [firm.bo, firm.cy] { name_proxy(firm, holder, firm.ann) }
-  hand_in(firm, firm.di, Form { proxy_id: firm.ann.id })
+  save_form(firm, firm.di, Form { proxy_id: firm.ann.id })
   wait(1m)
   firm
 }

@@ -3,7 +3,7 @@ import test_tabs { BrowserTab }
 import server/scenarios { wait }
 import ./company { Company }
 
-pub fn anns_tab(firm: Company) -> BrowserTab {
+pub fn anns_proxy_tab(firm: Company) -> BrowserTab {
   tab = firm.page_of(firm.ann)
   tab.click("As proxy")
   tab
