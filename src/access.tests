@@ -16,8 +16,10 @@ import ./register
 import ./resolutions
 import ./results
 import ./voting
-import ./helpers/accounts { invited, joined, signed_in }
-import ./helpers/company { Company, agm_details, close_call, enter_holder, opened, paper_opened }
+import ./helpers/accounts { new_account, signed_in }
+import ./helpers/company {
+  Company, agm_details, close_call, enter_holder, four_opened, paper_opened,
+}
 import ./helpers/paper_forms { form_of, form_on_file, save_form_call }
 import ./helpers/votes {
   all_against, all_in_favor, name_proxy, nothing_seen, own_vote_call, vote_in_favor_of_both,
@@ -38,7 +40,7 @@ test "each route keeps users apart" with scenarios {
 test "only a secretary can tell what a member's email address is" with scenarios {
   set_time_limit(5m)
   two_worlds.run(play, worlds => {
-    (admin, (bo, _)) = (signed_in("admin"), invited("bo"))
+    (admin, bo) = (signed_in("admin"), new_account("bo").client)
     _ = worlds.secretly_either(
       owner: admin,
       outsiders: [bo, anonymous()],
@@ -53,7 +55,7 @@ test "until closing, only a holder's proxy can tell which way they voted" with s
   two_worlds.run(
     play,
     worlds => {
-      firm = opened()
+      firm = four_opened()
       name_proxy(firm, firm.ann, firm.bo)
       name_proxy(firm, firm.bo, firm.cy)
       ann = firm.ann.client
@@ -102,7 +104,7 @@ test "until closing, only secretaries and its proxy can tell which way a form vo
 test "after closing, others can tell no more about a vote than the totals show" with scenarios {
   set_time_limit(5m)
   two_worlds.run(play, worlds => {
-    firm = opened()
+    firm = four_opened()
     _ = worlds.secretly_either(
       owner: firm.ann.client,
       outsiders: [firm.sue.client, firm.cy.client],
@@ -122,12 +124,12 @@ fn both_vote(firm: Company, anns: Split, bos: Split) -> Reply {
 
 test "only a holder is told that their own proxy can't sign in" with scenarios {
   play(() => {
-    firm = opened()
+    firm = four_opened()
     name_proxy(firm, firm.ann, firm.bo)
     firm.sue.client.send(Server.people.set_disabled(firm.bo.id, true))
     asking = Server.proxies.hindrance(firm.id)
     expect firm.ann.client.send(asking) is some(:disabled) and firm.cy.client.send(asking) is none
-    expect joined("mal").send(asking) fails e and e.kind is :not_found
+    expect new_account("mal").client.send(asking) fails e and e.kind is :not_found
   })
 }
 
@@ -140,11 +142,12 @@ const only_for_admins = """
 // This is called for each of two users, on one server. If the test can't make an export work, it
 // prints a line to add here, and a release waits for that.
 fn set_up_users(name: Str) -> Customer {
-  (user, signed_out, admin) = (joined(name), joined("old-{name}"), signed_in("admin"))
+  (user, signed_out, admin) =
+    (new_account(name).client, new_account("old-{name}").client, signed_in("admin"))
   expect signed_out.post("/_calls/sign_out", "").status() == 204
-  ((clerk, _), (leaver, leaver_id)) =
-    (invited("clerk-{name}", :secretary), invited("left-{name}", :secretary))
-  friend = joined("friend-{name}")
+  clerk = new_account("clerk-{name}", :secretary).client
+  leaver = new_account("left-{name}", :secretary)
+  friend = new_account("friend-{name}").client
   vote_and_carry(admin, user, friend, name)
   closed_id = open_meeting_for(admin, name).id
   admin.send(close_call(admin, closed_id))
@@ -158,7 +161,7 @@ fn set_up_users(name: Str) -> Customer {
       "/_calls/resolutions/*", "/_calls/forms/*",
     ],
     refused: [(signed_out, "/_calls/account/my_name"), (clerk, only_for_admins)],
-    leavers: [(leaver, admin.new_call(Server.people.set_disabled(leaver_id, true)))],
+    leavers: [(leaver.client, admin.new_call(Server.people.set_disabled(leaver.id, true)))],
   }
 }
 

@@ -1,7 +1,7 @@
 import test_tabs { open_tab }
 import server/scenarios { Reply, anonymous, checkpoint }
 import ./main { play }
-import ./helpers/accounts { joined, sign_in_by_form }
+import ./helpers/accounts { new_account, sign_in_by_form }
 import ./helpers/inbox { mailed_code }
 
 fn post_join(name: Str, code: Text?) -> Reply {
@@ -10,7 +10,7 @@ fn post_join(name: Str, code: Text?) -> Reply {
 
 test "signing in takes the right password, which its owner can change" with scenarios, test_tabs {
   play(() => {
-    (_, tab) = (joined("ann"), open_tab("/"))
+    (_, tab) = (new_account("ann"), open_tab("/"))
     sign_in_by_form(tab, "ann", "a-wrong-one")
     expect tab.is_visible("Those details don't match an account.")
     sign_in_by_form(tab, "ann", "a-password")

@@ -14,7 +14,7 @@ import ./results
 import ./helpers/accounts { signed_in }
 import ./helpers/calendar { on_march, wait_until }
 import ./helpers/company {
-  Company, agm_details, enter_holder, of_three, set_disabled, three_opened,
+  Company, agm_details, enter_holder, set_disabled, three_in_draft, three_opened,
 }
 import ./helpers/counts { disabled_in_results, first_decision }
 import ./helpers/inbox { mail_to }
@@ -47,7 +47,7 @@ test "the results name a holder who was disabled for a day, and nobody who's dis
 
 test "a holder who's disabled from before the opening is named, whenever they're enabled" {
   play(() => {
-    firm = of_three()
+    firm = three_in_draft()
     set_disabled(firm, firm.bo, true)
     set_disabled(firm, firm.cy, true)
     set_disabled(firm, firm.cy, false)
@@ -73,7 +73,7 @@ test "if no holder was disabled, the results say nothing of it" with test_tabs {
 
 test "what happens after the closing time isn't recorded, even if the closing runs late" {
   play(() => {
-    firm = of_three()
+    firm = three_in_draft()
     set_disabled(firm, firm.bo, true)
     firm.open()
     wait(1m)
@@ -183,7 +183,7 @@ test "mail about a disabled holder that's held up is sent only if it's still tru
 
 test "an invitation that was held up isn't sent to an account that has been disabled" {
   play(() => {
-    firm = of_three()
+    firm = three_in_draft()
     set_peer("smtp", :down)
     enter_holder(firm.sue.client, firm.id, "Ed", 5)
     firm.open()

@@ -2,7 +2,7 @@ import test_tabs { css }
 import server/scenarios
 import ./main { play }
 import ./meetings
-import ./helpers/accounts { joined, signed_in }
+import ./helpers/accounts { new_account, signed_in }
 import ./helpers/company { agm_details }
 
 with scenarios
@@ -36,7 +36,7 @@ test "a secretary starts a meeting, corrects it, and deletes it" with test_tabs 
 
 test "a member can't start, see, change or delete a draft" {
   play(() => {
-    (sue, ann, details) = (signed_in("admin"), joined("ann"), agm_details())
+    (sue, ann, details) = (signed_in("admin"), new_account("ann").client, agm_details())
     id = sue.send(Server.drafting.create(details))
     expect ann.send(Server.meetings.list()).is_empty()
     expect ann.send(Server.meetings.papers(id)) fails e and e.kind is :not_found

@@ -50,7 +50,7 @@ test "with a quorum and votes still to come, closing takes a full 24 hours' warn
 
 test "with no warning, every holding has to have voted on everything as it closes" with test_tabs {
   play(() => {
-    firm = three_opened(resolution_count: 2)
+    firm = three_opened(has_articles: true)
     (ann, cy) = (firm.ann.client, firm.cy.client)
     for resolution_id in [firm.accounts, firm.articles] {
       ann.send(own_vote_call(firm, resolution_id, Split { in_favor: 500 }))

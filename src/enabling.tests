@@ -7,8 +7,8 @@ import ./people
 import ./poll
 import ./reset
 import ./roles { Role }
-import ./helpers/accounts { signed_in }
-import ./helpers/company { Company, Member, set_disabled, with_paper }
+import ./helpers/accounts { Member, signed_in }
+import ./helpers/company { Company, paper_in_draft, set_disabled }
 import ./helpers/counts { disabled_in_results, final_results, final_totals }
 import ./helpers/inbox { invitation_codes_to }
 import ./helpers/votes { vote_in_favor_of_both }
@@ -29,7 +29,7 @@ fn bo_signed_in(firm: Company) -> Member { Member { ..firm.bo, client: signed_in
 test "a holder who's disabled and enabled before accepting gets a new invitation, and can vote"
     with test_tabs {
   play(() => {
-    (since, firm) = (checkpoint(), with_paper(has_bo_joined: false))
+    (since, firm) = (checkpoint(), paper_in_draft(has_bo_joined: false))
     office = firm.sue.client.open_tab("/people")
     for button in ["Disable", "Enable"] {
       wait(1m)
@@ -52,7 +52,7 @@ test "a holder who's disabled and enabled before accepting gets a new invitation
 
 test "enabling invites only someone who was disabled and hasn't accepted" {
   play(() => {
-    firm = with_paper(has_bo_joined: false)
+    firm = paper_in_draft(has_bo_joined: false)
     firm.open()
     wait(1m)
     for holder in [firm.bo, firm.ann] { set_disabled(firm, holder, true) }
@@ -78,7 +78,7 @@ test "whatever is done to an invitee, their newest link works for a week unless 
 ) {
   set_time_limit(2m)
   play(() => {
-    (since, firm) = (checkpoint(), with_paper(has_bo_joined: false))
+    (since, firm) = (checkpoint(), paper_in_draft(has_bo_joined: false))
     admin = signed_in("admin")
     var is_disabled = false, links = 1, age = 0h, is_draft = true, role = Role.member
     for step in steps {

@@ -3,7 +3,7 @@ import test_tabs { css }
 import server/scenarios { checkpoint, set_peer, wait }
 import ./main { play }
 import ./helpers/calendar { on_march, wait_until }
-import ./helpers/company { opened, three_opened }
+import ./helpers/company { four_opened, three_opened }
 import ./helpers/inbox { mail_to }
 
 with scenarios
@@ -62,7 +62,7 @@ test "the results give the first closing time, and no warning that came to nothi
 test "saving the form untouched keeps a warning, though the field can't show seconds"
     with test_tabs {
   play(() => {
-    firm = opened()
+    firm = four_opened()
     firm.extend(30s)
     firm.warn()
     (before, sue) = (firm.papers(), firm.page_of(firm.sue))

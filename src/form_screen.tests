@@ -3,8 +3,8 @@ import test_tabs { BrowserTab, css }
 import server/scenarios { wait }
 import ../share/shares { Split }
 import ./main { play }
-import ./helpers/accounts { invited }
-import ./helpers/company { Company, Member, paper_opened, set_disabled }
+import ./helpers/accounts { Member, new_account }
+import ./helpers/company { Company, paper_opened, set_disabled }
 import ./helpers/counts { final_record_of_forms }
 import ./helpers/midway { bo_carries_cy, cys_form }
 import ./helpers/paper_forms {
@@ -121,7 +121,7 @@ test "a secretary types in a form, mends it when it's refused, and later replace
 
 test "a replacement that began before another secretary's is refused, however often it's sent" {
   play(() => {
-    (firm, (tom, _)) = (bo_carries_cy(), invited("tom", :secretary))
+    (firm, tom) = (bo_carries_cy(), new_account("tom", :secretary).client)
     sue = form_page(firm, firm.cy)
     sue.click("Replace the form")
     sue.click("For: 2. Articles")

@@ -4,9 +4,9 @@ import ../share/shares { Split }
 import ./main { play }
 import ./meeting { Details }
 import ./results
-import ./helpers/accounts { invited }
+import ./helpers/accounts { Member, new_account }
 import ./helpers/calendar { on_march, wait_until }
-import ./helpers/company { Company, Member, enter_holder, paper_opened, set_disabled, with_paper }
+import ./helpers/company { Company, enter_holder, paper_in_draft, paper_opened, set_disabled }
 import ./helpers/counts { final_record_of_forms, final_results, final_totals }
 import ./helpers/inbox { mail_to }
 import ./helpers/midway { bo_carries_cy, cys_form }
@@ -28,7 +28,7 @@ test "a paper holder with no form is absent" {
 
 test "a form's votes are instructions, and secretaries see it without the proxy's" {
   play(() => {
-    (firm, (tom, _)) = (bo_carries_cy(), invited("tom", :secretary))
+    (firm, tom) = (bo_carries_cy(), new_account("tom", :secretary).client)
     expect firm.bo.client.send(
       proxy_vote_call(firm, firm.cy, firm.accounts, all_against(firm.cy))
     ) fails e and e.message.contains("their own instructions")
@@ -47,7 +47,7 @@ test "a form's votes are instructions, and secretaries see it without the proxy'
 
 test "a replacement keeps the same proxy's votes, a withdrawal doesn't, and a stale one is refused" {
   play(() => {
-    (firm, (tom, _), since) = (bo_carries_cy(), invited("tom", :secretary), checkpoint())
+    (firm, tom, since) = (bo_carries_cy(), new_account("tom", :secretary).client, checkpoint())
     stale = [
       save_form_call(firm, firm.cy, form_in_favor_of_both(firm, firm.cy)),
       save_form_call(firm, firm.cy, none),
@@ -88,7 +88,7 @@ fn expect_refusal(firm: Company, holder: Member, form: Form?, words: Str) {
 
 test "nothing of a refused form is saved, mailed or listed" {
   play(() => {
-    (firm, since) = (with_paper(), checkpoint())
+    (firm, since) = (paper_in_draft(), checkpoint())
     (cy, good) = (firm.cy, cys_form(firm))
     expect_refusal(firm, cy, good, "hasn't opened yet")
     firm.open()
@@ -141,7 +141,7 @@ test "a replacement may keep a proxy who has since been disabled" {
 
 test "a form may name the secretary who records it, and come just before an early closing" {
   play(() => {
-    firm = with_paper()
+    firm = paper_in_draft()
     enter_holder(firm.sue.client, firm.id, "Sue", 1)
     firm.open()
     vote_in_favor_of_both(firm, firm.ann)
@@ -173,7 +173,7 @@ test "mail to a proxy that's held up is dropped only if that holder's form has r
 
 test "of two secretaries who record a form at once, just one is accepted and listed" {
   play(() => {
-    (firm, (tom, _)) = (paper_opened(), invited("tom", :secretary))
+    (firm, tom) = (paper_opened(), new_account("tom", :secretary).client)
     entered = [form_in_favor_of_both(firm, firm.cy), cys_form(firm)]
     (senders, sent) = ([firm.sue.client, tom], entered.map(it => save_form_call(firm, firm.cy, it)))
     simulate(only: [], () => {

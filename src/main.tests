@@ -1,7 +1,7 @@
 // Scenes run the real main on a simulated network, disk and clock. What they share, apart from
 // `play`, is in helpers/.
 import server/scenarios
-import ./helpers/accounts { invited }  // so that stet eval has it
+import ./helpers/accounts { new_account }  // so that stet eval has it
 
 // Starts the server and runs a scene. Put any settings that the server needs here, as in "LIMIT=5".
 pub fn play(scene: fn()) {

@@ -1,15 +1,15 @@
 import test_tabs { css }
 import server/scenarios { anonymous }
 import ./main { play }
-import ./helpers/accounts { joined }
-import ./helpers/company { Member, opened }
+import ./helpers/accounts { Member, new_account }
+import ./helpers/company { four_opened }
 import ./helpers/midway { contested_meeting }
 
 with scenarios
 
 test "a new member has no meetings, and a visitor has to sign in" with test_tabs {
   play(() => {
-    expect joined("ann").open_tab("/").is_visible("No meetings yet")
+    expect new_account("ann").client.open_tab("/").is_visible("No meetings yet")
     expect anonymous().send(Server.meetings.list()) fails e and e.kind is :signed_out
   })
 }
@@ -31,7 +31,7 @@ test "the list tells each person what's waiting for them, and then what was deci
 
 test "a meeting at which nobody voted is listed as having no quorum" with test_tabs {
   play(() => {
-    firm = opened()
+    firm = four_opened()
     firm.close()
     expect badges(firm.ann) == ["No quorum"]
   })

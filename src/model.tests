@@ -20,7 +20,7 @@ import ./resolutions
 import ./results
 import ./turnout { Attendance }
 import ./voting { BallotPaper, Vote }
-import ./helpers/accounts { invited, signed_in }
+import ./helpers/accounts { Member, new_account, signed_in }
 import ./helpers/company { agm_details, close_call, enter_holder }
 
 with scenarios
@@ -374,7 +374,7 @@ fn compare(terms: [Terms; 2], steps: [Step]) {
   play(() => {
     secretary = signed_in("admin")
     people = List.filled_by(seats, seat => {
-      (client, id) = invited("holder{seat}")
+      Member { client, id, .. } = new_account("holder{seat}")
       Person { client, id }
     })
 

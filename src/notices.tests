@@ -5,8 +5,9 @@ import ./people
 import ./poll
 import ./proxies
 import ./voting
+import ./helpers/accounts { Member }
 import ./helpers/calendar { on_march, wait_until }
-import ./helpers/company { Company, Member, in_draft, opened, paper_opened, set_disabled }
+import ./helpers/company { Company, four_in_draft, four_opened, paper_opened, set_disabled }
 import ./helpers/inbox { mail_to }
 import ./helpers/paper_forms { form_in_favor_of_both, save_form }
 import ./helpers/votes { name_proxy }
@@ -15,7 +16,7 @@ with scenarios
 
 test "holders hear when the voting opens and closes, and a proxy when they're named" {
   play(() => {
-    firm = in_draft()
+    firm = four_in_draft()
     since = checkpoint()
     firm.sue.client.send(Server.people.set_disabled(firm.di.id, true))
     firm.sue.client.send(Server.poll.open(firm.id, firm.revision()))
@@ -37,7 +38,7 @@ test "holders hear when the voting opens and closes, and a proxy when they're na
 
 test "mail that was held up doesn't ask for a vote at a meeting that has closed" {
   play(() => {
-    firm = in_draft()
+    firm = four_in_draft()
     set_peer("smtp", :down)
     firm.sue.client.send(Server.poll.open(firm.id, firm.revision()))
     name_proxy(firm, firm.ann, firm.bo)
@@ -73,7 +74,7 @@ test "after an outage, each holder is mailed just what's still true" (
 ) {
   set_time_limit(5m)
   play(() => {
-    firm = in_draft()
+    firm = four_in_draft()
     set_peer("smtp", :down)
     firm.sue.client.send(Server.poll.open(firm.id, firm.revision()))
     var proxy_of: List<Int> = [0, 1, 2, 3]
@@ -105,7 +106,7 @@ test "after an outage, each holder is mailed just what's still true" (
 
 test "a holder can't fill another's inbox by naming them over and over" {
   play(() => {
-    firm = opened()
+    firm = four_opened()
     wait(1m)
     since = checkpoint()
     for _ in 0..30 {
@@ -123,7 +124,7 @@ test "whoever a holder names, they cause few emails, hold up no others, and thei
 ) {
   set_time_limit(5m)
   play(() => {
-    firm = opened()
+    firm = four_opened()
     wait(1m)
     start = checkpoint()
     for proxy in named {

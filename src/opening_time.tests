@@ -6,7 +6,7 @@ import ./drafting
 import ./main { play }
 import ./meeting { Details }
 import ./helpers/calendar { on_march, wait_until }
-import ./helpers/company { Company, with_paper }
+import ./helpers/company { Company, paper_in_draft }
 import ./helpers/counts { final_totals }
 import ./helpers/votes { vote_in_favor_of_both }
 
@@ -14,7 +14,7 @@ with scenarios
 
 // Opens on Monday at 09:00, to close at 09:30.
 fn half_hour_vote() -> Company {
-  firm = with_paper()
+  firm = paper_in_draft()
   details = firm.papers().details
   brief = Details { ..details, closes_at: on_march(1, "09:30:00") }
   _ = firm.sue.client.send(Server.drafting.update(firm.id, Edit.of(details, brief)))
@@ -50,7 +50,7 @@ test "the results and the printout of a half-hour vote say when it opened, and t
 test "so do those of a vote that was closed after half an hour" with test_tabs {
   set_time_limit(2m)
   play(() => {
-    firm = with_paper()
+    firm = paper_in_draft()
     firm.open()
     wait_until(on_march(1, "09:30:00"))
     firm.close()

@@ -8,7 +8,8 @@ import ./ballot { Form }
 import ./main { play }
 import ./proxies
 import ./voting
-import ./helpers/company { Company, Member, paper_opened }
+import ./helpers/accounts { Member }
+import ./helpers/company { Company, paper_opened }
 import ./helpers/counts { final_results, final_totals }
 import ./helpers/paper_forms {
   form_in_favor_of_both, form_of, form_on_file, save_form, save_form_call,

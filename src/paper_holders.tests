@@ -7,7 +7,7 @@ import ./main { play }
 import ./meeting { Holding }
 import ./people
 import ./register
-import ./helpers/company { Company, agm_details, enter_holder, paper_opened, with_paper }
+import ./helpers/company { Company, agm_details, enter_holder, paper_in_draft, paper_opened }
 import ./helpers/inbox { mail_to }
 import ./helpers/votes { name_proxy }
 
@@ -19,7 +19,7 @@ fn names_on_paper(firm: Company) -> List<Text> {
 
 test "a holder who is entered with no address is marked, and gets no account" with test_tabs {
   play(() => {
-    firm = with_paper()
+    firm = paper_in_draft()
     tab = firm.page_of(firm.sue)
     tab.click("Register")
     tab.type("Holder's name", " ann ")
@@ -39,7 +39,7 @@ test "a holder who is entered with no address is marked, and gets no account" wi
 
 test "paper holders are on the register, get no mail and can't be proxies" with test_tabs {
   play(() => {
-    (firm, since) = (with_paper(), checkpoint())
+    (firm, since) = (paper_in_draft(), checkpoint())
     firm.open()
     wait(1m)
     expect (mail_to("ann", since).size, mail_to("bo", since).size) == (1, 1)
@@ -57,7 +57,7 @@ test "paper holders are on the register, get no mail and can't be proxies" with 
 
 test "the only holder with an account isn't offered a proxy" with test_tabs {
   play(() => {
-    firm = with_paper()
+    firm = paper_in_draft()
     bos = Seen.of(firm.papers().holders[1].holding)
     firm.sue.client.send(Server.register.remove(firm.id, firm.bo.id, bos))
     firm.open()

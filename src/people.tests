@@ -4,7 +4,7 @@ import ./account
 import ./main { play }
 import ./people
 import ./reset
-import ./helpers/accounts { id_of, invited, signed_in }
+import ./helpers/accounts { id_of, new_account, signed_in }
 import ./helpers/inbox { mailed_code }
 
 test "an admin invites someone as a secretary, demotes them, and disables them"
@@ -31,7 +31,7 @@ test "an admin invites someone as a secretary, demotes them, and disables them"
 
 test "a secretary can't give a role, or change their equals or an admin" with scenarios {
   play(() => {
-    ((ann, _), _) = (invited("ann", :secretary), invited("bo", :secretary))
+    (ann, _) = (new_account("ann", :secretary).client, new_account("bo", :secretary))
     inviting = Server.people.invite("cy", "cy@example.com", :secretary)
     expect ann.send(inviting) fails e and e.kind is :forbidden
     for person in ann.send(Server.people.list()) {
@@ -42,10 +42,11 @@ test "a secretary can't give a role, or change their equals or an admin" with sc
 
 test "an admin can disable another, even the first, but not themselves" with scenarios {
   play(() => {
-    ((ann, ann_id), first) = (invited("ann", :admin), signed_in("admin"))
-    ann.send(Server.people.set_disabled(id_of(ann, "admin"), true))
+    (ann, first) = (new_account("ann", :admin), signed_in("admin"))
+    ann.client.send(Server.people.set_disabled(id_of(ann.client, "admin"), true))
     expect first.send(Server.people.list()) fails e and e.kind is :signed_out
-    expect ann.send(Server.people.set_disabled(ann_id, true)) fails e and e.kind is :forbidden
+    expect ann.client.send(Server.people.set_disabled(ann.id, true)) fails e
+      and e.kind is :forbidden
   })
 }
 

@@ -12,8 +12,10 @@ import ./reset
 import ./resolutions
 import ./roles
 import ./voting
-import ./helpers/accounts { joined, sign_in_by_form, signed_in }
-import ./helpers/company { Company, agm_details, close_call, enter_holder, in_draft, opened }
+import ./helpers/accounts { new_account, sign_in_by_form, signed_in }
+import ./helpers/company {
+  Company, agm_details, close_call, enter_holder, four_in_draft, four_opened,
+}
 import ./helpers/inbox { invitation_codes_to }
 import ./helpers/votes { own_vote_call }
 
@@ -38,7 +40,7 @@ test "a meeting opens only with a resolution, a holder and time left to vote" {
 
 test "holders see a meeting once it opens, but can't run it, and a stranger never sees it" {
   play(() => {
-    (firm, stranger) = (in_draft(), joined("mal"))
+    (firm, stranger) = (four_in_draft(), new_account("mal").client)
     ann = firm.ann.client
     expect ann.send(Server.meetings.papers(firm.id)) fails e and e.kind is :not_found
     for member in [ann, stranger] {
@@ -71,7 +73,7 @@ fn open_afresh(firm: Company) {
 
 test "a holder can still join if the voting opens over a week after they were entered" {
   play(() => {
-    (firm, since) = (in_draft(), checkpoint())
+    (firm, since) = (four_in_draft(), checkpoint())
     enter_holder(firm.sue.client, firm.id, "Ed", 5_000)
     wait(200h)
     open_afresh(firm)
@@ -86,7 +88,7 @@ type WayIn = entered | invited_first | copied
 test "however and whenever a holder was entered, opening leaves them a link with days to run" {
   (way, age) = (each(WayIn.all), each(1h, 23h, 25h, 167h, 169h, 600h))
   play(() => {
-    var firm = in_draft()
+    var firm = four_in_draft()
     (sue, since) = (copy firm.sue.client, checkpoint())
     if way is :invited_first {
       sue.send(Server.people.invite("Ed", "ed@example.com", :member))
@@ -112,7 +114,7 @@ test "however and whenever a holder was entered, opening leaves them a link with
 
 test "opening doesn't invite anyone again whom the secretary couldn't invite by hand" {
   play(() => {
-    (firm, admin) = (in_draft(), signed_in("admin"))
+    (firm, admin) = (four_in_draft(), signed_in("admin"))
     role = each(roles.Role.all)
     admin.send(Server.people.invite("Ed", "ed@example.com", role))
     enter_holder(admin, firm.id, "Ed", 5_000)
@@ -133,7 +135,7 @@ fn is_too_late<T>(call: fn() -> T fails calls.CallError) -> Bool {
 
 test "nothing in a meeting can be edited once it has opened" {
   play(() => {
-    firm = opened()
+    firm = four_opened()
     if each(false, true) { firm.close() }
     (sue, id, papers) = (firm.sue.client, firm.id, firm.papers())
     (first, ann) = (papers.resolutions[0], papers.holders[0])
@@ -155,7 +157,7 @@ test "nothing in a meeting can be edited once it has opened" {
 
 test "the voting closes by itself at its latest closing time, even if the server was down" {
   play(() => {
-    firm = opened()
+    firm = four_opened()
     (sue, due) = (firm.sue.client, firm.papers().details.closes_at)
     expect sue.send(Server.poll.extend(firm.id, Edit.of(due, due - 1h))) fails e
       and e.message.contains("it can only be put later")
@@ -176,7 +178,7 @@ test "the voting closes by itself at its latest closing time, even if the server
 test "a secretary opens, extends and closes the voting, and a holder's page follows"
     with test_tabs {
   play(() => {
-    firm = in_draft()
+    firm = four_in_draft()
     (sue, ann) = (firm.page_of(firm.sue), firm.ann.client.open_tab("/"))
     sue.click("Open the voting")
     expect sue.screen().contains("4 holders with 1,000 shares will vote on 2 resolutions.")
@@ -212,7 +214,7 @@ fn withdraw_anns_vote(firm: Company) {
 test "the voting isn't closed early if its quorum goes while the secretary is confirming"
     with test_tabs {
   play(() => {
-    firm = opened()
+    firm = four_opened()
     firm.warn()
     wait(24h)
     firm.ann.client.send(own_vote_call(firm, firm.accounts, anns_vote))
@@ -231,7 +233,7 @@ test "after a warning, closing goes ahead just if what the secretary confirmed s
     with test_tabs {
   (had_quorum, meanwhile, is_late) = (each(true, false), each(Meanwhile.all), each(false, true))
   play(() => {
-    firm = opened()
+    firm = four_opened()
     firm.warn()
     wait(24h)
     (ann, due) = (firm.ann.client, firm.papers().details.closes_at)
@@ -270,7 +272,7 @@ test "after a warning, closing goes ahead just if what the secretary confirmed s
 
 test "a closing time that's far in the future is shown, and doesn't close anything" with test_tabs {
   play(() => {
-    firm = opened()
+    firm = four_opened()
     (sue, due) = (firm.sue.client, firm.papers().details.closes_at)
     last = time.parse("9999-12-31T23:59:59.999Z") else panic("that's a time")
     _ = sue.send(Server.poll.extend(firm.id, Edit.of(due, last)))
@@ -297,7 +299,7 @@ test "no form takes a closing time in the year 10000, and the minute before is m
     with test_tabs {
   set_time_limit(2m)
   play(() => {
-    (firm, since) = (in_draft(), checkpoint())
+    (firm, since) = (four_in_draft(), checkpoint())
     sue = test_tabs.open_blank_tab()
     sue.set_time_zone("America/New_York")
     sue.visit("/new-meeting")

@@ -8,7 +8,7 @@ import ./ballot { Form }
 import ./main { play }
 import ./proxies
 import ./voting { changed_elsewhere }
-import ./helpers/company { Company, opened, paper_opened }
+import ./helpers/company { Company, four_opened, paper_opened }
 import ./helpers/counts { final_results, final_totals }
 import ./helpers/midway { ann_carries_all }
 import ./helpers/paper_forms { save_form }
@@ -37,7 +37,7 @@ test "the last press on each resolution counts, whether it's a holder's or a pro
 ) with test_tabs {
   set_time_limit(5m)
   play(() => {
-    firm = opened()
+    firm = four_opened()
     name_proxy(firm, firm.bo, firm.cy)
     tab = firm.page_of(if is_by_proxy { firm.cy } else { firm.bo })
     if is_by_proxy { tab.click("As proxy") }

@@ -10,8 +10,8 @@ import ./meeting { Holding, Motion }
 import ./poll
 import ./register
 import ./resolutions
-import ./helpers/accounts { invited, sign_in_by_form }
-import ./helpers/company { Company, Member, in_draft, opened, paper_opened, set_disabled }
+import ./helpers/accounts { Member, new_account, sign_in_by_form }
+import ./helpers/company { Company, four_in_draft, four_opened, paper_opened, set_disabled }
 import ./helpers/midway { bo_carries_cy, contested_meeting }
 import ./helpers/paper_forms { form_in_favor_of_both, save_form, save_form_call }
 import ./helpers/votes { own_vote_call }
@@ -72,7 +72,7 @@ test "the printout has the whole result and nothing else, whoever prints it" wit
 test "a printout names the time zone that its times are in" with test_tabs {
   set_time_limit(2m)
   play(() => {
-    firm = opened()
+    firm = four_opened()
     firm.close()
     paper = open_blank_tab()
     paper.set_time_zone("America/New_York")
@@ -88,7 +88,7 @@ test "a printout names the time zone that its times are in" with test_tabs {
 test "a printout with no quorum says that nothing passed" with test_tabs {
   set_time_limit(2m)
   play(() => {
-    firm = opened()
+    firm = four_opened()
     firm.bo.client.send(own_vote_call(firm, firm.accounts, Split { in_favor: 300 }))
     wait(49h)
     paper = printout(firm, firm.sue)
@@ -103,7 +103,7 @@ test "nothing is cut off, with fifty resolutions, the longest wording and a tril
     with test_tabs {
   set_time_limit(2m)
   play(() => {
-    firm = in_draft()
+    firm = four_in_draft()
     sue = firm.sue.client
     longest = Motion { title: "W".repeat(150), wording: "w".repeat(4_000) }
     for _ in 0..48 { sue.send(Server.resolutions.add(firm.id, longest)) }
@@ -163,7 +163,7 @@ test "the results and the printout list each change of a form, and none of its v
     with test_tabs {
   set_time_limit(2m)
   play(() => {
-    (firm, (tom, _)) = (bo_carries_cy(), invited("tom", :secretary))
+    (firm, tom) = (bo_carries_cy(), new_account("tom", :secretary).client)
     wait(1h)
     tom.send(save_form_call(firm, firm.cy, form_in_favor_of_both(firm, firm.cy)))
     save_form(firm, firm.di, form_in_favor_of_both(firm, firm.di))

@@ -5,8 +5,8 @@ import ./main { play }
 import ./people
 import ./poll
 import ./voting { Vote }
-import ./helpers/accounts { joined }
-import ./helpers/company { Company, enter_holder, in_draft, opened }
+import ./helpers/accounts { new_account }
+import ./helpers/company { Company, enter_holder, four_in_draft, four_opened }
 import ./helpers/votes { name_proxy, own_vote_call, proxy_vote_call, vote_of }
 
 with scenarios
@@ -15,7 +15,7 @@ const anns_wish = Split { in_favor: 400, abstain: 100 }
 const bos_wish = Split { against: 500 }
 
 fn bo_carries_ann() -> Company {
-  firm = opened()
+  firm = four_opened()
   name_proxy(firm, firm.ann, firm.bo)
   firm
 }
@@ -96,14 +96,14 @@ test "shares don't pass along a chain of proxies, or to anyone who wasn't named"
       expect other.client.send(vote) fails e and e.kind is :forbidden
     }
 
-    expect joined("mal").send(vote) fails e and e.kind is :not_found
+    expect new_account("mal").client.send(vote) fails e and e.kind is :not_found
     firm.bo.client.send(vote)
   })
 }
 
 test "a proxy has to be another holder, whose account works" {
   play(() => {
-    firm = opened()
+    firm = four_opened()
     firm.sue.client.send(Server.people.set_disabled(firm.di.id, true))
     for unfit in [firm.ann, firm.sue] {
       expect name_proxy(firm, firm.ann, unfit) fails e and e.message.contains("another holder")
@@ -130,7 +130,7 @@ test "a proxy votes the holder's number of shares, and only until closing" {
 
 test "a holder names a proxy, sees how they voted, and removes them" with test_tabs {
   play(() => {
-    firm = opened()
+    firm = four_opened()
     ann = firm.page_of(firm.ann)
     ann.click("Proxy")
     expect ann.texts(css("[role=option]")) == ["Bo", "Cy", "Di"]
@@ -209,9 +209,9 @@ test "a holder's open page tells them when their proxy is disabled" with test_ta
 test "no screen leaves a vote to a proxy unless they can sign in" with test_tabs {
   (has_joined, is_disabled) = (each(true, false), each(false, true))
   play(() => {
-    firm = in_draft()
+    firm = four_in_draft()
     sue = firm.sue.client
-    if has_joined { _ = joined("ed") }
+    if has_joined { _ = new_account("ed") }
     enter_holder(sue, firm.id, "Ed", 1)
     ed_id = copy firm.papers().holders[4].id
     sue.send(Server.poll.open(firm.id, firm.revision()))
@@ -231,8 +231,8 @@ test "no screen leaves a vote to a proxy unless they can sign in" with test_tabs
 
 // Has that many more holders, called h0, h1 and so on, each name Bo.
 fn bo_carries_many(count: Size) -> (Company, List<TestClient>) {
-  firm = in_draft()
-  holders = List.filled_by(count, seat => joined("h{seat}"))
+  firm = four_in_draft()
+  holders = List.filled_by(count, seat => new_account("h{seat}").client)
   for seat in 0..count { enter_holder(firm.sue.client, firm.id, "h{seat}", 2) }
   firm.sue.client.send(Server.poll.open(firm.id, firm.revision()))
   for holder in holders {

@@ -5,7 +5,7 @@ import ./drafting
 import ./main { play }
 import ./meetings
 import ./reset
-import ./helpers/accounts { joined, signed_in }
+import ./helpers/accounts { new_account, signed_in }
 import ./helpers/company { agm_details, enter_holder }
 import ./helpers/inbox { mailed_code }
 
@@ -42,7 +42,7 @@ test "an invitation can be deleted once its person is off the register, and its 
 
 test "nobody is on a register twice, however their address or their name is spelled" {
   play(() => {
-    (sue, _) = (signed_in("admin"), joined("ann"))
+    (sue, _) = (signed_in("admin"), new_account("ann"))
     id = sue.send(Server.drafting.create(agm_details()))
     enter_holder(sue, id, "Ann", 500)
     again = Server.register.add(id, " ANN@Example.com", Holding { name: "Annie", shares: 1 })

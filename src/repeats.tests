@@ -10,7 +10,7 @@ import ./people
 import ./voting
 import ./helpers/accounts { signed_in }
 import ./helpers/calendar { on_march, wait_until }
-import ./helpers/company { Company, agm_details, enter_holder, paper_opened, with_paper }
+import ./helpers/company { Company, agm_details, enter_holder, paper_in_draft, paper_opened }
 import ./helpers/inbox { mail_to }
 import ./helpers/paper_forms { form_on_file }
 import ./helpers/tabs { click_each }
@@ -57,7 +57,7 @@ test "a new warning stands, though an extension canceled one that got no answer"
 
 test "a holder whose entry got no answer is on the register once, even if removed in between" {
   play(() => {
-    firm = with_paper()
+    firm = paper_in_draft()
     sue = firm.page_of(firm.sue)
     sue.click("Register")
     with_replies_lost(sue, () => add_holder(sue, "Ed", "", 50))
@@ -92,7 +92,7 @@ type Deed =
 
 fn Deed.set_up(self) -> Company {
   if self is :warn | :name_proxy | :record_form { return paper_opened() }
-  firm = with_paper()
+  firm = paper_in_draft()
   if self is not :copy_register { return firm }
   sue = firm.sue.client
   source =
@@ -245,7 +245,7 @@ test "so does a move on the agenda, while the first and its undoing are still on
   is_dragged = each(true, false)
   set_time_limit(2m)
   play(() => {
-    firm = with_paper()
+    firm = paper_in_draft()
     sue = firm.page_of(firm.sue)
     sue.set_network(:lost_reply(test_server.every_time))
     for i, title in ["Articles", "Accounts", "Articles"] {

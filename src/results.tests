@@ -9,8 +9,8 @@ import ./main { play }
 import ./meeting { Details }
 import ./poll
 import ./proxies
-import ./helpers/accounts { joined, signed_in }
-import ./helpers/company { Company, in_draft, opened, set_disabled }
+import ./helpers/accounts { new_account, signed_in }
+import ./helpers/company { Company, four_in_draft, four_opened, set_disabled }
 import ./helpers/midway { contested_meeting }
 import ./helpers/votes { name_proxy, own_vote_call, proxy_vote_call }
 
@@ -35,13 +35,13 @@ test "the results come only at closing, are the same for everyone, and outlast a
     kill()
     start([])
     expect firm.sue.client.send(asking) == results
-    expect joined("mal").send(asking) fails e and e.kind is :not_found
+    expect new_account("mal").client.send(asking) fails e and e.kind is :not_found
   })
 }
 
 test "exactly the quorum is enough, and abstaining counts toward it" {
   play(() => {
-    firm = opened()
+    firm = four_opened()
     firm.ann.client.send(own_vote_call(firm, firm.accounts, Split { in_favor: 1, abstain: 499 }))
     firm.warn_and_close()
     expect results_of(firm).decisions.map(it => it.outcome) == [:passed, :rejected]
@@ -50,7 +50,7 @@ test "exactly the quorum is enough, and abstaining counts toward it" {
 
 test "a disabled holder is shut out, but their votes and their proxy stand" {
   play(() => {
-    firm = opened()
+    firm = four_opened()
     (ann, bo) = (firm.ann.client, firm.bo.client)
     name_proxy(firm, firm.ann, firm.bo)
     ann.send(own_vote_call(firm, firm.accounts, Split { in_favor: 400, against: 100 }))
@@ -106,7 +106,7 @@ test "a holder who's enabled again can overrule their proxy, and replace one who
 
 test "a proxy's vote that races their removal never counts" {
   play(() => {
-    firm = opened()
+    firm = four_opened()
     name_proxy(firm, firm.ann, firm.bo)
     racers = [
       (copy firm.ann.client, Server.proxies.appoint(firm.id, Seen.of(some(copy firm.bo.id)), none)),
@@ -128,7 +128,7 @@ test "a proxy's vote that races their removal never counts" {
 
 test "a vote that races the closing is either counted or refused" {
   play(() => {
-    firm = opened()
+    firm = four_opened()
     firm.warn()
     move_clock(24h)
     holders = [copy firm.ann, copy firm.bo, copy firm.cy, copy firm.di]
@@ -151,7 +151,7 @@ test "a vote that races the closing is either counted or refused" {
 
 test "a vote counts once, even if the server crashes or its disk fails while it's saved" {
   play(() => {
-    firm = opened()
+    firm = four_opened()
     same_call = firm.bo.client.with_header("idempotency-key", "first-vote")
     vote = own_vote_call(firm, firm.accounts, Split { in_favor: 300 })
     _ = simulate(() => same_call.post_call(vote))
@@ -199,7 +199,7 @@ fn width_of(tab: test_tabs.BrowserTab, selector: Str) -> Text {
 
 test "a proxy's votes alone can make the quorum, and pass everything" with test_tabs {
   play(() => {
-    firm = in_draft()
+    firm = four_in_draft()
     (sue, details) = (firm.sue.client, firm.papers().details)
     _ = sue.send(Server.drafting.update(firm.id, Edit.of(details, Details {
       ..details,
@@ -226,7 +226,7 @@ test "a proxy's votes alone can make the quorum, and pass everything" with test_
 
 test "with too few shares, even a unanimous vote passes nothing" with test_tabs {
   play(() => {
-    firm = opened()
+    firm = four_opened()
     name_proxy(firm, firm.ann, firm.bo)
     for resolution_id in [firm.accounts, firm.articles] {
       firm.bo.client.send(own_vote_call(firm, resolution_id, Split { in_favor: 300 }))

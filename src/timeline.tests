@@ -10,9 +10,9 @@ import ./people
 import ./poll
 import ./resolutions
 import ./results
-import ./helpers/accounts { signed_in }
+import ./helpers/accounts { Member, signed_in }
 import ./helpers/calendar { on_march }
-import ./helpers/company { Company, Member, close_call, in_draft }
+import ./helpers/company { Company, close_call, four_in_draft }
 import ./helpers/inbox { mail_to }
 import ./helpers/votes { own_vote_call }
 
@@ -141,7 +141,7 @@ test "whatever a secretary does, the closing, the mail and the record are as the
   })
 
   play(() => {
-    firm = in_draft()
+    firm = four_in_draft()
     firm.sue.client.send(
       Server.resolutions.remove(firm.id, calls.Seen.of(firm.papers().resolutions[1]))
     )

@@ -1,7 +1,7 @@
 import test_tabs { css }
 import server/scenarios { wait }
 import ./main { play }
-import ./helpers/accounts { joined }
+import ./helpers/accounts { new_account }
 import ./helpers/midway { contested_meeting }
 
 with scenarios
@@ -26,6 +26,7 @@ test "the secretary follows who has voted, and holders see that after closing" w
     wait(3s)
     expect di.texts(css("td .status"))
       == ["Directly and by proxy", "Directly", "Directly", "Absent"]
-    expect joined("mal").send(Server.turnout.get(firm.id)) fails e and e.kind is :not_found
+    expect new_account("mal").client.send(Server.turnout.get(firm.id)) fails e
+      and e.kind is :not_found
   })
 }

@@ -2,15 +2,15 @@ import test_tabs { css }
 import server/scenarios { anonymous, kill, start, wait }
 import ./main { play }
 import ./people
-import ./helpers/accounts { joined }
-import ./helpers/company { enter_holder, in_draft, opened }
+import ./helpers/accounts { new_account }
+import ./helpers/company { enter_holder, four_in_draft, four_opened }
 import ./helpers/votes { own_vote_call, vote_of }
 
 with scenarios
 
 test "a holder divides their shares, changes their mind, and withdraws the vote" {
   play(() => {
-    firm = opened()
+    firm = four_opened()
     (ann, id, accounts) = (firm.ann.client, firm.id, firm.accounts)
     (divided, opposed) =
       (Split { in_favor: 350, against: 100, abstain: 50 }, Split { against: 500 })
@@ -30,7 +30,7 @@ test "a holder divides their shares, changes their mind, and withdraws the vote"
 
 test "a vote has to place exactly the holder's shares, on one of the meeting's resolutions" {
   play(() => {
-    firm = opened()
+    firm = four_opened()
     di = firm.di.client
     expect di.send(own_vote_call(firm, firm.accounts, Split { in_favor: 50, abstain: 1 })) fails e
       and e.message == "That adds up to 51 shares, but it has to be exactly 50."
@@ -52,10 +52,10 @@ test "a vote has to place exactly the holder's shares, on one of the meeting's r
 
 test "only someone on the register can vote" {
   play(() => {
-    firm = opened()
+    firm = four_opened()
     vote = own_vote_call(firm, firm.accounts, Split { in_favor: 50 })
     expect anonymous().send(vote) fails e and e.kind is :signed_out
-    expect joined("mal").send(vote) fails e and e.kind is :not_found
+    expect new_account("mal").client.send(vote) fails e and e.kind is :not_found
     expect firm.sue.client.send(vote) fails e and e.message == "You hold no shares at this meeting."
     expect firm.sue.client.send(Server.voting.my_ballot(firm.id)) is none
   })
@@ -63,7 +63,7 @@ test "only someone on the register can vote" {
 
 test "nobody votes before the voting opens" {
   play(() => {
-    firm = in_draft()
+    firm = four_in_draft()
     enter_holder(firm.sue.client, firm.id, "Sue", 50)
     vote = own_vote_call(firm, firm.accounts, Split { in_favor: 50 })
     expect firm.di.client.send(vote) fails e and e.kind is :not_found
@@ -73,7 +73,7 @@ test "nobody votes before the voting opens" {
 
 test "nobody votes once the secretary has closed the voting, or its time has passed" {
   play(() => {
-    firm = opened()
+    firm = four_opened()
     if each(true, false) { firm.close() } else { wait(48h) }
     expect firm.di.client.send(own_vote_call(firm, firm.accounts, Split { in_favor: 50 })) fails e
       and e.message == "The voting has closed."
@@ -82,7 +82,7 @@ test "nobody votes once the secretary has closed the voting, or its time has pas
 
 test "a vote outlasts a restart, and can be sent again if its reply was lost" {
   play(() => {
-    firm = opened()
+    firm = four_opened()
     same_call = firm.di.client.with_header("idempotency-key", "first-vote")
     vote = own_vote_call(firm, firm.accounts, Split { in_favor: 50 })
     same_call.send(vote)
@@ -97,7 +97,7 @@ test "a vote outlasts a restart, and can be sent again if its reply was lost" {
 
 test "a holder's ballot shows each vote as they make it" with test_tabs {
   play(() => {
-    firm = opened()
+    firm = four_opened()
     tab = firm.page_of(firm.bo)
     expect tab.is_visible("Your 300 shares: voted on 0 of 2 resolutions")
     tab.click("Against: Accounts")
@@ -124,7 +124,7 @@ test "a holder's ballot shows each vote as they make it" with test_tabs {
 
 test "a choice that's left blank in a division gets no shares" with test_tabs {
   play(() => {
-    firm = opened()
+    firm = four_opened()
     tab = firm.page_of(firm.di)
     tab.click("For: Accounts")
     tab.click("Divide shares: Accounts")
@@ -142,7 +142,7 @@ test "a choice that's left blank in a division gets no shares" with test_tabs {
 
 test "a vote gets through a bad network, and isn't shown as saved if it doesn't" with test_tabs {
   play(() => {
-    firm = opened()
+    firm = four_opened()
     tab = firm.page_of(firm.di)
     tab.set_network(each(:lost_request(1), :lost_reply(1), :repeat(5s)))
     tab.click("For: Accounts")
@@ -158,7 +158,7 @@ test "a vote gets through a bad network, and isn't shown as saved if it doesn't"
 
 test "a holder can correct a vote that's still being saved" with test_tabs {
   play(() => {
-    firm = opened()
+    firm = four_opened()
     tab = firm.page_of(firm.di)
     tab.set_network(:late_request(2s))
     tab.click("For: Accounts")
@@ -171,7 +171,7 @@ test "a holder can correct a vote that's still being saved" with test_tabs {
 
 test "a vote that arrives after closing is refused, and the holder is told" with test_tabs {
   play(() => {
-    firm = opened()
+    firm = four_opened()
     tab = firm.page_of(firm.di)
     tab.set_network(:late_request(5s))
     tab.click("For: Accounts")
@@ -185,7 +185,7 @@ test "a vote that arrives after closing is refused, and the holder is told" with
 test "a page that's open stops showing a holder's votes when they're disabled" with test_tabs {
   set_time_limit(2m)
   play(() => {
-    firm = opened()
+    firm = four_opened()
     tab = firm.page_of(firm.di)
     tab.click("For: Accounts")
     expect tab.is_visible("You voted 50 for.")

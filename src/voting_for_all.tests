@@ -14,9 +14,9 @@ import ./proxies
 import ./register
 import ./resolutions
 import ./voting { Vote, changed_elsewhere }
-import ./helpers/accounts { joined }
+import ./helpers/accounts { new_account }
 import ./helpers/calendar { on_march, wait_until }
-import ./helpers/company { Company, enter_holder, with_paper }
+import ./helpers/company { Company, enter_holder, paper_in_draft }
 import ./helpers/counts { final_record_of_forms, final_results, final_totals }
 import ./helpers/midway { ann_carries_all }
 import ./helpers/paper_forms { form_of, form_on_file, save_form }
@@ -166,7 +166,7 @@ test "a press is refused unless its sender carries someone and the voting is ope
         and e.message == "You aren't anyone's proxy at this meeting."
     }
 
-    expect joined("mal").send(press) fails e and e.kind is :not_found
+    expect new_account("mal").client.send(press) fails e and e.kind is :not_found
     expect anonymous().send(press) fails e and e.kind is :signed_out
     expect firm.ann.client.send(press_for_all_call(firm, "made-up", :in_favor)) fails e
       and e.message == "This meeting has no such resolution."
@@ -178,7 +178,7 @@ test "a press is refused unless its sender carries someone and the voting is ope
 
 test "a press on a draft is refused" {
   play(() => {
-    firm = with_paper()
+    firm = paper_in_draft()
     expect firm.sue.client.send(press_for_all_call(firm, firm.accounts, :in_favor)) fails e
       and e.message == "The voting hasn't opened yet."
   })
@@ -326,7 +326,7 @@ test "a press covers 499 of the largest holdings, though the screen shows ten" w
 
 // A meeting with 50 resolutions, at which Ann holds one share and the rest are on paper.
 fn ann_carries_499() -> Company {
-  earlier = with_paper()
+  earlier = paper_in_draft()
   sue = earlier.sue.client
   id = sue.send(Server.drafting.create(earlier.papers().details))
   for number in 1..=50 {

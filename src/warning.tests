@@ -4,7 +4,7 @@ import server/scenarios { checkpoint, set_peer, wait }
 import ./main { play }
 import ./poll
 import ./helpers/calendar { on_march, wait_until }
-import ./helpers/company { of_three, three_opened }
+import ./helpers/company { three_in_draft, three_opened }
 import ./helpers/inbox { mail_to }
 
 with scenarios
@@ -40,7 +40,7 @@ test "a warning is mailed to every holder once, and shown on the meeting's page"
 
 test "only a secretary warns, and only while the voting is open" {
   play(() => {
-    firm = of_three()
+    firm = three_in_draft()
     expect firm.warn() fails e and e.message == "The voting hasn't opened yet."
     firm.open()
     expect firm.ann.client.send(Server.poll.warn(firm.id)) fails e and e.kind is :forbidden

@@ -22,15 +22,16 @@ pub fn sign_in_by_form(tab: BrowserTab, name: Str, password: Str) {
   tab.click("Sign in")
 }
 
-// Returns someone whom the admin has invited, and their account's id.
-pub fn invited(name: Str, role: Role = :member) -> (TestClient, Text) {
+// `id` is their account's, or their place on a register if they have none.
+pub data Member { client: TestClient, id: Text, shares: Int = 0 }
+
+// Has the admin invite someone, who accepts and signs in.
+pub fn new_account(name: Str, role: Role = :member) -> Member {
   (admin, since) = (signed_in("admin"), checkpoint())
   admin.send(Server.people.invite(name, "{name}@example.com", role))
   anonymous().send(Server.reset.set_password(mailed_code(name, since), "a-password"))
-  (signed_in(name), id_of(admin, name))
+  Member { client: signed_in(name), id: id_of(admin, name) }
 }
-
-pub fn joined(name: Str) -> TestClient { invited(name).0 }
 
 pub fn id_of(staff: TestClient, name: Str) -> Text {
   everyone = staff.send(Server.people.list())

@@ -2,7 +2,7 @@
 import server/scenarios { checkpoint, wait }
 import ../../share/shares { Split }
 import ../ballot { Form }
-import ./company { Company, opened, paper_opened, with_paper }
+import ./company { Company, four_opened, paper_in_draft, paper_opened }
 import ./inbox { mail_to }
 import ./paper_forms { form_of, save_form }
 import ./votes { all_against, name_proxy, own_vote_call, proxy_vote_call, vote_in_favor_of_both }
@@ -10,7 +10,7 @@ import ./votes { all_against, name_proxy, own_vote_call, proxy_vote_call, vote_i
 // Ann divides her shares on the accounts, and leaves the articles to Bo. Cy votes only on the
 // accounts. Di names Cy, who does nothing for them.
 pub fn contested_meeting() -> Company {
-  firm = opened()
+  firm = four_opened()
   name_proxy(firm, firm.ann, firm.bo)
   name_proxy(firm, firm.di, firm.cy)
   firm.bo.client.send(proxy_vote_call(firm, firm.ann, firm.accounts, Split { against: 500 }))
@@ -45,7 +45,7 @@ pub fn bo_carries_cy() -> Company {
 // Ann holds 400 shares. She carries Bo's 300, Cy's 200, and by a form that only names her,
 // Di's 100.
 pub fn ann_carries_all() -> Company {
-  firm = with_paper(has_cy_joined: true)
+  firm = paper_in_draft(has_cy_joined: true)
   firm.open()
   for holder in [firm.bo, firm.cy] { name_proxy(firm, holder, firm.ann) }
   save_form(firm, firm.di, Form { proxy_id: firm.ann.id })

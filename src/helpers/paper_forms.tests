@@ -4,7 +4,8 @@ import ../../share/shares { Split }
 import ../access { FormFile }
 import ../ballot { Form }
 import ../forms
-import ./company { Company, Member }
+import ./accounts { Member }
+import ./company { Company }
 import ./votes { all_in_favor }
 
 // `first` is its vote on the accounts, and `second` on the articles.

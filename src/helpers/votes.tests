@@ -4,7 +4,8 @@ import calls { ExportCall, Seen }
 import ../../share/shares { Choice, Split }
 import ../proxies
 import ../voting { Vote }
-import ./company { Company, Member }
+import ./accounts { Member }
+import ./company { Company }
 
 pub fn all_in_favor(holder: Member) -> Split { Split { in_favor: holder.shares } }
 
