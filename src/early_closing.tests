@@ -6,11 +6,10 @@ import ../share/shares { Split }
 import ./count { Outcome, Tally }
 import ./main { play }
 import ./poll
-import ./results
 import ./voting
 import ./helpers/calendar { on_march, wait_until }
 import ./helpers/company { Company, close_call, paper_opened, three_opened }
-import ./helpers/counts { final_results, final_totals, first_decision }
+import ./helpers/counts { final_results, final_totals, first_decision, results_seen_by }
 import ./helpers/paper_forms { form_in_favor_of_both, form_of, save_form }
 import ./helpers/votes {
   all_in_favor, name_proxy, own_vote_call, proxy_vote_call, vote_in_favor_of_accounts,
@@ -43,7 +42,7 @@ test "with a quorum and votes still to come, closing takes a full 24 hours' warn
     // Each call takes a few milliseconds to arrive.
     expect firm.papers().stage is :closed(at) and at.round_down(1s) == on_march(2, "10:00:00")
     expect first_decision(firm) == (Tally { in_favor: 500, absent: 500 }, Outcome.passed)
-    expect firm.bo.client.send(Server.results.get(firm.id))?.exceptions.warned_at?.round_down(1s)
+    expect results_seen_by(firm, firm.bo).exceptions.warned_at?.round_down(1s)
       == on_march(1, "10:00:00")
   })
 }
@@ -109,8 +108,7 @@ test "a warning that an extension has canceled doesn't allow closing" {
     expect_refusal(firm)
     firm.extend(24h)
     wait_until(on_march(10, "09:01:00"))
-    expect firm.bo.client.send(Server.results.get(firm.id))?.exceptions.extended_from
-      == on_march(8, "09:00:00")
+    expect results_seen_by(firm, firm.bo).exceptions.extended_from == on_march(8, "09:00:00")
   })
 }
 

@@ -10,15 +10,12 @@ import ./meeting { Details }
 import ./poll
 import ./proxies
 import ./helpers/accounts { new_account, signed_in }
-import ./helpers/company { Company, four_in_draft, four_opened, set_disabled }
+import ./helpers/company { four_in_draft, four_opened, set_disabled }
+import ./helpers/counts { results_seen_by }
 import ./helpers/midway { contested_meeting }
 import ./helpers/votes { name_proxy, own_vote_call, proxy_vote_call }
 
 with scenarios
-
-fn results_of(firm: Company) -> Results {
-  firm.di.client.send(Server.results.get(firm.id)) else panic("the voting is still open")
-}
 
 test "the results come only at closing, are the same for everyone, and outlast a restart" {
   play(() => {
@@ -26,7 +23,7 @@ test "the results come only at closing, are the same for everyone, and outlast a
     asking = Server.results.get(firm.id)
     expect firm.sue.client.send(asking) is none and firm.ann.client.send(asking) is none
     firm.warn_and_close()
-    results = results_of(firm)
+    results = results_seen_by(firm, firm.di)
     expect results.present == 950 and results.has_quorum
     expect results.decisions.map(it => (it.tally, it.needed, it.outcome)) == [
       (Tally { in_favor: 410, against: 340, abstain: 200, absent: 50 }, 376, Outcome.passed),
@@ -44,7 +41,7 @@ test "exactly the quorum is enough, and abstaining counts toward it" {
     firm = four_opened()
     firm.ann.client.send(own_vote_call(firm, firm.accounts, Split { in_favor: 1, abstain: 499 }))
     firm.warn_and_close()
-    expect results_of(firm).decisions.map(it => it.outcome) == [:passed, :rejected]
+    expect results_seen_by(firm, firm.di).decisions.map(it => it.outcome) == [:passed, :rejected]
   })
 }
 
@@ -65,7 +62,7 @@ test "a disabled holder is shut out, but their votes and their proxy stand" {
       and e.message.contains("They've left their own instructions")
     bo.send(proxy_vote_call(firm, firm.ann, firm.articles, Split { against: 500 }))
     firm.warn_and_close()
-    results = results_of(firm)
+    results = results_seen_by(firm, firm.di)
     expect results.present == 500 and results.has_quorum
     expect results.decisions.map(it => (it.tally, it.outcome)) == [
       (Tally { in_favor: 400, against: 100, absent: 500 }, Outcome.passed),
@@ -79,7 +76,7 @@ test "disabling a voter, a proxy or someone who's absent changes no vote that's 
     firm = contested_meeting()
     set_disabled(firm, each(firm.ann, firm.bo, firm.cy, firm.di), true)
     firm.warn_and_close()
-    results = firm.sue.client.send(Server.results.get(firm.id)) else panic("it has closed")
+    results = results_seen_by(firm, firm.sue)
     expect results.present == 950
     expect results.decisions.map(it => it.tally) == [
       Tally { in_favor: 410, against: 340, abstain: 200, absent: 50 },
@@ -99,7 +96,7 @@ test "a holder who's enabled again can overrule their proxy, and replace one who
     ann.send(Server.proxies.appoint(firm.id, Seen.of(some(copy firm.bo.id)), firm.di.id))
     expect firm.di.client.send(Server.proxies.carried(firm.id)).map(it => it.shares) == [500]
     firm.warn_and_close()
-    expect results_of(firm).decisions[1].tally
+    expect results_seen_by(firm, firm.di).decisions[1].tally
       == Tally { in_favor: 99, against: 201, abstain: 500, absent: 200 }
   })
 }
@@ -121,8 +118,8 @@ test "a proxy's vote that races their removal never counts" {
     })
 
     firm.close()
-    expect results_of(firm).present == 0
-    expect results_of(firm).decisions[0].tally == Tally { absent: 1_000 }
+    expect results_seen_by(firm, firm.di).present == 0
+    expect results_seen_by(firm, firm.di).decisions[0].tally == Tally { absent: 1_000 }
   })
 }
 
@@ -143,7 +140,7 @@ test "a vote that races the closing is either counted or refused" {
         if holder.client.post_call(vote).status() == 200 { holder.shares } else { 0 }
       })
 
-      expect results_of(firm).decisions[0].tally
+      expect results_seen_by(firm, firm.di).decisions[0].tally
         == Tally { in_favor: accepted.sum(), absent: 1_000 - accepted.sum() }
     })
   })
@@ -157,7 +154,7 @@ test "a vote counts once, even if the server crashes or its disk fails while it'
     _ = simulate(() => same_call.post_call(vote))
     same_call.send(vote)
     firm.close()
-    expect results_of(firm).decisions[0].tally == Tally { in_favor: 300, absent: 700 }
+    expect results_seen_by(firm, firm.di).decisions[0].tally == Tally { in_favor: 300, absent: 700 }
   })
 }
 

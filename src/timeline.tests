@@ -9,10 +9,10 @@ import ./main { play }
 import ./people
 import ./poll
 import ./resolutions
-import ./results
 import ./helpers/accounts { Member, signed_in }
 import ./helpers/calendar { on_march }
 import ./helpers/company { Company, close_call, four_in_draft }
+import ./helpers/counts { results_seen_by }
 import ./helpers/inbox { mail_to }
 import ./helpers/votes { own_vote_call }
 
@@ -157,8 +157,7 @@ test "whatever a secretary does, the closing, the mail and the record are as the
     }
 
     for seat, name in names { expect mail_to(name, since).size == model.mails[seat] }
-    noted =
-      firm.sue.client.send(Server.results.get(firm.id))?.exceptions else panic("it has closed")
+    noted = results_seen_by(firm, firm.sue).exceptions
     opening = on_march(1, "09:00:00")
     expect noted.opened_at?.round_down(1m) == opening
     expect noted.warned_at?.round_down(1h) == model.warned_at.map(hours => opening + 1h * hours)
