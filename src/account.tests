@@ -1,7 +1,9 @@
-import test_tabs { open_tab }
-import server/scenarios { Reply, anonymous, checkpoint }
+import test_tabs { css, open_tab }
+import server/scenarios { Reply, anonymous, checkpoint, wait }
 import ./main { play }
+import ./people
 import ./helpers/accounts { new_account, sign_in_by_form }
+import ./helpers/company { mill_opened }
 import ./helpers/inbox { mailed_code }
 
 fn post_join(name: Str, code: Text?) -> Reply {
@@ -30,5 +32,27 @@ test "nobody joins without the code that was mailed to their address" with scena
     refusal = if anyone_may_join { "That code is wrong" } else { "You need an invitation" }
     expect post_join("bo", code).contains(refusal)
     expect anonymous().send(Server.account.sign_in("bo@example.com", "a-password")) fails _
+  })
+}
+
+test "a visitor can only sign in, and a direct request to join is refused"
+    with scenarios, test_tabs {
+  play(() => {
+    (firm, since) = (mill_opened(), checkpoint())
+    for address in [Text("/"), "/meetings/{firm.id}"] {
+      tab = open_tab(address)
+      expect tab.texts(css("button")) == ["Sign in"]
+      expect tab.texts(css("a")) == ["Forgot your password?"]
+    }
+
+    everyone = firm.sue.client.send(Server.people.list())
+    code: Text? = each(none, some(""), some("123456"))
+    expect anonymous().send(Server.account.join("Ed", "ed@example.com", "a-password", code)) fails e
+      and e.kind is :forbidden
+      and e.message == "You need an invitation to join."
+    wait(1m)
+    expect since.outgoing_calls("MAIL ").is_empty()
+    expect firm.sue.client.send(Server.people.list()) == everyone
+    expect anonymous().send(Server.account.sign_in("ed@example.com", "a-password")) fails _
   })
 }

@@ -8,7 +8,7 @@ import ./main { play }
 import ./poll
 import ./voting
 import ./helpers/calendar { on_march, wait_until }
-import ./helpers/company { Company, close_call, paper_opened, three_opened }
+import ./helpers/company { Company, close_call, mill_opened, paper_opened, three_opened }
 import ./helpers/counts { final_results, final_totals, first_decision, results_seen_by }
 import ./helpers/paper_forms { form_in_favor_of_both, form_of, save_form }
 import ./helpers/votes {
@@ -118,7 +118,9 @@ test "the secretary's screen says what they can do or when, and follows the cloc
     vote_in_favor_of_accounts(firm, firm.ann)
     wait_until(on_march(1, "10:00:00"))
     monday = firm.page_of(firm.sue)
-    expect advice(monday).ends_with("or until 24 hours after you warn the holders.")
+    expect advice(monday)
+      == "You can't close the voting until every holding has voted on everything, "
+        + "or until 24 hours after you warn the holders."
     monday.click("Warn the holders")
     monday.click("Send the warning")
     monday.close()
@@ -144,7 +146,8 @@ test "on the last day, the screen offers no warning" with test_tabs {
     wait_until(on_march(7, "09:00:00"))
     sue = firm.page_of(firm.sue)
     expect advice(sue)
-      .ends_with("It closes by itself within 24 hours, so it's too late for a warning.")
+      == "You can't close the voting until every holding has voted on everything. "
+        + "It closes by itself within 24 hours, so it's too late for a warning."
     expect sue.is_disabled("Close and count") and not sue.is_visible("Warn the holders")
     expect firm.ann.client.send(Server.poll.choices(firm.id)) fails e and e.kind is :forbidden
   })
@@ -229,11 +232,30 @@ test "while a holder with an account has a form, it takes a warning" with test_t
         + "You can't close the voting until 24 hours after you warn the holders."
     sue.click("Warn the holders")
     sue.click("Send the warning")
-    expect advice(sue).ends_with("You can't close the voting until Mar 2, 2027, 9:01 AM.")
+    expect advice(sue)
+      == "A holder with an account needs time to object to their paper form, so it takes a warning. "
+        + "You can't close the voting until Mar 2, 2027, 9:01 AM."
     sue.close()
     expect_refusal(firm)
     wait(24h)
     firm.close()
     expect final_results(firm).present == 1_000
+  })
+}
+
+test "on the last day, a form from a holder with an account leaves no way to close early"
+    with test_tabs {
+  play(() => {
+    firm = mill_opened()
+    vote_in_favor_of_accounts(firm, firm.ann)
+    save_form(firm, firm.bo, form_of(firm, all_in_favor(firm.bo), none))
+    wait_until(on_march(7, "21:00:00"))
+    sue = firm.page_of(firm.sue)
+    expect advice(sue)
+      == "A holder with an account needs time to object to their paper form, so it takes a warning. "
+        + "It closes by itself within 24 hours, so it's too late for a warning."
+    expect sue.screen().contains("2 are still missing:")
+    expect sue.texts(css(".missing-forms li")) == ["Cy", "Di"]
+    expect sue.is_disabled("Close and count") and not sue.is_visible("Warn the holders")
   })
 }

@@ -4,12 +4,13 @@ import server/scenarios { wait }
 import ../share/shares { Split }
 import ./main { play }
 import ./helpers/accounts { Member, new_account }
-import ./helpers/company { Company, paper_opened, set_disabled }
+import ./helpers/company { Company, mill_opened, paper_opened, set_disabled }
 import ./helpers/counts { final_record_of_forms }
 import ./helpers/midway { bo_carries_cy, cys_form }
 import ./helpers/paper_forms {
   form_in_favor_of_both, form_of, form_on_file, save_form, save_form_call,
 }
+import ./helpers/tabs { click_each }
 import ./helpers/votes { all_against, own_vote_call }
 
 with scenarios, test_tabs
@@ -153,5 +154,16 @@ test "a form whose reply is lost is recorded once" {
     expect sue.is_visible("Replace the form")
     firm.close()
     expect final_record_of_forms(firm) == ["recorded by sue"]
+  })
+}
+
+test "a form that was divided all under one choice is marked as that choice when it's replaced" {
+  play(() => {
+    firm = mill_opened()
+    sue = form_page(firm, firm.cy)
+    click_each(sue, ["Record a form", "Divided: 1. Accounts"])
+    sue.type("Shares for", "200")
+    click_each(sue, ["Save the form", "Replace the form"])
+    expect sue.is_checked("For: 1. Accounts") and not sue.is_visible("Shares for")
   })
 }

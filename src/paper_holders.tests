@@ -1,14 +1,18 @@
 // Holders who have no account.
 import calls { Edit, Seen }
-import test_tabs { css }
+import test_tabs { BrowserTab, css }
 import server/scenarios { checkpoint, wait }
+import ./ballot { Form }
 import ./drafting
 import ./main { play }
 import ./meeting { Holding }
 import ./people
 import ./register
-import ./helpers/company { Company, agm_details, enter_holder, paper_in_draft, paper_opened }
+import ./helpers/company {
+  Company, agm_details, enter_holder, mill_in_draft, paper_in_draft, paper_opened, set_disabled,
+}
 import ./helpers/inbox { mail_to }
+import ./helpers/paper_forms { save_form }
 import ./helpers/votes { name_proxy }
 
 with scenarios
@@ -78,5 +82,33 @@ test "a copied register has the same paper holders, who can be edited and remove
     _ = sue.send(Server.register.update(next.id, firm.cy.id, renaming))
     sue.send(Server.register.remove(next.id, firm.di.id, Seen.of(holders[3].holding)))
     expect names_on_paper(next) == ["Cyd"] and names_on_paper(firm) == ["Cy", "Di"]
+  })
+}
+
+fn holders_found(tab: BrowserTab, search: Str) -> List<Text> {
+  tab.type("Find a holder", search)
+  wait(1s)
+  tab.texts(css(".who > .row"))
+}
+
+test "the register's marks and its search go by the stage, and by who is looking" with test_tabs {
+  play(() => {
+    firm = mill_in_draft()
+    sue = firm.page_of(firm.sue)
+    sue.click("Register")
+    expect holders_found(sue, "") == ["Ann", "Bo Invited", "Cy On paper", "Di On paper"]
+    set_disabled(firm, firm.bo, true)
+    wait(3s)
+    expect holders_found(sue, "") == ["Ann", "Bo Disabled", "Cy On paper", "Di On paper"]
+    expect holders_found(sue, "mill") == ["Bo Disabled"]
+
+    firm.open()
+    save_form(firm, firm.cy, Form { proxy_id: firm.ann.id })
+    wait(3s)
+    expect holders_found(sue, "") == ["Ann", "Bo", "Cy On paper", "Di On paper"]
+    expect holders_found(sue, "Ann") == ["Ann", "Cy On paper"]
+    ann = firm.page_of(firm.ann)
+    ann.click("Register")
+    expect holders_found(ann, "Ann") == ["Ann"]
   })
 }

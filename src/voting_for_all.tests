@@ -14,9 +14,9 @@ import ./proxies
 import ./register
 import ./resolutions
 import ./voting { Vote, changed_elsewhere }
-import ./helpers/accounts { new_account }
+import ./helpers/accounts { Member, new_account }
 import ./helpers/calendar { on_march, wait_until }
-import ./helpers/company { Company, enter_holder, paper_in_draft }
+import ./helpers/company { Company, enter_holder, mill_opened, paper_in_draft }
 import ./helpers/counts { final_record_of_forms, final_results, final_totals }
 import ./helpers/midway { ann_carries_all }
 import ./helpers/paper_forms { form_of, form_on_file, save_form }
@@ -345,4 +345,27 @@ fn ann_carries_499() -> Company {
   }
 
   firm
+}
+
+fn divide_all(tab: BrowserTab, subject: Str, field: Str, holder: Member) {
+  tab.click("Divide shares: {subject}")
+  tab.type(field, "{holder.shares}")
+  tab.click("Save vote")
+}
+
+test "a division that puts a whole holding under one choice is marked as that choice"
+    with test_tabs {
+  play(() => {
+    firm = mill_opened()
+    for holder in [firm.bo, firm.di] { save_form(firm, holder, Form { proxy_id: firm.ann.id }) }
+    ann = firm.page_of(firm.ann)
+    divide_all(ann, "Accounts", "Shares against", firm.ann)
+    expect ann.texts(css("[aria-pressed=true]")) == ["Against"]
+
+    ann.click("As proxy")
+    divide_all(ann, "Accounts, for Bo", "Shares abstaining", firm.bo)
+    expect marked(ann).is_empty()
+    divide_all(ann, "Accounts, for Di", "Shares abstaining", firm.di)
+    expect marked(ann) == ["Abstain"]
+  })
 }

@@ -1,10 +1,11 @@
 // The company that most scenes begin with, and what its secretary does. Sue is the secretary, and
-// holds no shares. There are three meetings to start from, each with a quorum of 50%:
+// holds no shares. There are four meetings to start from, each with a quorum of 50%:
 //
 //                   Ann  Bo   Cy            Di            closes            resolutions
 //   four_in_draft   500  300  150           50            in 48 hours       Accounts, Articles
 //   three_in_draft  500  400  100           none          8 March at 09:00  Accounts
 //   paper_in_draft  400  300  200 on paper  100 on paper  8 March at 09:00  Accounts, Articles
+//   mill_in_draft   the same, but Bo is only invited      when it's told    Accounts
 import calls { Edit, ExportCall, Seen }
 import test_tabs { BrowserTab }
 import server/scenarios { TestClient, anonymous, wait }
@@ -81,6 +82,17 @@ pub fn paper_in_draft(has_bo_joined: Bool = true, has_cy_joined: Bool = false) -
 pub fn paper_opened(has_bo_joined: Bool = true) -> Company {
   opened_and_mailed(paper_in_draft(has_bo_joined))
 }
+
+// Bo's address is bo@mill.example. The accounts need more than half of the votes.
+pub fn mill_in_draft(closes_at: Moment = on_march(8, "09:00:00")) -> Company {
+  draft(
+    Details { ..agm_details(), closes_at },
+    [Motion { title: "Accounts" }],
+    [:online(400), :invited(300, "bo@mill.example"), :on_paper(200), :on_paper(100)],
+  )
+}
+
+pub fn mill_opened() -> Company { opened_and_mailed(mill_in_draft()) }
 
 fn opened_and_mailed(take firm: Company) -> Company {
   firm.open()
