@@ -34,7 +34,6 @@ article > p, form > p { margin-block: 0 }
 .sign-in-again[open] { display: grid; gap: 1rem }
 .sign-in-again > .row { order: -1 }
 .sign-in-again::backdrop { background: var(--background) }
-fieldset[name=code] { display: contents }
 
 /* Text that the secretary has written, with its line breaks */
 .wording { max-width: 70ch; white-space: pre-line; overflow-wrap: anywhere }

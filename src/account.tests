@@ -1,14 +1,9 @@
 import test_tabs { css, open_tab }
-import server/scenarios { Reply, anonymous, checkpoint, wait }
+import server/scenarios { anonymous, checkpoint, wait }
 import ./main { play }
 import ./people
 import ./helpers/accounts { new_account, sign_in_by_form }
 import ./helpers/company { mill_opened }
-import ./helpers/inbox { mailed_code }
-
-fn post_join(name: Str, code: Text?) -> Reply {
-  anonymous().post_call(Server.account.join(name, "{name}@example.com", "a-password", code))
-}
 
 test "signing in takes the right password, which its owner can change" with scenarios, test_tabs {
   play(() => {
@@ -21,17 +16,6 @@ test "signing in takes the right password, which its owner can change" with scen
     tab.type("New password", "another-password")
     tab.click("Change password")
     expect tab.is_visible("Your password has been changed.")
-  })
-}
-
-test "nobody joins without the code that was mailed to their address" with scenarios {
-  play(() => {
-    since = checkpoint()
-    _ = post_join("ann", none)
-    code = if anyone_may_join { mailed_code("ann", since) } else { "" }
-    refusal = if anyone_may_join { "That code is wrong" } else { "You need an invitation" }
-    expect post_join("bo", code).contains(refusal)
-    expect anonymous().send(Server.account.sign_in("bo@example.com", "a-password")) fails _
   })
 }
 
