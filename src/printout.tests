@@ -4,7 +4,7 @@ import calls { Edit }
 import test_tabs { BrowserTab, css, open_blank_tab }
 import server/scenarios { wait }
 import ../share/shares { Split }
-import ../site/src/minutes_card { Printer }
+import ../site/src/printer { Printer }
 import ./main { play }
 import ./meeting { Holding, Motion }
 import ./poll

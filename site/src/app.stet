@@ -9,8 +9,8 @@ import ./details_screens
 import ./form_screen
 import ./meeting_screen
 import ./meetings_screen
-import ./minutes_card { BrowserPrinter, Printer }
 import ./people_screen
+import ./printer { BrowserPrinter, Printer }
 import ./reset_screens
 import ./sign_in { Welcome }
 

@@ -7,7 +7,7 @@ import ../../src/account
 import ../../src/meeting { Holding }
 import ../../src/meetings { Papers }
 import ./layout { Shell }
-import ./minutes_card { Printer }
+import ./printer { Printer }
 import ./resolution_text { ResolutionText }
 
 view BlankFormScreen(

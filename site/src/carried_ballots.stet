@@ -9,8 +9,8 @@ import ../../src/meeting { Resolution }
 import ../../src/meetings { Papers }
 import ../../src/proxies
 import ../../src/voting { BallotPaper, Vote }
+import ./holders { name_of }
 import ./presses { Press, Single }
-import ./register_table { name_of }
 import ./resolution_text { ResolutionText }
 import ./vote_buttons { ButtonsForAll, VoteButtons }
 

@@ -2,10 +2,10 @@
 import calls { Edit }
 import editing { Draft }
 import router
-import ../../share/closing_time
 import ../../src/drafting
 import ../../src/meeting { Details }
 import ../../src/meetings
+import ./closing_time_field { ClosingTimeField }
 import ./layout { Field, Shell }
 import ./repeats
 
@@ -91,13 +91,4 @@ view DetailsFields(edit details: Draft<Details>) {
   <p class="muted">
     "The time is in your own time zone. Unless at least the quorum takes part, nothing passes."
   </p>
-}
-
-pub view ClosingTimeField(edit closes_at: Draft<Moment>) {
-  <div>
-    <Field label="Voting closes" type="datetime-local" value={edit @closes_at} required/>
-
-    // A longer year never reaches the server, and the form only says that it isn't a date.
-    if @closes_at.text().cut('-').0.size > 4 { <small role="status">{closing_time.too_far}</small> }
-  </div>
 }

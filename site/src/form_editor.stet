@@ -7,9 +7,8 @@ import ../../src/access { FormFile }
 import ../../src/ballot { Form }
 import ../../src/forms
 import ../../src/meetings { Holder, Papers }
+import ./holders { name_of, proxy_options }
 import ./layout { Field }
-import ./proxy_card { candidates }
-import ./register_table { name_of }
 import ./vote_buttons { Typed }
 
 table Mark | label: Str | choice: Choice? {
@@ -85,7 +84,7 @@ pub view FormEditor(papers: Papers, holder: Holder, start: FormFile, on.close) {
         placeholder="None"
         value={edit @draft.proxy_id}
         saved={@first.proxy_id.map(id => combobox.Option { value: id, label: name_of(papers, id) })}
-        options={candidates(papers, holder.id, @search)}
+        options={proxy_options(papers, holder.id, @search)}
         on.search={@search = value}
       />
     </label>

@@ -8,8 +8,8 @@ import ../../src/ballot { Form }
 import ../../src/forms
 import ../../src/meetings { Holder, Papers }
 import ./form_editor { FormEditor }
+import ./holders { name_of }
 import ./layout { Shell }
-import ./register_table { name_of }
 
 view FormScreen(id: Text, holder_id: Text) at "/meetings/{id}/forms/{holder_id}" in Shell {
   live papers = await Server.meetings.papers(id)

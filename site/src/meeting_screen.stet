@@ -11,10 +11,11 @@ import ../../src/voting
 import ./agenda_editor { AgendaEditor }
 import ./carried_ballots { CarriedBallots }
 import ./facts_card { FactsCard }
+import ./holders { possible_proxies }
 import ./layout { Shell }
 import ./minutes_card { MinutesCard }
 import ./own_ballot { OwnBallot }
-import ./proxy_card { ProxyCard, possible_proxies }
+import ./proxy_card { ProxyCard }
 import ./register_editor { RegisterEditor }
 import ./register_table { RegisterTable }
 import ./resolution_text { Agenda }

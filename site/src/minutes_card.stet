@@ -5,17 +5,7 @@ import icons { Icon }
 import ../../src/count { Outcome }
 import ../../src/meetings { Papers }
 import ../../src/results { Results }
-
-// A test can't see the browser's print dialog, so it provides this instead.
-pub port Printer {
-  print()
-}
-
-pub data BrowserPrinter {}
-
-pub BrowserPrinter is Printer {
-  fn print(self) { Window.print() }
-}
+import ./printer { Printer }
 
 pub view MinutesCard(papers: Papers, results: Results) {
   <section class="card stack">

@@ -5,8 +5,8 @@ import ../../share/shares { Split }
 import ../../src/meeting { Resolution }
 import ../../src/meetings { Papers }
 import ../../src/voting { BallotPaper, Vote }
+import ./holders { possible_proxies }
 import ./presses { Press, Single }
-import ./proxy_card { possible_proxies }
 import ./resolution_text { ResolutionText }
 import ./vote_buttons { VoteButtons }
 

@@ -1,14 +1,12 @@
 // Where a holder names their proxy, or removes them.
 import avatar { Avatar }
 import calls { Seen }
-import locale
-import text_search
 import widgets/combobox
 import widgets/dialog
-import ../../src/meetings { Holder, Papers }
+import ../../src/meetings { Papers }
 import ../../src/proxies { Hindrance }
 import ../../src/voting { BallotPaper }
-import ./register_table { name_of }
+import ./holders { name_of, proxy_options }
 import ./repeats
 
 pub view ProxyCard(papers: Papers, ballot: BallotPaper, hindrance: Hindrance?) {
@@ -65,7 +63,7 @@ table warning(reason: Hindrance) -> Str {
 
 view HolderPicker(papers: Papers, except_id: Text) {
   var search = ""
-  live matches = candidates(papers, except_id, @search)
+  live matches = proxy_options(papers, except_id, @search)
 
   <combobox.SearchableSelect
     name="proxy_id"
@@ -75,16 +73,4 @@ view HolderPicker(papers: Papers, except_id: Text) {
     options={@matches}
     on.search={@search = value}
   />
-}
-
-pub fn possible_proxies(papers: Papers, holder_id: Str) -> List<Holder> {
-  papers.holders.filter(it => it.id != holder_id and not it.is_on_paper)
-}
-
-pub fn candidates(papers: Papers, except_id: Str, search: Str) -> List<combobox.Option> {
-  var options = possible_proxies(papers, except_id)
-    .filter(it => text_search.contains(it.holding.name, search))
-    .map(it => combobox.Option { value: it.id, label: it.holding.name })
-  locale.sort_by(edit options, it => it.label)
-  options
 }

@@ -4,6 +4,7 @@ import extra/data_table
 import ../../share/figures
 import ../../src/meetings { Holder, Papers }
 import ../../src/turnout { Attendance }
+import ./holders { name_of }
 
 type Presence = directly | both_ways | by_proxy | absent
 
@@ -92,8 +93,4 @@ view TookPart(presence: Presence, is_open: Bool) {
       :absent => if is_open { "Not yet" } else { "Absent" }
     }
   </span>
-}
-
-pub fn name_of(papers: Papers, holder_id: Str) -> Text {
-  papers.holders.first_where(it => it.id == holder_id)?.holding.name else ""
 }

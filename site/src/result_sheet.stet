@@ -6,7 +6,7 @@ import ../../src/count { Outcome, Tally }
 import ../../src/meeting { FormChange }
 import ../../src/meetings { Papers }
 import ../../src/results { Decision, Exceptions, Results }
-import ./register_table { name_of }
+import ./holders { name_of }
 import ./resolution_text { ResolutionText }
 import ./share_bars { QuorumBar, TallyBar }
 

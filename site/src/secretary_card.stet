@@ -9,8 +9,8 @@ import ../../src/drafting
 import ../../src/early_closing { Obstacles }
 import ../../src/meetings { Papers }
 import ../../src/poll { Choices }
-import ./details_screens { ClosingTimeField }
-import ./register_table { name_of }
+import ./closing_time_field { ClosingTimeField }
+import ./holders { name_of }
 import ./share_bars { QuorumBar }
 
 pub view SecretaryCard(papers: Papers, present: Int) {
