@@ -36,3 +36,15 @@ pub fn Split.whole(choice: Choice, shares: Shares) -> Split {
     :abstain => Split { abstain: shares }
   }
 }
+
+// The choice that has all of a holding, or none if it's divided.
+pub fn Split.whole_choice(self, shares: Shares) -> Choice? {
+  claim if @total() == shares {
+    every choice: Choice { (result == choice) == (self == Split.whole(choice, shares)) }
+  }
+
+  Choice.all.first_where(choice => @on(choice) == shares)
+}
+
+expect Split { against: 5 }.whole_choice(5) == :against
+expect Split { in_favor: 4, abstain: 1 }.whole_choice(5) is none

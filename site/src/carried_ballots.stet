@@ -70,7 +70,7 @@ fn coverage(carried: [BallotPaper], resolution_id: Str) -> Coverage {
   for ballot in carried {
     vote = ballot.votes.get(resolution_id)
     if vote?.is_by_proxy == false { continue }
-    choice = Choice.all.first_where(it => vote?.split.on(it) == ballot.shares)
+    choice = vote?.split.whole_choice(ballot.shares)
     covered.choice = if covered.holdings == 0 or choice == covered.choice { choice } else { none }
     covered.holdings += 1
     covered.shares += ballot.shares

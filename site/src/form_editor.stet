@@ -8,8 +8,7 @@ import ../../src/ballot { Form }
 import ../../src/forms
 import ../../src/meetings { Holder, Papers }
 import ./holders { name_of, proxy_options }
-import ./layout { Field }
-import ./vote_buttons { Typed }
+import ./split_fields { SplitFields, TypedSplit }
 
 table Mark | label: Str | choice: Choice? {
   blank    | "Blank"    | none
@@ -20,12 +19,18 @@ table Mark | label: Str | choice: Choice? {
 }
 
 // What's entered for one resolution. `division` is used only if it's marked as divided.
-data Line { mark: Mark, division: Typed }
+data Line { mark: Mark, division: TypedSplit }
 
 fn Line.new(vote: Split?, held: Shares) -> Line {
-  split = vote else return Line { mark: :blank, division: Typed(none) }
-  whole = Mark.all.first_where(it => it.choice is some(choice) and split.on(choice) == held)
-  Line { mark: whole else :divided, division: Typed(vote) }
+  split = vote else return Line { mark: :blank, division: TypedSplit(none) }
+  Line { mark: mark_for(split.whole_choice(held)), division: TypedSplit(vote) }
+}
+
+table mark_for(whole_choice: Choice?) -> Mark {
+  some(:in_favor) => :in_favor
+  some(:against)  => :against
+  some(:abstain)  => :abstain
+  none            => :divided
 }
 
 fn Line.vote(self, held: Shares) -> Split? {
@@ -110,18 +115,14 @@ view LineFields(number: Int, title: Str, edit line: Draft<Line>) {
             aria-label="{mark.label}: {number}. {title}"
             value={mark.name}
             checked={edit @line.mark}
-            on.change={@line.division.set(Typed(none))}
+            on.change={@line.division.set(TypedSplit(none))}
           />
           {mark.label}
         </label>
       }
     </div>
     if @line.mark.value() is some(:divided) {
-      <div class="columns tight">
-        <Field label="Shares for" inputmode="numeric" value={edit @line.division.in_favor}/>
-        <Field label="Shares against" inputmode="numeric" value={edit @line.division.against}/>
-        <Field label="Shares abstaining" inputmode="numeric" value={edit @line.division.abstain}/>
-      </div>
+      <SplitFields typed={edit @line.division}/>
     }
   </fieldset>
 }

@@ -2,8 +2,8 @@
 import editing { Draft }
 import icons { Icon }
 import ../../share/figures
-import ../../share/shares { Choice, Portion, Shares, Split }
-import ./layout { Field }
+import ../../share/shares { Choice, Shares, Split }
+import ./split_fields { SplitFields, TypedSplit }
 
 // `subject` ends each button's label for a screen reader. `on.vote` gets none for a withdrawal. It
 // mustn't await its save, since a button that's waiting drops its next press. `on.divide` should,
@@ -17,7 +17,8 @@ pub view VoteButtons(
   on.divide: Split,
 ) {
   var is_dividing = false
-  live is_divided = current is some(split) and Choice.all.all(choice => split.on(choice) < held)
+  live chosen = current?.whole_choice(held)
+  live is_divided = current is not none and @chosen is none
 
   fn send(vote: Split?) {
     on.vote(vote)
@@ -29,7 +30,7 @@ pub view VoteButtons(
       <ChoiceButton
         choice={choice}
         subject={subject}
-        is_chosen={current == Split.whole(choice, held)}
+        is_chosen={@chosen == choice}
         on.click={send(Split.whole(choice, held))}
       />
     }
@@ -104,27 +105,12 @@ view ChoiceButton(choice: Choice, subject: Text, is_chosen: Bool, ...button) {
   </button>
 }
 
-// A Split as it's typed, where a blank means no shares.
-pub data Typed { in_favor: Portion?, against: Portion?, abstain: Portion? }
-
-pub fn Typed.new(split: Split?) -> Typed {
-  Typed { in_favor: split?.in_favor, against: split?.against, abstain: split?.abstain }
-}
-
-pub fn Typed.split(self) -> Split {
-  Split { in_favor: @in_favor else 0, against: @against else 0, abstain: @abstain else 0 }
-}
-
-view Division(held: Shares, start: Split?, on.save: Typed, on.cancel) {
-  var draft = Draft<Typed>.blank().preset((edit typed) => typed.set(Typed(start)))
+view Division(held: Shares, start: Split?, on.save: TypedSplit, on.cancel) {
+  var draft = Draft<TypedSplit>.blank().preset((edit typed) => typed.set(TypedSplit(start)))
   live left = held - (@draft.value()?.split().total() else 0)
 
   <form class="division" edits={edit @draft} key={1} on.submit={await on.save(form)}>
-    <div class="columns tight">
-      <Field label="Shares for" inputmode="numeric" value={edit @draft.in_favor} autofocus/>
-      <Field label="Shares against" inputmode="numeric" value={edit @draft.against}/>
-      <Field label="Shares abstaining" inputmode="numeric" value={edit @draft.abstain}/>
-    </div>
+    <SplitFields typed={edit @draft} takes_focus={true}/>
     <div class="row">
       <button class="primary">"Save vote"</button>
       <button type="button" on.click={on.cancel()}>"Cancel"</button>
