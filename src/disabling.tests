@@ -34,7 +34,8 @@ test "the results name a holder who was disabled for a day, and nobody who's dis
     wait_until(on_march(8, "09:01:00"))
     expect first_decision(firm) == (Tally { in_favor: 500, absent: 500 }, Outcome.passed)
     for name in ["sue", "ann", "bo", "cy"] {
-      expect signed_in(name).open_tab("/meetings/{firm.id}").texts(css(".exception li")) == ["Bo"]
+      expect signed_in(name).open_tab("/meetings/{firm.id}").texts(css(".disabled-holders li"))
+        == ["Bo"]
     }
 
     before = firm.ann.client.send(Server.results.get(firm.id))

@@ -75,7 +75,12 @@ test "with no warning, every holding has to have voted on everything as it close
     wait(3s)
     sue.click("Close and count")
     sue.click("Close it")
-    expect sue.is_visible("1 of 2 resolutions passed") and sue.count(css(".exception")) == 0
+    expect sue.is_visible("1 of 2 resolutions passed")
+    expect sue.texts(css(".note, .disabled-holders")) == [
+      "The voting opened Mar 1, 2027, 9:00 AM. It was open for less than 24 hours.",
+      "The secretary closed the voting early. It was due to close Mar 8, 2027, 9:00 AM.",
+      "Time zone: UTC",
+    ]
   })
 }
 

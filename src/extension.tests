@@ -48,14 +48,15 @@ test "the results give the first closing time, and no warning that came to nothi
     firm.extend(later_by)
     firm.warn()
     wait_until(on_march(10, "09:01:00"))
-    notes = firm.page_of(firm.cy).texts(css(".exception"))
-    if later_by == 0h {
-      expect notes.is_empty()
-    } else {
-      expect notes == [
-        "The voting was extended. The closing time announced at its opening was Mar 8, 2027, 9:00 AM.",
-      ]
+    var notes: List<Text> = ["The voting opened Mar 1, 2027, 9:00 AM."]
+    if later_by > 0h {
+      notes.push(
+        "The voting was extended. The closing time announced at its opening was Mar 8, 2027, 9:00 AM."
+      )
     }
+
+    expect firm.page_of(firm.cy).texts(css(".note, .disabled-holders"))
+      == notes + ["Time zone: UTC"]
   })
 }
 

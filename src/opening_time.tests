@@ -29,7 +29,7 @@ const hurried = "It was open for less than 24 hours."
 fn everyone_reads(firm: Company, lines: [Str]) -> Bool {
   [firm.sue, firm.ann, firm.bo].all(member => {
     tab = firm.page_of(member)
-    on_screen = tab.texts(css(".opening"))
+    on_screen = tab.texts(css(".note")).filter(it => it.contains("The voting opened"))
     tab.set_printing(true)
     on_screen == [lines.join(" ")] and tab.is_visible(lines.join(" "))
   })

@@ -154,7 +154,7 @@ test "the printout gives the warning, the extension and who was disabled" with t
       )
       expect paper.screen().contains("announced at its opening was Mar 3, 2027, 9:00 AM.")
       expect paper.screen().contains("Holders whose accounts were disabled during the voting:")
-      expect paper.texts(css(".exception li")) == ["Bo"] and paper.is_visible("Bo")
+      expect paper.texts(css(".disabled-holders li")) == ["Bo"] and paper.is_visible("Bo")
     }
   })
 }

@@ -11,7 +11,7 @@ import ./helpers/votes { all_against, all_in_favor, vote_in_favor_of_accounts }
 with scenarios, test_tabs
 
 fn verdict(firm: Company) -> List<Text> {
-  firm.page_of(firm.ann).texts(css(".verdict h2, .verdict > :not(hgroup, .quorum)"))
+  firm.page_of(firm.ann).texts(css(".verdict h2, .note, .disabled-holders"))
 }
 
 test "they give the opening, the early closing, the warning, the extension and who was disabled" {

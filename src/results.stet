@@ -12,7 +12,7 @@ import ./state { State }
 pub data Decision { resolution: Resolution, tally: Tally, base: Int, needed: Int, outcome: Outcome }
 
 // What the minutes should say about how the voting went.
-pub data Exceptions {
+pub data Proceedings {
   opened_at: Moment?,  // unless it opened before such times were recorded
   was_short: Bool,     // whether it closed less than 24 hours after that
   warned_at: Moment?,  // only if it was closed early
@@ -25,7 +25,7 @@ pub data Results {
   present: Int,
   has_quorum: Bool,
   decisions: List<Decision>,
-  exceptions: Exceptions,
+  exceptions: Proceedings,         // Replies have always had this name, so it stays.
   form_changes: List<FormChange>,  // oldest first
 }
 
@@ -78,7 +78,7 @@ export query get(user: User, db: State, id: Text) -> Results? {
     }
   }
 
-  // The exceptions are those on the meeting's row, which never changes once it has closed.
+  // The proceedings are those on the meeting's row, which never changes once it has closed.
   claim if succeeds and result is some(results) and db.meetings.row(id) is some(held) {
     results.exceptions.is_as_saved(held)
   }
@@ -98,7 +98,7 @@ export query get(user: User, db: State, id: Text) -> Results? {
   count_meeting(saved, ballots, form_changes)
 }
 
-spec fn Exceptions.is_as_saved(self, held: Meeting) -> Bool {
+spec fn Proceedings.is_as_saved(self, held: Meeting) -> Bool {
   :closed(at) = held.stage else return false
   @opened_at == held.opened_at
     and @was_short == (held.opened_at is some(start) and at - start < 24h)
@@ -149,13 +149,13 @@ fn count_meeting(held: Meeting, ballots: [Ballot], take form_changes: List<FormC
   present = ballots.sum(it => if it.took_part() { it.shares } else { 0 })
   has_quorum = present >= count.shares_for_quorum(held.total_shares(), held.details.quorum)
   decisions = held.resolutions.map(resolution => decide(resolution, ballots, has_quorum))
-  Results { present, has_quorum, decisions, exceptions: exceptions_at(held), form_changes }
+  Results { present, has_quorum, decisions, exceptions: proceedings_of(held), form_changes }
 }
 
-fn exceptions_at(held: Meeting) -> Exceptions {
+fn proceedings_of(held: Meeting) -> Proceedings {
   is_early = held.stage is :closed(at) and at < held.details.closes_at
   was_short = held.stage is :closed(end) and held.opened_at is some(start) and end - start < 24h
-  Exceptions {
+  Proceedings {
     opened_at: held.opened_at,
     was_short,
     warned_at: if is_early { held.warned_at } else { none },

@@ -262,7 +262,7 @@ test "the voting is short until it has lasted 24 hours, and never if its opening
   (start, lasted) = (Moment.epoch() + 500ms, each(1ms, 30m, 24h - 1ms, 24h, 168h))
   details = meeting.Details { title: "AGM", closes_at: start + each(lasted, 200h) }
   held = Meeting { details, stage: :closed(start + lasted), opened_at: start }
-  expect exceptions_at(held).was_short == [1ms, 30m, 24h - 1ms].has(lasted)
-  earlier = exceptions_at(Meeting { ..held, opened_at: none })
+  expect proceedings_of(held).was_short == [1ms, 30m, 24h - 1ms].has(lasted)
+  earlier = proceedings_of(Meeting { ..held, opened_at: none })
   expect earlier.opened_at is none and not earlier.was_short
 }

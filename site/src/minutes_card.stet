@@ -2,9 +2,9 @@
 import browser
 import csv
 import icons { Icon }
-import ../../src/count { Outcome }
 import ../../src/meetings { Papers }
 import ../../src/results { Results }
+import ./outcome
 import ./printer { Printer }
 
 pub view MinutesCard(papers: Papers, results: Results) {
@@ -17,12 +17,6 @@ pub view MinutesCard(papers: Papers, results: Results) {
       </button>
     </div>
   </section>
-}
-
-table words(outcome: Outcome) -> Text {
-  :passed    => "Passed"
-  :rejected  => "Not passed"
-  :no_quorum => "No quorum"
 }
 
 fn spreadsheet(counted: Results) -> Text {
@@ -38,7 +32,7 @@ fn spreadsheet(counted: Results) -> Text {
     }
 
     sheet.write_cell("{decision.needed}")
-    sheet.write_cell(words(decision.outcome))
+    sheet.write_cell(outcome.words(decision.outcome))
     sheet.end_row()
   }
 

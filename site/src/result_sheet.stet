@@ -1,12 +1,11 @@
 // A closed meeting's results: whether enough shares took part, and which resolutions passed.
-import icons { Icon }
 import locale
 import ../../share/figures
-import ../../src/count { Outcome, Tally }
 import ../../src/meeting { FormChange }
 import ../../src/meetings { Papers }
-import ../../src/results { Decision, Exceptions, Results }
+import ../../src/results { Decision, Proceedings, Results }
 import ./holders { name_of }
+import ./outcome { OutcomeBadge }
 import ./resolution_text { ResolutionText }
 import ./share_bars { QuorumBar, TallyBar }
 
@@ -42,47 +41,48 @@ view Verdict(papers: Papers, results: Results) {
       }
     </hgroup>
     <QuorumBar papers={papers} present={results.present}/>
-    if results.exceptions.opened_at is some(start) {
-      <p class="muted opening">
-        <small>
-          "The voting opened {locale.date_time(start)}."
-          if results.exceptions.was_short {
-            " " <strong>"It was open for less than 24 hours."</strong>
-          }
-        </small>
-      </p>
-    }
-    if papers.stage is :closed(at) and at < papers.details.closes_at {
-      <small class="muted">
-        "The secretary closed the voting early. It was due to close {locale.date_time(papers.details.closes_at)}."
-      </small>
-    }
-    <ExceptionNotes papers={papers} exceptions={results.exceptions}/>
-    if locale.zone_name() is some(zone) { <p class="muted"><small>"Time zone: {zone}"</small></p> }
+    <Notes papers={papers} proceedings={results.exceptions}/>
   </div>
 }
 
-view ExceptionNotes(papers: Papers, exceptions: Exceptions) {
-  if exceptions.warned_at is some(at) {
-    <p class="muted exception">
-      <small>"The holders were warned {locale.date_time(at)} that it might close early."</small>
-    </p>
+// All that the minutes say about how the voting went, in the order that they say it.
+view Notes(papers: Papers, proceedings: Proceedings) {
+  live due = papers.details.closes_at
+
+  if proceedings.opened_at is some(start) {
+    <Note>
+      "The voting opened {locale.date_time(start)}."
+      if proceedings.was_short { " " <strong>"It was open for less than 24 hours."</strong> }
+    </Note>
   }
-  if exceptions.extended_from is some(announced) {
-    <p class="muted exception">
-      <small>
-        "The voting was extended. The closing time announced at its opening was {locale.date_time(announced)}."
-      </small>
-    </p>
+  if papers.stage is :closed(at) and at < @due {
+    <Note>
+      "The secretary closed the voting early. It was due to close {locale.date_time(@due)}."
+    </Note>
   }
-  if not exceptions.disabled_ids.is_empty() {
-    <div class="exception">
-      "Holders whose accounts were disabled during the voting:"
-      <ul>
-        for id in exceptions.disabled_ids { <li>{name_of(papers, id)}</li> }
-      </ul>
-    </div>
+  if proceedings.warned_at is some(at) {
+    <Note>"The holders were warned {locale.date_time(at)} that it might close early."</Note>
   }
+  if proceedings.extended_from is some(announced) {
+    <Note>
+      "The voting was extended. The closing time announced at its opening was {locale.date_time(announced)}."
+    </Note>
+  }
+  if not proceedings.disabled_ids.is_empty() {
+    <DisabledHolders papers={papers} holder_ids={proceedings.disabled_ids}/>
+  }
+  if locale.zone_name() is some(zone) { <Note>"Time zone: {zone}"</Note> }
+}
+
+view Note(children: view()) { <p class="muted note"><small>children()</small></p> }
+
+view DisabledHolders(papers: Papers, holder_ids: [Text]) {
+  <div class="disabled-holders">
+    "Holders whose accounts were disabled during the voting:"
+    <ul>
+      for id in holder_ids { <li>{name_of(papers, id)}</li> }
+    </ul>
+  </div>
 }
 
 view RecordOfForms(papers: Papers, changes: [FormChange]) {
@@ -97,14 +97,6 @@ view RecordOfForms(papers: Papers, changes: [FormChange]) {
       }
     </ol>
   </section>
-}
-
-view OutcomeBadge(outcome: Outcome) {
-  match outcome {
-    :passed => <span class="badge success outcome"><Icon name={icons.check}/>"Passed"</span>
-    :rejected => <span class="badge danger outcome"><Icon name={icons.x}/>"Not passed"</span>
-    :no_quorum => <span class="badge warning outcome">"No quorum"</span>
-  }
 }
 
 fn margin(decision: Decision) -> Text {
