@@ -119,25 +119,32 @@ fn advice(choices: Choices) -> Text {
     :allowed(:warned) =>
       "You can close the voting now, since the holders have had 24 hours' warning."
     :allowed(:no_quorum) => "You can close the voting now, but with no quorum, nothing would pass."
-    :refused(obstacles) => in_words(obstacles, choices.may_warn)
+    :refused(obstacles) => why_not_yet(obstacles, choices.may_warn)
   }
 }
 
-fn in_words(obstacles: Obstacles, may_warn: Bool) -> Text {
-  (lead, link) = if obstacles.has_account_with_form {
-    (
-      "A holder with an account needs time to object to their paper form, so it takes a warning",
-      ". You can't close the voting until",
-    )
-  } else {
-    ("You can't close the voting until every holding has voted on everything", ", or until")
-  }
-
+// Each case is written out in full, so that it reads here as it does on the screen.
+fn why_not_yet(obstacles: Obstacles, may_warn: Bool) -> Text {
   match obstacles.warning {
     :has_stood => "You can't close the voting yet, though the warning has stood for 24 hours."
-    :running(earliest) => "{lead}{link} {locale.date_time(earliest)}."
-    :not_given if may_warn => "{lead}{link} 24 hours after you warn the holders."
-    :not_given => "{lead}. It closes by itself within 24 hours, so it's too late for a warning."
+    :running(earliest) if obstacles.has_account_with_form =>
+      "A holder with an account needs time to object to their paper form, so it takes a warning. "
+        + "You can't close the voting until {locale.date_time(earliest)}."
+    :running(earliest) =>
+      "You can't close the voting until every holding has voted on everything, "
+        + "or until {locale.date_time(earliest)}."
+    :not_given if may_warn and obstacles.has_account_with_form =>
+      "A holder with an account needs time to object to their paper form, so it takes a warning. "
+        + "You can't close the voting until 24 hours after you warn the holders."
+    :not_given if may_warn =>
+      "You can't close the voting until every holding has voted on everything, "
+        + "or until 24 hours after you warn the holders."
+    :not_given if obstacles.has_account_with_form =>
+      "A holder with an account needs time to object to their paper form, so it takes a warning. "
+        + "It closes by itself within 24 hours, so it's too late for a warning."
+    :not_given =>
+      "You can't close the voting until every holding has voted on everything. "
+        + "It closes by itself within 24 hours, so it's too late for a warning."
   }
 }
 
