@@ -13,7 +13,7 @@ import ./helpers/calendar { on_march, wait_until }
 import ./helpers/company { Company, agm_details, enter_holder, paper_in_draft, paper_opened }
 import ./helpers/inbox { mail_to }
 import ./helpers/paper_forms { form_on_file }
-import ./helpers/tabs { click_each }
+import ./helpers/tabs { add_holder_by_form, click_each }
 
 with scenarios, test_tabs
 
@@ -23,13 +23,6 @@ fn with_replies_lost(tab: BrowserTab, press: fn()) {
   wait(1m)
   tab.set_network(:ok)
   wait(10s)
-}
-
-fn add_holder(tab: BrowserTab, name: Str, email: Str, shares: Int) {
-  tab.type("Holder's name", name)
-  tab.type("Email", email)
-  tab.type("Shares held", "{shares}")
-  click_each(tab, ["Add holder"])
 }
 
 test "a new warning stands, though an extension canceled one that got no answer" {
@@ -60,7 +53,7 @@ test "a holder whose entry got no answer is on the register once, even if remove
     firm = paper_in_draft()
     sue = firm.page_of(firm.sue)
     sue.click("Register")
-    with_replies_lost(sue, () => add_holder(sue, "Ed", "", 50))
+    with_replies_lost(sue, () => add_holder_by_form(sue, "Ed", "", 50))
     if each(false, true) {
       click_each(sue, ["Remove Ed", "Remove"])
       expect firm.papers().total_shares == 1_000
@@ -135,8 +128,8 @@ fn Deed.set(self, firm: Company, tab: BrowserTab, is_on: Bool) {
       later: Text = "{firm.papers().details.closes_at + 24h}"
       fill_in(tab, "Extend", [("Voting closes", later.first_bytes(16))], "Save")
     }
-    (:add_paper_holder, true) => add_holder(tab, "Ed", "", 50)
-    (:add_holder_with_account, true) => add_holder(tab, "Ed", "ed@example.com", 50)
+    (:add_paper_holder, true) => add_holder_by_form(tab, "Ed", "", 50)
+    (:add_holder_with_account, true) => add_holder_by_form(tab, "Ed", "ed@example.com", 50)
     (:add_paper_holder | :add_holder_with_account, false) =>
       click_each(tab, ["Remove Ed", "Remove"])
     (:edit_holder, _) =>

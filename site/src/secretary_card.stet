@@ -130,9 +130,8 @@ fn why_not_yet(obstacles: Obstacles, may_warn: Bool) -> Text {
     :running(earliest) if obstacles.has_account_with_form =>
       "A holder with an account needs time to object to their paper form, so it takes a warning. "
         + "You can't close the voting until {locale.date_time(earliest)}."
-    :running(earliest) =>
-      "You can't close the voting until every holding has voted on everything, "
-        + "or until {locale.date_time(earliest)}."
+    :running(earliest) => "You can't close the voting until every holding has voted on everything, "
+      + "or until {locale.date_time(earliest)}."
     :not_given if may_warn and obstacles.has_account_with_form =>
       "A holder with an account needs time to object to their paper form, so it takes a warning. "
         + "You can't close the voting until 24 hours after you warn the holders."
@@ -142,9 +141,8 @@ fn why_not_yet(obstacles: Obstacles, may_warn: Bool) -> Text {
     :not_given if obstacles.has_account_with_form =>
       "A holder with an account needs time to object to their paper form, so it takes a warning. "
         + "It closes by itself within 24 hours, so it's too late for a warning."
-    :not_given =>
-      "You can't close the voting until every holding has voted on everything. "
-        + "It closes by itself within 24 hours, so it's too late for a warning."
+    :not_given => "You can't close the voting until every holding has voted on everything. "
+      + "It closes by itself within 24 hours, so it's too late for a warning."
   }
 }
 

@@ -16,3 +16,11 @@ pub fn click_each(tab: BrowserTab, buttons: [Str]) {
     wait(1s)
   }
 }
+
+// Fills in the form on a draft's Register tab. A blank email makes a paper holder.
+pub fn add_holder_by_form(tab: BrowserTab, name: Str, email: Str, shares: Int) {
+  tab.type("Holder's name", name)
+  tab.type("Email", email)
+  tab.type("Shares held", "{shares}")
+  click_each(tab, ["Add holder"])
+}
