@@ -45,6 +45,7 @@
 - A closed meeting never changes or reopens.
 
 ## Other rules
+These are the ones that neither SPEC.md nor README.md gives.
 
 ### Preparing a meeting
 - A meeting has at most 500 holders and 50 resolutions, and a holder at most 1,000,000,000,000 shares.
@@ -52,10 +53,9 @@
 - An account is on a register only once.
 - A register that an earlier release saved with two matching names can still be opened and copied. An edit of either holder is refused unless it makes the names differ.
 - Only the secretary checks that a holder's email address is theirs, and whoever reads its mail can vote those shares. If they never accept their invitation or hand in a form, their shares are absent.
-- A holder who is entered with no address is a paper holder. They have no account and get no mail. The register and any copy of it mark them, and its limits and its rule on names cover them. To give one an address, or take one away, the secretary removes the holder from the draft and adds them again.
+- A paper holder has no account and gets no mail. The register and any copy of it mark them. To give one an address, or take one away, the secretary removes the holder from the draft and adds them again.
 - The quorum is at least a whole percentage, so "more than half" has to be 51%, and "a third" 34%.
 - The secretary chooses what each majority is measured against: the votes for and against, those and the abstentions, or every share on the register. Under the first two, those who stay silent on a resolution leave it to those who vote, however few.
-- A closing time after the year 9999 in UTC is refused wherever it's entered. A draft that an earlier release saved with one can't open until it's changed.
 - If the register turns out to be wrong after opening, the secretary starts another meeting from a copy of it.
 - An invitation lasts a week. Opening the voting sends a new one to each holder who hasn't accepted, unless theirs is under a day old or the secretary couldn't send it by hand. If that one expires too, they have to ask for another.
 - Disabling someone who hasn't accepted ends their link for good, and enabling them emails a new invitation.
@@ -66,8 +66,7 @@
 - Nobody can name a proxy whose account is disabled. A holder's page warns them if their proxy is disabled, or hasn't accepted their invitation.
 - A proxy is shown ten holders at a time, and can vote or divide each holding separately.
 - While the voting is open, a proxy who carries two or more holdings has one more row on each resolution: For, Against, Abstain and Withdraw. It covers each holding that they carry, on any page, unless its holder has voted on that resolution, online or on a form. It says how many holdings and shares that is, and its buttons are off if there are none.
-- A press on that row puts all of each such holding under that choice, in place of the proxy's earlier vote, even a divided one. Withdraw clears those votes. They're ordinary votes by proxy, and send no mail.
-- The press goes by whom they carry when it's saved, and does nothing for a holder who names them afterward. It's refused, with the reason, if the voting isn't open or they carry nobody. If all whom they carry have voted for themselves, it's accepted and changes nothing.
+- A press on that row replaces even a divided vote of the proxy's. It goes by whom they carry when it's saved, and does nothing for a holder who names them afterward.
 - It isn't refused because of a vote from another tab or device. So one that's held up can replace a later vote that the proxy made elsewhere.
 
 ### A bad connection
@@ -80,24 +79,25 @@
 ### Paper forms
 - While the voting is open, a secretary can print a blank form for any holder. It has the meeting's title, notice and closing time, with its time zone, the holder's name and shares, each resolution with three boxes, and lines for a proxy and a signature.
 - If a blank form runs to several sheets, only the first names the meeting and the holder.
-- While it's open, they can also record, replace or withdraw a holder's one form. On each resolution it places all of the holder's shares or is blank, and it needs a vote or a proxy. It's saved whole or not at all.
+- A holder has at most one form. On each resolution it places all of their shares or is blank, and it needs a vote or a proxy.
 - A change is refused if the form has changed since that secretary saw it, even if it has been changed back. Saving the same form again counts as a replacement.
-- The rules on proxies and their mail apply to a form as if the holder had made each change. So a replacement may keep a proxy who has since been disabled, and that proxy's votes stand wherever it's blank.
+- The rules on proxies and their mail apply to a form as if the holder had made each change. So a replacement may keep a proxy who has since been disabled.
 - A form may name the secretary who records it as proxy, if they could otherwise be one.
 - A holder with an account sees what came from their form, and can change or withdraw each vote, or the proxy. The rest stands. A form never gets their online change refused.
-- Nobody can record, replace or withdraw the form of a holder who is disabled, or who has given or withdrawn a vote for their own shares, or named or removed a proxy, online at that meeting. That includes repeating what their form says, and anything done under an earlier release, but not voting as someone's proxy. The secretary's screen says why.
+- A holder has used their ballot online, which rules out any change of form, once they've given or withdrawn a vote for their own shares, or named or removed a proxy, at that meeting. That includes repeating what their form says, and anything done under an earlier release, but not voting as someone's proxy.
+- The secretary's screen says why a form can't be changed.
 
 ### Warning, extending and closing early
 - The secretary's screen says whether they can close early, and if not, what's in the way, naming any paper holders with no form.
 - For the grounds for closing early, any form counts, even one that only names a proxy, was recorded after the warning, or has been wholly overruled online.
 - Withdrawing a form can take away the quorum, and the secretary can then close at once, with nothing passed.
-- Before closing early, the secretary is told whether there's a quorum. The voting stays open if that quorum has gone by the time that they confirm, or if it has been extended.
+- Before closing early, the secretary is told whether there's a quorum.
 - A warning closes nothing, and leaves the closing time alone. The meeting's page shows the time from which the voting may close.
 - A warning is refused if the voting closes in 24 hours or less. While one stands, another changes nothing and sends nothing.
-- Putting the closing time later cancels any warning. Saving the same time changes nothing and sends nothing.
+- Saving the same closing time is no extension, so it changes nothing and sends nothing.
 
 ### Disabled holders
-- A secretary can disable a holder during the voting, since their account may be in the wrong hands. The holder then can't sign in, but their votes and their proxy stand. So do the votes that they cast as someone else's proxy.
+- A secretary can disable a holder during the voting, since their account may be in the wrong hands. The votes that they cast as someone else's proxy stand, as their own do.
 
 ### Mail
 - Holders with an account are emailed when the voting opens, when they're warned, when it's extended and when it closes, and a proxy when they're named.
@@ -111,9 +111,9 @@
 
 ### Results
 - Percentages are shown rounded down to two decimal places, so a near miss never reads as 50% or 100%. Results go by the exact numbers of shares.
-- The results give the time that the voting opened. If it closed less than 24 hours later, for any reason, they say so. That goes by the exact moments, though times are shown to the minute.
+- Whether the voting was short goes by the exact moments, though times are shown to the minute.
 - If the voting was closed early, the results say so, with the time that it was due and when any standing warning was given. If it was extended, they give the closing time that was announced at the opening. If no holder was disabled, they say nothing of that.
-- The results list each recording, replacement and withdrawal of a form, oldest first, with the holder, the time and the secretary's name as it was then, but no votes. If there were none, they say nothing of forms.
+- The record of forms has each secretary's name as it was then, and no votes. If it's empty, the results say nothing of forms.
 - A printout has the meeting's heading and all of its results, and nothing about who printed it. Its times are in that person's time zone, which it names. The spreadsheet has only each resolution's figures.
 - A meeting that opened under a release which didn't record opening times shows neither that time nor that its voting was short.
 - Earlier releases kept no record of extensions or disabled holders, so a meeting that closed under one shows neither. For a meeting that was open at the upgrade, the record starts from the closing time and the accounts as they were then, and the upgrade itself sends no mail.
