@@ -5,7 +5,7 @@
 //   four_in_draft   500  300  150           50            in 48 hours       Accounts, Articles
 //   three_in_draft  500  400  100           none          8 March at 09:00  Accounts
 //   paper_in_draft  400  300  200 on paper  100 on paper  8 March at 09:00  Accounts, Articles
-//   mill_in_draft   the same, but Bo is only invited      when it's told    Accounts
+//   mill_in_draft   400  300  200 on paper  100 on paper  8 March at 09:00  Accounts
 import calls { Edit, ExportCall, Seen }
 import test_tabs { BrowserTab }
 import server/scenarios { TestClient, anonymous, wait }
@@ -83,7 +83,8 @@ pub fn paper_opened(has_bo_joined: Bool = true) -> Company {
   opened_and_mailed(paper_in_draft(has_bo_joined))
 }
 
-// Bo's address is bo@mill.example. The accounts need more than half of the votes.
+// Bo is invited at bo@mill.example, and hasn't accepted. The accounts need more than half of the
+// votes.
 pub fn mill_in_draft(closes_at: Moment = on_march(8, "09:00:00")) -> Company {
   draft(
     Details { ..agm_details(), closes_at },
